@@ -1,0 +1,37 @@
+// A small team for the tests. Everyone is on UTC, so minute 480 is 08:00 on the first day.
+import ./record { Incident }
+import ./rota { Rota, parse_shift }
+import ./team { Person, PersonId, Policy, Region, Team }
+
+pub const aiko = PersonId { region: 0, seat: 0 }
+pub const bo = PersonId { region: 1, seat: 0 }
+pub const cleo = PersonId { region: 1, seat: 1 }
+pub const dev = PersonId { region: 2, seat: 0 }
+
+fn person(name: Str, take skills: List<Text>, limit: u32, hours: Str) -> Person {
+  shift = parse_shift(hours) else panic("a test's shift is valid")
+  Person { name, skills, limit, rota: Rota([shift], 0) }
+}
+
+pub fn small_team() -> Team {
+  east: List<Person> = [person("Aiko", ["db"], 5, "00:00-08:00")]
+  middle: List<Person> = [
+    person("Bo", ["db"], 2, "07:00-15:00"),
+    person("Cleo", ["db", "net"], 3, "06:00-14:00"),
+  ]
+  west: List<Person> = [person("Dev", ["db"], 2, "05:00-13:00")]
+
+  Team {
+    regions: [
+      Region { name: "east", manager: "Emi", people: east },
+      Region { name: "middle", manager: "Max", people: middle },
+      Region { name: "west", manager: "Wes", people: west },
+    ],
+    policy: Policy {},
+  }
+}
+
+// One of Aiko's incidents.
+pub fn incident(id: Int, take group: Text? = none) -> Incident {
+  Incident { id, name: "INC-{id}", skills: ["db"], group, first_holder: aiko, opened: 60, due: 600 }
+}

@@ -1,0 +1,45 @@
+// Who works where, and the timings that they've agreed on. Every node knows all of this.
+import ./minutes { Minute, week }
+import ./rota { Rota }
+
+// A region's position in the team's list.
+pub type RegionId = Int
+
+// `seat` is the person's position in their region's list.
+pub data PersonId { region: RegionId, seat: Int }
+
+// `limit` is the most effort that the person can carry at once.
+pub data Person { name: Text, skills: List<Text>, limit: u32, rota: Rota }
+
+// `manager` is paged when this region's node escalates something.
+pub data Region { name: Text, manager: Text, people: List<Person> }
+
+// A number of minutes. Shifts repeat weekly, so a rota can't see further ahead than this.
+pub type Period = Int where 1 <= it <= week
+
+pub data Policy {
+  handover_lead: Period = 60,    // How long before a shift ends the search for a successor starts.
+  escalation_lead: Period = 10,  // How long before it ends whatever is left is escalated.
+  min_stay: Period = 120,        // How much of their shift a successor must have left.
+  reply_timeout: Period = 15,    // How long a node waits for an answer.
+  resend_every: Period = 3,      // How often it repeats a message that may have been lost.
+}
+  where escalation_lead < handover_lead, "escalation_lead must be less than handover_lead",
+    handover_lead < min_stay, "handover_lead must be less than min_stay"
+
+pub data Team { regions: List<Region>, policy: Policy }
+
+pub fn Team.person(self, id: PersonId) -> read Person { @regions[id.region].people[id.seat] }
+
+pub fn Team.everyone(self) -> List<PersonId> {
+  var ids = List<PersonId>()
+  for region, place in @regions {
+    for seat in 0..place.people.size { ids.push(PersonId { region, seat }) }
+  }
+
+  ids
+}
+
+pub fn Team.minutes_left(self, id: PersonId, now: Minute) -> Int {
+  @person(id).rota.minutes_left(now)
+}
