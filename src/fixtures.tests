@@ -1,5 +1,6 @@
 // A small team for the tests. Everyone is on UTC, so minute 480 is 08:00 on the first day.
-import ./record { Incident }
+import ./ledger { Ledger }
+import ./record { Incident, Record }
 import ./rota { Rota, parse_shift }
 import ./team { Person, PersonId, Policy, Region, Team }
 
@@ -34,4 +35,10 @@ pub fn small_team() -> Team {
 // One of Aiko's incidents.
 pub fn incident(id: Int, take group: Text? = none) -> Incident {
   Incident { id, name: "INC-{id}", skills: ["db"], group, first_holder: aiko, opened: 60, due: 600 }
+}
+
+pub fn ledger_of(region: Int, incidents: [Incident]) -> Ledger {
+  var ledger = Ledger(region)
+  for opened in incidents { ledger.learn(Record(opened)) }
+  ledger
 }
