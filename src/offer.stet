@@ -1,0 +1,73 @@
+// An offer of incidents, and the rule for who's fit to take it.
+import ./minutes { Minute }
+import ./record { IncidentId, Record }
+import ./team { PersonId, RegionId, Team }
+
+// Each node numbers its own offers, and never uses a number twice.
+pub data OfferId { region: RegionId, number: Int }
+
+// `records` are what the successor is shown, notes and all.
+pub data Offer { id: OfferId, from: PersonId, to: PersonId, records: List<Record>, expires: Minute }
+
+pub table Refusal | reason: Str {
+  unskilled       | "lacks a skill"
+  leaving_soon    | "won't be around long enough"
+  no_room         | "has no room"
+  said_no         | "said no"
+}
+
+// The effort of each incident that a person holds, or may be about to. It's by incident, so that
+// one that's offered again with fresh notes doesn't count twice.
+pub type Workload = Map<IncidentId, u32>
+
+pub fn add_to(edit workload: Workload, records: [Record]) {
+  claim every record in records { workload.has(record.id()) }
+  claim every id, _ in old workload { workload.has(id) }
+
+  for record in records { workload[record.id()] = record.incident.effort }
+}
+
+// Says why this person can't take these records, if they can't. The handover may happen at any time
+// until the offer expires, so their stay is counted from then.
+pub fn objection(
+  team: Team,
+  to: PersonId,
+  workload: Workload,
+  records: [Record],
+  now: Minute,
+  expires: Minute,
+) -> Refusal? {
+  claim (result is none) == is_fit(team, to, workload, records, now, expires)
+
+  person = team.person(to)
+  if not records.all(record => record.incident.skills.all(skill => person.skills.has(skill))) {
+    return :unskilled
+  }
+
+  if person.rota.latest_shift(now).end < expires + team.policy.min_stay { return :leaving_soon }
+
+  extra =
+    records.sum(record => if workload.has(record.id()) { 0 } else { Int(record.incident.effort) })
+  if workload.values().sum(effort => Int(effort)) + extra > person.limit { return :no_room }
+  none
+}
+
+pub spec fn is_fit(
+  team: Team,
+  to: PersonId,
+  workload: Workload,
+  records: [Record],
+  now: Minute,
+  expires: Minute,
+) -> Bool {
+  person = team.person(to)
+  shift = person.rota.latest_shift(now)
+  extra =
+    records.sum(record => if workload.has(record.id()) { 0 } else { Int(record.incident.effort) })
+  shift.start <= now
+    and shift.end - expires >= team.policy.min_stay
+    and workload.values().sum(effort => Int(effort)) + extra <= person.limit
+    and every record in records {
+      every skill in record.incident.skills { person.skills.has(skill) }
+    }
+}
