@@ -1,5 +1,6 @@
 // A small team for the tests. Everyone is on UTC, so minute 480 is 08:00 on the first day.
 import ./ledger { Ledger }
+import ./offer { Offer, OfferId }
 import ./record { Incident, Record }
 import ./rota { Rota, parse_shift }
 import ./team { Person, PersonId, Policy, Region, Team }
@@ -41,4 +42,10 @@ pub fn ledger_of(region: Int, incidents: [Incident]) -> Ledger {
   var ledger = Ledger(region)
   for opened in incidents { ledger.learn(Record(opened)) }
   ledger
+}
+
+// An offer that Aiko's node makes at 07:00.
+pub fn offer_of(number: Int, to: PersonId, incidents: [Incident]) -> Offer {
+  records = incidents.map(opened => Record(opened))
+  Offer { id: OfferId { region: 0, number }, from: aiko, to, records, expires: 435 }
 }
