@@ -1,4 +1,5 @@
 // A small team for the tests. Everyone is on UTC, so minute 480 is 08:00 on the first day.
+import ./inbox { Acceptance, Inbox }
 import ./ledger { Ledger }
 import ./offer { Offer, OfferId }
 import ./record { Incident, Record }
@@ -48,4 +49,12 @@ pub fn ledger_of(region: Int, incidents: [Incident]) -> Ledger {
 pub fn offer_of(number: Int, to: PersonId, incidents: [Incident]) -> Offer {
   records = incidents.map(opened => Record(opened))
   Offer { id: OfferId { region: 0, number }, from: aiko, to, records, expires: 435 }
+}
+
+pub fn acceptance_of(offer: Offer) -> Acceptance {
+  var inbox = Inbox()
+  _ = inbox.receive(small_team(), offer, Map(), 421)
+  some(:accepted(yes)) =
+    inbox.answer(small_team(), offer, true, Map(), 425) else panic("the successor is fit")
+  yes
 }

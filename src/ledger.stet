@@ -1,7 +1,9 @@
 // One node's copies of the records. They change only in the ways that agreement.stet allows for.
+import ./inbox { Acceptance }
 import ./minutes { Minute }
+import ./offer { Offer, Workload }
 import ./record { IncidentId, Record, Update }
-import ./team { RegionId }
+import ./team { PersonId, RegionId }
 
 pub type Ledger {
   pub readonly region: RegionId,
@@ -62,4 +64,112 @@ pub fn Ledger.kept(self) -> List<IncidentId> {
   claim every id in @open { @records[id].keeper() != @region or result.has(id) }
 
   @open.keys().filter(id => @records[id].keeper() == @region)
+}
+
+// For another region's person, this is only as recent as this node's copies.
+pub fn Ledger.workload(self, person: PersonId) -> Workload {
+  claim every id in @open {
+    @records[id].holder() != person or result.get(id) == @records[id].incident.effort
+  }
+
+  var workload: Workload = Map()
+  for id in @open {
+    if @records[id].holder() == person { workload[id] = @records[id].incident.effort }
+  }
+
+  workload
+}
+
+// Why an offer no longer stands.
+pub table Lapse     | reason: Str {
+  expired           | "no answer came in time"
+  incidents_changed | "the set of incidents changed"
+  notes_changed     | "the notes changed"
+}
+
+pub fn Ledger.lapse(self, offer: Offer, now: Minute) -> Lapse? {
+  claim (result is none) == @still_stands(offer, now)
+
+  if now >= offer.expires { return :expired }
+  if not offer.records.all(shown => @may_offer(shown.id(), offer.from, now)) {
+    return :incidents_changed
+  }
+
+  if @open.any(id => leaves_behind(offer, @records[id])) { return :incidents_changed }
+  if offer.records.any(shown => @records[shown.id()].notes() != shown.notes()) {
+    return :notes_changed
+  }
+
+  none
+}
+
+fn Ledger.may_offer(self, id: IncidentId, from: PersonId, now: Minute) -> Bool {
+  @may_write(id, now) and @records[id].holder() == from
+}
+
+fn leaves_behind(offer: Offer, record: Record) -> Bool {
+  record.holder() == offer.from
+    and offer.records.any(shown => shown.incident.is_related_to(record.incident))
+    and not offer.has(record.id())
+}
+
+pub spec fn Ledger.still_stands(self, offer: Offer, now: Minute) -> Bool {
+  is_as_shown = every shown in offer.records {
+    @records.get(shown.id()) is some(own)
+      and own.may_write(@region, now)
+      and own.holder() == offer.from
+      and own.notes() == shown.notes()
+  }
+
+  is_whole = every id in @open {
+    every shown in offer.records {
+      if @records[id].holder() == offer.from
+          and shown.incident.is_related_to(@records[id].incident) {
+        offer.has(id)
+      }
+    }
+  }
+
+  now < offer.expires and is_as_shown and is_whole
+}
+
+// The one place where responsibility moves. It moves all of the offer's incidents, or none.
+pub fn Ledger.hand_over(edit self, yes: Acceptance, now: Minute) -> Bool {
+  claim result == (yes.at <= now and (old self).still_stands(yes.offer, now))
+  claim every id: IncidentId {
+    if result and yes.offer.has(id) {
+      @records.get(id) == (old @records)[id].handed_over(@region, now, yes.offer.to, yes.at)
+    } else {
+      @records.get(id) == (old @records).get(id)
+    }
+  }
+
+  offer = yes.offer
+  if now < yes.at or @lapse(offer, now) is not none { return false }
+  moved =
+    offer.records.map(shown => @records[shown.id()].handed_over(@region, now, offer.to, yes.at))
+  @store_all(moved)
+  true
+}
+
+fn Ledger.store_all(edit self, records: [Record]) {
+  claim every id: IncidentId {
+    if records.any(record => record.id() == id) {
+      any record in records { record.id() == id and @records.get(id) == record }
+    } else {
+      @records.get(id) == (old @records).get(id)
+    }
+  }
+
+  for done, next in records {
+    invariant every id: IncidentId {
+      if records[..done].any(record => record.id() == id) {
+        any record in records { record.id() == id and @records.get(id) == record }
+      } else {
+        @records.get(id) == (old @records).get(id)
+      }
+    }
+
+    @store(next)
+  }
 }

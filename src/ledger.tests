@@ -1,4 +1,4 @@
-import ./fixtures { bo, incident, ledger_of }
+import ./fixtures { acceptance_of, aiko, bo, cleo, incident, ledger_of, offer_of }
 
 test "only the keeper can write" {
   var east = ledger_of(0, [incident(0)]), middle = ledger_of(1, [incident(0)])
@@ -19,4 +19,42 @@ test "a copy that arrives late undoes nothing" {
   expect middle.update(0, 440, :resolved)
   middle.learn(moved)
   expect middle.kept().is_empty() and not middle.records[0].is_open()
+}
+
+test "an acceptance moves every incident in its offer, once" {
+  pair = [incident(0, "pay"), incident(1, "pay")]
+  var east = ledger_of(0, [pair[0], pair[1], incident(2)])
+  expect east.hand_over(acceptance_of(offer_of(1, bo, pair)), 430)
+  expect not east.hand_over(acceptance_of(offer_of(2, each(bo, cleo), pair)), 431)
+  expect east.workload(bo).keys() == [0, 1] and east.workload(aiko).keys() == [2]
+}
+
+test "an acceptance doesn't count once its offer has expired" {
+  var east = ledger_of(0, [incident(0)])
+  yes = acceptance_of(offer_of(1, bo, [incident(0)]))
+  expect not east.hand_over(yes, 435)
+  expect east.hand_over(yes, 434)
+}
+
+test "a change to one incident holds back the whole offer" {
+  pair = [incident(0, "pay"), incident(1, "pay")]
+  offer = offer_of(1, bo, pair)
+  var east = ledger_of(0, pair)
+  (update, lapse) =
+    each((Update.noted("worse"), Lapse.notes_changed), (Update.resolved, Lapse.incidents_changed))
+  expect east.update(1, 426, update)
+  expect east.lapse(offer, 430) == lapse
+  expect not east.hand_over(acceptance_of(offer), 430)
+  expect east.workload(bo).is_empty()
+}
+
+test "a related incident that opened meanwhile isn't left behind" {
+  east = ledger_of(0, [incident(0, "pay"), incident(1, "pay")])
+  expect east.lapse(offer_of(1, bo, [incident(0, "pay")]), 430) == :incidents_changed
+}
+
+test "an escalation or a response doesn't call for a fresh acceptance" {
+  var east = ledger_of(0, [incident(0)])
+  expect east.update(0, 426, each(:escalated, :responded))
+  expect east.hand_over(acceptance_of(offer_of(1, bo, [incident(0)])), 430)
 }

@@ -9,6 +9,8 @@ pub data OfferId { region: RegionId, number: Int }
 // `records` are what the successor is shown, notes and all.
 pub data Offer { id: OfferId, from: PersonId, to: PersonId, records: List<Record>, expires: Minute }
 
+pub fn Offer.has(self, id: IncidentId) -> Bool { @records.any(record => record.id() == id) }
+
 pub table Refusal | reason: Str {
   unskilled       | "lacks a skill"
   leaving_soon    | "won't be around long enough"
