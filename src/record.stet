@@ -62,6 +62,11 @@ pub fn Record.notes(self) -> List<Text> {
   @entries.filter_map(entry => if entry.act is :updated(:noted(note)) { note } else { none })
 }
 
+// Returns when the response clock stopped. Resolving an incident counts as responding to it.
+pub fn Record.responded(self) -> Minute? {
+  @entries.first_where(entry => entry.act is :updated(:responded | :resolved))?.at
+}
+
 // Returns none if the incident wasn't open in that minute.
 pub fn Record.holder_at(self, minute: Minute) -> PersonId? {
   claim (result is not none)

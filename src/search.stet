@@ -1,0 +1,175 @@
+// The holder's side of a handover: whom to offer what, and when to give up on them.
+//
+// This module only proposes. The successor's inbox checks that they're fit, and the ledger checks
+// that their acceptance still stands.
+import ./ledger { Lapse, Ledger }
+import ./minutes { Minute }
+import ./offer { Offer, OfferId, Workload, add_to, objection }
+import ./record { IncidentId, Record }
+import ./team { PersonId, Team }
+
+// Names the incidents that move together, which are all that one person holds of a group.
+data Bundle { holder: PersonId, topic: Topic }
+type Topic = group(Text) | lone(IncidentId)
+
+fn topic_of(record: Record) -> Topic {
+  if record.incident.group is some(name) { :group(name) } else { :lone(record.id()) }
+}
+
+fn bundle_of(record: Record) -> Bundle {
+  Bundle { holder: record.holder(), topic: topic_of(record) }
+}
+
+// How things stand with someone who was offered a bundle, and since when.
+type Contact = asked(Minute) | silent(Minute) | refused(Minute)
+type Contacts = Map<PersonId, Contact>
+
+pub type Search {
+  pub readonly pending: Map<OfferId, Offer> = Map(),
+  contacts: Map<Bundle, Contacts> = Map(),
+  offers_made: Int = 0,
+}
+
+pub fn Search.new() -> Search { Search {} }
+
+// Only the count survives an outage, so that an old answer can't be taken for a new offer's.
+pub fn Search.restart(edit self) { self = Search { offers_made: @offers_made } }
+
+// Makes an offer for each bundle that needs one and has a taker. The most urgent chooses first.
+pub fn Search.make_offers(edit self, team: Team, ledger: Ledger, now: Minute) -> List<Offer> {
+  leaving = ledger.kept()
+    .filter(id => team.minutes_left(ledger.records[id].holder(), now) <= team.policy.handover_lead)
+    .sorted()
+    .map(id => ledger.records[id])
+
+  var bundles = leaving.group_by(bundle_of)
+  for _, offer in @pending { bundles.swap_remove(bundle_of(offer.records[0])) }
+  @contacts.retain(
+    (bundle, _) => team.minutes_left(bundle.holder, now) <= team.policy.handover_lead
+  )
+  if bundles.is_empty() { return [] }
+
+  expires = now + team.policy.reply_timeout
+  var candidates = @candidates(team, ledger, now), offers = List<Offer>()
+  for records in bundles.values().sorted_by(records => urgency(records)) {
+    bundle = bundle_of(records[0])
+    edit contacts = @contacts.get_or_insert(bundle, Map())
+    fit = candidates.filter_map((id, candidate) => {
+      is_fit = objection(team, id, candidate.workload, records, now, expires) is none
+      if is_fit and not has_just_refused(team, contacts.get(id), now) { id } else { none }
+    })
+
+    to = fit.min_by(id => rank(id, candidates[id], bundle.topic, contacts)) else continue
+    if contacts.get(to) is not some(:asked(_)) { contacts[to] = :asked(now) }
+    candidates[to].take_on(records)
+    @offers_made += 1
+    id = OfferId { region: ledger.region, number: @offers_made }
+    offer = Offer { id, from: bundle.holder, to, records, expires }
+    @pending[id] = offer
+    offers.push(offer)
+  }
+
+  offers
+}
+
+// Clocks that are still running come first, and then the one that's due soonest.
+fn urgency(records: [Record]) -> (Bool, Minute) {
+  records.map(record => (record.responded() is not none, record.incident.due)).min()
+    else panic("a bundle has an incident")
+}
+
+fn has_just_refused(team: Team, contact: Contact?, now: Minute) -> Bool {
+  contact is some(:refused(at)) and now < at + team.policy.reply_timeout
+}
+
+// What this node knows of someone who's on shift.
+type Candidate { minutes_left: Int, workload: Workload = Map(), topics: Set<Topic> = Set() }
+
+fn Candidate.take_on(edit self, records: [Record]) {
+  add_to(edit @workload, records)
+  for record in records { @topics.add(topic_of(record)) }
+}
+
+fn Search.candidates(self, team: Team, ledger: Ledger, now: Minute) -> Map<PersonId, Candidate> {
+  var candidates = Map<PersonId, Candidate>()
+  for id in team.everyone() {
+    minutes_left = team.minutes_left(id, now)
+    if minutes_left > 0 { candidates[id] = Candidate { minutes_left } }
+  }
+
+  for id in ledger.open {
+    record = ledger.records[id]
+    if edit candidates.get(record.holder()) is some(holder) { holder.take_on([record]) }
+  }
+
+  for _, offer in @pending {
+    if edit candidates.get(offer.to) is some(asked) { asked.take_on(offer.records) }
+  }
+
+  candidates
+}
+
+// The lowest rank is offered the bundle. Earlier fields matter more.
+data Rank {
+  turn: (Int, Minute),
+  is_region_silent: Bool,  // Their node may be down.
+  holds_nothing_related: Bool,
+  leaves_sooner: Int,
+  incidents: Int,
+}
+
+Rank is Ordered
+
+fn rank(id: PersonId, candidate: Candidate, topic: Topic, contacts: Contacts) -> Rank {
+  Rank {
+    // Fresh notes go to whoever was reading the old ones. Nobody who let an offer go has another
+    // until everyone else has had one.
+    turn: match contacts.get(id) {
+      some(:asked(since)) => (0, since)
+      none => (1, 0)
+      some(:silent(at) | :refused(at)) => (2, at)
+    },
+    is_region_silent: contacts.any(
+      (other, contact) => other.region == id.region and contact is :silent(_)
+    ),
+    holds_nothing_related: not candidate.topics.has(topic),
+    leaves_sooner: -candidate.minutes_left,
+    incidents: candidate.workload.size,
+  }
+}
+
+// Ends the offers that no longer stand, and returns them with the reasons.
+pub fn Search.withdraw_lapsed(
+  edit self,
+  team: Team,
+  ledger: Ledger,
+  now: Minute,
+) -> List<(Offer, Lapse)> {
+  lapsed = @pending.filter_map((_, offer) => ledger.lapse(offer, now).map(lapse => (offer, lapse)))
+  for (offer, _) in lapsed {
+    @pending.swap_remove(offer.id)
+
+    // Silence is timed from the first of a run of offers. Otherwise a stream of new notes would
+    // keep the bundle waiting on someone who isn't there.
+    edit contacts = @contacts_about(offer)
+    if contacts.get(offer.to) is some(:asked(since)) and now >= since + team.policy.reply_timeout {
+      contacts[offer.to] = :silent(now)
+    }
+  }
+
+  lapsed
+}
+
+pub fn Search.note_refusal(edit self, id: OfferId, now: Minute) {
+  offer = @pending.swap_remove(id) else return
+  @contacts_about(offer)[offer.to] = :refused(now)
+}
+
+pub fn Search.note_handover(edit self, id: OfferId) {
+  offer = @pending.swap_remove(id) else return
+  @contacts.swap_remove(bundle_of(offer.records[0]))
+}
+
+fn Search.contacts_about(edit self, offer: Offer) -> edit Contacts {
+  @contacts.get_or_insert(bundle_of(offer.records[0]), Map())
+}
