@@ -54,7 +54,7 @@ pub fn offer_of(number: Int, to: PersonId, incidents: [Incident]) -> Offer {
 pub fn acceptance_of(offer: Offer) -> Acceptance {
   var inbox = Inbox()
   _ = inbox.receive(small_team(), offer, Map(), 421)
-  some(:accepted(yes)) =
+  :accepted(yes) =
     inbox.answer(small_team(), offer, true, Map(), 425) else panic("the successor is fit")
   yes
 }

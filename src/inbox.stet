@@ -10,7 +10,7 @@ pub type Acceptance { pub readonly offer: Offer, pub readonly at: Minute }
 pub type State =
   | asked
   | accepted(Acceptance)  // The person's room is reserved until the offer is closed.
-  | refused(Refusal)
+  | refused
   | closed  // The node that made the offer has acted on it, or withdrawn it.
 
 pub data Request { offer: Offer, state: State }
@@ -48,18 +48,18 @@ fn Inbox.objection_to(self, team: Team, offer: Offer, held: Workload, now: Minut
   objection(team, offer.to, @with_promises(offer, held), offer.records, now, offer.expires)
 }
 
-pub type Arrival = ask | refuse(Refusal) | ignore
+pub type Arrival = ask | refuse(Refusal) | refuse_again | ignore
 
 // `held` is what the successor is responsible for now. An offer may arrive many times, but the
 // person is asked once.
 pub fn Inbox.receive(edit self, team: Team, offer: Offer, held: Workload, now: Minute) -> Arrival {
   if now >= offer.expires { return :ignore }
   if @requests.get(offer.id) is some(known) {
-    return if known.state is :refused(refusal) { :refuse(refusal) } else { :ignore }
+    return if known.state is :refused { :refuse_again } else { :ignore }
   }
 
   if @objection_to(team, offer, held, now) is some(refusal) {
-    @requests[offer.id] = Request { offer, state: :refused(refusal) }
+    @requests[offer.id] = Request { offer, state: :refused }
     return :refuse(refusal)
   }
 
@@ -71,8 +71,10 @@ pub fn Inbox.is_waiting_for(self, offer: Offer, now: Minute) -> Bool {
   now < offer.expires and @requests.get(offer.id) == Request { offer, state: :asked }
 }
 
-// Records a person's answer, or returns none if it comes too late. Their room is checked again,
-// since they may have taken on other work while they thought.
+pub type Outcome = accepted(Acceptance) | refused(Refusal) | too_late
+
+// Records a person's answer. Their room is checked again, since they may have taken on other work
+// while they thought.
 pub fn Inbox.answer(
   edit self,
   team: Team,
@@ -80,37 +82,32 @@ pub fn Inbox.answer(
   says_yes: Bool,
   held: Workload,
   now: Minute,
-) -> State? {
-  claim (result is some(:accepted(_)))
-    == (says_yes
-      and (old self).is_waiting_for(offer, now)
-      and is_fit(
-        team,
-        offer.to,
-        (old self).with_promises(offer, held),
-        offer.records,
-        now,
-        offer.expires,
-      ))
-  claim if result is some(:accepted(yes)) {
-    yes.offer == offer and yes.at == now and now < offer.expires
-  }
+) -> Outcome {
+  claim (result is :accepted(_)) == (says_yes and (old self).may_accept(team, offer, held, now))
+  claim if result is :accepted(yes) { yes.offer == offer and yes.at == now and now < offer.expires }
+  claim if result is :accepted(yes) { @requests[offer.id].state == :accepted(yes) }
 
-  claim if result is some(state) { @requests.get(offer.id) == Request { offer, state } }
-
-  if not @is_waiting_for(offer, now) { return none }
+  if not @is_waiting_for(offer, now) { return :too_late }
   refusal = if says_yes { @objection_to(team, offer, held, now) } else { Refusal.said_no }
-  state: State = match refusal {
-    some(reason) => :refused(reason)
-    none => :accepted(Acceptance { offer, at: now })
+  if refusal is some(reason) {
+    @requests[offer.id].state = :refused
+    return :refused(reason)
   }
 
-  @requests[offer.id].state = state
-  state
+  yes = Acceptance { offer, at: now }
+  @requests[offer.id].state = :accepted(yes)
+  :accepted(yes)
 }
 
-pub fn Inbox.close(edit self, id: OfferId) {
-  if edit @requests.get(id) is some(request) { request.state = :closed }
+pub spec fn Inbox.may_accept(self, team: Team, offer: Offer, held: Workload, now: Minute) -> Bool {
+  @is_waiting_for(offer, now)
+    and is_fit(team, offer.to, @with_promises(offer, held), offer.records, now, offer.expires)
+}
+
+// Returns the promise that this ends, if there was one.
+pub fn Inbox.close(edit self, id: OfferId) -> ignorable Acceptance? {
+  edit request = @requests.get(id) else return none
+  if replace(edit request.state, :closed) is :accepted(yes) { yes } else { none }
 }
 
 // A promise outlives its offer, because the handover may have happened without this node hearing.

@@ -16,8 +16,8 @@ pub type Ledger {
 
 pub fn Ledger.new(region: RegionId) -> Ledger { Ledger { region } }
 
-// Takes in a new incident, or a copy from another node.
-pub fn Ledger.learn(edit self, record: Record) {
+// Takes in a new incident, or a copy from another node. Returns false if it's old news.
+pub fn Ledger.learn(edit self, record: Record) -> ignorable Bool {
   claim @records[record.id()] == match (old @records).get(record.id()) {
     some(own) if not record.supersedes(own) => own
     else => record
@@ -28,8 +28,9 @@ pub fn Ledger.learn(edit self, record: Record) {
   }
 
   id = record.id()
-  if @records.get(id) is some(own) and not record.supersedes(own) { return }
+  if @records.get(id) is some(own) and not record.supersedes(own) { return false }
   @store(record)
+  true
 }
 
 pub fn Ledger.may_write(self, id: IncidentId, now: Minute) -> Bool {
@@ -150,6 +151,17 @@ pub fn Ledger.hand_over(edit self, yes: Acceptance, now: Minute) -> Bool {
     offer.records.map(shown => @records[shown.id()].handed_over(@region, now, offer.to, yes.at))
   @store_all(moved)
   true
+}
+
+pub fn Ledger.took_effect(self, yes: Acceptance) -> Bool {
+  record = @records.get(yes.offer.records[0].id()) else return false
+  record.entries.any(entry => entry.holder == yes.offer.to and entry.act == :handed_over(yes.at))
+}
+
+pub spec fn Ledger.has_same_holders(self, earlier: Ledger) -> Bool {
+  every id, record in earlier.records {
+    @records.get(id) is some(own) and own.holder() == record.holder()
+  }
 }
 
 fn Ledger.store_all(edit self, records: [Record]) {

@@ -1,0 +1,36 @@
+// All that a node puts out: messages for other nodes, and events for people.
+import ./escalation { Page }
+import ./inbox { Acceptance }
+import ./ledger { Lapse }
+import ./offer { Offer, OfferId, Refusal }
+import ./publisher { Receipt }
+import ./record { IncidentId, Record, Update }
+import ./team { PersonId, RegionId }
+
+// Any of these may be lost, delayed or repeated.
+pub type Message =
+  | offer(Offer)
+  | accepted(Acceptance)
+  | refused(OfferId)
+  // The offer is over. The records that are owed come along, so that room which was reserved is
+  // never released before the incidents that fill it have arrived.
+  | closed(OfferId, List<Record>)
+  | records(List<Record>)
+  | received(List<Receipt>)
+
+pub data Envelope { from: RegionId, to: RegionId, message: Message }
+
+pub type Event =
+  | updated(IncidentId, PersonId, Update)
+  | offered(Offer)
+  | asked(Offer)  // The successor is shown the offer.
+  | accepted(Offer)
+  | refused(Offer, Refusal)
+  | withdrawn(Offer, Lapse)
+  | handed_over(Offer)
+  // A successor learns from another node that the incident is theirs.
+  | informed(IncidentId, PersonId)
+  | released(Offer)  // A successor learns that their acceptance didn't count.
+  | paged(Page)
+
+pub data Output { envelopes: List<Envelope> = [], events: List<Event> = [] }

@@ -1,0 +1,202 @@
+// The rules that each region's node follows. It knows of other nodes only by their messages.
+//
+//   holder's node                        successor's node
+//     offer, with the notes       ->       checks that the person is fit, and asks them
+//     checks that it still stands <-       accepted, and their room is reserved
+//     writes the handover
+//     closed, with the record     ->       now keeps the record
+//
+// Each side repeats its last message until it hears the next.
+import ./escalation { Page, Watch, escalate_due, is_covered }
+import ./inbox { Acceptance, Inbox }
+import ./ledger { Ledger }
+import ./message { Envelope, Event, Message, Output }
+import ./minutes { Minute }
+import ./offer { Offer, OfferId, Refusal }
+import ./publisher { Publisher, receipt_for }
+import ./record { Incident, IncidentId, Record, Update }
+import ./search { Search }
+import ./team { RegionId, Team }
+
+pub type Node {
+  pub readonly team: Team,
+  pub readonly ledger: Ledger,
+  publisher: Publisher,
+  search: Search = Search(),
+  inbox: Inbox = Inbox(),
+  watch: Watch = Watch(),
+  has_news: Bool = false,  // Something was written since the last tick.
+  output: Output = Output {},
+}
+
+pub fn Node.new(take team: Team, region: RegionId) -> Node {
+  publisher = Publisher(region, team.regions.size)
+  Node { team, ledger: Ledger(region), publisher }
+}
+
+pub fn Node.take_output(edit self) -> Output { replace(edit @output, Output {}) }
+
+// An outage loses the offers that this node had open. The rest of its state is on its disk.
+pub fn Node.restart(edit self, now: Minute) {
+  claim identical(@ledger, old @ledger)
+
+  @search.restart()
+  @watch.restart(now)
+}
+
+pub fn Node.open(edit self, incident: Incident) { @ledger.learn(Record(incident)) }
+
+// The holder writes in the record. Returns false unless this node keeps it.
+pub fn Node.update(edit self, id: IncidentId, update: Update, now: Minute) -> Bool {
+  claim @ledger.has_same_holders(old @ledger)
+
+  if not @ledger.update(id, now, update) { return false }
+  @publish(id)
+  @report(:updated(id, @ledger.records[id].holder(), update))
+  true
+}
+
+// A person answers an offer that they were shown.
+pub fn Node.answer(edit self, offer: Offer, says_yes: Bool, now: Minute) {
+  claim identical(@ledger, old @ledger)
+
+  match @inbox.answer(@team, offer, says_yes, @ledger.workload(offer.to), now) {
+    :accepted(yes) => {
+      @report(:accepted(offer))
+      @send(offer.id.region, :accepted(yes))
+    }
+    :refused(refusal) => @refuse(offer, refusal)
+    :too_late => {}
+  }
+}
+
+pub fn Node.receive(edit self, envelope: Envelope, now: Minute) {
+  // Only an acceptance, or another node's copy of a record, can change the ledger.
+  claim envelope.message is :accepted(_) | :closed(_, _) | :records(_)
+    or identical(@ledger, old @ledger)
+
+  match envelope.message {
+    :offer(offer) => @consider(offer, now)
+    :accepted(yes) => @act_on(yes, now)
+    :refused(id) => @search.note_refusal(id, now)
+    :closed(id, records) => {
+      @learn(envelope.from, records)
+      @release(id)
+    }
+    :records(records) => @learn(envelope.from, records)
+    :received(receipts) => @publisher.confirm(envelope.from, receipts)
+  }
+}
+
+// Ends a minute, after its messages and its people's actions.
+pub fn Node.tick(edit self, now: Minute) {
+  // Time passing moves nothing, however long an offer has gone unanswered.
+  claim @ledger.has_same_holders(old @ledger)
+  claim every id, record in @ledger.records {
+    if @ledger.may_write(id, now) { is_covered(@team, record, now) }
+  }
+
+  @escalate(now)
+  @inbox.drop_expired(now)
+  for (offer, lapse) in @search.withdraw_lapsed(@team, @ledger, now) {
+    @report(:withdrawn(offer, lapse))
+    @send_closed(offer)
+  }
+
+  is_resend_due = now.floor_mod(@team.policy.resend_every) == 0
+  if is_resend_due { @resend_unanswered() }
+  if is_resend_due or @has_news { @send_records() }
+
+  for offer in @search.make_offers(@team, @ledger, now) {
+    @report(:offered(offer))
+    @send(offer.to.region, :offer(offer))
+  }
+}
+
+fn Node.consider(edit self, offer: Offer, now: Minute) {
+  match @inbox.receive(@team, offer, @ledger.workload(offer.to), now) {
+    :ask => @report(:asked(offer))
+    :refuse(refusal) => @refuse(offer, refusal)
+    :refuse_again => @send(offer.id.region, :refused(offer.id))
+    :ignore => {}
+  }
+}
+
+fn Node.refuse(edit self, offer: Offer, refusal: Refusal) {
+  @report(:refused(offer, refusal))
+  @send(offer.id.region, :refused(offer.id))
+}
+
+fn Node.act_on(edit self, yes: Acceptance, now: Minute) {
+  offer = yes.offer
+  if @search.pending.has(offer.id) {
+    // If the offer has lapsed, this minute's tick withdraws it.
+    if not @ledger.hand_over(yes, now) { return }
+    @search.note_handover(offer.id)
+    for record in offer.records { @publish(record.id()) }
+    @report(:handed_over(offer))
+  }
+
+  @send_closed(offer)
+}
+
+fn Node.learn(edit self, from: RegionId, records: [Record]) {
+  if records.is_empty() { return }
+  for record in records {
+    is_news = @ledger.learn(record)
+    if is_news and record.keeper() == @ledger.region {
+      @report(:informed(record.id(), record.holder()))
+    }
+  }
+
+  @send(from, :received(records.map(receipt_for)))
+}
+
+fn Node.release(edit self, id: OfferId) {
+  if @inbox.close(id) is some(yes) and not @ledger.took_effect(yes) {
+    @report(:released(yes.offer))
+  }
+}
+
+fn Node.escalate(edit self, now: Minute) {
+  for id in escalate_due(edit @ledger, @team, now) {
+    @publish(id)
+    @report(:paged(Page {
+      incident: id,
+      holder: @ledger.records[id].holder(),
+      cause: :no_successor,
+    }))
+  }
+
+  for page in @watch.pages_due(@team, @ledger, @publisher.unconfirmed_handovers(), now) {
+    @report(:paged(page))
+  }
+}
+
+fn Node.resend_unanswered(edit self) {
+  for offer in @search.pending.values() { @send(offer.to.region, :offer(offer)) }
+  for yes in @inbox.promises() { @send(yes.offer.id.region, :accepted(yes)) }
+}
+
+fn Node.send_records(edit self) {
+  @has_news = false
+  for peer in 0..@team.regions.size {
+    records = @publisher.owed_to(peer)
+    if not records.is_empty() { @send(peer, :records(records)) }
+  }
+}
+
+fn Node.send_closed(edit self, offer: Offer) {
+  @send(offer.to.region, :closed(offer.id, @publisher.owed_to(offer.to.region)))
+}
+
+fn Node.publish(edit self, id: IncidentId) {
+  @publisher.publish(@ledger.records[id])
+  @has_news = true
+}
+
+fn Node.send(edit self, to: RegionId, take message: Message) {
+  @output.envelopes.push(Envelope { from: @ledger.region, to, message })
+}
+
+fn Node.report(edit self, take event: Event) { @output.events.push(event) }
