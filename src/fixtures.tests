@@ -1,9 +1,11 @@
 // A small team for the tests. Everyone is on UTC, so minute 480 is 08:00 on the first day.
 import ./inbox { Acceptance, Inbox }
 import ./ledger { Ledger }
+import ./minutes { Span }
 import ./offer { Offer, OfferId }
 import ./record { Incident, Record }
 import ./rota { Rota, parse_shift }
+import ./scenario { Habits, Scenario, Story }
 import ./team { Person, PersonId, Policy, Region, Team }
 
 pub const aiko = PersonId { region: 0, seat: 0 }
@@ -57,4 +59,10 @@ pub fn acceptance_of(offer: Offer) -> Acceptance {
   :accepted(yes) =
     inbox.answer(small_team(), offer, true, Map(), 425) else panic("the successor is fit")
   yes
+}
+
+// Midnight to noon, with nothing going wrong.
+pub fn calm_morning(take stories: List<Story>) -> Scenario {
+  habits = Map.of(small_team().everyone(), id => (id, Habits { replies_in: 4 }))
+  Scenario { span: Span { start: 0, end: 720 }, team: small_team(), habits, stories }
 }

@@ -1,0 +1,82 @@
+import ./escalation { Cause }
+import ./fixtures { aiko, bo, calm_morning, cleo, dev, incident }
+import ./minutes { Span }
+import ./network { Fault }
+import ./record { Incident }
+import ./scenario { Outage, Step, Story }
+import ./team { PersonId }
+
+fn one_incident() -> Scenario { calm_morning([Story { incident: incident(0) }]) }
+
+fn handovers(scenario: Scenario) -> List<(Minute, PersonId)> {
+  run(scenario, 1)
+    .record(0).entries
+    .filter(entry => entry.act is :handed_over(_))
+    .map(entry => (entry.at, entry.holder))
+}
+
+fn pages(scenario: Scenario) -> List<(Minute, Cause)> {
+  run(scenario, 1).log
+    .filter_map(logged => if logged.event is :paged(page) { (logged.at, page.cause) } else { none })
+}
+
+test "on a calm day there's one handover and no page" {
+  expect handovers(one_incident()) == [(426, bo)] and pages(one_incident()).is_empty()
+}
+
+test "a colleague in the same region can take over with the network gone" {
+  var scenario = calm_morning([Story { incident: Incident { ..incident(0), first_holder: bo } }])
+  scenario.quality.loss_percent = 100
+  expect handovers(scenario) == [(366, cleo)]
+}
+
+test "when nobody answers, it stays with its holder and is escalated" {
+  var scenario = one_incident()
+  for _, edit habits in scenario.habits { habits.silent = [scenario.span] }
+  expect handovers(scenario).is_empty() and pages(scenario) == [(470, :no_successor)]
+}
+
+test "a refusal moves the offer on at once" {
+  var scenario = one_incident()
+  scenario.habits[bo].declines = [scenario.span]
+  expect handovers(scenario) == [(432, cleo)]
+}
+
+test "with no room it's escalated, and handed over once there's room" {
+  blocker = Incident { ..incident(1), effort: 3, first_holder: cleo, opened: 400 }
+  scenario = calm_morning([
+    Story { incident: Incident { ..incident(0), skills: ["net"] } },
+    Story { incident: blocker, steps: [Step { at: 500, update: :resolved }] },
+  ])
+  expect handovers(scenario) == [(507, cleo)] and pages(scenario) == [(470, :no_successor)]
+}
+
+test "an acceptance that's held up on the way doesn't count" {
+  var scenario = one_incident()
+  scenario.faults = [
+    Fault { sender: 1, receiver: 0, during: Span { start: 420, end: 440 }, effect: :delayed(12) },
+  ]
+  expect handovers(scenario) == [(441, dev)]
+}
+
+test "if the keeper is down as the shift ends, its backup pages" {
+  var scenario = one_incident()
+  scenario.outages = [Outage { region: 0, during: Span { start: 400, end: 520 } }]
+  scenario.stories[0].steps = [Step { at: 410, update: :noted("written in the dark") }]
+  expect pages(scenario) == [(480, :keeper_silent), (520, :no_successor)]
+  expect handovers(scenario) == [(526, bo)]
+  expect run(scenario, 1).record(0).notes() == ["written in the dark"]
+}
+
+test "if the successor's node goes down after their yes, the handover stands and is paged" {
+  var scenario = one_incident()
+  scenario.outages = [Outage { region: 1, during: Span { start: 426, end: 600 } }]
+  expect handovers(scenario) == [(426, bo)] and pages(scenario) == [(441, :unconfirmed)]
+  expect run(scenario, 1).node(1).ledger.kept() == [0]
+}
+
+test "an incident that no node has heard of is still its first holder's" {
+  var scenario = one_incident()
+  scenario.outages = List.filled_by(3, region => Outage { region, during: scenario.span })
+  expect run(scenario, 1).record(0).holder_at(700) == aiko
+}
