@@ -1,0 +1,141 @@
+// Audits whole runs against the rules in NOTES.md. It looks at what happened, and uses none of the
+// nodes' own checks.
+import ./minutes { Minute }
+import ./record { Entry, Record }
+import ./simulation { Simulation }
+import ./storms { storm }
+import ./team { PersonId }
+
+fn Simulation.all_records(self) -> List<Record> {
+  @scenario.stories.map(story => @record(story.incident.id))
+}
+
+fn check_agreement(run: Simulation, record: Record) {
+  var keepers = 0
+  for region in 0..run.scenario.team.regions.size {
+    own = run.node(region).ledger.records.get(record.id()) else continue
+    expect own.entries == record.entries[..own.entries.size]
+    expect own.incident == run.scenario.stories[record.id()].incident
+    if own.holder().region == region { keepers += 1 }
+  }
+
+  expect keepers <= 1
+}
+
+// What people were given as it opened may exceed their limit, but never what they took over.
+fn check_room(run: Simulation, records: [Record]) {
+  var taken_over = Map<PersonId, Int>()
+  for record in records {
+    if record.is_open() and record.entries.any(entry => entry.act is :handed_over(_)) {
+      taken_over.get_or_insert(record.holder(), 0) += record.incident.effort
+    }
+  }
+
+  for person, effort in taken_over { expect effort <= run.scenario.team.person(person).limit }
+}
+
+fn check_escalation(run: Simulation, record: Record, now: Minute) {
+  holder = record.holder_at(now) else return
+  shift = run.scenario.team.person(holder).rota.latest_shift(now)
+  if now < shift.end - 10 or run.scenario.is_down(holder.region, now) { return }
+  expect run.log.any(logged => {
+    logged.at >= shift.start
+      and logged.event is :paged(page)
+      and page.incident == record.id()
+      and page.holder == holder
+  })
+}
+
+fn notes_in(entries: [Entry]) -> List<Entry> {
+  entries.filter(entry => entry.act is :updated(:noted(_)))
+}
+
+fn check_handover(run: Simulation, record: Record, index: Int) {
+  entry = record.entries[index]
+  :handed_over(accepted) = entry.act else panic("the holder changed without a handover")
+
+  // They said yes, in time, to these very notes.
+  habits = run.scenario.habits[entry.holder]
+  expect not (habits.silent + habits.declines).any(span => span.has(accepted))
+  expect run.log.any(logged => {
+    :accepted(offer) = logged.event else return false
+    shown = offer.records.first_where(each => each.id() == record.id()) else return false
+    logged.at == accepted
+      and offer.to == entry.holder
+      and entry.at < offer.expires
+      and notes_in(shown.entries) == notes_in(record.entries[..index])
+  })
+
+  successor = run.scenario.team.person(entry.holder)
+  expect record.incident.skills.all(skill => successor.skills.has(skill))
+  expect successor.rota.minutes_left(entry.at) >= 120
+
+  giver = record.entries[index - 1].holder
+  for other in run.all_records() {
+    if record.incident.group is some(group) and other.incident.group == group {
+      expect other.holder_at(entry.at) != giver
+      if other.holder_at(entry.at - 1) == giver and other.holder_at(entry.at) is some(next) {
+        expect next == entry.holder
+      }
+    }
+  }
+}
+
+fn audit(seed: Int) -> Simulation {
+  var run = Simulation(storm(seed), seed), seen = List<List<PersonId?>>()
+  while not run.is_over() {
+    now = run.now
+    run.step()
+    records = run.all_records()
+    check_room(run, records)
+    for record in records {
+      check_agreement(run, record)
+      check_escalation(run, record, now)
+    }
+
+    seen.push(records.map(record => {
+      if record.is_open() and record.incident.opened <= now { record.holder() } else { none }
+    }))
+  }
+
+  for id, record in run.all_records() {
+    // Looking back gives the same answer as asking at the time did.
+    for minute, holders in seen { expect record.holder_at(minute) == holders[id] }
+    for index in 1..record.entries.size {
+      if record.entries[index].holder != record.entries[index - 1].holder {
+        check_handover(run, record, index)
+      }
+    }
+
+    // Every node has caught up on all but the last two hours.
+    settled = record.entries.count(entry => entry.at < run.now - 120)
+    for region in 0..run.scenario.team.regions.size {
+      expect run.node(region).ledger.records[id].revision() >= settled
+    }
+  }
+
+  run
+}
+
+test "the rules hold through storms, which reach every kind of trouble" {
+  set_time_limit(120s)
+  var tally = Map<Text, Int>()
+  for seed in 0..150 {
+    for logged in audit(seed).log {
+      match logged.event {
+        :withdrawn(_, lapse) => tally.increment(lapse.name)
+        :paged(page) => tally.increment(page.cause.name)
+        :refused(_, refusal) => tally.increment(refusal.name)
+        :handed_over(offer) =>
+          tally.increment(if offer.records.size > 1 { "together" } else { "alone" })
+        :released(_) => tally.increment("released")
+        else => {}
+      }
+    }
+  }
+
+  expect tally.keys().sorted() == [
+    "alone", "expired", "incidents_changed", "keeper_silent", "no_room", "no_successor",
+    "notes_changed", "released", "said_no", "together", "unconfirmed",
+  ]
+}
