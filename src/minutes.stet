@@ -48,3 +48,16 @@ pub fn format_length(length: Int) -> Text {
 
   if length < 60 { "{length}m" } else { "{length / 60}h{(length % 60).zero_pad(2)}m" }
 }
+
+// A minute as it's written in a file or on the command line.
+pub data Time { minute: Minute }
+
+pub Time is Shown {
+  fn text(self) -> Text { format(@minute) }
+}
+
+pub Time is FromText {
+  misfit = "must be a time in UTC, such as 2027-01-11 09:30"
+
+  fn read(text: Str) -> Time? { Time { minute: try parse(text) } }
+}

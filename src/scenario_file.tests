@@ -1,0 +1,59 @@
+const sample = `
+  {
+    "from": "1970-01-01 00:00", "until": "1970-01-01 12:00",
+    "policy": {"min_stay": 90}, "network": {"max_delay": 2},
+    "regions": [
+      {"name": "east", "utc_offset": "+09:00", "manager": "Emi",
+       "people": [{"name": "Aiko", "shifts": ["09:00-17:00"], "limit": 3}]},
+      {"name": "west", "utc_offset": "+01:00", "manager": "Wes",
+       "people": [{"name": "Bo", "shifts": ["08:00-16:00"], "limit": 2, "replies_in": 7}]}],
+    "incidents": [
+      {"name": "INC-1", "holder": "Aiko", "opened": "1970-01-01 01:00", "due": "1970-01-01 10:00",
+       "notes": [{"at": "1970-01-01 03:00", "text": "b"}, {"at": "1970-01-01 02:00", "text": "a"}],
+       "resolved": "1970-01-01 09:00"}],
+    "outages": [{"region": "west", "from": "1970-01-01 04:00", "until": "1970-01-01 05:00"}],
+    "link_faults": [{"sender": "east", "from": "1970-01-01 06:00", "until": "1970-01-01 07:00"}]
+  }
+  `
+
+test "names become ids, local shifts become UTC, and updates are put in order" {
+  scenario = parse(sample)
+  story = scenario.stories[0]
+  expect scenario.team.minutes_left(story.incident.first_holder, 60) == 420
+  expect story.steps.map(step => step.update) == [:noted("a"), :noted("b"), :resolved]
+  expect scenario.habits[PersonId { region: 1, seat: 0 }].replies_in == 7
+  expect scenario.team.policy == Policy { min_stay: 90 }
+  expect scenario.outages == [Outage { region: 1, during: Span { start: 240, end: 300 } }]
+  expect scenario.faults
+    == [Fault { sender: 0, receiver: none, during: Span { start: 360, end: 420 }, effect: :cut }]
+}
+
+fn complaint(good: Str, bad: Str) -> Text {
+  _ = parse(sample.replace(good, bad)) catch e { return e.message }
+  "accepted"
+}
+
+test "a mistake is refused, and named" {
+  expect complaint(`"holder": "Aiko"`, `"holder": "Al"`) == "no person is named Al"
+  expect complaint(`"region": "west"`, `"region": "up"`) == "no region is named up"
+  expect complaint(`"Bo"`, `"Aiko"`) == "more than one person is named Aiko"
+  expect complaint("+09:00", "9") == "east: utc_offset must look like +05:30"
+  expect complaint(`["09:00-17:00"]`, "[]") == "Aiko: needs a shift"
+  expect complaint("09:00-17:00", "9-5") == "Aiko: a shift must look like Mon-Fri 09:00-17:00"
+  expect complaint("01 01:00", "01 12:00") == "INC-1: must open during the run"
+  expect complaint("01 10:00", "01 00:59") == "INC-1: is due before it opens"
+  expect complaint("01 02:00", "01 00:59") == "INC-1: is updated before it opens"
+  expect complaint("01 03:00", "01 09:01") == "INC-1: is updated after it's resolved"
+  expect complaint("01 05:00", "01 04:00")
+    == "until 1970-01-01 04:00 isn't after from 1970-01-01 04:00"
+  expect complaint(`"sender"`, `"receiver": "east", "sender"`) == "east: has no link to itself"
+}
+
+test "a value that's out of range is refused, with its place" {
+  expect complaint(`"limit": 3`, `"limit": -1`).contains("regions[0].people[0].limit")
+  expect complaint(`"Emi"`, each(`" "`, `"a\nb"`, `"\u001b"`)).contains("must be a name")
+  expect complaint("01 12:00", "01 noon").contains("must be a time in UTC")
+  expect complaint(`"min_stay": 90`, `"min_stay": 60`).contains("less than min_stay")
+  expect complaint(`"max_delay": 2`, `"min_delay": 0`).contains("min_delay must be")
+  expect complaint("outages", "outtages").contains("outtages")
+}
