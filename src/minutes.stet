@@ -37,9 +37,12 @@ pub fn parse(text: Str) -> Minute? {
 }
 
 pub fn format(minute: Minute) -> Text {
-  date = time.date(Moment.from_seconds(minute * 60))
+  "{time.date(Moment.from_seconds(minute * 60))} {format_time_of_day(minute)}"
+}
+
+pub fn format_time_of_day(minute: Minute) -> Text {
   since_midnight = minute.floor_mod(day)
-  "{date} {(since_midnight / 60).zero_pad(2)}:{(since_midnight % 60).zero_pad(2)}"
+  "{(since_midnight / 60).zero_pad(2)}:{(since_midnight % 60).zero_pad(2)}"
 }
 
 // Writes a length of time, such as "45m" or "2h05m".

@@ -1,0 +1,113 @@
+// Timelines as text.
+import unicode
+import ./escalation { Page }
+import ./minutes { Minute, day, format, format_length }
+import ./record { Record }
+import ./team { PersonId, RegionId, Team }
+import ./timeline { Stretch, Timeline }
+
+pub fn timelines(team: Team, all: [Timeline]) -> Text {
+  (all.map(timeline => section(team, timeline)) + [summary(all)]).join("\n")
+}
+
+// Lists each incident that was open in this minute.
+pub fn holders_at(team: Team, all: [Timeline], minute: Minute) -> Text {
+  rows: List<List<Text>> = all.filter_map(timeline => {
+    record = timeline.record
+    stretch = try timeline.stretches.first_where(each => each.span.has(minute))
+    [
+      record.incident.name,
+      person(team, stretch.holder),
+      clock(record, minute),
+      hindrances(stretch).join("; "),
+    ]
+  })
+
+  if rows.is_empty() { "No incident was open.\n" } else { unicode.format_table(rows, []) }
+}
+
+fn section(team: Team, timeline: Timeline) -> Text {
+  record = timeline.record
+  var rows: List<List<Text>> = [["", "From (UTC)", "Until", "Responsible", "Clock"]]
+  for stretch in timeline.stretches {
+    start = stretch.span.start
+    rows.push([
+      "",
+      format(start),
+      format_near(stretch.span.end, start),
+      person(team, stretch.holder),
+      clock(record, start),
+      remarks(team, stretch).join("; "),
+    ])
+  }
+
+  "{heading(record)}\n{unicode.format_table(rows, [:left, :left, :right])}"
+}
+
+fn heading(record: Record) -> Text {
+  incident = record.incident
+  group = if incident.group is some(name) { " [{name}]" } else { "" }
+  response = match record.responded() {
+    some(at) if at <= incident.due => "met with {format_length(incident.due - at)} to spare"
+    some(at) => "missed by {format_length(at - incident.due)}"
+    none => "none yet"
+  }
+
+  state = if record.is_open() { "still open" } else { "resolved" }
+  "{incident.name}{group}: {state}; response due {format(incident.due)}, {response}"
+}
+
+// The response clock depends on when the incident is due, and not on who holds it.
+fn clock(record: Record, minute: Minute) -> Text {
+  if record.responded() is some(at) and at <= minute { return "stopped" }
+  left = record.incident.due - minute
+  if left >= 0 { "{format_length(left)} left" } else { "{format_length(-left)} over" }
+}
+
+fn remarks(team: Team, stretch: Stretch) -> List<Text> {
+  var words = List<Text>()
+  if stretch.accepted is some(at) { words.push("accepted {format_near(at, stretch.span.start)}") }
+  words
+    + hindrances(stretch)
+    + stretch.pages.map(((region, page)) => escalation(team, region, page))
+}
+
+fn hindrances(stretch: Stretch) -> List<Text> {
+  var words = List<Text>()
+  if stretch.hindrances.is_off_shift { words.push("off shift") }
+  if stretch.hindrances.is_node_down { words.push("node down") }
+  if stretch.hindrances.is_untold { words.push("not told yet") }
+  words
+}
+
+pub fn escalation(team: Team, region: RegionId, page: Page) -> Text {
+  place = team.regions[page.holder.region].name
+  why = match page.cause {
+    :no_successor => "no successor"
+    :unconfirmed => "{place} hasn't confirmed"
+    :keeper_silent => "no word from {place}"
+  }
+
+  "ESCALATED to {team.regions[region].manager} ({why})"
+}
+
+fn summary(all: [Timeline]) -> Text {
+  handovers = all.sum(each => each.stretches.count(stretch => stretch.accepted is not none))
+  escalated = all.count(each => each.stretches.any(stretch => not stretch.pages.is_empty()))
+  open = all.count(each => each.record.is_open())
+  incidents = all.size.with_noun("incident", "incidents")
+  "{incidents}, {escalated} escalated, {open} still open; {handovers.with_noun("handover", "handovers")}\n"
+}
+
+pub fn person(team: Team, id: PersonId) -> Text {
+  "{team.person(id).name} ({team.regions[id.region].name})"
+}
+
+// Leaves out the date if it's the same as the other time's.
+fn format_near(minute: Minute, other: Minute) -> Text {
+  if minute.floor_div(day) == other.floor_div(day) {
+    minutes.format_time_of_day(minute)
+  } else {
+    format(minute)
+  }
+}
