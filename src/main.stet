@@ -1,6 +1,7 @@
 import cli
 import io
 import system
+import ./diary
 import ./minutes { Time }
 import ./report
 import ./scenario { Scenario }
@@ -17,6 +18,7 @@ data Options {
 type Command =
   | timeline(scenario: cli.File)  // show who was responsible for each incident at every minute
   | who(scenario: cli.File, time: Time)  // show who was responsible at a time in UTC
+  | log(scenario: cli.File)  // show every offer, answer, note and escalation
 
 Options is cli.Cli { command as "COMMAND" }
 
@@ -34,6 +36,7 @@ fn output_of(options: Options) -> Text {
       run = simulation.run(loaded, options.seed)
       report.holders_at(run.scenario.team, timeline.all_of(run), time.minute)
     }
+    :log(file) => diary.text_of(simulation.run(load(file), options.seed))
   }
 }
 

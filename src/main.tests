@@ -2,6 +2,7 @@ import server/scenarios { CommandResult, run_command, write_file }
 
 const monday: Str = embed "../examples/bad-monday.json"
 const monday_timeline: Str = embed "../examples/bad-monday.timeline.txt"
+const monday_log: Str = embed "../examples/bad-monday.log.txt"
 
 fn with_tool(scene: fn()) {
   scenarios.run(main, autostart: false, files: [("monday", monday)], scene)
@@ -11,6 +12,12 @@ test "the example's timeline" with scenarios {
   with_tool(() => {
     expect run_command("timeline monday") == CommandResult { stdout: monday_timeline }
     expect run_command("timeline monday --seed 2").stdout != monday_timeline
+  })
+}
+
+test "the example's log" with scenarios {
+  with_tool(() => {
+    expect run_command("log monday") == CommandResult { stdout: monday_log }
   })
 }
 

@@ -1,0 +1,89 @@
+// All that happened in a run, in order, as text.
+import unicode
+import ./message { Event }
+import ./minutes { Minute }
+import ./offer { Offer }
+import ./record { IncidentId }
+import ./report
+import ./scenario { Scenario }
+import ./simulation { Simulation }
+import ./team { PersonId, RegionId }
+
+type Line { at: Minute, region: RegionId, text: Text }
+
+pub fn text_of(run: Simulation) -> Text {
+  given = run.scenario
+  events = run.log.map(logged => Line {
+    at: logged.at,
+    region: logged.region,
+    text: describe(given, logged.region, logged.event),
+  })
+
+  rows: List<List<Text>> = (outages(given) + openings(given) + events)
+    .sorted_by(line => line.at)
+    .map(line => [minutes.format(line.at), given.team.regions[line.region].name, line.text])
+  unicode.format_table(rows, [])
+}
+
+// Outages may overlap, so this looks for the minutes in which a node's state changes.
+fn outages(given: Scenario) -> List<Line> {
+  var lines = List<Line>()
+  for region in 0..given.team.regions.size {
+    var was_down = false
+    for at in given.span.start..given.span.end {
+      if given.is_down(region, at) == was_down { continue }
+      lines.push(Line {
+        at,
+        region,
+        text: if was_down { "the node is back" } else { "the node goes down" },
+      })
+
+      was_down = not was_down
+    }
+  }
+
+  lines
+}
+
+fn openings(given: Scenario) -> List<Line> {
+  given.stories.map(story => {
+    incident = story.incident
+    text = "{incident.name} opens with {name_of(given, incident.first_holder)}"
+    Line { at: incident.opened, region: incident.first_holder.region, text }
+  })
+}
+
+fn describe(given: Scenario, region: RegionId, event: Event) -> Text {
+  match event {
+    :updated(id, holder, update) => {
+      person = name_of(given, holder)
+      match update {
+        :noted(note) => "{person} notes on {title(given, id)}: {note}"
+        :responded => "{person} responds to {title(given, id)}"
+        :escalated => "{person} escalates {title(given, id)}"
+        :resolved => "{person} resolves {title(given, id)}"
+      }
+    }
+    :offered(offer) => "{label(given, offer)}: {name_of(given, offer.from)} offers {titles(offer)} to {name_of(given, offer.to)}"
+    :asked(offer) => about_successor(given, offer, "is asked")
+    :accepted(offer) => about_successor(given, offer, "accepts")
+    :refused(offer, refusal) => about_successor(given, offer, refusal.reason)
+    :withdrawn(offer, lapse) => "{label(given, offer)}: withdrawn, as {lapse.reason}"
+    :handed_over(offer) => about_successor(given, offer, "is now responsible for {titles(offer)}")
+    :released(offer) => about_successor(given, offer, "is told that the acceptance didn't count")
+    :informed(id, holder) => "{name_of(given, holder)} is told that {title(given, id)} is theirs"
+    :paged(page) => "{title(given, page.incident)} is {report.escalation(given.team, region, page)}"
+  }
+}
+
+fn about_successor(given: Scenario, offer: Offer, news: Str) -> Text {
+  "{label(given, offer)}: {name_of(given, offer.to)} {news}"
+}
+
+fn label(given: Scenario, offer: Offer) -> Text {
+  "{given.team.regions[offer.id.region].name}#{offer.id.number}"
+}
+
+fn name_of(given: Scenario, id: PersonId) -> Str { given.team.person(id).name }
+fn title(given: Scenario, id: IncidentId) -> Str { given.stories[id].incident.name }
+fn titles(offer: Offer) -> Text { offer.records.map(record => record.incident.name).join(", ") }
