@@ -3,8 +3,8 @@ import ./escalation { Page }
 import ./inbox { Acceptance }
 import ./ledger { Lapse }
 import ./offer { Offer, OfferId, Refusal }
-import ./publisher { Receipt }
-import ./record { IncidentId, Record, Update }
+import ./publisher { Batch, Receipt }
+import ./record { IncidentId, Update }
 import ./team { PersonId, RegionId }
 
 // Any of these may be lost, delayed or repeated.
@@ -14,8 +14,8 @@ pub type Message =
   | refused(OfferId)
   // The offer is over. The records that are owed come along, so that room which was reserved is
   // never released before the incidents that fill it have arrived.
-  | closed(OfferId, List<Record>)
-  | records(List<Record>)
+  | closed(OfferId, Batch)
+  | records(Batch)
   | received(List<Receipt>)
 
 pub data Envelope { from: RegionId, to: RegionId, message: Message }

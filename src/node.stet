@@ -13,7 +13,7 @@ import ./ledger { Ledger }
 import ./message { Envelope, Event, Message, Output }
 import ./minutes { Minute }
 import ./offer { Offer, OfferId, Refusal }
-import ./publisher { Publisher, receipt_for }
+import ./publisher { Batch, Publisher, receipt_for }
 import ./record { Incident, IncidentId, Record, Update }
 import ./search { Search }
 import ./team { RegionId, Team }
@@ -140,16 +140,16 @@ fn Node.act_on(edit self, yes: Acceptance, now: Minute) {
   @send_closed(offer)
 }
 
-fn Node.learn(edit self, from: RegionId, records: [Record]) {
+fn Node.learn(edit self, from: RegionId, records: Batch) {
   if records.is_empty() { return }
   for record in records {
-    is_news = @ledger.learn(record)
+    is_news = @ledger.learn(record.value)
     if is_news and record.keeper() == @ledger.region {
       @report(:informed(record.id(), record.holder()))
     }
   }
 
-  @send(from, :received(records.map(receipt_for)))
+  @send(from, :received(records.map(record => receipt_for(record.value))))
 }
 
 fn Node.release(edit self, id: OfferId) {

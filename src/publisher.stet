@@ -10,10 +10,13 @@ pub fn receipt_for(record: Record) -> Receipt {
   Receipt { incident: record.id(), revision: record.revision() }
 }
 
-pub type Publisher { owed: Map<RegionId, Map<IncidentId, Record>> }
+// These are shared, because a long outage has the same records sent again and again.
+pub type Batch = List<Frozen<Record>>
+
+pub type Publisher { owed: Map<RegionId, Map<IncidentId, Frozen<Record>>> }
 
 pub fn Publisher.new(own: RegionId, regions: Int) -> Publisher {
-  var owed = Map<RegionId, Map<IncidentId, Record>>()
+  var owed = Map<RegionId, Map<IncidentId, Frozen<Record>>>()
   for peer in 0..regions {
     if peer != own { owed[peer] = Map() }
   }
@@ -22,10 +25,11 @@ pub fn Publisher.new(own: RegionId, regions: Int) -> Publisher {
 }
 
 pub fn Publisher.publish(edit self, record: Record) {
-  for _, edit records in @owed { records[record.id()] = record }
+  written = Frozen.of(record)
+  for _, edit records in @owed { records[record.id()] = written }
 }
 
-pub fn Publisher.owed_to(self, peer: RegionId) -> List<Record> {
+pub fn Publisher.owed_to(self, peer: RegionId) -> Batch {
   if @owed.get(peer) is some(records) { records.values() } else { [] }
 }
 
@@ -44,7 +48,7 @@ pub fn Publisher.unconfirmed_handovers(self) -> List<Record> {
   var handed = List<Record>()
   for peer, records in @owed {
     for _, record in records {
-      if record.keeper() == peer { handed.push(record) }
+      if record.keeper() == peer { handed.push(record.value) }
     }
   }
 

@@ -8,9 +8,9 @@ test "a record is owed to each peer until it confirms that revision" {
   publisher.publish(moved)
 
   publisher.confirm(1, [receipt_for(noted)])
-  expect publisher.owed_to(1) == [moved] and publisher.unconfirmed_handovers() == [moved]
+  expect publisher.owed_to(1) == [Frozen.of(moved)] and publisher.unconfirmed_handovers() == [moved]
 
   publisher.confirm(1, [receipt_for(moved)])
-  expect publisher.owed_to(each(0, 1)).is_empty() and publisher.owed_to(2) == [moved]
+  expect publisher.owed_to(each(0, 1)).is_empty() and publisher.owed_to(2) == [Frozen.of(moved)]
   expect publisher.unconfirmed_handovers().is_empty()
 }
