@@ -39,18 +39,18 @@
 2027-01-11 15:20  Bengaluru  card-declines is ESCALATED to Meera (no successor)
 2027-01-11 15:20  Bengaluru  orders-db-lag is ESCALATED to Meera (no successor)
 2027-01-11 15:20  Bengaluru  Bengaluru#1: Dev offers card-declines, orders-db-lag to Bia
-2027-01-11 15:21  Recife     Bengaluru#1: Bia is asked
-2027-01-11 15:25  Recife     Bengaluru#1: Bia accepts
-2027-01-11 15:26  Bengaluru  Bengaluru#1: Bia is now responsible for card-declines, orders-db-lag
+2027-01-11 15:22  Recife     Bengaluru#1: Bia is asked
+2027-01-11 15:26  Recife     Bengaluru#1: Bia accepts
+2027-01-11 15:27  Bengaluru  Bengaluru#1: Bia is now responsible for card-declines, orders-db-lag
 2027-01-11 15:28  Recife     Bia is told that card-declines is theirs
 2027-01-11 15:28  Recife     Bia is told that orders-db-lag is theirs
 2027-01-11 16:30  Recife     Bia responds to card-declines
 2027-01-11 23:00  Recife     Recife#1: Bia offers card-declines, orders-db-lag to Aiko
 2027-01-11 23:01  Tokyo      Recife#1: Aiko is asked
 2027-01-11 23:05  Tokyo      Recife#1: Aiko accepts
-2027-01-11 23:07  Recife     Recife#1: Aiko is now responsible for card-declines, orders-db-lag
-2027-01-11 23:22  Recife     card-declines is ESCALATED to Rafa (Tokyo hasn't confirmed)
-2027-01-11 23:22  Recife     orders-db-lag is ESCALATED to Rafa (Tokyo hasn't confirmed)
+2027-01-11 23:06  Recife     Recife#1: Aiko is now responsible for card-declines, orders-db-lag
+2027-01-11 23:21  Recife     card-declines is ESCALATED to Rafa (Tokyo hasn't confirmed)
+2027-01-11 23:21  Recife     orders-db-lag is ESCALATED to Rafa (Tokyo hasn't confirmed)
 2027-01-11 23:38  Tokyo      Aiko is told that card-declines is theirs
 2027-01-11 23:38  Tokyo      Aiko is told that orders-db-lag is theirs
 2027-01-12 02:15  Tokyo      Aiko resolves card-declines

@@ -5,11 +5,11 @@ card-declines [checkout]: resolved; response due 2027-01-11 17:10, met with 40m 
   2027-01-11 07:14             13:50  Dev (Bengaluru)  9h56m left
   2027-01-11 13:50             15:00  Dev (Bengaluru)  3h20m left   node down
   2027-01-11 15:00             15:20  Dev (Bengaluru)  2h10m left   off shift; node down; ESCALATED to Luís (no word from Bengaluru)
-  2027-01-11 15:20             15:26  Dev (Bengaluru)  1h50m left   off shift; ESCALATED to Meera (no successor)
-  2027-01-11 15:26             15:28  Bia (Recife)     1h44m left   accepted 15:25; not told yet
-  2027-01-11 15:28             23:07  Bia (Recife)     1h42m left
-  2027-01-11 23:07             23:22  Aiko (Tokyo)     stopped      accepted 23:05; not told yet
-  2027-01-11 23:22             23:38  Aiko (Tokyo)     stopped      not told yet; ESCALATED to Rafa (Tokyo hasn't confirmed)
+  2027-01-11 15:20             15:27  Dev (Bengaluru)  1h50m left   off shift; ESCALATED to Meera (no successor)
+  2027-01-11 15:27             15:28  Bia (Recife)     1h43m left   accepted 15:26; not told yet
+  2027-01-11 15:28             23:06  Bia (Recife)     1h42m left
+  2027-01-11 23:06             23:21  Aiko (Tokyo)     stopped      accepted 23:05; not told yet
+  2027-01-11 23:21             23:38  Aiko (Tokyo)     stopped      not told yet; ESCALATED to Rafa (Tokyo hasn't confirmed)
   2027-01-11 23:38  2027-01-12 02:15  Aiko (Tokyo)     stopped
 
 orders-db-lag [checkout]: still open; response due 2027-01-12 06:20, none yet
@@ -19,11 +19,11 @@ orders-db-lag [checkout]: still open; response due 2027-01-12 06:20, none yet
   2027-01-11 07:14             13:50  Dev (Bengaluru)  23h06m left
   2027-01-11 13:50             15:00  Dev (Bengaluru)  16h30m left  node down
   2027-01-11 15:00             15:20  Dev (Bengaluru)  15h20m left  off shift; node down; ESCALATED to Luís (no word from Bengaluru)
-  2027-01-11 15:20             15:26  Dev (Bengaluru)  15h00m left  off shift; ESCALATED to Meera (no successor)
-  2027-01-11 15:26             15:28  Bia (Recife)     14h54m left  accepted 15:25; not told yet
-  2027-01-11 15:28             23:07  Bia (Recife)     14h52m left
-  2027-01-11 23:07             23:22  Aiko (Tokyo)     7h13m left   accepted 23:05; not told yet
-  2027-01-11 23:22             23:38  Aiko (Tokyo)     6h58m left   not told yet; ESCALATED to Rafa (Tokyo hasn't confirmed)
+  2027-01-11 15:20             15:27  Dev (Bengaluru)  15h00m left  off shift; ESCALATED to Meera (no successor)
+  2027-01-11 15:27             15:28  Bia (Recife)     14h53m left  accepted 15:26; not told yet
+  2027-01-11 15:28             23:06  Bia (Recife)     14h52m left
+  2027-01-11 23:06             23:21  Aiko (Tokyo)     7h14m left   accepted 23:05; not told yet
+  2027-01-11 23:21             23:38  Aiko (Tokyo)     6h59m left   not told yet; ESCALATED to Rafa (Tokyo hasn't confirmed)
   2027-01-11 23:38  2027-01-12 04:00  Aiko (Tokyo)     6h42m left
 
 vpn-drops: resolved; response due 2027-01-11 10:00, met with 35m to spare

@@ -6,9 +6,10 @@ import ./record { IncidentId, Record }
 import ./team { PersonId, RegionId, Team }
 
 pub type Cause =
-  | no_successor   // The keeper has found nobody, and the holder's shift is nearly over.
-  | unconfirmed    // The successor's node hasn't confirmed a handover.
-  | keeper_silent  // The holder's shift is over, and the backup has heard nothing from the keeper.
+  | no_successor  // The keeper has found nobody, and the holder's shift is nearly over.
+  | unconfirmed   // The successor's node hasn't confirmed a handover.
+  // The holder's shift is over, and another node has heard nothing from the keeper.
+  | keeper_silent
 
 // `holder` is who's responsible, as far as the node that pages knows.
 pub data Page { incident: IncidentId, holder: PersonId, cause: Cause }
@@ -61,16 +62,46 @@ pub fn escalate_due(edit ledger: Ledger, team: Team, now: Minute) -> List<Incide
   escalated
 }
 
-// A node that's down can't escalate, so the next region in the list watches over its incidents.
-fn backup_of(team: Team, region: RegionId) -> RegionId { (region + 1) % team.regions.size }
+// A page, with the minute of the handover or the shift's end that it's about.
+pub data Alarm { page: Page, about: Minute }
+
+fn alarm_for(record: Record, cause: Cause, about: Minute) -> Alarm {
+  Alarm { page: Page { incident: record.id(), holder: record.holder(), cause }, about }
+}
+
+// A node that's down can't escalate, so the others watch over its incidents. They take turns, in
+// the order of the team's list, which gives each the time to hear that an earlier one has paged.
+fn silence_alarm(team: Team, watcher: RegionId, record: Record, now: Minute) -> Alarm? {
+  if record.keeper() == watcher or not is_due(team, record, now) { return none }
+  patience = team.policy.reply_timeout
+  shift_end = now + team.minutes_left(record.holder(), now)
+  first_turn = max(shift_end, record.incident.opened + patience)
+  earlier_watchers = (watcher - record.keeper() - 1).floor_mod(team.regions.size)
+  if now < first_turn + earlier_watchers * patience { return none }
+  alarm_for(record, :keeper_silent, shift_end)
+}
+
+fn handover_alarm(team: Team, ledger: Ledger, unconfirmed: Record, now: Minute) -> Alarm? {
+  handed = unconfirmed.latest().at
+  has_moved_on = ledger.records[unconfirmed.id()].supersedes(unconfirmed)
+  if has_moved_on or now < handed + team.policy.reply_timeout { return none }
+  alarm_for(unconfirmed, :unconfirmed, handed)
+}
 
 // Pages about incidents that other nodes keep. These can't be written in the record, so the watch
-// remembers each one, with the minute of the handover or the shift's end that it was about.
-pub type Watch { sent: Set<(Page, Minute)> = Set(), restarted: Minute? = none }
+// remembers them.
+pub type Watch {
+  // The alarms about keepers that are still silent, for the node to tell the other watchers.
+  pub readonly standing: List<Alarm> = [],
+  raised: Set<Alarm> = Set(),  // By this node or another.
+  restarted: Minute? = none,
+}
 
 pub fn Watch.new() -> Watch { Watch {} }
 
 pub fn Watch.restart(edit self, now: Minute) { @restarted = now }
+
+pub fn Watch.hear_of(edit self, alarms: [Alarm]) { @raised.extend(alarms) }
 
 // `unconfirmed` are the records that this node handed to another, and has no receipt for.
 pub fn Watch.pages_due(
@@ -80,36 +111,17 @@ pub fn Watch.pages_due(
   unconfirmed: [Record],
   now: Minute,
 ) -> List<Page> {
-  // After its own outage a node's copies are stale, so it lets the others bring it up to date
-  // first.
-  patience = team.policy.reply_timeout
-  if @restarted is some(at) and now < at + patience { return [] }
+  // After its own outage a node's copies are stale, so it first waits for news.
+  if @restarted is some(at) and now < at + team.policy.reply_timeout { return [] }
+
+  @standing =
+    ledger.open.filter_map(id => silence_alarm(team, ledger.region, ledger.records[id], now))
+  overdue = unconfirmed.filter_map(record => handover_alarm(team, ledger, record, now))
 
   var pages = List<Page>()
-  for record in unconfirmed {
-    handed = record.latest().at
-    has_moved_on = ledger.records[record.id()].supersedes(record)
-    if now >= handed + patience and not has_moved_on {
-      @page_once(edit pages, record, :unconfirmed, handed)
-    }
-  }
-
-  for id in ledger.open {
-    record = ledger.records[id]
-    if record.keeper() == ledger.region or backup_of(team, record.keeper()) != ledger.region {
-      continue
-    }
-
-    shift_end = now + team.minutes_left(record.holder(), now)
-    if now >= max(shift_end, record.incident.opened + patience) and is_due(team, record, now) {
-      @page_once(edit pages, record, :keeper_silent, shift_end)
-    }
+  for alarm in overdue + @standing {
+    if @raised.add(alarm) { pages.push(alarm.page) }
   }
 
   pages
-}
-
-fn Watch.page_once(edit self, edit pages: List<Page>, record: Record, cause: Cause, about: Minute) {
-  page = Page { incident: record.id(), holder: record.holder(), cause }
-  if @sent.add((page, about)) { pages.push(page) }
 }

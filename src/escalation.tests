@@ -35,23 +35,30 @@ test "an incident that opens with its holder off shift is escalated at once" {
   expect minutes_escalated(ledger_of(0, [at_night]), 900, day) == [900]
 }
 
-test "only the backup pages for a silent keeper, once, as the shift ends" {
-  var backup = Watch(), other = Watch()
-  expect backup.pages_until_noon(ledger_of(1, [incident(0)]), [], 60)
+test "the other nodes take turns to page for a silent keeper, once each" {
+  var watcher = Watch(), other = Watch()
+  expect watcher.pages_until_noon(ledger_of(1, [incident(0)]), [], 60)
     == [(480, Page { incident: 0, holder: aiko, cause: :keeper_silent })]
-  expect other.pages_until_noon(ledger_of(2, [incident(0)]), [], 60).is_empty()
+  expect other.pages_until_noon(ledger_of(2, [incident(0)]), [], 60).map(page => page.0) == [495]
 }
 
-test "the backup stays quiet if the keeper has escalated" {
-  var ledger = Ledger(1), backup = Watch()
+test "a watcher stays quiet if it hears that another has paged" {
+  var watcher = Watch(), other = Watch()
+  _ = watcher.pages_due(small_team(), ledger_of(1, [incident(0)]), [], 480)
+  other.hear_of(watcher.standing)
+  expect other.pages_until_noon(ledger_of(2, [incident(0)]), [], 481).is_empty()
+}
+
+test "a watcher stays quiet if the keeper has escalated" {
+  var ledger = Ledger(1), watcher = Watch()
   ledger.learn(Record(incident(0)).updated(0, 470, :escalated))
-  expect backup.pages_until_noon(ledger, [], 471).is_empty()
+  expect watcher.pages_until_noon(ledger, [], 471).is_empty()
 }
 
-test "a backup that has just restarted waits for news" {
-  var backup = Watch()
-  backup.restart(500)
-  expect backup.pages_until_noon(ledger_of(1, [incident(0)]), [], 500).map(page => page.0) == [515]
+test "a watcher that has just restarted waits for news" {
+  var watcher = Watch()
+  watcher.restart(500)
+  expect watcher.pages_until_noon(ledger_of(1, [incident(0)]), [], 500).map(page => page.0) == [515]
 }
 
 test "a handover that isn't confirmed is paged, unless the successor has written since" {

@@ -1,5 +1,5 @@
 // All that a node puts out: messages for other nodes, and events for people.
-import ./escalation { Page }
+import ./escalation { Alarm, Page }
 import ./inbox { Acceptance }
 import ./ledger { Lapse }
 import ./offer { Offer, OfferId, Refusal }
@@ -17,6 +17,7 @@ pub type Message =
   | closed(OfferId, Batch)
   | records(Batch)
   | received(List<Receipt>)
+  | paged(List<Alarm>)  // A manager knows of these, so no other node need page.
 
 pub data Envelope { from: RegionId, to: RegionId, message: Message }
 

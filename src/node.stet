@@ -85,6 +85,7 @@ pub fn Node.receive(edit self, envelope: Envelope, now: Minute) {
     }
     :records(records) => @learn(envelope.from, records)
     :received(receipts) => @publisher.confirm(envelope.from, receipts)
+    :paged(alarms) => @watch.hear_of(alarms)
   }
 }
 
@@ -104,7 +105,11 @@ pub fn Node.tick(edit self, now: Minute) {
   }
 
   is_resend_due = now.floor_mod(@team.policy.resend_every) == 0
-  if is_resend_due { @resend_unanswered() }
+  if is_resend_due {
+    @resend_unanswered()
+    @send_alarms()
+  }
+
   if is_resend_due or @has_news { @send_records() }
 
   for offer in @search.make_offers(@team, @ledger, now) {
@@ -176,6 +181,13 @@ fn Node.escalate(edit self, now: Minute) {
 fn Node.resend_unanswered(edit self) {
   for offer in @search.pending.values() { @send(offer.to.region, :offer(offer)) }
   for yes in @inbox.promises() { @send(yes.offer.id.region, :accepted(yes)) }
+}
+
+fn Node.send_alarms(edit self) {
+  if @watch.standing.is_empty() { return }
+  for peer in 0..@team.regions.size {
+    if peer != @ledger.region { @send(peer, :paged(@watch.standing)) }
+  }
 }
 
 fn Node.send_records(edit self) {

@@ -34,10 +34,25 @@ fn check_room(run: Simulation, records: [Record]) {
   for person, effort in taken_over { expect effort <= run.scenario.team.person(person).limit }
 }
 
+// Every node has had its turn, and one that has the whole record has been up for a while.
+fn is_noticeable(run: Simulation, record: Record, shift_end: Minute, now: Minute) -> Bool {
+  patience = run.scenario.team.policy.reply_timeout
+  regions = List.filled_by(run.scenario.team.regions.size, region => region)
+  now >= max(shift_end, record.incident.opened) + regions.size * patience
+    and regions.any(region => {
+      was_down = List.filled_by(patience + 1, ago => run.scenario.is_down(region, now - ago))
+      not was_down.has(true) and run.node(region).ledger.records.get(record.id()) == record
+    })
+}
+
 fn check_escalation(run: Simulation, record: Record, now: Minute) {
   holder = record.holder_at(now) else return
   shift = run.scenario.team.person(holder).rota.latest_shift(now)
-  if now < shift.end - 10 or run.scenario.is_down(holder.region, now) { return }
+  if now < shift.end - 10 { return }
+  if run.scenario.is_down(holder.region, now) and not is_noticeable(run, record, shift.end, now) {
+    return
+  }
+
   expect run.log.any(logged => {
     logged.at >= shift.start
       and logged.event is :paged(page)

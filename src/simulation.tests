@@ -59,13 +59,20 @@ test "an acceptance that's held up on the way doesn't count" {
   expect handovers(scenario) == [(441, dev)]
 }
 
-test "if the keeper is down as the shift ends, its backup pages" {
+test "if the keeper is down as the shift ends, one other node pages" {
   var scenario = one_incident()
   scenario.outages = [Outage { region: 0, during: Span { start: 400, end: 520 } }]
   scenario.stories[0].steps = [Step { at: 410, update: :noted("written in the dark") }]
   expect pages(scenario) == [(480, :keeper_silent), (520, :no_successor)]
   expect handovers(scenario) == [(526, bo)]
   expect run(scenario, 1).record(0).notes() == ["written in the dark"]
+}
+
+test "the last node that's up still pages" {
+  var scenario = one_incident()
+  scenario.outages =
+    List.filled_by(2, region => Outage { region, during: Span { start: 400, end: 720 } })
+  expect pages(scenario) == [(495, :keeper_silent)]
 }
 
 test "if the successor's node goes down after their yes, the handover stands and is paged" {
