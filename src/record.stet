@@ -122,3 +122,24 @@ pub fn Record.handed_over(
 
 // Says whether a node should take this copy, which it was sent, in place of its own.
 pub fn Record.supersedes(self, own: Record) -> Bool { @revision() > own.revision() }
+
+// Comparing `notes` can't miss a new one, even if it repeats the last word for word.
+pub proof fn a_note_always_shows(record: Record, now: Minute, note: Text) {
+  require record.may_write(record.keeper(), now)
+
+  claim record.updated(record.keeper(), now, :noted(note)).notes() == record.notes() + [note]
+}
+
+// Handing an incident over doesn't change who was responsible before.
+pub proof fn the_past_stays(
+  record: Record,
+  now: Minute,
+  to: PersonId,
+  accepted: Minute,
+  earlier: Minute,
+) {
+  require record.may_write(record.keeper(), now) and accepted <= now and earlier < now
+
+  claim record.handed_over(record.keeper(), now, to, accepted).holder_at(earlier)
+    == record.holder_at(earlier)
+}
