@@ -7,6 +7,8 @@
 - **When does a handover take effect?** Here, in the minute that the holder's node records the
   acceptance. The successor has said yes by then, but an outage can keep the confirmation from them.
 - **How long is "long enough"?** Here it's a fixed time that the team sets, two hours by default.
+- **Is a false alarm better than a missed one?** Here it is. A node can't tell a peer that's down
+  from one that it can't hear, so a node that's cut off pages about incidents that are in good hands.
 
 ## Rules that always hold
 1. Every open incident has exactly one responsible person, at every minute, and no two nodes tell
@@ -16,4 +18,35 @@
 4. An incident's clock never resets.
 5. Related incidents that one person holds move together, or not at all.
 6. Nobody takes over work that they lack the skills, the room or the time for.
-7. An incident that nobody has taken over is escalated before its holder's shift ends.
+7. An incident that nobody has taken over is escalated before its holder's shift ends. If their node
+   is down, any other that's up escalates it once the shift has ended.
+
+## Other rules
+- The first holder is whoever the scenario names, even if they're off shift, unskilled or full. So a
+  new incident can take someone over their limit, but an acceptance can't.
+- A successor must be on shift, and have `min_stay` left when the offer would expire. So shifts that
+  don't overlap mean an escalation, and then a late handover.
+- Shifts that touch or overlap are one shift. Offsets are fixed, with no daylight saving, and all
+  nodes agree on the time.
+- Running clocks choose a successor first, soonest due first. Earlier choices aren't rearranged to
+  make room for later ones.
+- The preferred successor is, in order: whoever was reading the previous notes, someone not yet asked
+  (or asked longest ago), someone in a region where nobody was silent, someone with a related
+  incident, whoever stays longest, and whoever holds fewest. They may be in the holder's own region.
+- Someone who refuses isn't asked about the same incidents again for `reply_timeout`.
+- A group is never split to make it fit. Related incidents with different holders move separately.
+- A new note, a resolution or a new related incident withdraws an offer. A response or an escalation
+  doesn't.
+- Room stays reserved from a yes until its outcome is heard, however long that takes.
+- A keeper escalates an incident once for each shift that ends with it in hand, and at once if it
+  opens with its holder off shift. A missed response is shown, but isn't a cause for escalation.
+- The region after a silent keeper in the list pages as the shift ends, though not within
+  `reply_timeout` of the incident's opening or its own restart. Each further region waits one more
+  `reply_timeout`, and stays quiet if it hears that another has paged.
+- A handover that the successor's node hasn't confirmed within `reply_timeout` is paged too.
+- A page goes to the manager of the region that sends it, and is never lost. One about an incident
+  that was already resolved is in the log, but not in the timeline.
+- An outage loses the node's open offers and the messages that reach it, but not its records.
+- A note, response or resolution waits while the keeper is down or hasn't been told of the handover,
+  and counts from when it's recorded. The clock stops at the response, or else at the resolution.
+- The timeline looks back with all the nodes' records in hand, so it knows what some didn't.
