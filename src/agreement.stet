@@ -48,6 +48,7 @@ fn World.write(edit self, region: RegionId, take next: Record) {
   // History is never rewritten.
   claim @history.continues(old @history)
 
+  // The writer's copy is the whole history, so adding to it can't start a second branch.
   proof keeper_is_up_to_date(self, region)
   @copies[region] = next
   @history = next

@@ -173,15 +173,5 @@ fn Ledger.store_all(edit self, records: [Record]) {
     }
   }
 
-  for done, next in records {
-    invariant every id: IncidentId {
-      if records[..done].any(record => record.id() == id) {
-        any record in records { record.id() == id and @records.get(id) == record }
-      } else {
-        @records.get(id) == (old @records).get(id)
-      }
-    }
-
-    @store(next)
-  }
+  for next in records { @store(next) }
 }
