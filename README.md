@@ -53,7 +53,7 @@ or a default may be left out.
 | link fault | a window, `sender`? and `receiver`? (any region if left out), and an extra `delay`?, without which the link is cut |
 
 A fortnight of 2,000 incidents among 120 people in 12 regions takes about 3 seconds. The time grows
-with how many are open at once, to over a minute if none of those is ever resolved.
+with how many are open at once, to about two minutes if none of those is ever resolved.
 
 ## What's proved, and what's tested
 Proved:
@@ -62,9 +62,9 @@ Proved:
 - With any number of nodes, and any loss, delay or repetition, all copies of a record are prefixes of
   one history, and no two nodes both believe that they keep it. This is proved of a model that calls
   the real record code (src/agreement.stet). That whole nodes keep to that model is tested.
-- A handover can only be written from an acceptance. An acceptance is made exactly when the person
-  says yes in time and has the skills, the room and enough of their shift left. Working out their
-  shift and gathering their workload are only tested.
+- An acceptance, which a node needs to write a handover, is made exactly when the person says yes to
+  an offer that's still waiting for them, and has the skills, the room and enough of their shift
+  left. Working out their shift and gathering their workload are only tested.
 - An acceptance moves all of its offer's incidents or none. It moves them exactly when the offer
   hasn't expired, they're still open with the same holder and the same notes, and none of that
   holder's related incidents would be left behind.
