@@ -1,3 +1,5 @@
+import ./calendar { Calendar, Duty, rota_for }
+
 fn rota_of(shifts: [Str], utc_offset: Int = 0) -> Rota {
   Rota(shifts.map(text => parse_shift(text) else panic("a test's shift is valid")), utc_offset)
 }
@@ -52,6 +54,28 @@ test "agrees with marking each hour of the week" (drawn: List<(Weekday, Hour, Le
       some(0) => expect left <= 0
       some(hours) => expect left == hours * 60
       none => expect left > week
+    }
+  }
+}
+
+type Offset = Int where -day <= it <= day
+
+test "agrees with a calendar, for any shifts, offset and time" (
+  first: Duty,
+  more: List<Duty>,
+  utc_offset: Offset,
+  from: i32,
+) {
+  duties = more + [first]
+  rota = rota_for(duties, utc_offset)
+  calendar = Calendar(duties, utc_offset)
+  for now in Int(from)..Int(from) + week by 97 {
+    if calendar.shift_at(now) is some(shift) {
+      for minute in [now, shift.start - 1, shift.start, shift.end - 1, shift.end] {
+        expect rota.latest_shift(minute) == calendar.shift_at(minute)
+      }
+    } else {
+      expect rota.minutes_left(now) > week
     }
   }
 }

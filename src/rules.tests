@@ -1,9 +1,9 @@
 // Audits whole runs against the rules in NOTES.md. It looks at what happened, and uses none of the
-// nodes' own checks.
+// nodes' own checks, nor their rotas.
 import ./minutes { Minute }
 import ./record { Entry, Record }
 import ./simulation { Simulation }
-import ./storms { storm }
+import ./storms { Calendars, Storm, storm }
 import ./team { PersonId }
 
 fn Simulation.all_records(self) -> List<Record> {
@@ -45,10 +45,10 @@ fn is_noticeable(run: Simulation, record: Record, shift_end: Minute, now: Minute
     })
 }
 
-fn check_escalation(run: Simulation, record: Record, now: Minute) {
+fn check_escalation(run: Simulation, calendars: Calendars, record: Record, now: Minute) {
   holder = record.holder_at(now) else return
-  shift = run.scenario.team.person(holder).rota.latest_shift(now)
-  if now < shift.end - 10 { return }
+  shift = calendars[holder].shift_at(now) else return
+  if now < shift.end - run.scenario.team.policy.escalation_lead { return }
   if run.scenario.is_down(holder.region, now) and not is_noticeable(run, record, shift.end, now) {
     return
   }
@@ -65,7 +65,7 @@ fn notes_in(entries: [Entry]) -> List<Entry> {
   entries.filter(entry => entry.act is :updated(:noted(_)))
 }
 
-fn check_handover(run: Simulation, record: Record, index: Int) {
+fn check_handover(run: Simulation, calendars: Calendars, record: Record, index: Int) {
   entry = record.entries[index]
   :handed_over(accepted) = entry.act else panic("the holder changed without a handover")
 
@@ -83,7 +83,9 @@ fn check_handover(run: Simulation, record: Record, index: Int) {
 
   successor = run.scenario.team.person(entry.holder)
   expect record.incident.skills.all(skill => successor.skills.has(skill))
-  expect successor.rota.minutes_left(entry.at) >= 120
+  if calendars[entry.holder].shift_at(accepted) is some(shift) {
+    expect shift.end - entry.at >= run.scenario.team.policy.min_stay
+  }
 
   giver = record.entries[index - 1].holder
   for other in run.all_records() {
@@ -97,7 +99,8 @@ fn check_handover(run: Simulation, record: Record, index: Int) {
 }
 
 fn audit(seed: Int) -> Simulation {
-  var run = Simulation(storm(seed), seed), seen = List<List<PersonId?>>()
+  Storm { scenario, calendars } = storm(seed)
+  var run = Simulation(scenario, seed), seen = List<List<PersonId?>>()
   while not run.is_over() {
     now = run.now
     run.step()
@@ -105,7 +108,7 @@ fn audit(seed: Int) -> Simulation {
     check_room(run, records)
     for record in records {
       check_agreement(run, record)
-      check_escalation(run, record, now)
+      check_escalation(run, calendars, record, now)
     }
 
     seen.push(records.map(record => {
@@ -118,7 +121,7 @@ fn audit(seed: Int) -> Simulation {
     for minute, holders in seen { expect record.holder_at(minute) == holders[id] }
     for index in 1..record.entries.size {
       if record.entries[index].holder != record.entries[index - 1].holder {
-        check_handover(run, record, index)
+        check_handover(run, calendars, record, index)
       }
     }
 

@@ -1,18 +1,22 @@
 // Random teams on bad days, for rules.tests.
 import random { Rng }
+import ./calendar { Calendar, Duty, rota_for }
 import ./minutes { Span, day }
 import ./network { Fault, Quality }
 import ./record { Incident }
-import ./rota { Rota, parse_shift }
 import ./scenario { Habits, Outage, Scenario, Step, Story }
-import ./team { Person, Policy, Region, Team }
+import ./team { Person, PersonId, Policy, Region, Team }
+
+// `calendars` say when each person works, so that an audit needn't ask the program.
+pub data Storm { scenario: Scenario, calendars: Calendars }
+pub type Calendars = Map<PersonId, Calendar>
 
 // Every outage and fault is over some hours before the run ends.
-pub fn storm(seed: Int) -> Scenario {
-  var rng = random.new(seed)
-  team = draw_team(edit rng)
+pub fn storm(seed: Int) -> Storm {
+  var rng = random.new(seed), calendars: Calendars = Map()
+  team = draw_team(edit rng, edit calendars)
   regions = team.regions.size
-  Scenario {
+  scenario = Scenario {
     span: Span { start: 0, end: day + 600 },
     team,
     habits: Map.of(team.everyone(), id => (id, draw_habits(edit rng))),
@@ -28,13 +32,26 @@ pub fn storm(seed: Int) -> Scenario {
       during: draw_span(edit rng),
     }),
   }
+
+  Storm { scenario, calendars }
 }
 
 const skills: List<Text> = ["db", "net"]
 
-fn draw_team(edit rng: Rng) -> Team {
+fn draw_team(edit rng: Rng, edit calendars: Calendars) -> Team {
   regions = List.filled_by(rng.between(1, 5), region => {
-    people = List.filled_by(rng.between(1, 4), _ => draw_person(edit rng, region * -180))
+    utc_offset = region * -180
+    people = List.filled_by(rng.between(1, 4), seat => {
+      duties = draw_duties(edit rng)
+      calendars[PersonId { region, seat }] = Calendar(duties, utc_offset)
+      Person {
+        name: "someone",
+        skills: rng.sample(skills, rng.between(1, 2)),
+        limit: u32(rng.below(7)),
+        rota: rota_for(duties, utc_offset),
+      }
+    })
+
     Region { name: "region {region}", manager: "manager", people }
   })
 
@@ -42,16 +59,8 @@ fn draw_team(edit rng: Rng) -> Team {
   Team { regions, policy }
 }
 
-fn draw_person(edit rng: Rng, utc_offset: Int) -> Person {
-  start = rng.below(24)
-  end = (start + rng.between(3, 10)) % 24
-  shift = parse_shift("{start.zero_pad(2)}:00-{end.zero_pad(2)}:00") else panic("a valid shift")
-  Person {
-    name: "someone",
-    skills: rng.sample(skills, rng.between(1, 2)),
-    limit: u32(rng.below(7)),
-    rota: Rota([shift], utc_offset),
-  }
+fn draw_duties(edit rng: Rng) -> List<Duty> {
+  [Duty { first_day: 0, start: rng.below(24) * 60, length: rng.between(3, 10) * 60 }]
 }
 
 fn draw_span(edit rng: Rng) -> Span {

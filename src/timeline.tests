@@ -33,7 +33,7 @@ test "it shows when a holder had gone off shift" {
 
 test "each open minute is in exactly one stretch, which names the record's holder" {
   seed = each(0..40)
-  run = simulation.run(storm(seed), seed)
+  run = simulation.run(storm(seed).scenario, seed)
   for timeline in all_of(run) {
     for minute in 0..run.now {
       named = timeline.stretches
