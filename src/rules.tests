@@ -1,7 +1,8 @@
 // Audits whole runs against the rules in NOTES.md. It looks at what happened, and uses none of the
 // nodes' own checks, nor their rotas.
 import ./minutes { Minute }
-import ./record { Entry, Record }
+import ./offer { Offer }
+import ./record { Entry, IncidentId, Record }
 import ./simulation { Simulation }
 import ./storms { Calendars, Storm, storm }
 import ./team { PersonId }
@@ -22,16 +23,27 @@ fn check_agreement(run: Simulation, record: Record) {
   expect keepers <= 1
 }
 
-// What people were given as it opened may exceed their limit, but never what they took over.
-fn check_room(run: Simulation, records: [Record]) {
-  var taken_over = Map<PersonId, Int>()
-  for record in records {
-    if record.is_open() and record.entries.any(entry => entry.act is :handed_over(_)) {
-      taken_over.get_or_insert(record.holder(), 0) += record.incident.effort
-    }
-  }
+// The minute of someone's latest yes, and all that they accepted in it.
+data LastYes { at: Minute, incidents: List<IncidentId> = [] }
 
-  for person, effort in taken_over { expect effort <= run.scenario.team.person(person).limit }
+fn note_yes(edit yeses: Map<PersonId, LastYes>, offer: Offer, now: Minute) {
+  if yeses.get(offer.to)?.at != now { yeses[offer.to] = LastYes { at: now } }
+  yeses[offer.to].incidents += offer.records.map(record => record.id())
+}
+
+// Only an incident that opened with someone after their latest yes may take them over their limit.
+fn check_room(run: Simulation, records: [Record], yeses: Map<PersonId, LastYes>, now: Minute) {
+  for person, yes in yeses {
+    effort = records.sum(record => {
+      is_new = record.incident.opened > yes.at
+        and not record.entries.any(entry => entry.act is :handed_over(_))
+      is_held = record.is_open() and record.holder() == person and not is_new
+      is_accepted = yes.at == now and yes.incidents.has(record.id())
+      if is_held or is_accepted { Int(record.incident.effort) } else { 0 }
+    })
+
+    expect effort <= run.scenario.team.person(person).limit
+  }
 }
 
 // Every node has had its turn, and one that has the whole record has been up for a while.
@@ -101,11 +113,17 @@ fn check_handover(run: Simulation, calendars: Calendars, record: Record, index: 
 fn audit(seed: Int) -> Simulation {
   Storm { scenario, calendars } = storm(seed)
   var run = Simulation(scenario, seed), seen = List<List<PersonId?>>()
+  var yeses = Map<PersonId, LastYes>()
   while not run.is_over() {
     now = run.now
+    logged_before = run.log.size
     run.step()
+    for logged in run.log[logged_before..] {
+      if logged.event is :accepted(offer) { note_yes(edit yeses, offer, now) }
+    }
+
     records = run.all_records()
-    check_room(run, records)
+    check_room(run, records, yeses, now)
     for record in records {
       check_agreement(run, record)
       check_escalation(run, calendars, record, now)
