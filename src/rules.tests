@@ -136,7 +136,10 @@ fn audit(seed: Int) -> Simulation {
 
   for id, record in run.all_records() {
     // Looking back gives the same answer as asking at the time did.
-    for minute, holders in seen { expect record.holder_at(minute) == holders[id] }
+    for elapsed, holders in seen {
+      expect record.holder_at(run.scenario.span.start + elapsed) == holders[id]
+    }
+
     for index in 1..record.entries.size {
       if record.entries[index].holder != record.entries[index - 1].holder {
         check_handover(run, calendars, record, index)

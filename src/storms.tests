@@ -1,7 +1,7 @@
 // Random teams on bad days, for rules.tests.
 import random { Rng }
 import ./calendar { Calendar, Duty, rota_for }
-import ./minutes { Span, day }
+import ./minutes { Minute, Span, day, week }
 import ./network { Fault, Quality }
 import ./record { Incident }
 import ./scenario { Habits, Outage, Scenario, Step, Story }
@@ -11,25 +11,26 @@ import ./team { Person, PersonId, Policy, Region, Team }
 pub data Storm { scenario: Scenario, calendars: Calendars }
 pub type Calendars = Map<PersonId, Calendar>
 
-// Every outage and fault is over some hours before the run ends.
+// A storm starts at any time of the week. Every outage and fault is over some hours before it ends.
 pub fn storm(seed: Int) -> Storm {
   var rng = random.new(seed), calendars: Calendars = Map()
+  start = rng.between(-week, week)
   team = draw_team(edit rng, edit calendars)
   regions = team.regions.size
   scenario = Scenario {
-    span: Span { start: 0, end: day + 600 },
+    span: Span { start, end: start + day + 600 },
     team,
-    habits: Map.of(team.everyone(), id => (id, draw_habits(edit rng))),
-    stories: List.filled_by(rng.between(1, 12), id => draw_story(edit rng, team, id)),
+    habits: Map.of(team.everyone(), id => (id, draw_habits(edit rng, start))),
+    stories: List.filled_by(rng.between(1, 12), id => draw_story(edit rng, start, team, id)),
     quality: Quality {
       max_delay: u32(rng.between(1, 9)),
       loss_percent: rng.below(40),
       repeat_percent: rng.below(40),
     },
-    faults: List.filled_by(rng.below(8), _ => draw_fault(edit rng, regions)),
+    faults: List.filled_by(rng.below(8), _ => draw_fault(edit rng, start, regions)),
     outages: List.filled_by(rng.below(8), _ => Outage {
       region: rng.below(regions),
-      during: draw_span(edit rng),
+      during: draw_span(edit rng, start),
     }),
   }
 
@@ -40,7 +41,7 @@ const skills: List<Text> = ["db", "net"]
 
 fn draw_team(edit rng: Rng, edit calendars: Calendars) -> Team {
   regions = List.filled_by(rng.between(1, 5), region => {
-    utc_offset = region * -180
+    utc_offset = rng.between(-12 * 4, 14 * 4) * 15
     people = List.filled_by(rng.between(1, 4), seat => {
       duties = draw_duties(edit rng)
       calendars[PersonId { region, seat }] = Calendar(duties, utc_offset)
@@ -55,30 +56,64 @@ fn draw_team(edit rng: Rng, edit calendars: Calendars) -> Team {
     Region { name: "region {region}", manager: "manager", people }
   })
 
-  policy = Policy { reply_timeout: rng.between(10, 30), resend_every: rng.between(1, 5) }
-  Team { regions, policy }
+  Team { regions, policy: draw_policy(edit rng) }
 }
 
-fn draw_duties(edit rng: Rng) -> List<Duty> {
-  [Duty { first_day: 0, start: rng.below(24) * 60, length: rng.between(3, 10) * 60 }]
-}
-
-fn draw_span(edit rng: Rng) -> Span {
-  start = rng.below(day)
-  longest = if rng.chance(0.5) { 10 } else { 240 }
-  Span { start, end: start + rng.between(1, longest) }
-}
-
-fn draw_habits(edit rng: Rng) -> Habits {
-  Habits {
-    replies_in: u32(rng.between(1, 12)),
-    silent: [draw_span(edit rng)],
-    declines: [draw_span(edit rng)],
+// Half of the gaps between the timings are narrow, since that's where the rules meet.
+fn draw_policy(edit rng: Rng) -> Policy {
+  escalation_lead = draw_length(edit rng, 45)
+  handover_lead = escalation_lead + draw_length(edit rng, 120)
+  Policy {
+    escalation_lead,
+    handover_lead,
+    min_stay: handover_lead + draw_length(edit rng, 180),
+    reply_timeout: rng.between(10, 30),
+    resend_every: rng.between(1, 5),
   }
 }
 
-fn draw_story(edit rng: Rng, team: Team, id: Int) -> Story {
-  opened = rng.below(day / 2)
+fn draw_duties(edit rng: Rng) -> List<Duty> {
+  first = draw_duty(edit rng)
+  after_first = first.start + first.length
+  match rng.below(12) {
+    0 => [
+      Duty { ..first, days: 7 },
+      Duty { first_day: 0, start: after_first % day, length: day - 1 },
+    ]
+    1..=2 => [first, Duty { ..first, start: (after_first + draw_length(edit rng, 90) - 1) % day }]
+    3..=5 => [first, draw_duty(edit rng)]
+    else => [first]
+  }
+}
+
+fn draw_duty(edit rng: Rng) -> Duty {
+  Duty {
+    first_day: rng.below(7),
+    days: if rng.chance(0.5) { 7 } else { rng.between(1, 6) },
+    start: rng.below(day),
+    length: rng.between(20, 600),
+  }
+}
+
+fn draw_length(edit rng: Rng, longest: Int) -> Int {
+  rng.between(1, if rng.chance(0.5) { 10 } else { longest })
+}
+
+fn draw_span(edit rng: Rng, run_start: Minute) -> Span {
+  start = run_start + rng.below(day)
+  Span { start, end: start + draw_length(edit rng, 240) }
+}
+
+fn draw_habits(edit rng: Rng, run_start: Minute) -> Habits {
+  Habits {
+    replies_in: u32(rng.between(1, 12)),
+    silent: [draw_span(edit rng, run_start)],
+    declines: [draw_span(edit rng, run_start)],
+  }
+}
+
+fn draw_story(edit rng: Rng, run_start: Minute, team: Team, id: Int) -> Story {
+  opened = run_start + rng.below(day / 2)
   incident = Incident {
     id,
     name: "INC-{id}",
@@ -95,6 +130,10 @@ fn draw_story(edit rng: Rng, team: Team, id: Int) -> Story {
     update: :noted("note {n}"),
   })
 
+  if rng.chance(0.5) {
+    steps.push(Step { at: opened + rng.below(day), update: :responded })
+  }
+
   if rng.chance(0.3) {
     steps.push(Step { at: opened + rng.below(day), update: :resolved })
   }
@@ -102,11 +141,11 @@ fn draw_story(edit rng: Rng, team: Team, id: Int) -> Story {
   Story { incident, steps: steps.sorted_by(step => step.at) }
 }
 
-fn draw_fault(edit rng: Rng, regions: Int) -> Fault {
+fn draw_fault(edit rng: Rng, run_start: Minute, regions: Int) -> Fault {
   Fault {
     sender: if rng.chance(0.7) { rng.below(regions) } else { none },
     receiver: if rng.chance(0.7) { rng.below(regions) } else { none },
-    during: draw_span(edit rng),
+    during: draw_span(edit rng, run_start),
     effect: if rng.chance(0.5) { :cut } else { :delayed(u32(rng.between(1, 120))) },
   }
 }

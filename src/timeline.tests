@@ -35,7 +35,7 @@ test "each open minute is in exactly one stretch, which names the record's holde
   seed = each(0..40)
   run = simulation.run(storm(seed).scenario, seed)
   for timeline in all_of(run) {
-    for minute in 0..run.now {
+    for minute in run.scenario.span.start..run.now {
       named = timeline.stretches
         .filter(stretch => stretch.span.has(minute))
         .map(stretch => stretch.holder)
