@@ -44,6 +44,8 @@
   `reply_timeout` of the incident's opening or its own restart. Each further region waits one more
   `reply_timeout`, and stays quiet if it hears that another has paged.
 - A handover that the successor's node hasn't confirmed within `reply_timeout` is paged too.
+- If someone's shift is ending and their node hasn't heard whether their yes counted, it pages, once
+  for each shift, since the incident may be theirs.
 - A page goes to the manager of the region that sends it, and is never lost. One about an incident
   that was already resolved is in the log, but not in the timeline.
 - An outage loses the node's open offers and the messages that reach it, but not its records.

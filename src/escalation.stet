@@ -2,6 +2,7 @@
 // one.
 import ./ledger { Ledger }
 import ./minutes { Minute }
+import ./offer { Offer }
 import ./record { IncidentId, Record }
 import ./team { PersonId, RegionId, Team }
 
@@ -10,8 +11,10 @@ pub type Cause =
   | unconfirmed   // The successor's node hasn't confirmed a handover.
   // The holder's shift is over, and another node has heard nothing from the keeper.
   | keeper_silent
+  // A successor's shift is nearly over, and their node hasn't heard whether their yes counted.
+  | outcome_unknown
 
-// `holder` is who's responsible, as far as the node that pages knows.
+// `holder` is who's responsible, or may be, as far as the node that pages knows.
 pub data Page { incident: IncidentId, holder: PersonId, cause: Cause }
 
 // An incident is escalated once for each shift that ends with it still in hand.
@@ -88,6 +91,17 @@ fn handover_alarm(team: Team, ledger: Ledger, unconfirmed: Record, now: Minute) 
   alarm_for(unconfirmed, :unconfirmed, handed)
 }
 
+// The incidents may be the successor's already, and then no other node is going to escalate in
+// time.
+fn doubt_alarms(team: Team, awaited: Offer, now: Minute) -> List<Alarm> {
+  minutes_left = team.minutes_left(awaited.to, now)
+  if minutes_left > team.policy.escalation_lead { return [] }
+  awaited.records.map(record => Alarm {
+    page: Page { incident: record.id(), holder: awaited.to, cause: :outcome_unknown },
+    about: now + minutes_left,
+  })
+}
+
 // Pages about incidents that other nodes keep. These can't be written in the record, so the watch
 // remembers them.
 pub type Watch {
@@ -117,9 +131,19 @@ pub fn Watch.pages_due(
   @standing =
     ledger.open.filter_map(id => silence_alarm(team, ledger.region, ledger.records[id], now))
   overdue = unconfirmed.filter_map(record => handover_alarm(team, ledger, record, now))
+  @raise(overdue + @standing)
+}
 
+// `awaited` are the offers that this node's people have accepted, and whose outcome it hasn't
+// heard.
+pub fn Watch.pages_in_doubt(edit self, team: Team, awaited: [Offer], now: Minute) -> List<Page> {
+  @raise(awaited.flat_map(offer => doubt_alarms(team, offer, now)))
+}
+
+// Returns the pages of those that hadn't been raised before.
+fn Watch.raise(edit self, alarms: [Alarm]) -> List<Page> {
   var pages = List<Page>()
-  for alarm in overdue + @standing {
+  for alarm in alarms {
     if @raised.add(alarm) { pages.push(alarm.page) }
   }
 

@@ -2,7 +2,7 @@
 import ./inbox { Acceptance }
 import ./minutes { Minute }
 import ./offer { Offer, Workload }
-import ./record { IncidentId, Record, Update }
+import ./record { Entry, IncidentId, Record, Update }
 import ./team { PersonId, RegionId }
 
 pub type Ledger {
@@ -156,6 +156,21 @@ pub fn Ledger.hand_over(edit self, yes: Acceptance, now: Minute) -> Bool {
 pub fn Ledger.took_effect(self, yes: Acceptance) -> Bool {
   record = @records.get(yes.offer.records[0].id()) else return false
   record.entries.any(entry => entry.holder == yes.offer.to and entry.act == :handed_over(yes.at))
+}
+
+// Says whether this node's copies leave it open that the acceptance has counted, or will.
+pub fn Ledger.is_in_doubt(self, yes: Acceptance) -> Bool {
+  not yes.offer.records.any(shown => {
+    @records.get(shown.id()) is some(own) and own.entries.any(entry => settles(entry, yes))
+  })
+}
+
+fn settles(entry: Entry, yes: Acceptance) -> Bool {
+  match entry.act {
+    :updated(:resolved) => true
+    :handed_over(_) => entry.at >= yes.at
+    else => entry.at >= yes.offer.expires
+  }
 }
 
 pub spec fn Ledger.has_same_holders(self, earlier: Ledger) -> Bool {

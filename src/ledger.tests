@@ -58,3 +58,18 @@ test "an escalation or a response doesn't call for a fresh acceptance" {
   expect east.update(0, 426, each(:escalated, :responded))
   expect east.hand_over(acceptance_of(offer_of(1, bo, [incident(0)])), 430)
 }
+
+test "an acceptance is in doubt until a copy shows that it counted, or that it can't" {
+  first = Record(incident(0))
+  (heard, is_in_doubt) = each(
+    (first, true),
+    (first.updated(0, 434, :escalated), true),
+    (first.updated(0, 435, :escalated), false),
+    (first.updated(0, 422, :resolved), false),
+    (first.handed_over(0, 426, bo, 425), false),
+  )
+
+  var middle = Ledger(1)
+  middle.learn(heard)
+  expect middle.is_in_doubt(acceptance_of(offer_of(1, bo, [incident(0)]))) == is_in_doubt
+}

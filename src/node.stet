@@ -176,6 +176,13 @@ fn Node.escalate(edit self, now: Minute) {
   for page in @watch.pages_due(@team, @ledger, @publisher.unconfirmed_handovers(), now) {
     @report(:paged(page))
   }
+
+  for page in @watch.pages_in_doubt(@team, @awaited(), now) { @report(:paged(page)) }
+}
+
+// Returns the offers whose incidents may be with this node's people, though it hasn't been told.
+fn Node.awaited(self) -> List<Offer> {
+  @inbox.promises().filter(yes => @ledger.is_in_doubt(yes)).map(yes => yes.offer)
 }
 
 fn Node.resend_unanswered(edit self) {

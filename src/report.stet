@@ -86,6 +86,7 @@ pub fn escalation(team: Team, region: RegionId, page: Page) -> Text {
     :no_successor => "no successor"
     :unconfirmed => "{place} hasn't confirmed"
     :keeper_silent => "no word from {place}"
+    :outcome_unknown => "{team.person(page.holder).name} may have taken over"
   }
 
   "ESCALATED to {team.regions[region].manager} ({why})"

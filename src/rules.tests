@@ -175,6 +175,6 @@ test "the rules hold through storms, which reach every kind of trouble" {
 
   expect tally.keys().sorted() == [
     "alone", "expired", "incidents_changed", "keeper_silent", "no_room", "no_successor",
-    "notes_changed", "released", "said_no", "together", "unconfirmed",
+    "notes_changed", "outcome_unknown", "released", "said_no", "together", "unconfirmed",
   ]
 }

@@ -87,3 +87,19 @@ test "an incident that no node has heard of is still its first holder's" {
   scenario.outages = List.filled_by(3, region => Outage { region, during: scenario.span })
   expect run(scenario, 1).record(0).holder_at(700) == aiko
 }
+
+test "a successor who was never told is escalated by their own node, as their shift ends" {
+  // Aiko escalates at 470, and Cleo takes over at 507. Aiko's node dies before it can say so.
+  blocker = Incident { ..incident(1), effort: 3, first_holder: cleo, opened: 400 }
+  var scenario = calm_morning([
+    Story { incident: Incident { ..incident(0), skills: ["net"] } },
+    Story { incident: blocker, steps: [Step { at: 500, update: :resolved }] },
+  ])
+  scenario.span.end = 1000
+  scenario.faults = [
+    Fault { sender: 0, receiver: none, during: Span { start: 507, end: 508 }, effect: :cut },
+  ]
+  scenario.outages = [Outage { region: 0, during: Span { start: 508, end: 1000 } }]
+  expect handovers(scenario) == [(507, cleo)]
+  expect pages(scenario) == [(470, :no_successor), (830, :outcome_unknown)]
+}
