@@ -9,6 +9,8 @@
 - **How long is "long enough"?** Here it's a fixed time that the team sets, two hours by default.
 - **Is a false alarm better than a missed one?** Here it is. A node can't tell a peer that's down
   from one that it can't hear, so a node that's cut off pages about incidents that are in good hands.
+- **Is keeping a group together worth a late handover?** Here it is. If an outage hides whether
+  someone took over a related incident, their own stays with them, and is escalated if that lasts.
 
 ## Rules that always hold
 1. Every open incident has exactly one responsible person, at every minute, and no two nodes tell
@@ -35,6 +37,8 @@
   incident, whoever stays longest, and whoever holds fewest. They may be in the holder's own region.
 - Someone who refuses isn't asked about the same incidents again for `reply_timeout`.
 - A group is never split to make it fit. Related incidents with different holders move separately.
+- While someone's node hasn't heard whether their yes counted, what they hold of the same group isn't
+  offered to anyone.
 - A new note, a resolution or a new related incident withdraws an offer. A response or an escalation
   doesn't.
 - Room stays reserved from a yes until its outcome is heard, however long that takes.

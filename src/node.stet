@@ -99,7 +99,9 @@ pub fn Node.tick(edit self, now: Minute) {
 
   @escalate(now)
   @inbox.drop_expired(now)
-  for (offer, lapse) in @search.withdraw_lapsed(@team, @ledger, now) {
+  awaited = @awaited()
+  for page in @watch.pages_in_doubt(@team, awaited, now) { @report(:paged(page)) }
+  for (offer, lapse) in @search.withdraw_lapsed(@team, @ledger, awaited, now) {
     @report(:withdrawn(offer, lapse))
     @send_closed(offer)
   }
@@ -112,7 +114,7 @@ pub fn Node.tick(edit self, now: Minute) {
 
   if is_resend_due or @has_news { @send_records() }
 
-  for offer in @search.make_offers(@team, @ledger, now) {
+  for offer in @search.make_offers(@team, @ledger, awaited, now) {
     @report(:offered(offer))
     @send(offer.to.region, :offer(offer))
   }
@@ -176,8 +178,6 @@ fn Node.escalate(edit self, now: Minute) {
   for page in @watch.pages_due(@team, @ledger, @publisher.unconfirmed_handovers(), now) {
     @report(:paged(page))
   }
-
-  for page in @watch.pages_in_doubt(@team, @awaited(), now) { @report(:paged(page)) }
 }
 
 // Returns the offers whose incidents may be with this node's people, though it hasn't been told.

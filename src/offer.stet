@@ -11,6 +11,16 @@ pub data Offer { id: OfferId, from: PersonId, to: PersonId, records: List<Record
 
 pub fn Offer.has(self, id: IncidentId) -> Bool { @records.any(record => record.id() == id) }
 
+// Says whether one of the awaited offers may have given the holder more of these records' group.
+pub fn may_be_incomplete(records: [Record], holder: PersonId, awaited: [Offer]) -> Bool {
+  awaited.any(offer => {
+    offer.to == holder
+      and offer.records.any(
+        coming => records.any(own => own.incident.is_related_to(coming.incident))
+      )
+  })
+}
+
 pub table Refusal | reason: Str {
   unskilled       | "lacks a skill"
   leaving_soon    | "won't be around long enough"

@@ -4,7 +4,7 @@
 // that their acceptance still stands.
 import ./ledger { Lapse, Ledger }
 import ./minutes { Minute }
-import ./offer { Offer, OfferId, Workload, add_to, objection }
+import ./offer { Offer, OfferId, Workload, add_to, may_be_incomplete, objection }
 import ./record { IncidentId, Record }
 import ./team { PersonId, Team }
 
@@ -36,7 +36,15 @@ pub fn Search.new() -> Search { Search {} }
 pub fn Search.restart(edit self) { self = Search { offers_made: @offers_made } }
 
 // Makes an offer for each bundle that needs one and has a taker. The most urgent chooses first.
-pub fn Search.make_offers(edit self, team: Team, ledger: Ledger, now: Minute) -> List<Offer> {
+// `awaited` are the offers that this node's people have accepted, and whose outcome it hasn't
+// heard.
+pub fn Search.make_offers(
+  edit self,
+  team: Team,
+  ledger: Ledger,
+  awaited: [Offer],
+  now: Minute,
+) -> List<Offer> {
   leaving = ledger.kept()
     .filter(id => team.minutes_left(ledger.records[id].holder(), now) <= team.policy.handover_lead)
     .sorted()
@@ -53,6 +61,7 @@ pub fn Search.make_offers(edit self, team: Team, ledger: Ledger, now: Minute) ->
   var candidates = @candidates(team, ledger, now), offers = List<Offer>()
   for records in bundles.values().sorted_by(records => urgency(records)) {
     bundle = bundle_of(records[0])
+    if may_be_incomplete(records, bundle.holder, awaited) { continue }
     edit contacts = @contacts.get_or_insert(bundle, Map())
     fit = candidates.filter_map((id, candidate) => {
       is_fit = objection(team, id, candidate.workload, records, now, expires) is none
@@ -143,9 +152,15 @@ pub fn Search.withdraw_lapsed(
   edit self,
   team: Team,
   ledger: Ledger,
+  awaited: [Offer],
   now: Minute,
 ) -> List<(Offer, Lapse)> {
-  lapsed = @pending.filter_map((_, offer) => ledger.lapse(offer, now).map(lapse => (offer, lapse)))
+  lapsed = @pending.filter_map((_, offer) => {
+    is_incomplete = may_be_incomplete(offer.records, offer.from, awaited)
+    lapse = if is_incomplete { Lapse.incidents_changed } else { try ledger.lapse(offer, now) }
+    (offer, lapse)
+  })
+
   for (offer, _) in lapsed {
     @pending.swap_remove(offer.id)
 

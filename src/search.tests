@@ -1,10 +1,15 @@
-import ./fixtures { bo, cleo, dev, incident, ledger_of, small_team }
+import ./fixtures { aiko, bo, cleo, dev, incident, ledger_of, offer_of, small_team }
 import ./record { Incident }
 
 // Does a minute's work, and returns who was offered which incidents.
-fn Search.step(edit self, ledger: Ledger, now: Minute) -> List<(PersonId, List<IncidentId>)> {
-  _ = @withdraw_lapsed(small_team(), ledger, now)
-  @make_offers(small_team(), ledger, now)
+fn Search.step(
+  edit self,
+  ledger: Ledger,
+  now: Minute,
+  awaited: [Offer] = [],
+) -> List<(PersonId, List<IncidentId>)> {
+  _ = @withdraw_lapsed(small_team(), ledger, awaited, now)
+  @make_offers(small_team(), ledger, awaited, now)
     .map(offer => (offer.to, offer.records.map(record => record.id())))
 }
 
@@ -74,4 +79,17 @@ test "an offer's number isn't used again after a restart" {
   search.restart()
   _ = search.step(ledger, 425)
   expect search.pending.keys() == [OfferId { region: 0, number: 2 }]
+}
+
+test "the holder's yes to a related incident withdraws an offer, until its outcome is known" {
+  ledger = ledger_of(0, [incident(0, "pay")])
+  beside_the_point = [
+    offer_of(8, aiko, [incident(1, "vpn")]),
+    offer_of(9, dev, [incident(2, "pay")]),
+  ]
+  var search = Search()
+  expect search.step(ledger, 420, beside_the_point) == [(bo, [0])]
+  expect search.step(ledger, 421, [offer_of(9, aiko, [incident(2, "pay")])]).is_empty()
+  expect search.pending.is_empty()
+  expect search.step(ledger, 422) == [(bo, [0])]
 }

@@ -1,3 +1,4 @@
+import ./calendar { Duty, rota_for }
 import ./escalation { Cause }
 import ./fixtures { aiko, bo, calm_morning, cleo, dev, incident }
 import ./minutes { Span }
@@ -102,4 +103,19 @@ test "a successor who was never told is escalated by their own node, as their sh
   scenario.outages = [Outage { region: 0, during: Span { start: 508, end: 1000 } }]
   expect handovers(scenario) == [(507, cleo)]
   expect pages(scenario) == [(470, :no_successor), (830, :outcome_unknown)]
+}
+
+test "someone who may have taken over a related incident doesn't pass their own on without it" {
+  // Bo takes over Aiko's at 426, but his node doesn't hear so until well into his last hour.
+  his_own = Incident { ..incident(1, "pay"), first_holder: bo, opened: 420 }
+  var scenario = calm_morning([Story { incident: incident(0, "pay") }, Story { incident: his_own }])
+  scenario.span.end = 1000
+  scenario.team.regions[1].people[1].rota =
+    rota_for([Duty { first_day: 0, start: 780, length: 480 }], 0)
+  scenario.faults = [
+    Fault { sender: 0, receiver: none, during: Span { start: 426, end: 870 }, effect: :cut },
+  ]
+
+  record = run(scenario, 1).record(each(0, 1))
+  expect record.holder_at(876) == bo and record.holder_at(877) == cleo
 }
