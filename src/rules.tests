@@ -1,11 +1,12 @@
 // Audits whole runs against the rules in NOTES.md. It looks at what happened, and uses none of the
 // nodes' own checks, nor their rotas.
+import ./escalation { Page }
 import ./minutes { Minute }
 import ./offer { Offer }
 import ./record { Entry, IncidentId, Record }
 import ./simulation { Simulation }
-import ./storms { Calendars, Storm, storm }
-import ./team { PersonId }
+import ./storms { Calendars, Storm, ambush, fair_weather, storm }
+import ./team { PersonId, Team }
 
 fn Simulation.all_records(self) -> List<Record> {
   @scenario.stories.map(story => @record(story.incident.id))
@@ -73,6 +74,18 @@ fn check_escalation(run: Simulation, calendars: Calendars, record: Record, now: 
   })
 }
 
+// Paging about everything would pass `check_escalation`.
+fn check_page(run: Simulation, calendars: Calendars, page: Page, now: Minute) {
+  if page.cause is :unconfirmed { return }
+  shift = calendars[page.holder].shift_at(now) else panic("they never sign off")
+  expect shift.end - now <= run.scenario.team.policy.escalation_lead
+
+  senders = run.log
+    .filter(logged => logged.at >= shift.start and logged.event == :paged(page))
+    .map(logged => logged.region)
+  expect Set.of(senders).size == senders.size
+}
+
 fn notes_in(entries: [Entry]) -> List<Entry> {
   entries.filter(entry => entry.act is :updated(:noted(_)))
 }
@@ -110,8 +123,24 @@ fn check_handover(run: Simulation, calendars: Calendars, record: Record, index: 
   }
 }
 
-fn audit(seed: Int) -> Simulation {
-  Storm { scenario, calendars } = storm(seed)
+// Each note, response and resolution is recorded once, in order, and not before it happened.
+fn check_steps(run: Simulation, record: Record) {
+  // A storm may draw steps after the resolution, and those must not be recorded.
+  drawn = run.scenario.stories[record.id()].steps
+  steps =
+    drawn.first_items((drawn.find_where(step => step.update is :resolved) else drawn.size) + 1)
+  entered = record.entries.filter(entry => entry.act is :updated(update) and update != :escalated)
+  expect steps.count(step => step.at < run.now - 120) <= entered.size <= steps.size
+  for index, entry in entered {
+    expect entry.act == :updated(steps[index].update) and entry.at >= steps[index].at
+  }
+
+  stop = steps[..entered.size].find_where(step => step.update is not :noted(_))
+  expect record.responded() == stop.map(index => entered[index].at)
+}
+
+fn audit(drawn: Storm, seed: Int) -> Simulation {
+  Storm { scenario, calendars } = drawn
   var run = Simulation(scenario, seed), seen = List<List<PersonId?>>()
   var yeses = Map<PersonId, LastYes>()
   while not run.is_over() {
@@ -120,6 +149,7 @@ fn audit(seed: Int) -> Simulation {
     run.step()
     for logged in run.log[logged_before..] {
       if logged.event is :accepted(offer) { note_yes(edit yeses, offer, now) }
+      if logged.event is :paged(page) { check_page(run, calendars, page, now) }
     }
 
     records = run.all_records()
@@ -135,6 +165,8 @@ fn audit(seed: Int) -> Simulation {
   }
 
   for id, record in run.all_records() {
+    check_steps(run, record)
+
     // Looking back gives the same answer as asking at the time did.
     for elapsed, holders in seen {
       expect record.holder_at(run.scenario.span.start + elapsed) == holders[id]
@@ -160,7 +192,7 @@ test "the rules hold through storms, which reach every kind of trouble" {
   set_time_limit(120s)
   var tally = Map<Text, Int>()
   for seed in 0..150 {
-    for logged in audit(seed).log {
+    for logged in audit(storm(seed), seed).log {
       match logged.event {
         :withdrawn(_, lapse) => tally.increment(lapse.name)
         :paged(page) => tally.increment(page.cause.name)
@@ -177,4 +209,51 @@ test "the rules hold through storms, which reach every kind of trouble" {
     "alone", "expired", "incidents_changed", "keeper_silent", "no_room", "no_successor",
     "notes_changed", "outcome_unknown", "released", "said_no", "together", "unconfirmed",
   ]
+}
+
+test "the rules hold when a node is cut off in the middle of a handover" {
+  set_time_limit(120s)
+  seed = each(150..350)
+  _ = audit(ambush(seed), seed)
+}
+
+test "in fair weather, nothing waits long while a colleague could take it" {
+  set_time_limit(120s)
+  seed = each(0..60)
+  Storm { scenario, calendars } = fair_weather(seed)
+  var run = Simulation(scenario, seed), waited = List.filled(scenario.stories.size, 0)
+  while not run.is_over() {
+    now = run.now
+    run.step()
+    open = run.all_records().filter(record => record.holder_at(now) is not none)
+    for record in open {
+      edit wait = waited[record.id()]
+      wait = if could_move(scenario.team, calendars, open, record, now) { wait + 1 } else { 0 }
+      expect wait <= 10
+    }
+  }
+}
+
+fn could_move(
+  team: Team,
+  calendars: Calendars,
+  open: [Record],
+  record: Record,
+  now: Minute,
+) -> Bool {
+  policy = team.policy
+  own_shift = calendars[record.holder()].shift_at(now) else return false
+  if own_shift.end - now > policy.handover_lead { return false }
+
+  group = record.incident.group
+  needed = record.incident.skills
+    + open
+      .filter(other => other.holder() == record.holder())
+      .filter(other => group is not none and other.incident.group == group)
+      .flat_map(other => other.incident.skills)
+  calendars.any((id, calendar) => {
+    leaves_soon = calendar.shift_at(now) is some(shift)
+      and shift.end < now + policy.reply_timeout + policy.min_stay
+    not leaves_soon and needed.all(skill => team.person(id).skills.has(skill))
+  })
 }

@@ -5,6 +5,7 @@ import ./minutes { Minute, Span, day, week }
 import ./network { Fault, Quality }
 import ./record { Incident }
 import ./scenario { Habits, Outage, Scenario, Step, Story }
+import ./simulation
 import ./team { Person, PersonId, Policy, Region, Team }
 
 // `calendars` say when each person works, so that an audit needn't ask the program.
@@ -35,6 +36,38 @@ pub fn storm(seed: Int) -> Storm {
   }
 
   Storm { scenario, calendars }
+}
+
+// The same storm, in which a node is also cut off for hours, just as it accepts or hands over.
+// Chance alone seldom hits that minute.
+pub fn ambush(seed: Int) -> Storm {
+  var drawn = storm(seed), rng = random.stream(seed, 1)
+  calm_from = drawn.scenario.span.start + day + 240
+  targets = simulation.run(drawn.scenario, seed).log
+    .filter(logged => logged.event is :accepted(_) | :handed_over(_))
+  target = rng.choice(targets) else return drawn
+  during = Span { start: target.at, end: min(target.at + rng.between(120, 900), calm_from) }
+  drawn.scenario.faults.push(Fault { sender: target.region, receiver: none, during, effect: :cut })
+  if rng.chance(0.5) {
+    afterward = Span { ..during, start: target.at + 1 }
+    drawn.scenario.outages.push(Outage { region: target.region, during: afterward })
+  }
+
+  drawn
+}
+
+// The same team and incidents, with nothing but shifts and skills in the way of a handover.
+pub fn fair_weather(seed: Int) -> Storm {
+  var drawn = storm(seed)
+  edit scenario = drawn.scenario
+  scenario = Scenario { ..scenario, quality: Quality {}, faults: [], outages: [] }
+  for id, edit habits in scenario.habits {
+    habits = Habits { replies_in: 1 }
+    scenario.team.regions[id.region].people[id.seat].limit = 99
+  }
+
+  for edit story in scenario.stories { story.steps.retain(step => step.update is not :noted(_)) }
+  drawn
 }
 
 const skills: List<Text> = ["db", "net"]
