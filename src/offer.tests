@@ -1,5 +1,8 @@
 import ./fixtures { bo, cleo, incident, small_team }
+import ./minutes { day, week }
 import ./record { Incident }
+import ./rota { Rota, parse_shift }
+import ./team { Policy }
 
 fn objection_to(
   to: PersonId,
@@ -31,4 +34,11 @@ test "a successor may be filled to the limit, and no further" {
 
 test "an incident that's offered again counts once" {
   expect objection_to(bo, [incident(0), incident(1)], [incident(1)]) is none
+}
+
+test "someone who never signs off stays long enough for any policy, even on a Sunday night" {
+  var team = Team { ..small_team(), policy: Policy { min_stay: week, reply_timeout: week } }
+  team.regions[1].people[0].rota = Rota([parse_shift("00:00-24:00") else panic("it's valid")], 0)
+  now = 4 * day - 1
+  expect objection(team, bo, Map(), [Record(incident(0))], now, now + week) is none
 }

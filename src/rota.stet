@@ -36,7 +36,7 @@ fn parse_hours(text: Str) -> Span? {
 pub type Rota {
   utc_offset: Int,
   // Unbroken stretches of work in order, in minutes from a local Monday's midnight. They take in
-  // the weeks on either side, so that one that crosses into another week is whole.
+  // the week before and the two after, since an offer and then a stay may each last a week.
   stretches: List<Span>,
 }
 
@@ -44,7 +44,7 @@ pub fn Rota.new(shifts: [Shift], utc_offset: Int) -> Rota {
   require not shifts.is_empty()
 
   var spans = List<Span>()
-  for day_number in -7..14 {
+  for day_number in -7..21 {
     midnight = day_number * day
     for shift in shifts {
       if shift.days.has(day_number.floor_mod(7)) {

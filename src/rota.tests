@@ -26,7 +26,7 @@ test "shifts that touch are one, even across the end of the week" {
 }
 
 test "someone who's always on call never nears the end of a shift" (now: i32) {
-  expect rota_of(["00:00-24:00"]).minutes_left(now) > week
+  expect rota_of(["00:00-24:00"]).minutes_left(now) > 2 * week
 }
 
 test "a malformed shift is refused" {
@@ -75,7 +75,7 @@ test "agrees with a calendar, for any shifts, offset and time" (
         expect rota.latest_shift(minute) == calendar.shift_at(minute)
       }
     } else {
-      expect rota.minutes_left(now) > week
+      expect rota.minutes_left(now) > 2 * week
     }
   }
 }

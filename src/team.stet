@@ -14,7 +14,7 @@ pub data Person { name: Text, skills: List<Text>, limit: u32, rota: Rota }
 // `manager` is paged when this region's node escalates something.
 pub data Region { name: Text, manager: Text, people: List<Person> }
 
-// A number of minutes. Shifts repeat weekly, so a rota can't see further ahead than this.
+// A number of minutes. A rota sees two of the longest ahead, and no further.
 pub type Period = Int where 1 <= it <= week
 
 pub data Policy {
