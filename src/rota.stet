@@ -6,6 +6,8 @@ const first_monday = 4 * day  // 1970 began on a Thursday.
 
 // `days` are those that it starts on, with 0 for Monday. `hours` may run on past midnight.
 pub type Shift { days: List<Int>, hours: Span }
+  claim @days.size > 0 and 0 <= @days[0] < 7
+  claim 0 <= @hours.start < day and @hours.start < @hours.end <= @hours.start + day
 
 // Reads "09:00-17:00", which is every day, "Sat 22:00-06:00" or "Mon-Fri 09:00-17:00".
 pub fn parse_shift(text: Str) -> Shift? {
@@ -33,33 +35,128 @@ fn parse_hours(text: Str) -> Span? {
   Span { start, end: if end < start { end + day } else { end } }
 }
 
+// `minute` counts from a local Monday's midnight. The shift began that day, or the day before.
+spec fn is_on_duty(shifts: [Shift], minute: Int) -> Bool {
+  today = minute.floor_div(day)
+  time_of_day = minute.floor_mod(day)
+  any shift in shifts {
+    shift.runs_at(today.floor_mod(7), time_of_day)
+      or shift.runs_at((today - 1).floor_mod(7), time_of_day + day)
+  }
+}
+
+spec fn Shift.runs_at(self, weekday: Int, since_midnight: Int) -> Bool {
+  @days.has(weekday) and @hours.start <= since_midnight < @hours.end
+}
+
+spec fn cover(spans: [Span], minute: Int) -> Bool {
+  any span in spans { span.start <= minute < span.end }
+}
+
+spec fn are_apart(spans: [Span]) -> Bool {
+  every j, span in spans {
+    span.start < span.end and every i in 0..j { spans[i].end < span.start }
+  }
+}
+
 pub type Rota {
+  shifts: ProofOnly<List<Shift>>,
   utc_offset: Int,
   // Unbroken stretches of work in order, in minutes from a local Monday's midnight. They take in
   // the week before and the two after, since an offer and then a stay may each last a week.
   stretches: List<Span>,
 }
+  claim are_apart(@stretches) and lay_out(@stretches, @shifts)
+
+// The spans have only minutes of work, and all of those in the four weeks.
+spec fn lay_out(spans: [Span], shifts: [Shift]) -> Bool {
+  (any minute in -week..0 { cover(spans, minute) })
+    and (every minute: Minute {
+      if cover(spans, minute) { is_on_duty(shifts, minute) }
+    })
+    and every minute in -week..3 * week {
+      if is_on_duty(shifts, minute) { cover(spans, minute) }
+    }
+}
+
+pub spec fn Rota.works_at(self, minute: Int) -> Bool {
+  is_on_duty(@shifts, minute + @utc_offset - first_monday)
+}
 
 pub fn Rota.new(shifts: [Shift], utc_offset: Int) -> Rota {
   require not shifts.is_empty()
 
+  claim result.shifts == shifts and result.utc_offset == utc_offset
+
+  Rota { shifts: proof_only(shifts), utc_offset, stretches: joined(spans_of(shifts)) }
+}
+
+fn spans_of(shifts: [Shift]) -> List<Span> {
+  proved require not shifts.is_empty()
+
+  claim every span in result { span.start < span.end }
+  claim lay_out(result, shifts)
+
   var spans = List<Span>()
-  for day_number in -7..21 {
+  for day_number in -8..21 {
+    invariant every span in spans { is_all_work(span, shifts) }
+    invariant every earlier in -8..day_number { has_day(spans, shifts, earlier) }
+
     midnight = day_number * day
-    for shift in shifts {
+    for done, shift in shifts {
+      invariant every span in spans { is_all_work(span, shifts) }
+      invariant every earlier in -8..day_number { has_day(spans, shifts, earlier) }
+      invariant has_day(spans, shifts[..done], day_number)
+
       if shift.days.has(day_number.floor_mod(7)) {
         spans.push(Span { start: midnight + shift.hours.start, end: midnight + shift.hours.end })
       }
     }
   }
 
-  Rota { utc_offset, stretches: joined(spans) }
+  prove cover(spans, (shifts[0].days[0] - 7) * day + shifts[0].hours.start) by {
+    prove has_day(spans, shifts, shifts[0].days[0] - 7)
+  }
+
+  prove every minute in -week..3 * week {
+    if is_on_duty(shifts, minute) { cover(spans, minute) }
+  } by {
+    prove has_day(spans, shifts, minute.floor_div(day))
+    prove has_day(spans, shifts, minute.floor_div(day) - 1)
+  }
+
+  spans
+}
+
+spec fn is_all_work(span: Span, shifts: [Shift]) -> Bool {
+  span.start < span.end and every minute in span.start..span.end { is_on_duty(shifts, minute) }
+}
+
+spec fn has_day(spans: [Span], shifts: [Shift], day_number: Int) -> Bool {
+  midnight = day_number * day
+  every shift in shifts {
+    if shift.days.has(day_number.floor_mod(7)) {
+      any span in spans {
+        span.start == midnight + shift.hours.start and span.end == midnight + shift.hours.end
+      }
+    }
+  }
 }
 
 // Joins the spans that touch or overlap.
 fn joined(spans: [Span]) -> List<Span> {
+  proved require every span in spans { span.start < span.end }
+
+  claim are_apart(result)
+  claim every minute: Minute { cover(result, minute) == cover(spans, minute) }
+
   var stretches = List<Span>()
-  for span in spans.sorted_by(span => span.start) {
+  in_order = spans.sorted_by(span => span.start)
+  for done, span in in_order {
+    invariant are_apart(stretches)
+    invariant every stretch in stretches { done > 0 and stretch.start <= in_order[done - 1].start }
+    invariant every minute: Minute { cover(stretches, minute) == cover(in_order[..done], minute) }
+
     if edit stretches.last() is some(last) and span.start <= last.end {
       last.end = max(last.end, span.end)
     } else {
@@ -72,13 +169,47 @@ fn joined(spans: [Span]) -> List<Span> {
 
 // Returns the shift that's under way, or else the last one that ended.
 pub fn Rota.latest_shift(self, now: Minute) -> Span {
-  claim result.start <= now
+  // They work in every minute of it, and haven't worked since.
+  claim result.start <= now and result.start < result.end
+  claim every minute in result.start..result.end { @works_at(minute) }
+  claim every minute in result.end..=now { not @works_at(minute) }
+
+  // It runs from when they sign on to when they sign off, unless they never do.
+  claim not @works_at(result.start - 1) or result.end - result.start > week
+  claim not @works_at(result.end) or result.end - now > 2 * week
 
   into_week = (now + @utc_offset - first_monday).floor_mod(week)
   stretch =
     @stretches.last_where(each => each.start <= into_week) else panic("the week before has a shift")
   monday = now - into_week
+  prove every minute in monday + stretch.start - 1..=max(now, monday + stretch.end) {
+    @works_at(minute) == is_on_duty(@shifts, minute - monday)
+  } by {
+    weeks_repeat(@shifts, minute + @utc_offset - first_monday, minute - monday)
+  }
+
+  proof weeks_repeat(@shifts, stretch.start, stretch.start + week)
+  prove stretch.end > -week
+  prove every minute in stretch.start..stretch.end {
+    cover(@stretches, minute) and is_on_duty(@shifts, minute)
+  }
+
+  prove every minute in stretch.end..=into_week {
+    not cover(@stretches, minute) and not is_on_duty(@shifts, minute)
+  }
+
+  prove not cover(@stretches, stretch.end) and not cover(@stretches, stretch.start - 1)
   Span { start: monday + stretch.start, end: monday + stretch.end }
+}
+
+proof fn weeks_repeat(shifts: [Shift], one: Int, other: Int) {
+  require (one - other).floor_mod(week) == 0
+
+  claim is_on_duty(shifts, one) == is_on_duty(shifts, other)
+
+  prove one.floor_mod(day) == other.floor_mod(day)
+  prove one.floor_div(day).floor_mod(7) == other.floor_div(day).floor_mod(7)
+  prove (one.floor_div(day) - 1).floor_mod(7) == (other.floor_div(day) - 1).floor_mod(7)
 }
 
 // Returns how long it is until the person signs off, which is 0 or less once they have.
