@@ -123,6 +123,12 @@ pub fn Record.handed_over(
 // Says whether a node should take this copy, which it was sent, in place of its own.
 pub fn Record.supersedes(self, own: Record) -> Bool { @revision() > own.revision() }
 
+pub proof fn entries_are_in_order(record: Record, earlier: Int, later: Int) {
+  require 0 <= earlier <= later < record.entries.size
+
+  claim record.entries[earlier].at <= record.entries[later].at
+}
+
 // Comparing `notes` can't miss a new one, even if it repeats the last word for word.
 pub proof fn a_note_always_shows(record: Record, now: Minute, note: Text) {
   require record.may_write(record.keeper(), now)

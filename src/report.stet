@@ -12,18 +12,28 @@ pub fn timelines(team: Team, all: [Timeline]) -> Text {
 
 // Lists each incident that was open in this minute.
 pub fn holders_at(team: Team, all: [Timeline], minute: Minute) -> Text {
-  rows: List<List<Text>> = all.filter_map(timeline => {
-    record = timeline.record
-    stretch = try timeline.stretches.first_where(each => each.span.has(minute))
-    [
-      record.incident.name,
-      person(team, stretch.holder),
-      clock(record, minute),
-      hindrances(stretch).join("; "),
-    ]
-  })
-
+  rows = all.filter_map(timeline => holder_row(team, timeline, minute))
   if rows.is_empty() { "No incident was open.\n" } else { unicode.format_table(rows, []) }
+}
+
+fn holder_row(team: Team, timeline: Timeline, minute: Minute) -> List<Text>? {
+  claim if minute < timeline.until {
+    match timeline.record.holder_at(minute) {
+      some(holder) => result is some([name, responsible, _, _])
+        and name == timeline.record.incident.name
+        and responsible == person(team, holder)
+      none => result is none
+    }
+  }
+
+  record = timeline.record
+  stretch = try timeline.stretch_at(minute)
+  [
+    record.incident.name,
+    person(team, stretch.holder),
+    clock(record, minute),
+    hindrances(stretch).join("; "),
+  ]
 }
 
 fn section(team: Team, timeline: Timeline) -> Text {

@@ -57,6 +57,10 @@ pub fn Simulation.node(self, region: RegionId) -> read Node { @sites[region].nod
 
 // Returns the whole handover record, which is the longest of the nodes' copies.
 pub fn Simulation.record(self, id: IncidentId) -> Record {
+  claim every site in @sites {
+    if site.node.ledger.records.get(id) is some(own) { own.revision() <= result.revision() }
+  }
+
   copies = @sites.filter_map(site => copy site.node.ledger.records.get(id))
   copies.max_by(own => own.revision()) else Record(@scenario.stories[id].incident)
 }

@@ -1,7 +1,7 @@
 // Who was responsible for each incident at every minute, and in what circumstances.
 import ./escalation { Page }
 import ./minutes { Minute, Span }
-import ./record { IncidentId, Record }
+import ./record { IncidentId, Record, entries_are_in_order }
 import ./scenario { Scenario }
 import ./simulation { Logged, Simulation }
 import ./team { PersonId, RegionId }
@@ -22,9 +22,68 @@ pub data Stretch {
   pages: List<(RegionId, Page)>,  // Those sent in its first minute, and by which node.
 }
 
-pub data Timeline { record: Record, stretches: List<Stretch> }
+// `until` is when the run ended.
+pub type Timeline {
+  pub readonly record: Record,
+  pub readonly until: Minute,
+  pub readonly stretches: List<Stretch>,
+}
+  // Each minute in which it was open is in exactly one stretch, which names the record's holder.
+  claim are_in_order(@stretches)
+  claim every minute in @record.incident.opened..@until {
+    if @record.holder_at(minute) is not none { cover(@stretches, minute) }
+  }
+  claim every stretch in @stretches { holds_throughout(@record, stretch.holder, stretch.span) }
+
+spec fn are_in_order(stretches: [Stretch]) -> Bool {
+  every j, later in stretches {
+    later.span.start < later.span.end
+      and every i in 0..j { stretches[i].span.end <= later.span.start }
+  }
+}
+
+spec fn cover(stretches: [Stretch], minute: Minute) -> Bool {
+  any stretch in stretches { stretch.span.has(minute) }
+}
+
+spec fn holds_throughout(record: Record, holder: PersonId, span: Span) -> Bool {
+  every minute in span.start..span.end { record.holder_at(minute) == holder }
+}
+
+fn Timeline.new(take record: Record, until: Minute, scenario: Scenario, news: News) -> Timeline {
+  claim result.record == record and result.until == until
+
+  var stretches = List<Stretch>()
+  all = tenures(record, until)
+  for done, tenure in all {
+    invariant are_in_order(stretches)
+    invariant every stretch in stretches { holds_throughout(record, stretch.holder, stretch.span) }
+    invariant every stretch in stretches {
+      done == all.size or stretch.span.end <= all[done].span.start
+    }
+
+    invariant done == 0
+      or every minute in record.incident.opened..all[done - 1].span.end { cover(stretches, minute) }
+
+    stretches.append(divide(tenure, scenario, news))
+  }
+
+  Timeline { record, until, stretches }
+}
+
+// Returns none if the incident wasn't open in that minute.
+pub fn Timeline.stretch_at(self, minute: Minute) -> read Stretch? {
+  claim if minute < @until { result?.holder == @record.holder_at(minute) }
+
+  @stretches.first_where(stretch => stretch.span.has(minute))
+}
 
 pub fn all_of(run: Simulation) -> List<Timeline> {
+  claim result.size == run.scenario.stories.size
+  claim every id, timeline in result {
+    timeline.record == run.record(id) and timeline.until == run.now
+  }
+
   var news = List.filled(run.scenario.stories.size, News {})
   for logged in run.log {
     match logged.event {
@@ -35,11 +94,7 @@ pub fn all_of(run: Simulation) -> List<Timeline> {
     }
   }
 
-  List.filled_by(news.size, id => {
-    record = run.record(id)
-    stretches = tenures(record, run.now).flat_map(tenure => divide(tenure, run.scenario, news[id]))
-    Timeline { record, stretches }
-  })
+  List.filled_by(news.size, id => Timeline(run.record(id), run.now, run.scenario, news[id]))
 }
 
 // What the nodes' logs add to an incident's record.
@@ -54,6 +109,17 @@ type Tenure {
 }
 
 fn tenures(record: Record, run_end: Minute) -> List<Tenure> {
+  // They run without a break from the opening to the resolution, or else to the end of the run.
+  claim result.size > 0 and result[0].span.start == record.incident.opened
+  claim every i in 1..result.size {
+    result[i - 1].span.start <= result[i - 1].span.end
+      and result[i - 1].span.end == result[i].span.start
+  }
+
+  claim result[result.size - 1].span.end
+    == if record.is_open() { run_end } else { record.latest().at }
+  claim every tenure in result { holds_throughout(record, tenure.holder, tenure.span) }
+
   end = if record.is_open() { run_end } else { record.latest().at }
   var past = List<Tenure>()
   var current = Tenure {
@@ -61,7 +127,25 @@ fn tenures(record: Record, run_end: Minute) -> List<Tenure> {
     holder: record.incident.first_holder,
   }
 
-  for entry in record.entries {
+  for done, entry in record.entries {
+    spec previous = record.entries[max(done - 1, 0)]
+
+    invariant current.holder == previous.holder and current.span.end == end
+    invariant current.span.start <= previous.at
+    invariant every minute in current.span.start..previous.at {
+      record.holder_at(minute) == current.holder
+    }
+
+    invariant (if past.is_empty() { current } else { past[0] }).span.start == record.incident.opened
+    invariant every i, tenure in past {
+      tenure.span.start <= tenure.span.end
+        and tenure.span.end == (if i + 1 < past.size { past[i + 1] } else { current }).span.start
+    }
+
+    invariant every tenure in past { holds_throughout(record, tenure.holder, tenure.span) }
+
+    proof entries_are_in_order(record, 0, max(done - 1, 0))
+    proof entries_are_in_order(record, done, record.entries.size - 1)
     :handed_over(accepted) = entry.act else continue
     is_from_elsewhere = entry.holder.region != current.holder.region
     current.span.end = entry.at
@@ -74,15 +158,30 @@ fn tenures(record: Record, run_end: Minute) -> List<Tenure> {
     }
   }
 
+  proof entries_are_in_order(record, 0, record.entries.size - 1)
   past + [current]
 }
 
 fn divide(tenure: Tenure, scenario: Scenario, news: News) -> List<Stretch> {
+  claim are_in_order(result)
+  claim every minute in tenure.span.start..tenure.span.end { cover(result, minute) }
+  claim every stretch in result {
+    stretch.holder == tenure.holder
+      and tenure.span.start <= stretch.span.start
+      and stretch.span.end <= tenure.span.end
+  }
+
   holder = tenure.holder
   start = tenure.span.start
   told = if tenure.is_from_elsewhere { news.informed.first_where(at => at > start) } else { start }
   var stretches = List<Stretch>()
   for minute in start..tenure.span.end {
+    invariant are_in_order(stretches)
+    invariant every earlier in start..minute { cover(stretches, earlier) }
+    invariant every stretch in stretches {
+      stretch.holder == holder and start <= stretch.span.start and stretch.span.end <= minute
+    }
+
     pages = news.pages.get(minute) else []
     hindrances = Hindrances {
       is_off_shift: scenario.team.minutes_left(holder, minute) <= 0,
