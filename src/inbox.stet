@@ -2,7 +2,8 @@
 // answers.
 import ./minutes { Minute }
 import ./offer { Offer, OfferId, Refusal, Workload, add_to, is_fit, objection }
-import ./team { Team }
+import ./record { IncidentId, Record }
+import ./team { PersonId, Team }
 
 // A person's yes to exactly this offer. Only `Inbox.answer` makes one.
 pub type Acceptance { pub readonly offer: Offer, pub readonly at: Minute }
@@ -16,6 +17,12 @@ pub type State =
 pub data Request { offer: Offer, state: State }
 
 pub type Inbox { pub readonly requests: Map<OfferId, Request> }
+  // Room stays reserved until the offer is closed.
+  claim every method except [close] {
+    every id, request in old @requests {
+      if request.state is :accepted(_) { @requests.get(id) == request }
+    }
+  }
 
 pub fn Inbox.new() -> Inbox { Inbox { requests: Map() } }
 
@@ -25,7 +32,42 @@ pub fn Inbox.promises(self) -> List<Acceptance> {
     if request.state is :accepted(acceptance) { result.has(acceptance) }
   }
 
+  claim every yes in result {
+    any _, request in @requests { request.state == :accepted(yes) }
+  }
+
   @requests.filter_map((_, request) => if request.state is :accepted(yes) { yes } else { none })
+}
+
+// The person holds this incident, or has said yes to it, for this much effort.
+pub spec fn Inbox.commits(
+  self,
+  person: PersonId,
+  held: Workload,
+  id: IncidentId,
+  effort: u32,
+) -> Bool {
+  held.get(id) == effort or any promise in @promises() {
+    promise.offer.to == person and any record in promise.offer.records {
+      record.id() == id and record.incident.effort == effort
+    }
+  }
+}
+
+// If every promise of theirs came true, the person would still be within the limit. This says
+// nothing if two copies of an incident differ in its effort.
+pub spec fn Inbox.is_within(self, limit: u32, person: PersonId, held: Workload) -> Bool {
+  every load: Workload {
+    if @is_whole_load(load, person, held) { load.values().sum(effort => Int(effort)) <= limit }
+  }
+}
+
+spec fn Inbox.is_whole_load(self, load: Workload, person: PersonId, held: Workload) -> Bool {
+  every id: IncidentId {
+    every effort: u32 {
+      (load.get(id) == effort) == @commits(person, held, id, effort)
+    }
+  }
 }
 
 // Adds what the offer's successor has already promised to what they hold.
@@ -36,8 +78,12 @@ pub fn Inbox.with_promises(self, offer: Offer, held: Workload) -> Workload {
       or every record in promise.offer.records { result.has(record.id()) }
   }
 
+  claim every id, effort in result { @commits(offer.to, held, id, effort) }
+
   var workload = held
   for promise in @promises() {
+    invariant every id, effort in workload { @commits(offer.to, held, id, effort) }
+
     if promise.offer.to == offer.to { add_to(edit workload, promise.offer.records) }
   }
 
@@ -86,6 +132,7 @@ pub fn Inbox.answer(
   claim (result is :accepted(_)) == (says_yes and (old self).may_accept(team, offer, held, now))
   claim if result is :accepted(yes) { yes.offer == offer and yes.at == now and now < offer.expires }
   claim if result is :accepted(yes) { @requests[offer.id].state == :accepted(yes) }
+  claim if result is :accepted(_) { @is_within(team.person(offer.to).limit, offer.to, held) }
 
   if not @is_waiting_for(offer, now) { return :too_late }
   refusal = if says_yes { @objection_to(team, offer, held, now) } else { Refusal.said_no }
@@ -95,7 +142,21 @@ pub fn Inbox.answer(
   }
 
   yes = Acceptance { offer, at: now }
+  spec counted = @with_promises(offer, held)
   @requests[offer.id].state = :accepted(yes)
+  prove @promises().has(yes)
+  prove every promise in (old self).promises() { @promises().has(promise) }
+  prove every id, effort in counted { @commits(offer.to, held, id, effort) }
+  prove every load: Workload {
+    if @is_whole_load(load, offer.to, held) {
+      load.values().sum(effort => Int(effort)) <= team.person(offer.to).limit
+    }
+  } by {
+    prove every id, effort in counted { load.get(id) == effort }
+    prove every id, effort in load { @commits(offer.to, held, id, effort) }
+    nothing_is_left_out(load.entry_list(), counted.entry_list(), counted, offer.records)
+  }
+
   :accepted(yes)
 }
 
@@ -112,9 +173,42 @@ pub fn Inbox.close(edit self, id: OfferId) -> ignorable Acceptance? {
 
 // A promise outlives its offer, because the handover may have happened without this node hearing.
 pub fn Inbox.drop_expired(edit self, now: Minute) {
-  claim every id, request in old @requests {
-    if request.state is :accepted(_) { @requests.get(id) == request }
+  @requests.retain((_, request) => now < request.offer.expires or request.state is :accepted(_))
+}
+
+// A load is no more than what `objection` adds up, if each of its incidents is counted there.
+proof fn nothing_is_left_out(
+  load: [MapEntry<IncidentId, u32>],
+  counted: [MapEntry<IncidentId, u32>],
+  workload: Workload,
+  offered: [Record],
+) {
+  require every j in 0..load.size {
+    every i in 0..j { load[i].key != load[j].key }
   }
 
-  @requests.retain((_, request) => now < request.offer.expires or request.state is :accepted(_))
+  require every item in load {
+    counted.has(item)
+      or (not workload.has(item.key) and any record in offered {
+        record.id() == item.key and record.incident.effort == item.value
+      })
+  }
+
+  claim load.sum(item => Int(item.value))
+    <= counted.sum(item => Int(item.value)) + offered.sum(record => if workload.has(record.id()) {
+      0
+    } else {
+      Int(record.incident.effort)
+    })
+
+  if load.last() is some(item) {
+    rest = load[..load.size - 1]
+    if counted.find(item) is some(at) {
+      nothing_is_left_out(rest, counted.without(at), workload, offered)
+    } else if offered.find_where(
+      record => record.id() == item.key and record.incident.effort == item.value
+    ) is some(at) {
+      nothing_is_left_out(rest, counted, workload, offered.without(at))
+    }
+  }
 }

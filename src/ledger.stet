@@ -69,8 +69,12 @@ pub fn Ledger.kept(self) -> List<IncidentId> {
 
 // For another region's person, this is only as recent as this node's copies.
 pub fn Ledger.workload(self, person: PersonId) -> Workload {
-  claim every id in @open {
-    @records[id].holder() != person or result.get(id) == @records[id].incident.effort
+  claim every id: IncidentId {
+    if @open.has(id) and @records[id].holder() == person {
+      result.get(id) == @records[id].incident.effort
+    } else {
+      not result.has(id)
+    }
   }
 
   var workload: Workload = Map()

@@ -60,6 +60,15 @@ pub fn Node.update(edit self, id: IncidentId, update: Update, now: Minute) -> Bo
 pub fn Node.answer(edit self, offer: Offer, says_yes: Bool, now: Minute) {
   claim identical(@ledger, old @ledger)
 
+  // An acceptance goes out exactly when they say yes and are fit, and it never overfills them.
+  spec held = (old @ledger).workload(offer.to)
+  spec accepts = says_yes and (old @inbox).may_accept(old @team, offer, held, now)
+  claim accepts
+    == @output.envelopes[old @output.envelopes.size..].any(sent => sent.message is :accepted(_))
+  claim if accepts {
+    @inbox.is_within(@team.person(offer.to).limit, offer.to, held)
+  }
+
   match @inbox.answer(@team, offer, says_yes, @ledger.workload(offer.to), now) {
     :accepted(yes) => {
       @report(:accepted(offer))

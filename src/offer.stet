@@ -33,8 +33,15 @@ pub table Refusal | reason: Str {
 pub type Workload = Map<IncidentId, u32>
 
 pub fn add_to(edit workload: Workload, records: [Record]) {
-  claim every record in records { workload.has(record.id()) }
-  claim every id, _ in old workload { workload.has(id) }
+  claim every id: IncidentId {
+    if records.any(record => record.id() == id) {
+      any record in records {
+        record.id() == id and workload.get(id) == record.incident.effort
+      }
+    } else {
+      workload.get(id) == (old workload).get(id)
+    }
+  }
 
   for record in records { workload[record.id()] = record.incident.effort }
 }
