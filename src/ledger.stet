@@ -13,24 +13,45 @@ pub type Ledger {
 }
   claim every id, record in @records { record.id() == id and @open.has(id) == record.is_open() }
   claim every id in @open { @records.has(id) }
+  claim every method except [store, store_all] { @continues(old self) }
+
+// No record has been lost, or has had its clock or its past changed.
+pub spec fn Ledger.continues(self, earlier: Ledger) -> Bool {
+  @region == earlier.region and every _, record in earlier.records { @includes(record) }
+}
+
+pub spec fn Ledger.includes(self, record: Record) -> Bool {
+  @records.get(record.id()) is some(own) and own.continues(record)
+}
 
 pub fn Ledger.new(region: RegionId) -> Ledger { Ledger { region } }
 
-// Takes in a new incident, or a copy from another node. Returns false if it's old news.
+// No other node can have added to a record that this one keeps.
+pub fn Ledger.is_news(self, record: Record) -> Bool {
+  own = @records.get(record.id()) else return true
+  record.supersedes(own) and own.keeper() != @region
+}
+
+// Takes in a new incident, or a copy from another node. Returns false, and changes nothing, if it's
+// old news or contradicts this node's copy.
 pub fn Ledger.learn(edit self, record: Record) -> ignorable Bool {
-  claim @records[record.id()] == match (old @records).get(record.id()) {
-    some(own) if not record.supersedes(own) => own
-    else => record
-  }
-
+  claim result == (old self).is_news(record)
   claim every id: IncidentId {
-    id == record.id() or @records.get(id) == (old @records).get(id)
+    @records.get(id) == if result and id == record.id() { record } else { (old @records).get(id) }
   }
 
-  id = record.id()
-  if @records.get(id) is some(own) and not record.supersedes(own) { return false }
+  if not @is_news(record) { return false }
   @store(record)
   true
+}
+
+// It has taken all the news in these copies, and nothing else. What it kept is untouched.
+pub spec fn Ledger.has_learned(self, earlier: Ledger, copies: [Frozen<Record>]) -> Bool {
+  (every sent in copies { not @is_news(sent.value) })
+    and (every id, own in @records {
+      earlier.records.get(id) == own or any sent in copies { sent.value == own }
+    })
+    and every id, own in earlier.records { own.keeper() != @region or @records.get(id) == own }
 }
 
 pub fn Ledger.may_write(self, id: IncidentId, now: Minute) -> Bool {
@@ -138,16 +159,25 @@ pub spec fn Ledger.still_stands(self, offer: Offer, now: Minute) -> Bool {
   now < offer.expires and is_as_shown and is_whole
 }
 
+// Each of the offer's incidents has gone to the person who said yes, and no other has changed.
+pub spec fn Ledger.has_handed_over(self, earlier: Ledger, yes: Acceptance, now: Minute) -> Bool {
+  handover = Entry { at: now, holder: yes.offer.to, act: :handed_over(yes.at) }
+  every id: IncidentId {
+    if yes.offer.has(id) {
+      earlier.records.get(id) is some(before)
+        and @records.get(id) is some(after)
+        and after.incident == before.incident
+        and after.entries == before.entries + [handover]
+    } else {
+      @records.get(id) == earlier.records.get(id)
+    }
+  }
+}
+
 // The one place where responsibility moves. It moves all of the offer's incidents, or none.
 pub fn Ledger.hand_over(edit self, yes: Acceptance, now: Minute) -> Bool {
   claim result == (yes.at <= now and (old self).still_stands(yes.offer, now))
-  claim every id: IncidentId {
-    if result and yes.offer.has(id) {
-      @records.get(id) == (old @records)[id].handed_over(@region, now, yes.offer.to, yes.at)
-    } else {
-      @records.get(id) == (old @records).get(id)
-    }
-  }
+  claim if result { @has_handed_over(old self, yes, now) } else { identical(self, old self) }
 
   offer = yes.offer
   if now < yes.at or @lapse(offer, now) is not none { return false }

@@ -1,4 +1,5 @@
 import ./fixtures { acceptance_of, aiko, bo, cleo, incident, ledger_of, offer_of }
+import ./record { Incident }
 
 test "only the keeper can write" {
   var east = ledger_of(0, [incident(0)]), middle = ledger_of(1, [incident(0)])
@@ -72,4 +73,23 @@ test "an acceptance is in doubt until a copy shows that it counted, or that it c
   var middle = Ledger(1)
   middle.learn(heard)
   expect middle.is_in_doubt(acceptance_of(offer_of(1, bo, [incident(0)]))) == is_in_doubt
+}
+
+test "a longer copy with another clock or another past is refused" {
+  own = Record(incident(0)).updated(0, 70, :noted("disk is full"))
+  other = each(
+    Record(Incident { ..incident(0), due: 900 }).updated(0, 70, :noted("disk is full")),
+    Record(incident(0)).updated(0, 70, :noted("all is well")),
+  )
+
+  var middle = Ledger(1)
+  middle.learn(own)
+  expect not middle.learn(other.handed_over(0, 430, bo, 428))
+  expect middle.learn(own.handed_over(0, 430, bo, 428))
+}
+
+test "a copy can't take an incident from its keeper" {
+  var east = ledger_of(0, [incident(0)])
+  expect not east.learn(Record(incident(0)).handed_over(0, 430, bo, 428))
+  expect east.kept() == [0]
 }

@@ -28,6 +28,8 @@ pub type Node {
   has_news: Bool = false,  // Something was written since the last tick.
   output: Output = Output {},
 }
+  // Nothing that a node does or is sent changes an incident's clock or its past.
+  claim every method { @ledger.continues(old @ledger) }
 
 pub fn Node.new(take team: Team, region: RegionId) -> Node {
   publisher = Publisher(region, team.regions.size)
@@ -79,10 +81,17 @@ pub fn Node.answer(edit self, offer: Offer, says_yes: Bool, now: Minute) {
   }
 }
 
+pub spec fn Node.honors(self, yes: Acceptance, now: Minute) -> Bool {
+  @search.pending.has(yes.offer.id) and yes.at <= now and @ledger.still_stands(yes.offer, now)
+}
+
 pub fn Node.receive(edit self, envelope: Envelope, now: Minute) {
-  // Only an acceptance, or another node's copy of a record, can change the ledger.
-  claim envelope.message is :accepted(_) | :closed(_, _) | :records(_)
-    or identical(@ledger, old @ledger)
+  // Only an acceptance can move what this node keeps, and only copies can change the rest.
+  claim match envelope.message {
+    :accepted(yes) if (old self).honors(yes, now) => @ledger.has_handed_over(old @ledger, yes, now)
+    :closed(_, copies) | :records(copies) => @ledger.has_learned(old @ledger, copies)
+    else => identical(@ledger, old @ledger)
+  }
 
   match envelope.message {
     :offer(offer) => @consider(offer, now)
@@ -157,8 +166,13 @@ fn Node.act_on(edit self, yes: Acceptance, now: Minute) {
 }
 
 fn Node.learn(edit self, from: RegionId, records: Batch) {
+  claim @ledger.has_learned(old @ledger, records)
+
   if records.is_empty() { return }
-  for record in records {
+  for done, record in records {
+    invariant @ledger.continues(old @ledger)
+    invariant @ledger.has_learned(old @ledger, records[..done])
+
     is_news = @ledger.learn(record.value)
     if is_news and record.keeper() == @ledger.region {
       @report(:informed(record.id(), record.holder()))

@@ -120,8 +120,14 @@ pub fn Record.handed_over(
   Record { ..self, entries: @entries + [entry] }
 }
 
-// Says whether a node should take this copy, which it was sent, in place of its own.
-pub fn Record.supersedes(self, own: Record) -> Bool { @revision() > own.revision() }
+// Says whether this copy is the other one, with more entries after it.
+pub fn Record.supersedes(self, own: Record) -> Bool {
+  claim result == (@continues(own) and @revision() > own.revision())
+
+  @revision() > own.revision()
+    and @incident == own.incident
+    and @entries[..own.revision()] == own.entries
+}
 
 pub proof fn entries_are_in_order(record: Record, earlier: Int, later: Int) {
   require 0 <= earlier <= later < record.entries.size
