@@ -1,79 +1,127 @@
 // A proof that the nodes never disagree about an incident, whatever the network does. The program
 // doesn't run this.
 //
-// A World is every copy of one record, in any number of nodes and on the wire. Its methods are all
-// the things that a node's ledger does with a record, and may be called in any order. A copy that
-// was sent can arrive anywhere, at any time, any number of times or never. A node that's down just
-// takes no steps.
+// A World is any number of real nodes, and all that they've sent. It follows one incident, among
+// any others. Its methods are all the things that can be asked of a node, and may be called in any
+// order and with any times. A message that was sent can arrive anywhere, any number of times or
+// never. A node that's down just takes no steps.
+import ./message { Envelope }
 import ./minutes { Minute }
-import ./record { Incident, Record, Update }
-import ./team { PersonId, RegionId }
+import ./node { Node }
+import ./offer { Offer }
+import ./record { Incident, IncidentId, Record, Update }
+import ./team { RegionId, Team }
 
 pub type World {
-  pub readonly copies: List<Record>,  // One for each region.
-  pub readonly sent: List<Record>,
+  pub readonly nodes: List<Node>,
+  pub readonly sent: List<Envelope>,
   pub readonly history: Record,  // The copy that was written last. No node can see this.
 }
+  claim every region, node in @nodes { node.ledger.region == region }
+
   // Every copy is the start of one and the same history.
-  claim every own in @copies { @history.continues(own) }
-  claim every message in @sent { @history.continues(message) }
+  claim every node in @nodes {
+    if node.ledger.records.get(@history.id()) is some(own) { @history.continues(own) }
+  }
+  claim every envelope in @sent { is_true_to(envelope, @history) }
 
   // A node that once had the right to write has used it, unless it still has it.
   claim every i in 1..@history.entries.size {
-    every region, own in @copies {
-      if @history.entries[i - 1].holder.region == region { own.entries.size > i }
+    every region, node in @nodes {
+      if @history.entries[i - 1].holder.region == region {
+        node.ledger.records.get(@history.id()) is some(own) and own.entries.size > i
+      }
     }
   }
 
-pub fn World.new(take incident: Incident, regions: Size) -> World {
-  history = Record(incident)
-  World { copies: List.filled(regions, history), sent: [], history }
+spec fn is_true_to(envelope: Envelope, history: Record) -> Bool {
+  every sent in envelope.message.copies() {
+    sent.id() != history.id() or history.continues(sent.value)
+  }
 }
 
-pub fn World.update(edit self, region: RegionId, now: Minute, take update: Update) {
-  if not @copies[region].may_write(region, now) { return }
-  @write(region, @copies[region].updated(region, now, update))
+pub fn World.new(team: Team, take incident: Incident) -> World {
+  nodes = List.filled_by(team.regions.size, region => Node(team, region))
+  World { nodes, sent: [], history: Record(incident) }
 }
 
-pub fn World.hand_over(edit self, region: RegionId, now: Minute, to: PersonId, accepted: Minute) {
-  if not @copies[region].may_write(region, now) or now < accepted { return }
-  @write(region, @copies[region].handed_over(region, now, to, accepted))
+// The ticket system tells every node the same about an incident.
+pub fn World.open(edit self, region: RegionId, incident: Incident) {
+  require incident.id != @history.id() or incident == @history.incident
+
+  @nodes[region].open(incident)
 }
 
-fn World.write(edit self, region: RegionId, take next: Record) {
-  proved require 0 <= region < @copies.size and @copies[region].keeper() == region
-  proved require next.continues(@copies[region])
-  proved require next.revision() == @copies[region].revision() + 1
+pub fn World.restart(edit self, region: RegionId, now: Minute) { @nodes[region].restart(now) }
+
+pub fn World.answer(edit self, region: RegionId, offer: Offer, says_yes: Bool, now: Minute) {
+  @nodes[region].answer(offer, says_yes, now)
+}
+
+pub fn World.update(edit self, region: RegionId, id: IncidentId, update: Update, now: Minute) {
+  var node = copy @nodes[region]
+  _ = node.update(id, update, now)
+  @note_writes(region, node)
+}
+
+pub fn World.tick(edit self, region: RegionId, now: Minute) {
+  var node = copy @nodes[region]
+  node.tick(now)
+  @note_writes(region, node)
+}
+
+pub fn World.send(edit self, region: RegionId) {
+  @sent.extend(@nodes[region].take_output().envelopes)
+}
+
+pub fn World.deliver(edit self, region: RegionId, message: Int, now: Minute) {
+  // No copy is ever refused as a contradiction, so that check can't hide a disagreement.
+  claim every sent in (old @sent)[message].message.copies() {
+    sent.id() != @history.id() or @nodes[region].ledger.includes(sent.value)
+  }
+
+  var node = copy @nodes[region]
+  node.receive(@sent[message], now)
+  if @sent[message].message is :accepted(_) {
+    @note_writes(region, node)
+  } else {
+    @nodes[region] = node
+  }
+}
+
+fn World.note_writes(edit self, region: RegionId, take node: Node) {
+  proved require 0 <= region < @nodes.size and node.ledger.has_only_written(@nodes[region].ledger)
 
   // History is never rewritten.
   claim @history.continues(old @history)
 
-  // The writer's copy is the whole history, so adding to it can't start a second branch.
-  proof keeper_is_up_to_date(self, region)
-  @copies[region] = next
-  @history = next
+  // A keeper's copy is the whole history, so adding to it can't start a second branch.
+  if @believes_it_keeps(region) {
+    proof keeper_is_up_to_date(self, region)
+    @history = node.ledger.records[@history.id()]
+  }
+
+  @nodes[region] = node
 }
 
-pub fn World.send(edit self, region: RegionId) { @sent.push(@copies[region]) }
-
-pub fn World.deliver(edit self, region: RegionId, message: Int) {
-  // A node never unlearns anything.
-  claim @copies[region].continues(old @copies[region])
-
-  if @sent[message].supersedes(@copies[region]) { @copies[region] = @sent[message] }
+pub fn World.believes_it_keeps(self, region: RegionId) -> Bool {
+  @nodes.get(region) is some(node)
+    and node.ledger.records.get(@history.id()) is some(own)
+    and own.keeper() == region
 }
 
 // A node that believes one of its own people is responsible is right.
 pub proof fn keeper_is_up_to_date(world: World, region: RegionId) {
-  require 0 <= region < world.copies.size and world.copies[region].keeper() == region
+  require world.believes_it_keeps(region)
 
-  claim world.copies[region].revision() == world.history.revision()
-  claim world.copies[region].holder() == world.history.holder()
+  claim world.nodes[region].ledger.records[world.history.id()] == world.history
 }
 
 pub proof fn never_two_keepers(world: World, one: RegionId, other: RegionId) {
-  require 0 <= one < world.copies.size and world.copies[one].keeper() == one
-  require 0 <= other < world.copies.size and world.copies[other].keeper() == other
+  require world.believes_it_keeps(one) and world.believes_it_keeps(other)
 
   claim one == other
+
+  keeper_is_up_to_date(world, one)
+  keeper_is_up_to_date(world, other)
 }

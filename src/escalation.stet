@@ -47,12 +47,12 @@ pub fn escalate_due(edit ledger: Ledger, team: Team, now: Minute) -> List<Incide
     if ledger.may_write(id, now) { is_covered(team, record, now) }
   }
 
-  claim ledger.has_same_holders(old ledger)
+  claim ledger.has_same_holders(old ledger) and ledger.has_only_written(old ledger)
 
   var escalated = List<IncidentId>()
   kept = ledger.kept()
   for done, id in kept {
-    invariant ledger.has_same_holders(old ledger)
+    invariant ledger.has_same_holders(old ledger) and ledger.has_only_written(old ledger)
     invariant every other, record in ledger.records {
       if ledger.may_write(other, now) { kept[done..].has(other) or is_covered(team, record, now) }
     }

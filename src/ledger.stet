@@ -1,4 +1,4 @@
-// One node's copies of the records. They change only in the ways that agreement.stet allows for.
+// One node's copies of the records.
 import ./inbox { Acceptance }
 import ./minutes { Minute }
 import ./offer { Offer, Workload }
@@ -14,6 +14,7 @@ pub type Ledger {
   claim every id, record in @records { record.id() == id and @open.has(id) == record.is_open() }
   claim every id in @open { @records.has(id) }
   claim every method except [store, store_all] { @continues(old self) }
+  claim every method except [store, store_all, learn] { @has_only_written(old self) }
 
 // No record has been lost, or has had its clock or its past changed.
 pub spec fn Ledger.continues(self, earlier: Ledger) -> Bool {
@@ -22,6 +23,15 @@ pub spec fn Ledger.continues(self, earlier: Ledger) -> Bool {
 
 pub spec fn Ledger.includes(self, record: Record) -> Bool {
   @records.get(record.id()) is some(own) and own.continues(record)
+}
+
+// Each new entry was added while this node was the record's keeper.
+pub spec fn Ledger.has_only_written(self, earlier: Ledger) -> Bool {
+  @continues(earlier) and every id, own in @records {
+    earlier.records.get(id) is some(before) and every i in before.entries.size..own.entries.size {
+      own.entries[i - 1].holder.region == @region
+    }
+  }
 }
 
 pub fn Ledger.new(region: RegionId) -> Ledger { Ledger { region } }

@@ -4,7 +4,7 @@ import ./inbox { Acceptance }
 import ./ledger { Lapse }
 import ./offer { Offer, OfferId, Refusal }
 import ./publisher { Batch, Receipt }
-import ./record { IncidentId, Update }
+import ./record { IncidentId, Record, Update }
 import ./team { PersonId, RegionId }
 
 // Any of these may be lost, delayed or repeated.
@@ -18,6 +18,14 @@ pub type Message =
   | records(Batch)
   | received(List<Receipt>)
   | paged(List<Alarm>)  // A manager knows of these, so no other node need page.
+
+// The copies that the receiver may take into its ledger.
+pub spec fn Message.copies(self) -> [Frozen<Record>] {
+  match self {
+    :closed(_, copies) | :records(copies) => copies
+    else => []
+  }
+}
 
 pub data Envelope { from: RegionId, to: RegionId, message: Message }
 

@@ -31,12 +31,29 @@ pub type Node {
   // Nothing that a node does or is sent changes an incident's clock or its past.
   claim every method { @ledger.continues(old @ledger) }
 
+  // It writes only in the records that it keeps, and passes on only what's in its ledger.
+  claim every method except [open, receive, learn] { @ledger.has_only_written(old @ledger) }
+  claim every _, owed in @publisher.owed {
+    every _, record in owed { @ledger.includes(record.value) }
+  }
+  claim comes_from(@output, @ledger)
+
+pub spec fn comes_from(output: Output, ledger: Ledger) -> Bool {
+  every envelope in output.envelopes {
+    every sent in envelope.message.copies() { ledger.includes(sent.value) }
+  }
+}
+
 pub fn Node.new(take team: Team, region: RegionId) -> Node {
   publisher = Publisher(region, team.regions.size)
   Node { team, ledger: Ledger(region), publisher }
 }
 
-pub fn Node.take_output(edit self) -> Output { replace(edit @output, Output {}) }
+pub fn Node.take_output(edit self) -> Output {
+  claim comes_from(result, @ledger) and identical(@ledger, old @ledger)
+
+  replace(edit @output, Output {})
+}
 
 // An outage loses the offers that this node had open. The rest of its state is on its disk.
 pub fn Node.restart(edit self, now: Minute) {
@@ -238,6 +255,8 @@ fn Node.publish(edit self, id: IncidentId) {
 }
 
 fn Node.send(edit self, to: RegionId, take message: Message) {
+  proved require every sent in message.copies() { @ledger.includes(sent.value) }
+
   @output.envelopes.push(Envelope { from: @ledger.region, to, message })
 }
 

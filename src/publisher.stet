@@ -13,7 +13,7 @@ pub fn receipt_for(record: Record) -> Receipt {
 // These are shared, because a long outage has the same records sent again and again.
 pub type Batch = List<Frozen<Record>>
 
-pub type Publisher { owed: Map<RegionId, Map<IncidentId, Frozen<Record>>> }
+pub type Publisher { pub readonly owed: Map<RegionId, Map<IncidentId, Frozen<Record>>> }
 
 pub fn Publisher.new(own: RegionId, regions: Int) -> Publisher {
   var owed = Map<RegionId, Map<IncidentId, Frozen<Record>>>()
