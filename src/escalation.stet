@@ -17,6 +17,10 @@ pub type Cause =
 // `holder` is who's responsible, or may be, as far as the node that pages knows.
 pub data Page { incident: IncidentId, holder: PersonId, cause: Cause }
 
+pub fn page_for(record: Record, cause: Cause) -> Page {
+  Page { incident: record.id(), holder: record.holder(), cause }
+}
+
 // An incident is escalated once for each shift that ends with it still in hand.
 pub fn is_due(team: Team, record: Record, now: Minute) -> Bool {
   shift = team.person(record.holder()).rota.latest_shift(now)
@@ -48,6 +52,9 @@ pub fn escalate_due(edit ledger: Ledger, team: Team, now: Minute) -> List<Incide
   }
 
   claim ledger.has_same_holders(old ledger) and ledger.has_only_written(old ledger)
+  claim every id, record in old ledger.records {
+    result.has(id) == ((old ledger).may_write(id, now) and not is_covered(team, record, now))
+  }
 
   var escalated = List<IncidentId>()
   kept = ledger.kept()
@@ -55,6 +62,14 @@ pub fn escalate_due(edit ledger: Ledger, team: Team, now: Minute) -> List<Incide
     invariant ledger.has_same_holders(old ledger) and ledger.has_only_written(old ledger)
     invariant every other, record in ledger.records {
       if ledger.may_write(other, now) { kept[done..].has(other) or is_covered(team, record, now) }
+    }
+
+    invariant every other, record in old ledger.records {
+      if escalated.has(other) {
+        (old ledger).may_write(other, now) and not is_covered(team, record, now)
+      } else {
+        ledger.records.get(other) == record
+      }
     }
 
     if is_due(team, ledger.records[id], now) and ledger.update(id, now, :escalated) {
@@ -69,12 +84,26 @@ pub fn escalate_due(edit ledger: Ledger, team: Team, now: Minute) -> List<Incide
 pub data Alarm { page: Page, about: Minute }
 
 fn alarm_for(record: Record, cause: Cause, about: Minute) -> Alarm {
-  Alarm { page: Page { incident: record.id(), holder: record.holder(), cause }, about }
+  Alarm { page: page_for(record, cause), about }
+}
+
+// Another node keeps it, its holder went home with no escalation, and every watcher has had a turn.
+spec fn is_abandoned(team: Team, watcher: RegionId, record: Record, now: Minute) -> Bool {
+  shift = team.person(record.holder()).rota.latest_shift(now)
+  record.keeper() != watcher
+    and not is_covered(team, record, now)
+    and now
+      >= max(shift.end, record.incident.opened) + team.regions.size * team.policy.reply_timeout
 }
 
 // A node that's down can't escalate, so the others watch over its incidents. They take turns, in
 // the order of the team's list, which gives each the time to hear that an earlier one has paged.
 fn silence_alarm(team: Team, watcher: RegionId, record: Record, now: Minute) -> Alarm? {
+  claim if is_abandoned(team, watcher, record, now) {
+    result
+      == alarm_for(record, :keeper_silent, team.person(record.holder()).rota.latest_shift(now).end)
+  }
+
   if record.keeper() == watcher or not is_due(team, record, now) { return none }
   patience = team.policy.reply_timeout
   shift_end = now + team.minutes_left(record.holder(), now)
@@ -117,6 +146,20 @@ pub fn Watch.restart(edit self, now: Minute) { @restarted = now }
 
 pub fn Watch.hear_of(edit self, alarms: [Alarm]) { @raised.extend(alarms) }
 
+// It's abandoned, this node isn't just back from an outage, and no node is known to have paged.
+pub spec fn Watch.must_page_for(
+  self,
+  team: Team,
+  watcher: RegionId,
+  record: Record,
+  now: Minute,
+) -> Bool {
+  shift = team.person(record.holder()).rota.latest_shift(now)
+  is_abandoned(team, watcher, record, now)
+    and not (@restarted is some(at) and now < at + team.policy.reply_timeout)
+    and not @raised.has(alarm_for(record, :keeper_silent, shift.end))
+}
+
 // `unconfirmed` are the records that this node handed to another, and has no receipt for.
 pub fn Watch.pages_due(
   edit self,
@@ -125,11 +168,23 @@ pub fn Watch.pages_due(
   unconfirmed: [Record],
   now: Minute,
 ) -> List<Page> {
+  claim every id in ledger.open {
+    if (old self).must_page_for(team, ledger.region, ledger.records[id], now) {
+      result.has(page_for(ledger.records[id], :keeper_silent))
+    }
+  }
+
   // After its own outage a node's copies are stale, so it first waits for news.
   if @restarted is some(at) and now < at + team.policy.reply_timeout { return [] }
 
   @standing =
     ledger.open.filter_map(id => silence_alarm(team, ledger.region, ledger.records[id], now))
+  prove every id in ledger.open {
+    if silence_alarm(team, ledger.region, ledger.records[id], now) is some(alarm) {
+      @standing.has(alarm)
+    }
+  }
+
   overdue = unconfirmed.filter_map(record => handover_alarm(team, ledger, record, now))
   @raise(overdue + @standing)
 }
@@ -142,8 +197,12 @@ pub fn Watch.pages_in_doubt(edit self, team: Team, awaited: [Offer], now: Minute
 
 // Returns the pages of those that hadn't been raised before.
 fn Watch.raise(edit self, alarms: [Alarm]) -> List<Page> {
+  claim every alarm in alarms { (old @raised).has(alarm) or result.has(alarm.page) }
+
   var pages = List<Page>()
   for alarm in alarms {
+    invariant every known in @raised { (old @raised).has(known) or pages.has(known.page) }
+
     if @raised.add(alarm) { pages.push(alarm.page) }
   }
 

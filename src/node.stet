@@ -7,7 +7,7 @@
 //     closed, with the record     ->       now keeps the record
 //
 // Each side repeats its last message until it hears the next.
-import ./escalation { Page, Watch, escalate_due, is_covered }
+import ./escalation { Cause, Watch, escalate_due, is_covered, page_for }
 import ./inbox { Acceptance, Inbox }
 import ./ledger { Ledger }
 import ./message { Envelope, Event, Message, Output }
@@ -132,7 +132,42 @@ pub fn Node.tick(edit self, now: Minute) {
     if @ledger.may_write(id, now) { is_covered(@team, record, now) }
   }
 
+  claim @has_paged_as_keeper(old @ledger, now) and @has_paged_as_watcher(old @watch, now)
+
   @escalate(now)
+  @watch_over_others(now)
+  @follow_up(now)
+}
+
+pub spec fn Node.has_paged_as_keeper(self, earlier: Ledger, now: Minute) -> Bool {
+  every id, record in earlier.records {
+    if earlier.may_write(id, now) and not is_covered(@team, record, now) {
+      @has_paged(record, :no_successor)
+    }
+  }
+}
+
+pub spec fn Node.has_paged_as_watcher(self, earlier: Watch, now: Minute) -> Bool {
+  every id in @ledger.open {
+    if earlier.must_page_for(@team, @ledger.region, @ledger.records[id], now) {
+      @has_paged(@ledger.records[id], :keeper_silent)
+    }
+  }
+}
+
+spec fn Node.has_paged(self, record: Record, cause: Cause) -> Bool {
+  @output.events.has(:paged(page_for(record, cause)))
+}
+
+spec fn Node.keeps_what_it_had(self, earlier: Node) -> Bool {
+  identical(@ledger, earlier.ledger)
+    and identical(@team, earlier.team)
+    and every event in earlier.output.events { @output.events.has(event) }
+}
+
+fn Node.follow_up(edit self, now: Minute) {
+  claim @keeps_what_it_had(old self)
+
   @inbox.drop_expired(now)
   awaited = @awaited()
   for page in @watch.pages_in_doubt(@team, awaited, now) { @report(:paged(page)) }
@@ -206,16 +241,27 @@ fn Node.release(edit self, id: OfferId) {
 }
 
 fn Node.escalate(edit self, now: Minute) {
-  for id in escalate_due(edit @ledger, @team, now) {
-    @publish(id)
-    @report(:paged(Page {
-      incident: id,
-      holder: @ledger.records[id].holder(),
-      cause: :no_successor,
-    }))
-  }
+  claim @has_paged_as_keeper(old @ledger, now)
 
-  for page in @watch.pages_due(@team, @ledger, @publisher.unconfirmed_handovers(), now) {
+  escalated = escalate_due(edit @ledger, @team, now)
+  for done, id in escalated {
+    invariant every earlier in escalated[..done] {
+      @ledger.records.get(earlier) is some(record) and @has_paged(record, :no_successor)
+    }
+
+    @publish(id)
+    @report(:paged(page_for(@ledger.records[id], :no_successor)))
+  }
+}
+
+fn Node.watch_over_others(edit self, now: Minute) {
+  claim @has_paged_as_watcher(old @watch, now) and @keeps_what_it_had(old self)
+
+  pages = @watch.pages_due(@team, @ledger, @publisher.unconfirmed_handovers(), now)
+  for done, page in pages {
+    invariant every earlier in pages[..done] { @output.events.has(:paged(earlier)) }
+    invariant @keeps_what_it_had(old self)
+
     @report(:paged(page))
   }
 }
