@@ -1,0 +1,16 @@
+import ./fixtures { bo, incident, small_team }
+
+test "the clock runs on through a handover, and stops at the response" {
+  record = Record(incident(0)).handed_over(0, 430, bo, 428).updated(1, 602, :responded)
+  expect [429, 430, 600, 601, 602].map(minute => clock(record, minute))
+    == ["2h51m left", "2h50m left", "0m left", "1m over", "stopped"]
+}
+
+test "a response in the minute that it's due is in time" {
+  (at, verdict) = each((600, "met with 0m to spare"), (601, "missed by 1m"))
+  expect heading(Record(incident(0)).updated(0, at, :responded))
+    == "INC-0: still open; response due 1970-01-01 10:00, {verdict}"
+}
+
+expect escalation(small_team(), 1, Page { incident: 0, holder: bo, cause: :outcome_unknown })
+  == "ESCALATED to Max (Bo may have taken over)"
