@@ -179,8 +179,9 @@ pub fn Rota.latest_shift(self, now: Minute) -> Span {
   claim not @works_at(result.end) or result.end - now > 2 * week
 
   into_week = (now + @utc_offset - first_monday).floor_mod(week)
-  stretch =
-    @stretches.last_where(each => each.start <= into_week) else panic("the week before has a shift")
+  begun = @stretches.partition_point(each => each.start <= into_week)
+  prove begun > 0  // The week before has a shift.
+  stretch = @stretches[begun - 1]
   monday = now - into_week
   prove every minute in monday + stretch.start - 1..=max(now, monday + stretch.end) {
     @works_at(minute) == is_on_duty(@shifts, minute - monday)
