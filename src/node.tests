@@ -1,5 +1,5 @@
 // These tests carry each message by hand, to choose what's late, lost or repeated.
-import ./fixtures { aiko, bo, dev, incident, small_team }
+import ./fixtures { aiko, bo, dev, incident, offer_of, small_team }
 import ./team { PersonId }
 
 type Desk { nodes: List<Node>, wire: List<Envelope> = [], events: List<Event> = [] }
@@ -101,4 +101,14 @@ test "a lost acceptance and a lost confirmation are both sent again" {
   desk.tick(0, 429)
   desk.deliver(1, 430)
   expect desk.holders() == [bo, bo, aiko]
+}
+
+test "someone who's full isn't asked, and their node refuses each time the offer arrives" {
+  var desk = Desk { nodes: List.filled_by(3, region => Node(small_team(), region)) }
+  desk.nodes[1].open(Incident { ..incident(1), first_holder: bo, effort: 2 })
+  offer = offer_of(1, bo, [incident(0)])
+  desk.wire.push(Envelope { from: 0, to: 1, message: :offer(offer) })
+  desk.deliver(1, 421)
+  expect desk.events == [:refused(offer, :no_room)]
+  expect desk.wire == List.filled(2, Envelope { from: 1, to: 0, message: :refused(offer.id) })
 }

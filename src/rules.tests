@@ -6,7 +6,7 @@ import ./offer { Offer }
 import ./record { Entry, IncidentId, Record }
 import ./simulation { Simulation }
 import ./storms { Calendars, Storm, ambush, fair_weather, storm }
-import ./team { PersonId, Team }
+import ./team { PersonId, Policy, Team }
 
 fn Simulation.all_records(self) -> List<Record> {
   @scenario.stories.map(story => @record(story.incident.id))
@@ -76,14 +76,29 @@ fn check_escalation(run: Simulation, calendars: Calendars, record: Record, now: 
 
 // Paging about everything would pass `check_escalation`.
 fn check_page(run: Simulation, calendars: Calendars, page: Page, now: Minute) {
-  if page.cause is :unconfirmed { return }
+  record = run.record(page.incident)
+  patience = run.scenario.team.policy.reply_timeout
+  if page.cause is :unconfirmed {
+    expect record.entries.any(entry => entry.holder == page.holder and entry.at + patience <= now)
+    return
+  }
+
   shift = calendars[page.holder].shift_at(now) else panic("they never sign off")
   expect shift.end - now <= run.scenario.team.policy.escalation_lead
+  if page.cause is :keeper_silent {
+    expect now >= max(shift.end, record.incident.opened + patience)
+  }
 
   senders = run.log
     .filter(logged => logged.at >= shift.start and logged.event == :paged(page))
     .map(logged => logged.region)
   expect Set.of(senders).size == senders.size
+}
+
+fn check_offer(policy: Policy, calendars: Calendars, offer: Offer, now: Minute) {
+  expect calendars[offer.from].shift_at(now) is some(shift)
+    and shift.end - now <= policy.handover_lead
+  expect offer.expires == now + policy.reply_timeout
 }
 
 fn notes_in(entries: [Entry]) -> List<Entry> {
@@ -148,8 +163,12 @@ fn audit(drawn: Storm, seed: Int) -> Simulation {
     logged_before = run.log.size
     run.step()
     for logged in run.log[logged_before..] {
-      if logged.event is :accepted(offer) { note_yes(edit yeses, offer, now) }
-      if logged.event is :paged(page) { check_page(run, calendars, page, now) }
+      match logged.event {
+        :offered(offer) => check_offer(scenario.team.policy, calendars, offer, now)
+        :accepted(offer) => note_yes(edit yeses, offer, now)
+        :paged(page) => check_page(run, calendars, page, now)
+        else => {}
+      }
     }
 
     records = run.all_records()

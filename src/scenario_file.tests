@@ -28,6 +28,23 @@ test "names become ids, local shifts become UTC, and updates are put in order" {
     == [Fault { sender: 0, receiver: none, during: Span { start: 360, end: 420 }, effect: :cut }]
 }
 
+test "habits, a response and a one-way delay are read" {
+  declines = `"declines": [{"from": "1970-01-01 00:10", "until": "1970-01-01 00:20"}]`
+  scenario = parse(
+    sample
+      .replace(`"replies_in": 7`, declines)
+      .replace(`"resolved"`, `"responded"`)
+      .replace(`"sender"`, `"delay": 9, "receiver": "west", "sender"`)
+  )
+
+  expect scenario.habits[PersonId { region: 1, seat: 0 }]
+    == Habits { replies_in: 4, declines: [Span { start: 10, end: 20 }] }
+  expect scenario.stories[0].steps.last() == Step { at: 540, update: :responded }
+  expect scenario.faults == [
+    Fault { sender: 0, receiver: 1, during: Span { start: 360, end: 420 }, effect: :delayed(9) },
+  ]
+}
+
 fn complaint(good: Str, bad: Str) -> Text {
   _ = parse(sample.replace(good, bad)) catch e { return e.message }
   "accepted"

@@ -116,6 +116,22 @@ test "someone who may have taken over a related incident doesn't pass their own 
     Fault { sender: 0, receiver: none, during: Span { start: 426, end: 870 }, effect: :cut },
   ]
 
-  record = run(scenario, 1).record(each(0, 1))
+  finished = run(scenario, 1)
+  record = finished.record(each(0, 1))
   expect record.holder_at(876) == bo and record.holder_at(877) == cleo
+  expect finished.log.count(logged => logged.event is :offered(_)) == 2
+}
+
+test "a yes to a related incident withdraws the offer of the person's own" {
+  // Bo's is offered to Cleo just before he signs on, and she answers just after he has.
+  his_own = Incident { ..incident(1, "pay"), first_holder: bo, opened: 419 }
+  var scenario = calm_morning([Story { incident: incident(0, "pay") }, Story { incident: his_own }])
+  scenario.habits[cleo].replies_in = 7
+  scenario.faults = [
+    Fault { sender: 0, receiver: none, during: Span { start: 426, end: 500 }, effect: :cut },
+  ]
+
+  finished = run(scenario, 1)
+  expect finished.log.any(logged => logged.event is :asked(offer) and offer.to == cleo)
+  expect finished.record(each(0, 1)).holder() == bo
 }
