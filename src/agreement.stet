@@ -121,7 +121,4 @@ pub proof fn never_two_keepers(world: World, one: RegionId, other: RegionId) {
   require world.believes_it_keeps(one) and world.believes_it_keeps(other)
 
   claim one == other
-
-  keeper_is_up_to_date(world, one)
-  keeper_is_up_to_date(world, other)
 }

@@ -179,9 +179,13 @@ pub fn Watch.pages_due(
 
   @standing =
     ledger.open.filter_map(id => silence_alarm(team, ledger.region, ledger.records[id], now))
+
+  // The proof is slow to find without this.
   prove every id in ledger.open {
-    if silence_alarm(team, ledger.region, ledger.records[id], now) is some(alarm) {
-      @standing.has(alarm)
+    record = ledger.records[id]
+    shift = team.person(record.holder()).rota.latest_shift(now)
+    if is_abandoned(team, ledger.region, record, now) {
+      @standing.has(alarm_for(record, :keeper_silent, shift.end))
     }
   }
 

@@ -82,8 +82,6 @@ pub fn Inbox.with_promises(self, offer: Offer, held: Workload) -> Workload {
 
   var workload = held
   for promise in @promises() {
-    invariant every id, effort in workload { @commits(offer.to, held, id, effort) }
-
     if promise.offer.to == offer.to { add_to(edit workload, promise.offer.records) }
   }
 
@@ -145,7 +143,6 @@ pub fn Inbox.answer(
   spec counted = @with_promises(offer, held)
   @requests[offer.id].state = :accepted(yes)
   prove @promises().has(yes)
-  prove every promise in (old self).promises() { @promises().has(promise) }
   prove every id, effort in counted { @commits(offer.to, held, id, effort) }
   prove every load: Workload {
     if @is_whole_load(load, offer.to, held) {

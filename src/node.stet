@@ -159,14 +159,14 @@ spec fn Node.has_paged(self, record: Record, cause: Cause) -> Bool {
   @output.events.has(:paged(page_for(record, cause)))
 }
 
-spec fn Node.keeps_what_it_had(self, earlier: Node) -> Bool {
+spec fn Node.keeps_ledger_and_events(self, earlier: Node) -> Bool {
   identical(@ledger, earlier.ledger)
     and identical(@team, earlier.team)
     and every event in earlier.output.events { @output.events.has(event) }
 }
 
 fn Node.follow_up(edit self, now: Minute) {
-  claim @keeps_what_it_had(old self)
+  claim @keeps_ledger_and_events(old self)
 
   @inbox.drop_expired(now)
   awaited = @awaited()
@@ -255,12 +255,12 @@ fn Node.escalate(edit self, now: Minute) {
 }
 
 fn Node.watch_over_others(edit self, now: Minute) {
-  claim @has_paged_as_watcher(old @watch, now) and @keeps_what_it_had(old self)
+  claim @has_paged_as_watcher(old @watch, now) and @keeps_ledger_and_events(old self)
 
   pages = @watch.pages_due(@team, @ledger, @publisher.unconfirmed_handovers(), now)
   for done, page in pages {
     invariant every earlier in pages[..done] { @output.events.has(:paged(earlier)) }
-    invariant @keeps_what_it_had(old self)
+    invariant @keeps_ledger_and_events(old self)
 
     @report(:paged(page))
   }

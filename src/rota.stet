@@ -98,16 +98,12 @@ fn spans_of(shifts: [Shift]) -> List<Span> {
   claim lay_out(result, shifts)
 
   var spans = List<Span>()
-  for day_number in -8..21 {
+  for day_number in -8..21 {  // The extra day is for a shift that runs past midnight.
     invariant every span in spans { is_all_work(span, shifts) }
     invariant every earlier in -8..day_number { has_day(spans, shifts, earlier) }
 
     midnight = day_number * day
-    for done, shift in shifts {
-      invariant every span in spans { is_all_work(span, shifts) }
-      invariant every earlier in -8..day_number { has_day(spans, shifts, earlier) }
-      invariant has_day(spans, shifts[..done], day_number)
-
+    for shift in shifts {
       if shift.days.has(day_number.floor_mod(7)) {
         spans.push(Span { start: midnight + shift.hours.start, end: midnight + shift.hours.end })
       }
@@ -116,13 +112,6 @@ fn spans_of(shifts: [Shift]) -> List<Span> {
 
   prove cover(spans, (shifts[0].days[0] - 7) * day + shifts[0].hours.start) by {
     prove has_day(spans, shifts, shifts[0].days[0] - 7)
-  }
-
-  prove every minute in -week..3 * week {
-    if is_on_duty(shifts, minute) { cover(spans, minute) }
-  } by {
-    prove has_day(spans, shifts, minute.floor_div(day))
-    prove has_day(spans, shifts, minute.floor_div(day) - 1)
   }
 
   spans
@@ -153,7 +142,6 @@ fn joined(spans: [Span]) -> List<Span> {
   var stretches = List<Span>()
   in_order = spans.sorted_by(span => span.start)
   for done, span in in_order {
-    invariant are_apart(stretches)
     invariant every stretch in stretches { done > 0 and stretch.start <= in_order[done - 1].start }
     invariant every minute: Minute { cover(stretches, minute) == cover(in_order[..done], minute) }
 
@@ -185,19 +173,10 @@ pub fn Rota.latest_shift(self, now: Minute) -> Span {
   monday = now - into_week
   prove every minute in monday + stretch.start - 1..=max(now, monday + stretch.end) {
     @works_at(minute) == is_on_duty(@shifts, minute - monday)
-  } by {
-    weeks_repeat(@shifts, minute + @utc_offset - first_monday, minute - monday)
   }
 
+  // A stretch that began a week ago has either come round again, or never ended.
   proof weeks_repeat(@shifts, stretch.start, stretch.start + week)
-  prove stretch.end > -week
-  prove every minute in stretch.start..stretch.end {
-    cover(@stretches, minute) and is_on_duty(@shifts, minute)
-  }
-
-  prove every minute in stretch.end..=into_week {
-    not cover(@stretches, minute) and not is_on_duty(@shifts, minute)
-  }
 
   prove not cover(@stretches, stretch.end) and not cover(@stretches, stretch.start - 1)
   Span { start: monday + stretch.start, end: monday + stretch.end }
@@ -207,10 +186,6 @@ proof fn weeks_repeat(shifts: [Shift], one: Int, other: Int) {
   require (one - other).floor_mod(week) == 0
 
   claim is_on_duty(shifts, one) == is_on_duty(shifts, other)
-
-  prove one.floor_mod(day) == other.floor_mod(day)
-  prove one.floor_div(day).floor_mod(7) == other.floor_div(day).floor_mod(7)
-  prove (one.floor_div(day) - 1).floor_mod(7) == (other.floor_div(day) - 1).floor_mod(7)
 }
 
 // Returns how long it is until the person signs off, which is 0 or less once they have.

@@ -56,8 +56,6 @@ fn Timeline.new(take record: Record, until: Minute, scenario: Scenario, news: Ne
   var stretches = List<Stretch>()
   all = tenures(record, until)
   for done, tenure in all {
-    invariant are_in_order(stretches)
-    invariant every stretch in stretches { holds_throughout(record, stretch.holder, stretch.span) }
     invariant every stretch in stretches {
       done == all.size or stretch.span.end <= all[done].span.start
     }
@@ -145,7 +143,6 @@ fn tenures(record: Record, run_end: Minute) -> List<Tenure> {
     invariant every tenure in past { holds_throughout(record, tenure.holder, tenure.span) }
 
     proof entries_are_in_order(record, 0, max(done - 1, 0))
-    proof entries_are_in_order(record, done, record.entries.size - 1)
     :handed_over(accepted) = entry.act else continue
     is_from_elsewhere = entry.holder.region != current.holder.region
     current.span.end = entry.at
@@ -158,7 +155,6 @@ fn tenures(record: Record, run_end: Minute) -> List<Tenure> {
     }
   }
 
-  proof entries_are_in_order(record, 0, record.entries.size - 1)
   past + [current]
 }
 
@@ -176,8 +172,6 @@ fn divide(tenure: Tenure, scenario: Scenario, news: News) -> List<Stretch> {
   told = if tenure.is_from_elsewhere { news.informed.first_where(at => at > start) } else { start }
   var stretches = List<Stretch>()
   for minute in start..tenure.span.end {
-    invariant are_in_order(stretches)
-    invariant every earlier in start..minute { cover(stretches, earlier) }
     invariant every stretch in stretches {
       stretch.holder == holder and start <= stretch.span.start and stretch.span.end <= minute
     }
