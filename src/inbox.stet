@@ -18,11 +18,13 @@ pub data Request { offer: Offer, state: State }
 
 pub type Inbox { pub readonly requests: Map<OfferId, Request> }
   // Room stays reserved until the offer is closed.
-  claim every method except [close] {
-    every id, request in old @requests {
-      if request.state is :accepted(_) { @requests.get(id) == request }
-    }
+  claim every method except [close] { @keeps_promises(old self, closed: none) }
+
+pub spec fn Inbox.keeps_promises(self, earlier: Inbox, closed: OfferId?) -> Bool {
+  every id, request in earlier.requests {
+    if request.state is :accepted(_) and closed != id { @requests.get(id) == request }
   }
+}
 
 pub fn Inbox.new() -> Inbox { Inbox { requests: Map() } }
 

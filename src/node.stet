@@ -38,6 +38,10 @@ pub type Node {
   }
   claim comes_from(@output, @ledger)
 
+  // Its team is fixed, and reserved room is released only when that offer is closed.
+  claim every method { identical(@team, old @team) }
+  claim every method except [receive, release] { @inbox.keeps_promises(old @inbox, closed: none) }
+
 pub spec fn comes_from(output: Output, ledger: Ledger) -> Bool {
   every envelope in output.envelopes {
     every sent in envelope.message.copies() { ledger.includes(sent.value) }
@@ -110,6 +114,11 @@ pub fn Node.receive(edit self, envelope: Envelope, now: Minute) {
     else => identical(@ledger, old @ledger)
   }
 
+  claim @inbox.keeps_promises(
+    old @inbox,
+    if envelope.message is :closed(id, _) { id } else { none },
+  )
+
   match envelope.message {
     :offer(offer) => @consider(offer, now)
     :accepted(yes) => @act_on(yes, now)
@@ -161,7 +170,6 @@ spec fn Node.has_paged(self, record: Record, cause: Cause) -> Bool {
 
 spec fn Node.keeps_ledger_and_events(self, earlier: Node) -> Bool {
   identical(@ledger, earlier.ledger)
-    and identical(@team, earlier.team)
     and every event in earlier.output.events { @output.events.has(event) }
 }
 
