@@ -11,6 +11,9 @@
   from one that it can't hear, so a node that's cut off pages about incidents that are in good hands.
 - **Is keeping a group together worth a late handover?** Here it is. If an outage hides whether
   someone took over a related incident, their own stays with them, and is escalated if that lasts.
+- **Must a node page about a handover that it never heard of?** Here it can't, so rule 7 has a gap. If
+  an escalated incident is handed over, and both nodes go down before any other hears, the rest still
+  see the old holder's escalation. They don't page as the successor's shift ends.
 
 ## Rules that always hold
 1. Every open incident has exactly one responsible person, at every minute, and no two nodes tell
@@ -46,7 +49,8 @@
   opens with its holder off shift. A missed response is shown, but isn't a cause for escalation.
 - The region after a silent keeper in the list pages as the shift ends, though not within
   `reply_timeout` of the incident's opening or its own restart. Each further region waits one more
-  `reply_timeout`, and stays quiet if it hears that another has paged.
+  `reply_timeout`, and stays quiet if it hears that another has paged, or if the holder is back on
+  shift by its turn.
 - A handover that the successor's node hasn't confirmed within `reply_timeout` is paged too.
 - If someone's shift is ending and their node hasn't heard whether their yes counted, it pages, once
   for each shift, since the incident may be theirs.

@@ -56,24 +56,43 @@ A fortnight of 2,000 incidents among 120 people in 12 regions takes about 3 seco
 with how many are open at once, to about two minutes if none of those is ever resolved.
 
 ## What's proved, and what's tested
-Proved:
-- A record names exactly one person for every minute from opening to resolution, and a handover
-  doesn't change who was responsible before it.
-- With any number of nodes, and any loss, delay or repetition, all copies of a record are prefixes of
-  one history, and no two nodes both believe that they keep it. This is proved of a model that calls
-  the real record code (src/agreement.stet). That whole nodes keep to that model is tested.
-- An acceptance, which a node needs to write a handover, is made exactly when the person says yes to
-  an offer that's still waiting for them, and has the skills, the room and enough of their shift
-  left. Working out their shift and gathering their workload are only tested.
-- An acceptance moves all of its offer's incidents or none. It moves them exactly when the offer
-  hasn't expired, they're still open with the same holder and the same notes, and none of that
-  holder's related incidents would be left behind.
-- Time passing, a restart, a note or a refusal never changes who's responsible.
-- No handover or update changes when an incident opened or is due.
-- After each minute that a node is up, every incident that it keeps whose holder is about to sign off,
-  or has, has an escalation for that shift in its record. That a manager is then paged is only tested.
+Proved, and where each proof stops:
+- **One responsible person.** A record names exactly one person for every minute from opening to
+  resolution, and a handover doesn't change who was responsible before it. The stretches that
+  `timeline` prints have each of those minutes of the run once, with that person, and `who` makes a
+  row that names them. Laying those out as text, and the clocks and remarks in it, are only tested.
+- **Agreement.** With any number of the real nodes, and any loss, delay or repetition of their
+  messages, all copies of a record are prefixes of one history, and no two nodes both believe that
+  they keep it (src/agreement.stet). That the simulation alters no message, and tells every node the
+  same about a new incident, is only tested.
+- **The clock and the past.** Nothing that a node does or is sent changes when an incident opened or
+  is due, or any entry that it already has. It checks each copy as it arrives, and ignores one that
+  contradicts its own. No copy from a real node ever does.
+- **What moves an incident.** Only an acceptance moves one that a node keeps. Time passing, a restart,
+  a note or a refusal never changes who's responsible.
+- **Saying yes.** A node accepts exactly when the person says yes to an offer that's still waiting for
+  them, and has the skills, the room and enough of their shift left. All that its ledger shows them
+  holding, and all that they've said yes to, is then within their limit, provided that copies of an
+  incident agree on its effort. The room stays reserved until that offer is closed. That the
+  incidents have arrived by then is only tested.
+- **Handing over.** An acceptance moves all of its offer's incidents, to the person who said yes, or
+  none. It moves them exactly when the offer is still pending and hasn't expired, they're still open
+  with the same holder and the same notes, and the node's ledger shows no related incident of that
+  holder's that would be left behind. Waiting for one that it may not have heard of is only tested.
+- **Shifts.** The shift that those rules and the next use is the person's latest unbroken stretch of
+  work, by their weekly shifts and their offset. Reading those from text is only tested.
+- **Escalation.** After each minute that a node is up, every incident that it keeps whose holder is
+  about to sign off, or has, has an escalation for that shift in its record, and the node pages when
+  it writes one. It also pages for another node's incident, if its copy shows a holder who has gone
+  home with none, by the time that every node has had a turn. That's unless it has just restarted or
+  knows of a page already. The order of the turns, and the pages about a handover that's unconfirmed
+  or in doubt, are only tested.
 
-Also only tested: the choice of successor, that a handover does happen when it can, resending,
-escalating for a node that's down, reading scenarios, and all that's printed. src/rules.tests audits
-every rule in NOTES.md on 150 random bad days, and test/twelve_zones.py audits the built program's
-output for the fortnight above. Indexes and arithmetic are checked at run time.
+The claims are about calls that return. Indexes and arithmetic are checked at run time, and a claim
+says nothing of a person who isn't in the team, whom the scenario's reader refuses.
+
+Also only tested: the choice of successor, that a handover does happen when it can, resending, reading
+scenarios, and the loop that drives the nodes. src/rules.tests audits the numbered rules in NOTES.md on
+350 random bad days, with varied policies, rotas and offsets. In 200 of them, a node is also cut off
+at a handover, if there is one. The audit takes its shifts from a separate model, src/calendar.tests.
+test/twelve_zones.py audits the built program's output for the fortnight above.
