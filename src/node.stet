@@ -67,11 +67,19 @@ pub fn Node.restart(edit self, now: Minute) {
   @watch.restart(now)
 }
 
-pub fn Node.open(edit self, incident: Incident) { @ledger.learn(Record(incident)) }
+pub fn Node.open(edit self, incident: Incident) {
+  claim @ledger.records.has(incident.id) and @ledger.has_same_holders(old @ledger)
+
+  @ledger.learn(Record(incident))
+}
 
 // The holder writes in the record. Returns false unless this node keeps it.
 pub fn Node.update(edit self, id: IncidentId, update: Update, now: Minute) -> Bool {
   claim @ledger.has_same_holders(old @ledger)
+  claim result == (old @ledger).may_write(id, now)
+  claim if result {
+    @ledger.records[id] == (old @ledger).records[id].updated(@ledger.region, now, update)
+  }
 
   if not @ledger.update(id, now, update) { return false }
   @publish(id)
