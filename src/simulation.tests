@@ -76,6 +76,17 @@ test "the last node that's up still pages" {
   expect pages(scenario) == [(495, :keeper_silent)]
 }
 
+test "a node that keeps restarting still pages" {
+  // Aiko's node and Dev's are down. Bo's is down for one minute in every 15, from 470.
+  var scenario = one_incident()
+  scenario.outages = [0, 2].map(region => Outage { region, during: Span { start: 400, end: 720 } })
+  for start in 470..720 by 15 {
+    scenario.outages.push(Outage { region: 1, during: Span { start, end: start + 1 } })
+  }
+
+  expect pages(scenario) == [(487, :keeper_silent)]
+}
+
 test "if the successor's node goes down after their yes, the handover stands and is paged" {
   var scenario = one_incident()
   scenario.outages = [Outage { region: 1, during: Span { start: 426, end: 600 } }]
