@@ -87,6 +87,33 @@ test "a node that keeps restarting still pages" {
   expect pages(scenario) == [(487, :keeper_silent)]
 }
 
+type Spell = Int where 1 <= it <= 20
+
+test "a page that's due waits at most 15 of a node's minutes, whatever its outages" (
+  first: (Spell, Spell),
+  more: List<(Spell, Spell)>,
+) {
+  (watcher, alone_from, due, cause) =
+    each((1, 400, 480, Cause.keeper_silent), (0, 426, 441, Cause.unconfirmed))
+  var scenario = one_incident(), start = 427
+  scenario.span.end = 840
+  for region in [0, 1, 2].filter(region => region != watcher) {
+    scenario.outages.push(Outage { region, during: Span { start: alone_from, end: 840 } })
+  }
+
+  while start < 840 {
+    for (up, down) in [first] + more {
+      during = Span { start: start + up, end: start + up + down }
+      scenario.outages.push(Outage { region: watcher, during })
+      start = during.end
+    }
+  }
+
+  chances =
+    List.filled_by(840 - due, later => due + later).filter(at => not scenario.is_down(watcher, at))
+  expect pages(scenario).count(((at, why)) => why == cause and due <= at <= chances[15]) == 1
+}
+
 test "if the successor's node goes down after their yes, the handover stands and is paged" {
   var scenario = one_incident()
   scenario.outages = [Outage { region: 1, during: Span { start: 426, end: 600 } }]
