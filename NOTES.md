@@ -48,10 +48,11 @@
 - A keeper escalates an incident once for each shift that ends with it in hand, and at once if it
   opens with its holder off shift. A missed response is shown, but isn't a cause for escalation.
 - The region after a silent keeper in the list pages as the shift ends, though not within
-  `reply_timeout` of the incident's opening or its own restart. Each further region waits one more
-  `reply_timeout`, and stays quiet if it hears that another has paged, or if the holder is back on
-  shift by its turn.
+  `reply_timeout` of the incident's opening. Each further region waits one more `reply_timeout`, and
+  stays quiet if it hears that another has paged, or if the holder is back on shift by its turn.
 - A handover that the successor's node hasn't confirmed within `reply_timeout` is paged too.
+- After an outage, a node holds those two kinds of page back until it has been up for `reply_timeout`.
+  Another outage pauses that wait, and doesn't begin it again.
 - If someone's shift is ending and their node hasn't heard whether their yes counted, it pages, once
   for each shift, since the incident may be theirs.
 - A page goes to the manager of the region that sends it, and is never lost. One about an incident

@@ -52,7 +52,7 @@ pub fn World.open(edit self, region: RegionId, incident: Incident) {
   @nodes[region].open(incident)
 }
 
-pub fn World.restart(edit self, region: RegionId, now: Minute) { @nodes[region].restart(now) }
+pub fn World.restart(edit self, region: RegionId) { @nodes[region].restart() }
 
 pub fn World.answer(edit self, region: RegionId, offer: Offer, says_yes: Bool, now: Minute) {
   @nodes[region].answer(offer, says_yes, now)

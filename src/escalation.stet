@@ -137,12 +137,14 @@ pub type Watch {
   // The alarms about keepers that are still silent, for the node to tell the other watchers.
   pub readonly standing: List<Alarm> = [],
   raised: Set<Alarm> = Set(),  // By this node or another.
-  restarted: Minute? = none,
+  // How many minutes it has waited for news. It's none if it has looked since its last outage.
+  waited: Int? = none,
 }
 
 pub fn Watch.new() -> Watch { Watch {} }
 
-pub fn Watch.restart(edit self, now: Minute) { @restarted = now }
+// A wait that's under way isn't begun again, or a node that kept restarting would never page.
+pub fn Watch.restart(edit self) { @waited = @waited else 0 }
 
 pub fn Watch.hear_of(edit self, alarms: [Alarm]) { @raised.extend(alarms) }
 
@@ -156,11 +158,12 @@ pub spec fn Watch.must_page_for(
 ) -> Bool {
   shift = team.person(record.holder()).rota.latest_shift(now)
   is_abandoned(team, watcher, record, now)
-    and not (@restarted is some(at) and now < at + team.policy.reply_timeout)
+    and not (@waited is some(waited) and waited < team.policy.reply_timeout)
     and not @raised.has(alarm_for(record, :keeper_silent, shift.end))
 }
 
-// `unconfirmed` are the records that this node handed to another, and has no receipt for.
+// Call this once in each minute that the node is up. `unconfirmed` are the records that it handed
+// to another, and has no receipt for.
 pub fn Watch.pages_due(
   edit self,
   team: Team,
@@ -175,8 +178,12 @@ pub fn Watch.pages_due(
   }
 
   // After its own outage a node's copies are stale, so it first waits for news.
-  if @restarted is some(at) and now < at + team.policy.reply_timeout { return [] }
+  if @waited is some(waited) and waited < team.policy.reply_timeout {
+    @waited = waited + 1
+    return []
+  }
 
+  @waited = none
   @standing =
     ledger.open.filter_map(id => silence_alarm(team, ledger.region, ledger.records[id], now))
 

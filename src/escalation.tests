@@ -57,7 +57,7 @@ test "a watcher stays quiet if the keeper has escalated" {
 
 test "a watcher that has just restarted waits for news" {
   var watcher = Watch()
-  watcher.restart(500)
+  watcher.restart()
   expect watcher.pages_until_noon(ledger_of(1, [incident(0)]), [], 500).map(page => page.0) == [515]
 }
 

@@ -60,11 +60,11 @@ pub fn Node.take_output(edit self) -> Output {
 }
 
 // An outage loses the offers that this node had open. The rest of its state is on its disk.
-pub fn Node.restart(edit self, now: Minute) {
+pub fn Node.restart(edit self) {
   claim identical(@ledger, old @ledger)
 
   @search.restart()
-  @watch.restart(now)
+  @watch.restart()
 }
 
 pub fn Node.open(edit self, incident: Incident) {

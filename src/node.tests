@@ -84,7 +84,7 @@ test "a late acceptance doesn't compete with the next successor's" {
 
 test "an acceptance of an offer that an outage wiped out is released" {
   var desk = with_answer_in_flight()
-  desk.nodes[0].restart(427)
+  desk.nodes[0].restart()
   desk.deliver(0, 427)
   desk.deliver(1, 428)
   expect desk.holders() == [aiko, aiko, aiko] and desk.nodes[1].inbox.promises().is_empty()
@@ -97,7 +97,7 @@ test "a lost acceptance and a lost confirmation are both sent again" {
   desk.deliver(0, 427)
   desk.tick(0, 427)
   desk.wire.clear()
-  desk.nodes[0].restart(429)
+  desk.nodes[0].restart()
   desk.tick(0, 429)
   desk.deliver(1, 430)
   expect desk.holders() == [bo, bo, aiko]

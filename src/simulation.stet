@@ -73,7 +73,7 @@ pub fn Simulation.step(edit self) {
     edit site = @sites[region]
     was_up = replace(edit site.is_up, not @scenario.is_down(region, @now))
     if not site.is_up { continue }
-    if not was_up { site.node.restart(@now) }
+    if not was_up { site.node.restart() }
 
     @announce_incidents(region)
     @enter_updates(region)
