@@ -173,3 +173,22 @@ test "a yes to a related incident withdraws the offer of the person's own" {
   expect finished.log.any(logged => logged.event is :asked(offer) and offer.to == cleo)
   expect finished.record(each(0, 1)).holder() == bo
 }
+
+test "someone who has resolved what they took over has room again" {
+  // Cleo's node gets the record at 430, but never hears that Aiko's offer is closed.
+  first = Incident { ..incident(0), skills: ["net"], effort: 3 }
+  second = Incident { ..incident(1), skills: ["net"], first_holder: dev, opened: 400 }
+  var scenario = calm_morning([
+    Story { incident: first, steps: [Step { at: 450, update: :resolved }] },
+    Story { incident: second },
+  ])
+  scenario.team.regions[2].people[0].rota =
+    rota_for([Duty { first_day: 0, start: 120, length: 480 }], 0)
+  scenario.faults = [
+    Fault { sender: 0, receiver: 1, during: Span { start: 426, end: 427 }, effect: :cut },
+    Fault { sender: 1, receiver: 0, during: Span { start: 426, end: 720 }, effect: :cut },
+  ]
+
+  expect run(scenario, 1).record(1).holder_at(546) == cleo
+  expect pages(scenario) == [(441, :unconfirmed)]
+}
