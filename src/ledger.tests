@@ -1,4 +1,4 @@
-import ./fixtures { acceptance_of, aiko, bo, cleo, incident, ledger_of, offer_of }
+import ./fixtures { acceptance_of, aiko, bo, cleo, dev, incident, ledger_of, offer_of }
 import ./record { Incident }
 
 test "only the keeper can write" {
@@ -73,6 +73,33 @@ test "an acceptance is in doubt until a copy shows that it counted, or that it c
   var middle = Ledger(1)
   middle.learn(heard)
   expect middle.is_in_doubt(acceptance_of(offer_of(1, bo, [incident(0)]))) == is_in_doubt
+}
+
+type Pause = Int where 0 <= it <= 9
+
+test "an acceptance is in doubt exactly while the keeper would still honor it" (
+  changes: List<(Pause, Bool, Update?)>,
+) {
+  pair = [incident(0, "pay"), incident(1, "pay")]
+  yes = acceptance_of(offer_of(1, bo, pair))
+  var records = pair.map(opened => Record(opened)), now = 420
+  for (pause, is_first, change) in changes {
+    now += pause
+    edit record = records[if is_first { 0 } else { 1 }]
+    if not record.may_write(0, now) { break }
+    record = match change {
+      some(update) => record.updated(0, now, update)
+      none => record.handed_over(0, now, dev, now)
+    }
+
+    var east = Ledger(0), middle = Ledger(1)
+    for latest in records {
+      east.learn(latest)
+      middle.learn(latest)
+    }
+
+    expect middle.is_in_doubt(yes) == east.hand_over(yes, max(now, yes.at))
+  }
 }
 
 test "a longer copy with another clock or another past is refused" {

@@ -151,6 +151,11 @@ pub fn Node.tick(edit self, now: Minute) {
 
   claim @has_paged_as_keeper(old @ledger, now) and @has_paged_as_watcher(old @watch, now)
 
+  // Nobody's room is taken up by a yes whose outcome this node knows.
+  claim every _, request in @inbox.requests {
+    if request.state is :accepted(yes) { @ledger.is_in_doubt(yes) }
+  }
+
   @escalate(now)
   @watch_over_others(now)
   @follow_up(now)
