@@ -44,7 +44,8 @@
   offered to anyone.
 - A new note, a resolution or a new related incident withdraws an offer. A response or an escalation
   doesn't.
-- Room stays reserved from a yes until its outcome is heard, however long that takes.
+- Room stays reserved from a yes until its outcome is heard, however long that takes. A copy of the
+  record from any node will do, if it shows that the offer is over.
 - A keeper escalates an incident once for each shift that ends with it in hand, and at once if it
   opens with its holder off shift. A missed response is shown, but isn't a cause for escalation.
 - The region after a silent keeper in the list pages as the shift ends, though not within

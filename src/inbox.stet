@@ -17,6 +17,10 @@ pub type State =
 pub data Request { offer: Offer, state: State }
 
 pub type Inbox { pub readonly requests: Map<OfferId, Request> }
+  claim every id, request in @requests {
+    if request.state is :accepted(yes) { yes.offer.id == id }
+  }
+
   // Room stays reserved until the offer is closed.
   claim every method except [close] { @keeps_promises(old self, closed: none) }
 

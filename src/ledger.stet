@@ -205,16 +205,14 @@ pub fn Ledger.took_effect(self, yes: Acceptance) -> Bool {
 // Says whether this node's copies leave it open that the acceptance has counted, or will.
 pub fn Ledger.is_in_doubt(self, yes: Acceptance) -> Bool {
   not yes.offer.records.any(shown => {
-    @records.get(shown.id()) is some(own) and own.entries.any(entry => settles(entry, yes))
+    @records.get(shown.id()) is some(own)
+      and own.revision() > shown.revision()
+      and own.entries[shown.revision()..].any(entry => ends_offer(entry, yes.offer))
   })
 }
 
-fn settles(entry: Entry, yes: Acceptance) -> Bool {
-  match entry.act {
-    :updated(:resolved) => true
-    :handed_over(_) => entry.at >= yes.at
-    else => entry.at >= yes.offer.expires
-  }
+fn ends_offer(later: Entry, offer: Offer) -> Bool {
+  later.at >= offer.expires or later.act is :handed_over(_) | :updated(:noted(_) | :resolved)
 }
 
 pub spec fn Ledger.has_same_holders(self, earlier: Ledger) -> Bool {

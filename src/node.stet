@@ -38,9 +38,17 @@ pub type Node {
   }
   claim comes_from(@output, @ledger)
 
-  // Its team is fixed, and reserved room is released only when that offer is closed.
+  // Its team is fixed, and room stays reserved until the offer is closed or its outcome is known.
   claim every method { identical(@team, old @team) }
-  claim every method except [receive, release] { @inbox.keeps_promises(old @inbox, closed: none) }
+  claim every method except [receive, release] { @keeps_doubtful_promises(old @inbox) }
+
+spec fn Node.keeps_doubtful_promises(self, earlier: Inbox) -> Bool {
+  every id, request in earlier.requests {
+    if request.state is :accepted(yes) and @ledger.is_in_doubt(yes) {
+      @inbox.requests.get(id) == request
+    }
+  }
+}
 
 pub spec fn comes_from(output: Output, ledger: Ledger) -> Bool {
   every envelope in output.envelopes {
@@ -152,9 +160,7 @@ pub fn Node.tick(edit self, now: Minute) {
   claim @has_paged_as_keeper(old @ledger, now) and @has_paged_as_watcher(old @watch, now)
 
   // Nobody's room is taken up by a yes whose outcome this node knows.
-  claim every _, request in @inbox.requests {
-    if request.state is :accepted(yes) { @ledger.is_in_doubt(yes) }
-  }
+  claim @has_only_doubtful_promises()
 
   @escalate(now)
   @watch_over_others(now)
@@ -177,6 +183,12 @@ pub spec fn Node.has_paged_as_watcher(self, earlier: Watch, now: Minute) -> Bool
   }
 }
 
+spec fn Node.has_only_doubtful_promises(self) -> Bool {
+  every _, request in @inbox.requests {
+    if request.state is :accepted(yes) { @ledger.is_in_doubt(yes) }
+  }
+}
+
 spec fn Node.has_paged(self, record: Record, cause: Cause) -> Bool {
   @output.events.has(:paged(page_for(record, cause)))
 }
@@ -196,6 +208,8 @@ fn Node.follow_up(edit self, now: Minute) {
     @report(:withdrawn(offer, lapse))
     @send_closed(offer)
   }
+
+  @release_settled()
 
   is_resend_due = now.floor_mod(@team.policy.resend_every) == 0
   if is_resend_due {
@@ -258,6 +272,22 @@ fn Node.learn(edit self, from: RegionId, records: Batch) {
 fn Node.release(edit self, id: OfferId) {
   if @inbox.close(id) is some(yes) and not @ledger.took_effect(yes) {
     @report(:released(yes.offer))
+  }
+}
+
+// A copy can show an offer's outcome though its `closed` was lost, and the link is now down.
+fn Node.release_settled(edit self) {
+  claim @has_only_doubtful_promises()
+
+  promises = @inbox.promises()
+  for done, yes in promises {
+    invariant every _, request in @inbox.requests {
+      if request.state is :accepted(left) {
+        @ledger.is_in_doubt(left) or promises[done..].has(left)
+      }
+    }
+
+    if not @ledger.is_in_doubt(yes) { @release(yes.offer.id) }
   }
 }
 

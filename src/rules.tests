@@ -109,7 +109,7 @@ fn check_handover(run: Simulation, calendars: Calendars, record: Record, index: 
   entry = record.entries[index]
   :handed_over(accepted) = entry.act else panic("the holder changed without a handover")
 
-  // They said yes, in time, to these very notes.
+  // They said yes, in time, to these very notes, and were never told that it didn't count.
   habits = run.scenario.habits[entry.holder]
   expect not (habits.silent + habits.declines).any(span => span.has(accepted))
   expect run.log.any(logged => {
@@ -119,6 +119,7 @@ fn check_handover(run: Simulation, calendars: Calendars, record: Record, index: 
       and offer.to == entry.holder
       and entry.at < offer.expires
       and notes_in(shown.entries) == notes_in(record.entries[..index])
+      and not run.log.any(other => other.event == :released(offer))
   })
 
   successor = run.scenario.team.person(entry.holder)
