@@ -192,3 +192,22 @@ test "someone who has resolved what they took over has room again" {
   expect run(scenario, 1).record(1).holder_at(546) == cleo
   expect pages(scenario) == [(441, :unconfirmed)]
 }
+
+test "a response counts in the minute that the successor is told" {
+  var scenario = one_incident()
+  scenario.stories[0].steps = [Step { at: 427, update: :responded }]
+  expect run(scenario, 1).record(0).responded() == 427
+}
+
+test "a resolution that was waiting is recorded before anyone is paged" {
+  // Bo's node hears of the handover at 951, after his shift.
+  var scenario = one_incident()
+  scenario.span.end = 1000
+  scenario.stories[0].steps = [Step { at: 450, update: :resolved }]
+  scenario.faults = [
+    Fault { sender: 0, receiver: 1, during: Span { start: 426, end: 1000 }, effect: :delayed(524) },
+  ]
+
+  expect not pages(scenario).any(((_, cause)) => cause is :no_successor)
+  expect run(scenario, 1).record(0).latest().at == 951
+}
