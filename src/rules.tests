@@ -145,7 +145,7 @@ fn check_steps(run: Simulation, record: Record) {
   drawn = run.scenario.stories[record.id()].steps
   steps =
     drawn.first_items((drawn.find_where(step => step.update is :resolved) else drawn.size) + 1)
-  entered = record.entries.filter(entry => entry.act is :updated(update) and update != :escalated)
+  entered = record.entries.filter(is_step)
   expect steps.count(step => step.at < run.now - 120) <= entered.size <= steps.size
   for index, entry in entered {
     expect entry.act == :updated(steps[index].update) and entry.at >= steps[index].at
@@ -154,6 +154,17 @@ fn check_steps(run: Simulation, record: Record) {
   stop = steps[..entered.size].find_where(step => step.update is not :noted(_))
   expect record.responded() == stop.map(index => entered[index].at)
 }
+
+// An update waits only while the keeper is down, or hasn't been told.
+fn check_promptness(run: Simulation, record: Record, now: Minute) {
+  keeper = record.keeper()
+  if not record.is_open() or run.scenario.is_down(keeper, now) { return }
+  if run.node(keeper).ledger.records.get(record.id())?.revision() != record.revision() { return }
+  expect record.entries.count(is_step)
+    == run.scenario.stories[record.id()].steps.count(step => step.at <= now)
+}
+
+fn is_step(entry: Entry) -> Bool { entry.act is :updated(update) and update != :escalated }
 
 fn audit(drawn: Storm, seed: Int) -> Simulation {
   Storm { scenario, calendars } = drawn
@@ -176,6 +187,7 @@ fn audit(drawn: Storm, seed: Int) -> Simulation {
     check_room(run, records, yeses, now)
     for record in records {
       check_agreement(run, record)
+      check_promptness(run, record, now)
       check_escalation(run, calendars, record, now)
     }
 
