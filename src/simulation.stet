@@ -66,7 +66,7 @@ pub fn Simulation.record(self, id: IncidentId) -> Record {
 }
 
 // People's updates are entered before the minute's messages, so a note beats an acceptance that
-// arrives in the same minute.
+// arrives in the same minute. Those that were waiting for news of a handover go in after them.
 pub fn Simulation.step(edit self) {
   arrivals = @network.arrivals(@now)
   for region in 0..@sites.size {
@@ -81,6 +81,7 @@ pub fn Simulation.step(edit self) {
       if envelope.to == region { @sites[region].node.receive(envelope, @now) }
     }
 
+    @enter_updates(region)
     @enter_answers(region)
     @sites[region].node.tick(@now)
     @carry_output(region)
