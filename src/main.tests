@@ -35,6 +35,16 @@ test "who was responsible in one minute" with scenarios {
   })
 }
 
+test "a response that's overdue when the run ends is shown as missed" with scenarios {
+  with_tool(() => {
+    write_file("short", monday.replace("2027-01-12 04:00", "2027-01-11 09:00"))
+    expect run_command("timeline short").stdout
+        .lines()
+        .first_where(line => line.starts_with("signing-key"))
+      == "signing-key: still open; response due 2027-01-11 08:45, missed, and none yet"
+  })
+}
+
 test "each kind of mistake has its exit code" with scenarios {
   with_tool(() => {
     write_file("typo", monday.replace(`"holder": "Ren"`, `"holder": "Ron"`))
