@@ -1,4 +1,7 @@
-import ./fixtures { bo, incident, small_team }
+import ./fixtures { bo, calm_morning, incident, small_team }
+import ./record { Incident }
+import ./scenario { Step, Story }
+import ./simulation
 
 test "the clock runs on through a handover, and stops at the response" {
   record = Record(incident(0)).handed_over(0, 430, bo, 428).updated(1, 602, :responded)
@@ -10,6 +13,19 @@ test "a response in the minute that it's due is in time" {
   (at, verdict) = each((600, "met with 0m to spare"), (601, "missed by 1m"))
   expect heading(Record(incident(0)).updated(0, at, :responded))
     == "INC-0: still open; response due 1970-01-01 10:00, {verdict}"
+}
+
+// The run's last minute is 719.
+type NearNoon = Int where 715 <= it <= 725
+
+test "a timeline says missed exactly when the due minute passed with no response" (
+  due: NearNoon,
+  at: NearNoon,
+) {
+  steps: List<Step> = [Step { at, update: each(:responded, :resolved) }]
+  scenario = calm_morning([Story { incident: Incident { ..incident(0), due }, steps }])
+  text = timelines(scenario.team, timeline.all_of(simulation.run(scenario, 1)))
+  expect text.contains("missed") == (due < min(at, scenario.span.end))
 }
 
 expect escalation(small_team(), 1, Page { incident: 0, holder: bo, cause: :outcome_unknown })
