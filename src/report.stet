@@ -51,15 +51,16 @@ fn section(team: Team, timeline: Timeline) -> Text {
     ])
   }
 
-  "{heading(record)}\n{unicode.format_table(rows, [:left, :left, :right])}"
+  "{heading(record, timeline.until)}\n{unicode.format_table(rows, [:left, :left, :right])}"
 }
 
-fn heading(record: Record) -> Text {
+fn heading(record: Record, run_end: Minute) -> Text {
   incident = record.incident
   group = if incident.group is some(name) { " [{name}]" } else { "" }
   response = match record.responded() {
     some(at) if at <= incident.due => "met with {format_length(incident.due - at)} to spare"
     some(at) => "missed by {format_length(at - incident.due)}"
+    none if incident.due < run_end => "missed, and none yet"
     none => "none yet"
   }
 

@@ -11,7 +11,7 @@ test "the clock runs on through a handover, and stops at the response" {
 
 test "a response in the minute that it's due is in time" {
   (at, verdict) = each((600, "met with 0m to spare"), (601, "missed by 1m"))
-  expect heading(Record(incident(0)).updated(0, at, :responded))
+  expect heading(Record(incident(0)).updated(0, at, :responded), 720)
     == "INC-0: still open; response due 1970-01-01 10:00, {verdict}"
 }
 
