@@ -71,11 +71,13 @@ Proved, and where each proof stops:
 - **What moves an incident.** Only an acceptance moves one that a node keeps. Time passing, a restart,
   a note or a refusal never changes who's responsible.
 - **Saying yes.** A node accepts exactly when the person says yes to an offer that's still waiting for
-  them, and has the skills, the room and enough of their shift left. All that its ledger shows them
-  holding, and all that they've said yes to, is then within their limit, provided that copies of an
-  incident agree on its effort. The room stays reserved until that offer is closed or the node's
-  copies show its outcome, and is free by the end of the minute in which they do. Telling the outcome
-  from a copy, and that the incidents have arrived by then, are only tested.
+  them, and has the skills, the room and enough of their shift left. Nothing else that it does or is
+  sent makes an acceptance. That the simulation answers for people as their habits say is only tested.
+- **Room.** After a yes, all that the node's ledger shows the person holding, and all that they've
+  said yes to, is within their limit, provided that copies of an incident agree on its effort. The
+  room stays reserved until that offer is closed or the node's copies show its outcome, and is free by
+  the end of the minute in which they do. Telling the outcome from a copy, and that the incidents have
+  arrived by then, are only tested.
 - **Handing over.** An acceptance moves all of its offer's incidents, to the person who said yes, or
   none. It moves them exactly when the offer is still pending and hasn't expired, they're still open
   with the same holder and the same notes, and the node's ledger shows no related incident of that

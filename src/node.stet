@@ -42,6 +42,20 @@ pub type Node {
   claim every method { identical(@team, old @team) }
   claim every method except [receive, release] { @keeps_doubtful_promises(old @inbox) }
 
+  // Silence is never taken for a yes. Only a person's answer makes an acceptance.
+  claim every method except [answer] { @has_no_new_acceptance(old self) }
+
+spec fn Node.has_no_new_acceptance(self, earlier: Node) -> Bool {
+  every yes: Acceptance {
+    if @has_acceptance(yes) { earlier.has_acceptance(yes) }
+  }
+}
+
+spec fn Node.has_acceptance(self, yes: Acceptance) -> Bool {
+  (@inbox.requests.get(yes.offer.id) is some(request) and request.state == :accepted(yes))
+    or any sent in @output.envelopes { sent.message == :accepted(yes) }
+}
+
 spec fn Node.keeps_doubtful_promises(self, earlier: Inbox) -> Bool {
   every id, request in earlier.requests {
     if request.state is :accepted(yes) and @ledger.is_in_doubt(yes) {
@@ -106,6 +120,12 @@ pub fn Node.answer(edit self, offer: Offer, says_yes: Bool, now: Minute) {
     == @output.envelopes[old @output.envelopes.size..].any(sent => sent.message is :accepted(_))
   claim if accepts {
     @inbox.is_within(@team.person(offer.to).limit, offer.to, held)
+  }
+
+  claim every yes: Acceptance {
+    if @has_acceptance(yes) and not (old self).has_acceptance(yes) {
+      accepts and yes.offer == offer and yes.at == now
+    }
   }
 
   match @inbox.answer(@team, offer, says_yes, @ledger.workload(offer.to), now) {
@@ -353,6 +373,7 @@ fn Node.publish(edit self, id: IncidentId) {
 
 fn Node.send(edit self, to: RegionId, take message: Message) {
   proved require every sent in message.copies() { @ledger.includes(sent.value) }
+  proved require if message is :accepted(yes) { @has_acceptance(yes) }
 
   @output.envelopes.push(Envelope { from: @ledger.region, to, message })
 }
