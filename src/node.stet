@@ -77,6 +77,7 @@ pub fn Node.new(take team: Team, region: RegionId) -> Node {
 
 pub fn Node.take_output(edit self) -> Output {
   claim comes_from(result, @ledger) and identical(@ledger, old @ledger)
+  claim result == old @output and @output == Output {}
 
   replace(edit @output, Output {})
 }

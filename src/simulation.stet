@@ -61,6 +61,9 @@ pub fn Simulation.record(self, id: IncidentId) -> Record {
     if site.node.ledger.records.get(id) is some(own) { own.revision() <= result.revision() }
   }
 
+  claim (any site in @sites { site.node.ledger.records.get(id) == result })
+    or result == Record(@scenario.stories[id].incident)
+
   copies = @sites.filter_map(site => copy site.node.ledger.records.get(id))
   copies.max_by(own => own.revision()) else Record(@scenario.stories[id].incident)
 }
