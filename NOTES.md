@@ -11,9 +11,16 @@
   from one that it can't hear, so a node that's cut off pages about incidents that are in good hands.
 - **Is keeping a group together worth a late handover?** Here it is. If an outage hides whether
   someone took over a related incident, their own stays with them, and is escalated if that lasts.
-- **Must a node page about a handover that it never heard of?** Here it can't, so rule 7 has a gap. If
-  an escalated incident is handed over, and both nodes go down before any other hears, the rest still
-  see the old holder's escalation. They don't page as the successor's shift ends.
+- **Must a node page about a handover that it never heard of?** Here it can't. If every node that
+  knows of a handover is down, the rest page by the old holder's shifts, and not as the successor's
+  ends. The alternative is a heartbeat, with pages for all that a silent region was last known to hold.
+- **Is a page still wanted once the holder is back on shift?** Here it isn't. If outages last through
+  the whole break, or the turn of the next node that's up comes after it, that shift's end is never
+  escalated. The alternative is a late page about an incident that's being worked on again.
+- **May someone accept just before their shift?** Here they can't, so with back-to-back shifts, such
+  as 00:00-08:00 and 08:00-16:00, every open incident is escalated and then handed over a little late.
+- **Does a response count from when it's given or when it's recorded?** Here it's when it's recorded,
+  so an outage can make a timely one show as missed. The alternative is to record both times.
 
 ## Rules that always hold
 1. Every open incident has exactly one responsible person, at every minute, and no two nodes tell
@@ -24,7 +31,7 @@
 5. Related incidents that one person holds move together, or not at all.
 6. Nobody takes over work that they lack the skills, the room or the time for.
 7. An incident that nobody has taken over is escalated before its holder's shift ends. If their node
-   is down, any other that's up escalates it once the shift has ended.
+   is down, any other that's up and knows that they hold it escalates it in its turn, while they're off.
 
 ## Other rules
 - The first holder is whoever the scenario names, even if they're off shift, unskilled or full. So a
@@ -38,6 +45,8 @@
 - The preferred successor is, in order: whoever was reading the previous notes, someone not yet asked
   (or asked longest ago), someone in a region where nobody was silent, someone with a related
   incident, whoever stays longest, and whoever holds fewest. They may be in the holder's own region.
+- If new notes keep one person's offers from counting for `reply_timeout`, that person counts as
+  silent, even if they said yes. Notes that come faster than anyone can answer mean an escalation.
 - Someone who refuses isn't asked about the same incidents again for `reply_timeout`.
 - A group is never split to make it fit. Related incidents with different holders move separately.
 - While someone's node hasn't heard whether their yes counted, what they hold of the same group isn't
@@ -58,7 +67,8 @@
   for each shift, since the incident may be theirs.
 - A page goes to the manager of the region that sends it, and is never lost. One about an incident
   that was already resolved is in the log, but not in the timeline.
-- An outage loses the node's open offers and the messages that reach it, but not its records.
+- An outage loses the node's open offers, who refused them or was silent, and the messages that reach
+  it, but not its records.
 - A note, response or resolution waits while the keeper is down or hasn't been told of the handover,
   and counts from when it's recorded. The clock stops at the response, or else at the resolution.
 - The timeline looks back with all the nodes' records in hand, so it knows what some didn't.

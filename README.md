@@ -47,13 +47,14 @@ or a default may be left out.
 | region | `name`, `utc_offset` (`"+05:30"`), `manager`, `people` |
 | person | `name`, `shifts` in local time (`"Mon-Fri 09:00-17:00"`, `"Sat 22:00-06:00"`, or `"09:00-17:00"` for every day), `limit` on their total effort, `skills`?, `replies_in` = 4, and lists of windows in which they're `silent`? or `declines`? |
 | incident | `name`, `holder`, `opened`, `due`, `skills`?, `effort` = 1, `group`? shared by related incidents, `notes`? (each has `at` and `text`), `responded`?, `resolved`? |
-| policy | `handover_lead` = 60, `escalation_lead` = 10, `min_stay` = 120, `reply_timeout` = 15, `resend_every` = 3, each from a minute to a week |
+| policy | `handover_lead` = 60, `escalation_lead` = 10, `min_stay` = 120, `reply_timeout` = 15, `resend_every` = 3, each from a minute to a week, with `escalation_lead` < `handover_lead` < `min_stay` |
 | network | `min_delay` = 1, `max_delay` = 1, `loss_percent` = 0, `repeat_percent` = 0 |
 | outage | `region`, a window |
 | link fault | a window, `sender`? and `receiver`? (any region if left out), and an extra `delay`?, without which the link is cut |
 
 A fortnight of 2,000 incidents among 120 people in 12 regions takes about 3 seconds. The time grows
-with how many are open at once, to about two minutes if none of those is ever resolved.
+with how many are open at once, to about two minutes if none of those is ever resolved. It also grows
+with the square of how long one stays open: a single incident takes 2 seconds for a year, and 8 for two.
 
 ## What's proved, and what's tested
 Proved, and where each proof stops:
@@ -87,9 +88,9 @@ Proved, and where each proof stops:
 - **Escalation.** After each minute that a node is up, every incident that it keeps whose holder is
   about to sign off, or has, has an escalation for that shift in its record, and the node pages when
   it writes one. It also pages for another node's incident, if its copy shows a holder who has gone
-  home with none, by the time that every node has had a turn. That's unless it has just restarted or
-  knows of a page already. The order of the turns, and the pages about a handover that's unconfirmed
-  or in doubt, are only tested.
+  home with none, and who's still off when every node has had a turn. That's unless it's waiting for
+  news after an outage, or believes that a page was sent. That the wait ends, that the belief is right,
+  the order of the turns, and the pages about a handover that's unconfirmed or in doubt, are only tested.
 
 The claims are about calls that return. Indexes and arithmetic are checked at run time, and a claim
 says nothing of a person who isn't in the team, whom the scenario's reader refuses.
