@@ -178,6 +178,7 @@ pub fn Rota.latest_shift(self, now: Minute) -> Span {
   // A stretch that began a week ago has either come round again, or never ended.
   proof weeks_repeat(@shifts, stretch.start, stretch.start + week)
 
+  // Stretches don't touch, so the minutes on either side of this one are free.
   prove not cover(@stretches, stretch.end) and not cover(@stretches, stretch.start - 1)
   Span { start: monday + stretch.start, end: monday + stretch.end }
 }

@@ -135,6 +135,8 @@ fn tenures(record: Record, run_end: Minute) -> List<Tenure> {
     }
 
     invariant (if past.is_empty() { current } else { past[0] }).span.start == record.incident.opened
+
+    // Each tenure ends where the next begins.
     invariant every i, tenure in past {
       tenure.span.start <= tenure.span.end
         and tenure.span.end == (if i + 1 < past.size { past[i + 1] } else { current }).span.start
