@@ -1,19 +1,6 @@
 # Notes
 
 ## Open questions
-- **Does an escalation move responsibility?** Here it doesn't, since the manager hasn't accepted
-  anything. It pages the manager, and the holder stays responsible, even off shift, until a
-  colleague accepts.
-- **When does a handover take effect?** Here, in the minute that the holder's node records the
-  acceptance. The successor has said yes by then, but an outage can keep the confirmation from them.
-- **How long is "long enough"?** Here it's a fixed time that the team sets, two hours by default.
-- **Is a false alarm better than a missed one?** Here it is. A node can't tell a peer that's down
-  from one that it can't hear, so a node that's cut off pages about incidents that are in good hands.
-- **Is keeping a group together worth a late handover?** Here it is. If an outage hides whether
-  someone took over a related incident, their own stays with them, and is escalated if that lasts.
-- **Must a node page about a handover that it never heard of?** Here it can't. If every node that
-  knows of a handover is down, the rest page by the old holder's shifts, and not as the successor's
-  ends. The alternative is a heartbeat, with pages for all that a silent region was last known to hold.
 - **Is a page still wanted once the holder is back on shift?** Here it isn't. If outages last through
   the whole break, or the turn of the next node that's up comes after it, that shift's end is never
   escalated. The alternative is a late page about an incident that's being worked on again.
@@ -34,6 +21,13 @@
    is down, any other that's up and knows that they hold it escalates it in its turn, while they're off.
 
 ## Other rules
+- A page moves no responsibility. The holder stays responsible, even off shift, until a colleague
+  takes over.
+- A handover counts from the minute that the keeper writes it, even if the successor isn't told yet.
+- `min_stay` says what's long enough for a successor to be around.
+- A false alarm beats a missed one. A node can't tell a peer that's down from one that it can't hear,
+  so one that's cut off pages about incidents that are in good hands.
+- A node that never heard of a handover pages by the last holder that it knows.
 - The first holder is whoever the scenario names, even if they're off shift, unskilled or full. So a
   new incident can take someone over their limit, but an acceptance can't.
 - A successor must be on shift, and have `min_stay` left when the offer would expire. So shifts that
@@ -49,8 +43,8 @@
   silent, even if they said yes. Notes that come faster than anyone can answer mean an escalation.
 - Someone who refuses isn't asked about the same incidents again for `reply_timeout`.
 - A group is never split to make it fit. Related incidents with different holders move separately.
-- While someone's node hasn't heard whether their yes counted, what they hold of the same group isn't
-  offered to anyone.
+- A group waits for a doubtful handover. While someone's node hasn't heard whether their yes counted,
+  what they hold of the same group isn't offered to anyone, and is escalated if that lasts.
 - A new note, a resolution or a new related incident withdraws an offer. A response or an escalation
   doesn't.
 - Room stays reserved from a yes until its outcome is heard, however long that takes. A copy of the

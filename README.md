@@ -36,6 +36,10 @@ Every node has a copy of each incident's record, but only the holder's node, its
 
 src/node.stet has a node's rules, and src/simulation.stet plays the people and the network.
 
+## Limits
+- A node that never heard of a handover pages by the last holder that it knows. So if every node that
+  knows of one is down, the rest page as the old holder's shifts end, and not as the successor's does.
+
 ## Scenarios
 Start from [examples/bad-monday.json](examples/bad-monday.json). Times are in UTC, as in
 `"2027-01-11 09:30"`, and lengths are in minutes. A *window* is `from` and `until`. Fields with a `?`
