@@ -57,3 +57,83 @@ test "each kind of mistake has its exit code" with scenarios {
     expect run_command("who monday noon").exit_code == 2
   })
 }
+
+// One Monday, with a person in each of three regions. In the arguments, "@" stands for its date.
+fn write_day(
+  until: Str,
+  incidents: [Str],
+  outages: [(Str, Str, Str)] = [],
+  al: Str = `"shifts": ["00:00-08:00"]`,
+  bo: Str = `"shifts": ["08:00-16:00"]`,
+  policy: Str = "",
+) {
+  regions = [
+    region("Tokyo", "Emi", "Al", al),
+    region("Denver", "Dee", "Cy", `"shifts": ["16:00-00:00"]`),
+    region("Lisbon", "Luis", "Bo", bo),
+  ]
+
+  windows = outages.map(((name, from, to)) => {
+    object(["\"region\": \"{name}\"", "\"from\": \"@{from}\"", "\"until\": \"@{to}\""])
+  })
+
+  opened = incidents.map(fields => object([`"holder": "Al", "opened": "@01:00"`, fields]))
+  file = object([
+    "\"from\": \"@00:00\", \"until\": \"@{until}\", \"policy\": {object([policy])}",
+    "\"regions\": [{regions.join(", ")}]",
+    "\"outages\": [{windows.join(", ")}]",
+    "\"incidents\": [{opened.join(", ")}]",
+  ])
+
+  write_file("day", file.replace("@", "2027-01-11 "))
+}
+
+fn region(name: Str, manager: Str, person: Str, fields: Str) -> Text {
+  object([
+    "\"name\": \"{name}\", \"utc_offset\": \"+00:00\", \"manager\": \"{manager}\"",
+    "\"people\": [{object(["\"name\": \"{person}\", \"limit\": 5", fields])}]",
+  ])
+}
+
+fn object(fields: [Str]) -> Text { "\{{fields.join(", ")}}" }
+
+test "a response counts from when it's given, though its node is down" with scenarios {
+  shown = """
+    vpn: still open; response due 2027-01-11 03:00, met with 20m to spare (recorded 2027-01-11 05:00)
+      From (UTC)        Until  Responsible  Clock
+      2027-01-11 01:00  02:00  Al (Tokyo)   2h00m left
+      2027-01-11 02:00  05:00  Al (Tokyo)   1h00m left  node down
+      2027-01-11 05:00  06:00  Al (Tokyo)   stopped
+
+    dns: resolved; response due 2027-01-11 03:00, missed by 10m (recorded 2027-01-11 05:00)
+      From (UTC)        Until  Responsible  Clock
+      2027-01-11 01:00  02:00  Al (Tokyo)   2h00m left
+      2027-01-11 02:00  05:00  Al (Tokyo)   1h00m left  node down
+
+    mail: still open; response due 2027-01-11 03:00, met with 1h30m to spare
+      From (UTC)        Until  Responsible  Clock
+      2027-01-11 01:00  02:00  Al (Tokyo)   2h00m left
+      2027-01-11 02:00  05:00  Al (Tokyo)   stopped     node down
+      2027-01-11 05:00  06:00  Al (Tokyo)   stopped
+
+    3 incidents, 0 escalated, 2 still open; 0 handovers
+
+    """
+  holders = """
+    vpn   Al (Tokyo)  stopped  node down
+    dns   Al (Tokyo)  5m over  node down
+    mail  Al (Tokyo)  stopped  node down
+
+    """
+  incidents: List<Str> = [
+    `"name": "vpn", "due": "@03:00", "responded": "@02:40"`,
+    `"name": "dns", "due": "@03:00", "resolved": "@03:10"`,
+    `"name": "mail", "due": "@03:00", "responded": "@01:30"`,
+  ]
+
+  with_tool(() => {
+    write_day("06:00", incidents, [("Tokyo", "02:00", "05:00")])
+    expect run_command("timeline day") == CommandResult { stdout: shown }
+    expect run_command("who day '2027-01-11 03:05'") == CommandResult { stdout: holders }
+  })
+}
