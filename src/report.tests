@@ -1,6 +1,7 @@
 import ./fixtures { bo, calm_morning, incident, small_team }
-import ./record { Incident }
-import ./scenario { Step, Story }
+import ./record { Incident, Update }
+import ./minutes { Span }
+import ./scenario { Outage, Step, Story }
 import ./simulation
 
 test "the clock runs on through a handover, and stops at the response" {
@@ -26,6 +27,44 @@ test "a timeline says missed exactly when the due minute passed with no response
   scenario = calm_morning([Story { incident: Incident { ..incident(0), due }, steps }])
   text = timelines(scenario.team, timeline.all_of(simulation.run(scenario, 1)))
   expect text.contains("missed") == (due < min(at, scenario.span.end))
+}
+
+// Aiko hands over to Bo at 426, unless an outage gets in the way.
+type NearHandover = Int where 420 <= it <= 435
+
+test "however long an update waits, the clock stops at the first response that was given" (
+  due: NearHandover,
+  given: NearHandover,
+  down_from: NearHandover,
+) {
+  updates: List<Update> = each([:responded], [:resolved], [:responded, :resolved])
+  steps = List.filled_by(updates.size, n => Step { at: given + 9 * n, update: updates[n] })
+  var scenario = calm_morning([Story { incident: Incident { ..incident(0), due }, steps }])
+  during = Span { start: down_from, end: each(440, 720) }
+  scenario.outages = [Outage { region: each(0, 1), during }]
+
+  run = simulation.run(scenario, 1)
+  all = timeline.all_of(run)
+  recorded =
+    run.log.first_where(logged => logged.event is :updated(_, _, :responded | :resolved))?.at
+  verdict = if given > due {
+    "missed by {given - due}m"
+  } else {
+    "met with {due - given}m to spare"
+  }
+
+  ending = match recorded {
+    none => "missed, and none yet"
+    some(at) if at == given => verdict
+    some(at) => "{verdict} (recorded {format(at)})"
+  }
+
+  expect timelines(scenario.team, all).lines()[0].ends_with("{format(due)}, {ending}")
+  for minute in 420..445 {
+    if all[0].record.holder_at(minute) is none { continue }
+    expect holders_at(scenario.team, all, minute).contains("stopped")
+      == (recorded is not none and given <= minute)
+  }
 }
 
 expect escalation(small_team(), 1, Page { incident: 0, holder: bo, cause: :outcome_unknown })
