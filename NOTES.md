@@ -6,8 +6,6 @@
   escalated. The alternative is a late page about an incident that's being worked on again.
 - **May someone accept just before their shift?** Here they can't, so with back-to-back shifts, such
   as 00:00-08:00 and 08:00-16:00, every open incident is escalated and then handed over a little late.
-- **Does a response count from when it's given or when it's recorded?** Here it's when it's recorded,
-  so an outage can make a timely one show as missed. The alternative is to record both times.
 
 ## Rules that always hold
 1. Every open incident has exactly one responsible person, at every minute, and no two nodes tell
@@ -19,6 +17,7 @@
 6. Nobody takes over work that they lack the skills, the room or the time for.
 7. An incident that nobody has taken over is escalated before its holder's shift ends. If their node
    is down, any other that's up and knows that they hold it escalates it in its turn, while they're off.
+8. A recorded response shows as missed exactly when it was given late.
 
 ## Other rules
 - A page moves no responsibility. The holder stays responsible, even off shift, until a colleague
@@ -63,6 +62,8 @@
   that was already resolved is in the log, but not in the timeline.
 - An outage loses the node's open offers, who refused them or was silent, and the messages that reach
   it, but not its records.
-- A note, response or resolution waits while the keeper is down or hasn't been told of the handover,
-  and counts from when it's recorded. The clock stops at the response, or else at the resolution.
+- A note, response or resolution waits while the keeper is down or hasn't been told of the handover.
+  An incident stays open until its resolution is recorded.
+- Once it's recorded, the clock stops at the scenario's `responded`, or else its `resolved`. If it was
+  recorded later than that, the heading says when. Choosing a successor goes by the record alone.
 - The timeline looks back with all the nodes' records in hand, so it knows what some didn't.

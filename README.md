@@ -37,6 +37,8 @@ Every node has a copy of each incident's record, but only the holder's node, its
 src/node.stet has a node's rules, and src/simulation.stet plays the people and the network.
 
 ## Limits
+- The clock stops when a response is given, even if it's recorded later, and the heading then ends as
+  in "(recorded 2027-01-11 05:00)". But one that's still waiting when the run ends doesn't count.
 - A node that never heard of a handover pages by the last holder that it knows. So if every node that
   knows of one is down, the rest page as the old holder's shifts end, and not as the successor's does.
 

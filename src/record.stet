@@ -62,7 +62,7 @@ pub fn Record.notes(self) -> List<Text> {
   @entries.filter_map(entry => if entry.act is :updated(:noted(note)) { note } else { none })
 }
 
-// Returns when the response clock stopped. Resolving an incident counts as responding to it.
+// Returns when a response was recorded. Resolving an incident counts as responding to it.
 pub fn Record.responded(self) -> Minute? {
   @entries.first_where(entry => entry.act is :updated(:responded | :resolved))?.at
 }

@@ -4,7 +4,7 @@ import ./escalation { Page }
 import ./minutes { Minute, day, format, format_length }
 import ./record { Record }
 import ./team { PersonId, RegionId, Team }
-import ./timeline { Stretch, Timeline }
+import ./timeline { Response, Stretch, Timeline }
 
 pub fn timelines(team: Team, all: [Timeline]) -> Text {
   (all.map(timeline => section(team, timeline)) + [summary(all)]).join("\n")
@@ -31,7 +31,7 @@ fn holder_row(team: Team, timeline: Timeline, minute: Minute) -> List<Text>? {
   [
     record.incident.name,
     person(team, stretch.holder),
-    clock(record, minute),
+    clock(record, timeline.response, minute),
     hindrances(stretch).join("; "),
   ]
 }
@@ -46,31 +46,38 @@ fn section(team: Team, timeline: Timeline) -> Text {
       format(start),
       format_near(stretch.span.end, start),
       person(team, stretch.holder),
-      clock(record, start),
+      clock(record, timeline.response, start),
       remarks(team, stretch).join("; "),
     ])
   }
 
-  "{heading(record, timeline.until)}\n{unicode.format_table(rows, [:left, :left, :right])}"
+  title = heading(record, timeline.response, timeline.until)
+  "{title}\n{unicode.format_table(rows, [:left, :left, :right])}"
 }
 
-fn heading(record: Record, run_end: Minute) -> Text {
+fn heading(record: Record, response: Response?, run_end: Minute) -> Text {
   incident = record.incident
   group = if incident.group is some(name) { " [{name}]" } else { "" }
-  response = match record.responded() {
+  verdict = match response?.given {
     some(at) if at <= incident.due => "met with {format_length(incident.due - at)} to spare"
     some(at) => "missed by {format_length(at - incident.due)}"
     none if incident.due < run_end => "missed, and none yet"
     none => "none yet"
   }
 
+  delay = if response is some(late) and late.recorded > late.given {
+    " (recorded {format(late.recorded)})"
+  } else {
+    ""
+  }
+
   state = if record.is_open() { "still open" } else { "resolved" }
-  "{incident.name}{group}: {state}; response due {format(incident.due)}, {response}"
+  "{incident.name}{group}: {state}; response due {format(incident.due)}, {verdict}{delay}"
 }
 
 // The response clock depends on when the incident is due, and not on who holds it.
-fn clock(record: Record, minute: Minute) -> Text {
-  if record.responded() is some(at) and at <= minute { return "stopped" }
+fn clock(record: Record, response: Response?, minute: Minute) -> Text {
+  if response?.given is some(at) and at <= minute { return "stopped" }
   left = record.incident.due - minute
   if left >= 0 { "{format_length(left)} left" } else { "{format_length(-left)} over" }
 }

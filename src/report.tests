@@ -6,13 +6,15 @@ import ./simulation
 
 test "the clock runs on through a handover, and stops at the response" {
   record = Record(incident(0)).handed_over(0, 430, bo, 428).updated(1, 602, :responded)
-  expect [429, 430, 600, 601, 602].map(minute => clock(record, minute))
+  response = Response { given: 602, recorded: 602 }
+  expect [429, 430, 600, 601, 602].map(minute => clock(record, response, minute))
     == ["2h51m left", "2h50m left", "0m left", "1m over", "stopped"]
 }
 
 test "a response in the minute that it's due is in time" {
   (at, verdict) = each((600, "met with 0m to spare"), (601, "missed by 1m"))
-  expect heading(Record(incident(0)).updated(0, at, :responded), 720)
+  response = Response { given: at, recorded: at }
+  expect heading(Record(incident(0)).updated(0, at, :responded), response, 720)
     == "INC-0: still open; response due 1970-01-01 10:00, {verdict}"
 }
 

@@ -21,6 +21,11 @@ pub data Habits { replies_in: u32, silent: List<Span> = [], declines: List<Span>
 pub data Story { incident: Incident, steps: List<Step> = [] }
 pub data Step { at: Minute, update: Update }
 
+// Returns when the first response is given. Resolving an incident counts as responding to it.
+pub fn Story.responded(self) -> Minute? {
+  @steps.first_where(step => step.update is :responded | :resolved)?.at
+}
+
 pub data Outage { region: RegionId, during: Span }
 
 pub fn Scenario.is_down(self, region: RegionId, now: Minute) -> Bool {

@@ -2,7 +2,7 @@
 import ./escalation { Page }
 import ./minutes { Minute, Span }
 import ./record { IncidentId, Record, entries_are_in_order }
-import ./scenario { Scenario }
+import ./scenario { Scenario, Story }
 import ./simulation { Logged, Simulation }
 import ./team { PersonId, RegionId }
 
@@ -22,10 +22,20 @@ pub data Stretch {
   pages: List<(RegionId, Page)>,  // Those sent in its first minute, and by which node.
 }
 
+// The clock stops when a response is given. It may have had to wait to be recorded.
+pub data Response { given: Minute, recorded: Minute }
+
+// One that was never recorded doesn't count.
+fn response_to(story: Story, record: Record) -> Response? {
+  recorded = try record.responded()
+  Response { given: story.responded() else panic("only a story's steps are recorded"), recorded }
+}
+
 // `until` is when the run ended.
 pub type Timeline {
   pub readonly record: Record,
   pub readonly until: Minute,
+  pub readonly response: Response?,
   pub readonly stretches: List<Stretch>,
 }
   // Each minute in which it was open is in exactly one stretch, which names the record's holder.
@@ -66,7 +76,8 @@ fn Timeline.new(take record: Record, until: Minute, scenario: Scenario, news: Ne
     stretches.append(divide(tenure, scenario, news))
   }
 
-  Timeline { record, until, stretches }
+  response = response_to(scenario.stories[record.id()], record)
+  Timeline { record, until, response, stretches }
 }
 
 // Returns none if the incident wasn't open in that minute.
