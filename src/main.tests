@@ -137,3 +137,32 @@ test "a response counts from when it's given, though its node is down" with scen
     expect run_command("who day '2027-01-11 03:05'") == CommandResult { stdout: holders }
   })
 }
+
+const vpn: Str = `"name": "vpn", "due": "@20:00"`
+
+// Returns the rows of the day's one incident, without their date, and then the summary.
+fn rows() -> List<Text> {
+  lines = run_command("timeline day").stdout.lines().map(line => Text(line))
+  expect lines[0] == "vpn: still open; response due 2027-01-11 20:00, none yet"
+  lines[2..]
+    .filter(line => not line.is_empty())
+    .map(line => Text(line.trim_prefix("  2027-01-11 ")))
+}
+
+test "a node whose turn comes after a break still pages, and again as the shift ends"
+    with scenarios {
+  with_tool(() => {
+    outages: List<(Str, Str, Str)> = [("Tokyo", "03:30", "10:00"), ("Denver", "03:30", "10:00")]
+    write_day("10:00", [vpn], outages, al: `"shifts": ["00:00-04:00", "04:10-08:00"]`)
+    expect rows() == [
+      "01:00  03:30  Al (Tokyo)   19h00m left",
+      "03:30  04:00  Al (Tokyo)   16h30m left  node down",
+      "04:00  04:10  Al (Tokyo)   16h00m left  off shift; node down",
+      "04:10  04:15  Al (Tokyo)   15h50m left  node down",
+      "04:15  08:00  Al (Tokyo)   15h45m left  node down; ESCALATED to Luis (no word from Tokyo)",
+      "08:00  08:15  Al (Tokyo)   12h00m left  off shift; node down",
+      "08:15  10:00  Al (Tokyo)   11h45m left  off shift; node down; ESCALATED to Luis (no word from Tokyo)",
+      "1 incident, 1 escalated, 1 still open; 0 handovers",
+    ]
+  })
+}
