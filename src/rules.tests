@@ -1,11 +1,11 @@
 // Audits whole runs against the rules in NOTES.md. It looks at what happened, and uses none of the
 // nodes' own checks, nor their rotas.
 import ./escalation { Page }
-import ./minutes { Minute }
+import ./minutes { Minute, Span }
 import ./offer { Offer }
 import ./record { Entry, IncidentId, Record }
 import ./simulation { Simulation }
-import ./storms { Calendars, Storm, ambush, fair_weather, storm }
+import ./storms { Calendars, Storm, ambush, blackout, fair_weather, storm }
 import ./team { PersonId, Policy, Team }
 
 fn Simulation.all_records(self) -> List<Record> {
@@ -47,30 +47,50 @@ fn check_room(run: Simulation, records: [Record], yeses: Map<PersonId, LastYes>,
   }
 }
 
-// Every node has had its turn, and one that has the whole record has been up for a while.
-fn is_noticeable(run: Simulation, record: Record, shift_end: Minute, now: Minute) -> Bool {
-  patience = run.scenario.team.policy.reply_timeout
-  regions = List.filled_by(run.scenario.team.regions.size, region => region)
-  now >= max(shift_end, record.incident.opened) + regions.size * patience
-    and regions.any(region => {
-      was_down = List.filled_by(patience + 1, ago => run.scenario.is_down(region, now - ago))
-      not was_down.has(true) and run.node(region).ledger.records.get(record.id()) == record
-    })
-}
-
 fn check_escalation(run: Simulation, calendars: Calendars, record: Record, now: Minute) {
   holder = record.holder_at(now) else return
   shift = calendars[holder].shift_at(now) else return
   if now < shift.end - run.scenario.team.policy.escalation_lead { return }
-  if run.scenario.is_down(holder.region, now) and not is_noticeable(run, record, shift.end, now) {
-    return
-  }
+  if run.scenario.is_down(holder.region, now) { return }
 
   expect run.log.any(logged => {
     logged.at >= shift.start
       and logged.event is :paged(page)
       and page.incident == record.id()
       and page.holder == holder
+  })
+}
+
+// Returns the last shift that was over by `cutoff`, if its holder had the incident before their
+// next.
+fn last_left(calendars: Calendars, record: Record, cutoff: Minute) -> Span? {
+  calendar = calendars[record.holder()]
+  latest = try calendar.shift_at(cutoff)
+  shift = if latest.end <= cutoff { latest } else { try calendar.shift_at(latest.start - 1) }
+  taken = try record.entries.last_where(entry => entry.act is :opened | :handed_over(_))
+  if (try calendar.shift_at(taken.at)).start <= shift.start { shift } else { none }
+}
+
+// A break is paged once every node has had its turn, and one that has the whole record has been up
+// for a while. It makes no difference whether the holder is back.
+fn check_breaks(run: Simulation, calendars: Calendars, record: Record, now: Minute) {
+  patience = run.scenario.team.policy.reply_timeout
+  regions = List.filled_by(run.scenario.team.regions.size, region => region)
+  cutoff = now - regions.size * patience
+  if not record.is_open() or cutoff < record.incident.opened { return }
+  shift = last_left(calendars, record, cutoff) else return
+  is_paged = run.log.any(logged => {
+    logged.event is :paged(page)
+      and page.incident == record.id()
+      and page.holder == record.holder()
+      and logged.at >= if page.cause is :no_successor { shift.start } else { shift.end }
+  })
+
+  expect is_paged or not regions.any(region => {
+    was_down = List.filled_by(patience + 1, ago => run.scenario.is_down(region, now - ago))
+    region != record.keeper()
+      and not was_down.has(true)
+      and run.node(region).ledger.records.get(record.id()) == record
   })
 }
 
@@ -189,6 +209,7 @@ fn audit(drawn: Storm, seed: Int) -> Simulation {
       check_agreement(run, record)
       check_promptness(run, record, now)
       check_escalation(run, calendars, record, now)
+      check_breaks(run, calendars, record, now)
     }
 
     seen.push(records.map(record => {
@@ -247,6 +268,12 @@ test "the rules hold when a node is cut off in the middle of a handover" {
   set_time_limit(120s)
   seed = each(150..350)
   _ = audit(ambush(seed), seed)
+}
+
+test "the rules hold when nodes are down as a shift ends" {
+  set_time_limit(120s)
+  seed = each(350..450)
+  _ = audit(blackout(seed), seed)
 }
 
 test "in fair weather, nothing waits long while a colleague could take it" {

@@ -114,6 +114,39 @@ test "a page that's due waits at most 15 of a node's minutes, whatever its outag
   expect pages(scenario).count(((at, why)) => why == cause and due <= at <= chances[15]) == 1
 }
 
+type Stint = Int where 1 <= it <= 40
+
+test "a lone watcher pages for every break in its turn, and once for all that it missed" (
+  stints: [(Stint, Stint); 4],
+  opens_after: Stint,
+  outage: (Stint, Stint),
+) {
+  // From minute 100, Aiko works a stint, takes a break, and so on. Only Dev's node may be up.
+  var duties = List<Duty>(), start = 100
+  for (work, rest) in stints {
+    duties.push(Duty { first_day: 0, start, length: work })
+    start += work + rest
+  }
+
+  opened = 100 + opens_after
+  var scenario = calm_morning([Story { incident: Incident { ..incident(0), opened } }])
+  scenario.team.regions[0].people[0].rota = rota_for(duties, 0)
+  down = Span { start: 100 + outage.0, end: 100 + outage.0 + 5 * outage.1 }
+  scenario.outages = [0, 1].map(region => Outage { region, during: scenario.span })
+  scenario.outages.push(Outage { region: 2, during: down })
+
+  var expected = List<(Minute, Cause)>()
+  for n, duty in duties {
+    if duties.get(n + 1) is some(next) and next.start <= opened { continue }
+    turn = max(duty.start + duty.length, opened + 15) + 15
+    expected.push_unique(
+      (if turn < down.start { turn } else { max(turn, down.end + 15) }, :keeper_silent)
+    )
+  }
+
+  expect pages(scenario) == expected
+}
+
 test "if the successor's node goes down after their yes, the handover stands and is paged" {
   var scenario = one_incident()
   scenario.outages = [Outage { region: 1, during: Span { start: 426, end: 600 } }]

@@ -56,6 +56,24 @@ pub fn ambush(seed: Int) -> Storm {
   drawn
 }
 
+// The same storm, in which most nodes go down just before an escalation or a handover. Some stay
+// down for longer than the holder is off.
+pub fn blackout(seed: Int) -> Storm {
+  var drawn = storm(seed), rng = random.stream(seed, 2)
+  calm_from = drawn.scenario.span.start + day + 240
+  targets = simulation.run(drawn.scenario, seed).log
+    .filter(logged => logged.event is :updated(_, _, :escalated) | :handed_over(_))
+  target = rng.choice(targets) else return drawn
+  for region in 0..drawn.scenario.team.regions.size {
+    if region != target.region and rng.chance(0.2) { continue }
+    start = target.at - rng.below(10)
+    during = Span { start, end: min(target.at + draw_length(edit rng, 2 * day), calm_from) }
+    drawn.scenario.outages.push(Outage { region, during })
+  }
+
+  drawn
+}
+
 // The same team and incidents, with nothing but shifts and skills in the way of a handover.
 pub fn fair_weather(seed: Int) -> Storm {
   var drawn = storm(seed)
