@@ -1,9 +1,6 @@
 # Notes
 
 ## Open questions
-- **Is a page still wanted once the holder is back on shift?** Here it isn't. If outages last through
-  the whole break, or the turn of the next node that's up comes after it, that shift's end is never
-  escalated. The alternative is a late page about an incident that's being worked on again.
 - **May someone accept just before their shift?** Here they can't, so with back-to-back shifts, such
   as 00:00-08:00 and 08:00-16:00, every open incident is escalated and then handed over a little late.
 
@@ -16,7 +13,7 @@
 5. Related incidents that one person holds move together, or not at all.
 6. Nobody takes over work that they lack the skills, the room or the time for.
 7. An incident that nobody has taken over is escalated before its holder's shift ends. If their node
-   is down, any other that's up and knows that they hold it escalates it in its turn, while they're off.
+   is down, any other that's up and knows that they hold it escalates it in its turn.
 8. A recorded response shows as missed exactly when it was given late.
 
 ## Other rules
@@ -51,8 +48,13 @@
 - A keeper escalates an incident once for each shift that ends with it in hand, and at once if it
   opens with its holder off shift. A missed response is shown, but isn't a cause for escalation.
 - The region after a silent keeper in the list pages as the shift ends, though not within
-  `reply_timeout` of the incident's opening. Each further region waits one more `reply_timeout`, and
-  stays quiet if it hears that another has paged, or if the holder is back on shift by its turn.
+  `reply_timeout` of the incident's opening. Each further region waits one more `reply_timeout`.
+- A node takes its turn for a break that an incident sat through or opened in, even if the holder is
+  back, or its own outage outlasted the break. It stays quiet if it has heard that another paged for
+  that break or a later one, or if its copy shows an escalation for that shift or a later one, a
+  handover or a resolution.
+- A node that finds several such breaks at once pages once. A late page doesn't stand in for the page
+  at the end of the holder's current shift.
 - A handover that the successor's node hasn't confirmed within `reply_timeout` is paged too.
 - After an outage, a node holds those two kinds of page back until it has been up for `reply_timeout`.
   Another outage pauses that wait, and doesn't begin it again.

@@ -96,21 +96,33 @@ spec fn is_abandoned(team: Team, watcher: RegionId, record: Record, now: Minute)
       >= max(shift.end, record.incident.opened) + team.regions.size * team.policy.reply_timeout
 }
 
-// A node that's down can't escalate, so the others watch over its incidents. They take turns, in
-// the order of the team's list, which gives each the time to hear that an earlier one has paged.
+// A node that's down can't escalate, so the others watch over its incidents. The alarm is about the
+// holder's latest break for which this node's turn has come, even if they're back by now.
 fn silence_alarm(team: Team, watcher: RegionId, record: Record, now: Minute) -> Alarm? {
   claim if is_abandoned(team, watcher, record, now) {
     result
       == alarm_for(record, :keeper_silent, team.person(record.holder()).rota.latest_shift(now).end)
   }
 
-  if record.keeper() == watcher or not is_due(team, record, now) { return none }
+  if record.keeper() == watcher { return none }
+  rota = team.person(record.holder()).rota
+  seen_to = record.last_seen_to()
+  var shift = rota.latest_shift(now)
+  while now < turn_for(team, watcher, record, shift.end) {
+    if seen_to.at >= shift.start { return none }
+    shift = try rota.shift_before(shift)
+  }
+
+  if seen_to.act is :updated(:escalated) and seen_to.at >= shift.start { return none }
+  alarm_for(record, :keeper_silent, shift.end)
+}
+
+// The watchers take turns, in the order of the team's list, which gives each the time to hear that
+// an earlier one has paged.
+fn turn_for(team: Team, watcher: RegionId, record: Record, shift_end: Minute) -> Minute {
   patience = team.policy.reply_timeout
-  shift_end = now + team.minutes_left(record.holder(), now)
-  first_turn = max(shift_end, record.incident.opened + patience)
   earlier_watchers = (watcher - record.keeper() - 1).floor_mod(team.regions.size)
-  if now < first_turn + earlier_watchers * patience { return none }
-  alarm_for(record, :keeper_silent, shift_end)
+  max(shift_end, record.incident.opened + patience) + earlier_watchers * patience
 }
 
 fn handover_alarm(team: Team, ledger: Ledger, unconfirmed: Record, now: Minute) -> Alarm? {
@@ -136,7 +148,9 @@ fn doubt_alarms(team: Team, awaited: Offer, now: Minute) -> List<Alarm> {
 pub type Watch {
   // The alarms about keepers that are still silent, for the node to tell the other watchers.
   pub readonly standing: List<Alarm> = [],
-  raised: Set<Alarm> = Set(),  // By this node or another.
+  // The latest minute that this node or another has sent each page about. That does for earlier
+  // ones.
+  raised: Map<Page, Minute> = Map(),
   // How many minutes it has waited for news. It's none if it has looked since its last outage.
   waited: Int? = none,
 }
@@ -146,7 +160,7 @@ pub fn Watch.new() -> Watch { Watch {} }
 // A wait that's under way isn't begun again, or a node that kept restarting would never page.
 pub fn Watch.restart(edit self) { @waited = @waited else 0 }
 
-pub fn Watch.hear_of(edit self, alarms: [Alarm]) { @raised.extend(alarms) }
+pub fn Watch.hear_of(edit self, alarms: [Alarm]) { _ = @raise(alarms) }
 
 // It's abandoned, this node isn't just back from an outage, and no node is known to have paged.
 pub spec fn Watch.must_page_for(
@@ -159,7 +173,7 @@ pub spec fn Watch.must_page_for(
   shift = team.person(record.holder()).rota.latest_shift(now)
   is_abandoned(team, watcher, record, now)
     and not (@waited is some(waited) and waited < team.policy.reply_timeout)
-    and not @raised.has(alarm_for(record, :keeper_silent, shift.end))
+    and not @has_raised(alarm_for(record, :keeper_silent, shift.end))
 }
 
 // Call this once in each minute that the node is up. `unconfirmed` are the records that it handed
@@ -206,15 +220,21 @@ pub fn Watch.pages_in_doubt(edit self, team: Team, awaited: [Offer], now: Minute
   @raise(awaited.flat_map(offer => doubt_alarms(team, offer, now)))
 }
 
+fn Watch.has_raised(self, alarm: Alarm) -> Bool {
+  @raised.get(alarm.page) is some(about) and about >= alarm.about
+}
+
 // Returns the pages of those that hadn't been raised before.
 fn Watch.raise(edit self, alarms: [Alarm]) -> List<Page> {
-  claim every alarm in alarms { (old @raised).has(alarm) or result.has(alarm.page) }
+  claim every alarm in alarms { (old self).has_raised(alarm) or result.has(alarm.page) }
 
   var pages = List<Page>()
   for alarm in alarms {
-    invariant every known in @raised { (old @raised).has(known) or pages.has(known.page) }
+    invariant every page, about in @raised { (old @raised).get(page) == about or pages.has(page) }
 
-    if @raised.add(alarm) { pages.push(alarm.page) }
+    if @has_raised(alarm) { continue }
+    @raised[alarm.page] = alarm.about
+    pages.push(alarm.page)
   }
 
   pages

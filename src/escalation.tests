@@ -1,4 +1,5 @@
-import ./fixtures { aiko, bo, incident, ledger_of, small_team }
+import ./calendar { Duty, rota_for }
+import ./fixtures { aiko, bo, cleo, incident, ledger_of, small_team }
 import ./minutes { day }
 import ./record { Incident }
 
@@ -53,6 +54,55 @@ test "a watcher stays quiet if the keeper has escalated" {
   var ledger = Ledger(1), watcher = Watch()
   ledger.learn(Record(incident(0)).updated(0, 470, :escalated))
   expect watcher.pages_until_noon(ledger, [], 471).is_empty()
+}
+
+// Aiko takes breaks at 04:00 and 06:00. Returns when the last watcher pages, from `start` to noon.
+fn Watch.late_pages(edit self, record: Record, start: Minute) -> List<Minute> {
+  var team = small_team(), ledger = Ledger(2), paged = List<Minute>()
+  duties = [(0, 240), (250, 110), (370, 110)].map(((from, length)) => Duty {
+    first_day: 0,
+    start: from,
+    length,
+  })
+
+  team.regions[0].people[0].rota = rota_for(duties, 0)
+  ledger.learn(record)
+  for now in start..720 {
+    for _ in @pages_due(team, ledger, [], now) { paged.push(now) }
+  }
+
+  paged
+}
+
+test "a watcher pages once for the breaks that it finds, unless its copy shows them seen to" {
+  first = Record(incident(0))
+  (record, paged): (Record, List<Minute>) = each(
+    (first, [400, 495]),
+    (first.updated(0, 230, :escalated), [400, 495]),
+    (first.updated(0, 350, :escalated), [495]),
+    (first.updated(0, 380, :escalated), []),
+    (first.updated(0, 380, :resolved), []),
+    (first.handed_over(0, 380, cleo, 379), []),
+    (Record(Incident { ..incident(0), opened: 369 }), [400, 495]),
+    (Record(Incident { ..incident(0), opened: 370 }), [495]),
+  )
+
+  var watcher = Watch()
+  expect watcher.late_pages(record, 400) == paged
+}
+
+test "another's page does for the breaks before it, but not for those after" {
+  (about, paged): (Minute, List<Minute>) = each((240, [400, 495]), (360, [495]), (480, []))
+  var watcher = Watch()
+  watcher.hear_of([alarm_for(Record(incident(0)), :keeper_silent, about)])
+  expect watcher.late_pages(Record(incident(0)), 400) == paged
+}
+
+test "someone who never signs off takes no breaks, however old their incident" {
+  var team = small_team(), watcher = Watch()
+  team.regions[0].people[0].rota =
+    rota_for([0, 720].map(start => Duty { first_day: 0, start, length: 720 }), 0)
+  expect watcher.pages_due(team, ledger_of(1, [incident(0)]), [], each(1..60) * day).is_empty()
 }
 
 test "a watcher that has just restarted waits for news" {

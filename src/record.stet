@@ -67,6 +67,12 @@ pub fn Record.responded(self) -> Minute? {
   @entries.first_where(entry => entry.act is :updated(:responded | :resolved))?.at
 }
 
+// Returns the holder's latest escalation, or else the entry that gave them the incident.
+pub fn Record.last_seen_to(self) -> read Entry {
+  @entries.last_where(entry => entry.act is :opened | :handed_over(_) | :updated(:escalated))
+    else panic("a record begins with its opening")
+}
+
 // Returns none if the incident wasn't open in that minute.
 pub fn Record.holder_at(self, minute: Minute) -> PersonId? {
   claim (result is not none)

@@ -183,6 +183,11 @@ pub fn Rota.latest_shift(self, now: Minute) -> Span {
   Span { start: monday + stretch.start, end: monday + stretch.end }
 }
 
+// Returns none for someone who never signs off.
+pub fn Rota.shift_before(self, shift: Span) -> Span? {
+  if shift.end - shift.start > week { none } else { @latest_shift(shift.start - 1) }
+}
+
 proof fn weeks_repeat(shifts: [Shift], one: Int, other: Int) {
   require (one - other).floor_mod(week) == 0
 

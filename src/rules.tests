@@ -6,7 +6,7 @@ import ./offer { Offer }
 import ./record { Entry, IncidentId, Record }
 import ./simulation { Simulation }
 import ./storms { Calendars, Storm, ambush, blackout, fair_weather, storm }
-import ./team { PersonId, Policy, Team }
+import ./team { PersonId, Policy, RegionId, Team }
 
 fn Simulation.all_records(self) -> List<Record> {
   @scenario.stories.map(story => @record(story.incident.id))
@@ -95,7 +95,8 @@ fn check_breaks(run: Simulation, calendars: Calendars, record: Record, now: Minu
 }
 
 // Paging about everything would pass `check_escalation`.
-fn check_page(run: Simulation, calendars: Calendars, page: Page, now: Minute) {
+fn check_page(run: Simulation, calendars: Calendars, sender: RegionId, page: Page, now: Minute) {
+  if page.cause is :keeper_silent { return check_turn(run, calendars, sender, page, now) }
   record = run.record(page.incident)
   patience = run.scenario.team.policy.reply_timeout
   if page.cause is :unconfirmed {
@@ -105,14 +106,28 @@ fn check_page(run: Simulation, calendars: Calendars, page: Page, now: Minute) {
 
   shift = calendars[page.holder].shift_at(now) else panic("they never sign off")
   expect shift.end - now <= run.scenario.team.policy.escalation_lead
-  if page.cause is :keeper_silent {
-    expect now >= max(shift.end, record.incident.opened + patience)
-  }
-
   senders = run.log
     .filter(logged => logged.at >= shift.start and logged.event == :paged(page))
     .map(logged => logged.region)
   expect Set.of(senders).size == senders.size
+}
+
+// A watcher pages once its turn has come for a break that its copy shows no escalation for, and
+// only once for that break.
+fn check_turn(run: Simulation, calendars: Calendars, sender: RegionId, page: Page, now: Minute) {
+  own = run.node(sender).ledger.records[page.incident]
+  patience = run.scenario.team.policy.reply_timeout
+  wait = (sender - own.keeper() - 1).floor_mod(run.scenario.team.regions.size) * patience
+  expect own.is_open() and own.holder() == page.holder
+  expect now >= own.incident.opened + patience + wait
+
+  shift = last_left(calendars, own, now - wait) else panic("it sat through no break")
+  expect not own.entries.any(entry => {
+    entry.act is :updated(:escalated) and entry.holder == page.holder and entry.at >= shift.start
+  })
+
+  sent = run.log.filter(logged => logged.region == sender and logged.event == :paged(page))
+  expect sent.count(logged => logged.at >= shift.end + wait) == 1
 }
 
 fn check_offer(policy: Policy, calendars: Calendars, offer: Offer, now: Minute) {
@@ -198,7 +213,7 @@ fn audit(drawn: Storm, seed: Int) -> Simulation {
       match logged.event {
         :offered(offer) => check_offer(scenario.team.policy, calendars, offer, now)
         :accepted(offer) => note_yes(edit yeses, offer, now)
-        :paged(page) => check_page(run, calendars, page, now)
+        :paged(page) => check_page(run, calendars, logged.region, page, now)
         else => {}
       }
     }
