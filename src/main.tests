@@ -166,3 +166,23 @@ test "a node whose turn comes after a break still pages, and again as the shift 
     ]
   })
 }
+
+test "a keeper that was down through a break pages, if no other node has" with scenarios {
+  (denver_back, page) = each(
+    ("07:00", "05:15  07:00  Al (Tokyo)   14h45m left  ESCALATED to Emi (no successor)"),
+    (
+      "03:40",
+      "04:00  04:10  Al (Tokyo)   16h00m left  off shift; node down; ESCALATED to Dee (no word from Tokyo)",
+    ),
+  )
+
+  outages: List<(Str, Str, Str)> = [
+    ("Tokyo", "03:30", "05:00"),
+    ("Denver", "03:30", denver_back),
+    ("Lisbon", "03:30", "07:00"),
+  ]
+  with_tool(() => {
+    write_day("07:00", [vpn], outages, al: `"shifts": ["00:00-04:00", "04:10-08:00"]`)
+    expect rows().filter(row => row.contains("ESCALATED")) == [page]
+  })
+}
