@@ -88,9 +88,7 @@ fn check_breaks(run: Simulation, calendars: Calendars, record: Record, now: Minu
 
   expect is_paged or not regions.any(region => {
     was_down = List.filled_by(patience + 1, ago => run.scenario.is_down(region, now - ago))
-    region != record.keeper()
-      and not was_down.has(true)
-      and run.node(region).ledger.records.get(record.id()) == record
+    not was_down.has(true) and run.node(region).ledger.records.get(record.id()) == record
   })
 }
 
