@@ -1,6 +1,10 @@
 # Notes
 
 ## Open questions
+- **Should a keeper page for a break that it was down through?** Here it does, or a team with one
+  region would never hear of it. If the holder is back, it does so as any other node would, and not
+  in its first minute up: it waits for news, takes the last turn, and is quiet if another has paged.
+  The page reads "no successor". The alternative is to leave late pages to the other nodes.
 - **May someone accept just before their shift?** Here they can't, so with back-to-back shifts, such
   as 00:00-08:00 and 08:00-16:00, every open incident is escalated and then handed over a little late.
 
@@ -14,6 +18,7 @@
 6. Nobody takes over work that they lack the skills, the room or the time for.
 7. An incident that nobody has taken over is escalated before its holder's shift ends. If their node
    is down, any other that's up and knows that they hold it escalates it in its turn.
+   So if a shift ends with an incident in hand, and a node that knows it stays up, a manager is paged.
 8. A recorded response shows as missed exactly when it was given late.
 
 ## Other rules

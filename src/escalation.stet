@@ -9,7 +9,7 @@ import ./team { PersonId, RegionId, Team }
 pub type Cause =
   | no_successor  // The keeper has found nobody, and the holder's shift is nearly over.
   | unconfirmed   // The successor's node hasn't confirmed a handover.
-  // The holder's shift is over, and another node has heard nothing from the keeper.
+  // The holder's shift ended, and as far as this node knows, the keeper didn't escalate.
   | keeper_silent
   // A successor's shift is nearly over, and their node hasn't heard whether their yes counted.
   | outcome_unknown
@@ -104,7 +104,6 @@ fn silence_alarm(team: Team, watcher: RegionId, record: Record, now: Minute) -> 
       == alarm_for(record, :keeper_silent, team.person(record.holder()).rota.latest_shift(now).end)
   }
 
-  if record.keeper() == watcher { return none }
   rota = team.person(record.holder()).rota
   seen_to = record.last_seen_to()
   var shift = rota.latest_shift(now)
@@ -118,7 +117,7 @@ fn silence_alarm(team: Team, watcher: RegionId, record: Record, now: Minute) -> 
 }
 
 // The watchers take turns, in the order of the team's list, which gives each the time to hear that
-// an earlier one has paged.
+// an earlier one has paged. The last turn is the keeper's own, for a break that it missed.
 fn turn_for(team: Team, watcher: RegionId, record: Record, shift_end: Minute) -> Minute {
   patience = team.policy.reply_timeout
   earlier_watchers = (watcher - record.keeper() - 1).floor_mod(team.regions.size)
@@ -143,8 +142,7 @@ fn doubt_alarms(team: Team, awaited: Offer, now: Minute) -> List<Alarm> {
   })
 }
 
-// Pages about incidents that other nodes keep. These can't be written in the record, so the watch
-// remembers them.
+// The pages that aren't written in the record, so that the watch has to remember them.
 pub type Watch {
   // The alarms about keepers that are still silent, for the node to tell the other watchers.
   pub readonly standing: List<Alarm> = [],

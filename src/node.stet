@@ -184,7 +184,7 @@ pub fn Node.tick(edit self, now: Minute) {
   claim @has_only_doubtful_promises()
 
   @escalate(now)
-  @watch_over_others(now)
+  @keep_watch(now)
   @follow_up(now)
 }
 
@@ -326,7 +326,7 @@ fn Node.escalate(edit self, now: Minute) {
   }
 }
 
-fn Node.watch_over_others(edit self, now: Minute) {
+fn Node.keep_watch(edit self, now: Minute) {
   claim @has_paged_as_watcher(old @watch, now) and @keeps_ledger_and_events(old self)
 
   pages = @watch.pages_due(@team, @ledger, @publisher.unconfirmed_handovers(), now)

@@ -103,6 +103,7 @@ pub fn escalation(team: Team, region: RegionId, page: Page) -> Text {
   why = match page.cause {
     :no_successor => "no successor"
     :unconfirmed => "{place} hasn't confirmed"
+    :keeper_silent if region == page.holder.region => "no successor"  // The keeper's own late page.
     :keeper_silent => "no word from {place}"
     :outcome_unknown => "{team.person(page.holder).name} may have taken over"
   }
