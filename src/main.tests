@@ -186,3 +186,17 @@ test "a keeper that was down through a break pages, if no other node has" with s
     expect rows().filter(row => row.contains("ESCALATED")) == [page]
   })
 }
+
+test "back-to-back shifts hand over as they meet, and nobody is paged" with scenarios {
+  with_tool(() => {
+    write_day("18:00", [vpn])
+    expect rows() == [
+      "01:00  08:00  Al (Tokyo)   19h00m left",
+      "08:00  08:01  Bo (Lisbon)  12h00m left  accepted 07:35; not told yet",
+      "08:01  16:00  Bo (Lisbon)  11h59m left",
+      "16:00  16:01  Cy (Denver)  4h00m left   accepted 15:35; not told yet",
+      "16:01  18:00  Cy (Denver)  3h59m left",
+      "1 incident, 0 escalated, 1 still open; 2 handovers",
+    ]
+  })
+}
