@@ -2,9 +2,9 @@ import ./calendar { Duty, rota_for }
 import ./escalation { Cause }
 import ./fixtures { aiko, bo, calm_morning, cleo, dev, incident }
 import ./minutes { Span }
-import ./network { Fault }
+import ./network { Fault, Quality }
 import ./record { Incident }
-import ./scenario { Outage, Step, Story }
+import ./scenario { Habits, Outage, Step, Story }
 import ./team { PersonId }
 
 fn one_incident() -> Scenario { calm_morning([Story { incident: incident(0) }]) }
@@ -23,6 +23,30 @@ fn pages(scenario: Scenario) -> List<(Minute, Cause)> {
 
 test "on a calm day there's one handover and no page" {
   expect handovers(one_incident()) == [(426, bo)] and pages(one_incident()).is_empty()
+}
+
+type Overlap = Int where 0 <= it <= 90
+type Delay = u32 where 1 <= it <= 4
+type Thought = u32 where 1 <= it <= 6
+
+test "if a free colleague is there as a shift ends, they have it by then, and nobody is paged" (
+  overlap: Overlap,
+  delay: Delay,
+  replies_in: Thought,
+) {
+  // Only Cleo has the skill, and she may be in Aiko's region.
+  var scenario = calm_morning([Story { incident: Incident { ..incident(0), skills: ["net"] } }])
+  var colleague = scenario.team.regions[1].people.remove(1)
+  colleague.rota = rota_for([Duty { first_day: 0, start: 480 - overlap, length: 480 }], 0)
+  successor = PersonId { region: each(0..3), seat: 1 }
+  scenario.team.regions[successor.region].people.push(colleague)
+  scenario.habits[successor] = Habits { replies_in }
+  scenario.quality = Quality { min_delay: delay, max_delay: delay }
+
+  expect pages(scenario).is_empty()
+  expect handovers(scenario) is [(at, holder)]
+    and holder == successor
+    and 480 - overlap <= at <= 480
 }
 
 test "a colleague in the same region can take over with the network gone" {
