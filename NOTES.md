@@ -5,20 +5,20 @@
   region would never hear of it. If the holder is back, it does so as any other node would, and not
   in its first minute up: it waits for news, takes the last turn, and is quiet if another has paged.
   The page reads "no successor". The alternative is to leave late pages to the other nodes.
-- **May someone accept just before their shift?** Here they can't, so with back-to-back shifts, such
-  as 00:00-08:00 and 08:00-16:00, every open incident is escalated and then handed over a little late.
 
 ## Rules that always hold
 1. Every open incident has exactly one responsible person, at every minute, and no two nodes tell
    different stories about it.
-2. Nobody is handed an incident without saying yes. Silence isn't a yes, and nor is a late answer.
+2. Nobody is handed an incident before their shift starts, or without saying yes. Silence isn't a
+   yes, and nor is a late answer.
 3. A yes counts only for the notes that the person was shown.
 4. An incident's clock never resets.
 5. Related incidents that one person holds move together, or not at all.
 6. Nobody takes over work that they lack the skills, the room or the time for.
-7. An incident that nobody has taken over is escalated before its holder's shift ends. If their node
-   is down, any other that's up and knows that they hold it escalates it in its turn.
-   So if a shift ends with an incident in hand, and a node that knows it stays up, a manager is paged.
+7. An incident that nobody has taken over is escalated before its holder's shift ends, or as it ends
+   if a yes stood until then. If their node is down, any other that's up and knows that they hold it
+   escalates it in its turn. So if a shift ends with an incident in hand, and a node that knows it
+   stays up, a manager is paged.
 8. A recorded response shows as missed exactly when it was given late.
 
 ## Other rules
@@ -31,15 +31,27 @@
 - A node that never heard of a handover pages by the last holder that it knows.
 - The first holder is whoever the scenario names, even if they're off shift, unskilled or full. So a
   new incident can take someone over their limit, but an acceptance can't.
-- A successor must be on shift, and have `min_stay` left when the offer would expire. So shifts that
-  don't overlap mean an escalation, and then a late handover.
+- A successor must be on shift, or be asked ahead: a colleague whose shift starts no later than the
+  holder's ends may be asked, and answer, from `ask_ahead` before it starts, within `handover_lead`.
+  So a gap between shifts means an escalation, and then a late handover.
+- A successor must have `min_stay` left when the offer would expire, or when their shift starts if
+  that's later.
+- A yes that reaches the keeper before the offer expires stands until the shift starts. The keeper
+  writes the handover in that minute, and the holder is responsible until then.
+- Whatever withdraws an offer withdraws a standing yes, even in that last minute, and the keeper's
+  outage loses it. The time for which it stood doesn't count as silence.
+- While a yes stands, the keeper doesn't escalate those incidents, and on a faultless network nobody
+  does. If it's withdrawn or lost once escalation is due, the keeper escalates in its first minute up.
+- The keeper tells the other nodes of a standing yes. One that has heard takes its turn for that
+  shift's end one `reply_timeout` later, even if the yes is then withdrawn.
 - Shifts that touch or overlap are one shift. Offsets are fixed, with no daylight saving, and all
   nodes agree on the time.
 - Running clocks choose a successor first, soonest due first. Earlier choices aren't rearranged to
   make room for later ones.
 - The preferred successor is, in order: whoever was reading the previous notes, someone not yet asked
-  (or asked longest ago), someone in a region where nobody was silent, someone with a related
-  incident, whoever stays longest, and whoever holds fewest. They may be in the holder's own region.
+  (or asked longest ago), someone on shift, someone in a region where nobody was silent, someone with
+  a related incident, whoever stays longest, and whoever holds fewest. They may be in the holder's own
+  region. Someone who's asked ahead for their next shift doesn't count as on shift.
 - If new notes keep one person's offers from counting for `reply_timeout`, that person counts as
   silent, even if they said yes. Notes that come faster than anyone can answer mean an escalation.
 - Someone who refuses isn't asked about the same incidents again for `reply_timeout`.

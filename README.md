@@ -27,12 +27,15 @@ a time outside it, 2 for a wrong command or an unreadable file, and 3 if output 
 Every node has a copy of each incident's record, but only the holder's node, its *keeper*, may write.
 
 1. An hour before the holder's shift ends, the keeper offers the incident, with its notes and the
-   holder's related incidents, to one colleague who has the skills, the room and the time.
+   holder's related incidents, to one colleague who has the skills, the room and the time. A
+   colleague whose shift starts by the time that the holder's ends may be asked half an hour ahead.
 2. If the colleague says yes, their node reserves the room and sends the acceptance back.
 3. If it arrives in time and the notes are still the same, the keeper writes the handover. That one
-   entry moves both the responsibility and the right to write. Otherwise it makes a fresh offer.
-4. Whatever is left ten minutes before the shift ends is escalated, and the search goes on. If the
-   keeper is down, another node escalates in its place.
+   entry moves both the responsibility and the right to write. Otherwise it makes a fresh offer. A
+   yes that comes before the colleague's shift *stands* until that starts, and is checked again then.
+4. Whatever is left ten minutes before the shift ends, with no standing yes, is escalated, and the
+   search goes on. If the keeper is down, another node escalates in its place, even if the holder is
+   back by then.
 
 src/node.stet has a node's rules, and src/simulation.stet plays the people and the network.
 
@@ -53,7 +56,7 @@ or a default may be left out.
 | region | `name`, `utc_offset` (`"+05:30"`), `manager`, `people` |
 | person | `name`, `shifts` in local time (`"Mon-Fri 09:00-17:00"`, `"Sat 22:00-06:00"`, or `"09:00-17:00"` for every day), `limit` on their total effort, `skills`?, `replies_in` = 4, and lists of windows in which they're `silent`? or `declines`? |
 | incident | `name`, `holder`, `opened`, `due`, `skills`?, `effort` = 1, `group`? shared by related incidents, `notes`? (each has `at` and `text`), `responded`?, `resolved`? |
-| policy | `handover_lead` = 60, `escalation_lead` = 10, `min_stay` = 120, `reply_timeout` = 15, `resend_every` = 3, each from a minute to a week, with `escalation_lead` < `handover_lead` < `min_stay` |
+| policy | `handover_lead` = 60, `escalation_lead` = 10, `min_stay` = 120, `reply_timeout` = 15, `resend_every` = 3, each from a minute to a week, with `escalation_lead` < `handover_lead` < `min_stay`; and `ask_ahead` = 30, from 0 to a week |
 | network | `min_delay` = 1, `max_delay` = 1, `loss_percent` = 0, `repeat_percent` = 0 |
 | outage | `region`, a window |
 | link fault | a window, `sender`? and `receiver`? (any region if left out), and an extra `delay`?, without which the link is cut |

@@ -21,10 +21,12 @@ pub fn page_for(record: Record, cause: Cause) -> Page {
   Page { incident: record.id(), holder: record.holder(), cause }
 }
 
-// An incident is escalated once for each shift that ends with it still in hand.
-pub fn is_due(team: Team, record: Record, now: Minute) -> Bool {
+// An incident is escalated once for each shift that ends with it still in hand. One that's
+// `promised` has a standing yes, which will have been acted on by then.
+fn is_due(team: Team, record: Record, promised: [IncidentId], now: Minute) -> Bool {
   shift = team.person(record.holder()).rota.latest_shift(now)
-  shift.end - now <= team.policy.escalation_lead and not is_escalated_since(record, shift.start)
+  lead = if promised.has(record.id()) { 0 } else { team.policy.escalation_lead }
+  shift.end - now <= lead and not is_escalated_since(record, shift.start)
 }
 
 fn is_escalated_since(record: Record, start: Minute) -> Bool {
@@ -35,9 +37,10 @@ fn is_escalated_since(record: Record, start: Minute) -> Bool {
 }
 
 // The holder isn't about to go home, or gone, with an incident that wasn't escalated.
-pub spec fn is_covered(team: Team, record: Record, now: Minute) -> Bool {
+pub spec fn is_covered(team: Team, record: Record, promised: [IncidentId], now: Minute) -> Bool {
   shift = team.person(record.holder()).rota.latest_shift(now)
-  now + team.policy.escalation_lead < shift.end or any entry in record.entries {
+  has_time = now + team.policy.escalation_lead < shift.end
+  has_time or (promised.has(record.id()) and now < shift.end) or any entry in record.entries {
     entry.act is :updated(:escalated)
       and entry.holder == record.holder()
       and entry.at >= shift.start
@@ -46,14 +49,20 @@ pub spec fn is_covered(team: Team, record: Record, now: Minute) -> Bool {
 
 // Writes an escalation in each record that this node keeps and that's due one, and returns their
 // ids.
-pub fn escalate_due(edit ledger: Ledger, team: Team, now: Minute) -> List<IncidentId> {
+pub fn escalate_due(
+  edit ledger: Ledger,
+  team: Team,
+  promised: [IncidentId],
+  now: Minute,
+) -> List<IncidentId> {
   claim every id, record in ledger.records {
-    if ledger.may_write(id, now) { is_covered(team, record, now) }
+    if ledger.may_write(id, now) { is_covered(team, record, promised, now) }
   }
 
   claim ledger.has_same_holders(old ledger) and ledger.has_only_written(old ledger)
   claim every id, record in old ledger.records {
-    result.has(id) == ((old ledger).may_write(id, now) and not is_covered(team, record, now))
+    result.has(id)
+      == ((old ledger).may_write(id, now) and not is_covered(team, record, promised, now))
   }
 
   var escalated = List<IncidentId>()
@@ -61,18 +70,20 @@ pub fn escalate_due(edit ledger: Ledger, team: Team, now: Minute) -> List<Incide
   for done, id in kept {
     invariant ledger.has_same_holders(old ledger) and ledger.has_only_written(old ledger)
     invariant every other, record in ledger.records {
-      if ledger.may_write(other, now) { kept[done..].has(other) or is_covered(team, record, now) }
+      if ledger.may_write(other, now) {
+        kept[done..].has(other) or is_covered(team, record, promised, now)
+      }
     }
 
     invariant every other, record in old ledger.records {
       if escalated.has(other) {
-        (old ledger).may_write(other, now) and not is_covered(team, record, now)
+        (old ledger).may_write(other, now) and not is_covered(team, record, promised, now)
       } else {
         ledger.records.get(other) == record
       }
     }
 
-    if is_due(team, ledger.records[id], now) and ledger.update(id, now, :escalated) {
+    if is_due(team, ledger.records[id], promised, now) and ledger.update(id, now, :escalated) {
       escalated.push(id)
     }
   }
@@ -91,14 +102,14 @@ fn alarm_for(record: Record, cause: Cause, about: Minute) -> Alarm {
 spec fn is_abandoned(team: Team, watcher: RegionId, record: Record, now: Minute) -> Bool {
   shift = team.person(record.holder()).rota.latest_shift(now)
   record.keeper() != watcher
-    and not is_covered(team, record, now)
+    and not is_covered(team, record, [], now)
     and now
       >= max(shift.end, record.incident.opened) + team.regions.size * team.policy.reply_timeout
 }
 
 // A node that's down can't escalate, so the others watch over its incidents. The alarm is about the
 // holder's latest break for which this node's turn has come, even if they're back by now.
-fn silence_alarm(team: Team, watcher: RegionId, record: Record, now: Minute) -> Alarm? {
+fn Watch.silence_alarm(self, team: Team, watcher: RegionId, record: Record, now: Minute) -> Alarm? {
   claim if is_abandoned(team, watcher, record, now) {
     result
       == alarm_for(record, :keeper_silent, team.person(record.holder()).rota.latest_shift(now).end)
@@ -107,7 +118,7 @@ fn silence_alarm(team: Team, watcher: RegionId, record: Record, now: Minute) -> 
   rota = team.person(record.holder()).rota
   seen_to = record.last_seen_to()
   var shift = rota.latest_shift(now)
-  while now < turn_for(team, watcher, record, shift.end) {
+  while not @has_turn(team, watcher, record, shift.end, now) {
     if seen_to.at >= shift.start { return none }
     shift = try rota.shift_before(shift)
   }
@@ -118,10 +129,26 @@ fn silence_alarm(team: Team, watcher: RegionId, record: Record, now: Minute) -> 
 
 // The watchers take turns, in the order of the team's list, which gives each the time to hear that
 // an earlier one has paged. The last turn is the keeper's own, for a break that it missed.
-fn turn_for(team: Team, watcher: RegionId, record: Record, shift_end: Minute) -> Minute {
+fn Watch.has_turn(
+  self,
+  team: Team,
+  watcher: RegionId,
+  record: Record,
+  shift_end: Minute,
+  now: Minute,
+) -> Bool {
   patience = team.policy.reply_timeout
   earlier_watchers = (watcher - record.keeper() - 1).floor_mod(team.regions.size)
-  max(shift_end, record.incident.opened + patience) + earlier_watchers * patience
+  turn = max(shift_end, record.incident.opened + patience) + earlier_watchers * patience
+  now >= turn
+    and (now >= turn + patience or not @deferred.has(alarm_for(record, :keeper_silent, shift_end)))
+}
+
+// A standing yes may be acted on in the very minute that the holder's shift ends, and no watcher
+// can have heard of that yet. These are the alarms that have to wait.
+pub fn alarms_to_defer(team: Team, standing: Offer, now: Minute) -> List<Alarm> {
+  shift_end = now + team.minutes_left(standing.from, now)
+  standing.records.map(record => alarm_for(record, :keeper_silent, shift_end))
 }
 
 fn handover_alarm(team: Team, ledger: Ledger, unconfirmed: Record, now: Minute) -> Alarm? {
@@ -135,7 +162,7 @@ fn handover_alarm(team: Team, ledger: Ledger, unconfirmed: Record, now: Minute) 
 // time.
 fn doubt_alarms(team: Team, awaited: Offer, now: Minute) -> List<Alarm> {
   minutes_left = team.minutes_left(awaited.to, now)
-  if minutes_left > team.policy.escalation_lead { return [] }
+  if now < awaited.starts or minutes_left > team.policy.escalation_lead { return [] }
   awaited.records.map(record => Alarm {
     page: Page { incident: record.id(), holder: awaited.to, cause: :outcome_unknown },
     about: now + minutes_left,
@@ -145,10 +172,11 @@ fn doubt_alarms(team: Team, awaited: Offer, now: Minute) -> List<Alarm> {
 // The pages that aren't written in the record, so that the watch has to remember them.
 pub type Watch {
   // The alarms about keepers that are still silent, for the node to tell the other watchers.
-  pub readonly standing: List<Alarm> = [],
+  pub readonly ongoing: List<Alarm> = [],
   // The latest minute that this node or another has sent each page about. That does for earlier
   // ones.
   raised: Map<Page, Minute> = Map(),
+  deferred: Set<Alarm> = Set(),  // This node has heard of a standing yes for these.
   // How many minutes it has waited for news. It's none if it has looked since its last outage.
   waited: Int? = none,
 }
@@ -159,6 +187,8 @@ pub fn Watch.new() -> Watch { Watch {} }
 pub fn Watch.restart(edit self) { @waited = @waited else 0 }
 
 pub fn Watch.hear_of(edit self, alarms: [Alarm]) { _ = @raise(alarms) }
+
+pub fn Watch.defer(edit self, alarms: [Alarm]) { @deferred.extend(alarms) }
 
 // It's abandoned, this node isn't just back from an outage, and no node is known to have paged.
 pub spec fn Watch.must_page_for(
@@ -175,13 +205,14 @@ pub spec fn Watch.must_page_for(
 }
 
 // Call this once in each minute that the node is up. `unconfirmed` are the records that it handed
-// to another, and has no receipt for.
+// to another, and has no receipt for. `promised` are those that it keeps with a standing yes.
 pub fn Watch.pages_due(
   edit self,
   team: Team,
   ledger: Ledger,
   unconfirmed: [Record],
   now: Minute,
+  promised: [IncidentId] = [],
 ) -> List<Page> {
   claim every id in ledger.open {
     if (old self).must_page_for(team, ledger.region, ledger.records[id], now) {
@@ -196,20 +227,21 @@ pub fn Watch.pages_due(
   }
 
   @waited = none
-  @standing =
-    ledger.open.filter_map(id => silence_alarm(team, ledger.region, ledger.records[id], now))
+  @ongoing =
+    ledger.open.filter_map(id => @silence_alarm(team, ledger.region, ledger.records[id], now))
+  @ongoing.retain(alarm => not promised.has(alarm.page.incident))
 
   // The proof is slow to find without this.
   prove every id in ledger.open {
     record = ledger.records[id]
     shift = team.person(record.holder()).rota.latest_shift(now)
     if is_abandoned(team, ledger.region, record, now) {
-      @standing.has(alarm_for(record, :keeper_silent, shift.end))
+      @ongoing.has(alarm_for(record, :keeper_silent, shift.end))
     }
   }
 
   overdue = unconfirmed.filter_map(record => handover_alarm(team, ledger, record, now))
-  @raise(overdue + @standing)
+  @raise(overdue + @ongoing)
 }
 
 // `awaited` are the offers that this node's people have accepted, and whose outcome it hasn't

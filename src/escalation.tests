@@ -6,7 +6,7 @@ import ./record { Incident }
 fn minutes_escalated(take ledger: Ledger, start: Minute, end: Minute) -> List<Minute> {
   var escalated = List<Minute>()
   for now in start..end {
-    if escalate_due(edit ledger, small_team(), now) == [0] { escalated.push(now) }
+    if escalate_due(edit ledger, small_team(), [], now) == [0] { escalated.push(now) }
   }
 
   escalated
@@ -46,7 +46,7 @@ test "the other nodes take turns to page for a silent keeper, once each" {
 test "a watcher stays quiet if it hears that another has paged" {
   var watcher = Watch(), other = Watch()
   _ = watcher.pages_due(small_team(), ledger_of(1, [incident(0)]), [], 480)
-  other.hear_of(watcher.standing)
+  other.hear_of(watcher.ongoing)
   expect other.pages_until_noon(ledger_of(2, [incident(0)]), [], 481).is_empty()
 }
 

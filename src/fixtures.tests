@@ -50,7 +50,7 @@ pub fn ledger_of(region: Int, incidents: [Incident]) -> Ledger {
 // An offer that Aiko's node makes at 07:00.
 pub fn offer_of(number: Int, to: PersonId, incidents: [Incident]) -> Offer {
   records = incidents.map(opened => Record(opened))
-  Offer { id: OfferId { region: 0, number }, from: aiko, to, records, expires: 435 }
+  Offer { id: OfferId { region: 0, number }, from: aiko, to, records, starts: 420, expires: 435 }
 }
 
 pub fn acceptance_of(offer: Offer) -> Acceptance {

@@ -95,7 +95,8 @@ pub fn Inbox.with_promises(self, offer: Offer, held: Workload) -> Workload {
 }
 
 fn Inbox.objection_to(self, team: Team, offer: Offer, held: Workload, now: Minute) -> Refusal? {
-  objection(team, offer.to, @with_promises(offer, held), offer.records, now, offer.expires)
+  earliest = max(now, offer.starts)
+  objection(team, offer.to, @with_promises(offer, held), offer.records, earliest, offer.expires)
 }
 
 pub type Arrival = ask | refuse(Refusal) | refuse_again | ignore
@@ -164,8 +165,9 @@ pub fn Inbox.answer(
 }
 
 pub spec fn Inbox.may_accept(self, team: Team, offer: Offer, held: Workload, now: Minute) -> Bool {
+  earliest = max(now, offer.starts)
   @is_waiting_for(offer, now)
-    and is_fit(team, offer.to, @with_promises(offer, held), offer.records, now, offer.expires)
+    and is_fit(team, offer.to, @with_promises(offer, held), offer.records, earliest, offer.expires)
 }
 
 // Returns the promise that this ends, if there was one.

@@ -123,10 +123,10 @@ pub table Lapse     | reason: Str {
   notes_changed     | "the notes changed"
 }
 
-pub fn Ledger.lapse(self, offer: Offer, now: Minute) -> Lapse? {
-  claim (result is none) == @still_stands(offer, now)
+pub fn Ledger.lapse(self, offer: Offer, now: Minute, is_standing: Bool = false) -> Lapse? {
+  claim (result is none) == @still_stands(offer, now, is_standing)
 
-  if now >= offer.expires { return :expired }
+  if offer.has_run_out(now, is_standing) { return :expired }
   if not offer.records.all(shown => @may_offer(shown.id(), offer.from, now)) {
     return :incidents_changed
   }
@@ -149,7 +149,7 @@ fn leaves_behind(offer: Offer, record: Record) -> Bool {
     and not offer.has(record.id())
 }
 
-pub spec fn Ledger.still_stands(self, offer: Offer, now: Minute) -> Bool {
+pub spec fn Ledger.still_stands(self, offer: Offer, now: Minute, is_standing: Bool) -> Bool {
   is_as_shown = every shown in offer.records {
     @records.get(shown.id()) is some(own)
       and own.may_write(@region, now)
@@ -166,7 +166,8 @@ pub spec fn Ledger.still_stands(self, offer: Offer, now: Minute) -> Bool {
     }
   }
 
-  now < offer.expires and is_as_shown and is_whole
+  is_in_time = if is_standing { now <= offer.starts } else { now < offer.expires }
+  is_in_time and is_as_shown and is_whole
 }
 
 // Each of the offer's incidents has gone to the person who said yes, and no other has changed.
@@ -185,12 +186,19 @@ pub spec fn Ledger.has_handed_over(self, earlier: Ledger, yes: Acceptance, now: 
 }
 
 // The one place where responsibility moves. It moves all of the offer's incidents, or none.
-pub fn Ledger.hand_over(edit self, yes: Acceptance, now: Minute) -> Bool {
-  claim result == (yes.at <= now and (old self).still_stands(yes.offer, now))
+pub fn Ledger.hand_over(
+  edit self,
+  yes: Acceptance,
+  now: Minute,
+  is_standing: Bool = false,
+) -> Bool {
+  claim result
+    == (max(yes.at, yes.offer.starts) <= now
+      and (old self).still_stands(yes.offer, now, is_standing))
   claim if result { @has_handed_over(old self, yes, now) } else { identical(self, old self) }
 
   offer = yes.offer
-  if now < yes.at or @lapse(offer, now) is not none { return false }
+  if now < max(yes.at, offer.starts) or @lapse(offer, now, is_standing) is not none { return false }
   moved =
     offer.records.map(shown => @records[shown.id()].handed_over(@region, now, offer.to, yes.at))
   @store_all(moved)
@@ -212,7 +220,12 @@ pub fn Ledger.is_in_doubt(self, yes: Acceptance) -> Bool {
 }
 
 fn ends_offer(later: Entry, offer: Offer) -> Bool {
-  later.at >= offer.expires or later.act is :handed_over(_) | :updated(:noted(_) | :resolved)
+  match later.act {
+    :handed_over(_) | :updated(:noted(_) | :resolved) => true
+    // This is all that the keeper writes while a yes stands.
+    :updated(:responded) => later.at >= offer.expires and later.at > offer.starts
+    else => later.at >= offer.expires
+  }
 }
 
 pub spec fn Ledger.has_same_holders(self, earlier: Ledger) -> Bool {

@@ -200,3 +200,47 @@ test "back-to-back shifts hand over as they meet, and nobody is paged" with scen
     ]
   })
 }
+
+test "a note withdraws a standing yes, and the keeper escalates at once" with scenarios {
+  with_tool(() => {
+    write_day("10:00", [vpn + `, "notes": [{"at": "@07:55", "text": "Don't restart it."}]`])
+    expect rows() == [
+      "01:00  07:55  Al (Tokyo)   19h00m left",
+      "07:55  08:00  Al (Tokyo)   12h05m left  ESCALATED to Emi (no successor)",
+      "08:00  08:01  Al (Tokyo)   12h00m left  off shift",
+      "08:01  08:02  Bo (Lisbon)  11h59m left  accepted 08:00; not told yet",
+      "08:02  10:00  Bo (Lisbon)  11h58m left",
+      "1 incident, 1 escalated, 1 still open; 1 handover",
+    ]
+  })
+}
+
+test "an outage loses a standing yes, and the next node pages one turn later" with scenarios {
+  with_tool(() => {
+    write_day("10:00", [vpn], [("Tokyo", "07:55", "10:00")])
+    expect rows() == [
+      "01:00  07:55  Al (Tokyo)   19h00m left",
+      "07:55  08:00  Al (Tokyo)   12h05m left  node down",
+      "08:00  08:15  Al (Tokyo)   12h00m left  off shift; node down",
+      "08:15  10:00  Al (Tokyo)   11h45m left  off shift; node down; ESCALATED to Dee (no word from Tokyo)",
+      "1 incident, 1 escalated, 1 still open; 0 handovers",
+    ]
+  })
+}
+
+test "if nobody answers ahead, or nobody is asked, it's escalated and handed over late"
+    with scenarios {
+  (habits, policy) =
+    each((`, "silent": [{"from": "@07:00", "until": "@08:00"}]`, ""), ("", `"ask_ahead": 0`))
+  with_tool(() => {
+    write_day("10:00", [vpn], bo: `"shifts": ["08:00-16:00"]` + habits, policy: policy)
+    expect rows() == [
+      "01:00  07:50  Al (Tokyo)   19h00m left",
+      "07:50  08:00  Al (Tokyo)   12h10m left  ESCALATED to Emi (no successor)",
+      "08:00  08:06  Al (Tokyo)   12h00m left  off shift",
+      "08:06  08:07  Bo (Lisbon)  11h54m left  accepted 08:05; not told yet",
+      "08:07  10:00  Bo (Lisbon)  11h53m left",
+      "1 incident, 1 escalated, 1 still open; 1 handover",
+    ]
+  })
+}

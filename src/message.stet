@@ -18,6 +18,8 @@ pub type Message =
   | records(Batch)
   | received(List<Receipt>)
   | paged(List<Alarm>)  // A manager knows of these, so no other node need page.
+  // A yes stands for these, so the other nodes wait longer before they page.
+  | deferred(List<Alarm>)
 
 // The copies that the receiver may take into its ledger.
 pub spec fn Message.copies(self) -> [Frozen<Record>] {

@@ -3,13 +3,14 @@
 //   holder's node                        successor's node
 //     offer, with the notes       ->       checks that the person is fit, and asks them
 //     checks that it still stands <-       accepted, and their room is reserved
+//     waits for their shift to start
 //     writes the handover
 //     closed, with the record     ->       now keeps the record
 //
 // Each side repeats its last message until it hears the next.
-import ./escalation { Cause, Watch, escalate_due, is_covered, page_for }
+import ./escalation { Cause, Watch, alarms_to_defer, escalate_due, is_covered, page_for }
 import ./inbox { Acceptance, Inbox }
-import ./ledger { Ledger }
+import ./ledger { Lapse, Ledger }
 import ./message { Envelope, Event, Message, Output }
 import ./minutes { Minute }
 import ./offer { Offer, OfferId, Refusal }
@@ -140,7 +141,9 @@ pub fn Node.answer(edit self, offer: Offer, says_yes: Bool, now: Minute) {
 }
 
 pub spec fn Node.honors(self, yes: Acceptance, now: Minute) -> Bool {
-  @search.pending.has(yes.offer.id) and yes.at <= now and @ledger.still_stands(yes.offer, now)
+  @search.pending.has(yes.offer.id)
+    and yes.at <= now
+    and @ledger.still_stands(yes.offer, now, false)
 }
 
 pub fn Node.receive(edit self, envelope: Envelope, now: Minute) {
@@ -167,6 +170,7 @@ pub fn Node.receive(edit self, envelope: Envelope, now: Minute) {
     :records(records) => @learn(envelope.from, records)
     :received(receipts) => @publisher.confirm(envelope.from, receipts)
     :paged(alarms) => @watch.hear_of(alarms)
+    :deferred(alarms) => @watch.defer(alarms)
   }
 }
 
@@ -175,7 +179,7 @@ pub fn Node.tick(edit self, now: Minute) {
   // Time passing moves nothing, however long an offer has gone unanswered.
   claim @ledger.has_same_holders(old @ledger)
   claim every id, record in @ledger.records {
-    if @ledger.may_write(id, now) { is_covered(@team, record, now) }
+    if @ledger.may_write(id, now) { is_covered(@team, record, @search.promised(), now) }
   }
 
   claim @has_paged_as_keeper(old @ledger, now) and @has_paged_as_watcher(old @watch, now)
@@ -183,6 +187,7 @@ pub fn Node.tick(edit self, now: Minute) {
   // Nobody's room is taken up by a yes whose outcome this node knows.
   claim @has_only_doubtful_promises()
 
+  @act_on_standing(now)
   @escalate(now)
   @keep_watch(now)
   @follow_up(now)
@@ -190,7 +195,7 @@ pub fn Node.tick(edit self, now: Minute) {
 
 pub spec fn Node.has_paged_as_keeper(self, earlier: Ledger, now: Minute) -> Bool {
   every id, record in earlier.records {
-    if earlier.may_write(id, now) and not is_covered(@team, record, now) {
+    if earlier.may_write(id, now) and not is_covered(@team, record, @search.promised(), now) {
       @has_paged(record, :no_successor)
     }
   }
@@ -226,8 +231,7 @@ fn Node.follow_up(edit self, now: Minute) {
   awaited = @awaited()
   for page in @watch.pages_in_doubt(@team, awaited, now) { @report(:paged(page)) }
   for (offer, lapse) in @search.withdraw_lapsed(@team, @ledger, awaited, now) {
-    @report(:withdrawn(offer, lapse))
-    @send_closed(offer)
+    @announce_withdrawal(offer, lapse)
   }
 
   @release_settled()
@@ -236,6 +240,7 @@ fn Node.follow_up(edit self, now: Minute) {
   if is_resend_due {
     @resend_unanswered()
     @send_alarms()
+    for yes in @search.standing.values() { @announce_standing(yes.offer, now) }
   }
 
   if is_resend_due or @has_news { @send_records() }
@@ -262,14 +267,48 @@ fn Node.refuse(edit self, offer: Offer, refusal: Refusal) {
 
 fn Node.act_on(edit self, yes: Acceptance, now: Minute) {
   offer = yes.offer
-  if @search.pending.has(offer.id) {
-    // If the offer has lapsed, this minute's tick withdraws it.
-    if not @ledger.hand_over(yes, now) { return }
-    @search.note_handover(offer.id)
-    for record in offer.records { @publish(record.id()) }
-    @report(:handed_over(offer))
+  if @search.standing.has(offer.id) { return }
+  if not @search.pending.has(offer.id) { return @send_closed(offer) }
+
+  // If the offer has lapsed, this minute's tick withdraws it.
+  if now >= offer.starts {
+    @hand_over(yes, now, is_standing: false)
+  } else if @ledger.lapse(offer, now) is none {
+    @search.note_early_yes(yes)
+    @announce_standing(offer, now)
+  }
+}
+
+// This comes after all else that happens in the minute, since any of that may withdraw a yes.
+fn Node.act_on_standing(edit self, now: Minute) {
+  if @search.standing.is_empty() { return }
+  for (offer, lapse) in @search.withdraw_standing(@ledger, @awaited(), now) {
+    @announce_withdrawal(offer, lapse)
   }
 
+  for yes in @search.standing.values() { @hand_over(yes, now, is_standing: true) }
+}
+
+// Does nothing before the offer starts, or if it has lapsed.
+fn Node.hand_over(edit self, yes: Acceptance, now: Minute, is_standing: Bool) {
+  if not @ledger.hand_over(yes, now, is_standing) { return }
+  offer = yes.offer
+  @search.note_handover(offer)
+  for record in offer.records { @publish(record.id()) }
+  @report(:handed_over(offer))
+  @send_closed(offer)
+}
+
+fn Node.announce_standing(edit self, offer: Offer, now: Minute) {
+  alarms = alarms_to_defer(@team, offer, now)
+  @watch.defer(alarms)
+  for peer in 0..@team.regions.size {
+    if peer != @ledger.region { @send(peer, :deferred(alarms)) }
+  }
+}
+
+fn Node.announce_withdrawal(edit self, offer: Offer, lapse: Lapse) {
+  @report(:withdrawn(offer, lapse))
   @send_closed(offer)
 }
 
@@ -315,7 +354,7 @@ fn Node.release_settled(edit self) {
 fn Node.escalate(edit self, now: Minute) {
   claim @has_paged_as_keeper(old @ledger, now)
 
-  escalated = escalate_due(edit @ledger, @team, now)
+  escalated = escalate_due(edit @ledger, @team, @search.promised(), now)
   for done, id in escalated {
     invariant every earlier in escalated[..done] {
       @ledger.records.get(earlier) is some(record) and @has_paged(record, :no_successor)
@@ -329,7 +368,8 @@ fn Node.escalate(edit self, now: Minute) {
 fn Node.keep_watch(edit self, now: Minute) {
   claim @has_paged_as_watcher(old @watch, now) and @keeps_ledger_and_events(old self)
 
-  pages = @watch.pages_due(@team, @ledger, @publisher.unconfirmed_handovers(), now)
+  unconfirmed = @publisher.unconfirmed_handovers()
+  pages = @watch.pages_due(@team, @ledger, unconfirmed, now, @search.promised())
   for done, page in pages {
     invariant every earlier in pages[..done] { @output.events.has(:paged(earlier)) }
     invariant @keeps_ledger_and_events(old self)
@@ -349,9 +389,9 @@ fn Node.resend_unanswered(edit self) {
 }
 
 fn Node.send_alarms(edit self) {
-  if @watch.standing.is_empty() { return }
+  if @watch.ongoing.is_empty() { return }
   for peer in 0..@team.regions.size {
-    if peer != @ledger.region { @send(peer, :paged(@watch.standing)) }
+    if peer != @ledger.region { @send(peer, :paged(@watch.ongoing)) }
   }
 }
 

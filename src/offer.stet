@@ -6,8 +6,19 @@ import ./team { PersonId, RegionId, Team }
 // Each node numbers its own offers, and never uses a number twice.
 pub data OfferId { region: RegionId, number: Int }
 
-// `records` are what the successor is shown, notes and all.
-pub data Offer { id: OfferId, from: PersonId, to: PersonId, records: List<Record>, expires: Minute }
+pub data Offer {
+  id: OfferId,
+  from: PersonId,
+  to: PersonId,
+  records: List<Record>,  // What the successor is shown, notes and all.
+  starts: Minute,  // When it's made, or when the successor's shift starts if they're asked ahead.
+  expires: Minute,  // A yes has to reach the keeper before this.
+}
+
+// A yes that reaches the keeper in time, but before the offer starts, stands until that minute.
+pub fn Offer.has_run_out(self, now: Minute, is_standing: Bool) -> Bool {
+  if is_standing { now > @starts } else { now >= @expires }
+}
 
 pub fn Offer.has(self, id: IncidentId) -> Bool { @records.any(record => record.id() == id) }
 
@@ -46,24 +57,25 @@ pub fn add_to(edit workload: Workload, records: [Record]) {
   for record in records { workload[record.id()] = record.incident.effort }
 }
 
-// Says why this person can't take these records, if they can't. The handover may happen at any time
-// until the offer expires, so their stay is counted from then.
+// Says why this person can't take these records, if they can't. The handover may happen at
+// `earliest`, or at any later time until the offer expires, so their stay is counted from the last.
 pub fn objection(
   team: Team,
   to: PersonId,
   workload: Workload,
   records: [Record],
-  now: Minute,
+  earliest: Minute,
   expires: Minute,
 ) -> Refusal? {
-  claim (result is none) == is_fit(team, to, workload, records, now, expires)
+  claim (result is none) == is_fit(team, to, workload, records, earliest, expires)
 
   person = team.person(to)
   if not records.all(record => record.incident.skills.all(skill => person.skills.has(skill))) {
     return :unskilled
   }
 
-  if person.rota.latest_shift(now).end < expires + team.policy.min_stay { return :leaving_soon }
+  latest = max(earliest, expires)
+  if person.rota.latest_shift(earliest).end < latest + team.policy.min_stay { return :leaving_soon }
 
   extra =
     records.sum(record => if workload.has(record.id()) { 0 } else { Int(record.incident.effort) })
@@ -76,15 +88,15 @@ pub spec fn is_fit(
   to: PersonId,
   workload: Workload,
   records: [Record],
-  now: Minute,
+  earliest: Minute,
   expires: Minute,
 ) -> Bool {
   person = team.person(to)
-  shift = person.rota.latest_shift(now)
+  shift = person.rota.latest_shift(earliest)
   extra =
     records.sum(record => if workload.has(record.id()) { 0 } else { Int(record.incident.effort) })
-  shift.start <= now
-    and shift.end - expires >= team.policy.min_stay
+  shift.start <= earliest
+    and shift.end - max(earliest, expires) >= team.policy.min_stay
     and workload.values().sum(effort => Int(effort)) + extra <= person.limit
     and every record in records {
       every skill in record.incident.skills { person.skills.has(skill) }

@@ -47,11 +47,27 @@ fn check_room(run: Simulation, records: [Record], yeses: Map<PersonId, LastYes>,
   }
 }
 
+// Returns the offer of this incident that has a yes for a shift that has yet to start, unless it
+// was withdrawn or lost in an outage. The yes may be on its way, but not once the offer has
+// expired.
+fn early_yes(run: Simulation, id: IncidentId, now: Minute) -> Offer? {
+  yes = try run.log.last_where(logged => logged.event is :accepted(offer) and offer.has(id))
+  :accepted(offer) = yes.event else return none
+  if now >= offer.starts { return none }
+  made = offer.expires - run.scenario.team.policy.reply_timeout
+  is_lost =
+    List.filled_by(now - made, ago => run.scenario.is_down(offer.id.region, now - ago)).has(true)
+  is_withdrawn =
+    run.log.any(logged => logged.event is :withdrawn(other, _) and other.id == offer.id)
+  if is_lost or is_withdrawn { none } else { offer }
+}
+
 fn check_escalation(run: Simulation, calendars: Calendars, record: Record, now: Minute) {
   holder = record.holder_at(now) else return
   shift = calendars[holder].shift_at(now) else return
   if now < shift.end - run.scenario.team.policy.escalation_lead { return }
   if run.scenario.is_down(holder.region, now) { return }
+  if now < shift.end and early_yes(run, record.id(), now) is not none { return }
 
   expect run.log.any(logged => {
     logged.at >= shift.start
@@ -88,12 +104,19 @@ fn check_breaks(run: Simulation, calendars: Calendars, record: Record, now: Minu
 
   expect is_paged or not regions.any(region => {
     was_down = List.filled_by(patience + 1, ago => run.scenario.is_down(region, now - ago))
-    not was_down.has(true) and run.node(region).ledger.records.get(record.id()) == record
+    is_promised = region == record.keeper() and early_yes(run, record.id(), now) is not none
+    not was_down.has(true)
+      and not is_promised
+      and run.node(region).ledger.records.get(record.id()) == record
   })
 }
 
 // Paging about everything would pass `check_escalation`.
 fn check_page(run: Simulation, calendars: Calendars, sender: RegionId, page: Page, now: Minute) {
+  if early_yes(run, page.incident, now) is some(offer) and now >= offer.expires {
+    expect sender != offer.id.region
+  }
+
   if page.cause is :keeper_silent { return check_turn(run, calendars, sender, page, now) }
   record = run.record(page.incident)
   patience = run.scenario.team.policy.reply_timeout
@@ -129,9 +152,13 @@ fn check_turn(run: Simulation, calendars: Calendars, sender: RegionId, page: Pag
 }
 
 fn check_offer(policy: Policy, calendars: Calendars, offer: Offer, now: Minute) {
-  expect calendars[offer.from].shift_at(now) is some(shift)
-    and shift.end - now <= policy.handover_lead
+  own = calendars[offer.from].shift_at(now) else panic("they never sign off")
+  expect own.end - now <= policy.handover_lead
   expect offer.expires == now + policy.reply_timeout
+  if offer.starts != now {
+    expect calendars[offer.to].shift_at(offer.starts)?.start == offer.starts
+    expect now < offer.starts <= min(now + policy.ask_ahead, own.end)
+  }
 }
 
 fn notes_in(entries: [Entry]) -> List<Entry> {
@@ -150,14 +177,14 @@ fn check_handover(run: Simulation, calendars: Calendars, record: Record, index: 
     shown = offer.records.first_where(each => each.id() == record.id()) else return false
     logged.at == accepted
       and offer.to == entry.holder
-      and entry.at < offer.expires
+      and (entry.at < offer.expires or entry.at == offer.starts)
       and notes_in(shown.entries) == notes_in(record.entries[..index])
       and not run.log.any(other => other.event == :released(offer))
   })
 
   successor = run.scenario.team.person(entry.holder)
   expect record.incident.skills.all(skill => successor.skills.has(skill))
-  if calendars[entry.holder].shift_at(accepted) is some(shift) {
+  if calendars[entry.holder].shift_at(entry.at) is some(shift) {
     expect shift.end - entry.at >= run.scenario.team.policy.min_stay
   }
 

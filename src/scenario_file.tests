@@ -71,6 +71,9 @@ test "a value that's out of range is refused, with its place" {
   expect complaint(`"Emi"`, each(`" "`, `"a\nb"`, `"\u001b"`)).contains("must be a name")
   expect complaint("01 12:00", "01 noon").contains("must be a time in UTC")
   expect complaint(`"min_stay": 90`, `"min_stay": 60`).contains("less than min_stay")
+  expect complaint(`"min_stay": 90`, each(`"ask_ahead": -1`, `"ask_ahead": 10081`))
+    .contains("policy.ask_ahead")
+  expect complaint(`"min_stay": 90`, each(`"ask_ahead": 0`, `"ask_ahead": 10080`)) == "accepted"
   expect complaint(`"max_delay": 2`, `"min_delay": 0`).contains("min_delay must be")
   expect complaint("outages", "outtages").contains("outtages")
 }

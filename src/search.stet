@@ -2,8 +2,9 @@
 //
 // This module only proposes. The successor's inbox checks that they're fit, and the ledger checks
 // that their acceptance still stands.
+import ./inbox { Acceptance }
 import ./ledger { Lapse, Ledger }
-import ./minutes { Minute }
+import ./minutes { Minute, Span }
 import ./offer { Offer, OfferId, Workload, add_to, may_be_incomplete, objection }
 import ./record { IncidentId, Record }
 import ./team { PersonId, Team }
@@ -26,6 +27,8 @@ type Contacts = Map<PersonId, Contact>
 
 pub type Search {
   pub readonly pending: Map<OfferId, Offer> = Map(),
+  // The offers that are no longer pending, as they have a yes that's waiting for a shift to start.
+  pub readonly standing: Map<OfferId, Acceptance> = Map(),
   contacts: Map<Bundle, Contacts> = Map(),
   offers_made: Int = 0,
 }
@@ -52,6 +55,7 @@ pub fn Search.make_offers(
 
   var bundles = leaving.group_by(bundle_of)
   for _, offer in @pending { bundles.swap_remove(bundle_of(offer.records[0])) }
+  for _, yes in @standing { bundles.swap_remove(bundle_of(yes.offer.records[0])) }
   @contacts.retain(
     (bundle, _) => team.minutes_left(bundle.holder, now) <= team.policy.handover_lead
   )
@@ -63,17 +67,24 @@ pub fn Search.make_offers(
     bundle = bundle_of(records[0])
     if may_be_incomplete(records, bundle.holder, awaited) { continue }
     edit contacts = @contacts.get_or_insert(bundle, Map())
+
+    // A successor's shift has started by this minute. Any before that one ends too soon.
+    horizon = now + team.minutes_left(bundle.holder, now).clamp(0, team.policy.ask_ahead)
     fit = candidates.filter_map((id, candidate) => {
-      is_fit = objection(team, id, candidate.workload, records, now, expires) is none
-      if is_fit and not has_just_refused(team, contacts.get(id), now) { id } else { none }
+      shift = team.person(id).rota.latest_shift(horizon)
+      stay = Span { start: max(now, shift.start), end: shift.end }
+      is_fit = objection(team, id, candidate.workload, records, stay.start, expires) is none
+      if is_fit and not has_just_refused(team, contacts.get(id), now) { (id, stay) } else { none }
     })
 
-    to = fit.min_by(id => rank(id, candidates[id], bundle.topic, contacts)) else continue
+    (to, stay) = fit.min_by(
+      ((id, stay)) => rank(id, candidates[id], stay, bundle.topic, contacts, now)
+    ) else continue
     if contacts.get(to) is not some(:asked(_)) { contacts[to] = :asked(now) }
     candidates[to].take_on(records)
     @offers_made += 1
     id = OfferId { region: ledger.region, number: @offers_made }
-    offer = Offer { id, from: bundle.holder, to, records, expires }
+    offer = Offer { id, from: bundle.holder, to, records, starts: stay.start, expires }
     @pending[id] = offer
     offers.push(offer)
   }
@@ -91,8 +102,8 @@ fn has_just_refused(team: Team, contact: Contact?, now: Minute) -> Bool {
   contact is some(:refused(at)) and now < at + team.policy.reply_timeout
 }
 
-// What this node knows of someone who's on shift.
-type Candidate { minutes_left: Int, workload: Workload = Map(), topics: Set<Topic> = Set() }
+// What this node knows of someone who's on shift, or soon will be.
+type Candidate { workload: Workload = Map(), topics: Set<Topic> = Set() }
 
 fn Candidate.take_on(edit self, records: [Record]) {
   add_to(edit @workload, records)
@@ -102,8 +113,8 @@ fn Candidate.take_on(edit self, records: [Record]) {
 fn Search.candidates(self, team: Team, ledger: Ledger, now: Minute) -> Map<PersonId, Candidate> {
   var candidates = Map<PersonId, Candidate>()
   for id in team.everyone() {
-    minutes_left = team.minutes_left(id, now)
-    if minutes_left > 0 { candidates[id] = Candidate { minutes_left } }
+    shift = team.person(id).rota.latest_shift(now + team.policy.ask_ahead)
+    if shift.end > now { candidates[id] = Candidate {} }
   }
 
   for id in ledger.open {
@@ -111,7 +122,7 @@ fn Search.candidates(self, team: Team, ledger: Ledger, now: Minute) -> Map<Perso
     if edit candidates.get(record.holder()) is some(holder) { holder.take_on([record]) }
   }
 
-  for _, offer in @pending {
+  for offer in @pending.values() + @standing.map((_, yes) => yes.offer) {
     if edit candidates.get(offer.to) is some(asked) { asked.take_on(offer.records) }
   }
 
@@ -121,6 +132,7 @@ fn Search.candidates(self, team: Team, ledger: Ledger, now: Minute) -> Map<Perso
 // The lowest rank is offered the bundle. Earlier fields matter more.
 data Rank {
   turn: (Int, Minute),
+  is_asked_ahead: Bool,
   is_region_silent: Bool,  // Their node may be down.
   holds_nothing_related: Bool,
   leaves_sooner: Int,
@@ -129,7 +141,14 @@ data Rank {
 
 Rank is Ordered
 
-fn rank(id: PersonId, candidate: Candidate, topic: Topic, contacts: Contacts) -> Rank {
+fn rank(
+  id: PersonId,
+  candidate: Candidate,
+  stay: Span,
+  topic: Topic,
+  contacts: Contacts,
+  now: Minute,
+) -> Rank {
   Rank {
     // Fresh notes go to whoever was reading the old ones. Nobody who let an offer go has another
     // until everyone else has had one.
@@ -138,11 +157,12 @@ fn rank(id: PersonId, candidate: Candidate, topic: Topic, contacts: Contacts) ->
       none => (1, 0)
       some(:silent(at) | :refused(at)) => (2, at)
     },
+    is_asked_ahead: stay.start > now,
     is_region_silent: contacts.any(
       (other, contact) => other.region == id.region and contact is :silent(_)
     ),
     holds_nothing_related: not candidate.topics.has(topic),
-    leaves_sooner: -candidate.minutes_left,
+    leaves_sooner: -stay.end,
     incidents: candidate.workload.size,
   }
 }
@@ -155,12 +175,9 @@ pub fn Search.withdraw_lapsed(
   awaited: [Offer],
   now: Minute,
 ) -> List<(Offer, Lapse)> {
-  lapsed = @pending.filter_map((_, offer) => {
-    is_incomplete = may_be_incomplete(offer.records, offer.from, awaited)
-    lapse = if is_incomplete { Lapse.incidents_changed } else { try ledger.lapse(offer, now) }
-    (offer, lapse)
-  })
-
+  lapsed = @pending.filter_map(
+    (_, offer) => (offer, try lapse_of(offer, ledger, awaited, now, is_standing: false))
+  )
   for (offer, _) in lapsed {
     @pending.swap_remove(offer.id)
 
@@ -175,13 +192,55 @@ pub fn Search.withdraw_lapsed(
   lapsed
 }
 
+// Does the same for the offers that have a standing yes.
+pub fn Search.withdraw_standing(
+  edit self,
+  ledger: Ledger,
+  awaited: [Offer],
+  now: Minute,
+) -> List<(Offer, Lapse)> {
+  lapsed = @standing.filter_map(
+    (_, yes) => (yes.offer, try lapse_of(yes.offer, ledger, awaited, now, is_standing: true))
+  )
+  for (offer, _) in lapsed {
+    @standing.swap_remove(offer.id)
+
+    // Their yes counted, so the time for which it stood wasn't silence.
+    @contacts_about(offer)[offer.to] = :asked(now)
+  }
+
+  lapsed
+}
+
+fn lapse_of(
+  offer: Offer,
+  ledger: Ledger,
+  awaited: [Offer],
+  now: Minute,
+  is_standing: Bool,
+) -> Lapse? {
+  if may_be_incomplete(offer.records, offer.from, awaited) { return :incidents_changed }
+  ledger.lapse(offer, now, is_standing)
+}
+
+pub fn Search.note_early_yes(edit self, take yes: Acceptance) {
+  @pending.swap_remove(yes.offer.id)
+  @standing[yes.offer.id] = yes
+}
+
+// Returns the incidents that have a standing yes.
+pub fn Search.promised(self) -> List<IncidentId> {
+  @standing.values().flat_map(yes => yes.offer.records.map(record => record.id()))
+}
+
 pub fn Search.note_refusal(edit self, id: OfferId, now: Minute) {
   offer = @pending.swap_remove(id) else return
   @contacts_about(offer)[offer.to] = :refused(now)
 }
 
-pub fn Search.note_handover(edit self, id: OfferId) {
-  offer = @pending.swap_remove(id) else return
+pub fn Search.note_handover(edit self, offer: Offer) {
+  @pending.swap_remove(offer.id)
+  @standing.swap_remove(offer.id)
   @contacts.swap_remove(bundle_of(offer.records[0]))
 }
 

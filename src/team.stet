@@ -16,6 +16,7 @@ pub data Region { name: Text, manager: Text, people: List<Person> }
 
 // A number of minutes. A rota sees two of the longest ahead, and no further.
 pub type Period = Int where 1 <= it <= week
+pub type PeriodOrZero = Int where 0 <= it <= week
 
 pub data Policy {
   handover_lead: Period = 60,    // How long before a shift ends the search for a successor starts.
@@ -23,6 +24,7 @@ pub data Policy {
   min_stay: Period = 120,        // How much of their shift a successor must have left.
   reply_timeout: Period = 15,    // How long a node waits for an answer.
   resend_every: Period = 3,      // How often it repeats a message that may have been lost.
+  ask_ahead: PeriodOrZero = 30,  // How long before their shift starts a successor may be asked.
 }
   where escalation_lead < handover_lead, "escalation_lead must be less than handover_lead",
     handover_lead < min_stay, "handover_lead must be less than min_stay"
