@@ -75,6 +75,16 @@ test "an acceptance is in doubt until a copy shows that it counted, or that it c
   expect middle.is_in_doubt(acceptance_of(offer_of(1, bo, [incident(0)]))) == is_in_doubt
 }
 
+test "a standing yes counts in the minute that its offer starts, and is in doubt until then" {
+  yes = acceptance_of(Offer { ..offer_of(1, bo, [incident(0)]), starts: 450 })
+  now = each(430, 449, 450, 451)
+  var east = ledger_of(0, [incident(0)])
+  expect east.update(0, now, :responded)
+  expect east.is_in_doubt(yes) == (now <= 450)
+  expect not east.hand_over(yes, now)
+  expect east.hand_over(yes, now, is_standing: true) == (now == 450)
+}
+
 type Pause = Int where 0 <= it <= 9
 
 test "an acceptance is in doubt exactly while the keeper would still honor it" (

@@ -316,10 +316,16 @@ test "the rules hold when nodes are down as a shift ends" {
   _ = audit(blackout(seed), seed)
 }
 
-test "in fair weather, nothing waits long while a colleague could take it" {
+test "the rules hold when shifts are back to back" {
+  set_time_limit(120s)
+  seed = each(450..500)
+  _ = audit(each(ambush(seed, is_relay: true), blackout(seed, is_relay: true)), seed)
+}
+
+test "in fair weather, only a keeper pages, and nothing waits long while a colleague could take it" {
   set_time_limit(120s)
   seed = each(0..60)
-  Storm { scenario, calendars } = fair_weather(seed)
+  Storm { scenario, calendars } = fair_weather(seed, is_relay: each(false, true))
   var run = Simulation(scenario, seed), waited = List.filled(scenario.stories.size, 0)
   while not run.is_over() {
     now = run.now
@@ -327,10 +333,14 @@ test "in fair weather, nothing waits long while a colleague could take it" {
     open = run.all_records().filter(record => record.holder_at(now) is not none)
     for record in open {
       edit wait = waited[record.id()]
-      wait = if could_move(scenario.team, calendars, open, record, now) { wait + 1 } else { 0 }
+      is_waiting = could_move(scenario.team, calendars, open, record, now)
+        and early_yes(run, record.id(), now) is none
+      wait = if is_waiting { wait + 1 } else { 0 }
       expect wait <= 10
     }
   }
+
+  expect not run.log.any(logged => logged.event is :paged(page) and page.cause is not :no_successor)
 }
 
 fn could_move(
@@ -351,8 +361,12 @@ fn could_move(
       .filter(other => group is not none and other.incident.group == group)
       .flat_map(other => other.incident.skills)
   calendars.any((id, calendar) => {
-    leaves_soon = calendar.shift_at(now) is some(shift)
-      and shift.end < now + policy.reply_timeout + policy.min_stay
-    not leaves_soon and needed.all(skill => team.person(id).skills.has(skill))
+    is_around = [now, now + policy.ask_ahead, own_shift.end].any(minute => {
+      shift = calendar.shift_at(minute) else return true
+      may_be_asked = shift.start <= now or shift.start <= min(now + policy.ask_ahead, own_shift.end)
+      may_be_asked and shift.end >= max(now + policy.reply_timeout, shift.start) + policy.min_stay
+    })
+
+    is_around and needed.all(skill => team.person(id).skills.has(skill))
   })
 }

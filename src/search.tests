@@ -1,4 +1,5 @@
-import ./fixtures { aiko, bo, cleo, dev, incident, ledger_of, offer_of, small_team }
+import ./calendar { Duty, rota_for }
+import ./fixtures { acceptance_of, aiko, bo, cleo, dev, incident, ledger_of, offer_of, small_team }
 import ./record { Incident }
 
 // Does a minute's work, and returns who was offered which incidents.
@@ -7,9 +8,10 @@ fn Search.step(
   ledger: Ledger,
   now: Minute,
   awaited: [Offer] = [],
+  team: Team = small_team(),
 ) -> List<(PersonId, List<IncidentId>)> {
-  _ = @withdraw_lapsed(small_team(), ledger, awaited, now)
-  @make_offers(small_team(), ledger, awaited, now)
+  _ = @withdraw_lapsed(team, ledger, awaited, now)
+  @make_offers(team, ledger, awaited, now)
     .map(offer => (offer.to, offer.records.map(record => record.id())))
 }
 
@@ -92,4 +94,58 @@ test "the holder's yes to a related incident withdraws an offer, until its outco
   expect search.step(ledger, 421, [offer_of(9, aiko, [incident(2, "pay")])]).is_empty()
   expect search.pending.is_empty()
   expect search.step(ledger, 422) == [(bo, [0])]
+}
+
+// Bo has these shifts, each given by its start and its end.
+fn with_bo_working(shifts: [(Minute, Minute)], ask_ahead: Int = 30) -> Team {
+  var team = small_team()
+  team.policy.ask_ahead = ask_ahead
+  duties = shifts.map(((start, end)) => Duty { first_day: 0, start, length: end - start })
+  team.regions[1].people[0].rota = rota_for(duties, 0)
+  team
+}
+
+// Returns when Bo is first offered Aiko's incident and when that offer starts, if he's the only
+// choice.
+fn first_asked(shifts: [(Minute, Minute)], ask_ahead: Int = 30) -> (Minute, Minute)? {
+  var team = with_bo_working(shifts, ask_ahead), search = Search()
+  for id in [cleo, dev] { team.regions[id.region].people[id.seat].skills = [] }
+  ledger = ledger_of(0, [incident(0)])
+  for now in 400..500 {
+    if search.make_offers(team, ledger, [], now) is [offer] { return (now, offer.starts) }
+  }
+
+  none
+}
+
+test "someone is asked ahead if they start by the holder's end, and stay long enough from then" {
+  expect first_asked([(480, 600)]) == (450, 480)
+  expect first_asked([(480, 599)]) is none
+  expect first_asked([(481, 900)]) == (481, 481)
+  expect first_asked([(480, 900)], ask_ahead: 0) == (480, 480)
+  expect first_asked([(480, 900)], ask_ahead: 10_080) == (420, 480)
+  expect first_asked([(480, 615)], ask_ahead: 1) == (479, 480)
+  expect first_asked([(480, 613)], ask_ahead: 1) is none
+  expect first_asked([(0, 455), (460, 465), (470, 900)]) == (440, 470)
+}
+
+test "someone on shift is asked first, even in a silent region, but everyone has a turn" {
+  var team = with_bo_working([(480, 960)], 60), search = Search()
+  team.regions[2].people.push(team.person(dev))
+  ledger = ledger_of(0, [incident(0)])
+  asked = List.filled_by(4, turn => search.step(ledger, 420 + 15 * turn, team: team)[0].0)
+  expect asked == [cleo, dev, PersonId { region: 2, seat: 1 }, bo]
+}
+
+test "a standing yes keeps its room, and its giver is the first to see fresh notes" {
+  var team = with_bo_working([(480, 960)], 60), search = Search()
+  for id in [cleo, dev] { team.regions[id.region].people[id.seat].skills = [] }
+  var ledger = ledger_of(0, [Incident { ..incident(0), effort: 2 }])
+  search.note_early_yes(acceptance_of(search.make_offers(team, ledger, [], 420)[0]))
+  ledger.learn(Record(incident(1)))
+  expect search.step(ledger, 440, team: team).is_empty()
+
+  expect ledger.update(0, 470, :noted("more"))
+  expect search.withdraw_standing(ledger, [], 470).map(lapsed => lapsed.1) == [:notes_changed]
+  expect search.step(ledger, 470, team: with_bo_working([(480, 960)]))[0] == (bo, [0])
 }

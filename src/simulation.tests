@@ -3,7 +3,7 @@ import ./escalation { Cause }
 import ./fixtures { aiko, bo, calm_morning, cleo, dev, incident }
 import ./minutes { Span }
 import ./network { Fault, Quality }
-import ./record { Incident }
+import ./record { Incident, Update }
 import ./scenario { Habits, Outage, Step, Story }
 import ./team { PersonId }
 
@@ -267,4 +267,82 @@ test "a resolution that was waiting is recorded before anyone is paged" {
 
   expect not pages(scenario).any(((_, cause)) => cause is :no_successor)
   expect run(scenario, 1).record(0).latest().at == 951
+}
+
+// Only Bo can take Aiko's incident, and he starts at 480, as she ends. His yes reaches her at 456.
+fn back_to_back() -> Scenario {
+  var scenario = calm_morning([Story { incident: incident(0, "pay") }])
+  for id in [cleo, dev] { scenario.team.regions[id.region].people[id.seat].skills = [] }
+  scenario.team.regions[1].people[0].rota =
+    rota_for([Duty { first_day: 0, start: 480, length: 480 }], 0)
+  scenario
+}
+
+test "a response doesn't withdraw a standing yes, or free its room" {
+  var scenario = back_to_back()
+  scenario.stories[0].steps = [Step { at: each(456..=480), update: :responded }]
+  expect handovers(scenario) == [(480, bo)] and pages(scenario).is_empty()
+  expect not run(scenario, 1).log.any(logged => logged.event is :released(_))
+}
+
+test "a note, a resolution or a related incident withdraws a standing yes in its last minute" {
+  var scenario = back_to_back()
+  match each(Update.noted("wait"), :resolved, none) {
+    some(update) => scenario.stories[0].steps = [Step { at: 480, update }]
+    none =>
+      scenario.stories.push(Story { incident: Incident { ..incident(1, "pay"), opened: 480 } })
+  }
+
+  is_open = run(scenario, 1).record(0).is_open()
+  expect handovers(scenario) == if is_open { [(486, bo)] } else { [] }
+  expect pages(scenario)
+    == if is_open { scenario.stories.map(_ => (480, Cause.no_successor)) } else { [] }
+}
+
+test "a yes that arrives as its offer expires doesn't count, though the shift starts then" {
+  // Bo is asked at 465, and his answer takes until 479 or 480.
+  var scenario = back_to_back()
+  scenario.team.policy.ask_ahead = 15
+  (delay, handed) = each((8, 480), (9, 486))
+  during = Span { start: 470, end: 480 }
+  scenario.faults = [Fault { sender: 1, receiver: 0, during, effect: :delayed(u32(delay)) }]
+  expect handovers(scenario) == [(handed, bo)] and pages(scenario) == [(470, :no_successor)]
+}
+
+test "a keeper that lost a standing yes escalates in its first minute up, if that's due" {
+  var scenario = back_to_back()
+  (back, handed, paged): (Minute, Minute, List<Minute>) =
+    each((461, 480, []), (469, 480, [470]), (475, 481, [475]), (490, 496, [490]))
+  scenario.outages = [Outage { region: 0, during: Span { start: 460, end: back } }]
+  expect handovers(scenario) == [(handed, bo)]
+  expect pages(scenario) == paged.map(at => (at, Cause.no_successor))
+}
+
+test "a node waits longer only if it heard of the standing yes, and only for that shift" {
+  var scenario = back_to_back()
+  scenario.span.end = 2000
+  scenario.outages = [Outage { region: 0, during: Span { start: 475, end: 2000 } }]
+  (mended, turn) = each((470, 495), (475, 480))
+  during = Span { start: 456, end: mended }
+  scenario.faults = [Fault { sender: 0, receiver: 1, during, effect: :cut }]
+  expect pages(scenario)
+    == [(turn, :keeper_silent), (950, :outcome_unknown), (1920, :keeper_silent)]
+}
+
+test "a keeper's late page for an earlier break waits while a yes stands" {
+  // Aiko's node is down through her break, and its wait for news ends at 470.
+  var scenario = back_to_back()
+  scenario.team.regions[0].people[0].rota = rota_for(
+    [0, 430].map(start => Duty { first_day: 0, start, length: if start == 0 { 425 } else { 50 } }),
+    0,
+  )
+  scenario.team.policy.handover_lead = 30
+  scenario.team.policy.reply_timeout = 20
+  scenario.outages = [(0, 450), (1, 451), (2, 720)].map(((region, end)) => Outage {
+    region,
+    during: Span { start: 390, end },
+  })
+
+  expect handovers(scenario) == [(480, bo)]
+  expect not run(scenario, 1).log.any(logged => logged.region == 0 and logged.event is :paged(_))
 }

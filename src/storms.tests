@@ -13,10 +13,12 @@ pub data Storm { scenario: Scenario, calendars: Calendars }
 pub type Calendars = Map<PersonId, Calendar>
 
 // A storm starts at any time of the week. Every outage and fault is over some hours before it ends.
-pub fn storm(seed: Int) -> Storm {
+// In a relay, most shifts start just as a colleague's ends.
+pub fn storm(seed: Int, is_relay: Bool = false) -> Storm {
   var rng = random.new(seed), calendars: Calendars = Map()
   start = rng.between(-week, week)
-  team = draw_team(edit rng, edit calendars)
+  var team = draw_team(edit rng, edit calendars)
+  if is_relay { line_up(edit rng, edit team, edit calendars) }
   regions = team.regions.size
   scenario = Scenario {
     span: Span { start, end: start + day + 600 },
@@ -40,8 +42,8 @@ pub fn storm(seed: Int) -> Storm {
 
 // The same storm, in which a node is also cut off for hours, just as it accepts or hands over.
 // Chance alone seldom hits that minute.
-pub fn ambush(seed: Int) -> Storm {
-  var drawn = storm(seed), rng = random.stream(seed, 1)
+pub fn ambush(seed: Int, is_relay: Bool = false) -> Storm {
+  var drawn = storm(seed, is_relay), rng = random.stream(seed, 1)
   calm_from = drawn.scenario.span.start + day + 240
   targets = simulation.run(drawn.scenario, seed).log
     .filter(logged => logged.event is :accepted(_) | :handed_over(_))
@@ -58,8 +60,8 @@ pub fn ambush(seed: Int) -> Storm {
 
 // The same storm, in which most nodes go down just before an escalation or a handover. Some stay
 // down for longer than the holder is off.
-pub fn blackout(seed: Int) -> Storm {
-  var drawn = storm(seed), rng = random.stream(seed, 2)
+pub fn blackout(seed: Int, is_relay: Bool = false) -> Storm {
+  var drawn = storm(seed, is_relay), rng = random.stream(seed, 2)
   calm_from = drawn.scenario.span.start + day + 240
   targets = simulation.run(drawn.scenario, seed).log
     .filter(logged => logged.event is :updated(_, _, :escalated) | :handed_over(_))
@@ -75,8 +77,8 @@ pub fn blackout(seed: Int) -> Storm {
 }
 
 // The same team and incidents, with nothing but shifts and skills in the way of a handover.
-pub fn fair_weather(seed: Int) -> Storm {
-  var drawn = storm(seed)
+pub fn fair_weather(seed: Int, is_relay: Bool = false) -> Storm {
+  var drawn = storm(seed, is_relay)
   edit scenario = drawn.scenario
   scenario = Scenario { ..scenario, quality: Quality {}, faults: [], outages: [] }
   for id, edit habits in scenario.habits {
@@ -108,6 +110,30 @@ fn draw_team(edit rng: Rng, edit calendars: Calendars) -> Team {
   })
 
   Team { regions, policy: draw_policy(edit rng) }
+}
+
+// Gives everyone a daily shift that starts as the last ends, give or take a few minutes. Some have
+// a short one just before it.
+fn line_up(edit rng: Rng, edit team: Team, edit calendars: Calendars) {
+  var everyone = team.everyone(), end = rng.below(day)
+  rng.shuffle(edit everyone)
+  for id in everyone {
+    start = (end + if rng.chance(0.5) { 0 } else { rng.between(-12, 2) }).floor_mod(day)
+    var duties: List<Duty> = [Duty { first_day: 0, start, length: rng.between(120, 480) }]
+    if rng.chance(0.3) {
+      duties.push(Duty {
+        first_day: 0,
+        start: (start - rng.between(21, 40)).floor_mod(day),
+        length: 20,
+      })
+    }
+
+    end = start + duties[0].length
+    calendars[id] = Calendar(duties, 0)
+    team.regions[id.region].people[id.seat].rota = rota_for(duties, 0)
+  }
+
+  team.policy.ask_ahead = if rng.chance(0.1) { week } else { rng.below(60) }
 }
 
 // Half of the gaps between the timings are narrow, since that's where the rules meet.
