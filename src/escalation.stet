@@ -1,9 +1,10 @@
 // When a manager is paged. A page never moves responsibility, so it's safe for any node to send
 // one.
 import ./ledger { Ledger }
-import ./minutes { Minute }
+import ./minutes { Minute, Span, week }
 import ./offer { Offer }
 import ./record { IncidentId, Record }
+import ./rota { no_shift_is_skipped }
 import ./team { PersonId, RegionId, Team }
 
 pub type Cause =
@@ -98,33 +99,77 @@ fn alarm_for(record: Record, cause: Cause, about: Minute) -> Alarm {
   Alarm { page: page_for(record, cause), about }
 }
 
-// Another node keeps it, its holder went home with no escalation, and every watcher has had a turn.
-spec fn is_abandoned(team: Team, watcher: RegionId, record: Record, now: Minute) -> Bool {
-  shift = team.person(record.holder()).rota.latest_shift(now)
-  record.keeper() != watcher
-    and not is_covered(team, record, [], now)
-    and now
-      >= max(shift.end, record.incident.opened) + team.regions.size * team.policy.reply_timeout
+// The holder had the incident in the break after this shift, and has escalated it for neither that
+// shift nor a later one.
+spec fn was_left(team: Team, record: Record, shift: Span) -> Bool {
+  rota = team.person(record.holder()).rota
+  rota.has_shift(shift) and every entry in record.entries {
+    match entry.act {
+      :opened | :handed_over(_) => every minute in shift.end..=entry.at {
+        not rota.works_at(minute)
+      }
+      :updated(:escalated) => entry.holder != record.holder() or entry.at < shift.start
+      else => true
+    }
+  }
+}
+
+// It was left at the end of this shift, and every node has had a turn since.
+spec fn Watch.is_abandoned(self, team: Team, record: Record, shift: Span, now: Minute) -> Bool {
+  patience = team.policy.reply_timeout
+  delay = if @deferred.has(alarm_for(record, :keeper_silent, shift.end)) { patience } else { 0 }
+  was_left(team, record, shift)
+    and now >= max(shift.end, record.incident.opened) + team.regions.size * patience + delay
+}
+
+spec fn covers(alarm: Alarm, record: Record, shift: Span) -> Bool {
+  alarm.page == page_for(record, :keeper_silent) and alarm.about >= shift.end
 }
 
 // A node that's down can't escalate, so the others watch over its incidents. The alarm is about the
 // holder's latest break for which this node's turn has come, even if they're back by now.
 fn Watch.silence_alarm(self, team: Team, watcher: RegionId, record: Record, now: Minute) -> Alarm? {
-  claim if is_abandoned(team, watcher, record, now) {
-    result
-      == alarm_for(record, :keeper_silent, team.person(record.holder()).rota.latest_shift(now).end)
+  claim every left: Span {
+    if @is_abandoned(team, record, left, now) {
+      result is some(alarm) and covers(alarm, record, left)
+    }
   }
 
   rota = team.person(record.holder()).rota
   seen_to = record.last_seen_to()
   var shift = rota.latest_shift(now)
+  prove every left: Span {
+    if @is_abandoned(team, record, left, now) { is_at_or_after(shift, left) }
+  } by {
+    if @is_abandoned(team, record, left, now) { no_shift_is_skipped(rota, left, now) }
+  }
+
   while not @has_turn(team, watcher, record, shift.end, now) {
+    invariant shift.start < shift.end and rota.works_at(shift.start)
+    invariant every left: Span {
+      if @is_abandoned(team, record, left, now) { is_at_or_after(shift, left) }
+    }
+
+    prove every left: Span {
+      if @is_abandoned(team, record, left, now) { left.end < shift.start }
+    }
+
     if seen_to.at >= shift.start { return none }
+    spec later = shift
     shift = try rota.shift_before(shift)
+    prove every left: Span {
+      if @is_abandoned(team, record, left, now) { is_at_or_after(shift, left) }
+    } by {
+      if @is_abandoned(team, record, left, now) { no_shift_is_skipped(rota, left, later.start - 1) }
+    }
   }
 
   if seen_to.act is :updated(:escalated) and seen_to.at >= shift.start { return none }
   alarm_for(record, :keeper_silent, shift.end)
+}
+
+spec fn is_at_or_after(shift: Span, left: Span) -> Bool {
+  (shift == left or left.end < shift.start) and shift.end - shift.start <= week
 }
 
 // The watchers take turns, in the order of the team's list, which gives each the time to hear that
@@ -194,12 +239,11 @@ pub fn Watch.defer(edit self, alarms: [Alarm]) { @deferred.extend(alarms) }
 pub spec fn Watch.must_page_for(
   self,
   team: Team,
-  watcher: RegionId,
   record: Record,
+  shift: Span,
   now: Minute,
 ) -> Bool {
-  shift = team.person(record.holder()).rota.latest_shift(now)
-  is_abandoned(team, watcher, record, now)
+  @is_abandoned(team, record, shift, now)
     and not (@waited is some(waited) and waited < team.policy.reply_timeout)
     and not @has_raised(alarm_for(record, :keeper_silent, shift.end))
 }
@@ -215,8 +259,10 @@ pub fn Watch.pages_due(
   promised: [IncidentId] = [],
 ) -> List<Page> {
   claim every id in ledger.open {
-    if (old self).must_page_for(team, ledger.region, ledger.records[id], now) {
-      result.has(page_for(ledger.records[id], :keeper_silent))
+    every left: Span {
+      if (old self).must_page_for(team, ledger.records[id], left, now) and not promised.has(id) {
+        result.has(page_for(ledger.records[id], :keeper_silent))
+      }
     }
   }
 
@@ -233,10 +279,10 @@ pub fn Watch.pages_due(
 
   // The proof is slow to find without this.
   prove every id in ledger.open {
-    record = ledger.records[id]
-    shift = team.person(record.holder()).rota.latest_shift(now)
-    if is_abandoned(team, ledger.region, record, now) {
-      @ongoing.has(alarm_for(record, :keeper_silent, shift.end))
+    every left: Span {
+      if @is_abandoned(team, ledger.records[id], left, now) and not promised.has(id) {
+        any alarm in @ongoing { covers(alarm, ledger.records[id], left) }
+      }
     }
   }
 

@@ -12,7 +12,7 @@ import ./escalation { Cause, Watch, alarms_to_defer, escalate_due, is_covered, p
 import ./inbox { Acceptance, Inbox }
 import ./ledger { Lapse, Ledger }
 import ./message { Envelope, Event, Message, Output }
-import ./minutes { Minute }
+import ./minutes { Minute, Span }
 import ./offer { Offer, OfferId, Refusal }
 import ./publisher { Batch, Publisher, receipt_for }
 import ./record { Incident, IncidentId, Record, Update }
@@ -203,8 +203,11 @@ pub spec fn Node.has_paged_as_keeper(self, earlier: Ledger, now: Minute) -> Bool
 
 pub spec fn Node.has_paged_as_watcher(self, earlier: Watch, now: Minute) -> Bool {
   every id in @ledger.open {
-    if earlier.must_page_for(@team, @ledger.region, @ledger.records[id], now) {
-      @has_paged(@ledger.records[id], :keeper_silent)
+    every left: Span {
+      if earlier.must_page_for(@team, @ledger.records[id], left, now)
+          and not @search.promised().has(id) {
+        @has_paged(@ledger.records[id], :keeper_silent)
+      }
     }
   }
 }

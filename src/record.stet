@@ -69,6 +69,9 @@ pub fn Record.responded(self) -> Minute? {
 
 // Returns the holder's latest escalation, or else the entry that gave them the incident.
 pub fn Record.last_seen_to(self) -> read Entry {
+  claim @entries.has(result) and result.holder == @holder()
+  claim result.act is :opened | :handed_over(_) | :updated(:escalated)
+
   @entries.last_where(entry => entry.act is :opened | :handed_over(_) | :updated(:escalated))
     else panic("a record begins with its opening")
 }

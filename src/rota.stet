@@ -188,6 +188,29 @@ pub fn Rota.shift_before(self, shift: Span) -> Span? {
   if shift.end - shift.start > week { none } else { @latest_shift(shift.start - 1) }
 }
 
+// The person signs on as it starts, and works until they sign off at its end.
+pub spec fn Rota.has_shift(self, shift: Span) -> Bool {
+  shift.start < shift.end
+    and not @works_at(shift.start - 1)
+    and not @works_at(shift.end)
+    and every minute in shift.start..shift.end { @works_at(minute) }
+}
+
+// Going back from one shift to the one before never skips any.
+pub proof fn no_shift_is_skipped(rota: Rota, earlier: Span, now: Minute) {
+  require rota.has_shift(earlier) and earlier.start <= now
+
+  claim rota.latest_shift(now) == earlier or earlier.end < rota.latest_shift(now).start
+  claim rota.latest_shift(now).end - rota.latest_shift(now).start <= week
+
+  // They're off at the same time in every week.
+  start = rota.latest_shift(now).start
+  off = start + (earlier.end - start).floor_mod(week)
+  local = rota.utc_offset - first_monday
+  weeks_repeat(rota.shifts, earlier.end + local, off + local)
+  prove not rota.works_at(off)
+}
+
 proof fn weeks_repeat(shifts: [Shift], one: Int, other: Int) {
   require (one - other).floor_mod(week) == 0
 
