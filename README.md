@@ -78,34 +78,41 @@ Proved, and where each proof stops:
 - **The clock and the past.** Nothing that a node does or is sent changes when an incident opened or
   is due, or any entry that it already has. It checks each copy as it arrives, and ignores one that
   contradicts its own. No copy from a real node ever does.
-- **What moves an incident.** Only an acceptance moves one that a node keeps. Time passing, a restart,
-  a note or a refusal never changes who's responsible.
+- **What moves an incident.** Only an acceptance moves one that a node keeps, as it arrives or after it
+  has stood. Otherwise time passing, a restart, a note or a refusal never changes who's responsible.
 - **Saying yes.** A node accepts exactly when the person says yes to an offer that's still waiting for
-  them, and has the skills, the room and enough of their shift left. Nothing else that it does or is
-  sent makes an acceptance. That the simulation answers for people as their habits say is only tested.
+  them, and has the skills, the room and enough of their shift left. They're at work in any minute
+  that their yes can count, and for `min_stay` after it. Nothing else that a node does or is sent makes
+  an acceptance. That the simulation answers for people as their habits say is only tested.
 - **Room.** After a yes, all that the node's ledger shows the person holding, and all that they've
   said yes to, is within their limit, provided that copies of an incident agree on its effort. The
   room stays reserved until that offer is closed or the node's copies show its outcome, and is free by
   the end of the minute in which they do. Telling the outcome from a copy, and that the incidents have
   arrived by then, are only tested.
 - **Handing over.** An acceptance moves all of its offer's incidents, to the person who said yes, or
-  none. It moves them exactly when the offer is still pending and hasn't expired, they're still open
+  none. It counts exactly when the offer is still pending and hasn't expired, they're still open
   with the same holder and the same notes, and the node's ledger shows no related incident of that
   holder's that would be left behind. Waiting for one that it may not have heard of is only tested.
+- **A standing yes.** One that comes before the person's shift stands instead, and a restart loses it.
+  It can move its incidents only in the minute that its offer starts, and only if they're still as they
+  were offered, notes and all. That it does move them then, or else is withdrawn, is only tested.
 - **Shifts.** The shift that those rules and the next use is the person's latest unbroken stretch of
   work, by their weekly shifts and their offset. Reading those from text is only tested.
-- **Escalation.** After each minute that a node is up, every incident that it keeps whose holder is
-  about to sign off, or has, has an escalation for that shift in its record, and the node pages when
-  it writes one. It also pages for another node's incident, if its copy shows a holder who has gone
-  home with none, and who's still off when every node has had a turn. That's unless it's waiting for
-  news after an outage, or believes that a page was sent. That the wait ends, that the belief is right,
-  the order of the turns, and the pages about a handover that's unconfirmed or in doubt, are only tested.
+- **Escalation.** After each minute that a node is up, every incident that it keeps whose holder has
+  signed off, or is about to with no yes standing, has an escalation for that shift in its record, and
+  the node pages when it writes one. Once every node has had a turn, any node pages for a break that
+  its copy shows an open incident was left in, with no escalation since, even if the holder is back.
+  That's unless it's waiting for news after an outage, believes that a page was sent for that break or
+  a later one, or keeps the incident with a yes standing. That the waits end, that the belief is right,
+  the order of the turns, that nobody pages needlessly, and the pages about a handover that's
+  unconfirmed or in doubt, are only tested.
 
 The claims are about calls that return. Indexes and arithmetic are checked at run time, and a claim
 says nothing of a person who isn't in the team, whom the scenario's reader refuses.
 
-Also only tested: the choice of successor, that a handover does happen when it can, resending, reading
-scenarios, and the loop that drives the nodes. src/rules.tests audits the numbered rules in NOTES.md on
-350 random bad days, with varied policies, rotas and offsets. In 200 of them, a node is also cut off
-at a handover, if there is one. The audit takes its shifts from a separate model, src/calendar.tests.
-test/twelve_zones.py audits the built program's output for the fortnight above.
+Also only tested: the choice of successor and how far ahead they're asked, that a handover does happen
+when it can, whether a response shows as met or missed, resending, reading scenarios, and the loop that
+drives the nodes. src/rules.tests audits NOTES.md's rules 1 to 7 on 550 random bad days, with varied
+policies, rotas and offsets. In 400 of them, a node is also cut off at a handover, or most go down as a
+shift ends, and 100 of those have back-to-back shifts. The audit takes its shifts from a separate model,
+src/calendar.tests. test/twelve_zones.py audits the built program's output for the fortnight above.

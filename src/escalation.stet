@@ -23,10 +23,10 @@ pub fn page_for(record: Record, cause: Cause) -> Page {
 }
 
 // An incident is escalated once for each shift that ends with it still in hand. One that's
-// `promised` has a standing yes, which will have been acted on by then.
-fn is_due(team: Team, record: Record, promised: [IncidentId], now: Minute) -> Bool {
+// promised has a standing yes, which will have been acted on by then.
+fn is_due(team: Team, record: Record, is_promised: Bool, now: Minute) -> Bool {
   shift = team.person(record.holder()).rota.latest_shift(now)
-  lead = if promised.has(record.id()) { 0 } else { team.policy.escalation_lead }
+  lead = if is_promised { 0 } else { team.policy.escalation_lead }
   shift.end - now <= lead and not is_escalated_since(record, shift.start)
 }
 
@@ -38,10 +38,10 @@ fn is_escalated_since(record: Record, start: Minute) -> Bool {
 }
 
 // The holder isn't about to go home, or gone, with an incident that wasn't escalated.
-pub spec fn is_covered(team: Team, record: Record, promised: [IncidentId], now: Minute) -> Bool {
+pub spec fn is_covered(team: Team, record: Record, is_promised: Bool, now: Minute) -> Bool {
   shift = team.person(record.holder()).rota.latest_shift(now)
   has_time = now + team.policy.escalation_lead < shift.end
-  has_time or (promised.has(record.id()) and now < shift.end) or any entry in record.entries {
+  has_time or (is_promised and now < shift.end) or any entry in record.entries {
     entry.act is :updated(:escalated)
       and entry.holder == record.holder()
       and entry.at >= shift.start
@@ -57,13 +57,13 @@ pub fn escalate_due(
   now: Minute,
 ) -> List<IncidentId> {
   claim every id, record in ledger.records {
-    if ledger.may_write(id, now) { is_covered(team, record, promised, now) }
+    if ledger.may_write(id, now) { is_covered(team, record, promised.has(id), now) }
   }
 
   claim ledger.has_same_holders(old ledger) and ledger.has_only_written(old ledger)
   claim every id, record in old ledger.records {
     result.has(id)
-      == ((old ledger).may_write(id, now) and not is_covered(team, record, promised, now))
+      == ((old ledger).may_write(id, now) and not is_covered(team, record, promised.has(id), now))
   }
 
   var escalated = List<IncidentId>()
@@ -72,19 +72,21 @@ pub fn escalate_due(
     invariant ledger.has_same_holders(old ledger) and ledger.has_only_written(old ledger)
     invariant every other, record in ledger.records {
       if ledger.may_write(other, now) {
-        kept[done..].has(other) or is_covered(team, record, promised, now)
+        kept[done..].has(other) or is_covered(team, record, promised.has(other), now)
       }
     }
 
     invariant every other, record in old ledger.records {
       if escalated.has(other) {
-        (old ledger).may_write(other, now) and not is_covered(team, record, promised, now)
+        (old ledger).may_write(other, now)
+          and not is_covered(team, record, promised.has(other), now)
       } else {
         ledger.records.get(other) == record
       }
     }
 
-    if is_due(team, ledger.records[id], promised, now) and ledger.update(id, now, :escalated) {
+    if is_due(team, ledger.records[id], promised.has(id), now)
+        and ledger.update(id, now, :escalated) {
       escalated.push(id)
     }
   }

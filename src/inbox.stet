@@ -139,6 +139,12 @@ pub fn Inbox.answer(
   claim if result is :accepted(yes) { @requests[offer.id].state == :accepted(yes) }
   claim if result is :accepted(_) { @is_within(team.person(offer.to).limit, offer.to, held) }
 
+  // In any minute that the ledger lets it count, they're at work, and will be for `min_stay`.
+  claim if result is :accepted(_) {
+    earliest = max(now, offer.starts)
+    team.is_at_work(offer.to, earliest, max(earliest, offer.expires) + team.policy.min_stay)
+  }
+
   if not @is_waiting_for(offer, now) { return :too_late }
   refusal = if says_yes { @objection_to(team, offer, held, now) } else { Refusal.said_no }
   if refusal is some(reason) {

@@ -228,6 +228,13 @@ fn ends_offer(later: Entry, offer: Offer) -> Bool {
   }
 }
 
+// The next entry after this copy's is a handover.
+pub spec fn Ledger.has_moved_on(self, earlier: Record) -> Bool {
+  @records.get(earlier.id()) is some(own)
+    and own.entries.get(earlier.entries.size) is some(next)
+    and next.act is :handed_over(_)
+}
+
 pub spec fn Ledger.has_same_holders(self, earlier: Ledger) -> Bool {
   every id, record in earlier.records {
     @records.get(id) is some(own) and own.holder() == record.holder()

@@ -46,6 +46,11 @@ pub type Node {
   // Silence is never taken for a yes. Only a person's answer makes an acceptance.
   claim every method except [answer] { @has_no_new_acceptance(old self) }
 
+  // A yes comes to stand only by arriving.
+  claim every method except [receive, act_on] {
+    every id, yes in @search.standing { (old @search).standing.get(id) == yes }
+  }
+
 spec fn Node.has_no_new_acceptance(self, earlier: Node) -> Bool {
   every yes: Acceptance {
     if @has_acceptance(yes) { earlier.has_acceptance(yes) }
@@ -85,7 +90,7 @@ pub fn Node.take_output(edit self) -> Output {
 
 // An outage loses the offers that this node had open. The rest of its state is on its disk.
 pub fn Node.restart(edit self) {
-  claim identical(@ledger, old @ledger)
+  claim identical(@ledger, old @ledger) and @search.standing.is_empty()
 
   @search.restart()
   @watch.restart()
@@ -140,18 +145,30 @@ pub fn Node.answer(edit self, offer: Offer, says_yes: Bool, now: Minute) {
   }
 }
 
+// The offer is still pending, hasn't expired, and is true to the incidents as they are now.
 pub spec fn Node.honors(self, yes: Acceptance, now: Minute) -> Bool {
   @search.pending.has(yes.offer.id)
-    and yes.at <= now
+    and not @search.standing.has(yes.offer.id)
     and @ledger.still_stands(yes.offer, now, false)
 }
 
 pub fn Node.receive(edit self, envelope: Envelope, now: Minute) {
   // Only an acceptance can move what this node keeps, and only copies can change the rest.
   claim match envelope.message {
-    :accepted(yes) if (old self).honors(yes, now) => @ledger.has_handed_over(old @ledger, yes, now)
+    :accepted(yes) if (old self).honors(yes, now) and max(yes.at, yes.offer.starts) <= now =>
+      @ledger.has_handed_over(old @ledger, yes, now)
     :closed(_, copies) | :records(copies) => @ledger.has_learned(old @ledger, copies)
     else => identical(@ledger, old @ledger)
+  }
+
+  // One that comes before its offer starts stands instead.
+  claim every id, yes in @search.standing {
+    (old @search).standing.get(id) == yes
+      or (envelope.message == :accepted(yes) and (old self).honors(yes, now))
+  }
+
+  claim if envelope.message is :accepted(yes) and (old self).honors(yes, now) {
+    now >= yes.offer.starts or @search.standing.get(yes.offer.id) == yes
   }
 
   claim @inbox.keeps_promises(
@@ -176,27 +193,43 @@ pub fn Node.receive(edit self, envelope: Envelope, now: Minute) {
 
 // Ends a minute, after its messages and its people's actions.
 pub fn Node.tick(edit self, now: Minute) {
-  // Time passing moves nothing, however long an offer has gone unanswered.
-  claim @ledger.has_same_holders(old @ledger)
-  claim every id, record in @ledger.records {
-    if @ledger.may_write(id, now) { is_covered(@team, record, @search.promised(), now) }
+  // Time passing moves nothing without a standing yes, however long an offer has gone unanswered.
+  claim every id, before in old @ledger.records {
+    @ledger.records.get(id) is some(own)
+      and (own.holder() == before.holder() or (old @search).gives(before, own.holder(), now))
   }
 
+  claim @keeps_nothing_uncovered(now)
   claim @has_paged_as_keeper(old @ledger, now) and @has_paged_as_watcher(old @watch, now)
 
   // Nobody's room is taken up by a yes whose outcome this node knows.
   claim @has_only_doubtful_promises()
 
   @act_on_standing(now)
+  spec settled = @ledger
+  prove settled.has_only_written(old @ledger)
   @escalate(now)
+  prove @ledger.has_only_written(settled)
+  prove @ledger.has_only_written(old @ledger)
+  prove every id, record in old @ledger.records {
+    settled.records.get(id) == record or @ledger.has_moved_on(record)
+  }
+
+  prove @has_paged_as_keeper(old @ledger, now)
   @keep_watch(now)
   @follow_up(now)
 }
 
+spec fn Node.keeps_nothing_uncovered(self, now: Minute) -> Bool {
+  every id, record in @ledger.records {
+    if @ledger.may_write(id, now) { is_covered(@team, record, @search.is_promised(id), now) }
+  }
+}
+
 pub spec fn Node.has_paged_as_keeper(self, earlier: Ledger, now: Minute) -> Bool {
   every id, record in earlier.records {
-    if earlier.may_write(id, now) and not is_covered(@team, record, @search.promised(), now) {
-      @has_paged(record, :no_successor)
+    if earlier.may_write(id, now) and not is_covered(@team, record, @search.is_promised(id), now) {
+      @has_paged(record, :no_successor) or @ledger.has_moved_on(record)
     }
   }
 }
@@ -205,7 +238,7 @@ pub spec fn Node.has_paged_as_watcher(self, earlier: Watch, now: Minute) -> Bool
   every id in @ledger.open {
     every left: Span {
       if earlier.must_page_for(@team, @ledger.records[id], left, now)
-          and not @search.promised().has(id) {
+          and not @search.is_promised(id) {
         @has_paged(@ledger.records[id], :keeper_silent)
       }
     }
@@ -224,11 +257,12 @@ spec fn Node.has_paged(self, record: Record, cause: Cause) -> Bool {
 
 spec fn Node.keeps_ledger_and_events(self, earlier: Node) -> Bool {
   identical(@ledger, earlier.ledger)
+    and identical(@search.standing, earlier.search.standing)
     and every event in earlier.output.events { @output.events.has(event) }
 }
 
 fn Node.follow_up(edit self, now: Minute) {
-  claim @keeps_ledger_and_events(old self)
+  claim @keeps_ledger_and_events(old self) and @has_only_doubtful_promises()
 
   @inbox.drop_expired(now)
   awaited = @awaited()
@@ -284,16 +318,52 @@ fn Node.act_on(edit self, yes: Acceptance, now: Minute) {
 
 // This comes after all else that happens in the minute, since any of that may withdraw a yes.
 fn Node.act_on_standing(edit self, now: Minute) {
+  claim @has_only_handed_over(old self, now) and identical(@watch, old @watch)
+
   if @search.standing.is_empty() { return }
   for (offer, lapse) in @search.withdraw_standing(@ledger, @awaited(), now) {
     @announce_withdrawal(offer, lapse)
   }
 
-  for yes in @search.standing.values() { @hand_over(yes, now, is_standing: true) }
+  standing = @search.standing.values()
+  prove every yes in standing {
+    any _, known in (old @search).standing { known == yes }
+  }
+
+  for yes in standing {
+    invariant @has_only_handed_over(old self, now)
+
+    spec ledger = @ledger
+    @hand_over(yes, now, is_standing: true)
+    prove every id, before in ledger.records {
+      @ledger.records.get(id) is some(own)
+        and own.notes() == before.notes()
+        and (own == before
+          or (@ledger.has_moved_on(before) and (old @search).gives(before, own.holder(), now)))
+    }
+  }
+}
+
+spec fn Node.has_only_handed_over(self, earlier: Node, now: Minute) -> Bool {
+  every id, before in earlier.ledger.records {
+    @ledger.records.get(id) is some(own)
+      and own.notes() == before.notes()
+      and (own == before
+        or (@ledger.has_moved_on(before) and earlier.search.gives(before, own.holder(), now)))
+  }
 }
 
 // Does nothing before the offer starts, or if it has lapsed.
 fn Node.hand_over(edit self, yes: Acceptance, now: Minute, is_standing: Bool) {
+  claim if max(yes.at, yes.offer.starts) <= now
+      and (old @ledger).still_stands(yes.offer, now, is_standing) {
+    @ledger.has_handed_over(old @ledger, yes, now)
+  } else {
+    identical(@ledger, old @ledger)
+  }
+
+  claim every id, other in @search.standing { (old @search).standing.get(id) == other }
+
   if not @ledger.hand_over(yes, now, is_standing) { return }
   offer = yes.offer
   @search.note_handover(offer)
@@ -355,7 +425,9 @@ fn Node.release_settled(edit self) {
 }
 
 fn Node.escalate(edit self, now: Minute) {
-  claim @has_paged_as_keeper(old @ledger, now)
+  claim @keeps_nothing_uncovered(now) and @has_paged_as_keeper(old @ledger, now)
+  claim @ledger.has_same_holders(old @ledger)
+  claim identical(@search, old @search) and identical(@watch, old @watch)
 
   escalated = escalate_due(edit @ledger, @team, @search.promised(), now)
   for done, id in escalated {

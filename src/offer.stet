@@ -68,6 +68,9 @@ pub fn objection(
   expires: Minute,
 ) -> Refusal? {
   claim (result is none) == is_fit(team, to, workload, records, earliest, expires)
+  claim if result is none {
+    team.is_at_work(to, earliest, max(earliest, expires) + team.policy.min_stay)
+  }
 
   person = team.person(to)
   if not records.all(record => record.incident.skills.all(skill => person.skills.has(skill))) {

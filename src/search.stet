@@ -199,6 +199,8 @@ pub fn Search.withdraw_standing(
   awaited: [Offer],
   now: Minute,
 ) -> List<(Offer, Lapse)> {
+  claim every id, yes in @standing { (old @standing).get(id) == yes }
+
   lapsed = @standing.filter_map(
     (_, yes) => (yes.offer, try lapse_of(yes.offer, ledger, awaited, now, is_standing: true))
   )
@@ -228,8 +230,25 @@ pub fn Search.note_early_yes(edit self, take yes: Acceptance) {
   @standing[yes.offer.id] = yes
 }
 
+// This person has a standing yes to the record's notes, for an offer that starts in this minute.
+pub spec fn Search.gives(self, record: Record, to: PersonId, now: Minute) -> Bool {
+  any _, yes in @standing {
+    yes.offer.to == to and yes.offer.starts == now and any shown in yes.offer.records {
+      shown.id() == record.id() and shown.notes() == record.notes()
+    }
+  }
+}
+
+pub spec fn Search.is_promised(self, id: IncidentId) -> Bool {
+  any _, yes in @standing {
+    any shown in yes.offer.records { shown.id() == id }
+  }
+}
+
 // Returns the incidents that have a standing yes.
 pub fn Search.promised(self) -> List<IncidentId> {
+  claim every id: IncidentId { result.has(id) == @is_promised(id) }
+
   @standing.values().flat_map(yes => yes.offer.records.map(record => record.id()))
 }
 

@@ -45,3 +45,7 @@ pub fn Team.everyone(self) -> List<PersonId> {
 pub fn Team.minutes_left(self, id: PersonId, now: Minute) -> Int {
   @person(id).rota.minutes_left(now)
 }
+
+pub spec fn Team.is_at_work(self, id: PersonId, start: Minute, end: Minute) -> Bool {
+  every minute in start..end { @person(id).rota.works_at(minute) }
+}
