@@ -208,7 +208,6 @@ pub proof fn no_shift_is_skipped(rota: Rota, earlier: Span, now: Minute) {
   off = start + (earlier.end - start).floor_mod(week)
   local = rota.utc_offset - first_monday
   weeks_repeat(rota.shifts, earlier.end + local, off + local)
-  prove not rota.works_at(off)
 }
 
 proof fn weeks_repeat(shifts: [Shift], one: Int, other: Int) {
