@@ -3,8 +3,9 @@
 ## Open questions
 - **Should a keeper page for a break that it was down through?** Here it does, or a team with one
   region would never hear of it. If the holder is back, it does so as any other node would, and not
-  in its first minute up: it waits for news, takes the last turn, and is quiet if another has paged.
-  The page reads "no successor". The alternative is to leave late pages to the other nodes.
+  in its first minute up, even if it lost a standing yes: it waits for news, takes the last turn, and
+  is quiet if another has paged. The page reads "no successor". The alternative is to leave late pages
+  to the other nodes.
 
 ## Rules that always hold
 1. Every open incident has exactly one responsible person, at every minute, and no two nodes tell

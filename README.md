@@ -96,7 +96,7 @@ Proved, and where each proof stops:
 - **A standing yes.** One that comes before the person's shift stands instead, and a restart loses it.
   It can move its incidents only in the minute that its offer starts, and only if they're still as they
   were offered, notes and all. That it does move them then, or else is withdrawn, is only tested.
-- **Shifts.** The shift that those rules and the next use is the person's latest unbroken stretch of
+- **Shifts.** A shift, in those rules and the next, is one whole unbroken stretch of the person's
   work, by their weekly shifts and their offset. Reading those from text is only tested.
 - **Escalation.** After each minute that a node is up, every incident that it keeps whose holder has
   signed off, or is about to with no yes standing, has an escalation for that shift in its record, and

@@ -1,10 +1,10 @@
 // When a manager is paged. A page never moves responsibility, so it's safe for any node to send
 // one.
 import ./ledger { Ledger }
-import ./minutes { Minute, Span, week }
+import ./minutes { Minute, Span }
 import ./offer { Offer }
 import ./record { IncidentId, Record }
-import ./rota { no_shift_is_skipped }
+import ./rota { is_at_or_after, no_shift_is_skipped }
 import ./team { PersonId, RegionId, Team }
 
 pub type Cause =
@@ -140,38 +140,20 @@ fn Watch.silence_alarm(self, team: Team, watcher: RegionId, record: Record, now:
   rota = team.person(record.holder()).rota
   seen_to = record.last_seen_to()
   var shift = rota.latest_shift(now)
-  prove every left: Span {
-    if @is_abandoned(team, record, left, now) { is_at_or_after(shift, left) }
-  } by {
-    if @is_abandoned(team, record, left, now) { no_shift_is_skipped(rota, left, now) }
-  }
-
+  proof no_shift_is_skipped(rota, now)
   while not @has_turn(team, watcher, record, shift.end, now) {
     invariant shift.start < shift.end and rota.works_at(shift.start)
     invariant every left: Span {
       if @is_abandoned(team, record, left, now) { is_at_or_after(shift, left) }
     }
 
-    prove every left: Span {
-      if @is_abandoned(team, record, left, now) { left.end < shift.start }
-    }
-
     if seen_to.at >= shift.start { return none }
-    spec later = shift
+    proof no_shift_is_skipped(rota, shift.start - 1)
     shift = try rota.shift_before(shift)
-    prove every left: Span {
-      if @is_abandoned(team, record, left, now) { is_at_or_after(shift, left) }
-    } by {
-      if @is_abandoned(team, record, left, now) { no_shift_is_skipped(rota, left, later.start - 1) }
-    }
   }
 
   if seen_to.act is :updated(:escalated) and seen_to.at >= shift.start { return none }
   alarm_for(record, :keeper_silent, shift.end)
-}
-
-spec fn is_at_or_after(shift: Span, left: Span) -> Bool {
-  (shift == left or left.end < shift.start) and shift.end - shift.start <= week
 }
 
 // The watchers take turns, in the order of the team's list, which gives each the time to hear that

@@ -207,15 +207,14 @@ pub fn Node.tick(edit self, now: Minute) {
 
   @act_on_standing(now)
   spec settled = @ledger
-  prove settled.has_only_written(old @ledger)
   @escalate(now)
-  prove @ledger.has_only_written(settled)
-  prove @ledger.has_only_written(old @ledger)
+
+  // The keeper has paged for what it didn't hand over. The proof is slow to find without this.
   prove every id, record in old @ledger.records {
     settled.records.get(id) == record or @ledger.has_moved_on(record)
   }
 
-  prove @has_paged_as_keeper(old @ledger, now)
+  prove @ledger.has_only_written(old @ledger) and @has_paged_as_keeper(old @ledger, now)
   @keep_watch(now)
   @follow_up(now)
 }

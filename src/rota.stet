@@ -196,18 +196,23 @@ pub spec fn Rota.has_shift(self, shift: Span) -> Bool {
     and every minute in shift.start..shift.end { @works_at(minute) }
 }
 
+pub spec fn is_at_or_after(shift: Span, earlier: Span) -> Bool {
+  (shift == earlier or earlier.end < shift.start) and shift.end - shift.start <= week
+}
+
 // Going back from one shift to the one before never skips any.
-pub proof fn no_shift_is_skipped(rota: Rota, earlier: Span, now: Minute) {
-  require rota.has_shift(earlier) and earlier.start <= now
-
-  claim rota.latest_shift(now) == earlier or earlier.end < rota.latest_shift(now).start
-  claim rota.latest_shift(now).end - rota.latest_shift(now).start <= week
-
-  // They're off at the same time in every week.
-  start = rota.latest_shift(now).start
-  off = start + (earlier.end - start).floor_mod(week)
-  local = rota.utc_offset - first_monday
-  weeks_repeat(rota.shifts, earlier.end + local, off + local)
+pub proof fn no_shift_is_skipped(rota: Rota, now: Minute) {
+  claim every earlier: Span {
+    if rota.has_shift(earlier) and earlier.start <= now {
+      is_at_or_after(rota.latest_shift(now), earlier)
+    }
+  } by {
+    // Someone who has signed off once does so at the same time in every week.
+    start = rota.latest_shift(now).start
+    off = start + (earlier.end - start).floor_mod(week)
+    local = rota.utc_offset - first_monday
+    weeks_repeat(rota.shifts, earlier.end + local, off + local)
+  }
 }
 
 proof fn weeks_repeat(shifts: [Shift], one: Int, other: Int) {
