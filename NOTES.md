@@ -1,17 +1,18 @@
 # Notes
 
 ## Open questions
-- **Should a keeper page for a break that it was down through?** Here it does, or a team with one
-  region would never hear of it. If the holder is back, it does so as any other node would, and not
-  in its first minute up, even if it lost a standing yes: it waits for news, takes the last turn, and
-  is quiet if another has paged. The page reads "no successor". The alternative is to leave late pages
-  to the other nodes.
+- **Is a holder who's in a spell "back", for a keeper that was down as their shift ended?** Here
+  they are if a break came between, so the keeper takes the last turn for that break. If the spell
+  followed the shift at once, the keeper escalates in its first minute up, as if they'd gone home.
+- **Should a holder keep an incident if their own shift follows their spell?** Here it's offered all
+  through the spell, and an offer or a yes outlasts the start of their shift. So it may go to a
+  colleague who starts in the same minute, and two such holders may swap incidents.
 
 ## Rules that always hold
 1. Every open incident has exactly one responsible person, at every minute, and no two nodes tell
    different stories about it.
-2. Nobody is handed an incident before their shift starts, or without saying yes. Silence isn't a
-   yes, and nor is a late answer.
+2. Nobody is handed an incident without saying yes, or outside their shift unless they're on call and
+   it was escalated first. Silence isn't a yes, and nor is a late answer.
 3. A yes counts only for the notes that the person was shown.
 4. An incident's clock never resets.
 5. Related incidents that one person holds move together, or not at all.
@@ -19,8 +20,9 @@
 7. An incident that nobody has taken over is escalated before its holder's shift ends, or as it ends
    if a yes stood until then. If their node is down, any other that's up and knows that they hold it
    escalates it in its turn. So if a shift ends with an incident in hand, and a node that knows it
-   stays up, a manager is paged.
+   stays up, a manager is paged. The same goes for a spell on call that no shift follows at once.
 8. A recorded response shows as missed exactly when it was given late.
+9. `cover` agrees with `timeline`, minute for minute.
 
 ## Other rules
 - A page moves no responsibility. The holder stays responsible, even off shift, until a colleague
@@ -32,9 +34,9 @@
 - A node that never heard of a handover pages by the last holder that it knows.
 - The first holder is whoever the scenario names, even if they're off shift, unskilled or full. So a
   new incident can take someone over their limit, but an acceptance can't.
-- A successor must be on shift, or be asked ahead: a colleague whose shift starts no later than the
-  holder's ends may be asked, and answer, from `ask_ahead` before it starts, within `handover_lead`.
-  So a gap between shifts means an escalation, and then a late handover.
+- A successor must be on shift, be called out, or be asked ahead: a colleague whose shift starts no
+  later than the holder's ends may be asked, and answer, from `ask_ahead` before it starts, within
+  `handover_lead`. So a gap between shifts means an escalation, and then a call-out or a late handover.
 - A successor must have `min_stay` left when the offer would expire, or when their shift starts if
   that's later.
 - A yes that reaches the keeper before the offer expires stands until the shift starts. The keeper
@@ -50,9 +52,10 @@
 - Running clocks choose a successor first, soonest due first. Earlier choices aren't rearranged to
   make room for later ones.
 - The preferred successor is, in order: whoever was reading the previous notes, someone not yet asked
-  (or asked longest ago), someone on shift, someone in a region where nobody was silent, someone with
-  a related incident, whoever stays longest, and whoever holds fewest. They may be in the holder's own
-  region. Someone who's asked ahead for their next shift doesn't count as on shift.
+  (or asked longest ago), someone on shift, else asked ahead, else on call, someone in a region where
+  nobody was silent, someone with a related incident, whoever stays longest, and whoever holds fewest.
+  They may be in the holder's own region. Someone who's asked ahead for their next shift doesn't count
+  as on shift.
 - If new notes keep one person's offers from counting for `reply_timeout`, that person counts as
   silent, even if they said yes. Notes that come faster than anyone can answer mean an escalation.
 - Someone who refuses isn't asked about the same incidents again for `reply_timeout`.
@@ -64,13 +67,16 @@
 - Room stays reserved from a yes until its outcome is heard, however long that takes. A copy of the
   record from any node will do, if it shows that the offer is over.
 - A keeper escalates an incident once for each shift that ends with it in hand, and at once if it
-  opens with its holder off shift. A missed response is shown, but isn't a cause for escalation.
+  opens with its holder off shift and not on call. A missed response is shown, but isn't a cause for
+  escalation.
 - The region after a silent keeper in the list pages as the shift ends, though not within
   `reply_timeout` of the incident's opening. Each further region waits one more `reply_timeout`.
 - A node takes its turn for a break that an incident sat through or opened in, even if the holder is
   back, or its own outage outlasted the break. It stays quiet if it has heard that another paged for
   that break or a later one, or if its copy shows an escalation for that shift or a later one, a
   handover or a resolution.
+- A keeper takes the last turn for a break that it missed. If the holder is back, it waits for news
+  as any other node would, even if it lost a standing yes. Its page reads "no successor".
 - A node that finds several such breaks at once pages once. A late page doesn't stand in for the page
   at the end of the holder's current shift.
 - A handover that the successor's node hasn't confirmed within `reply_timeout` is paged too.
@@ -87,3 +93,23 @@
 - Once it's recorded, the clock stops at the scenario's `responded`, or else its `resolved`. If it was
   recorded later than that, the heading says when. Choosing a successor goes by the record alone.
 - The timeline looks back with all the nodes' records in hand, so it knows what some didn't.
+
+## Other rules, about being on call
+- A minute of someone's shift is never on call. Each unbroken stretch of the rest of their `on_call`
+  hours is a *spell*.
+- The keeper may call out someone who's in a spell only once it has itself escalated all that it
+  offers, for the holder's latest shift or spell, and only while the holder's next shift or spell is at
+  least `min_stay` away. Both are judged in the minute of the offer.
+- The stay of someone who's called out is the rest of their spell, and any shift that follows it at
+  once. Someone who's on shift or asked ahead is judged by that shift alone.
+- Whoever can be asked ahead is asked that way. If that shift alone is too short, they can't be, and
+  may be called out.
+- All through a holder's spell, the keeper offers their incidents to colleagues who are on shift or can
+  be asked ahead, with the spell's end standing for the shift's.
+- A spell's end counts as a shift's end for every kind of page, unless the holder's shift starts then.
+  Opening or taking an incident in a spell is in itself no cause for a page.
+- A shift's end is escalated even if a spell follows at once. If that's done late, it counts for the
+  spell too only if the spell's own escalation is due by then.
+- In `cover`, a call-out is a handover that's written in the successor's spell, so a group counts once.
+  One that's offered in the spell but written in their shift isn't counted. The lengths count each
+  minute once, however many incidents the person held.
