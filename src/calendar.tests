@@ -2,6 +2,7 @@
 // rota.stet, so that it can judge that, and all that rests on it.
 import ./minutes { Minute, Span }
 import ./rota { Rota, parse_shift }
+import ./team { Presence, Stint }
 
 const day = 1440
 const week = 10080
@@ -30,10 +31,10 @@ pub fn rota_for(duties: [Duty], utc_offset: Int) -> Rota {
 }
 
 // The minutes of the week, in UTC, at which someone signs on and off.
-pub type Calendar { sign_ons: List<Int> = [], sign_offs: List<Int> = [] }
+type Edges { sign_ons: List<Int> = [], sign_offs: List<Int> = [] }
 
-pub fn Calendar.new(duties: [Duty], utc_offset: Int) -> Calendar {
-  var is_working = List.filled(week, false), calendar = Calendar {}
+fn marked(duties: [Duty], utc_offset: Int) -> List<Bool> {
+  var is_working = List.filled(week, false)
   for duty in duties {
     for day_number in duty.first_day..duty.first_day + duty.days {
       start = day_number * day + duty.start - utc_offset
@@ -41,18 +42,56 @@ pub fn Calendar.new(duties: [Duty], utc_offset: Int) -> Calendar {
     }
   }
 
-  for minute in 0..week {
-    was_working = is_working[(minute + week - 1) % week]
-    if is_working[minute] and not was_working { calendar.sign_ons.push(minute) }
-    if was_working and not is_working[minute] { calendar.sign_offs.push(minute) }
-  }
-
-  calendar
+  is_working
 }
 
-// Returns the shift that began last, or none for someone who never signs off.
-pub fn Calendar.shift_at(self, now: Minute) -> Span? {
+fn Edges.new(is_working: [Bool]) -> Edges {
+  var edges = Edges {}
+  for minute in 0..week {
+    was_working = is_working[(minute + week - 1) % week]
+    if is_working[minute] and not was_working { edges.sign_ons.push(minute) }
+    if was_working and not is_working[minute] { edges.sign_offs.push(minute) }
+  }
+
+  edges
+}
+
+fn Edges.latest(self, now: Minute) -> Span? {
   start = try @sign_ons.map(on => now - (now - on).floor_mod(week)).max()
   end = try @sign_offs.map(off => start + (off - start).floor_mod(week)).min()
   Span { start, end }
+}
+
+pub type Calendar { shifts: Edges, spells: Edges = Edges {} }
+
+pub fn Calendar.new(duties: [Duty], utc_offset: Int) -> Calendar {
+  Calendar { shifts: Edges(marked(duties, utc_offset)) }
+}
+
+pub fn Calendar.put_on_call(edit self, hours: [Duty], utc_offset: Int) {
+  var is_on_call = marked(hours, utc_offset)
+  for minute in 0..week {
+    if @presence(minute) is :on_shift { is_on_call[minute] = false }
+  }
+
+  @spells = Edges(is_on_call)
+}
+
+// Returns the shift that began last, or none for someone who never signs off.
+pub fn Calendar.shift_at(self, now: Minute) -> Span? { @shifts.latest(now) }
+
+// Does the same for shifts and spells together.
+pub fn Calendar.stint_at(self, now: Minute) -> Stint? {
+  shift = try @shift_at(now)
+  if @spells.latest(now) is some(spell) and spell.start > shift.start {
+    runs_into_shift = @shifts.sign_ons.has(spell.end.floor_mod(week))
+    return Stint { start: spell.start, end: spell.end, is_spell: true, runs_into_shift }
+  }
+
+  Stint { start: shift.start, end: shift.end }
+}
+
+pub fn Calendar.presence(self, now: Minute) -> Presence {
+  if @shift_at(now)?.has(now) else true { return :on_shift }
+  if @spells.latest(now)?.has(now) else false { :on_call } else { :off_shift }
 }

@@ -92,7 +92,12 @@ fn remarks(team: Team, stretch: Stretch) -> List<Text> {
 
 fn hindrances(stretch: Stretch) -> List<Text> {
   var words = List<Text>()
-  if stretch.hindrances.is_off_shift { words.push("off shift") }
+  match stretch.hindrances.presence {
+    :on_shift => {}
+    :on_call => words.push("on call")
+    :off_shift => words.push("off shift")
+  }
+
   if stretch.hindrances.is_node_down { words.push("node down") }
   if stretch.hindrances.is_untold { words.push("not told yet") }
   words

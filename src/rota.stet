@@ -183,6 +183,13 @@ pub fn Rota.latest_shift(self, now: Minute) -> Span {
   Span { start: monday + stretch.start, end: monday + stretch.end }
 }
 
+// Returns when someone who's off shift next signs on.
+pub fn Rota.next_start(self, now: Minute) -> Minute {
+  into_week = (now + @utc_offset - first_monday).floor_mod(week)
+  begun = @stretches.partition_point(each => each.start <= into_week)
+  now - into_week + @stretches[begun].start
+}
+
 // Returns none for someone who never signs off.
 pub fn Rota.shift_before(self, shift: Span) -> Span? {
   if shift.end - shift.start > week { none } else { @latest_shift(shift.start - 1) }

@@ -3,7 +3,7 @@ import json { Json }
 import ./minutes { Span, Time }
 import ./network { Effect, Fault, Quality }
 import ./record { Incident }
-import ./rota { Rota }
+import ./rota { Rota, Shift }
 import ./scenario { Habits, Outage, Scenario, Step, Story }
 import ./team { Person, PersonId, Policy, Region, RegionId, Team }
 
@@ -32,6 +32,7 @@ data RegionEntry { name: Name, utc_offset: Text, manager: Name, people: List<Per
 data PersonEntry {
   name: Name,
   shifts: List<Text>,
+  on_call: List<Text> = [],
   limit: u32,
   skills: List<Text> = [],
   replies_in: Positive = 4,
@@ -131,17 +132,21 @@ fn region_of(entry: RegionEntry) -> Region {
 
 fn person_of(entry: PersonEntry, utc_offset: Int) -> Person {
   if entry.shifts.is_empty() { fail invalid(entry.name, "needs a shift") }
-  shifts = entry.shifts.map(text => {
-    rota.parse_shift(text)
-      else fail invalid(entry.name, "a shift must look like Mon-Fri 09:00-17:00")
-  })
-
+  shifts = hours_of(entry.shifts, entry.name, "a shift")
+  on_call = hours_of(entry.on_call, entry.name, "an entry of on_call")
   Person {
     name: entry.name,
     skills: entry.skills,
     limit: entry.limit,
     rota: Rota(shifts, utc_offset),
+    on_call: if on_call.is_empty() { none } else { Rota(on_call, utc_offset) },
   }
+}
+
+fn hours_of(entries: [Text], person: Str, kind: Str) -> List<Shift> {
+  entries.map(text => {
+    rota.parse_shift(text) else fail invalid(person, "{kind} must look like Mon-Fri 09:00-17:00")
+  })
 }
 
 fn habits_of(entry: PersonEntry) -> Habits {

@@ -1,3 +1,5 @@
+import ./team { Presence }
+
 const sample = `
   {
     "from": "1970-01-01 00:00", "until": "1970-01-01 12:00",
@@ -45,6 +47,13 @@ test "habits, a response and a one-way delay are read" {
   ]
 }
 
+test "hours on call are in local time, and the list may be empty" {
+  (hours, at_nine) = each((`["Thu 18:00-19:00"]`, Presence.on_call), ("[]", Presence.off_shift))
+  team = parse(sample.replace(`"limit": 3`, `"limit": 3, "on_call": ` + hours)).team
+  expect [539, 540, 600].map(minute => team.regions[0].people[0].presence(minute))
+    == [:off_shift, at_nine, :off_shift]
+}
+
 fn complaint(good: Str, bad: Str) -> Text {
   _ = parse(sample.replace(good, bad)) catch e { return e.message }
   "accepted"
@@ -64,6 +73,13 @@ test "a mistake is refused, and named" {
   expect complaint("01 05:00", "01 04:00")
     == "until 1970-01-01 04:00 isn't after from 1970-01-01 04:00"
   expect complaint(`"sender"`, `"receiver": "east", "sender"`) == "east: has no link to itself"
+}
+
+test "a bad entry of on_call is refused, and named" {
+  expect complaint(`"limit": 3`, `"limit": 3, "on_call": ["Sun 11pm-7am"]`)
+    == "Aiko: an entry of on_call must look like Mon-Fri 09:00-17:00"
+  bad = each(`[""]`, `["09:00-09:00"]`, "[7]", `"18:00-19:00"`, "null")
+  expect complaint(`"limit": 3`, `"limit": 3, "on_call": ` + bad).contains("on_call")
 }
 
 test "a value that's out of range is refused, with its place" {

@@ -8,8 +8,42 @@ pub type RegionId = Int
 // `seat` is the person's position in their region's list.
 pub data PersonId { region: RegionId, seat: Int }
 
-// `limit` is the most effort that the person can carry at once.
-pub data Person { name: Text, skills: List<Text>, limit: u32, rota: Rota }
+pub data Person {
+  name: Text,
+  skills: List<Text>,
+  limit: u32,  // The most effort that they can carry at once.
+  rota: Rota,
+  on_call: Rota? = none,  // These hours may overlap their shifts, and the shift then wins.
+}
+
+pub type Presence = on_shift | on_call | off_shift
+
+// A shift, or a spell on call. A spell that runs into a shift doesn't end with going home.
+pub data Stint { start: Minute, end: Minute, is_spell: Bool = false, runs_into_shift: Bool = false }
+
+// Returns the shift or spell that's under way, or else the last one that ended.
+pub fn Person.latest_stint(self, now: Minute) -> Stint {
+  shift = @rota.latest_shift(now)
+  if shift.end <= now and @on_call is some(on_call) {
+    hours = on_call.latest_shift(now)
+    if hours.end > shift.end {
+      next = @rota.next_start(now)
+      return Stint {
+        start: max(hours.start, shift.end),
+        end: min(hours.end, next),
+        is_spell: true,
+        runs_into_shift: next <= hours.end,
+      }
+    }
+  }
+
+  Stint { start: shift.start, end: shift.end }
+}
+
+pub fn Person.presence(self, now: Minute) -> Presence {
+  stint = @latest_stint(now)
+  if stint.end <= now { :off_shift } else if stint.is_spell { :on_call } else { :on_shift }
+}
 
 // `manager` is paged when this region's node escalates something.
 pub data Region { name: Text, manager: Text, people: List<Person> }

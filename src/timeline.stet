@@ -4,11 +4,11 @@ import ./minutes { Minute, Span }
 import ./record { IncidentId, Record, entries_are_in_order }
 import ./scenario { Scenario, Story }
 import ./simulation { Logged, Simulation }
-import ./team { PersonId, RegionId }
+import ./team { PersonId, Presence, RegionId }
 
 // What may have kept the holder from working on it.
 pub data Hindrances {
-  is_off_shift: Bool = false,
+  presence: Presence = :on_shift,
   is_node_down: Bool = false,
   is_untold: Bool = false,
 }
@@ -191,7 +191,7 @@ fn divide(tenure: Tenure, scenario: Scenario, news: News) -> List<Stretch> {
 
     pages = news.pages.get(minute) else []
     hindrances = Hindrances {
-      is_off_shift: scenario.team.minutes_left(holder, minute) <= 0,
+      presence: scenario.team.person(holder).presence(minute),
       is_node_down: scenario.is_down(holder.region, minute),
       is_untold: not (told is some(at) and at <= minute),
     }

@@ -1,3 +1,5 @@
+import ./calendar { Duty, rota_for }
+import ./record { Incident }
 import ./fixtures { aiko, bo, calm_morning, incident }
 import ./scenario { Outage, Story }
 import ./storms { ambush, storm }
@@ -27,8 +29,17 @@ test "it shows when a holder had gone off shift" {
   expect outline(scenario) == [
     (60, aiko, Hindrances {}, 0),
     (470, aiko, Hindrances {}, 1),
-    (480, aiko, Hindrances { is_off_shift: true }, 0),
+    (480, aiko, Hindrances { presence: :off_shift }, 0),
   ]
+}
+
+test "a row ends where a holder goes on call, or comes off" {
+  var scenario = calm_morning([Story { incident: Incident { ..incident(0), skills: ["cobol"] } }])
+  hours = [(400, 100), (500, 40), (600, 300)]
+  scenario.team.regions[0].people[0].on_call =
+    rota_for(hours.map(((start, length)) => Duty { first_day: 0, start, length }), 0)
+  expect outline(scenario).filter(row => row.3 == 0).map(row => (row.0, row.2.presence))
+    == [(60, :on_shift), (480, :on_call), (540, :off_shift), (600, :on_call)]
 }
 
 test "each open minute is in exactly one stretch, which names the record's holder" {
@@ -61,7 +72,7 @@ test "each minute's remarks are what an onlooker saw in that minute" {
           id,
           now,
           Hindrances {
-            is_off_shift: drawn.calendars[holder].shift_at(now) is some(shift) and now >= shift.end,
+            presence: drawn.calendars[holder].presence(now),
             is_node_down: drawn.scenario.is_down(holder.region, now),
             is_untold: known < record.revision(),
           },
