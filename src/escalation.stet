@@ -1,11 +1,11 @@
 // When a manager is paged. A page never moves responsibility, so it's safe for any node to send
-// one.
+// one. The end of a spell on call counts as a shift's end, unless the person's shift starts then.
 import ./ledger { Ledger }
 import ./minutes { Minute, Span }
 import ./offer { Offer }
 import ./record { IncidentId, Record }
 import ./rota { is_at_or_after, no_shift_is_skipped }
-import ./team { PersonId, RegionId, Team }
+import ./team { Person, PersonId, RegionId, Stint, Team }
 
 pub type Cause =
   | no_successor  // The keeper has found nobody, and the holder's shift is nearly over.
@@ -22,16 +22,37 @@ pub fn page_for(record: Record, cause: Cause) -> Page {
   Page { incident: record.id(), holder: record.holder(), cause }
 }
 
-// An incident is escalated once for each shift that ends with it still in hand. One that's
+// An incident is escalated once for each shift or spell that ends with it still in hand. One that's
 // promised has a standing yes, which will have been acted on by then.
 fn is_due(team: Team, record: Record, is_promised: Bool, now: Minute) -> Bool {
-  shift = team.person(record.holder()).rota.latest_shift(now)
   lead = if is_promised { 0 } else { team.policy.escalation_lead }
-  shift.end - now <= lead and not is_escalated_since(record, shift.start)
+  ending(team.person(record.holder()), record.last_seen_to().at, lead, now) is some(stint)
+    and not is_escalated_for(team, record, stint)
 }
 
-fn is_escalated_since(record: Record, start: Minute) -> Bool {
+// Returns the shift or spell that's within `lead` of its end, or over, for someone who has had an
+// incident since `held_from`. A spell that follows a shift at once doesn't hide that shift's end.
+fn ending(holder: Person, held_from: Minute, lead: Int, now: Minute) -> Stint? {
+  stint = holder.latest_stint(now)
+  if stint.end - now <= lead and not stint.runs_into_shift { return stint }
+  if not stint.is_spell or held_from >= stint.start { return none }
+  before = holder.latest_stint(stint.start - 1)
+  if before.end == stint.start { before } else { none }
+}
+
+// An escalation counts for a stint from this minute on. One that's earlier in a spell is a late one
+// for the shift before it.
+fn counts_from(team: Team, stint: Stint) -> Minute {
+  if stint.is_spell {
+    max(stint.start, stint.end - team.policy.escalation_lead)
+  } else {
+    stint.start
+  }
+}
+
+fn is_escalated_for(team: Team, record: Record, stint: Stint) -> Bool {
   holder = record.holder()
+  start = counts_from(team, stint)
   record.entries.any(
     entry => entry.act is :updated(:escalated) and entry.holder == holder and entry.at >= start
   )
@@ -137,23 +158,25 @@ fn Watch.silence_alarm(self, team: Team, watcher: RegionId, record: Record, now:
     }
   }
 
-  rota = team.person(record.holder()).rota
+  holder = team.person(record.holder())
   seen_to = record.last_seen_to()
-  var shift = rota.latest_shift(now)
-  proof no_shift_is_skipped(rota, now)
-  while not @has_turn(team, watcher, record, shift.end, now) {
-    invariant shift.start < shift.end and rota.works_at(shift.start)
+  var stint = holder.latest_stint(now)
+  proof no_shift_is_skipped(holder.rota, now)
+  while stint.runs_into_shift or not @has_turn(team, watcher, record, stint.end, now) {
+    invariant stint.start < stint.end and holder.rota.works_at(stint.start)
     invariant every left: Span {
-      if @is_abandoned(team, record, left, now) { is_at_or_after(shift, left) }
+      if @is_abandoned(team, record, left, now) {
+        is_at_or_after(Span { start: stint.start, end: stint.end }, left)
+      }
     }
 
-    if seen_to.at >= shift.start { return none }
-    proof no_shift_is_skipped(rota, shift.start - 1)
-    shift = try rota.shift_before(shift)
+    if seen_to.at >= stint.start { return none }
+    proof no_shift_is_skipped(holder.rota, stint.start - 1)
+    stint = try holder.stint_before(stint)
   }
 
-  if seen_to.act is :updated(:escalated) and seen_to.at >= shift.start { return none }
-  alarm_for(record, :keeper_silent, shift.end)
+  if seen_to.act is :updated(:escalated) and seen_to.at >= counts_from(team, stint) { return none }
+  alarm_for(record, :keeper_silent, stint.end)
 }
 
 // The watchers take turns, in the order of the team's list, which gives each the time to hear that
@@ -190,11 +213,12 @@ fn handover_alarm(team: Team, ledger: Ledger, unconfirmed: Record, now: Minute) 
 // The incidents may be the successor's already, and then no other node is going to escalate in
 // time.
 fn doubt_alarms(team: Team, awaited: Offer, now: Minute) -> List<Alarm> {
-  minutes_left = team.minutes_left(awaited.to, now)
-  if now < awaited.starts or minutes_left > team.policy.escalation_lead { return [] }
+  if now < awaited.starts { return [] }
+  stint =
+    ending(team.person(awaited.to), awaited.starts, team.policy.escalation_lead, now) else return []
   awaited.records.map(record => Alarm {
     page: Page { incident: record.id(), holder: awaited.to, cause: :outcome_unknown },
-    about: now + minutes_left,
+    about: stint.end,
   })
 }
 

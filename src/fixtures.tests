@@ -36,6 +36,11 @@ pub fn small_team() -> Team {
   }
 }
 
+pub fn put_on_call(edit team: Team, id: PersonId, hours: Str) {
+  entry = parse_shift(hours) else panic("a test's hours are valid")
+  team.regions[id.region].people[id.seat].on_call = Rota([entry], 0)
+}
+
 // One of Aiko's incidents.
 pub fn incident(id: Int, take group: Text? = none) -> Incident {
   Incident { id, name: "INC-{id}", skills: ["db"], group, first_holder: aiko, opened: 60, due: 600 }

@@ -190,11 +190,6 @@ pub fn Rota.next_start(self, now: Minute) -> Minute {
   now - into_week + @stretches[begun].start
 }
 
-// Returns none for someone who never signs off.
-pub fn Rota.shift_before(self, shift: Span) -> Span? {
-  if shift.end - shift.start > week { none } else { @latest_shift(shift.start - 1) }
-}
-
 // The person signs on as it starts, and works until they sign off at its end.
 pub spec fn Rota.has_shift(self, shift: Span) -> Bool {
   shift.start < shift.end
@@ -227,6 +222,3 @@ proof fn weeks_repeat(shifts: [Shift], one: Int, other: Int) {
 
   claim is_on_duty(shifts, one) == is_on_duty(shifts, other)
 }
-
-// Returns how long it is until the person signs off, which is 0 or less once they have.
-pub fn Rota.minutes_left(self, now: Minute) -> Int { @latest_shift(now).end - now }

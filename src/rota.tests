@@ -4,6 +4,8 @@ fn rota_of(shifts: [Str], utc_offset: Int = 0) -> Rota {
   Rota(shifts.map(text => parse_shift(text) else panic("a test's shift is valid")), utc_offset)
 }
 
+fn Rota.minutes_left(self, now: Minute) -> Int { @latest_shift(now).end - now }
+
 // The 11th is a Monday.
 fn january(text: Str) -> Minute { minutes.parse("2027-01-{text}") else panic("a valid time") }
 

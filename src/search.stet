@@ -49,16 +49,14 @@ pub fn Search.make_offers(
   now: Minute,
 ) -> List<Offer> {
   leaving = ledger.kept()
-    .filter(id => team.minutes_left(ledger.records[id].holder(), now) <= team.policy.handover_lead)
+    .filter(id => needs_successor(team, ledger.records[id].holder(), now))
     .sorted()
     .map(id => ledger.records[id])
 
   var bundles = leaving.group_by(bundle_of)
   for _, offer in @pending { bundles.swap_remove(bundle_of(offer.records[0])) }
   for _, yes in @standing { bundles.swap_remove(bundle_of(yes.offer.records[0])) }
-  @contacts.retain(
-    (bundle, _) => team.minutes_left(bundle.holder, now) <= team.policy.handover_lead
-  )
+  @contacts.retain((bundle, _) => needs_successor(team, bundle.holder, now))
   if bundles.is_empty() { return [] }
 
   expires = now + team.policy.reply_timeout
@@ -71,6 +69,7 @@ pub fn Search.make_offers(
     // A successor's shift has started by this minute. Any before that one ends too soon.
     horizon = now + team.minutes_left(bundle.holder, now).clamp(0, team.policy.ask_ahead)
     fit = candidates.filter_map((id, candidate) => {
+      if id == bundle.holder { return none }  // Their own shift may follow their spell.
       shift = team.person(id).rota.latest_shift(horizon)
       stay = Span { start: max(now, shift.start), end: shift.end }
       is_fit = objection(team, id, candidate.workload, records, stay.start, expires) is none
@@ -90,6 +89,12 @@ pub fn Search.make_offers(
   }
 
   offers
+}
+
+// Someone who's on call holds an incident only until a colleague on shift can take it.
+fn needs_successor(team: Team, holder: PersonId, now: Minute) -> Bool {
+  stint = team.person(holder).latest_stint(now)
+  stint.is_spell or stint.end - now <= team.policy.handover_lead
 }
 
 // Clocks that are still running come first, and then the one that's due soonest.

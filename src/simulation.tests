@@ -1,6 +1,6 @@
 import ./calendar { Duty, rota_for }
 import ./escalation { Cause }
-import ./fixtures { aiko, bo, calm_morning, cleo, dev, incident }
+import ./fixtures { aiko, bo, calm_morning, cleo, dev, incident, put_on_call }
 import ./minutes { Span }
 import ./network { Fault, Quality }
 import ./record { Incident, Update }
@@ -345,4 +345,120 @@ test "a keeper's late page for an earlier break waits while a yes stands" {
 
   expect handovers(scenario) == [(480, bo)]
   expect not run(scenario, 1).log.any(logged => logged.region == 0 and logged.event is :paged(_))
+}
+
+// Nobody else can take Aiko's incident. Her shift is from 0 to 480, and she's on call in these
+// hours.
+fn alone_on_call(hours: Str, opened: Minute = 60) -> Scenario {
+  var scenario =
+    calm_morning([Story { incident: Incident { ..incident(0), skills: ["cobol"], opened } }])
+  scenario.span.end = 1600
+  put_on_call(edit scenario.team, aiko, hours)
+  scenario
+}
+
+test "the keeper escalates a shift's end, and a spell's unless a shift follows" {
+  (hours, paged): (Str, List<Minute>) = each(
+    ("08:00-10:00", [470, 590]),
+    ("09:00-10:00", [470, 590]),
+    ("08:00-08:05", [470, 480]),
+    ("09:00-00:00", [470]),
+    ("09:00-23:59", [470, 1429]),
+    ("00:00-24:00", [470]),
+  )
+
+  expect pages(alone_on_call(hours)) == paged.map(at => (at, Cause.no_successor))
+}
+
+test "opening in a spell is no cause for a page, but opening as it ends or outside it is" {
+  (hours, opened, paged): (Str, Minute, List<Minute>) = each(
+    ("08:00-10:00", 479, [479, 590]),
+    ("08:00-10:00", 480, [590]),
+    ("08:00-10:00", 595, [595]),
+    ("08:00-10:00", 600, [600]),
+    ("09:00-10:00", 539, [539, 590]),
+    ("09:00-00:00", 1435, []),
+  )
+
+  expect pages(alone_on_call(hours, opened)) == paged.map(at => (at, Cause.no_successor))
+}
+
+test "a watcher pages for a shift's end, and a spell's unless a shift follows" {
+  (hours, opened, paged): (Str, Minute, List<Minute>) = each(
+    ("08:00-10:00", 60, [480, 600]),
+    ("08:00-10:00", 480, [600]),
+    ("08:00-10:00", 595, [610]),
+    ("00:00-24:00", 60, [480]),
+    ("00:00-24:00", 480, []),
+  )
+
+  var scenario = alone_on_call(hours, opened)
+  scenario.outages = [Outage { region: 0, during: scenario.span }]
+  expect pages(scenario) == paged.map(at => (at, Cause.keeper_silent))
+}
+
+test "a keeper's late escalation for a shift doesn't do for the spell that follows it" {
+  var scenario = alone_on_call("08:00-10:00")
+  scenario.outages = [Outage { region: 0, during: Span { start: 460, end: 500 } }]
+  expect pages(scenario) == [(480, :keeper_silent), (500, :no_successor), (590, :no_successor)]
+
+  scenario.outages.push(Outage { region: 0, during: Span { start: 580, end: 1600 } })
+  expect pages(scenario) == [(480, :keeper_silent), (500, :no_successor), (600, :keeper_silent)]
+}
+
+test "a keeper takes the last turn for a break that a spell has ended" {
+  var scenario = alone_on_call("09:00-12:00")
+  scenario.outages = [(0, 550), (1, 700), (2, 700)].map(((region, end)) => Outage {
+    region,
+    during: Span { start: 460, end },
+  })
+
+  expect pages(scenario) == [(565, :keeper_silent), (710, :no_successor)]
+}
+
+test "a yes that's withdrawn as the shift ends is escalated, though a spell starts then" {
+  var scenario = back_to_back()
+  put_on_call(edit scenario.team, aiko, "08:00-11:00")
+  scenario.stories[0].steps = [Step { at: 480, update: :noted("wait") }]
+  expect pages(scenario) == [(480, :no_successor)] and handovers(scenario) == [(486, bo)]
+}
+
+test "a yes that's in doubt is paged as a shift ends, and as a spell does unless a shift follows" {
+  // Bo's shift is from 480 to 960. His node may be down as it ends.
+  (hours, back, paged): (Str, Minute, List<Minute>) = each(
+    ("16:00-18:00", 941, [950, 1070]),
+    ("16:00-18:00", 970, [970, 1070]),
+    ("00:00-24:00", 970, [970]),
+  )
+
+  var scenario = back_to_back()
+  scenario.span.end = 2000
+  put_on_call(edit scenario.team, bo, hours)
+  scenario.outages = [
+    Outage { region: 0, during: Span { start: 475, end: 2000 } },
+    Outage { region: 1, during: Span { start: 940, end: back } },
+  ]
+
+  expect pages(scenario).filter(page => page.1 is :outcome_unknown).map(page => page.0) == paged
+}
+
+test "all through a spell, it's offered to whoever is on shift or can be asked ahead" {
+  // Bo starts at 600. Aiko's incident opens in her spell.
+  (hours, handed, paged): (Str, Minute, List<Minute>) =
+    each(("08:00-20:00", 600, []), ("08:00-10:00", 600, []), ("08:00-09:59", 606, [589]))
+  var scenario = back_to_back()
+  scenario.stories[0].incident.opened = 500
+  scenario.team.regions[1].people[0].rota =
+    rota_for([Duty { first_day: 0, start: 600, length: 480 }], 0)
+  put_on_call(edit scenario.team, aiko, hours)
+  expect handovers(scenario) == [(handed, bo)]
+  expect pages(scenario) == paged.map(at => (at, Cause.no_successor))
+}
+
+test "a holder isn't asked ahead for their own shift, and the search stops once it starts" {
+  var scenario = alone_on_call("20:00-00:00", opened: 1400)
+  scenario.stories[0].incident.skills = ["db"]
+  scenario.span.end = 1440 + 421
+  expect run(scenario, 1).log.filter(logged => logged.event is :offered(_)).map(logged => logged.at)
+    == [1440 + 420]
 }

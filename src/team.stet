@@ -40,6 +40,11 @@ pub fn Person.latest_stint(self, now: Minute) -> Stint {
   Stint { start: shift.start, end: shift.end }
 }
 
+// Returns none for someone who never signs off.
+pub fn Person.stint_before(self, stint: Stint) -> Stint? {
+  if stint.end - stint.start > week { none } else { @latest_stint(stint.start - 1) }
+}
+
 pub fn Person.presence(self, now: Minute) -> Presence {
   stint = @latest_stint(now)
   if stint.end <= now { :off_shift } else if stint.is_spell { :on_call } else { :on_shift }
@@ -76,8 +81,9 @@ pub fn Team.everyone(self) -> List<PersonId> {
   ids
 }
 
+// Returns how long it is until the person's shift or spell ends, which is 0 or less once it has.
 pub fn Team.minutes_left(self, id: PersonId, now: Minute) -> Int {
-  @person(id).rota.minutes_left(now)
+  @person(id).latest_stint(now).end - now
 }
 
 pub spec fn Team.is_at_work(self, id: PersonId, start: Minute, end: Minute) -> Bool {
