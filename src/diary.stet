@@ -64,7 +64,10 @@ fn describe(given: Scenario, region: RegionId, event: Event) -> Text {
         :resolved => "{person} resolves {title(given, id)}"
       }
     }
-    :offered(offer) => "{label(given, offer)}: {name_of(given, offer.from)} offers {titles(offer)} to {name_of(given, offer.to)}"
+    :offered(offer) => {
+      ending = if offer.is_call_out { " (on call)" } else { "" }
+      "{label(given, offer)}: {name_of(given, offer.from)} offers {titles(offer)} to {name_of(given, offer.to)}{ending}"
+    }
     :asked(offer) => about_successor(given, offer, "is asked")
     :accepted(offer) => about_successor(given, offer, "accepts")
     :refused(offer, refusal) => about_successor(given, offer, refusal.reason)

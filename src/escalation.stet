@@ -58,6 +58,14 @@ fn is_escalated_for(team: Team, record: Record, stint: Stint) -> Bool {
   )
 }
 
+// Someone on call is troubled only once the keeper has escalated, and if the holder won't soon be
+// back. Another node's page isn't in the record, so it doesn't count.
+pub fn may_call_out(team: Team, record: Record, now: Minute) -> Bool {
+  holder = team.person(record.holder())
+  is_escalated_for(team, record, holder.latest_stint(now))
+    and holder.latest_stint(now + team.policy.min_stay - 1).start <= now
+}
+
 // The holder isn't about to go home, or gone, with an incident that wasn't escalated.
 pub spec fn is_covered(team: Team, record: Record, is_promised: Bool, now: Minute) -> Bool {
   shift = team.person(record.holder()).rota.latest_shift(now)

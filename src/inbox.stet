@@ -96,7 +96,8 @@ pub fn Inbox.with_promises(self, offer: Offer, held: Workload) -> Workload {
 
 fn Inbox.objection_to(self, team: Team, offer: Offer, held: Workload, now: Minute) -> Refusal? {
   earliest = max(now, offer.starts)
-  objection(team, offer.to, @with_promises(offer, held), offer.records, earliest, offer.expires)
+  workload = @with_promises(offer, held)
+  objection(team, offer.to, workload, offer.records, earliest, offer.expires, offer.is_call_out)
 }
 
 pub type Arrival = ask | refuse(Refusal) | refuse_again | ignore

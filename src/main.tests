@@ -88,9 +88,9 @@ fn write_day(
   write_file("day", file.replace("@", "2027-01-11 "))
 }
 
-fn region(name: Str, manager: Str, person: Str, fields: Str) -> Text {
+fn region(name: Str, manager: Str, person: Str, fields: Str, utc_offset: Str = "+00:00") -> Text {
   object([
-    "\"name\": \"{name}\", \"utc_offset\": \"+00:00\", \"manager\": \"{manager}\"",
+    "\"name\": \"{name}\", \"utc_offset\": \"{utc_offset}\", \"manager\": \"{manager}\"",
     "\"people\": [{object(["\"name\": \"{person}\", \"limit\": 5", fields])}]",
   ])
 }
@@ -242,5 +242,218 @@ test "if nobody answers ahead, or nobody is asked, it's escalated and handed ove
       "08:07  10:00  Bo (Lisbon)  11h53m left",
       "1 incident, 1 escalated, 1 still open; 1 handover",
     ]
+  })
+}
+
+// Al, Bo and Cy again, but in that order, and with all else spelled out.
+fn write_rota(rest: Str, incidents: [Str], bo: Str, cy: Str, denver: Str = "+00:00") {
+  regions = [
+    region("Tokyo", "Emi", "Al", `"shifts": ["00:00-08:00"]`),
+    region("Lisbon", "Luis", "Bo", bo),
+    region("Denver", "Dee", "Cy", cy, denver),
+  ]
+
+  write_regions(rest, regions, incidents)
+}
+
+fn write_regions(rest: Str, regions: [Text], incidents: [Str]) {
+  opened = incidents.map(fields => object([fields]))
+  file =
+    object([rest, "\"regions\": [{regions.join(", ")}]", "\"incidents\": [{opened.join(", ")}]"])
+  write_file("day", file.replace("@", "2027-01-11 "))
+}
+
+const early_vpn: Str = `"name": "vpn", "holder": "Al", "opened": "@06:30", "due": "@10:00"`
+const early_dns: Str = `"name": "dns", "holder": "Al", "opened": "@06:40", "due": "@11:00"`
+const in_group: Str = `, "group": "net"`
+
+fn write_sunday_night(hours: Str) {
+  write_rota(
+    `"from": "@06:00", "until": "@15:00"`,
+    [early_vpn + `, "responded": "@08:30"`],
+    bo: `"shifts": ["12:00-20:00"]`,
+    cy: "\"shifts\": [\"13:00-21:00\"], \"on_call\": [\"{hours}\"]",
+    denver: "-07:00",
+  )
+}
+
+test "an escalation calls someone out, who holds it until a colleague's shift starts"
+    with scenarios {
+  shown = """
+    vpn: still open; response due 2027-01-11 10:00, met with 1h30m to spare
+      From (UTC)        Until  Responsible  Clock
+      2027-01-11 06:30  07:50  Al (Tokyo)   3h30m left
+      2027-01-11 07:50  07:56  Al (Tokyo)   2h10m left  ESCALATED to Emi (no successor)
+      2027-01-11 07:56  07:57  Cy (Denver)  2h04m left  accepted 07:55; on call; not told yet
+      2027-01-11 07:57  12:00  Cy (Denver)  2h03m left  on call
+      2027-01-11 12:00  12:01  Bo (Lisbon)  stopped     accepted 11:35; not told yet
+      2027-01-11 12:01  15:00  Bo (Lisbon)  stopped
+
+    1 incident, 1 escalated, 1 still open; 2 handovers
+
+    """
+  with_tool(() => {
+    write_sunday_night("Sun 23:00-07:00")
+    expect run_command("timeline day") == CommandResult { stdout: shown }
+  })
+}
+
+test "a call-out takes its turn after silence, with the group and fresh notes" with scenarios {
+  shown = """
+    2027-01-11 06:30  Tokyo   vpn opens with Al
+    2027-01-11 06:40  Tokyo   dns opens with Al
+    2027-01-11 07:30  Tokyo   Tokyo#1: Al offers vpn, dns to Bo
+    2027-01-11 07:31  Lisbon  Tokyo#1: Bo is asked
+    2027-01-11 07:45  Tokyo   Tokyo#1: withdrawn, as no answer came in time
+    2027-01-11 07:45  Tokyo   Tokyo#2: Al offers vpn, dns to Bo
+    2027-01-11 07:46  Lisbon  Tokyo#2: Bo is asked
+    2027-01-11 07:50  Tokyo   vpn is ESCALATED to Emi (no successor)
+    2027-01-11 07:50  Tokyo   dns is ESCALATED to Emi (no successor)
+    2027-01-11 08:00  Tokyo   Tokyo#2: withdrawn, as no answer came in time
+    2027-01-11 08:00  Tokyo   Tokyo#3: Al offers vpn, dns to Cy (on call)
+    2027-01-11 08:01  Denver  Tokyo#3: Cy is asked
+    2027-01-11 08:03  Tokyo   Al notes on vpn: Only one gateway.
+    2027-01-11 08:03  Tokyo   Tokyo#3: withdrawn, as the notes changed
+    2027-01-11 08:03  Tokyo   Tokyo#4: Al offers vpn, dns to Cy (on call)
+    2027-01-11 08:04  Denver  Tokyo#4: Cy is asked
+    2027-01-11 08:08  Denver  Tokyo#4: Cy accepts
+    2027-01-11 08:09  Tokyo   Tokyo#4: Cy is now responsible for vpn, dns
+    2027-01-11 08:10  Denver  Cy is told that vpn is theirs
+    2027-01-11 08:10  Denver  Cy is told that dns is theirs
+    2027-01-11 08:10  Denver  Denver#1: Cy offers vpn, dns to Bo
+    2027-01-11 08:11  Lisbon  Denver#1: Bo is asked
+
+    """
+  note = `, "notes": [{"at": "@08:03", "text": "Only one gateway."}]`
+  with_tool(() => {
+    write_rota(
+      `"from": "@06:00", "until": "@08:12", "policy": {"handover_lead": 30}`,
+      [early_vpn + in_group + note, early_dns + in_group],
+      bo: `"shifts": ["06:00-14:00"], "silent": [{"from": "@06:00", "until": "@08:12"}]`,
+      cy: `"shifts": ["20:00-23:00"], "on_call": ["06:00-14:00"]`,
+    )
+    expect run_command("log day") == CommandResult { stdout: shown }
+  })
+}
+
+// Cy is on call until 11:00, and Bo from 10:00 until his shift.
+fn write_two_spells(incidents: [Str]) {
+  write_rota(
+    `"from": "@06:00", "until": "@13:00"`,
+    incidents,
+    bo: `"shifts": ["12:00-20:00"], "on_call": ["10:00-13:00"]`,
+    cy: `"shifts": ["20:00-23:00"], "on_call": ["06:00-09:00", "09:00-11:00"]`,
+  )
+}
+
+test "a spell's end is escalated, unless a shift follows it" with scenarios {
+  shown = """
+    vpn: still open; response due 2027-01-11 10:00, missed, and none yet
+      From (UTC)        Until  Responsible  Clock
+      2027-01-11 06:30  07:50  Al (Tokyo)   3h30m left
+      2027-01-11 07:50  07:56  Al (Tokyo)   2h10m left  ESCALATED to Emi (no successor)
+      2027-01-11 07:56  07:57  Cy (Denver)  2h04m left  accepted 07:55; on call; not told yet
+      2027-01-11 07:57  10:50  Cy (Denver)  2h03m left  on call
+      2027-01-11 10:50  10:56  Cy (Denver)  50m over    on call; ESCALATED to Dee (no successor)
+      2027-01-11 10:56  10:57  Bo (Lisbon)  56m over    accepted 10:55; on call; not told yet
+      2027-01-11 10:57  12:00  Bo (Lisbon)  57m over    on call
+      2027-01-11 12:00  13:00  Bo (Lisbon)  2h00m over
+
+    1 incident, 1 escalated, 1 still open; 2 handovers
+
+    """
+  with_tool(() => {
+    write_two_spells([early_vpn])
+    expect run_command("timeline day") == CommandResult { stdout: shown }
+  })
+}
+
+fn write_group_and_key() {
+  key = `"name": "key", "holder": "Al", "opened": "@07:00", "due": "@08:15", "skills": ["hsm"]`
+  write_two_spells([early_vpn + in_group, early_dns + in_group, key + `, "resolved": "@09:15"`])
+}
+
+test "who tells on call from off shift" with scenarios {
+  shown = """
+    vpn  Cy (Denver)  1h30m left  on call
+    dns  Cy (Denver)  2h30m left  on call
+    key  Al (Tokyo)   15m over    off shift
+
+    """
+  with_tool(() => {
+    write_group_and_key()
+    expect run_command("who day '2027-01-11 08:30'") == CommandResult { stdout: shown }
+  })
+}
+
+test "nobody is called out while the holder will soon be back" with scenarios {
+  shown = """
+    vpn: still open; response due 2027-01-11 12:00, none yet
+      From (UTC)        Until  Responsible  Clock
+      2027-01-11 01:00  03:50  Al (Tokyo)   11h00m left
+      2027-01-11 03:50  04:00  Al (Tokyo)   8h10m left   ESCALATED to Emi (no successor)
+      2027-01-11 04:00  05:00  Al (Tokyo)   8h00m left   off shift
+      2027-01-11 05:00  07:50  Al (Tokyo)   7h00m left
+      2027-01-11 07:50  08:00  Al (Tokyo)   4h10m left   ESCALATED to Emi (no successor)
+      2027-01-11 08:00  09:50  Al (Tokyo)   4h00m left   on call
+      2027-01-11 09:50  09:56  Al (Tokyo)   2h10m left   on call; ESCALATED to Emi (no successor)
+      2027-01-11 09:56  09:57  Cy (Denver)  2h04m left   accepted 09:55; on call; not told yet
+      2027-01-11 09:57  11:00  Cy (Denver)  2h03m left   on call
+
+    dns: still open; response due 2027-01-11 12:30, none yet
+      From (UTC)        Until  Responsible  Clock
+      2027-01-11 08:30  09:50  Al (Tokyo)   4h00m left  on call
+      2027-01-11 09:50  09:56  Al (Tokyo)   2h40m left  on call; ESCALATED to Emi (no successor)
+      2027-01-11 09:56  09:57  Cy (Denver)  2h34m left  accepted 09:55; on call; not told yet
+      2027-01-11 09:57  11:00  Cy (Denver)  2h33m left  on call
+
+    2 incidents, 2 escalated, 2 still open; 2 handovers
+
+    """
+  regions = [
+    region(
+      "Tokyo",
+      "Emi",
+      "Al",
+      `"shifts": ["00:00-04:00", "05:00-08:00"], "on_call": ["08:00-10:00"]`,
+    ),
+    region("Denver", "Dee", "Cy", `"shifts": ["20:00-23:00"], "on_call": ["00:00-14:00"]`),
+  ]
+
+  incidents: List<Str> = [
+    `"name": "vpn", "holder": "Al", "opened": "@01:00", "due": "@12:00"`,
+    `"name": "dns", "holder": "Al", "opened": "@08:30", "due": "@12:30"`,
+  ]
+
+  with_tool(() => {
+    write_regions(`"from": "@00:00", "until": "@11:00"`, regions, incidents)
+    expect run_command("timeline day") == CommandResult { stdout: shown }
+  })
+}
+
+test "another node pages as a spell ends, but only the keeper's escalation calls someone out"
+    with scenarios {
+  shown = """
+    vpn: still open; response due 2027-01-11 14:00, none yet
+      From (UTC)        Until  Responsible  Clock
+      2027-01-11 07:00  10:30  Cy (Denver)  7h00m left  on call
+      2027-01-11 10:30  11:00  Cy (Denver)  3h30m left  on call; node down
+      2027-01-11 11:00  11:40  Cy (Denver)  3h00m left  off shift; node down; ESCALATED to Emi (no word from Denver)
+      2027-01-11 11:40  11:46  Cy (Denver)  2h20m left  off shift; ESCALATED to Dee (no successor)
+      2027-01-11 11:46  11:47  Bo (Lisbon)  2h14m left  accepted 11:45; on call; not told yet
+      2027-01-11 11:47  13:00  Bo (Lisbon)  2h13m left  on call
+
+    1 incident, 1 escalated, 1 still open; 1 handover
+
+    """
+  outage = `"outages": [{"region": "Denver", "from": "@10:30", "until": "@11:40"}]`
+  with_tool(() => {
+    write_rota(
+      `"from": "@06:00", "until": "@13:00", ` + outage,
+      [`"name": "vpn", "holder": "Cy", "opened": "@07:00", "due": "@14:00"`],
+      bo: `"shifts": ["20:00-23:00"], "on_call": ["10:00-18:00"]`,
+      cy: `"shifts": ["20:00-23:00"], "on_call": ["06:00-11:00"]`,
+    )
+    expect run_command("timeline day") == CommandResult { stdout: shown }
   })
 }

@@ -13,6 +13,7 @@ pub data Offer {
   records: List<Record>,  // What the successor is shown, notes and all.
   starts: Minute,  // When it's made, or when the successor's shift starts if they're asked ahead.
   expires: Minute,  // A yes has to reach the keeper before this.
+  is_call_out: Bool = false,  // The successor is asked as someone who's on call.
 }
 
 // A yes that reaches the keeper in time, but before the offer starts, stands until that minute.
@@ -66,6 +67,7 @@ pub fn objection(
   records: [Record],
   earliest: Minute,
   expires: Minute,
+  is_call_out: Bool = false,
 ) -> Refusal? {
   claim (result is none) == is_fit(team, to, workload, records, earliest, expires)
   claim if result is none {
@@ -78,7 +80,9 @@ pub fn objection(
   }
 
   latest = max(earliest, expires)
-  if person.rota.latest_shift(earliest).end < latest + team.policy.min_stay { return :leaving_soon }
+  if person.stays_until(earliest, is_call_out) < latest + team.policy.min_stay {
+    return :leaving_soon
+  }
 
   extra =
     records.sum(record => if workload.has(record.id()) { 0 } else { Int(record.incident.effort) })

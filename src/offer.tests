@@ -1,4 +1,4 @@
-import ./fixtures { bo, cleo, incident, small_team }
+import ./fixtures { bo, cleo, incident, put_on_call, small_team }
 import ./minutes { day, week }
 import ./record { Incident }
 import ./rota { Rota, parse_shift }
@@ -41,4 +41,29 @@ test "someone who never signs off stays long enough for any policy, even on a Su
   team.regions[1].people[0].rota = Rota([parse_shift("00:00-24:00") else panic("it's valid")], 0)
   now = 4 * day - 1
   expect objection(team, bo, Map(), [Record(incident(0))], now, now + week) is none
+}
+
+test "a call-out's stay is the rest of the spell, and any shift that follows it at once" {
+  // Bo's shift is from 420 to 900.
+  (hours, now, expires, is_long_enough) = each(
+    ("01:00-05:00", 60, 180, true),
+    ("01:00-05:00", 60, 181, false),
+    ("01:00-05:00", 59, 74, false),
+    ("01:00-06:59", 400, 415, false),
+    ("01:00-07:00", 400, 780, true),
+    ("01:00-07:00", 430, 780, true),  // He answers once his shift has begun.
+    ("00:00-24:00", 400, 781, false),
+  )
+
+  var team = small_team()
+  put_on_call(edit team, bo, hours)
+  expect objection(team, bo, Map(), [Record(incident(0))], now, expires, is_call_out: true)
+    == if is_long_enough { none } else { Refusal.leaving_soon }
+}
+
+test "any other offer is judged by the shift alone" {
+  var team = small_team()
+  put_on_call(edit team, bo, "00:00-24:00")
+  now = each(400, 766, 900)
+  expect objection(team, bo, Map(), [Record(incident(0))], now, now + 15) == :leaving_soon
 }

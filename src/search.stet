@@ -2,9 +2,10 @@
 //
 // This module only proposes. The successor's inbox checks that they're fit, and the ledger checks
 // that their acceptance still stands.
+import ./escalation { may_call_out }
 import ./inbox { Acceptance }
 import ./ledger { Lapse, Ledger }
-import ./minutes { Minute, Span }
+import ./minutes { Minute }
 import ./offer { Offer, OfferId, Workload, add_to, may_be_incomplete, objection }
 import ./record { IncidentId, Record }
 import ./team { PersonId, Team }
@@ -68,22 +69,29 @@ pub fn Search.make_offers(
 
     // A successor's shift has started by this minute. Any before that one ends too soon.
     horizon = now + team.minutes_left(bundle.holder, now).clamp(0, team.policy.ask_ahead)
+    may_call = records.all(record => may_call_out(team, record, now))
     fit = candidates.filter_map((id, candidate) => {
-      if id == bundle.holder { return none }  // Their own shift may follow their spell.
-      shift = team.person(id).rota.latest_shift(horizon)
-      stay = Span { start: max(now, shift.start), end: shift.end }
-      is_fit = objection(team, id, candidate.workload, records, stay.start, expires) is none
-      if is_fit and not has_just_refused(team, contacts.get(id), now) { (id, stay) } else { none }
+      // A holder's own shift may follow their spell, and they mustn't be asked ahead for that.
+      if id == bundle.holder or has_just_refused(team, contacts.get(id), now) { return none }
+      (id, try stay_of(team, id, candidate.workload, records, now, horizon, may_call))
     })
 
-    (to, stay) = fit.min_by(
-      ((id, stay)) => rank(id, candidates[id], stay, bundle.topic, contacts, now)
-    ) else continue
+    (to, stay) = fit.min_by(((id, stay)) => rank(id, candidates[id], stay, bundle.topic, contacts))
+      else continue
     if contacts.get(to) is not some(:asked(_)) { contacts[to] = :asked(now) }
     candidates[to].take_on(records)
     @offers_made += 1
     id = OfferId { region: ledger.region, number: @offers_made }
-    offer = Offer { id, from: bundle.holder, to, records, starts: stay.start, expires }
+    offer = Offer {
+      id,
+      from: bundle.holder,
+      to,
+      records,
+      starts: stay.start,
+      expires,
+      is_call_out: stay.approach is :called_out,
+    }
+
     @pending[id] = offer
     offers.push(offer)
   }
@@ -107,7 +115,41 @@ fn has_just_refused(team: Team, contact: Contact?, now: Minute) -> Bool {
   contact is some(:refused(at)) and now < at + team.policy.reply_timeout
 }
 
-// What this node knows of someone who's on shift, or soon will be.
+// How someone may be asked, in order of preference, and when they'd be there.
+type Approach = on_shift | asked_ahead | called_out
+data Stay { approach: Approach, start: Minute, end: Minute }
+
+// Returns the first way in which this person is fit to be asked, if there is one.
+fn stay_of(
+  team: Team,
+  id: PersonId,
+  workload: Workload,
+  records: [Record],
+  now: Minute,
+  horizon: Minute,
+  may_call: Bool,
+) -> Stay? {
+  person = team.person(id)
+  expires = now + team.policy.reply_timeout
+  shift = person.rota.latest_shift(horizon)
+  start = max(now, shift.start)
+  if objection(team, id, workload, records, start, expires) is none {
+    return Stay {
+      approach: if start > now { :asked_ahead } else { :on_shift },
+      start,
+      end: shift.end,
+    }
+  }
+
+  if not may_call or person.presence(now) is not :on_call { return none }
+  if objection(team, id, workload, records, now, expires, is_call_out: true) is not none {
+    return none
+  }
+
+  Stay { approach: :called_out, start: now, end: person.stays_until(now, is_call_out: true) }
+}
+
+// What this node knows of someone who's on shift or on call, or soon will be.
 type Candidate { workload: Workload = Map(), topics: Set<Topic> = Set() }
 
 fn Candidate.take_on(edit self, records: [Record]) {
@@ -118,8 +160,8 @@ fn Candidate.take_on(edit self, records: [Record]) {
 fn Search.candidates(self, team: Team, ledger: Ledger, now: Minute) -> Map<PersonId, Candidate> {
   var candidates = Map<PersonId, Candidate>()
   for id in team.everyone() {
-    shift = team.person(id).rota.latest_shift(now + team.policy.ask_ahead)
-    if shift.end > now { candidates[id] = Candidate {} }
+    stint = team.person(id).latest_stint(now + team.policy.ask_ahead)
+    if stint.end > now { candidates[id] = Candidate {} }
   }
 
   for id in ledger.open {
@@ -137,7 +179,7 @@ fn Search.candidates(self, team: Team, ledger: Ledger, now: Minute) -> Map<Perso
 // The lowest rank is offered the bundle. Earlier fields matter more.
 data Rank {
   turn: (Int, Minute),
-  is_asked_ahead: Bool,
+  approach: Int,
   is_region_silent: Bool,  // Their node may be down.
   holds_nothing_related: Bool,
   leaves_sooner: Int,
@@ -146,14 +188,7 @@ data Rank {
 
 Rank is Ordered
 
-fn rank(
-  id: PersonId,
-  candidate: Candidate,
-  stay: Span,
-  topic: Topic,
-  contacts: Contacts,
-  now: Minute,
-) -> Rank {
+fn rank(id: PersonId, candidate: Candidate, stay: Stay, topic: Topic, contacts: Contacts) -> Rank {
   Rank {
     // Fresh notes go to whoever was reading the old ones. Nobody who let an offer go has another
     // until everyone else has had one.
@@ -162,7 +197,7 @@ fn rank(
       none => (1, 0)
       some(:silent(at) | :refused(at)) => (2, at)
     },
-    is_asked_ahead: stay.start > now,
+    approach: Int(stay.approach),
     is_region_silent: contacts.any(
       (other, contact) => other.region == id.region and contact is :silent(_)
     ),

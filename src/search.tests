@@ -1,5 +1,7 @@
 import ./calendar { Duty, rota_for }
-import ./fixtures { acceptance_of, aiko, bo, cleo, dev, incident, ledger_of, offer_of, small_team }
+import ./fixtures {
+  acceptance_of, aiko, bo, cleo, dev, incident, ledger_of, offer_of, put_on_call, small_team,
+}
 import ./record { Incident }
 
 // Does a minute's work, and returns who was offered which incidents.
@@ -148,4 +150,64 @@ test "a standing yes keeps its room, and its giver is the first to see fresh not
   expect ledger.update(0, 470, :noted("more"))
   expect search.withdraw_standing(ledger, [], 470).map(lapsed => lapsed.1) == [:notes_changed]
   expect search.step(ledger, 470, team: with_bo_working([(480, 960)]))[0] == (bo, [0])
+}
+
+// Aiko's incident was escalated at 470. Only Bo has its skill, and he's on call until his shift.
+fn call_out_desk(bo_starts: Minute = 1200) -> (Team, Ledger) {
+  var team = with_bo_working([(bo_starts, bo_starts + 200)])
+  var ledger = ledger_of(0, [incident(0, "pay")])
+  for id in [cleo, dev] { team.regions[id.region].people[id.seat].skills = [] }
+  put_on_call(edit team, bo, "00:00-24:00")
+  expect ledger.update(0, 470, :escalated)
+  (team, ledger)
+}
+
+// Returns when a fresh search's offer starts, and whether it's a call-out.
+fn terms(team: Team, ledger: Ledger, now: Minute) -> (Minute, Bool)? {
+  var search = Search()
+  search.make_offers(team, ledger, [], now).first().map(offer => (offer.starts, offer.is_call_out))
+}
+
+test "a call-out needs all of the group escalated, for the holder's latest shift" {
+  (team, escalated) = call_out_desk()
+  expect terms(team, escalated, 470) == (470, true)
+  expect terms(team, ledger_of(0, [incident(0)]), 500) is none
+  expect terms(team, escalated, 1440 + 470) is none
+
+  var ledger = escalated
+  ledger.learn(Record(incident(1, "pay")))
+  expect terms(team, ledger, 470) is none
+}
+
+test "a call-out needs the holder's next shift or spell to be min_stay away" {
+  (drawn, ledger) = call_out_desk(bo_starts: 100)
+  expect terms(drawn, ledger, 1320) == (1320, true) and terms(drawn, ledger, 1321) is none
+
+  var team = drawn
+  put_on_call(edit team, aiko, "10:00-10:01")
+  expect terms(team, ledger, 480) == (480, true) and terms(team, ledger, 481) is none
+}
+
+test "whoever can be asked ahead is asked that way" {
+  (starts, expected) = each((480, (480, false)), (481, (470, true)))
+  (team, ledger) = call_out_desk(starts)
+  expect terms(team, ledger, 470) == expected
+}
+
+test "someone whose shift alone is too short to be asked ahead may be called out" {
+  (drawn, ledger) = call_out_desk(480)
+  var team = drawn
+  team.policy.reply_timeout = 5
+  team.policy.min_stay = 201
+  expect terms(team, ledger, 470) == (470, true)
+}
+
+test "someone on shift is asked first, then ahead, then on call, and everyone has a turn" {
+  (drawn, ledger) = call_out_desk()
+  var team = drawn, search = Search()
+  team.policy.reply_timeout = 2
+  for id in [cleo, dev] { team.regions[id.region].people[id.seat].skills = ["db"] }
+  team.regions[1].people[1].rota = rota_for([Duty { first_day: 0, start: 480, length: 480 }], 0)
+  asked = List.filled_by(4, turn => search.step(ledger, 470 + 2 * turn, team: team)[0].0)
+  expect asked == [dev, cleo, bo, dev]
 }

@@ -45,6 +45,14 @@ pub fn Person.stint_before(self, stint: Stint) -> Stint? {
   if stint.end - stint.start > week { none } else { @latest_stint(stint.start - 1) }
 }
 
+// Returns when someone who takes work on in this minute goes home. Only a call-out counts a spell,
+// and then with any shift that follows it at once.
+pub fn Person.stays_until(self, now: Minute, is_call_out: Bool) -> Minute {
+  if not is_call_out { return @rota.latest_shift(now).end }
+  stint = @latest_stint(now)
+  if stint.runs_into_shift { @rota.latest_shift(stint.end).end } else { stint.end }
+}
+
 pub fn Person.presence(self, now: Minute) -> Presence {
   stint = @latest_stint(now)
   if stint.end <= now { :off_shift } else if stint.is_spell { :on_call } else { :on_shift }
