@@ -1,6 +1,7 @@
 import cli
 import io
 import system
+import ./cover
 import ./diary
 import ./minutes { Time }
 import ./report
@@ -19,6 +20,7 @@ type Command =
   | timeline(scenario: cli.File)  // show who was responsible for each incident at every minute
   | who(scenario: cli.File, time: Time)  // show who was responsible at a time in UTC
   | log(scenario: cli.File)  // show every offer, answer, note and escalation
+  | cover(scenario: cli.File)  // show who held incidents outside their shift, and for how long
 
 Options is cli.Cli { command as "COMMAND" }
 
@@ -37,6 +39,10 @@ fn output_of(options: Options) -> Text {
       report.holders_at(run.scenario.team, timeline.all_of(run), time.minute)
     }
     :log(file) => diary.text_of(simulation.run(load(file), options.seed))
+    :cover(file) => {
+      run = simulation.run(load(file), options.seed)
+      report.cover_table(run.scenario.team, cover.loads(run, timeline.all_of(run)))
+    }
   }
 }
 

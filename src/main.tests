@@ -457,3 +457,37 @@ test "another node pages as a spell ends, but only the keeper's escalation calls
     expect run_command("timeline day") == CommandResult { stdout: shown }
   })
 }
+
+test "cover counts a group's call-out once, and each minute once" with scenarios {
+  shown = """
+    Person       Call-outs  On call  Off shift
+    Al (Tokyo)   0          0m       1h15m
+    Bo (Lisbon)  1          1h04m    0m
+    Cy (Denver)  1          3h00m    0m
+
+    """
+  with_tool(() => {
+    write_group_and_key()
+    expect run_command("cover day") == CommandResult { stdout: shown }
+  })
+}
+
+test "cover says so if every incident stayed within a shift" with scenarios {
+  with_tool(() => {
+    write_day("18:00", [vpn])
+    expect run_command("cover day")
+      == CommandResult { stdout: "Nobody held an incident outside their shift.\n" }
+  })
+}
+
+test "cover has the seed and the failures of timeline" with scenarios {
+  with_tool(() => {
+    expect run_command("cover monday --seed 2").stdout != run_command("cover monday").stdout
+    expect run_command("cover x") == run_command("timeline x")
+    write_sunday_night("Sun 11pm-7am")
+    expect run_command("cover day") == CommandResult {
+      exit_code: 1,
+      stderr: "handover: Cy: an entry of on_call must look like Mon-Fri 09:00-17:00\n",
+    }
+  })
+}

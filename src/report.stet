@@ -1,5 +1,6 @@
 // Timelines as text.
 import unicode
+import ./cover { Load }
 import ./escalation { Page }
 import ./minutes { Minute, day, format, format_length }
 import ./record { Record }
@@ -34,6 +35,21 @@ fn holder_row(team: Team, timeline: Timeline, minute: Minute) -> List<Text>? {
     clock(record, timeline.response, minute),
     hindrances(stretch).join("; "),
   ]
+}
+
+pub fn cover_table(team: Team, loads: [Load]) -> Text {
+  if loads.is_empty() { return "Nobody held an incident outside their shift.\n" }
+  var rows: List<List<Text>> = [["Person", "Call-outs", "On call", "Off shift"]]
+  for load in loads {
+    rows.push([
+      person(team, load.person),
+      "{load.call_outs}",
+      format_length(load.on_call),
+      format_length(load.off_shift),
+    ])
+  }
+
+  unicode.format_table(rows, [])
 }
 
 fn section(team: Team, timeline: Timeline) -> Text {
