@@ -2,6 +2,7 @@ import ./calendar { Duty, rota_for }
 import ./fixtures { aiko, bo, calm_morning, cleo, dev, incident, put_on_call }
 import ./record { Incident }
 import ./scenario { Story }
+import ./storms { storm }
 
 // Only Bo can take Aiko's incidents, and he's on call until his shift starts.
 fn loads_with(incidents: [Incident], bo_starts: Minute) -> List<Load> {
@@ -32,4 +33,42 @@ test "a handover is a call-out only if it's written before the successor's shift
 test "an incident that opens in a spell is time on call, but no call-out" {
   expect loads_with([Incident { ..incident(0), first_holder: bo, skills: ["cobol"] }], 600)
     == [Load { person: bo, call_outs: 0, on_call: 540, off_shift: 0 }]
+}
+
+test "in a storm, the loads are what an onlooker counts from the records and a calendar" {
+  set_time_limit(120s)
+  seed = each(0..40)
+  drawn = storm(seed, has_on_call: true)
+  run = simulation.run(drawn.scenario, seed)
+  records = run.scenario.stories.map(story => run.record(story.incident.id))
+  var expected = List<Load>()
+  for person, calendar in drawn.calendars {
+    var load = Load { person, call_outs: 0, on_call: 0, off_shift: 0 }
+    for minute in run.scenario.span.start..run.now {
+      if not records.any(record => record.holder_at(minute) == person) { continue }
+      match calendar.presence(minute) {
+        :on_shift => {}
+        :on_call => load.on_call += 1
+        :off_shift => load.off_shift += 1
+      }
+    }
+
+    // One handover's entries have the same minute, giver and group.
+    var handovers = Set<(Minute, PersonId, Text)>()
+    for record in records {
+      for index, entry in record.entries {
+        if entry.act is :handed_over(_)
+            and entry.holder == person
+            and calendar.presence(entry.at) is :on_call {
+          topic = record.incident.group else record.incident.name
+          handovers.add((entry.at, record.entries[index - 1].holder, topic))
+        }
+      }
+    }
+
+    load.call_outs = handovers.size
+    if load.call_outs + load.on_call + load.off_shift > 0 { expected.push(load) }
+  }
+
+  expect loads(run, timeline.all_of(run)) == expected
 }

@@ -1,12 +1,13 @@
 // Audits whole runs against the rules in NOTES.md. It looks at what happened, and uses none of the
 // nodes' own checks, nor their rotas.
+import ./calendar { Calendar }
 import ./escalation { Page }
-import ./minutes { Minute, Span }
+import ./minutes { Minute }
 import ./offer { Offer }
 import ./record { Entry, IncidentId, Record }
 import ./simulation { Simulation }
 import ./storms { Calendars, Storm, ambush, blackout, fair_weather, storm }
-import ./team { PersonId, Policy, RegionId, Team }
+import ./team { PersonId, Policy, Presence, RegionId, Stint, Team }
 
 fn Simulation.all_records(self) -> List<Record> {
   @scenario.stories.map(story => @record(story.incident.id))
@@ -62,29 +63,61 @@ fn early_yes(run: Simulation, id: IncidentId, now: Minute) -> Offer? {
   if is_lost or is_withdrawn { none } else { offer }
 }
 
+// The first minute in which a page can be about this stint's end.
+fn first_page_for(policy: Policy, stint: Stint) -> Minute {
+  if stint.is_spell and stint.end - stint.start > policy.escalation_lead {
+    stint.end - policy.escalation_lead
+  } else {
+    stint.start
+  }
+}
+
+// Returns the stint whose end calls for a page by now. Until a spell's own does, that's the shift
+// that it followed at once.
+fn near_its_end(policy: Policy, calendar: Calendar, now: Minute) -> Stint? {
+  stint = try calendar.stint_at(now)
+  if now >= stint.end - policy.escalation_lead and not stint.runs_into_shift { return stint }
+  if calendar.presence(stint.start - 1) is :on_shift {
+    calendar.stint_at(stint.start - 1)
+  } else {
+    none
+  }
+}
+
+fn taken_at(record: Record) -> Minute {
+  record.entries.last_where(entry => entry.act is :opened | :handed_over(_))?.at
+    else panic("a record begins with its opening")
+}
+
 fn check_escalation(run: Simulation, calendars: Calendars, record: Record, now: Minute) {
   holder = record.holder_at(now) else return
-  shift = calendars[holder].shift_at(now) else return
-  if now < shift.end - run.scenario.team.policy.escalation_lead { return }
+  policy = run.scenario.team.policy
+  stint = near_its_end(policy, calendars[holder], now) else return
+  if calendars[holder].stint_at(taken_at(record)) is some(first) and first.start > stint.start {
+    return
+  }
+
   if run.scenario.is_down(holder.region, now) { return }
-  if now < shift.end and early_yes(run, record.id(), now) is not none { return }
+  if now < stint.end and early_yes(run, record.id(), now) is not none { return }
 
   expect run.log.any(logged => {
-    logged.at >= shift.start
+    logged.at >= first_page_for(policy, stint)
       and logged.event is :paged(page)
       and page.incident == record.id()
       and page.holder == holder
   })
 }
 
-// Returns the last shift that was over by `cutoff`, if its holder had the incident before their
-// next.
-fn last_left(calendars: Calendars, record: Record, cutoff: Minute) -> Span? {
+// Returns the last shift, or spell with no shift to follow, that was over by `cutoff`, if its
+// holder had the incident before their next.
+fn last_left(calendars: Calendars, record: Record, cutoff: Minute) -> Stint? {
   calendar = calendars[record.holder()]
-  latest = try calendar.shift_at(cutoff)
-  shift = if latest.end <= cutoff { latest } else { try calendar.shift_at(latest.start - 1) }
-  taken = try record.entries.last_where(entry => entry.act is :opened | :handed_over(_))
-  if (try calendar.shift_at(taken.at)).start <= shift.start { shift } else { none }
+  var stint = try calendar.stint_at(cutoff)
+  while stint.end > cutoff or stint.runs_into_shift {
+    stint = try calendar.stint_at(stint.start - 1)
+  }
+
+  if (try calendar.stint_at(taken_at(record))).start <= stint.start { stint } else { none }
 }
 
 // A break is paged once every node has had its turn, and one that has the whole record has been up
@@ -94,12 +127,13 @@ fn check_breaks(run: Simulation, calendars: Calendars, record: Record, now: Minu
   regions = List.filled_by(run.scenario.team.regions.size, region => region)
   cutoff = now - regions.size * patience
   if not record.is_open() or cutoff < record.incident.opened { return }
-  shift = last_left(calendars, record, cutoff) else return
+  stint = last_left(calendars, record, cutoff) else return
+  from = first_page_for(run.scenario.team.policy, stint)
   is_paged = run.log.any(logged => {
     logged.event is :paged(page)
       and page.incident == record.id()
       and page.holder == record.holder()
-      and logged.at >= if page.cause is :no_successor { shift.start } else { shift.end }
+      and logged.at >= if page.cause is :no_successor { from } else { stint.end }
   })
 
   expect is_paged or not regions.any(region => {
@@ -125,10 +159,15 @@ fn check_page(run: Simulation, calendars: Calendars, sender: RegionId, page: Pag
     return
   }
 
-  shift = calendars[page.holder].shift_at(now) else panic("they never sign off")
-  expect shift.end - now <= run.scenario.team.policy.escalation_lead
+  policy = run.scenario.team.policy
+  stint =
+    near_its_end(policy, calendars[page.holder], now) else panic("nothing of theirs is ending")
+  if page.cause is :no_successor and calendars[page.holder].stint_at(now) != stint {
+    expect taken_at(run.node(sender).ledger.records[page.incident]) < stint.end
+  }
+
   senders = run.log
-    .filter(logged => logged.at >= shift.start and logged.event == :paged(page))
+    .filter(logged => logged.at >= first_page_for(policy, stint) and logged.event == :paged(page))
     .map(logged => logged.region)
   expect Set.of(senders).size == senders.size
 }
@@ -142,18 +181,37 @@ fn check_turn(run: Simulation, calendars: Calendars, sender: RegionId, page: Pag
   expect own.is_open() and own.holder() == page.holder
   expect now >= own.incident.opened + patience + wait
 
-  shift = last_left(calendars, own, now - wait) else panic("it sat through no break")
+  stint = last_left(calendars, own, now - wait) else panic("it sat through no break")
+  from = first_page_for(run.scenario.team.policy, stint)
   expect not own.entries.any(entry => {
-    entry.act is :updated(:escalated) and entry.holder == page.holder and entry.at >= shift.start
+    entry.act is :updated(:escalated) and entry.holder == page.holder and entry.at >= from
   })
 
   sent = run.log.filter(logged => logged.region == sender and logged.event == :paged(page))
-  expect sent.count(logged => logged.at >= shift.end + wait) == 1
+  expect sent.count(logged => logged.at >= stint.end + wait) == 1
 }
 
-fn check_offer(policy: Policy, calendars: Calendars, offer: Offer, now: Minute) {
-  own = calendars[offer.from].shift_at(now) else panic("they never sign off")
-  expect own.end - now <= policy.handover_lead
+fn is_back_within(calendar: Calendar, now: Minute, length: Int) -> Bool {
+  List.filled_by(length - 1, later => now + 1 + later).any(at => calendar.stint_at(at)?.start == at)
+}
+
+fn check_offer(run: Simulation, calendars: Calendars, offer: Offer, now: Minute) {
+  policy = run.scenario.team.policy
+  own = calendars[offer.from].stint_at(now) else panic("they never sign off")
+  expect own.is_spell or own.end - now <= policy.handover_lead
+  expect offer.to != offer.from
+  expect calendars[offer.to].presence(offer.starts)
+    == if offer.is_call_out { Presence.on_call } else { Presence.on_shift }
+  if offer.is_call_out {
+    expect offer.starts == now and not is_back_within(calendars[offer.from], now, policy.min_stay)
+    for record in offer.records {
+      page = Page { incident: record.id(), holder: offer.from, cause: :no_successor }
+      expect run.log.any(
+        logged => logged.at >= first_page_for(policy, own) and logged.event == :paged(page)
+      )
+    }
+  }
+
   expect offer.expires == now + policy.reply_timeout
   if offer.starts != now {
     expect calendars[offer.to].shift_at(offer.starts)?.start == offer.starts
@@ -184,11 +242,19 @@ fn check_handover(run: Simulation, calendars: Calendars, record: Record, index: 
 
   successor = run.scenario.team.person(entry.holder)
   expect record.incident.skills.all(skill => successor.skills.has(skill))
-  if calendars[entry.holder].shift_at(entry.at) is some(shift) {
-    expect shift.end - entry.at >= run.scenario.team.policy.min_stay
+  giver = record.entries[index - 1].holder
+  calendar = calendars[entry.holder]
+  var there_from = entry.at
+  if calendar.stint_at(entry.at) is some(spell) and calendar.presence(entry.at) is :on_call {
+    tenure = record.entries[..index].split_where(each => each.act is :handed_over(_)).last()
+    expect tenure is some(entries) and entries.any(each => each.act is :updated(:escalated))
+    if spell.runs_into_shift { there_from = spell.end }
   }
 
-  giver = record.entries[index - 1].holder
+  if calendar.stint_at(there_from) is some(stint) {
+    expect stint.end - entry.at >= run.scenario.team.policy.min_stay
+  }
+
   for other in run.all_records() {
     if record.incident.group is some(group) and other.incident.group == group {
       expect other.holder_at(entry.at) != giver
@@ -236,7 +302,7 @@ fn audit(drawn: Storm, seed: Int) -> Simulation {
     run.step()
     for logged in run.log[logged_before..] {
       match logged.event {
-        :offered(offer) => check_offer(scenario.team.policy, calendars, offer, now)
+        :offered(offer) => check_offer(run, calendars, offer, now)
         :accepted(offer) => note_yes(edit yeses, offer, now)
         :paged(page) => check_page(run, calendars, logged.region, page, now)
         else => {}
@@ -322,10 +388,32 @@ test "the rules hold when shifts are back to back" {
   _ = audit(each(ambush(seed, is_relay: true), blackout(seed, is_relay: true)), seed)
 }
 
+test "the rules hold when people are on call" {
+  set_time_limit(120s)
+  var call_outs = 0
+  for seed in 500..560 {
+    run = audit(storm(seed, is_relay: seed % 3 == 0, has_on_call: true), seed)
+    call_outs += run.log.count(logged => logged.event is :handed_over(offer) and offer.is_call_out)
+  }
+
+  expect call_outs > 60
+}
+
+test "the rules hold when people are on call, and nodes are cut off or down" {
+  set_time_limit(120s)
+  seed = each(560..630)
+  is_relay = seed % 3 == 0
+  _ = audit(
+    if each(false, true) { ambush(seed, is_relay, true) } else { blackout(seed, is_relay, true) },
+    seed,
+  )
+}
+
 test "in fair weather, only a keeper pages, and nothing waits long while a colleague could take it" {
   set_time_limit(120s)
   seed = each(0..60)
-  Storm { scenario, calendars } = fair_weather(seed, is_relay: each(false, true))
+  Storm { scenario, calendars } =
+    fair_weather(seed, is_relay: each(false, true), has_on_call: each(false, true))
   var run = Simulation(scenario, seed), waited = List.filled(scenario.stories.size, 0)
   while not run.is_over() {
     now = run.now
@@ -351,8 +439,10 @@ fn could_move(
   now: Minute,
 ) -> Bool {
   policy = team.policy
-  own_shift = calendars[record.holder()].shift_at(now) else return false
-  if own_shift.end - now > policy.handover_lead { return false }
+  own = calendars[record.holder()].stint_at(now) else return false
+  if own.end - now > policy.handover_lead and not own.is_spell { return false }
+  may_call = own.end - now <= policy.escalation_lead
+    and not is_back_within(calendars[record.holder()], now, policy.min_stay)
 
   group = record.incident.group
   needed = record.incident.skills
@@ -361,12 +451,19 @@ fn could_move(
       .filter(other => group is not none and other.incident.group == group)
       .flat_map(other => other.incident.skills)
   calendars.any((id, calendar) => {
-    is_around = [now, now + policy.ask_ahead, own_shift.end].any(minute => {
+    is_around = [now, now + policy.ask_ahead, own.end].any(minute => {
       shift = calendar.shift_at(minute) else return true
-      may_be_asked = shift.start <= now or shift.start <= min(now + policy.ask_ahead, own_shift.end)
+      may_be_asked = shift.start <= now or shift.start <= min(now + policy.ask_ahead, own.end)
       may_be_asked and shift.end >= max(now + policy.reply_timeout, shift.start) + policy.min_stay
     })
 
-    is_around and needed.all(skill => team.person(id).skills.has(skill))
+    is_on_call = may_call
+      and calendar.presence(now) is :on_call
+      and calendar.stint_at(now) is some(spell)
+      and calendar.stint_at(if spell.runs_into_shift { spell.end } else { now }) is some(last)
+      and last.end >= now + policy.reply_timeout + policy.min_stay
+    id != record.holder()
+      and (is_around or is_on_call)
+      and needed.all(skill => team.person(id).skills.has(skill))
   })
 }

@@ -14,11 +14,12 @@ pub type Calendars = Map<PersonId, Calendar>
 
 // A storm starts at any time of the week. Every outage and fault is over some hours before it ends.
 // In a relay, most shifts start just as a colleague's ends.
-pub fn storm(seed: Int, is_relay: Bool = false) -> Storm {
+pub fn storm(seed: Int, is_relay: Bool = false, has_on_call: Bool = false) -> Storm {
   var rng = random.new(seed), calendars: Calendars = Map()
   start = rng.between(-week, week)
   var team = draw_team(edit rng, edit calendars)
   if is_relay { line_up(edit rng, edit team, edit calendars) }
+  if has_on_call { draw_on_call(edit rng, edit team, edit calendars, start) }
   regions = team.regions.size
   scenario = Scenario {
     span: Span { start, end: start + day + 600 },
@@ -42,8 +43,8 @@ pub fn storm(seed: Int, is_relay: Bool = false) -> Storm {
 
 // The same storm, in which a node is also cut off for hours, just as it accepts or hands over.
 // Chance alone seldom hits that minute.
-pub fn ambush(seed: Int, is_relay: Bool = false) -> Storm {
-  var drawn = storm(seed, is_relay), rng = random.stream(seed, 1)
+pub fn ambush(seed: Int, is_relay: Bool = false, has_on_call: Bool = false) -> Storm {
+  var drawn = storm(seed, is_relay, has_on_call), rng = random.stream(seed, 1)
   calm_from = drawn.scenario.span.start + day + 240
   targets = simulation.run(drawn.scenario, seed).log
     .filter(logged => logged.event is :accepted(_) | :handed_over(_))
@@ -58,13 +59,14 @@ pub fn ambush(seed: Int, is_relay: Bool = false) -> Storm {
   drawn
 }
 
-// The same storm, in which most nodes go down just before an escalation or a handover. Some stay
-// down for longer than the holder is off.
-pub fn blackout(seed: Int, is_relay: Bool = false) -> Storm {
-  var drawn = storm(seed, is_relay), rng = random.stream(seed, 2)
+// The same storm, in which most nodes go down just before a handover, or a page if people are on
+// call. Some stay down for longer than the holder is off.
+pub fn blackout(seed: Int, is_relay: Bool = false, has_on_call: Bool = false) -> Storm {
+  var drawn = storm(seed, is_relay, has_on_call), rng = random.stream(seed, 2)
   calm_from = drawn.scenario.span.start + day + 240
-  targets = simulation.run(drawn.scenario, seed).log
-    .filter(logged => logged.event is :updated(_, _, :escalated) | :handed_over(_))
+  targets = simulation.run(drawn.scenario, seed).log.filter(
+    logged => logged.event is :handed_over(_) or (has_on_call and logged.event is :paged(_))
+  )
   target = rng.choice(targets) else return drawn
   for region in 0..drawn.scenario.team.regions.size {
     if region != target.region and rng.chance(0.2) { continue }
@@ -77,8 +79,8 @@ pub fn blackout(seed: Int, is_relay: Bool = false) -> Storm {
 }
 
 // The same team and incidents, with nothing but shifts and skills in the way of a handover.
-pub fn fair_weather(seed: Int, is_relay: Bool = false) -> Storm {
-  var drawn = storm(seed, is_relay)
+pub fn fair_weather(seed: Int, is_relay: Bool = false, has_on_call: Bool = false) -> Storm {
+  var drawn = storm(seed, is_relay, has_on_call)
   edit scenario = drawn.scenario
   scenario = Scenario { ..scenario, quality: Quality {}, faults: [], outages: [] }
   for id, edit habits in scenario.habits {
@@ -134,6 +136,26 @@ fn line_up(edit rng: Rng, edit team: Team, edit calendars: Calendars) {
   }
 
   team.policy.ask_ahead = if rng.chance(0.1) { week } else { rng.below(60) }
+}
+
+// Puts most people on call: always, right after a shift, right before one, or at any time.
+fn draw_on_call(edit rng: Rng, edit team: Team, edit calendars: Calendars, run_start: Minute) {
+  for id in team.everyone() {
+    shift = calendars[id].shift_at(run_start + day) else continue
+    if rng.chance(0.2) { continue }
+    hours = List.filled_by(rng.between(1, 2), _ => {
+      length = if rng.chance(0.7) { rng.between(120, 600) } else { draw_length(edit rng, 120) }
+      match rng.below(6) {
+        0 => Duty { first_day: 0, start: shift.end.floor_mod(day), length: day - 1 }
+        1..=2 => Duty { first_day: 0, start: shift.end.floor_mod(day), length }
+        3 => Duty { first_day: 0, start: (shift.start - length).floor_mod(day), length }
+        else => draw_duty(edit rng)
+      }
+    })
+
+    calendars[id].put_on_call(hours, 0)
+    team.regions[id.region].people[id.seat].on_call = rota_for(hours, 0)
+  }
 }
 
 // Half of the gaps between the timings are narrow, since that's where the rules meet.

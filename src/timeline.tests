@@ -58,7 +58,7 @@ test "each open minute is in exactly one stretch, which names the record's holde
 test "each minute's remarks are what an onlooker saw in that minute" {
   set_time_limit(120s)
   seed = each(0..40)
-  drawn = ambush(seed)
+  drawn = ambush(seed, has_on_call: each(false, true))
   var run = Simulation(drawn.scenario, seed), seen = List<(IncidentId, Minute, Hindrances)>()
   while not run.is_over() {
     now = run.now
