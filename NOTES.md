@@ -105,7 +105,9 @@
 - Whoever can be asked ahead is asked that way. If that shift alone is too short, they can't be, and
   may be called out.
 - All through a holder's spell, the keeper offers their incidents to colleagues who are on shift or can
-  be asked ahead, with the spell's end standing for the shift's.
+  be asked ahead, with the spell's end standing for the shift's. Someone is asked for the first of
+  their shifts that's long enough. A group still waits for a doubtful handover, so it isn't offered
+  while its holder has a standing yes to a related incident.
 - A spell's end counts as a shift's end for every kind of page, unless the holder's shift starts then.
   Opening or taking an incident in a spell is in itself no cause for a page.
 - A shift's end is escalated even if a spell follows at once. If that's done late, it counts for the

@@ -195,6 +195,22 @@ fn is_back_within(calendar: Calendar, now: Minute, length: Int) -> Bool {
   List.filled_by(length - 1, later => now + 1 + later).any(at => calendar.stint_at(at)?.start == at)
 }
 
+// Returns the first minute from which someone could take over on shift, if they may be asked now.
+fn first_chance(policy: Policy, calendar: Calendar, now: Minute, holder_leaves: Minute) -> Minute? {
+  var shift =
+    calendar.shift_at(max(now, min(now + policy.ask_ahead, holder_leaves))) else return now
+  var first: Minute? = none
+  while shift.end > now {
+    if shift.end >= max(now + policy.reply_timeout, shift.start) + policy.min_stay {
+      first = max(now, shift.start)
+    }
+
+    shift = calendar.shift_at(shift.start - 1) else panic("they sign off")
+  }
+
+  first
+}
+
 fn check_offer(run: Simulation, calendars: Calendars, offer: Offer, now: Minute) {
   policy = run.scenario.team.policy
   own = calendars[offer.from].stint_at(now) else panic("they never sign off")
@@ -202,6 +218,8 @@ fn check_offer(run: Simulation, calendars: Calendars, offer: Offer, now: Minute)
   expect offer.to != offer.from
   expect calendars[offer.to].presence(offer.starts)
     == if offer.is_call_out { Presence.on_call } else { Presence.on_shift }
+  expect first_chance(policy, calendars[offer.to], now, own.end)
+    == if offer.is_call_out { none } else { offer.starts }
   if offer.is_call_out {
     expect offer.starts == now and not is_back_within(calendars[offer.from], now, policy.min_stay)
     for record in offer.records {
@@ -423,12 +441,22 @@ test "in fair weather, only a keeper pages, and nothing waits long while a colle
       edit wait = waited[record.id()]
       is_waiting = could_move(scenario.team, calendars, open, record, now)
         and early_yes(run, record.id(), now) is none
+        and not (calendars[record.holder()].presence(now) is :on_call
+          and awaits_related(run, open, record, now))
       wait = if is_waiting { wait + 1 } else { 0 }
       expect wait <= 10
     }
   }
 
   expect not run.log.any(logged => logged.event is :paged(page) and page.cause is not :no_successor)
+}
+
+// Its holder has a standing yes to a related incident, and their group waits for that.
+fn awaits_related(run: Simulation, open: [Record], record: Record, now: Minute) -> Bool {
+  open.any(other => {
+    other.incident.is_related_to(record.incident)
+      and early_yes(run, other.id(), now)?.to == record.holder()
+  })
 }
 
 fn could_move(
@@ -451,12 +479,7 @@ fn could_move(
       .filter(other => group is not none and other.incident.group == group)
       .flat_map(other => other.incident.skills)
   calendars.any((id, calendar) => {
-    is_around = [now, now + policy.ask_ahead, own.end].any(minute => {
-      shift = calendar.shift_at(minute) else return true
-      may_be_asked = shift.start <= now or shift.start <= min(now + policy.ask_ahead, own.end)
-      may_be_asked and shift.end >= max(now + policy.reply_timeout, shift.start) + policy.min_stay
-    })
-
+    is_around = first_chance(policy, calendar, now, own.end) is not none
     is_on_call = may_call
       and calendar.presence(now) is :on_call
       and calendar.stint_at(now) is some(spell)

@@ -5,10 +5,11 @@
 import ./escalation { may_call_out }
 import ./inbox { Acceptance }
 import ./ledger { Lapse, Ledger }
-import ./minutes { Minute }
+import ./minutes { Minute, Span }
 import ./offer { Offer, OfferId, Workload, add_to, may_be_incomplete, objection }
 import ./record { IncidentId, Record }
-import ./team { PersonId, Team }
+import ./rota { Rota }
+import ./team { PersonId, Policy, Team }
 
 // Names the incidents that move together, which are all that one person holds of a group.
 data Bundle { holder: PersonId, topic: Topic }
@@ -67,7 +68,7 @@ pub fn Search.make_offers(
     if may_be_incomplete(records, bundle.holder, awaited) { continue }
     edit contacts = @contacts.get_or_insert(bundle, Map())
 
-    // A successor's shift has started by this minute. Any before that one ends too soon.
+    // Unless they're called out, a successor's shift has started by this minute.
     horizon = now + team.minutes_left(bundle.holder, now).clamp(0, team.policy.ask_ahead)
     may_call = records.all(record => may_call_out(team, record, now))
     fit = candidates.filter_map((id, candidate) => {
@@ -131,9 +132,9 @@ fn stay_of(
 ) -> Stay? {
   person = team.person(id)
   expires = now + team.policy.reply_timeout
-  shift = person.rota.latest_shift(horizon)
-  start = max(now, shift.start)
-  if objection(team, id, workload, records, start, expires) is none {
+  if first_long_shift(person.rota, team.policy, now, horizon) is some(shift) {
+    start = max(now, shift.start)
+    if objection(team, id, workload, records, start, expires) is not none { return none }
     return Stay {
       approach: if start > now { :asked_ahead } else { :on_shift },
       start,
@@ -147,6 +148,18 @@ fn stay_of(
   }
 
   Stay { approach: :called_out, start: now, end: person.stays_until(now, is_call_out: true) }
+}
+
+// From a spell, the horizon may be far enough off for several of someone's shifts to begin.
+fn first_long_shift(rota: Rota, policy: Policy, now: Minute, horizon: Minute) -> Span? {
+  var shift = rota.latest_shift(now)
+  while shift.end < max(shift.start, now + policy.reply_timeout) + policy.min_stay {
+    next = rota.next_start(max(now, shift.end))
+    if next > horizon { return none }
+    shift = rota.latest_shift(next)
+  }
+
+  shift
 }
 
 // What this node knows of someone who's on shift or on call, or soon will be.

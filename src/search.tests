@@ -211,3 +211,16 @@ test "someone on shift is asked first, then ahead, then on call, and everyone ha
   asked = List.filled_by(4, turn => search.step(ledger, 470 + 2 * turn, team: team)[0].0)
   expect asked == [dev, cleo, bo, dev]
 }
+
+test "from a spell, someone is asked for the first of their shifts that's long enough" {
+  (shifts, starts): (List<(Minute, Minute)>, Minute) = each(
+    ([(400, 700), (800, 1000)], 500),
+    ([(400, 700), (800, 810)], 500),
+    ([(400, 600), (650, 660), (700, 820), (900, 1100)], 700),
+  )
+
+  var team = with_bo_working(shifts, ask_ahead: 600)
+  for id in [cleo, dev] { team.regions[id.region].people[id.seat].skills = [] }
+  put_on_call(edit team, aiko, "08:00-20:00")
+  expect terms(team, ledger_of(0, [incident(0)]), 500) == (starts, false)
+}

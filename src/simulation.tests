@@ -462,3 +462,13 @@ test "a holder isn't asked ahead for their own shift, and the search stops once 
   expect run(scenario, 1).log.filter(logged => logged.event is :offered(_)).map(logged => logged.at)
     == [1440 + 420]
 }
+
+test "a holder on call who has said yes to a related incident keeps their own until it comes" {
+  // Bo is on call until 480, and has a yes standing for Aiko's from 455. Cleo and Dev could take
+  // his.
+  var scenario = back_to_back()
+  put_on_call(edit scenario.team, bo, "06:00-08:00")
+  his_own = Incident { ..incident(1, "pay"), skills: [], first_holder: bo, opened: 460 }
+  scenario.stories.push(Story { incident: his_own })
+  expect run(scenario, 1).record(each(0, 1)).holder_at(719) == bo
+}
