@@ -430,8 +430,9 @@ test "the rules hold when people are on call, and nodes are cut off or down" {
 test "in fair weather, only a keeper pages, and nothing waits long while a colleague could take it" {
   set_time_limit(120s)
   seed = each(0..60)
+  has_on_call = each(false, true)
   Storm { scenario, calendars } =
-    fair_weather(seed, is_relay: each(false, true), has_on_call: each(false, true))
+    fair_weather(seed, is_relay: each(false, true), has_on_call: has_on_call)
   var run = Simulation(scenario, seed), waited = List.filled(scenario.stories.size, 0)
   while not run.is_over() {
     now = run.now
@@ -441,8 +442,7 @@ test "in fair weather, only a keeper pages, and nothing waits long while a colle
       edit wait = waited[record.id()]
       is_waiting = could_move(scenario.team, calendars, open, record, now)
         and early_yes(run, record.id(), now) is none
-        and not (calendars[record.holder()].presence(now) is :on_call
-          and awaits_related(run, open, record, now))
+        and not (has_on_call and awaits_related(run, open, record, now))
       wait = if is_waiting { wait + 1 } else { 0 }
       expect wait <= 10
     }
