@@ -2,13 +2,24 @@
 import ./minutes { Minute }
 import ./simulation { Simulation }
 import ./team { PersonId, Presence }
-import ./timeline { Timeline }
+import ./timeline { Stretch, Timeline }
 
 // The lengths are in minutes.
 pub data Load { person: PersonId, call_outs: Int, on_call: Int, off_shift: Int }
 
 // Has a load for each person who held an open incident outside their shift, in the team's order.
 pub fn loads(run: Simulation, all: [Timeline]) -> List<Load> {
+  claim every load in result {
+    load.on_call == minutes_held(all, load.person, :on_call).size
+      and load.off_shift == minutes_held(all, load.person, :off_shift).size
+  }
+
+  claim every person in run.scenario.team.everyone() {
+    result.any(load => load.person == person)
+      == not (minutes_held(all, person, :on_call).is_empty()
+        and minutes_held(all, person, :off_shift).is_empty())
+  }
+
   called = called_out(run)
   run.scenario.team.everyone()
     .map(person => Load {
@@ -30,13 +41,51 @@ fn called_out(run: Simulation) -> List<PersonId> {
 }
 
 fn minutes_held(all: [Timeline], person: PersonId, presence: Presence) -> Set<Minute> {
+  claim every minute: Minute {
+    result.has(minute)
+      == any timeline in all { shows(timeline.stretches, person, presence, minute) }
+  }
+
   var held = Set<Minute>()
-  for timeline in all {
-    for stretch in timeline.stretches {
-      if stretch.holder != person or stretch.hindrances.presence != presence { continue }
-      for minute in stretch.span.start..stretch.span.end { held.add(minute) }
+  for done, timeline in all {
+    invariant every minute: Minute {
+      held.has(minute)
+        == any earlier in all[..done] { shows(earlier.stretches, person, presence, minute) }
     }
+
+    add_minutes(edit held, timeline.stretches, person, presence)
   }
 
   held
+}
+
+fn add_minutes(edit held: Set<Minute>, stretches: [Stretch], person: PersonId, presence: Presence) {
+  claim every minute: Minute {
+    held.has(minute) == ((old held).has(minute) or shows(stretches, person, presence, minute))
+  }
+
+  for done, stretch in stretches {
+    invariant every minute: Minute {
+      held.has(minute)
+        == ((old held).has(minute) or shows(stretches[..done], person, presence, minute))
+    }
+
+    if stretch.holder != person or stretch.hindrances.presence != presence { continue }
+    spec before = held
+    for next in stretch.span.start..stretch.span.end {
+      invariant every minute: Minute {
+        held.has(minute) == (before.has(minute) or stretch.span.start <= minute < next)
+      }
+
+      held.add(next)
+    }
+  }
+}
+
+spec fn shows(stretches: [Stretch], person: PersonId, presence: Presence, minute: Minute) -> Bool {
+  any stretch in stretches {
+    stretch.span.has(minute)
+      and stretch.holder == person
+      and stretch.hindrances.presence == presence
+  }
 }

@@ -1,11 +1,10 @@
 // When a manager is paged. A page never moves responsibility, so it's safe for any node to send
 // one. The end of a spell on call counts as a shift's end, unless the person's shift starts then.
 import ./ledger { Ledger }
-import ./minutes { Minute, Span }
+import ./minutes { Minute }
 import ./offer { Offer }
-import ./record { IncidentId, Record }
-import ./rota { is_at_or_after, no_shift_is_skipped }
-import ./team { Person, PersonId, RegionId, Stint, Team }
+import ./record { Entry, IncidentId, Record }
+import ./team { Person, PersonId, RegionId, Stint, Team, is_at_or_after, no_stint_is_skipped }
 
 pub type Cause =
   | no_successor  // The keeper has found nobody, and the holder's shift is nearly over.
@@ -36,8 +35,8 @@ fn ending(holder: Person, held_from: Minute, lead: Int, now: Minute) -> Stint? {
   stint = holder.latest_stint(now)
   if stint.end - now <= lead and not stint.runs_into_shift { return stint }
   if not stint.is_spell or held_from >= stint.start { return none }
-  before = holder.latest_stint(stint.start - 1)
-  if before.end == stint.start { before } else { none }
+  shift = holder.rota.latest_shift(now)
+  if shift.end == stint.start { Stint { start: shift.start, end: shift.end } } else { none }
 }
 
 // An escalation counts for a stint from this minute on. One that's earlier in a spell is a late one
@@ -61,20 +60,48 @@ fn is_escalated_for(team: Team, record: Record, stint: Stint) -> Bool {
 // Someone on call is troubled only once the keeper has escalated, and if the holder won't soon be
 // back. Another node's page isn't in the record, so it doesn't count.
 pub fn may_call_out(team: Team, record: Record, now: Minute) -> Bool {
+  claim if result { is_stranded(team, record, now) }
+
   holder = team.person(record.holder())
   is_escalated_for(team, record, holder.latest_stint(now))
     and holder.latest_stint(now + team.policy.min_stay - 1).start <= now
 }
 
-// The holder isn't about to go home, or gone, with an incident that wasn't escalated.
+// It's been escalated for the holder's latest stint, and no other starts within `min_stay`.
+pub spec fn is_stranded(team: Team, record: Record, now: Minute) -> Bool {
+  holder = team.person(record.holder())
+  shows_escalation(team, record, holder.latest_stint(now))
+    and every minute in now + 1..now + team.policy.min_stay {
+      holder.presence_at(minute) is :off_shift
+        or holder.presence_at(minute) == holder.presence_at(minute - 1)
+    }
+}
+
+// The entry is the holder's escalation for this stint, or a later one.
+spec fn escalates(team: Team, entry: Entry, holder: PersonId, stint: Stint) -> Bool {
+  entry.act is :updated(:escalated)
+    and entry.holder == holder
+    and entry.at >= stint.start
+    and (not stint.is_spell or entry.at + team.policy.escalation_lead >= stint.end)
+}
+
+spec fn shows_escalation(team: Team, record: Record, stint: Stint) -> Bool {
+  any entry in record.entries { escalates(team, entry, record.holder(), stint) }
+}
+
+// The holder isn't about to go home, or gone, with an incident that wasn't escalated. Nor have they
+// carried one from their shift straight into a spell.
 pub spec fn is_covered(team: Team, record: Record, is_promised: Bool, now: Minute) -> Bool {
-  shift = team.person(record.holder()).rota.latest_shift(now)
-  has_time = now + team.policy.escalation_lead < shift.end
-  has_time or (is_promised and now < shift.end) or any entry in record.entries {
-    entry.act is :updated(:escalated)
-      and entry.holder == record.holder()
-      and entry.at >= shift.start
-  }
+  holder = team.person(record.holder())
+  stint = holder.latest_stint(now)
+  has_time = stint.runs_into_shift
+    or now + team.policy.escalation_lead < stint.end
+    or (is_promised and now < stint.end)
+  if not has_time { return shows_escalation(team, record, stint) }
+
+  shift = holder.rota.latest_shift(now)
+  is_carried = stint.is_spell and shift.end == stint.start and record.last_seen_to().at < shift.end
+  not is_carried or shows_escalation(team, record, Stint { start: shift.start, end: shift.end })
 }
 
 // Writes an escalation in each record that this node keeps and that's due one, and returns their
@@ -130,37 +157,36 @@ fn alarm_for(record: Record, cause: Cause, about: Minute) -> Alarm {
   Alarm { page: page_for(record, cause), about }
 }
 
-// The holder had the incident in the break after this shift, and has escalated it for neither that
-// shift nor a later one.
-spec fn was_left(team: Team, record: Record, shift: Span) -> Bool {
-  rota = team.person(record.holder()).rota
-  rota.has_shift(shift) and every entry in record.entries {
+// The holder had the incident as this shift or spell ended, or in the break after it, and has
+// escalated it for neither that one nor a later one.
+spec fn was_left(team: Team, record: Record, stint: Stint) -> Bool {
+  holder = team.person(record.holder())
+  holder.has_stint(stint) and not stint.runs_into_shift and every entry in record.entries {
     match entry.act {
-      :opened | :handed_over(_) => every minute in shift.end..=entry.at {
-        not rota.works_at(minute)
+      :opened | :handed_over(_) => every minute in stint.end..=entry.at {
+        holder.presence_at(minute) is :off_shift
       }
-      :updated(:escalated) => entry.holder != record.holder() or entry.at < shift.start
-      else => true
+      else => not escalates(team, entry, record.holder(), stint)
     }
   }
 }
 
-// It was left at the end of this shift, and every node has had a turn since.
-spec fn Watch.is_abandoned(self, team: Team, record: Record, shift: Span, now: Minute) -> Bool {
+// It was left at the end of this stint, and every node has had a turn since.
+spec fn Watch.is_abandoned(self, team: Team, record: Record, stint: Stint, now: Minute) -> Bool {
   patience = team.policy.reply_timeout
-  delay = if @deferred.has(alarm_for(record, :keeper_silent, shift.end)) { patience } else { 0 }
-  was_left(team, record, shift)
-    and now >= max(shift.end, record.incident.opened) + team.regions.size * patience + delay
+  delay = if @deferred.has(alarm_for(record, :keeper_silent, stint.end)) { patience } else { 0 }
+  was_left(team, record, stint)
+    and now >= max(stint.end, record.incident.opened) + team.regions.size * patience + delay
 }
 
-spec fn covers(alarm: Alarm, record: Record, shift: Span) -> Bool {
-  alarm.page == page_for(record, :keeper_silent) and alarm.about >= shift.end
+spec fn covers(alarm: Alarm, record: Record, stint: Stint) -> Bool {
+  alarm.page == page_for(record, :keeper_silent) and alarm.about >= stint.end
 }
 
 // A node that's down can't escalate, so the others watch over its incidents. The alarm is about the
 // holder's latest break for which this node's turn has come, even if they're back by now.
 fn Watch.silence_alarm(self, team: Team, watcher: RegionId, record: Record, now: Minute) -> Alarm? {
-  claim every left: Span {
+  claim every left: Stint {
     if @is_abandoned(team, record, left, now) {
       result is some(alarm) and covers(alarm, record, left)
     }
@@ -169,18 +195,17 @@ fn Watch.silence_alarm(self, team: Team, watcher: RegionId, record: Record, now:
   holder = team.person(record.holder())
   seen_to = record.last_seen_to()
   var stint = holder.latest_stint(now)
-  proof no_shift_is_skipped(holder.rota, now)
+  proof no_stint_is_skipped(holder, stint, now)
   while stint.runs_into_shift or not @has_turn(team, watcher, record, stint.end, now) {
-    invariant stint.start < stint.end and holder.rota.works_at(stint.start)
-    invariant every left: Span {
-      if @is_abandoned(team, record, left, now) {
-        is_at_or_after(Span { start: stint.start, end: stint.end }, left)
-      }
+    invariant stint.start < stint.end and holder.presence_at(stint.start) is not :off_shift
+    invariant every left: Stint {
+      if @is_abandoned(team, record, left, now) { is_at_or_after(stint, left) }
     }
 
     if seen_to.at >= stint.start { return none }
-    proof no_shift_is_skipped(holder.rota, stint.start - 1)
+    spec later = stint
     stint = try holder.stint_before(stint)
+    proof no_stint_is_skipped(holder, stint, later.start - 1)
   }
 
   if seen_to.act is :updated(:escalated) and seen_to.at >= counts_from(team, stint) { return none }
@@ -256,12 +281,12 @@ pub spec fn Watch.must_page_for(
   self,
   team: Team,
   record: Record,
-  shift: Span,
+  stint: Stint,
   now: Minute,
 ) -> Bool {
-  @is_abandoned(team, record, shift, now)
+  @is_abandoned(team, record, stint, now)
     and not (@waited is some(waited) and waited < team.policy.reply_timeout)
-    and not @has_raised(alarm_for(record, :keeper_silent, shift.end))
+    and not @has_raised(alarm_for(record, :keeper_silent, stint.end))
 }
 
 // Call this once in each minute that the node is up. `unconfirmed` are the records that it handed
@@ -275,7 +300,7 @@ pub fn Watch.pages_due(
   promised: [IncidentId] = [],
 ) -> List<Page> {
   claim every id in ledger.open {
-    every left: Span {
+    every left: Stint {
       if (old self).must_page_for(team, ledger.records[id], left, now) and not promised.has(id) {
         result.has(page_for(ledger.records[id], :keeper_silent))
       }
@@ -295,7 +320,7 @@ pub fn Watch.pages_due(
 
   // The proof is slow to find without this.
   prove every id in ledger.open {
-    every left: Span {
+    every left: Stint {
       if @is_abandoned(team, ledger.records[id], left, now) and not promised.has(id) {
         any alarm in @ongoing { covers(alarm, ledger.records[id], left) }
       }

@@ -140,10 +140,12 @@ pub fn Inbox.answer(
   claim if result is :accepted(yes) { @requests[offer.id].state == :accepted(yes) }
   claim if result is :accepted(_) { @is_within(team.person(offer.to).limit, offer.to, held) }
 
-  // In any minute that the ledger lets it count, they're at work, and will be for `min_stay`.
+  // In any minute that the ledger lets it count, they're at work or on call, and will be for
+  // `min_stay`.
   claim if result is :accepted(_) {
     earliest = max(now, offer.starts)
-    team.is_at_work(offer.to, earliest, max(earliest, offer.expires) + team.policy.min_stay)
+    until = max(earliest, offer.expires) + team.policy.min_stay
+    team.person(offer.to).is_there(earliest, until, offer.is_call_out)
   }
 
   if not @is_waiting_for(offer, now) { return :too_late }
@@ -173,8 +175,9 @@ pub fn Inbox.answer(
 
 pub spec fn Inbox.may_accept(self, team: Team, offer: Offer, held: Workload, now: Minute) -> Bool {
   earliest = max(now, offer.starts)
+  workload = @with_promises(offer, held)
   @is_waiting_for(offer, now)
-    and is_fit(team, offer.to, @with_promises(offer, held), offer.records, earliest, offer.expires)
+    and is_fit(team, offer.to, workload, offer.records, earliest, offer.expires, offer.is_call_out)
 }
 
 // Returns the promise that this ends, if there was one.

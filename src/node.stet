@@ -12,12 +12,12 @@ import ./escalation { Cause, Watch, alarms_to_defer, escalate_due, is_covered, p
 import ./inbox { Acceptance, Inbox }
 import ./ledger { Lapse, Ledger }
 import ./message { Envelope, Event, Message, Output }
-import ./minutes { Minute, Span }
+import ./minutes { Minute }
 import ./offer { Offer, OfferId, Refusal }
 import ./publisher { Batch, Publisher, receipt_for }
 import ./record { Incident, IncidentId, Record, Update }
 import ./search { Search }
-import ./team { RegionId, Team }
+import ./team { RegionId, Stint, Team }
 
 pub type Node {
   pub readonly team: Team,
@@ -235,7 +235,7 @@ pub spec fn Node.has_paged_as_keeper(self, earlier: Ledger, now: Minute) -> Bool
 
 pub spec fn Node.has_paged_as_watcher(self, earlier: Watch, now: Minute) -> Bool {
   every id in @ledger.open {
-    every left: Span {
+    every left: Stint {
       if earlier.must_page_for(@team, @ledger.records[id], left, now)
           and not @search.is_promised(id) {
         @has_paged(@ledger.records[id], :keeper_silent)

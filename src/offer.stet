@@ -69,9 +69,9 @@ pub fn objection(
   expires: Minute,
   is_call_out: Bool = false,
 ) -> Refusal? {
-  claim (result is none) == is_fit(team, to, workload, records, earliest, expires)
+  claim (result is none) == is_fit(team, to, workload, records, earliest, expires, is_call_out)
   claim if result is none {
-    team.is_at_work(to, earliest, max(earliest, expires) + team.policy.min_stay)
+    team.person(to).is_there(earliest, max(earliest, expires) + team.policy.min_stay, is_call_out)
   }
 
   person = team.person(to)
@@ -97,13 +97,19 @@ pub spec fn is_fit(
   records: [Record],
   earliest: Minute,
   expires: Minute,
+  is_call_out: Bool,
 ) -> Bool {
   person = team.person(to)
-  shift = person.rota.latest_shift(earliest)
+  stint = person.latest_stint(earliest)
+  leaves = if is_call_out and stint.is_spell and not stint.runs_into_shift {
+    stint.end
+  } else {
+    person.rota.latest_shift(if is_call_out and stint.is_spell { stint.end } else { earliest }).end
+  }
+
   extra =
     records.sum(record => if workload.has(record.id()) { 0 } else { Int(record.incident.effort) })
-  shift.start <= earliest
-    and shift.end - max(earliest, expires) >= team.policy.min_stay
+  leaves - max(earliest, expires) >= team.policy.min_stay
     and workload.values().sum(effort => Int(effort)) + extra <= person.limit
     and every record in records {
       every skill in record.incident.skills { person.skills.has(skill) }

@@ -163,7 +163,8 @@ pub fn Rota.latest_shift(self, now: Minute) -> Span {
   claim every minute in result.end..=now { not @works_at(minute) }
 
   // It runs from when they sign on to when they sign off, unless they never do.
-  claim not @works_at(result.start - 1) or result.end - result.start > week
+  claim not @works_at(result.start - 1)
+    or (result.end - result.start > week and now - result.start >= week)
   claim not @works_at(result.end) or result.end - now > 2 * week
 
   into_week = (now + @utc_offset - first_monday).floor_mod(week)
@@ -185,36 +186,33 @@ pub fn Rota.latest_shift(self, now: Minute) -> Span {
 
 // Returns when someone who's off shift next signs on.
 pub fn Rota.next_start(self, now: Minute) -> Minute {
+  claim if not @works_at(now) {
+    now < result and @works_at(result) and every minute in now..result { not @works_at(minute) }
+  }
+
   into_week = (now + @utc_offset - first_monday).floor_mod(week)
   begun = @stretches.partition_point(each => each.start <= into_week)
-  now - into_week + @stretches[begun].start
-}
-
-// The person signs on as it starts, and works until they sign off at its end.
-pub spec fn Rota.has_shift(self, shift: Span) -> Bool {
-  shift.start < shift.end
-    and not @works_at(shift.start - 1)
-    and not @works_at(shift.end)
-    and every minute in shift.start..shift.end { @works_at(minute) }
-}
-
-pub spec fn is_at_or_after(shift: Span, earlier: Span) -> Bool {
-  (shift == earlier or earlier.end < shift.start) and shift.end - shift.start <= week
-}
-
-// Going back from one shift to the one before never skips any.
-pub proof fn no_shift_is_skipped(rota: Rota, now: Minute) {
-  claim every earlier: Span {
-    if rota.has_shift(earlier) and earlier.start <= now {
-      is_at_or_after(rota.latest_shift(now), earlier)
-    }
-  } by {
-    // Someone who has signed off once does so at the same time in every week.
-    start = rota.latest_shift(now).start
-    off = start + (earlier.end - start).floor_mod(week)
-    local = rota.utc_offset - first_monday
-    weeks_repeat(rota.shifts, earlier.end + local, off + local)
+  monday = now - into_week
+  next = @stretches[begun].start
+  prove every minute in now..=monday + next {
+    @works_at(minute) == is_on_duty(@shifts, minute - monday)
   }
+
+  prove cover(@stretches, next)
+  prove @works_at(now) or every minute in into_week..next { not cover(@stretches, minute) }
+
+  // That shift comes round within a week, so the stretches can't have left one out.
+  proof weeks_repeat(@shifts, next, into_week + (next - into_week).floor_mod(week))
+  prove next < into_week + week or @works_at(now)
+  monday + next
+}
+
+// Whatever someone does in one minute, they do at the same time in every week.
+pub proof fn comes_round(rota: Rota, minute: Minute, from: Minute) {
+  claim rota.works_at(from + (minute - from).floor_mod(week)) == rota.works_at(minute)
+
+  local = rota.utc_offset - first_monday
+  weeks_repeat(rota.shifts, minute + local, from + (minute - from).floor_mod(week) + local)
 }
 
 proof fn weeks_repeat(shifts: [Shift], one: Int, other: Int) {

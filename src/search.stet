@@ -2,7 +2,7 @@
 //
 // This module only proposes. The successor's inbox checks that they're fit, and the ledger checks
 // that their acceptance still stands.
-import ./escalation { may_call_out }
+import ./escalation { is_stranded, may_call_out }
 import ./inbox { Acceptance }
 import ./ledger { Lapse, Ledger }
 import ./minutes { Minute, Span }
@@ -50,6 +50,12 @@ pub fn Search.make_offers(
   awaited: [Offer],
   now: Minute,
 ) -> List<Offer> {
+  claim every offer in result {
+    if offer.is_call_out {
+      every record in offer.records { is_stranded(team, record, now) }
+    }
+  }
+
   leaving = ledger.kept()
     .filter(id => needs_successor(team, ledger.records[id].holder(), now))
     .sorted()
