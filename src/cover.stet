@@ -47,14 +47,7 @@ fn minutes_held(all: [Timeline], person: PersonId, presence: Presence) -> Set<Mi
   }
 
   var held = Set<Minute>()
-  for done, timeline in all {
-    invariant every minute: Minute {
-      held.has(minute)
-        == any earlier in all[..done] { shows(earlier.stretches, person, presence, minute) }
-    }
-
-    add_minutes(edit held, timeline.stretches, person, presence)
-  }
+  for timeline in all { add_minutes(edit held, timeline.stretches, person, presence) }
 
   held
 }
@@ -64,12 +57,7 @@ fn add_minutes(edit held: Set<Minute>, stretches: [Stretch], person: PersonId, p
     held.has(minute) == ((old held).has(minute) or shows(stretches, person, presence, minute))
   }
 
-  for done, stretch in stretches {
-    invariant every minute: Minute {
-      held.has(minute)
-        == ((old held).has(minute) or shows(stretches[..done], person, presence, minute))
-    }
-
+  for stretch in stretches {
     if stretch.holder != person or stretch.hindrances.presence != presence { continue }
     spec before = held
     for next in stretch.span.start..stretch.span.end {

@@ -198,21 +198,16 @@ pub fn Rota.next_start(self, now: Minute) -> Minute {
     @works_at(minute) == is_on_duty(@shifts, minute - monday)
   }
 
-  prove cover(@stretches, next)
   prove @works_at(now) or every minute in into_week..next { not cover(@stretches, minute) }
 
   // That shift comes round within a week, so the stretches can't have left one out.
   proof weeks_repeat(@shifts, next, into_week + (next - into_week).floor_mod(week))
-  prove next < into_week + week or @works_at(now)
   monday + next
 }
 
 // Whatever someone does in one minute, they do at the same time in every week.
 pub proof fn comes_round(rota: Rota, minute: Minute, from: Minute) {
   claim rota.works_at(from + (minute - from).floor_mod(week)) == rota.works_at(minute)
-
-  local = rota.utc_offset - first_monday
-  weeks_repeat(rota.shifts, minute + local, from + (minute - from).floor_mod(week) + local)
 }
 
 proof fn weeks_repeat(shifts: [Shift], one: Int, other: Int) {

@@ -50,11 +50,7 @@ pub fn Search.make_offers(
   awaited: [Offer],
   now: Minute,
 ) -> List<Offer> {
-  claim every offer in result {
-    if offer.is_call_out {
-      every record in offer.records { is_stranded(team, record, now) }
-    }
-  }
+  claim every offer in result { is_warranted(team, offer, now) }
 
   leaving = ledger.kept()
     .filter(id => needs_successor(team, ledger.records[id].holder(), now))
@@ -85,6 +81,9 @@ pub fn Search.make_offers(
 
     (to, stay) = fit.min_by(((id, stay)) => rank(id, candidates[id], stay, bundle.topic, contacts))
       else continue
+
+    // The proof is slow to find without this.
+    prove may_call or stay.approach is not :called_out
     if contacts.get(to) is not some(:asked(_)) { contacts[to] = :asked(now) }
     candidates[to].take_on(records)
     @offers_made += 1
@@ -104,6 +103,10 @@ pub fn Search.make_offers(
   }
 
   offers
+}
+
+spec fn is_warranted(team: Team, offer: Offer, now: Minute) -> Bool {
+  not offer.is_call_out or every record in offer.records { is_stranded(team, record, now) }
 }
 
 // Someone who's on call holds an incident only until a colleague on shift can take it.

@@ -62,7 +62,6 @@ pub fn Person.latest_stint(self, now: Minute) -> Stint {
       // They work in every week, so a shift bounds even hours on call that never end.
       proof comes_round(@rota, shift.start, now - week + 1)
       proof comes_round(@rota, shift.start, now)
-      proof comes_round(@rota, shift.start, shift.end)
       return Stint {
         start: max(hours.start, shift.end),
         end: min(hours.end, next),
@@ -104,10 +103,7 @@ proof fn is_not_skipped(person: Person, latest: Stint, earlier: Stint, now: Minu
 
   // Someone who has been free once is free at that time in every week.
   free = if earlier.is_spell { earlier.start } else { earlier.end }
-  prove not person.rota.works_at(free)
   comes_round(person.rota, free, latest.start)
-  prove person.presence_at(latest.start + (free - latest.start).floor_mod(week)) is not :on_shift
-  prove latest.end - latest.start <= week
   prove earlier.start < latest.end
   stints_do_not_overlap(person, latest, earlier)
 }
