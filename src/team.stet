@@ -49,8 +49,9 @@ spec fn Person.is_latest(self, stint: Stint, now: Minute) -> Bool {
     and if stint.end - stint.start <= week { @has_stint(stint) } else { not stint.is_spell }
 }
 
-// Returns the shift or spell that's under way, or else the last one that ended.
-pub fn Person.latest_stint(self, now: Minute) -> Stint {
+// Returns the shift or spell that's under way, or else the last one that ended. It's inline because
+// every node asks this for every open incident in every minute.
+pub inline fn Person.latest_stint(self, now: Minute) -> Stint {
   claim @is_latest(result, now)
 
   shift = @rota.latest_shift(now)
