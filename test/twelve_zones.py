@@ -5,6 +5,7 @@ import os
 import random
 import re
 import subprocess
+from collections import defaultdict
 from datetime import datetime, timedelta
 
 START = datetime(2027, 1, 11)
@@ -59,19 +60,33 @@ def run(*arguments):
     return subprocess.check_output([os.environ["PROGRAM"], *arguments], text=True)
 
 
+def length_of(text):
+    hours, minutes = re.fullmatch(r"(?:(\d+)h)?(\d+)m", text).groups()
+    return int(hours or 0) * 60 + int(minutes)
+
+
 def clock_reading(text):
-    hours, minutes, side = re.fullmatch(r"(?:(\d+)h)?(\d+)m (\w+)", text).groups()
-    return (int(hours or 0) * 60 + int(minutes)) * (1 if side == "left" else -1)
+    length, side = text.split()
+    return length_of(length) * (1 if side == "left" else -1)
 
 
-def main():
-    scenario = make_scenario(days=14, incidents=2000)
+def with_people_on_call(scenario):
+    hours = {0: ["00:00-24:00"], 3: ["17:00-23:00"], 6: ["Sat-Sun 08:00-20:00", "05:00-09:00"]}
+    for region in scenario["regions"]:
+        for seat, person in enumerate(region["people"]):
+            person.update(shifts=["Mon-Fri 09:00-17:00"], on_call=hours.get(seat, []))
+    return scenario
+
+
+def audit(scenario):
+    """Returns how many call-outs there were."""
     with open("scenario.json", "w") as file:
         json.dump(scenario, file)
 
     *sections, summary = run("timeline", "scenario.json").split("\n\n")
-    assert len(sections) == 2000
+    assert len(sections) == len(scenario["incidents"])
     probe, holders, handovers = 10_000, {}, 0
+    outside, call_outs = defaultdict(set), defaultdict(set)
     for incident, section in zip(scenario["incidents"], sections):
         covered, holder = minute_of(incident["opened"]), incident["holder"]
         for line in section.splitlines()[2:]:
@@ -81,7 +96,12 @@ def main():
             assert clock == "stopped" or start + clock_reading(clock) == minute_of(incident["due"])
             assert (person != holder) == ("accepted" in line), line
             handovers += person != holder
+            if person != holder and "on call" in line:
+                call_outs[person].add((start, holder, incident["group"]))
             covered, holder = minute_of(f"{end_date or date} {end_time}"), person
+            for presence in ["on call", "off shift"]:
+                if presence in line:
+                    outside[person, presence].update(range(start, covered))
             if start <= probe < covered:
                 holders[incident["name"]] = person
         assert covered >= minute_of(min(incident["resolved"], scenario["until"]))
@@ -89,8 +109,20 @@ def main():
     listed = run("who", "scenario.json", stamp(probe)).splitlines()
     assert dict(line.split()[:2] for line in listed) == holders
     moved = re.findall(r"is now responsible for (.*)", run("log", "scenario.json"))
-    assert sum(len(names.split(", ")) for names in moved) == handovers > 2000
+    assert sum(len(names.split(", ")) for names in moved) == handovers > len(sections)
     assert f"; {handovers} handovers" in summary.replace(",", "")
+
+    loads = [(name, len(call_outs[name]), len(outside[name, "on call"]), len(outside[name, "off shift"]))
+             for name in (person["name"] for region in scenario["regions"] for person in region["people"])]
+    rows = [line.split() for line in run("cover", "scenario.json").splitlines()[1:]]
+    assert [(name, int(count), length_of(on_call), length_of(off_shift))
+            for name, _, count, on_call, off_shift in rows] == [load for load in loads if any(load[1:])]
+    return sum(load[1] for load in loads)
+
+
+def main():
+    assert audit(make_scenario(days=14, incidents=2000)) == 0
+    assert audit(with_people_on_call(make_scenario(days=7, incidents=200))) > 10
 
 
 if __name__ == "__main__":
