@@ -8,9 +8,11 @@ network that loses, delays and repeats messages, and shows who was responsible a
     tmp/main timeline examples/bad-monday.json
     tmp/main who examples/bad-monday.json "2027-01-11 08:50"
     tmp/main log examples/bad-monday.json --seed 7
+    tmp/main cover examples/bad-monday.json
 
-`who` shows one minute, and `log` shows every offer, answer, note and escalation. The same seed
-always gives the same run. Here's part of [the example's timeline](examples/bad-monday.timeline.txt):
+`who` shows one minute, and `log` shows every offer, answer, note and escalation. `cover` shows who
+held incidents outside their shift: their call-outs, and their time on call and off shift. The same
+seed always gives the same run. Here's part of [the example's timeline](examples/bad-monday.timeline.txt):
 
     signing-key: resolved; response due 2027-01-11 08:45, missed by 35m
       From (UTC)        Until  Responsible     Clock
@@ -36,6 +38,10 @@ Every node has a copy of each incident's record, but only the holder's node, its
 4. Whatever is left ten minutes before the shift ends, with no standing yes, is escalated, and the
    search goes on. If the keeper is down, another node escalates in its place, even if the holder is
    back by then.
+5. Once the keeper has escalated, it may also *call out* someone who's on call, unless the holder will
+   be back within two hours. Each unbroken stretch on call outside a shift is a *spell*. All through
+   a holder's spell, the keeper looks for a colleague on shift. The spell's end is escalated as a
+   shift's is, unless their shift starts then.
 
 src/node.stet has a node's rules, and src/simulation.stet plays the people and the network.
 
@@ -54,16 +60,17 @@ or a default may be left out.
 |-|-|
 | the file | a window, `regions`, `incidents`, `policy`?, `network`?, `outages`?, `link_faults`? |
 | region | `name`, `utc_offset` (`"+05:30"`), `manager`, `people` |
-| person | `name`, `shifts` in local time (`"Mon-Fri 09:00-17:00"`, `"Sat 22:00-06:00"`, or `"09:00-17:00"` for every day), `limit` on their total effort, `skills`?, `replies_in` = 4, and lists of windows in which they're `silent`? or `declines`? |
+| person | `name`, `shifts` in local time (`"Mon-Fri 09:00-17:00"`, `"Sat 22:00-06:00"`, or `"09:00-17:00"` for every day), `on_call`? in the same form, `limit` on their total effort, `skills`?, `replies_in` = 4, and lists of windows in which they're `silent`? or `declines`? |
 | incident | `name`, `holder`, `opened`, `due`, `skills`?, `effort` = 1, `group`? shared by related incidents, `notes`? (each has `at` and `text`), `responded`?, `resolved`? |
 | policy | `handover_lead` = 60, `escalation_lead` = 10, `min_stay` = 120, `reply_timeout` = 15, `resend_every` = 3, each from a minute to a week, with `escalation_lead` < `handover_lead` < `min_stay`; and `ask_ahead` = 30, from 0 to a week |
 | network | `min_delay` = 1, `max_delay` = 1, `loss_percent` = 0, `repeat_percent` = 0 |
 | outage | `region`, a window |
 | link fault | a window, `sender`? and `receiver`? (any region if left out), and an extra `delay`?, without which the link is cut |
 
-A fortnight of 2,000 incidents among 120 people in 12 regions takes about 3 seconds. The time grows
-with how many are open at once, to about two minutes if none of those is ever resolved. It also grows
-with the square of how long one stays open: a single incident takes 2 seconds for a year, and 8 for two.
+A fortnight of 2,000 incidents among 120 people in 12 regions takes about 3 seconds, or 7 to 10 with
+weekends off and a third of them on call. The time grows with how many are open at once, to about two
+minutes if none of those is ever resolved. It also grows with the square of how long one stays open: a
+single incident takes 2 seconds for a year, and 8 for two.
 
 ## What's proved, and what's tested
 Proved, and where each proof stops:
@@ -81,9 +88,13 @@ Proved, and where each proof stops:
 - **What moves an incident.** Only an acceptance moves one that a node keeps, as it arrives or after it
   has stood. Otherwise time passing, a restart, a note or a refusal never changes who's responsible.
 - **Saying yes.** A node accepts exactly when the person says yes to an offer that's still waiting for
-  them, and has the skills, the room and enough of their shift left. They're at work in any minute
-  that their yes can count, and for `min_stay` after it. Nothing else that a node does or is sent makes
-  an acceptance. That the simulation answers for people as their habits say is only tested.
+  them, and has the skills, the room and enough of their stay left. In any minute that their yes can
+  count, and for `min_stay` after it, they're on shift, or on call if the offer is a call-out. Nothing
+  else that a node does or is sent makes an acceptance. That the simulation answers for people as their
+  habits say is only tested.
+- **Calling out.** The search makes a call-out only if each incident's record shows an escalation for
+  its holder's latest shift or spell, and no other of theirs starts within `min_stay`. That the node
+  sends no other offers, and that it does call someone out when it may, are only tested.
 - **Room.** After a yes, all that the node's ledger shows the person holding, and all that they've
   said yes to, is within their limit, provided that copies of an incident agree on its effort. The
   room stays reserved until that offer is closed or the node's copies show its outcome, and is free by
@@ -96,8 +107,9 @@ Proved, and where each proof stops:
 - **A standing yes.** One that comes before the person's shift stands instead, and a restart loses it.
   It can move its incidents only in the minute that its offer starts, and only if they're still as they
   were offered, notes and all. That it does move them then, or else is withdrawn, is only tested.
-- **Shifts.** A shift, in those rules and the next, is one whole unbroken stretch of the person's
-  work, by their weekly shifts and their offset. Reading those from text is only tested.
+- **Shifts and spells.** A shift, in those rules and the next, is one whole unbroken stretch of the
+  person's work, by their weekly shifts and their offset. A spell is such a stretch of the minutes in
+  which they're on call and not on shift. Reading those from text is only tested.
 - **Escalation.** After each minute that a node is up, every incident that it keeps whose holder has
   signed off, or is about to with no yes standing, has an escalation for that shift in its record, and
   the node pages when it writes one. Once every node has had a turn, any node pages for a break that
@@ -106,13 +118,21 @@ Proved, and where each proof stops:
   a later one, or keeps the incident with a yes standing. That the waits end, that the belief is right,
   the order of the turns, that nobody pages needlessly, and the pages about a handover that's
   unconfirmed or in doubt, are only tested.
+- **Escalation on call.** All of that holds for the end of a spell that no shift follows at once. It
+  also holds for a shift's end when a spell follows at once, and an escalation that's written before
+  the spell's own is due doesn't count for the spell.
+- **Cover.** Each length that `cover` works out is the number of different minutes in which the
+  timeline's stretches show that person on call, or off shift, and they have a row exactly when one isn't
+  0. That the stretches' remarks are right, the count of call-outs and the table's text are only tested.
 
 The claims are about calls that return. Indexes and arithmetic are checked at run time, and a claim
 says nothing of a person who isn't in the team, whom the scenario's reader refuses.
 
 Also only tested: the choice of successor and how far ahead they're asked, that a handover does happen
 when it can, whether a response shows as met or missed, resending, reading scenarios, and the loop that
-drives the nodes. src/rules.tests audits NOTES.md's rules 1 to 7 on 550 random bad days, with varied
-policies, rotas and offsets. In 400 of them, a node is also cut off at a handover, or most go down as a
-shift ends, and 100 of those have back-to-back shifts. The audit takes its shifts from a separate model,
-src/calendar.tests. test/twelve_zones.py audits the built program's output for the fortnight above.
+drives the nodes. src/rules.tests audits NOTES.md's rules 1 to 7 on 750 random bad days, with varied
+policies, rotas and offsets. In 540 of them, a node is also cut off at a handover, or most go down just
+before one or a page. Some have back-to-back shifts, and 200 have people on call. The audit takes its
+shifts and spells from a separate model, src/calendar.tests. test/twelve_zones.py audits the built
+program's output for the fortnight above, and for a week with people on call, and compares `cover` with
+`timeline`. slow/on_call_fortnight.py does that for the whole fortnight on call.
