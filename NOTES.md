@@ -1,12 +1,12 @@
 # Notes
 
 ## Open questions
-- **Is a holder who's in a spell "back", for a keeper that was down as their shift ended?** Here
-  they are if a break came between, so the keeper takes the last turn for that break. If the spell
-  followed the shift at once, the keeper escalates in its first minute up, as if they'd gone home.
-- **Should a holder keep an incident if their own shift follows their spell?** Here it's offered all
-  through the spell, and an offer or a yes outlasts the start of their shift. So it may go to a
-  colleague who starts in the same minute, and two such holders may swap incidents.
+- **Should an incident that can wait go along when a related one is called out?** Here it does, by
+  rule 5, so whoever is called needs the skills and the room for both. That holds even if it's the
+  marked one that kept the group from a colleague on shift.
+- **May an incident that can wait take the room that would have spared a call-out?** Here it may, since
+  it keeps its place in the order. If it takes the last room of a colleague on shift, an unmarked one
+  that's due later is escalated, and someone may be called out for that one.
 
 ## Rules that always hold
 1. Every open incident has exactly one responsible person, at every minute, and no two nodes tell
@@ -23,6 +23,9 @@
    stays up, a manager is paged. The same goes for a spell on call that no shift follows at once.
 8. A recorded response shows as missed exactly when it was given late.
 9. `cover` agrees with `timeline`, minute for minute.
+10. An incident that can wait is never the reason that someone is called out: every call-out is for
+    at least one open incident that isn't marked `can_wait`.
+11. The mark never stops or delays a page that's due.
 
 ## Other rules
 - A page moves no responsibility. The holder stays responsible, even off shift, until a colleague
@@ -100,6 +103,8 @@
 - The keeper may call out someone who's in a spell only once it has itself escalated all that it
   offers, for the holder's latest shift or spell, and only while the holder's next shift or spell is at
   least `min_stay` away. Both are judged in the minute of the offer.
+- A group can wait only if all that its holder has of it can. Once the last unmarked one is resolved,
+  a call-out that's under way is withdrawn, but someone who has already taken the rest still holds them.
 - The stay of someone who's called out is the rest of their spell, and any shift that follows it at
   once. Someone who's on shift or asked ahead is judged by that shift alone.
 - Whoever can be asked ahead is asked that way. If that shift alone is too short, they can't be, and
@@ -108,10 +113,16 @@
   be asked ahead, with the spell's end standing for the shift's. Someone is asked for the first of
   their shifts that's long enough. A group still waits for a doubtful handover, so it isn't offered
   while its holder has a standing yes to a related incident.
+- A holder whose own shift follows their spell still offers the incident, and an offer or a yes
+  outlasts the start of that shift. So it may go to a colleague who starts in the same minute, and two
+  such holders may swap incidents.
 - A spell's end counts as a shift's end for every kind of page, unless the holder's shift starts then.
   Opening or taking an incident in a spell is in itself no cause for a page.
 - A shift's end is escalated even if a spell follows at once. If that's done late, it counts for the
   spell too only if the spell's own escalation is due by then.
+- For a keeper that was down as a shift ended, a holder who's in a spell is back only if a break came
+  between. The keeper then takes the last turn for that break. If the spell followed the shift at once,
+  it escalates in its first minute up, as if they'd gone home.
 - In `cover`, a call-out is a handover that's written in the successor's spell, so a group counts once.
   One that's offered in the spell but written in their shift isn't counted. The lengths count each
   minute once, however many incidents the person held.
