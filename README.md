@@ -61,7 +61,7 @@ or a default may be left out.
 | the file | a window, `regions`, `incidents`, `policy`?, `network`?, `outages`?, `link_faults`? |
 | region | `name`, `utc_offset` (`"+05:30"`), `manager`, `people` |
 | person | `name`, `shifts` in local time (`"Mon-Fri 09:00-17:00"`, `"Sat 22:00-06:00"`, or `"09:00-17:00"` for every day), `on_call`? in the same form, `limit` on their total effort, `skills`?, `replies_in` = 4, and lists of windows in which they're `silent`? or `declines`? |
-| incident | `name`, `holder`, `opened`, `due`, `skills`?, `effort` = 1, `group`? shared by related incidents, `notes`? (each has `at` and `text`), `responded`?, `resolved`? |
+| incident | `name`, `holder`, `opened`, `due`, `skills`?, `effort` = 1, `group`? shared by related incidents, `can_wait` = false, `notes`? (each has `at` and `text`), `responded`?, `resolved`? |
 | policy | `handover_lead` = 60, `escalation_lead` = 10, `min_stay` = 120, `reply_timeout` = 15, `resend_every` = 3, each from a minute to a week, with `escalation_lead` < `handover_lead` < `min_stay`; and `ask_ahead` = 30, from 0 to a week |
 | network | `min_delay` = 1, `max_delay` = 1, `loss_percent` = 0, `repeat_percent` = 0 |
 | outage | `region`, a window |

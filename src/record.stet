@@ -15,7 +15,8 @@ pub data Incident {
   name: Text,
   skills: List<Text> = [],
   effort: u32 = 1,
-  group: Text? = none,  // Incidents with the same group are related.
+  group: Text? = none,     // Incidents with the same group are related.
+  can_wait: Bool = false,  // Nobody is called out for its sake.
   first_holder: PersonId,
   opened: Minute,
   due: Minute,

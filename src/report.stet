@@ -88,7 +88,8 @@ fn heading(record: Record, response: Response?, run_end: Minute) -> Text {
   }
 
   state = if record.is_open() { "still open" } else { "resolved" }
-  "{incident.name}{group}: {state}; response due {format(incident.due)}, {verdict}{delay}"
+  mark = if incident.can_wait { "; can wait" } else { "" }
+  "{incident.name}{group}: {state}{mark}; response due {format(incident.due)}, {verdict}{delay}"
 }
 
 // The response clock depends on when the incident is due, and not on who holds it.

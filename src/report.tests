@@ -18,6 +18,14 @@ test "a response in the minute that it's due is in time" {
     == "INC-0: still open; response due 1970-01-01 10:00, {verdict}"
 }
 
+test "a heading says that an incident can wait, after its state" {
+  record = Record(Incident { ..incident(0, "pay"), can_wait: true })
+  expect heading(record, none, 500)
+    == "INC-0 [pay]: still open; can wait; response due 1970-01-01 10:00, none yet"
+  expect heading(record.updated(0, 601, :resolved), Response { given: 601, recorded: 601 }, 720)
+    == "INC-0 [pay]: resolved; can wait; response due 1970-01-01 10:00, missed by 1m"
+}
+
 // The run's last minute is 719.
 type NearNoon = Int where 715 <= it <= 725
 

@@ -48,6 +48,7 @@ data IncidentEntry {
   skills: List<Text> = [],
   effort: Positive = 1,
   group: Name? = none,
+  can_wait: Bool = false,
   notes: List<Note> = [],
   responded: Time? = none,
   resolved: Time? = none,
@@ -166,6 +167,7 @@ fn incident_of(entry: IncidentEntry, id: Int, people: Directory<PersonId>, run: 
     skills: entry.skills,
     effort: entry.effort,
     group: entry.group,
+    can_wait: entry.can_wait,
     first_holder: people.find(entry.holder),
     opened: entry.opened.minute,
     due: entry.due.minute,

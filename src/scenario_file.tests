@@ -93,3 +93,15 @@ test "a value that's out of range is refused, with its place" {
   expect complaint(`"max_delay": 2`, `"min_delay": 0`).contains("min_delay must be")
   expect complaint("outages", "outtages").contains("outtages")
 }
+
+test "can_wait is true or false, and false if it's left out" {
+  (field, can_wait) = each(("", false), (`"can_wait": false,`, false), (`"can_wait": true,`, true))
+  expect parse(sample.replace(`"holder"`, field + `"holder"`)).stories[0].incident.can_wait
+    == can_wait
+}
+
+test "any other value of can_wait is refused, with its place" {
+  bad = each(`"yes"`, `"true"`, "1", "null")
+  expect complaint(`"holder"`, `"can_wait": ` + bad + `, "holder"`)
+    .contains("incidents[0].can_wait")
+}
