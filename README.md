@@ -42,6 +42,9 @@ Every node has a copy of each incident's record, but only the holder's node, its
    be back within two hours. Each unbroken stretch on call outside a shift is a *spell*. All through
    a holder's spell, the keeper looks for a colleague on shift. The spell's end is escalated as a
    shift's is, unless their shift starts then.
+6. Nobody is called out for an incident that's marked `can_wait`, though it goes along with a related
+   one that isn't. It's escalated as any other is, and waits for a colleague who's on shift or can be
+   asked ahead. Its heading in `timeline` says "can wait".
 
 src/node.stet has a node's rules, and src/simulation.stet plays the people and the network.
 

@@ -88,10 +88,17 @@ fn write_day(
   write_file("day", file.replace("@", "2027-01-11 "))
 }
 
-fn region(name: Str, manager: Str, person: Str, fields: Str, utc_offset: Str = "+00:00") -> Text {
+fn region(
+  name: Str,
+  manager: Str,
+  person: Str,
+  fields: Str,
+  utc_offset: Str = "+00:00",
+  limit: Int = 5,
+) -> Text {
   object([
     "\"name\": \"{name}\", \"utc_offset\": \"{utc_offset}\", \"manager\": \"{manager}\"",
-    "\"people\": [{object(["\"name\": \"{person}\", \"limit\": 5", fields])}]",
+    "\"people\": [{object(["\"name\": \"{person}\", \"limit\": {limit}", fields])}]",
   ])
 }
 
@@ -489,5 +496,203 @@ test "cover has the seed and the failures of timeline" with scenarios {
       exit_code: 1,
       stderr: "handover: Cy: an entry of on_call must look like Mon-Fri 09:00-17:00\n",
     }
+  })
+}
+
+const typo: Str = `"name": "typo", "can_wait": true, `
+const later_vpn: Str = `"name": "vpn", "holder": "Al", "opened": "@06:40", "due": "@10:00"`
+const morning_on_call: Str = `"shifts": ["20:00-23:00"], "on_call": ["06:00-14:00"]`
+const tokyo = region("Tokyo", "Emi", "Al", `"shifts": ["00:00-08:00"]`)
+
+fn write_typo_and_vpn(can_wait: Str) {
+  write_rota(
+    `"from": "@06:00", "until": "@15:00"`,
+    [
+      `"name": "typo", "holder": "Al", "opened": "@06:30", "due": "@16:00", "can_wait": `
+        + can_wait,
+      later_vpn + `, "responded": "@08:30"`,
+    ],
+    bo: `"shifts": ["12:00-20:00"]`,
+    cy: morning_on_call,
+  )
+}
+
+test "an incident that can wait is escalated, and waits for a colleague's shift" with scenarios {
+  shown = """
+    typo: still open; can wait; response due 2027-01-11 16:00, none yet
+      From (UTC)        Until  Responsible  Clock
+      2027-01-11 06:30  07:50  Al (Tokyo)   9h30m left
+      2027-01-11 07:50  08:00  Al (Tokyo)   8h10m left  ESCALATED to Emi (no successor)
+      2027-01-11 08:00  12:06  Al (Tokyo)   8h00m left  off shift
+      2027-01-11 12:06  12:07  Bo (Lisbon)  3h54m left  accepted 12:05; not told yet
+      2027-01-11 12:07  15:00  Bo (Lisbon)  3h53m left
+
+    vpn: still open; response due 2027-01-11 10:00, met with 1h30m to spare
+      From (UTC)        Until  Responsible  Clock
+      2027-01-11 06:40  07:50  Al (Tokyo)   3h20m left
+      2027-01-11 07:50  07:56  Al (Tokyo)   2h10m left  ESCALATED to Emi (no successor)
+      2027-01-11 07:56  07:57  Cy (Denver)  2h04m left  accepted 07:55; on call; not told yet
+      2027-01-11 07:57  12:00  Cy (Denver)  2h03m left  on call
+      2027-01-11 12:00  12:01  Bo (Lisbon)  stopped     accepted 11:35; not told yet
+      2027-01-11 12:01  15:00  Bo (Lisbon)  stopped
+
+    2 incidents, 2 escalated, 2 still open; 3 handovers
+
+    """
+  loads = """
+    Person       Call-outs  On call  Off shift
+    Al (Tokyo)   0          0m       4h06m
+    Cy (Denver)  1          4h04m    0m
+
+    """
+  with_tool(() => {
+    write_typo_and_vpn(can_wait: "true")
+    expect run_command("timeline day") == CommandResult { stdout: shown }
+    expect run_command("cover day") == CommandResult { stdout: loads }
+  })
+}
+
+test "a can_wait that isn't true or false is a mistake in the scenario" with scenarios {
+  with_tool(() => {
+    write_typo_and_vpn(can_wait: `"yes"`)
+    refusal = run_command("timeline day")
+    expect refusal.exit_code == 1 and refusal.stdout == "" and refusal.stderr.contains("can_wait")
+  })
+}
+
+test "an incident that can wait leaves the room on call to one that's due later" with scenarios {
+  shown = """
+    2027-01-11 06:30  Tokyo   typo opens with Al
+    2027-01-11 06:40  Tokyo   vpn opens with Al
+    2027-01-11 07:50  Tokyo   typo is ESCALATED to Emi (no successor)
+    2027-01-11 07:50  Tokyo   vpn is ESCALATED to Emi (no successor)
+    2027-01-11 07:50  Tokyo   Tokyo#1: Al offers vpn to Cy (on call)
+    2027-01-11 07:51  Denver  Tokyo#1: Cy is asked
+    2027-01-11 07:55  Denver  Tokyo#1: Cy accepts
+    2027-01-11 07:56  Tokyo   Tokyo#1: Cy is now responsible for vpn
+    2027-01-11 07:57  Denver  Cy is told that vpn is theirs
+
+    """
+  holders = """
+    typo  Al (Tokyo)   50m left    off shift
+    vpn   Cy (Denver)  1h50m left  on call
+
+    """
+  with_tool(() => {
+    write_regions(
+      `"from": "@06:00", "until": "@08:30"`,
+      [tokyo, region("Denver", "Dee", "Cy", morning_on_call, limit: 1)],
+      [
+        typo + `"holder": "Al", "opened": "@06:30", "due": "@09:00"`,
+        later_vpn + `, "can_wait": false`,
+      ],
+    )
+    expect run_command("log day") == CommandResult { stdout: shown }
+    expect run_command("who day '2027-01-11 08:10'") == CommandResult { stdout: holders }
+  })
+}
+
+test "an incident that can wait keeps its place, and someone in a spell is asked ahead for it"
+    with scenarios {
+  shown = """
+    vpn: still open; response due 2027-01-11 12:00, none yet
+      From (UTC)        Until  Responsible  Clock
+      2027-01-11 06:30  07:50  Al (Tokyo)   5h30m left
+      2027-01-11 07:50  08:00  Al (Tokyo)   4h10m left  ESCALATED to Emi (no successor)
+      2027-01-11 08:00  09:07  Al (Tokyo)   4h00m left  off shift
+      2027-01-11 09:07  09:08  Bo (Lisbon)  2h53m left  accepted 09:06; not told yet
+      2027-01-11 09:08  10:00  Bo (Lisbon)  2h52m left
+
+    typo: resolved; can wait; response due 2027-01-11 09:30, met with 30m to spare
+      From (UTC)        Until  Responsible  Clock
+      2027-01-11 06:40  08:00  Al (Tokyo)   2h50m left
+      2027-01-11 08:00  08:01  Bo (Lisbon)  1h30m left  accepted 07:35; not told yet
+      2027-01-11 08:01  09:00  Bo (Lisbon)  1h29m left
+
+    2 incidents, 1 escalated, 1 still open; 2 handovers
+
+    """
+  bo = `"shifts": ["08:00-16:00"], "on_call": ["00:00-24:00"]`
+  with_tool(() => {
+    write_regions(
+      `"from": "@06:00", "until": "@10:00"`,
+      [tokyo, region("Lisbon", "Luis", "Bo", bo, limit: 1)],
+      [
+        `"name": "vpn", "holder": "Al", "opened": "@06:30", "due": "@12:00"`,
+        typo + `"holder": "Al", "opened": "@06:40", "due": "@09:30", "resolved": "@09:00"`,
+      ],
+    )
+    expect run_command("timeline day") == CommandResult { stdout: shown }
+  })
+}
+
+test "an incident that can wait does so past a spell's end, though its clock runs out"
+    with scenarios {
+  shown = """
+    typo: still open; can wait; response due 2027-01-11 11:30, missed, and none yet
+      From (UTC)        Until  Responsible  Clock
+      2027-01-11 07:00  10:50  Cy (Denver)  4h30m left  on call
+      2027-01-11 10:50  11:00  Cy (Denver)  40m left    on call; ESCALATED to Dee (no successor)
+      2027-01-11 11:00  12:06  Cy (Denver)  30m left    off shift
+      2027-01-11 12:06  12:07  Bo (Lisbon)  36m over    accepted 12:05; not told yet
+      2027-01-11 12:07  13:00  Bo (Lisbon)  37m over
+
+    1 incident, 1 escalated, 1 still open; 1 handover
+
+    """
+  regions = [
+    region("Lisbon", "Luis", "Bo", `"shifts": ["12:00-20:00"], "on_call": ["10:00-13:00"]`),
+    region("Denver", "Dee", "Cy", `"shifts": ["20:00-23:00"], "on_call": ["06:00-11:00"]`),
+  ]
+
+  with_tool(() => {
+    write_regions(`"from": "@06:00", "until": "@13:00"`, regions, [
+      typo + `"holder": "Cy", "opened": "@07:00", "due": "@11:30"`,
+    ])
+    expect run_command("timeline day") == CommandResult { stdout: shown }
+  })
+}
+
+test "another node pages for an incident that can wait, and so does its keeper once it's back"
+    with scenarios {
+  shown = """
+    typo: still open; can wait; response due 2027-01-11 16:00, none yet
+      From (UTC)        Until  Responsible  Clock
+      2027-01-11 06:30  07:30  Al (Tokyo)   9h30m left
+      2027-01-11 07:30  08:00  Al (Tokyo)   8h30m left  node down
+      2027-01-11 08:00  08:40  Al (Tokyo)   8h00m left  off shift; node down; ESCALATED to Dee (no word from Tokyo)
+      2027-01-11 08:40  11:00  Al (Tokyo)   7h20m left  off shift; ESCALATED to Emi (no successor)
+
+    1 incident, 1 escalated, 1 still open; 0 handovers
+
+    """
+  outage = `"outages": [{"region": "Tokyo", "from": "@07:30", "until": "@08:40"}]`
+  with_tool(() => {
+    write_regions(
+      `"from": "@06:00", "until": "@11:00", ` + outage,
+      [tokyo, region("Denver", "Dee", "Cy", morning_on_call)],
+      [typo + `"holder": "Al", "opened": "@06:30", "due": "@16:00"`],
+    )
+    expect run_command("timeline day") == CommandResult { stdout: shown }
+  })
+}
+
+test "a call-out is withdrawn once all that's left can wait, unless the handover was written"
+    with scenarios {
+  // Cy's yes reaches the keeper at 07:56.
+  (resolved, holders) = each(
+    ("07:52", "typo  Al (Tokyo)  7h00m left  off shift\n"),
+    ("07:56", "typo  Al (Tokyo)  7h00m left  off shift\n"),
+    ("07:57", "typo  Cy (Denver)  7h00m left  on call\n"),
+  )
+
+  with_tool(() => {
+    write_two_spells([
+      typo + `"holder": "Al", "opened": "@06:30", "due": "@16:00"` + in_group,
+      later_vpn + in_group + ", \"resolved\": \"@{resolved}\"",
+    ])
+    expect run_command("who day '2027-01-11 09:00'") == CommandResult { stdout: holders }
+    expect run_command("log day").stdout.lines().filter(line => line.ends_with("(on call)"))
+      == ["2027-01-11 07:50  Tokyo   Tokyo#1: Al offers typo, vpn to Cy (on call)"]
   })
 }

@@ -72,7 +72,7 @@ pub fn Search.make_offers(
 
     // Unless they're called out, a successor's shift has started by this minute.
     horizon = now + team.minutes_left(bundle.holder, now).clamp(0, team.policy.ask_ahead)
-    may_call = records.all(record => may_call_out(team, record, now))
+    may_call = merits_call_out(team, records, now)
     fit = candidates.filter_map((id, candidate) => {
       // A holder's own shift may follow their spell, and they mustn't be asked ahead for that.
       if id == bundle.holder or has_just_refused(team, contacts.get(id), now) { return none }
@@ -107,6 +107,12 @@ pub fn Search.make_offers(
 
 spec fn is_warranted(team: Team, offer: Offer, now: Minute) -> Bool {
   not offer.is_call_out or every record in offer.records { is_stranded(team, record, now) }
+}
+
+// A bundle is never split, so what can wait goes along with a related incident that can't.
+fn merits_call_out(team: Team, records: [Record], now: Minute) -> Bool {
+  records.any(record => not record.incident.can_wait)
+    and records.all(record => may_call_out(team, record, now))
 }
 
 // Someone who's on call holds an incident only until a colleague on shift can take it.

@@ -224,3 +224,19 @@ test "from a spell, someone is asked for the first of their shifts that's long e
   put_on_call(edit team, aiko, "08:00-20:00")
   expect terms(team, ledger_of(0, [incident(0)]), 500) == (starts, false)
 }
+
+test "a group is called out whole, unless all of it can wait" {
+  marks = [each(false, true), each(false, true)]
+  group = List.filled_by(2, id => Incident { ..incident(id, "pay"), can_wait: marks[id] })
+  var ledger = ledger_of(0, group), search = Search()
+  for id in 0..2 { expect ledger.update(id, 470, :escalated) }
+  offers = search.step(ledger, 470, team: call_out_desk().0)
+  if marks == [true, true] { expect offers.is_empty() } else { expect offers == [(bo, [0, 1])] }
+}
+
+test "someone else's related incident is no reason to call out for one that can wait" {
+  held_by_dev = Incident { ..incident(1, "pay"), first_holder: dev }
+  var ledger = ledger_of(0, [Incident { ..incident(0, "pay"), can_wait: true }, held_by_dev])
+  expect ledger.update(0, 470, :escalated)
+  expect terms(call_out_desk().0, ledger, 470) is none
+}
