@@ -1,6 +1,7 @@
 // Audits whole runs against the rules in NOTES.md. It looks at what happened, and uses none of the
 // nodes' own checks, nor their rotas.
 import ./calendar { Calendar }
+import ./diary
 import ./escalation { Page }
 import ./minutes { Minute }
 import ./offer { Offer }
@@ -211,6 +212,11 @@ fn first_chance(policy: Policy, calendar: Calendar, now: Minute, holder_leaves: 
   first
 }
 
+// It's open in that minute, and the scenario doesn't mark it.
+fn cannot_wait(run: Simulation, id: IncidentId, now: Minute) -> Bool {
+  not run.scenario.stories[id].incident.can_wait and run.record(id).holder_at(now) is not none
+}
+
 fn check_offer(run: Simulation, calendars: Calendars, offer: Offer, now: Minute) {
   policy = run.scenario.team.policy
   own = calendars[offer.from].stint_at(now) else panic("they never sign off")
@@ -222,6 +228,7 @@ fn check_offer(run: Simulation, calendars: Calendars, offer: Offer, now: Minute)
     == if offer.is_call_out { none } else { offer.starts }
   if offer.is_call_out {
     expect offer.starts == now and not is_back_within(calendars[offer.from], now, policy.min_stay)
+    expect offer.records.any(record => cannot_wait(run, record.id(), now))
     for record in offer.records {
       page = Page { incident: record.id(), holder: offer.from, cause: :no_successor }
       expect run.log.any(
@@ -266,6 +273,12 @@ fn check_handover(run: Simulation, calendars: Calendars, record: Record, index: 
   if calendar.stint_at(entry.at) is some(spell) and calendar.presence(entry.at) is :on_call {
     tenure = record.entries[..index].split_where(each => each.act is :handed_over(_)).last()
     expect tenure is some(entries) and entries.any(each => each.act is :updated(:escalated))
+    expect run.all_records().any(other => {
+      (other.id() == record.id() or other.incident.is_related_to(record.incident))
+        and other.entries.has(entry)
+        and not other.incident.can_wait
+    })
+
     if spell.runs_into_shift { there_from = spell.end }
   }
 
@@ -427,12 +440,61 @@ test "the rules hold when people are on call, and nodes are cut off or down" {
   )
 }
 
+test "the rules hold when some incidents can wait, and go along with others that can't" {
+  set_time_limit(120s)
+  var taken_along = 0
+  for seed in 630..690 {
+    run = audit(storm(seed, is_relay: seed % 3 == 0, has_on_call: true, has_marks: true), seed)
+    taken_along += run.log.count(logged => {
+      logged.event is :handed_over(offer)
+        and offer.is_call_out
+        and offer.records.any(record => record.incident.can_wait)
+    })
+  }
+
+  expect taken_along > 0
+}
+
+test "the rules hold when some incidents can wait, and nodes are cut off or down" {
+  set_time_limit(120s)
+  seed = each(690..735)
+  is_relay = seed % 3 == 0
+  drawn = if each(false, true) {
+    ambush(seed, is_relay, has_on_call: true, has_marks: true)
+  } else {
+    blackout(seed, is_relay, has_on_call: true, has_marks: true)
+  }
+
+  _ = audit(drawn, seed)
+}
+
+test "marks change nothing, not even a page, until they spare someone a call-out" {
+  set_time_limit(120s)
+  seed = each(0..60)
+  (is_relay, has_on_call) = (seed % 3 == 0, each(false, true))
+  var plain = storm(seed, is_relay, has_on_call).scenario
+  var marked = storm(seed, is_relay, has_on_call, has_marks: true).scenario
+  first_spared = simulation.run(plain, seed).log
+    .first_where(logged => {
+      logged.event is :offered(offer)
+        and offer.is_call_out
+        and offer.records.all(record => marked.stories[record.id()].incident.can_wait)
+    })?.at
+
+  if first_spared is some(at) {
+    plain.span.end = at
+    marked.span.end = at
+  }
+
+  expect diary.text_of(simulation.run(marked, seed)) == diary.text_of(simulation.run(plain, seed))
+}
+
 test "in fair weather, only a keeper pages, and nothing waits long while a colleague could take it" {
   set_time_limit(120s)
   seed = each(0..60)
-  has_on_call = each(false, true)
-  Storm { scenario, calendars } =
-    fair_weather(seed, is_relay: each(false, true), has_on_call: has_on_call)
+  is_relay = each(false, true)
+  (has_on_call, has_marks) = each((false, false), (true, false), (true, true))
+  Storm { scenario, calendars } = fair_weather(seed, is_relay, has_on_call, has_marks)
   var run = Simulation(scenario, seed), waited = List.filled(scenario.stories.size, 0)
   while not run.is_over() {
     now = run.now
@@ -469,15 +531,16 @@ fn could_move(
   policy = team.policy
   own = calendars[record.holder()].stint_at(now) else return false
   if own.end - now > policy.handover_lead and not own.is_spell { return false }
-  may_call = own.end - now <= policy.escalation_lead
+  group = record.incident.group
+  related = open
+    .filter(other => other.holder() == record.holder())
+    .filter(other => group is not none and other.incident.group == group)
+  can_wait = record.incident.can_wait and related.all(other => other.incident.can_wait)
+  may_call = not can_wait
+    and own.end - now <= policy.escalation_lead
     and not is_back_within(calendars[record.holder()], now, policy.min_stay)
 
-  group = record.incident.group
-  needed = record.incident.skills
-    + open
-      .filter(other => other.holder() == record.holder())
-      .filter(other => group is not none and other.incident.group == group)
-      .flat_map(other => other.incident.skills)
+  needed = record.incident.skills + related.flat_map(other => other.incident.skills)
   calendars.any((id, calendar) => {
     is_around = first_chance(policy, calendar, now, own.end) is not none
     is_on_call = may_call

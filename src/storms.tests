@@ -13,15 +13,21 @@ pub data Storm { scenario: Scenario, calendars: Calendars }
 pub type Calendars = Map<PersonId, Calendar>
 
 // A storm starts at any time of the week. Every outage and fault is over some hours before it ends.
-// In a relay, most shifts start just as a colleague's ends.
-pub fn storm(seed: Int, is_relay: Bool = false, has_on_call: Bool = false) -> Storm {
+// In a relay, most shifts start just as a colleague's ends. With marks, it's the same storm, but
+// about half of its incidents can wait.
+pub fn storm(
+  seed: Int,
+  is_relay: Bool = false,
+  has_on_call: Bool = false,
+  has_marks: Bool = false,
+) -> Storm {
   var rng = random.new(seed), calendars: Calendars = Map()
   start = rng.between(-week, week)
   var team = draw_team(edit rng, edit calendars)
   if is_relay { line_up(edit rng, edit team, edit calendars) }
   if has_on_call { draw_on_call(edit rng, edit team, edit calendars, start) }
   regions = team.regions.size
-  scenario = Scenario {
+  var scenario = Scenario {
     span: Span { start, end: start + day + 600 },
     team,
     habits: Map.of(team.everyone(), id => (id, draw_habits(edit rng, start))),
@@ -38,13 +44,22 @@ pub fn storm(seed: Int, is_relay: Bool = false, has_on_call: Bool = false) -> St
     }),
   }
 
+  if has_marks {
+    for edit story in scenario.stories { story.incident.can_wait = rng.chance(0.5) }
+  }
+
   Storm { scenario, calendars }
 }
 
 // The same storm, in which a node is also cut off for hours, just as it accepts or hands over.
 // Chance alone seldom hits that minute.
-pub fn ambush(seed: Int, is_relay: Bool = false, has_on_call: Bool = false) -> Storm {
-  var drawn = storm(seed, is_relay, has_on_call), rng = random.stream(seed, 1)
+pub fn ambush(
+  seed: Int,
+  is_relay: Bool = false,
+  has_on_call: Bool = false,
+  has_marks: Bool = false,
+) -> Storm {
+  var drawn = storm(seed, is_relay, has_on_call, has_marks), rng = random.stream(seed, 1)
   calm_from = drawn.scenario.span.start + day + 240
   targets = simulation.run(drawn.scenario, seed).log
     .filter(logged => logged.event is :accepted(_) | :handed_over(_))
@@ -61,8 +76,13 @@ pub fn ambush(seed: Int, is_relay: Bool = false, has_on_call: Bool = false) -> S
 
 // The same storm, in which most nodes go down just before a handover, or a page if people are on
 // call. Some stay down for longer than the holder is off.
-pub fn blackout(seed: Int, is_relay: Bool = false, has_on_call: Bool = false) -> Storm {
-  var drawn = storm(seed, is_relay, has_on_call), rng = random.stream(seed, 2)
+pub fn blackout(
+  seed: Int,
+  is_relay: Bool = false,
+  has_on_call: Bool = false,
+  has_marks: Bool = false,
+) -> Storm {
+  var drawn = storm(seed, is_relay, has_on_call, has_marks), rng = random.stream(seed, 2)
   calm_from = drawn.scenario.span.start + day + 240
   targets = simulation.run(drawn.scenario, seed).log.filter(
     logged => logged.event is :handed_over(_) or (has_on_call and logged.event is :paged(_))
@@ -79,8 +99,13 @@ pub fn blackout(seed: Int, is_relay: Bool = false, has_on_call: Bool = false) ->
 }
 
 // The same team and incidents, with nothing but shifts and skills in the way of a handover.
-pub fn fair_weather(seed: Int, is_relay: Bool = false, has_on_call: Bool = false) -> Storm {
-  var drawn = storm(seed, is_relay, has_on_call)
+pub fn fair_weather(
+  seed: Int,
+  is_relay: Bool = false,
+  has_on_call: Bool = false,
+  has_marks: Bool = false,
+) -> Storm {
+  var drawn = storm(seed, is_relay, has_on_call, has_marks)
   edit scenario = drawn.scenario
   scenario = Scenario { ..scenario, quality: Quality {}, faults: [], outages: [] }
   for id, edit habits in scenario.habits {
