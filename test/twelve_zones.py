@@ -78,6 +78,12 @@ def with_people_on_call(scenario):
     return scenario
 
 
+def with_marks(scenario):
+    for number, incident in enumerate(scenario["incidents"]):
+        incident["can_wait"] = number % 2 == 0
+    return scenario
+
+
 def audit(scenario):
     """Returns how many call-outs there were."""
     with open("scenario.json", "w") as file:
@@ -87,7 +93,10 @@ def audit(scenario):
     assert len(sections) == len(scenario["incidents"])
     probe, holders, handovers = 10_000, {}, 0
     outside, call_outs = defaultdict(set), defaultdict(set)
+    urgent_call_outs = defaultdict(set)
     for incident, section in zip(scenario["incidents"], sections):
+        can_wait = incident.get("can_wait", False)
+        assert ("; can wait; " in section.splitlines()[0]) == can_wait
         covered, holder = minute_of(incident["opened"]), incident["holder"]
         for line in section.splitlines()[2:]:
             date, time, end_date, end_time, person, clock = ROW.match(line).groups()
@@ -98,6 +107,8 @@ def audit(scenario):
             handovers += person != holder
             if person != holder and "on call" in line:
                 call_outs[person].add((start, holder, incident["group"]))
+                if not can_wait:
+                    urgent_call_outs[person].add((start, holder, incident["group"]))
             covered, holder = minute_of(f"{end_date or date} {end_time}"), person
             for presence in ["on call", "off shift"]:
                 if presence in line:
@@ -106,6 +117,7 @@ def audit(scenario):
                 holders[incident["name"]] = person
         assert covered >= minute_of(min(incident["resolved"], scenario["until"]))
 
+    assert call_outs == urgent_call_outs
     listed = run("who", "scenario.json", stamp(probe)).splitlines()
     assert dict(line.split()[:2] for line in listed) == holders
     moved = re.findall(r"is now responsible for (.*)", run("log", "scenario.json"))
@@ -123,6 +135,7 @@ def audit(scenario):
 def main():
     assert audit(make_scenario(days=14, incidents=2000)) == 0
     assert audit(with_people_on_call(make_scenario(days=7, incidents=200))) > 10
+    assert audit(with_marks(with_people_on_call(make_scenario(days=7, incidents=200)))) > 5
 
 
 if __name__ == "__main__":
