@@ -98,6 +98,11 @@ Proved, and where each proof stops:
 - **Calling out.** The search makes a call-out only if each incident's record shows an escalation for
   its holder's latest shift or spell, and no other of theirs starts within `min_stay`. That the node
   sends no other offers, and that it does call someone out when it may, are only tested.
+- **Waiting for the morning.** Every call-out that a node sends or repeats has an incident in it that
+  isn't marked `can_wait`, and every other offer that the search makes starts in its successor's shift.
+  If any of a group is unmarked, the marks play no part in whether it may be called out. Nor do they in
+  which pages are owed, or by when, under "Escalation" below. That they don't move another node's turn
+  or the pages about a handover, and that a scenario with no marks runs as it did, are only tested.
 - **Room.** After a yes, all that the node's ledger shows the person holding, and all that they've
   said yes to, is within their limit, provided that copies of an incident agree on its effort. The
   room stays reserved until that offer is closed or the node's copies show its outcome, and is free by
@@ -133,9 +138,11 @@ says nothing of a person who isn't in the team, whom the scenario's reader refus
 
 Also only tested: the choice of successor and how far ahead they're asked, that a handover does happen
 when it can, whether a response shows as met or missed, resending, reading scenarios, and the loop that
-drives the nodes. src/rules.tests audits NOTES.md's rules 1 to 7 on 750 random bad days, with varied
-policies, rotas and offsets. In 540 of them, a node is also cut off at a handover, or most go down just
-before one or a page. Some have back-to-back shifts, and 200 have people on call. The audit takes its
-shifts and spells from a separate model, src/calendar.tests. test/twelve_zones.py audits the built
-program's output for the fortnight above, and for a week with people on call, and compares `cover` with
-`timeline`. slow/on_call_fortnight.py does that for the whole fortnight on call.
+drives the nodes. src/rules.tests audits NOTES.md's rules 1 to 7, 10 and 11 on 900 random bad days, with
+varied policies, rotas and offsets. In 630 of them, a node is also cut off at a handover, or most go down
+just before one or a page. Some have back-to-back shifts, 350 have people on call, and 150 of those mark
+incidents at random. Another 120 days are run with and without marks, and their logs have to match until
+a mark spares someone a call-out. The audit takes its shifts and spells from a separate model,
+src/calendar.tests. test/twelve_zones.py audits the built program's output for the fortnight above, and
+for a week with people on call, with and without marks, and compares `cover` with `timeline`.
+slow/on_call_fortnight.py does that for the whole fortnight on call.

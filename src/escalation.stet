@@ -3,7 +3,7 @@
 import ./ledger { Ledger }
 import ./minutes { Minute }
 import ./offer { Offer }
-import ./record { Entry, IncidentId, Record }
+import ./record { Entry, Incident, IncidentId, Record }
 import ./team { Person, PersonId, RegionId, Stint, Team, is_at_or_after, no_stint_is_skipped }
 
 pub type Cause =
@@ -287,6 +287,25 @@ pub spec fn Watch.must_page_for(
   @is_abandoned(team, record, stint, now)
     and not (@waited is some(waited) and waited < team.policy.reply_timeout)
     and not @has_raised(alarm_for(record, :keeper_silent, stint.end))
+}
+
+// A node is proved to send the pages that these call for, so a mark can't stop or delay one.
+pub proof fn pages_ignore_the_mark(
+  team: Team,
+  watch: Watch,
+  record: Record,
+  marked: Record,
+  left: Stint,
+  now: Minute,
+) {
+  require marked.incident == Incident { ..record.incident, can_wait: true }
+  require marked.entries == record.entries
+
+  claim every is_promised: Bool {
+    is_covered(team, marked, is_promised, now) == is_covered(team, record, is_promised, now)
+  }
+
+  claim watch.must_page_for(team, marked, left, now) == watch.must_page_for(team, record, left, now)
 }
 
 // Call this once in each minute that the node is up. `unconfirmed` are the records that it handed

@@ -46,6 +46,11 @@ pub type Node {
   // Silence is never taken for a yes. Only a person's answer makes an acceptance.
   claim every method except [answer] { @has_no_new_acceptance(old self) }
 
+  // It never sends a call-out for the sake of an incident that can wait, nor repeats one.
+  claim every sent in @output.envelopes {
+    if sent.message is :offer(offer) { offer.respects_marks() }
+  }
+
   // A yes comes to stand only by arriving.
   claim every method except [receive, act_on] {
     every id, yes in @search.standing { (old @search).standing.get(id) == yes }
@@ -489,6 +494,7 @@ fn Node.publish(edit self, id: IncidentId) {
 fn Node.send(edit self, to: RegionId, take message: Message) {
   proved require every sent in message.copies() { @ledger.includes(sent.value) }
   proved require if message is :accepted(yes) { @has_acceptance(yes) }
+  proved require if message is :offer(offer) { offer.respects_marks() }
 
   @output.envelopes.push(Envelope { from: @ledger.region, to, message })
 }

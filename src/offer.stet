@@ -23,6 +23,11 @@ pub fn Offer.has_run_out(self, now: Minute, is_standing: Bool) -> Bool {
 
 pub fn Offer.has(self, id: IncidentId) -> Bool { @records.any(record => record.id() == id) }
 
+// If it's a call-out, that's for the sake of an incident that can't wait.
+pub spec fn Offer.respects_marks(self) -> Bool {
+  not @is_call_out or any record in @records { not record.incident.can_wait }
+}
+
 // Says whether one of the awaited offers may have given the holder more of these records' group.
 pub fn may_be_incomplete(records: [Record], holder: PersonId, awaited: [Offer]) -> Bool {
   awaited.any(offer => {

@@ -34,6 +34,7 @@ pub type Search {
   contacts: Map<Bundle, Contacts> = Map(),
   offers_made: Int = 0,
 }
+  claim every _, offer in @pending { offer.respects_marks() }
 
 pub fn Search.new() -> Search { Search {} }
 
@@ -50,7 +51,10 @@ pub fn Search.make_offers(
   awaited: [Offer],
   now: Minute,
 ) -> List<Offer> {
-  claim every offer in result { is_warranted(team, offer, now) }
+  claim every offer in result { is_warranted(team, offer, now) and offer.respects_marks() }
+
+  // Nobody is asked to start outside their shift in any other way.
+  claim every offer in result { offer.is_call_out or starts_on_shift(team, offer) }
 
   leaving = ledger.kept()
     .filter(id => needs_successor(team, ledger.records[id].holder(), now))
@@ -66,6 +70,8 @@ pub fn Search.make_offers(
   expires = now + team.policy.reply_timeout
   var candidates = @candidates(team, ledger, now), offers = List<Offer>()
   for records in bundles.values().sorted_by(records => urgency(records)) {
+    invariant every made in offers { made.is_call_out or starts_on_shift(team, made) }
+
     bundle = bundle_of(records[0])
     if may_be_incomplete(records, bundle.holder, awaited) { continue }
     edit contacts = @contacts.get_or_insert(bundle, Map())
@@ -82,8 +88,6 @@ pub fn Search.make_offers(
     (to, stay) = fit.min_by(((id, stay)) => rank(id, candidates[id], stay, bundle.topic, contacts))
       else continue
 
-    // The proof is slow to find without this.
-    prove may_call or stay.approach is not :called_out
     if contacts.get(to) is not some(:asked(_)) { contacts[to] = :asked(now) }
     candidates[to].take_on(records)
     @offers_made += 1
@@ -98,6 +102,8 @@ pub fn Search.make_offers(
       is_call_out: stay.approach is :called_out,
     }
 
+    prove is_warranted(team, offer, now) and offer.respects_marks()
+    prove offer.is_call_out or starts_on_shift(team, offer)
     @pending[id] = offer
     offers.push(offer)
   }
@@ -109,8 +115,22 @@ spec fn is_warranted(team: Team, offer: Offer, now: Minute) -> Bool {
   not offer.is_call_out or every record in offer.records { is_stranded(team, record, now) }
 }
 
+spec fn starts_on_shift(team: Team, offer: Offer) -> Bool {
+  team.person(offer.to).rota.works_at(offer.starts)
+}
+
 // A bundle is never split, so what can wait goes along with a related incident that can't.
 fn merits_call_out(team: Team, records: [Record], now: Minute) -> Bool {
+  claim if result {
+    (any record in records { not record.incident.can_wait })
+      and every record in records { is_stranded(team, record, now) }
+  }
+
+  // A mark on one incident never keeps another from being called out.
+  claim every unmarked in records {
+    unmarked.incident.can_wait or result == records.all(record => may_call_out(team, record, now))
+  }
+
   records.any(record => not record.incident.can_wait)
     and records.all(record => may_call_out(team, record, now))
 }
@@ -145,6 +165,10 @@ fn stay_of(
   horizon: Minute,
   may_call: Bool,
 ) -> Stay? {
+  claim if result is some(stay) {
+    if stay.approach is :called_out { may_call } else { team.person(id).rota.works_at(stay.start) }
+  }
+
   person = team.person(id)
   expires = now + team.policy.reply_timeout
   if first_long_shift(person.rota, team.policy, now, horizon) is some(shift) {
