@@ -286,6 +286,8 @@ fn Node.follow_up(edit self, now: Minute) {
 
   if is_resend_due or @has_news { @send_records() }
 
+  // The proof is slow to find without this.
+  prove @has_no_new_acceptance(old self)
   for offer in @search.make_offers(@team, @ledger, awaited, now) {
     @report(:offered(offer))
     @send(offer.to.region, :offer(offer))
