@@ -76,73 +76,75 @@ minutes if none of those is ever resolved. It also grows with the square of how 
 single incident takes 2 seconds for a year, and 8 for two.
 
 ## What's proved, and what's tested
-Proved, and where each proof stops:
+Each rule is proved, up to what it says is only tested. A node judges by its own copies of the records,
+which may be behind.
 - **One responsible person.** A record names exactly one person for every minute from opening to
-  resolution, and a handover doesn't change who was responsible before it. The stretches that
-  `timeline` prints have each of those minutes of the run once, with that person, and `who` makes a
-  row that names them. Laying those out as text, and the clocks and remarks in it, are only tested.
-- **Agreement.** With any number of the real nodes, and any loss, delay or repetition of their
-  messages, all copies of a record are prefixes of one history, and no two nodes both believe that
-  they keep it (src/agreement.stet). That the simulation alters no message, and tells every node the
-  same about a new incident, is only tested.
+  resolution, and a handover doesn't change who was responsible before it. The rows that `timeline` and
+  `who` work out name that person, and `timeline` has each of those minutes of the run once.
+- **Agreement.** However messages are lost, delayed or repeated, a copy of a record can be behind, but
+  never contradicts another. No two nodes both believe that they keep an incident (src/agreement.stet).
 - **The clock and the past.** Nothing that a node does or is sent changes when an incident opened or
-  is due, or any entry that it already has. It checks each copy as it arrives, and ignores one that
-  contradicts its own. No copy from a real node ever does.
-- **What moves an incident.** Only an acceptance moves one that a node keeps, as it arrives or after it
-  has stood. Otherwise time passing, a restart, a note or a refusal never changes who's responsible.
+  is due, or anything that's already in its record.
+- **What moves an incident.** A keeper hands an incident over only on an acceptance. Silence, a
+  restart, a note or a refusal never changes who's responsible.
 - **Saying yes.** A node accepts exactly when the person says yes to an offer that's still waiting for
-  them, and has the skills, the room and enough of their stay left. In any minute that their yes can
-  count, and for `min_stay` after it, they're on shift, or on call if the offer is a call-out. Nothing
-  else that a node does or is sent makes an acceptance. That the simulation answers for people as their
-  habits say is only tested.
-- **Calling out.** The search makes a call-out only if each incident's record shows an escalation for
-  its holder's latest shift or spell, and no other of theirs starts within `min_stay`. That the node
-  sends no other offers, and that it does call someone out when it may, are only tested.
+  them, and has the skills, the room and the time. From any minute in which the yes can count, they're
+  on shift for `min_stay` more. For a call-out, being on call will do too. Nothing else makes an
+  acceptance.
+- **Room.** As someone says yes, all that they hold and have said yes to is within their limit. An
+  incident that opens with them later can take them over it, even before the handover. The room stays
+  reserved until their node learns that the offer is over, and is free by the end of that minute. That
+  it reads the outcome rightly, and has the incidents by then, is only tested.
+- **Handing over.** An acceptance moves all of its offer's incidents to the person who said yes, or
+  none. It counts exactly when the offer is still pending and hasn't expired, the incidents are still open
+  with the same holder and notes, and no related one of that holder's would be left behind. Waiting for
+  a related one that the node may not have heard of is only tested.
+- **A standing yes.** A yes that comes before the person's shift stands instead, and a restart loses
+  it. It can move its incidents only in the minute that the offer names, and only if they're still as
+  they were offered, notes and all. That it does move them then, or else is withdrawn, is only tested.
+- **Calling out.** The search for a successor calls someone out only if each incident was escalated for
+  its holder's latest shift or spell, and the holder has no other that starts within `min_stay`. Every
+  other offer that it makes starts in the successor's shift. That a node sends no offers but those is
+  only tested.
 - **Waiting for the morning.** Every call-out that a node sends or repeats has an incident in it that
-  isn't marked `can_wait`, and every other offer that the search makes starts in its successor's shift.
-  If any of a group is unmarked, the marks play no part in whether it may be called out. Nor do they in
-  which pages are owed, or by when, under "Escalation" below. That they don't move another node's turn
-  or the pages about a handover, and that a scenario with no marks runs as it did, are only tested.
-- **Room.** After a yes, all that the node's ledger shows the person holding, and all that they've
-  said yes to, is within their limit, provided that copies of an incident agree on its effort. The
-  room stays reserved until that offer is closed or the node's copies show its outcome, and is free by
-  the end of the minute in which they do. Telling the outcome from a copy, and that the incidents have
-  arrived by then, are only tested.
-- **Handing over.** An acceptance moves all of its offer's incidents, to the person who said yes, or
-  none. It counts exactly when the offer is still pending and hasn't expired, they're still open
-  with the same holder and the same notes, and the node's ledger shows no related incident of that
-  holder's that would be left behind. Waiting for one that it may not have heard of is only tested.
-- **A standing yes.** One that comes before the person's shift stands instead, and a restart loses it.
-  It can move its incidents only in the minute that its offer starts, and only if they're still as they
-  were offered, notes and all. That it does move them then, or else is withdrawn, is only tested.
-- **Shifts and spells.** A shift, in those rules and the next, is one whole unbroken stretch of the
-  person's work, by their weekly shifts and their offset. A spell is such a stretch of the minutes in
-  which they're on call and not on shift. Reading those from text is only tested.
-- **Escalation.** After each minute that a node is up, every incident that it keeps whose holder has
-  signed off, or is about to with no yes standing, has an escalation for that shift in its record, and
-  the node pages when it writes one. Once every node has had a turn, any node pages for a break that
-  its copy shows an open incident was left in, with no escalation since, even if the holder is back.
-  That's unless it's waiting for news after an outage, believes that a page was sent for that break or
-  a later one, or keeps the incident with a yes standing. That the waits end, that the belief is right,
-  the order of the turns, that nobody pages needlessly, and the pages about a handover that's
-  unconfirmed or in doubt, are only tested.
-- **Escalation on call.** All of that holds for the end of a spell that no shift follows at once. It
-  also holds for a shift's end when a spell follows at once, and an escalation that's written before
-  the spell's own is due doesn't count for the spell.
-- **Cover.** Each length that `cover` works out is the number of different minutes in which the
-  timeline's stretches show that person on call, or off shift, and they have a row exactly when one isn't
-  0. That the stretches' remarks are right, the count of call-outs and the table's text are only tested.
+  isn't marked `can_wait`. A marked one can still lead to a call-out for another, by being in its group
+  or using up a colleague's room. The mark changes none of the three rules of escalation below. That it
+  holds back no other page, nor an unmarked incident's call-out, is only tested. So is that a scenario
+  with no marks runs as it did.
+- **Escalation by the keeper.** In any minute that a keeper is up, it escalates and pages if the holder
+  has signed off, or is within `escalation_lead` of that with no yes standing, unless it has already done
+  so for that shift.
+- **Escalation by any node.** If a shift ended with an incident in hand and unescalated, and it hasn't
+  been escalated, handed over or resolved since, any node that's up pages, even if the holder is back. It
+  may take one `reply_timeout` for each region (by default, three hours for twelve), and one more if a
+  yes stood. It may stay quiet while it waits for news after an outage, while it keeps the incident with
+  a yes standing, or if it believes that someone has paged. That those waits end, that the belief is
+  right, and that the nodes page sooner, each in its turn, are only tested.
+- **Escalation on call.** Both of those hold for a spell's end too, unless a shift follows at once. They
+  hold for a shift's end even if a spell follows at once. An escalation that's written before the
+  spell's own is due doesn't count for the spell.
+- **Shifts and spells.** In all of these rules, a shift is one whole unbroken stretch of the person's
+  work, by their weekly shifts and their offset. A spell is such a stretch of the minutes in which
+  they're on call and not on shift.
+- **Cover.** Each length in `cover` is the number of minutes in which the timeline shows that person
+  holding something on call, or off shift, with each minute counted once. The count of call-outs, and
+  that nobody is left out of the table, are only tested.
 
-The claims are about calls that return. Indexes and arithmetic are checked at run time, and a claim
-says nothing of a person who isn't in the team, whom the scenario's reader refuses.
+The proofs don't rule out a crash, or a run that takes too much time or memory. They take it that every
+node is told the same about a new incident, that no message is altered, and that everyone who's named is
+in the team. The scenario's reader and the simulation see to that, and they're only tested. So is all
+the printed text, with its clocks and remarks such as "on call".
 
-Also only tested: the choice of successor and how far ahead they're asked, that a handover does happen
-when it can, whether a response shows as met or missed, resending, reading scenarios, and the loop that
-drives the nodes. src/rules.tests audits NOTES.md's rules 1 to 7, 10 and 11 on 900 random bad days, with
-varied policies, rotas and offsets. In 630 of them, a node is also cut off at a handover, or most go down
-just before one or a page. Some have back-to-back shifts, 350 have people on call, and 150 of those mark
-incidents at random. Another 120 days are run with and without marks, and their logs have to match until
-a mark spares someone a call-out. The audit takes its shifts and spells from a separate model,
+Also only tested: the choice of successor and how far ahead they're asked, that a handover or a call-out
+does happen when it can, that nobody pages needlessly, the pages about a handover that's unconfirmed or
+in doubt, whether a response shows as met or missed, resending, reading a scenario and its shifts, and the
+loop that drives the nodes and answers for the people.
+
+src/rules.tests audits NOTES.md's rules 1 to 7, 10 and 11 on 900 random bad days, with varied policies,
+rotas and offsets. In 630 of them, a node is also cut off at a handover, or most go down just before one
+or a page. Some have back-to-back shifts, 350 have people on call, and 150 of those mark incidents at
+random. Another 120 days are run with and without marks, and their logs have to match until a mark
+spares someone a call-out. The audit takes its shifts and spells from a separate model,
 src/calendar.tests. test/twelve_zones.py audits the built program's output for the fortnight above, and
 for a week with people on call, with and without marks, and compares `cover` with `timeline`.
 slow/on_call_fortnight.py does that for the whole fortnight on call.
