@@ -74,3 +74,67 @@ holds the incidents, and Cy is on call from 16:00 to 24:00.
    is down from 10:30 to the run's end. The heading says "missed, and none yet".
 9. **A backlog is slow.** Twenty incidents that are never resolved, in a year's run of 12 regions, take
    41 s and 740 MB.
+
+## 2027-01-08, a second review, of f2b909b
+I found one more bug. It wakes people and pages managers needlessly, but gives no wrong holder. The code
+hasn't changed since the review above, so its two bugs still stand.
+
+I looked at what that review didn't audit. In 9,000 random scenarios, a model of my own checked the
+timeline's remarks and pages against the log and a calendar, and what each person is told of their yes.
+In the half with a faultless network, it also checked that an offer is made whenever someone is fit, that
+on shift comes before asked ahead and on call, and that no page is early or doubled. It found only the
+bug below. By hand I tried links, pipes, a BOM, UTF-16, a file given twice, odd seeds, names in other
+scripts, and 60 notes in a resolution's minute. I timed 96 regions, 1,200 people, 2,000 incidents opening
+at once, 2,000 link faults, a day's delay and total loss. The slowest took 39 s.
+
+Offsets, shifts, the day and defaults are as above.
+
+### Bugs
+1. **A resolved incident gets someone called out hours later, though a colleague is on shift and free.**
+   - Input, for `log`:
+
+         {"from": "2027-01-11 00:00", "until": "2027-01-12 04:00",
+          "regions": [
+           {"name": "E", "utc_offset": "+00:00", "manager": "Em", "people": [
+            {"name": "Ann", "shifts": ["09:00-17:00"], "limit": 3}]},
+           {"name": "W", "utc_offset": "+00:00", "manager": "Wu", "people": [
+            {"name": "Bob", "shifts": ["20:00-06:00"], "limit": 3,
+             "declines": [{"from": "2027-01-11 20:00", "until": "2027-01-11 20:10"}]},
+            {"name": "Cy", "shifts": ["09:00-17:00"], "on_call": ["17:00-09:00"], "limit": 3}]}],
+          "incidents": [
+           {"name": "typo", "group": "web", "can_wait": true, "holder": "Ann", "opened": "2027-01-11 20:00",
+            "due": "2027-01-12 12:00", "resolved": "2027-01-11 20:10"},
+           {"name": "gw", "group": "web", "holder": "Ann", "opened": "2027-01-12 03:00", "due": "2027-01-12 04:00"}]}
+
+   - Right: `gw` is offered to Bob, who takes it at 03:06. Nobody has been asked about it, and NOTES.md
+     prefers someone on shift to someone on call. That's what happens if `typo` is left out, or is in
+     another group. The ticket also says that an incident that can wait is never the reason for a call-out.
+   - Seen: Cy is called out at 03:00, and Bob isn't asked. Cy takes `gw`, and hands it to Bob 7 minutes
+     later. All that Bob did was decline `typo`, which was resolved nearly seven hours before.
+   - It shows in three more ways. In each, Ann (09:00-17:00) holds `a` and then `b`, which share a group
+     and aren't marked. Without `a`, each goes right.
+     - Nobody declines. Cy is on call from 17:00 to 24:00, and Bob is on shift from 20:00 to 04:00. `a`
+       opens at 18:00 and is resolved at 18:03, and `b` opens at 21:00. Cy is called out for `b`, ahead of Bob.
+     - The same, with no Bob, with Cy and Di both on call from 17:00 to 09:00, and with a note on `b` at
+       21:02. Cy is called at 21:00 and dropped at 21:02, and Di is called too. NOTES.md gives fresh notes
+       to whoever was reading the old ones, until `reply_timeout` has passed.
+     - Bob (15:00-23:00) declines from 16:35 to 16:41. `a` opens at 16:35 and is resolved at 16:42, and `b`
+       opens at 16:43. It isn't offered until 16:56, so a manager is paged at 16:50. Bob could have had it
+       at 16:49, since NOTES.md's pause after a refusal is only for "the same incidents".
+
+### For the owner to decide
+1. **Someone on call who says no is called again all night.** An incident opens with Ann (09:00-17:00) at
+   18:00, and Cy, who's on call from 17:00 to 09:00, declines throughout. Cy is asked 38 times by 08:00.
+   `cover` counts only handovers, so Cy isn't in it at all.
+2. **A gap of one minute between shifts wakes someone.** Ann leaves at 17:00, and Bob starts at 17:01. Cy
+   is called out at 16:50, and holds the incident for 7 minutes.
+3. **A response can show as met when its holder didn't know of the incident.** Ann hands over to Bob
+   (17:00-01:00) at 17:00, with the link to his node cut from 16:59 to 22:00. The response is given at 18:00
+   and due at 19:00. The heading says "met with 1h00m to spare (recorded 2027-01-11 22:01)", though Ann had
+   gone home and Bob was "not told yet".
+4. **A skill that nobody has isn't reported.** An incident needs "DB", and everyone has "db". It's never
+   offered, and its page says only "no successor".
+5. **A note of several lines is hard to read in `log`.** Each line break or tab is printed as U+FFFD.
+6. **One long note takes a lot of memory,** which is worth trying when the first review's bug 1 is mended.
+   One incident that all of 36 people in 12 regions decline for a fortnight takes 0.7 GB with a note of
+   100 kB, and 6.6 GB with one of 1 MB.
