@@ -5,6 +5,7 @@ import ./minutes { Span }
 import ./network { Fault, Quality }
 import ./record { Incident, Update }
 import ./scenario { Habits, Outage, Step, Story }
+import ./storms { storm }
 import ./team { PersonId }
 
 fn one_incident() -> Scenario { calm_morning([Story { incident: incident(0) }]) }
@@ -471,4 +472,23 @@ test "a holder on call who has said yes to a related incident keeps their own un
   his_own = Incident { ..incident(1, "pay"), skills: [], first_holder: bo, opened: 460 }
   scenario.stories.push(Story { incident: his_own })
   expect run(scenario, 1).record(each(0, 1)).holder_at(719) == bo
+}
+
+// The log lasts all through a run, so a copy of a record in it is paid for at every offer.
+test "apart from the notes' own lines, the log is the same however long the records are" {
+  seed = each(0..20)
+  plain = storm(seed, is_relay: seed % 3 == 0, has_on_call: true).scenario
+  var wordy = plain
+  for edit story in wordy.stories {
+    story.steps = story.steps.flat_map(step => {
+      :noted(text) = step.update else return [step]
+      List.filled(2, Step { ..step, update: :noted(text.repeat(3)) })
+    })
+  }
+
+  logs = [plain, wordy].map(scenario => {
+    run(scenario, seed).log.filter(logged => logged.event is not :updated(_, _, :noted(_)))
+  })
+
+  expect logs[0] == logs[1]
 }
