@@ -2,7 +2,7 @@
 import unicode
 import ./message { Event }
 import ./minutes { Minute }
-import ./offer { Offer }
+import ./offer { Summary }
 import ./record { IncidentId }
 import ./report
 import ./scenario { Scenario }
@@ -66,27 +66,31 @@ fn describe(given: Scenario, region: RegionId, event: Event) -> Text {
     }
     :offered(offer) => {
       ending = if offer.is_call_out { " (on call)" } else { "" }
-      "{label(given, offer)}: {name_of(given, offer.from)} offers {titles(offer)} to {name_of(given, offer.to)}{ending}"
+      "{label(given, offer)}: {name_of(given, offer.from)} offers {titles(given, offer)} to {name_of(given, offer.to)}{ending}"
     }
     :asked(offer) => about_successor(given, offer, "is asked")
     :accepted(offer) => about_successor(given, offer, "accepts")
     :refused(offer, refusal) => about_successor(given, offer, refusal.reason)
     :withdrawn(offer, lapse) => "{label(given, offer)}: withdrawn, as {lapse.reason}"
-    :handed_over(offer) => about_successor(given, offer, "is now responsible for {titles(offer)}")
+    :handed_over(offer) =>
+      about_successor(given, offer, "is now responsible for {titles(given, offer)}")
     :released(offer) => about_successor(given, offer, "is told that the acceptance didn't count")
     :informed(id, holder) => "{name_of(given, holder)} is told that {title(given, id)} is theirs"
     :paged(page) => "{title(given, page.incident)} is {report.escalation(given.team, region, page)}"
   }
 }
 
-fn about_successor(given: Scenario, offer: Offer, news: Str) -> Text {
+fn about_successor(given: Scenario, offer: Summary, news: Str) -> Text {
   "{label(given, offer)}: {name_of(given, offer.to)} {news}"
 }
 
-fn label(given: Scenario, offer: Offer) -> Text {
+fn label(given: Scenario, offer: Summary) -> Text {
   "{given.team.regions[offer.id.region].name}#{offer.id.number}"
 }
 
 fn name_of(given: Scenario, id: PersonId) -> Str { given.team.person(id).name }
 fn title(given: Scenario, id: IncidentId) -> Str { given.stories[id].incident.name }
-fn titles(offer: Offer) -> Text { offer.records.map(record => record.incident.name).join(", ") }
+
+fn titles(given: Scenario, offer: Summary) -> Text {
+  offer.incidents.map(id => title(given, id)).join(", ")
+}

@@ -2,7 +2,7 @@
 import ./escalation { Alarm, Page }
 import ./inbox { Acceptance }
 import ./ledger { Lapse }
-import ./offer { Offer, OfferId, Refusal }
+import ./offer { Offer, OfferId, Refusal, Summary }
 import ./publisher { Batch, Receipt }
 import ./record { IncidentId, Record, Update }
 import ./team { PersonId, RegionId }
@@ -31,17 +31,22 @@ pub spec fn Message.copies(self) -> [Frozen<Record>] {
 
 pub data Envelope { from: RegionId, to: RegionId, message: Message }
 
+// Events are kept for the whole run, so none may hold a record.
 pub type Event =
   | updated(IncidentId, PersonId, Update)
-  | offered(Offer)
-  | asked(Offer)  // The successor is shown the offer.
-  | accepted(Offer)
-  | refused(Offer, Refusal)
-  | withdrawn(Offer, Lapse)
-  | handed_over(Offer)
+  | offered(Summary)
+  | asked(Summary)
+  | accepted(Summary)
+  | refused(Summary, Refusal)
+  | withdrawn(Summary, Lapse)
+  | handed_over(Summary)
   // A successor learns from another node that the incident is theirs.
   | informed(IncidentId, PersonId)
-  | released(Offer)  // A successor learns that their acceptance didn't count.
+  | released(Summary)  // A successor learns that their acceptance didn't count.
   | paged(Page)
 
-pub data Output { envelopes: List<Envelope> = [], events: List<Event> = [] }
+pub data Output {
+  envelopes: List<Envelope> = [],
+  events: List<Event> = [],
+  questions: List<Offer> = [],  // The offers to show to this node's people, notes and all.
+}

@@ -142,7 +142,7 @@ pub fn Node.answer(edit self, offer: Offer, says_yes: Bool, now: Minute) {
 
   match @inbox.answer(@team, offer, says_yes, @ledger.workload(offer.to), now) {
     :accepted(yes) => {
-      @report(:accepted(offer))
+      @report(:accepted(offer.summary()))
       @send(offer.id.region, :accepted(yes))
     }
     :refused(refusal) => @refuse(offer, refusal)
@@ -289,14 +289,17 @@ fn Node.follow_up(edit self, now: Minute) {
   // The proof is slow to find without this.
   prove @has_no_new_acceptance(old self)
   for offer in @search.make_offers(@team, @ledger, awaited, now) {
-    @report(:offered(offer))
+    @report(:offered(offer.summary()))
     @send(offer.to.region, :offer(offer))
   }
 }
 
 fn Node.consider(edit self, offer: Offer, now: Minute) {
   match @inbox.receive(@team, offer, @ledger.workload(offer.to), now) {
-    :ask => @report(:asked(offer))
+    :ask => {
+      @report(:asked(offer.summary()))
+      @output.questions.push(offer)
+    }
     :refuse(refusal) => @refuse(offer, refusal)
     :refuse_again => @send(offer.id.region, :refused(offer.id))
     :ignore => {}
@@ -304,7 +307,7 @@ fn Node.consider(edit self, offer: Offer, now: Minute) {
 }
 
 fn Node.refuse(edit self, offer: Offer, refusal: Refusal) {
-  @report(:refused(offer, refusal))
+  @report(:refused(offer.summary(), refusal))
   @send(offer.id.region, :refused(offer.id))
 }
 
@@ -374,7 +377,7 @@ fn Node.hand_over(edit self, yes: Acceptance, now: Minute, is_standing: Bool) {
   offer = yes.offer
   @search.note_handover(offer)
   for record in offer.records { @publish(record.id()) }
-  @report(:handed_over(offer))
+  @report(:handed_over(offer.summary()))
   @send_closed(offer)
 }
 
@@ -387,7 +390,7 @@ fn Node.announce_standing(edit self, offer: Offer, now: Minute) {
 }
 
 fn Node.announce_withdrawal(edit self, offer: Offer, lapse: Lapse) {
-  @report(:withdrawn(offer, lapse))
+  @report(:withdrawn(offer.summary(), lapse))
   @send_closed(offer)
 }
 
@@ -410,7 +413,7 @@ fn Node.learn(edit self, from: RegionId, records: Batch) {
 
 fn Node.release(edit self, id: OfferId) {
   if @inbox.close(id) is some(yes) and not @ledger.took_effect(yes) {
-    @report(:released(yes.offer))
+    @report(:released(yes.offer.summary()))
   }
 }
 

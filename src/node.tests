@@ -2,13 +2,19 @@
 import ./fixtures { aiko, bo, dev, incident, offer_of, small_team }
 import ./team { PersonId }
 
-type Desk { nodes: List<Node>, wire: List<Envelope> = [], events: List<Event> = [] }
+type Desk {
+  nodes: List<Node>,
+  wire: List<Envelope> = [],
+  events: List<Event> = [],
+  questions: List<Offer> = [],
+}
 
 fn Desk.collect(edit self) {
   for edit node in @nodes {
     output = node.take_output()
     @wire.extend(output.envelopes)
     @events.extend(output.events)
+    @questions.extend(output.questions)
   }
 }
 
@@ -26,8 +32,7 @@ fn Desk.deliver(edit self, region: RegionId, now: Minute) {
 }
 
 fn Desk.accept_latest(edit self, now: Minute) -> Offer {
-  some(:asked(offer)) =
-    copy @events.last_where(event => event is :asked(_)) else panic("someone was asked")
+  offer = copy @questions.last() else panic("someone was asked")
   @nodes[offer.to.region].answer(offer, true, now)
   @collect()
   offer
@@ -109,6 +114,6 @@ test "someone who's full isn't asked, and their node refuses each time the offer
   offer = offer_of(1, bo, [incident(0)])
   desk.wire.push(Envelope { from: 0, to: 1, message: :offer(offer) })
   desk.deliver(1, 421)
-  expect desk.events == [:refused(offer, :no_room)]
+  expect desk.events == [:refused(offer.summary(), :no_room)] and desk.questions.is_empty()
   expect desk.wire == List.filled(2, Envelope { from: 1, to: 0, message: :refused(offer.id) })
 }

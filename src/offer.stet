@@ -16,6 +16,29 @@ pub data Offer {
   is_call_out: Bool = false,  // The successor is asked as someone who's on call.
 }
 
+// An offer without its copies of the records, for what has to be kept after it's over.
+pub data Summary {
+  id: OfferId,
+  from: PersonId,
+  to: PersonId,
+  incidents: List<IncidentId>,
+  starts: Minute,
+  expires: Minute,
+  is_call_out: Bool,
+}
+
+pub fn Offer.summary(self) -> Summary {
+  Summary {
+    id: @id,
+    from: @from,
+    to: @to,
+    incidents: @records.map(record => record.id()),
+    starts: @starts,
+    expires: @expires,
+    is_call_out: @is_call_out,
+  }
+}
+
 // A yes that reaches the keeper in time, but before the offer starts, stands until that minute.
 pub fn Offer.has_run_out(self, now: Minute, is_standing: Bool) -> Bool {
   if is_standing { now > @starts } else { now >= @expires }

@@ -4,7 +4,7 @@ import ./calendar { Calendar }
 import ./diary
 import ./escalation { Page }
 import ./minutes { Minute }
-import ./offer { Offer }
+import ./offer { Offer, OfferId, Summary }
 import ./record { Entry, IncidentId, Record }
 import ./simulation { Simulation }
 import ./storms { Calendars, Storm, ambush, blackout, fair_weather, storm }
@@ -29,9 +29,9 @@ fn check_agreement(run: Simulation, record: Record) {
 // The minute of someone's latest yes, and all that they accepted in it.
 data LastYes { at: Minute, incidents: List<IncidentId> = [] }
 
-fn note_yes(edit yeses: Map<PersonId, LastYes>, offer: Offer, now: Minute) {
+fn note_yes(edit yeses: Map<PersonId, LastYes>, offer: Summary, now: Minute) {
   if yeses.get(offer.to)?.at != now { yeses[offer.to] = LastYes { at: now } }
-  yeses[offer.to].incidents += offer.records.map(record => record.id())
+  yeses[offer.to].incidents += offer.incidents
 }
 
 // Only an incident that opened with someone after their latest yes may take them over their limit.
@@ -52,8 +52,10 @@ fn check_room(run: Simulation, records: [Record], yeses: Map<PersonId, LastYes>,
 // Returns the offer of this incident that has a yes for a shift that has yet to start, unless it
 // was withdrawn or lost in an outage. The yes may be on its way, but not once the offer has
 // expired.
-fn early_yes(run: Simulation, id: IncidentId, now: Minute) -> Offer? {
-  yes = try run.log.last_where(logged => logged.event is :accepted(offer) and offer.has(id))
+fn early_yes(run: Simulation, id: IncidentId, now: Minute) -> Summary? {
+  yes = try run.log.last_where(
+    logged => logged.event is :accepted(offer) and offer.incidents.has(id)
+  )
   :accepted(offer) = yes.event else return none
   if now >= offer.starts { return none }
   made = offer.expires - run.scenario.team.policy.reply_timeout
@@ -217,7 +219,7 @@ fn cannot_wait(run: Simulation, id: IncidentId, now: Minute) -> Bool {
   not run.scenario.stories[id].incident.can_wait and run.record(id).holder_at(now) is not none
 }
 
-fn check_offer(run: Simulation, calendars: Calendars, offer: Offer, now: Minute) {
+fn check_offer(run: Simulation, calendars: Calendars, offer: Summary, now: Minute) {
   policy = run.scenario.team.policy
   own = calendars[offer.from].stint_at(now) else panic("they never sign off")
   expect own.is_spell or own.end - now <= policy.handover_lead
@@ -228,9 +230,9 @@ fn check_offer(run: Simulation, calendars: Calendars, offer: Offer, now: Minute)
     == if offer.is_call_out { none } else { offer.starts }
   if offer.is_call_out {
     expect offer.starts == now and not is_back_within(calendars[offer.from], now, policy.min_stay)
-    expect offer.records.any(record => cannot_wait(run, record.id(), now))
-    for record in offer.records {
-      page = Page { incident: record.id(), holder: offer.from, cause: :no_successor }
+    expect offer.incidents.any(id => cannot_wait(run, id, now))
+    for incident in offer.incidents {
+      page = Page { incident, holder: offer.from, cause: :no_successor }
       expect run.log.any(
         logged => logged.at >= first_page_for(policy, own) and logged.event == :paged(page)
       )
@@ -248,7 +250,14 @@ fn notes_in(entries: [Entry]) -> List<Entry> {
   entries.filter(entry => entry.act is :updated(:noted(_)))
 }
 
-fn check_handover(run: Simulation, calendars: Calendars, record: Record, index: Int) {
+// `asked` has each offer as its successor was shown it.
+fn check_handover(
+  run: Simulation,
+  calendars: Calendars,
+  asked: Map<OfferId, Offer>,
+  record: Record,
+  index: Int,
+) {
   entry = record.entries[index]
   :handed_over(accepted) = entry.act else panic("the holder changed without a handover")
 
@@ -257,7 +266,7 @@ fn check_handover(run: Simulation, calendars: Calendars, record: Record, index: 
   expect not (habits.silent + habits.declines).any(span => span.has(accepted))
   expect run.log.any(logged => {
     :accepted(offer) = logged.event else return false
-    shown = offer.records.first_where(each => each.id() == record.id()) else return false
+    shown = asked[offer.id].records.first_where(each => each.id() == record.id()) else return false
     logged.at == accepted
       and offer.to == entry.holder
       and (entry.at < offer.expires or entry.at == offer.starts)
@@ -326,7 +335,7 @@ fn is_step(entry: Entry) -> Bool { entry.act is :updated(update) and update != :
 fn audit(drawn: Storm, seed: Int) -> Simulation {
   Storm { scenario, calendars } = drawn
   var run = Simulation(scenario, seed), seen = List<List<PersonId?>>()
-  var yeses = Map<PersonId, LastYes>()
+  var yeses = Map<PersonId, LastYes>(), asked = Map<OfferId, Offer>()
   while not run.is_over() {
     now = run.now
     logged_before = run.log.size
@@ -334,6 +343,11 @@ fn audit(drawn: Storm, seed: Int) -> Simulation {
     for logged in run.log[logged_before..] {
       match logged.event {
         :offered(offer) => check_offer(run, calendars, offer, now)
+        :asked(offer) => {
+          shown = run.being_read().filter(each => each.summary() == offer)
+          expect shown.size == 1
+          asked[offer.id] = shown[0]
+        }
         :accepted(offer) => note_yes(edit yeses, offer, now)
         :paged(page) => check_page(run, calendars, logged.region, page, now)
         else => {}
@@ -364,7 +378,7 @@ fn audit(drawn: Storm, seed: Int) -> Simulation {
 
     for index in 1..record.entries.size {
       if record.entries[index].holder != record.entries[index - 1].holder {
-        check_handover(run, calendars, record, index)
+        check_handover(run, calendars, asked, record, index)
       }
     }
 
@@ -388,7 +402,7 @@ test "the rules hold through storms, which reach every kind of trouble" {
         :paged(page) => tally.increment(page.cause.name)
         :refused(_, refusal) => tally.increment(refusal.name)
         :handed_over(offer) =>
-          tally.increment(if offer.records.size > 1 { "together" } else { "alone" })
+          tally.increment(if offer.incidents.size > 1 { "together" } else { "alone" })
         :released(_) => tally.increment("released")
         else => {}
       }
@@ -448,7 +462,7 @@ test "the rules hold when some incidents can wait, and go along with others that
     taken_along += run.log.count(logged => {
       logged.event is :handed_over(offer)
         and offer.is_call_out
-        and offer.records.any(record => record.incident.can_wait)
+        and offer.incidents.any(id => run.scenario.stories[id].incident.can_wait)
     })
   }
 
@@ -478,7 +492,7 @@ test "marks change nothing, not even a page, until they spare someone a call-out
     .first_where(logged => {
       logged.event is :offered(offer)
         and offer.is_call_out
-        and offer.records.all(record => marked.stories[record.id()].incident.can_wait)
+        and offer.incidents.all(id => marked.stories[id].incident.can_wait)
     })?.at
 
   if first_spared is some(at) {

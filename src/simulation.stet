@@ -55,6 +55,11 @@ pub fn Simulation.is_over(self) -> Bool { @now >= @scenario.span.end }
 
 pub fn Simulation.node(self, region: RegionId) -> read Node { @sites[region].node }
 
+// Returns the offers that people have been shown, and have yet to answer.
+pub fn Simulation.being_read(self) -> List<Offer> {
+  @sites.flat_map(site => site.answers.map(((_, offer)) => offer))
+}
+
 // Returns the whole handover record, which is the longest of the nodes' copies.
 pub fn Simulation.record(self, id: IncidentId) -> Record {
   claim every site in @sites {
@@ -129,11 +134,8 @@ fn Simulation.enter_answers(edit self, region: RegionId) {
 fn Simulation.carry_output(edit self, region: RegionId) {
   output = @sites[region].node.take_output()
   for envelope in output.envelopes { @network.send(envelope, @now) }
-  for event in output.events {
-    if event is :asked(offer) {
-      @sites[region].answers.push((@now + @scenario.habits[offer.to].replies_in, offer))
-    }
-
-    @log.push(Logged { at: @now, region, event })
+  for event in output.events { @log.push(Logged { at: @now, region, event }) }
+  for offer in output.questions {
+    @sites[region].answers.push((@now + @scenario.habits[offer.to].replies_in, offer))
   }
 }
