@@ -696,3 +696,135 @@ test "a call-out is withdrawn once all that's left can wait, unless the handover
       == ["2027-01-11 07:50  Tokyo   Tokyo#1: Al offers typo, vpn to Cy (on call)"]
   })
 }
+
+// Ann works from 09:00 to 17:00 in region E, and holds the incidents. These people are in region W.
+fn write_anns_day(until: Str, people: [Str], incidents: [Str]) {
+  held = incidents.map(fields => `"holder": "Ann", ` + fields)
+  listed = people.map(fields => object([fields, `"limit": 3`])).join(", ")
+  west = object([`"name": "W", "utc_offset": "+00:00", "manager": "Wm"`, "\"people\": [{listed}]"])
+  write_regions(
+    "\"from\": \"@00:00\", \"until\": \"{until}\"",
+    [region("E", "Em", "Ann", office_hours, limit: 3), west],
+    held.map(fields => fields[..]),
+  )
+}
+
+const office_hours: Str = `"shifts": ["09:00-17:00"]`
+const nights_on_call: Str = `"shifts": ["09:00-17:00"], "on_call": ["17:00-09:00"]`
+
+fn declines(from: Str, until: Str) -> Text {
+  ", \"declines\": [{object(["\"from\": \"{from}\", \"until\": \"{until}\""])}]"
+}
+
+// An incident in the group "g".
+fn related(name: Str, opened: Str, rest: Str = "") -> Text {
+  "\"name\": \"{name}\", \"opened\": \"@{opened}\", \"due\": \"@23:00\", \"group\": \"g\"{rest}"
+}
+
+test "a no to an incident that's over gets nobody called out for a later one" with scenarios {
+  shown = """
+    2027-01-11 20:00  E  typo opens with Ann
+    2027-01-11 20:00  E  typo is ESCALATED to Em (no successor)
+    2027-01-11 20:00  E  E#1: Ann offers typo to Bob
+    2027-01-11 20:01  W  E#1: Bob is asked
+    2027-01-11 20:05  W  E#1: Bob said no
+    2027-01-11 20:10  E  Ann resolves typo
+    2027-01-12 03:00  E  gw opens with Ann
+    2027-01-12 03:00  E  gw is ESCALATED to Em (no successor)
+    2027-01-12 03:00  E  E#2: Ann offers gw to Bob
+    2027-01-12 03:01  W  E#2: Bob is asked
+    2027-01-12 03:05  W  E#2: Bob accepts
+    2027-01-12 03:06  E  E#2: Bob is now responsible for gw
+    2027-01-12 03:07  W  Bob is told that gw is theirs
+
+    """
+  with_tool(() => {
+    write_anns_day(
+      "2027-01-12 04:00",
+      [
+        `"name": "Bob", "shifts": ["20:00-06:00"]` + declines("@20:00", "@20:10"),
+        `"name": "Cy", ` + nights_on_call,
+      ],
+      [
+        typo
+          + `"opened": "@20:00", "due": "2027-01-12 12:00", "group": "web", "resolved": "@20:10"`,
+        `"name": "gw", "opened": "2027-01-12 03:00", "due": "2027-01-12 04:00", "group": "web"`,
+      ],
+    )
+    expect run_command("log day") == CommandResult { stdout: shown }
+  })
+}
+
+test "someone who was called out for an incident that's over isn't first for a later one"
+    with scenarios {
+  with_tool(() => {
+    write_anns_day(
+      "@22:00",
+      [
+        `"name": "Bob", "shifts": ["20:00-04:00"]`,
+        `"name": "Cy", "shifts": ["09:00-17:00"], "on_call": ["17:00-24:00"]`,
+      ],
+      [related("a", "18:00", `, "resolved": "@18:03"`), related("b", "21:00")],
+    )
+    expect run_command("who day '2027-01-11 21:07'").stdout == "b  Bob (W)  1h53m left\n"
+  })
+}
+
+test "silence isn't timed from the offer of an incident that's over" with scenarios {
+  shown = """
+    2027-01-11 18:00  E  a opens with Ann
+    2027-01-11 18:00  E  a is ESCALATED to Em (no successor)
+    2027-01-11 18:00  E  E#1: Ann offers a to Cy (on call)
+    2027-01-11 18:01  W  E#1: Cy is asked
+    2027-01-11 18:03  E  Ann resolves a
+    2027-01-11 18:03  E  E#1: withdrawn, as the set of incidents changed
+    2027-01-11 21:00  E  b opens with Ann
+    2027-01-11 21:00  E  b is ESCALATED to Em (no successor)
+    2027-01-11 21:00  E  E#2: Ann offers b to Cy (on call)
+    2027-01-11 21:01  W  E#2: Cy is asked
+    2027-01-11 21:02  E  Ann notes on b: news
+    2027-01-11 21:02  E  E#2: withdrawn, as the notes changed
+    2027-01-11 21:02  E  E#3: Ann offers b to Cy (on call)
+    2027-01-11 21:03  W  E#3: Cy is asked
+    2027-01-11 21:07  W  E#3: Cy accepts
+    2027-01-11 21:08  E  E#3: Cy is now responsible for b
+    2027-01-11 21:09  W  Cy is told that b is theirs
+
+    """
+  with_tool(() => {
+    write_anns_day(
+      "@22:00",
+      [`"name": "Cy", ` + nights_on_call, `"name": "Di", ` + nights_on_call],
+      [
+        related("a", "18:00", `, "resolved": "@18:03"`),
+        related("b", "21:00", `, "notes": [{"at": "@21:02", "text": "news"}]`),
+      ],
+    )
+    expect run_command("log day") == CommandResult { stdout: shown }
+  })
+}
+
+test "the pause after a no ends with the incident" with scenarios {
+  shown = """
+    2027-01-11 16:35  E  a opens with Ann
+    2027-01-11 16:35  E  E#1: Ann offers a to Bob
+    2027-01-11 16:36  W  E#1: Bob is asked
+    2027-01-11 16:40  W  E#1: Bob said no
+    2027-01-11 16:42  E  Ann resolves a
+    2027-01-11 16:43  E  b opens with Ann
+    2027-01-11 16:43  E  E#2: Ann offers b to Bob
+    2027-01-11 16:44  W  E#2: Bob is asked
+    2027-01-11 16:48  W  E#2: Bob accepts
+    2027-01-11 16:49  E  E#2: Bob is now responsible for b
+    2027-01-11 16:50  W  Bob is told that b is theirs
+
+    """
+  with_tool(() => {
+    write_anns_day(
+      "@18:00",
+      [`"name": "Bob", "shifts": ["15:00-23:00"]` + declines("@16:35", "@16:41")],
+      [related("a", "16:35", `, "resolved": "@16:42"`), related("b", "16:43")],
+    )
+    expect run_command("log day") == CommandResult { stdout: shown }
+  })
+}

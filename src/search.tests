@@ -240,3 +240,26 @@ test "someone else's related incident is no reason to call out for one that can 
   expect ledger.update(0, 470, :escalated)
   expect terms(call_out_desk().0, ledger, 470) is none
 }
+
+test "a no counts for as long as an incident that it was about is in the offer" {
+  group = List.filled_by(3, id => Incident { ..incident(id, "pay"), skills: ["net"] })
+  var ledger = ledger_of(0, group[..2]), search = Search()
+  expect search.step(ledger, 420) == [(cleo, [0, 1])]
+  search.note_refusal(OfferId { region: 0, number: 1 }, 425)
+  ledger.learn(Record(group[2]))
+
+  first = each(0, 1)
+  expect ledger.update(first, 426, :resolved) and search.step(ledger, 426).is_empty()
+  expect ledger.update(1 - first, 427, :resolved) and search.step(ledger, 427) == [(cleo, [2])]
+}
+
+test "silence is timed from the first offer of an incident that's still open" {
+  var ledger = ledger_of(0, [incident(0, "pay")]), search = Search()
+  expect search.step(ledger, 420) == [(bo, [0])]
+  ledger.learn(Record(incident(1, "pay")))
+  expect search.step(ledger, 430) == [(bo, [0, 1])]
+
+  (resolved, next) = each((0, bo), (1, dev))
+  expect ledger.update(resolved, 436, :resolved)
+  expect search.step(ledger, 436) == [(next, [1 - resolved])]
+}
