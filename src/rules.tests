@@ -7,7 +7,7 @@ import ./minutes { Minute }
 import ./offer { Offer, OfferId, Summary }
 import ./record { Entry, IncidentId, Record }
 import ./simulation { Simulation }
-import ./storms { Calendars, Storm, ambush, blackout, fair_weather, storm }
+import ./storms { Calendars, Storm, ambush, blackout, fair_weather, one_at_a_time, storm }
 import ./team { PersonId, Policy, Presence, RegionId, Stint, Team }
 
 fn Simulation.all_records(self) -> List<Record> {
@@ -501,6 +501,15 @@ test "marks change nothing, not even a page, until they spare someone a call-out
   }
 
   expect diary.text_of(simulation.run(marked, seed)) == diary.text_of(simulation.run(plain, seed))
+}
+
+test "incidents that are never open together go the same way, whether or not they share a group" {
+  set_time_limit(120s)
+  seed = each(0..60)
+  apart = one_at_a_time(seed).scenario
+  var grouped = apart
+  for edit story in grouped.stories { story.incident.group = "web" }
+  expect simulation.run(grouped, seed).log == simulation.run(apart, seed).log
 }
 
 test "in fair weather, only a keeper pages, and nothing waits long while a colleague could take it" {

@@ -117,6 +117,30 @@ pub fn fair_weather(
   drawn
 }
 
+// The same people and habits on a faultless network. One of them holds a string of brief incidents,
+// each of which is over before the next opens.
+pub fn one_at_a_time(seed: Int) -> Storm {
+  var drawn = storm(seed, is_relay: seed % 3 == 0, has_on_call: true), rng = random.stream(seed, 3)
+  edit scenario = drawn.scenario
+  scenario = Scenario { ..scenario, quality: Quality {}, faults: [], outages: [], stories: [] }
+  first_holder = rng.choice(scenario.team.everyone()) else panic("a team has someone")
+  var opened = scenario.span.start
+  while opened < scenario.span.start + day {
+    id = scenario.stories.size
+    noted = opened + rng.below(10)
+    resolved = noted + draw_length(edit rng, 40)
+    scenario.stories.push(Story {
+      incident: Incident { id, name: "INC-{id}", first_holder, opened, due: opened + day },
+      steps: [Step { at: noted, update: :noted("news") }, Step { at: resolved, update: :resolved }],
+    })
+
+    // This leaves time for every node to hear of the resolution.
+    opened = resolved + 3 + draw_length(edit rng, 90)
+  }
+
+  drawn
+}
+
 const skills: List<Text> = ["db", "net"]
 
 fn draw_team(edit rng: Rng, edit calendars: Calendars) -> Team {
