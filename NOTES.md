@@ -26,6 +26,7 @@
 10. An incident that can wait is never the reason that someone is called out: every call-out is for
     at least one open incident that isn't marked `can_wait`.
 11. The mark never stops or delays a page that's due.
+12. Being asked about an incident that's over never changes someone's turn for a later one.
 
 ## Other rules
 - A page moves no responsibility. The holder stays responsible, even off shift, until a colleague
@@ -62,6 +63,8 @@
 - If new notes keep one person's offers from counting for `reply_timeout`, that person counts as
   silent, even if they said yes. Notes that come faster than anyone can answer mean an escalation.
 - Someone who refuses isn't asked about the same incidents again for `reply_timeout`.
+- That someone was asked, was silent or refused counts only while the offer would still include an
+  incident that they were asked about. Their silence is timed from the first offer of such an incident.
 - A group is never split to make it fit. Related incidents with different holders move separately.
 - A group waits for a doubtful handover. While someone's node hasn't heard whether their yes counted,
   what they hold of the same group isn't offered to anyone, and is escalated if that lasts.

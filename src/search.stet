@@ -3,6 +3,7 @@
 // This module only proposes. The successor's inbox checks that they're fit, and the ledger checks
 // that their acceptance still stands.
 import ./escalation { is_stranded, may_call_out }
+import ./history { Contact, Contacts, History }
 import ./inbox { Acceptance }
 import ./ledger { Lapse, Ledger }
 import ./minutes { Minute, Span }
@@ -23,15 +24,11 @@ fn bundle_of(record: Record) -> Bundle {
   Bundle { holder: record.holder(), topic: topic_of(record) }
 }
 
-// How things stand with someone who was offered a bundle, and since when.
-type Contact = asked(Minute) | silent(Minute) | refused(Minute)
-type Contacts = Map<PersonId, Contact>
-
 pub type Search {
   pub readonly pending: Map<OfferId, Offer> = Map(),
   // The offers that are no longer pending, as they have a yes that's waiting for a shift to start.
   pub readonly standing: Map<OfferId, Acceptance> = Map(),
-  contacts: Map<Bundle, Contacts> = Map(),
+  histories: Map<Bundle, History> = Map(),
   offers_made: Int = 0,
 }
   claim every _, offer in @pending { offer.respects_marks() }
@@ -64,7 +61,7 @@ pub fn Search.make_offers(
   var bundles = leaving.group_by(bundle_of)
   for _, offer in @pending { bundles.swap_remove(bundle_of(offer.records[0])) }
   for _, yes in @standing { bundles.swap_remove(bundle_of(yes.offer.records[0])) }
-  @contacts.retain((bundle, _) => needs_successor(team, bundle.holder, now))
+  @histories.retain((bundle, _) => needs_successor(team, bundle.holder, now))
   if bundles.is_empty() { return [] }
 
   expires = now + team.policy.reply_timeout
@@ -74,7 +71,9 @@ pub fn Search.make_offers(
 
     bundle = bundle_of(records[0])
     if may_be_incomplete(records, bundle.holder, awaited) { continue }
-    edit contacts = @contacts.get_or_insert(bundle, Map())
+    edit history = @histories.get_or_insert(bundle, History())
+    history.catch_up(records)
+    contacts = history.contacts()
 
     // Unless they're called out, a successor's shift has started by this minute.
     horizon = now + team.minutes_left(bundle.holder, now).clamp(0, team.policy.ask_ahead)
@@ -88,7 +87,6 @@ pub fn Search.make_offers(
     (to, stay) = fit.min_by(((id, stay)) => rank(id, candidates[id], stay, bundle.topic, contacts))
       else continue
 
-    if contacts.get(to) is not some(:asked(_)) { contacts[to] = :asked(now) }
     candidates[to].take_on(records)
     @offers_made += 1
     id = OfferId { region: ledger.region, number: @offers_made }
@@ -104,6 +102,7 @@ pub fn Search.make_offers(
 
     prove is_warranted(team, offer, now) and offer.respects_marks()
     prove offer.is_call_out or starts_on_shift(team, offer)
+    history.note_offer(offer, now)
     @pending[id] = offer
     offers.push(offer)
   }
@@ -272,13 +271,7 @@ pub fn Search.withdraw_lapsed(
   )
   for (offer, _) in lapsed {
     @pending.swap_remove(offer.id)
-
-    // Silence is timed from the first of a run of offers. Otherwise a stream of new notes would
-    // keep the bundle waiting on someone who isn't there.
-    edit contacts = @contacts_about(offer)
-    if contacts.get(offer.to) is some(:asked(since)) and now >= since + team.policy.reply_timeout {
-      contacts[offer.to] = :silent(now)
-    }
+    @history_of(offer).note_lapse(offer, team.policy.reply_timeout, now)
   }
 
   lapsed
@@ -300,7 +293,7 @@ pub fn Search.withdraw_standing(
     @standing.swap_remove(offer.id)
 
     // Their yes counted, so the time for which it stood wasn't silence.
-    @contacts_about(offer)[offer.to] = :asked(now)
+    @history_of(offer).note(offer, :asked(now))
   }
 
   lapsed
@@ -346,15 +339,15 @@ pub fn Search.promised(self) -> List<IncidentId> {
 
 pub fn Search.note_refusal(edit self, id: OfferId, now: Minute) {
   offer = @pending.swap_remove(id) else return
-  @contacts_about(offer)[offer.to] = :refused(now)
+  @history_of(offer).note(offer, :refused(now))
 }
 
 pub fn Search.note_handover(edit self, offer: Offer) {
   @pending.swap_remove(offer.id)
   @standing.swap_remove(offer.id)
-  @contacts.swap_remove(bundle_of(offer.records[0]))
+  @histories.swap_remove(bundle_of(offer.records[0]))
 }
 
-fn Search.contacts_about(edit self, offer: Offer) -> edit Contacts {
-  @contacts.get_or_insert(bundle_of(offer.records[0]), Map())
+fn Search.history_of(edit self, offer: Offer) -> edit History {
+  @histories.get_or_insert(bundle_of(offer.records[0]), History())
 }
