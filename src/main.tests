@@ -828,3 +828,64 @@ test "the pause after a no ends with the incident" with scenarios {
     expect run_command("log day") == CommandResult { stdout: shown }
   })
 }
+
+test "someone on call who keeps saying no is called six times in a night" with scenarios {
+  shown = """
+    2027-01-11 18:00  E  x opens with Ann
+    2027-01-11 18:00  E  x is ESCALATED to Em (no successor)
+    2027-01-11 18:00  E  E#1: Ann offers x to Cy (on call)
+    2027-01-11 18:01  W  E#1: Cy is asked
+    2027-01-11 18:05  W  E#1: Cy said no
+    2027-01-11 18:21  E  E#2: Ann offers x to Cy (on call)
+    2027-01-11 18:22  W  E#2: Cy is asked
+    2027-01-11 18:26  W  E#2: Cy said no
+    2027-01-11 18:57  E  E#3: Ann offers x to Cy (on call)
+    2027-01-11 18:58  W  E#3: Cy is asked
+    2027-01-11 19:02  W  E#3: Cy said no
+    2027-01-11 20:03  E  E#4: Ann offers x to Cy (on call)
+    2027-01-11 20:04  W  E#4: Cy is asked
+    2027-01-11 20:08  W  E#4: Cy said no
+    2027-01-11 22:09  E  E#5: Ann offers x to Cy (on call)
+    2027-01-11 22:10  W  E#5: Cy is asked
+    2027-01-11 22:14  W  E#5: Cy said no
+    2027-01-12 02:15  E  E#6: Ann offers x to Cy (on call)
+    2027-01-12 02:16  W  E#6: Cy is asked
+    2027-01-12 02:20  W  E#6: Cy said no
+
+    """
+  with_tool(() => {
+    write_anns_day(
+      "2027-01-12 08:00",
+      [`"name": "Cy", ` + nights_on_call + declines("@00:00", "2027-01-12 08:00")],
+      [`"name": "x", "opened": "@18:00", "due": "@23:00"`],
+    )
+    expect run_command("log day") == CommandResult { stdout: shown }
+  })
+}
+
+test "a new incident ends the longer pause after a no" with scenarios {
+  shown = """
+    a [g]: still open; response due 2027-01-11 23:00, none yet
+      From (UTC)        Until  Responsible  Clock
+      2027-01-11 18:00  21:06  Ann (E)      5h00m left  off shift; ESCALATED to Em (no successor)
+      2027-01-11 21:06  21:07  Cy (W)       1h54m left  accepted 21:05; on call; not told yet
+      2027-01-11 21:07  22:00  Cy (W)       1h53m left  on call
+
+    b [g]: still open; response due 2027-01-11 23:00, none yet
+      From (UTC)        Until  Responsible  Clock
+      2027-01-11 21:00  21:06  Ann (E)      2h00m left  off shift; ESCALATED to Em (no successor)
+      2027-01-11 21:06  21:07  Cy (W)       1h54m left  accepted 21:05; on call; not told yet
+      2027-01-11 21:07  22:00  Cy (W)       1h53m left  on call
+
+    2 incidents, 2 escalated, 2 still open; 2 handovers
+
+    """
+  with_tool(() => {
+    write_anns_day(
+      "@22:00",
+      [`"name": "Cy", ` + nights_on_call + declines("@18:00", "@20:30")],
+      [related("a", "18:00"), related("b", "21:00")],
+    )
+    expect run_command("timeline day") == CommandResult { stdout: shown }
+  })
+}

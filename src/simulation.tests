@@ -492,3 +492,87 @@ test "apart from the notes' own lines, the log is the same however long the reco
 
   expect logs[0] == logs[1]
 }
+
+// Only Bo can take Aiko's incident. He's on call until his shift at 1200, and always says no, which
+// reaches her 6 minutes after each offer.
+fn unwilling(hours: Str = "00:00-20:00") -> Scenario {
+  var scenario = back_to_back()
+  scenario.span.end = 1100
+  scenario.team.regions[1].people[0].rota =
+    rota_for([Duty { first_day: 0, start: 1200, length: 200 }], 0)
+  put_on_call(edit scenario.team, bo, hours)
+  scenario.habits[bo].declines = [Span { start: 0, end: 9999 }]
+  scenario
+}
+
+fn offer_times(scenario: Scenario) -> List<Minute> {
+  run(scenario, 1).log.filter(logged => logged.event is :offered(_)).map(logged => logged.at)
+}
+
+test "each no doubles the pause, whatever notes or incidents that can wait come meanwhile" {
+  var scenario = unwilling()
+  scenario.stories[0].steps = [Step { at: 600, update: :noted("worse") }]
+  minor = Incident { ..incident(1, "pay"), opened: each(540, 650), can_wait: true }
+  scenario.stories.push(Story { incident: minor })
+  expect offer_times(scenario) == [470, 491, 527, 593, 719, 965]
+  expect pages(scenario) == [(470, :no_successor), (minor.opened, :no_successor)]
+}
+
+test "the count of noes begins again with a related incident, a spell or the keeper's outage" {
+  var scenario = unwilling()
+  match each(0..3) {
+    0 => scenario.stories.push(Story { incident: Incident { ..incident(1, "pay"), opened: 680 } })
+    1 => {
+      hours = [(0, 679), (680, 520)].map(((start, length)) => Duty { first_day: 0, start, length })
+      scenario.team.regions[1].people[0].on_call = rota_for(hours, 0)
+      scenario.team.policy.min_stay = 61
+    }
+    else => scenario.outages = [Outage { region: 0, during: Span { start: 679, end: 680 } }]
+  }
+
+  expect offer_times(scenario) == [470, 491, 527, 593, 680, 701, 737, 803, 929]
+}
+
+test "an unrelated incident has a count of its own" {
+  var scenario = unwilling()
+  scenario.span.end = 750
+  scenario.stories.push(Story { incident: Incident { ..incident(1), opened: 680 } })
+  expect offer_times(scenario) == [470, 491, 527, 593, 680, 701, 719, 737]
+}
+
+test "silence neither adds to the count of noes nor begins it again" {
+  var scenario = unwilling()
+  scenario.span.end = 800
+  scenario.habits[bo].silent = [Span { start: 520, end: 550 }]
+  expect offer_times(scenario) == [470, 491, 527, 542, 557, 623, 749]
+}
+
+test "a node's refusal for lack of room doesn't lengthen the pause" {
+  // Aiko's node never hears that Bo has been handed an incident that fills him.
+  var scenario = unwilling()
+  scenario.span.end = 560
+  scenario.habits[bo].declines = []
+  scenario.team.regions[2].people[0].rota =
+    rota_for([Duty { first_day: 0, start: 0, length: 300 }], 0)
+  filler = Incident { ..incident(1), skills: ["net"], effort: 2, first_holder: dev }
+  scenario.stories.push(Story { incident: filler })
+  scenario.team.regions[1].people[0].skills.push("net")
+  scenario.faults = [Fault { sender: 2, receiver: 0, during: scenario.span, effect: :cut }]
+  expect offer_times(scenario) == [290, 470, 487, 504, 521, 538, 555]
+}
+
+test "someone in a longer pause may still be asked ahead, and on shift" {
+  // Aiko is on call from 1190, so Bo can be asked ahead from then.
+  var scenario = unwilling()
+  scenario.span.end = 1240
+  put_on_call(edit scenario.team, aiko, "19:50-23:00")
+  expect offer_times(scenario) == [470, 491, 527, 593, 719, 965, 1190, 1211, 1232]
+}
+
+test "the count of noes lasts through the holder's next shift, if the spell does" {
+  var scenario = unwilling("00:00-24:00")
+  scenario.span.end = 2700
+  scenario.team.regions[1].people[0].rota =
+    rota_for([Duty { first_day: 0, days: 1, start: 0, length: 1 }], 0)
+  expect offer_times(scenario) == [470, 491, 527, 593, 719, 965, 1910]
+}
