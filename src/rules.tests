@@ -7,7 +7,9 @@ import ./minutes { Minute }
 import ./offer { Offer, OfferId, Summary }
 import ./record { Entry, IncidentId, Record }
 import ./simulation { Simulation }
-import ./storms { Calendars, Storm, ambush, blackout, fair_weather, one_at_a_time, storm }
+import ./storms {
+  Calendars, Storm, ambush, blackout, fair_weather, one_at_a_time, reluctance, storm,
+}
 import ./team { PersonId, Policy, Presence, RegionId, Stint, Team }
 
 fn Simulation.all_records(self) -> List<Record> {
@@ -61,9 +63,7 @@ fn early_yes(run: Simulation, id: IncidentId, now: Minute) -> Summary? {
   made = offer.expires - run.scenario.team.policy.reply_timeout
   is_lost =
     List.filled_by(now - made, ago => run.scenario.is_down(offer.id.region, now - ago)).has(true)
-  is_withdrawn =
-    run.log.any(logged => logged.event is :withdrawn(other, _) and other.id == offer.id)
-  if is_lost or is_withdrawn { none } else { offer }
+  if is_lost or was_withdrawn(run, offer) { none } else { offer }
 }
 
 // The first minute in which a page can be about this stint's end.
@@ -237,6 +237,11 @@ fn check_offer(run: Simulation, calendars: Calendars, offer: Summary, now: Minut
         logged => logged.at >= first_page_for(policy, own) and logged.event == :paged(page)
       )
     }
+
+    noes = noes_before(run, calendars, offer, now)
+    if noes.last() is some(at) {
+      expect now > at + policy.reply_timeout * 2.pow(noes.size - 1)
+    }
   }
 
   expect offer.expires == now + policy.reply_timeout
@@ -244,6 +249,46 @@ fn check_offer(run: Simulation, calendars: Calendars, offer: Summary, now: Minut
     expect calendars[offer.to].shift_at(offer.starts)?.start == offer.starts
     expect now < offer.starts <= min(now + policy.ask_ahead, own.end)
   }
+}
+
+// Returns the last minute in which the count of noes to this call-out may have begun again.
+fn fresh_start(run: Simulation, calendars: Calendars, offer: Summary, now: Minute) -> Minute {
+  spell = calendars[offer.to].stint_at(now) else panic("they're in a spell")
+  outages = run.scenario.outages
+    .filter(outage => outage.region == offer.id.region and outage.during.start <= now)
+    .map(outage => outage.during.end)
+
+  offered = run.scenario.stories[offer.incidents[0]].incident
+  unmarked = run.scenario.stories
+    .map(story => story.incident)
+    .filter(other => not other.can_wait and (other == offered or other.is_related_to(offered)))
+  openings = unmarked
+    .filter(other => other.first_holder == offer.from and other.opened <= now)
+    .map(other => other.opened)
+  arrivals = run.log
+    .filter(logged => unmarked.any(other => match logged.event {
+      :handed_over(taken) => taken.to == offer.from and taken.incidents.has(other.id)
+      else => logged.event == :informed(other.id, offer.from)
+    }))
+    .map(logged => logged.at)
+  max(spell.start, (outages + openings + arrivals).max() else panic("they came by it somehow"))
+}
+
+// Returns when the person said no to the like of this call-out, each time that the keeper heard it.
+fn noes_before(run: Simulation, calendars: Calendars, offer: Summary, now: Minute) -> List<Minute> {
+  since = fresh_start(run, calendars, offer, now)
+  run.log.filter_map(logged => {
+    :refused(earlier, :said_no) = logged.event else return none
+    is_alike = earlier.is_call_out
+      and (earlier.from, earlier.to) == (offer.from, offer.to)
+      and earlier.starts >= since
+      and earlier.incidents.any(id => offer.incidents.has(id))
+    if not is_alike or was_withdrawn(run, earlier) { none } else { logged.at }
+  })
+}
+
+fn was_withdrawn(run: Simulation, offer: Summary) -> Bool {
+  run.log.any(logged => logged.event is :withdrawn(other, _) and other.id == offer.id)
 }
 
 fn notes_in(entries: [Entry]) -> List<Entry> {
@@ -480,6 +525,17 @@ test "the rules hold when some incidents can wait, and nodes are cut off or down
   }
 
   _ = audit(drawn, seed)
+}
+
+test "the rules hold when most people say no all day" {
+  set_time_limit(120s)
+  var noes = 0
+  for seed in 735..765 {
+    noes += audit(reluctance(seed), seed).log
+      .count(logged => logged.event is :refused(offer, :said_no) and offer.is_call_out)
+  }
+
+  expect noes > 100
 }
 
 test "marks change nothing, not even a page, until they spare someone a call-out" {

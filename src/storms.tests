@@ -117,6 +117,17 @@ pub fn fair_weather(
   drawn
 }
 
+// The same storm with people on call and marks, in which most people say no all day.
+pub fn reluctance(seed: Int) -> Storm {
+  var drawn = storm(seed, seed % 3 == 0, has_on_call: true, has_marks: true)
+  var rng = random.stream(seed, 4)
+  for _, edit habits in drawn.scenario.habits {
+    if rng.chance(0.8) { habits.declines = [drawn.scenario.span] }
+  }
+
+  drawn
+}
+
 // The same people and habits on a faultless network. One of them holds a string of brief incidents,
 // each of which is over before the next opens.
 pub fn one_at_a_time(seed: Int) -> Storm {
