@@ -110,6 +110,14 @@
   a call-out that's under way is withdrawn, but someone who has already taken the rest still holds them.
 - The stay of someone who's called out is the rest of their spell, and any shift that follows it at
   once. Someone who's on shift or asked ahead is judged by that shift alone.
+- After a first no to a call-out, the pause is `reply_timeout`. Each further no in that spell doubles the
+  pause before that holder calls them out again for those incidents. It holds back only call-outs, so they
+  may still be asked ahead or on shift.
+- Only the person's own no counts, and only if it reaches the keeper while the offer is open. Silence, and
+  their node's refusal for lack of room, neither add to the count nor begin it again.
+- The longer pause ends, and the count begins again, with their next spell, the keeper's outage, or an
+  unmarked incident in the offer that they haven't said no to. A note, a new incident that can wait, an
+  unrelated incident or the holder's next shift doesn't end it.
 - Whoever can be asked ahead is asked that way. If that shift alone is too short, they can't be, and
   may be called out.
 - All through a holder's spell, the keeper offers their incidents to colleagues who are on shift or can

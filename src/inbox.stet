@@ -11,7 +11,7 @@ pub type Acceptance { pub readonly offer: Offer, pub readonly at: Minute }
 pub type State =
   | asked
   | accepted(Acceptance)  // The person's room is reserved until the offer is closed.
-  | refused
+  | refused(Refusal)
   | closed  // The node that made the offer has acted on it, or withdrawn it.
 
 pub data Request { offer: Offer, state: State }
@@ -100,18 +100,18 @@ fn Inbox.objection_to(self, team: Team, offer: Offer, held: Workload, now: Minut
   objection(team, offer.to, workload, offer.records, earliest, offer.expires, offer.is_call_out)
 }
 
-pub type Arrival = ask | refuse(Refusal) | refuse_again | ignore
+pub type Arrival = ask | refuse(Refusal) | refuse_again(Refusal) | ignore
 
 // `held` is what the successor is responsible for now. An offer may arrive many times, but the
 // person is asked once.
 pub fn Inbox.receive(edit self, team: Team, offer: Offer, held: Workload, now: Minute) -> Arrival {
   if now >= offer.expires { return :ignore }
   if @requests.get(offer.id) is some(known) {
-    return if known.state is :refused { :refuse_again } else { :ignore }
+    return if known.state is :refused(refusal) { :refuse_again(refusal) } else { :ignore }
   }
 
   if @objection_to(team, offer, held, now) is some(refusal) {
-    @requests[offer.id] = Request { offer, state: :refused }
+    @requests[offer.id] = Request { offer, state: :refused(refusal) }
     return :refuse(refusal)
   }
 
@@ -151,7 +151,7 @@ pub fn Inbox.answer(
   if not @is_waiting_for(offer, now) { return :too_late }
   refusal = if says_yes { @objection_to(team, offer, held, now) } else { Refusal.said_no }
   if refusal is some(reason) {
-    @requests[offer.id].state = :refused
+    @requests[offer.id].state = :refused(reason)
     return :refused(reason)
   }
 

@@ -25,7 +25,7 @@ test "a refusal is repeated, in case it was lost" {
   var inbox = Inbox()
   expect inbox.arrive(offer) == :ask
   expect inbox.say(offer, false) == :refused(:said_no)
-  expect inbox.arrive(offer, 426) == :refuse_again
+  expect inbox.arrive(offer, 426) == :refuse_again(:said_no)
 }
 
 test "an offer that's expired, withdrawn or unknown can't be accepted" {

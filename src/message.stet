@@ -11,7 +11,7 @@ import ./team { PersonId, RegionId }
 pub type Message =
   | offer(Offer)
   | accepted(Acceptance)
-  | refused(OfferId)
+  | refused(OfferId, Refusal)
   // The offer is over. The records that are owed come along, so that room which was reserved is
   // never released before the incidents that fill it have arrived.
   | closed(OfferId, Batch)

@@ -184,7 +184,7 @@ pub fn Node.receive(edit self, envelope: Envelope, now: Minute) {
   match envelope.message {
     :offer(offer) => @consider(offer, now)
     :accepted(yes) => @act_on(yes, now)
-    :refused(id) => @search.note_refusal(id, now)
+    :refused(id, refusal) => @search.note_refusal(@team, id, refusal, now)
     :closed(id, records) => {
       @learn(envelope.from, records)
       @release(id)
@@ -301,14 +301,14 @@ fn Node.consider(edit self, offer: Offer, now: Minute) {
       @output.questions.push(offer)
     }
     :refuse(refusal) => @refuse(offer, refusal)
-    :refuse_again => @send(offer.id.region, :refused(offer.id))
+    :refuse_again(refusal) => @send(offer.id.region, :refused(offer.id, refusal))
     :ignore => {}
   }
 }
 
 fn Node.refuse(edit self, offer: Offer, refusal: Refusal) {
   @report(:refused(offer.summary(), refusal))
-  @send(offer.id.region, :refused(offer.id))
+  @send(offer.id.region, :refused(offer.id, refusal))
 }
 
 fn Node.act_on(edit self, yes: Acceptance, now: Minute) {

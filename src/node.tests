@@ -115,5 +115,6 @@ test "someone who's full isn't asked, and their node refuses each time the offer
   desk.wire.push(Envelope { from: 0, to: 1, message: :offer(offer) })
   desk.deliver(1, 421)
   expect desk.events == [:refused(offer.summary(), :no_room)] and desk.questions.is_empty()
-  expect desk.wire == List.filled(2, Envelope { from: 1, to: 0, message: :refused(offer.id) })
+  expect desk.wire
+    == List.filled(2, Envelope { from: 1, to: 0, message: :refused(offer.id, :no_room) })
 }

@@ -7,7 +7,8 @@ import ./history { Contact, Contacts, History }
 import ./inbox { Acceptance }
 import ./ledger { Lapse, Ledger }
 import ./minutes { Minute, Span }
-import ./offer { Offer, OfferId, Workload, add_to, may_be_incomplete, objection }
+import ./offer { Offer, OfferId, Refusal, Workload, add_to, may_be_incomplete, objection }
+import ./pauses { Pauses }
 import ./record { IncidentId, Record }
 import ./rota { Rota }
 import ./team { PersonId, Policy, Team }
@@ -29,6 +30,8 @@ pub type Search {
   // The offers that are no longer pending, as they have a yes that's waiting for a shift to start.
   pub readonly standing: Map<OfferId, Acceptance> = Map(),
   histories: Map<Bundle, History> = Map(),
+  // These last for the other person's spell, even if the holder works a shift meanwhile.
+  pauses: Map<Bundle, Pauses> = Map(),
   offers_made: Int = 0,
 }
   claim every _, offer in @pending { offer.respects_marks() }
@@ -62,6 +65,7 @@ pub fn Search.make_offers(
   for _, offer in @pending { bundles.swap_remove(bundle_of(offer.records[0])) }
   for _, yes in @standing { bundles.swap_remove(bundle_of(yes.offer.records[0])) }
   @histories.retain((bundle, _) => needs_successor(team, bundle.holder, now))
+  @pauses.retain((_, pauses) => not pauses.are_over(now))
   if bundles.is_empty() { return [] }
 
   expires = now + team.policy.reply_timeout
@@ -70,6 +74,7 @@ pub fn Search.make_offers(
     invariant every made in offers { made.is_call_out or starts_on_shift(team, made) }
 
     bundle = bundle_of(records[0])
+    if edit @pauses.get(bundle) is some(pauses) { pauses.catch_up(records, now) }
     if may_be_incomplete(records, bundle.holder, awaited) { continue }
     edit history = @histories.get_or_insert(bundle, History())
     history.catch_up(records)
@@ -77,10 +82,12 @@ pub fn Search.make_offers(
 
     // Unless they're called out, a successor's shift has started by this minute.
     horizon = now + team.minutes_left(bundle.holder, now).clamp(0, team.policy.ask_ahead)
-    may_call = merits_call_out(team, records, now)
+    is_urgent = merits_call_out(team, records, now)
+    pauses: read Pauses? = @pauses.get(bundle)
     fit = candidates.filter_map((id, candidate) => {
       // A holder's own shift may follow their spell, and they mustn't be asked ahead for that.
       if id == bundle.holder or has_just_refused(team, contacts.get(id), now) { return none }
+      may_call = is_urgent and not (pauses is some(known) and known.spares(id, now))
       (id, try stay_of(team, id, candidate.workload, records, now, horizon, may_call))
     })
 
@@ -337,9 +344,12 @@ pub fn Search.promised(self) -> List<IncidentId> {
   @standing.values().flat_map(yes => yes.offer.records.map(record => record.id()))
 }
 
-pub fn Search.note_refusal(edit self, id: OfferId, now: Minute) {
+pub fn Search.note_refusal(edit self, team: Team, id: OfferId, refusal: Refusal, now: Minute) {
   offer = @pending.swap_remove(id) else return
   @history_of(offer).note(offer, :refused(now))
+  if offer.is_call_out and refusal is :said_no {
+    @pauses.get_or_insert(bundle_of(offer.records[0]), Pauses()).note_no(team, offer, now)
+  }
 }
 
 pub fn Search.note_handover(edit self, offer: Offer) {

@@ -71,7 +71,7 @@ test "someone who refused is left alone for a while" {
   ledger = ledger_of(0, [Incident { ..incident(0), skills: ["net"] }])
   var search = Search()
   expect search.step(ledger, 420) == [(cleo, [0])]
-  search.note_refusal(OfferId { region: 0, number: 1 }, 425)
+  search.note_refusal(small_team(), OfferId { region: 0, number: 1 }, :said_no, 425)
   expect search.step(ledger, 439).is_empty()
   expect search.step(ledger, 440) == [(cleo, [0])]
 }
@@ -245,7 +245,7 @@ test "a no counts for as long as an incident that it was about is in the offer" 
   group = List.filled_by(3, id => Incident { ..incident(id, "pay"), skills: ["net"] })
   var ledger = ledger_of(0, group[..2]), search = Search()
   expect search.step(ledger, 420) == [(cleo, [0, 1])]
-  search.note_refusal(OfferId { region: 0, number: 1 }, 425)
+  search.note_refusal(small_team(), OfferId { region: 0, number: 1 }, :said_no, 425)
   ledger.learn(Record(group[2]))
 
   first = each(0, 1)
