@@ -66,6 +66,24 @@ pub fn acceptance_of(offer: Offer) -> Acceptance {
   yes
 }
 
+// Each person has a region, and is on call until their shift starts at 09:00. All hold an incident
+// of one group from 01:00, and only the person whom `takers` names for it has its skill.
+pub fn night_of_holders(takers: [Int]) -> Scenario {
+  var team = Team { regions: [], policy: Policy { ask_ahead: 480 } }, stories = List<Story>()
+  for id, taker in takers {
+    people: List<Person> = [person("P{id}", ["skill {id}"], 9, "09:00-17:00")]
+    team.regions.push(Region { name: "R{id}", manager: "M{id}", people })
+    first_holder = PersonId { region: id, seat: 0 }
+    put_on_call(edit team, first_holder, "00:00-09:00")
+    stories.push(Story {
+      incident: Incident { ..incident(id, "pay"), skills: ["skill {taker}"], first_holder },
+    })
+  }
+
+  habits = Map.of(team.everyone(), id => (id, Habits { replies_in: 4 }))
+  Scenario { span: Span { start: 0, end: 600 }, team, habits, stories }
+}
+
 // Midnight to noon, with nothing going wrong.
 pub fn calm_morning(take stories: List<Story>) -> Scenario {
   habits = Map.of(small_team().everyone(), id => (id, Habits { replies_in: 4 }))

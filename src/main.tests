@@ -889,3 +889,22 @@ test "a new incident ends the longer pause after a no" with scenarios {
     expect run_command("timeline day") == CommandResult { stdout: shown }
   })
 }
+
+test "when two holders say yes to each other, the one who's listed first hands over"
+    with scenarios {
+  until_nine = `"shifts": ["09:00-17:00"], "on_call": ["00:00-09:00"]`
+  ann = region("E", "Em", "Ann", until_nine, limit: 3)
+  bob = region("W", "Wm", "Bob", until_nine, limit: 3)
+  (regions, taker): (List<Text>, Str) = each(([ann, bob], "Bob (W)"), ([bob, ann], "Ann (E)"))
+  policy = each("", `, "policy": {"ask_ahead": 480}`)
+  with_tool(() => {
+    write_regions(`"from": "@00:00", "until": "@10:00"` + policy, regions, [
+      related("x", "01:00", `, "holder": "Ann"`),
+      related("y", "01:00", `, "holder": "Bob"`),
+    ])
+    expect run_command("who day '2027-01-11 09:05'")
+      == CommandResult { stdout: "x  {taker}  13h55m left\ny  {taker}  13h55m left\n" }
+    log = run_command("log day").stdout
+    expect log.count("Ann is asked") <= 2 and log.count("Bob is asked") <= 2
+  })
+}

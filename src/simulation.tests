@@ -1,6 +1,6 @@
 import ./calendar { Duty, rota_for }
 import ./escalation { Cause }
-import ./fixtures { aiko, bo, calm_morning, cleo, dev, incident, put_on_call }
+import ./fixtures { aiko, bo, calm_morning, cleo, dev, incident, night_of_holders, put_on_call }
 import ./minutes { Span }
 import ./network { Fault, Quality }
 import ./record { Incident, Update }
@@ -575,4 +575,50 @@ test "the count of noes lasts through the holder's next shift, if the spell does
   scenario.team.regions[1].people[0].rota =
     rota_for([Duty { first_day: 0, days: 1, start: 0, length: 1 }], 0)
   expect offer_times(scenario) == [470, 491, 527, 593, 719, 965, 1910]
+}
+
+// Returns the region of each incident's holder when the run ends.
+fn final_holders(scenario: Scenario) -> List<RegionId> {
+  finished = run(scenario, 1)
+  scenario.stories.map(story => finished.record(story.incident.id).holder().region)
+}
+
+test "in a ring of three, the first holder's offer goes ahead, and the offers stop" {
+  (takers, holders): (List<Int>, List<RegionId>) =
+    each(([1, 2, 0], [1, 1, 2]), ([2, 0, 1], [2, 1, 2]))
+  scenario = night_of_holders(takers)
+  expect final_holders(scenario) == holders
+  expect offer_times(scenario).all(at => at < 90) and pages(scenario).is_empty()
+}
+
+test "an offer that a mutual yes undid is made again, though the holder's shift has started" {
+  var scenario = night_of_holders([1, 0])
+  scenario.team.policy.ask_ahead = each(1..=6)
+  expect final_holders(scenario) == [1, 1]
+}
+
+test "if the first holder's offer is then refused or ignored, the other's goes ahead" {
+  var scenario = night_of_holders([1, 0])
+  edit habits = scenario.habits[PersonId { region: 1, seat: 0 }]
+  afterward = Span { start: 66, end: 600 }
+  if each(false, true) { habits.declines = [afterward] } else { habits.silent = [afterward] }
+  expect final_holders(scenario) == [0, 0]
+}
+
+test "if only one of two holders gets to say yes, that yes counts, whoever is listed first" {
+  var scenario = night_of_holders([1, 0])
+  quicker = each(0, 1)
+  scenario.habits[PersonId { region: quicker, seat: 0 }].replies_in = 2
+  expect final_holders(scenario) == [quicker, quicker] and offer_times(scenario) == [60, 60]
+}
+
+test "in a chain of holders, nobody gives way to someone who's listed earlier" {
+  // Each offers to the one before, and nobody can take the first's.
+  scenario = night_of_holders([9, 0, 1, 2, 3])
+  expect final_holders(scenario) == [0, 1, 1, 3, 3]
+  expect offer_times(scenario) == [60, 60, 60, 60, 66, 66]
+}
+
+test "a standing yes from outside the ring lets the second holder's offer go ahead" {
+  expect final_holders(night_of_holders([1, 0, 0])) == [0, 0, 0]
 }
