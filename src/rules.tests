@@ -8,7 +8,7 @@ import ./offer { Offer, OfferId, Summary }
 import ./record { Entry, IncidentId, Record }
 import ./simulation { Simulation }
 import ./storms {
-  Calendars, Storm, ambush, blackout, fair_weather, one_at_a_time, reluctance, storm,
+  Calendars, Storm, ambush, blackout, crossings, fair_weather, one_at_a_time, reluctance, storm,
 }
 import ./team { PersonId, Policy, Presence, RegionId, Stint, Team }
 
@@ -566,6 +566,16 @@ test "incidents that are never open together go the same way, whether or not the
   var grouped = apart
   for edit story in grouped.stories { story.incident.group = "web" }
   expect simulation.run(grouped, seed).log == simulation.run(apart, seed).log
+}
+
+test "while nothing changes, offers never go on undoing each other's yeses" {
+  set_time_limit(120s)
+  seed = each(0..300)
+
+  // Anyone who's asked says yes, so all is settled long before the shifts start.
+  late = audit(crossings(seed), seed).log
+    .filter(logged => logged.at >= 420 and logged.event is :offered(_))
+  expect late.is_empty()
 }
 
 test "in fair weather, only a keeper pages, and nothing waits long while a colleague could take it" {

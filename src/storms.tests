@@ -152,6 +152,86 @@ pub fn one_at_a_time(seed: Int) -> Storm {
   drawn
 }
 
+// A few people are on call until they all start at 09:00, and each holds an incident of one group.
+// They mostly answer in step, and their skills mostly make rings. Nothing changes after 03:00.
+pub fn crossings(seed: Int) -> Storm {
+  var rng = random.new(seed), calendars: Calendars = Map()
+  shift = [Duty { first_day: 0, start: 540, length: 480 }]
+  night = [Duty { first_day: 0, start: 0, length: 540 }]
+  var team = Team {
+    regions: List.filled_by(rng.between(1, 4), _ => Region {
+      name: "region",
+      manager: "manager",
+      people: [],
+    }),
+    policy: Policy { ask_ahead: 480, resend_every: rng.between(1, 20) },
+  }
+
+  holders = List.filled_by(rng.between(2, 6), number => {
+    region = rng.below(team.regions.size)
+    id = PersonId { region, seat: team.regions[region].people.size }
+    calendars[id] = Calendar(shift, 0)
+    calendars[id].put_on_call(night, 0)
+    team.regions[region].people.push(Person {
+      name: "someone",
+      skills: ["skill {number}"],
+      limit: 9,
+      rota: rota_for(shift, 0),
+      on_call: rota_for(night, 0),
+    })
+
+    id
+  })
+
+  var takers = List.filled_by(holders.size, number => number)
+  rng.shuffle(edit takers)
+  stories = List.filled_by(holders.size, id => {
+    opened = if rng.chance(0.8) { 60 } else { rng.between(60, 90) }
+    needed: List<Text> = if rng.chance(0.8) { ["skill {takers[id]}"] } else { [] }
+    Story {
+      incident: Incident {
+        id,
+        name: "INC-{id}",
+        skills: needed,
+        group: "web",
+        first_holder: holders[id],
+        opened,
+        due: day,
+      },
+      steps: if rng.chance(0.2) {
+        [Step { at: rng.between(90, 180), update: :noted("news") }]
+      } else {
+        []
+      },
+    }
+  })
+
+  pace = rng.between(1, 6)
+  scenario = Scenario {
+    span: Span { start: 0, end: 720 },
+    team,
+    habits: Map.of(
+      holders,
+      id => (
+        id,
+        Habits { replies_in: u32(if rng.chance(0.8) { pace } else { rng.between(1, 6) }) },
+      ),
+    ),
+    stories,
+    quality: if rng.chance(0.5) {
+      Quality {}
+    } else {
+      Quality {
+        max_delay: u32(rng.between(1, 4)),
+        loss_percent: rng.below(20),
+        repeat_percent: rng.below(20),
+      }
+    },
+  }
+
+  Storm { scenario, calendars }
+}
+
 const skills: List<Text> = ["db", "net"]
 
 fn draw_team(edit rng: Rng, edit calendars: Calendars) -> Team {
