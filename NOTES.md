@@ -27,6 +27,7 @@
     at least one open incident that isn't marked `can_wait`.
 11. The mark never stops or delays a page that's due.
 12. Being asked about an incident that's over never changes someone's turn for a later one.
+13. While nothing changes, offers never go on undoing each other's yeses.
 
 ## Other rules
 - A page moves no responsibility. The holder stays responsible, even off shift, until a colleague
@@ -68,6 +69,13 @@
 - A group is never split to make it fit. Related incidents with different holders move separately.
 - A group waits for a doubtful handover. While someone's node hasn't heard whether their yes counted,
   what they hold of the same group isn't offered to anyone, and is escalated if that lasts.
+- When holders say yes to each other's related incidents, so that each yes undoes another, the offer of
+  the one who's listed first in the scenario is made again, even if their shift has started by then. Two
+  holders find this out after one round of asking, and a larger ring within a round for each further
+  member. If their shifts start before that, each keeps what they hold.
+- While the offer that's made again is open, its holder isn't asked about a related offer from the ring.
+  Once it has a standing yes, such an offer is withdrawn, "as another holder's offer goes first", and isn't
+  made again while that holder has the incidents. If it's refused or expires, the others go on as usual.
 - A new note, a resolution or a new related incident withdraws an offer. A response or an escalation
   doesn't.
 - Room stays reserved from a yes until its outcome is heard, however long that takes. A copy of the
@@ -126,7 +134,7 @@
   while its holder has a standing yes to a related incident.
 - A holder whose own shift follows their spell still offers the incident, and an offer or a yes
   outlasts the start of that shift. So it may go to a colleague who starts in the same minute, and two
-  such holders may swap incidents.
+  such holders may swap unrelated incidents.
 - A spell's end counts as a shift's end for every kind of page, unless the holder's shift starts then.
   Opening or taking an incident in a spell is in itself no cause for a page.
 - A shift's end is escalated even if a spell follows at once. If that's done late, it counts for the

@@ -6,7 +6,7 @@ import ./record { IncidentId, Record }
 import ./team { PersonId }
 
 // How things stand with someone who was offered an incident, and since when.
-pub type Contact = asked(Minute) | silent(Minute) | refused(Minute)
+pub type Contact = asked(Minute) | silent(Minute) | refused(Minute) | put_off(until: Minute)
 pub type Contacts = Map<PersonId, Contact>
 
 // The incidents are in the order in which they joined the bundle.

@@ -121,12 +121,17 @@ pub table Lapse     | reason: Str {
   expired           | "no answer came in time"
   incidents_changed | "the set of incidents changed"
   notes_changed     | "the notes changed"
+  gave_way          | "another holder's offer goes first"
 }
 
 pub fn Ledger.lapse(self, offer: Offer, now: Minute, is_standing: Bool = false) -> Lapse? {
   claim (result is none) == @still_stands(offer, now, is_standing)
 
-  if offer.has_run_out(now, is_standing) { return :expired }
+  if offer.has_run_out(now, is_standing) { :expired } else { @change_since(offer, now) }
+}
+
+// Says how the incidents differ from what the offer showed, if they do.
+pub fn Ledger.change_since(self, offer: Offer, now: Minute) -> Lapse? {
   if not offer.records.all(shown => @may_offer(shown.id(), offer.from, now)) {
     return :incidents_changed
   }

@@ -2,6 +2,7 @@
 import ./escalation { Alarm, Page }
 import ./inbox { Acceptance }
 import ./ledger { Lapse }
+import ./minutes { Minute }
 import ./offer { Offer, OfferId, Refusal, Summary }
 import ./publisher { Batch, Receipt }
 import ./record { IncidentId, Record, Update }
@@ -12,6 +13,8 @@ pub type Message =
   | offer(Offer)
   | accepted(Acceptance)
   | refused(OfferId, Refusal)
+  // The successor's own offer goes first, and a yes stands for that until this minute.
+  | put_off(OfferId, Minute)
   // The offer is over. The records that are owed come along, so that room which was reserved is
   // never released before the incidents that fill it have arrived.
   | closed(OfferId, Batch)

@@ -185,6 +185,9 @@ pub fn Node.receive(edit self, envelope: Envelope, now: Minute) {
     :offer(offer) => @consider(offer, now)
     :accepted(yes) => @act_on(yes, now)
     :refused(id, refusal) => @search.note_refusal(@team, id, refusal, now)
+    :put_off(id, until) => if @search.give_way(id, until) is some(offer) {
+      @announce_withdrawal(offer, :gave_way)
+    }
     :closed(id, records) => {
       @learn(envelope.from, records)
       @release(id)
@@ -295,6 +298,12 @@ fn Node.follow_up(edit self, now: Minute) {
 }
 
 fn Node.consider(edit self, offer: Offer, now: Minute) {
+  match @search.precedence(offer, @awaited(), now) {
+    :ask => {}
+    :hold => return
+    :put_off(until) => return @send(offer.id.region, :put_off(offer.id, until))
+  }
+
   match @inbox.receive(@team, offer, @ledger.workload(offer.to), now) {
     :ask => {
       @report(:asked(offer.summary()))
@@ -314,7 +323,10 @@ fn Node.refuse(edit self, offer: Offer, refusal: Refusal) {
 fn Node.act_on(edit self, yes: Acceptance, now: Minute) {
   offer = yes.offer
   if @search.standing.has(offer.id) { return }
-  if not @search.pending.has(offer.id) { return @send_closed(offer) }
+  if not @search.pending.has(offer.id) {
+    @search.note_late_yes(offer)
+    return @send_closed(offer)
+  }
 
   // If the offer has lapsed, this minute's tick withdraws it.
   if now >= offer.starts {
@@ -330,7 +342,7 @@ fn Node.act_on_standing(edit self, now: Minute) {
   claim @has_only_handed_over(old self, now) and identical(@watch, old @watch)
 
   if @search.standing.is_empty() { return }
-  for (offer, lapse) in @search.withdraw_standing(@ledger, @awaited(), now) {
+  for (offer, lapse) in @search.withdraw_standing(@team, @ledger, @awaited(), now) {
     @announce_withdrawal(offer, lapse)
   }
 

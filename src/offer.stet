@@ -14,6 +14,7 @@ pub data Offer {
   starts: Minute,  // When it's made, or when the successor's shift starts if they're asked ahead.
   expires: Minute,  // A yes has to reach the keeper before this.
   is_call_out: Bool = false,  // The successor is asked as someone who's on call.
+  undone_by: List<PersonId> = [],  // The holders who undid earlier offers of these (clash.stet).
 }
 
 // An offer without its copies of the records, for what has to be kept after it's over.
@@ -53,12 +54,12 @@ pub spec fn Offer.respects_marks(self) -> Bool {
 
 // Says whether one of the awaited offers may have given the holder more of these records' group.
 pub fn may_be_incomplete(records: [Record], holder: PersonId, awaited: [Offer]) -> Bool {
-  awaited.any(offer => {
-    offer.to == holder
-      and offer.records.any(
-        coming => records.any(own => own.incident.is_related_to(coming.incident))
-      )
-  })
+  awaited.any(offer => offer.adds_to(records, holder))
+}
+
+pub fn Offer.adds_to(self, records: [Record], holder: PersonId) -> Bool {
+  @to == holder
+    and @records.any(coming => records.any(own => own.incident.is_related_to(coming.incident)))
 }
 
 pub table Refusal | reason: Str {

@@ -219,10 +219,24 @@ fn cannot_wait(run: Simulation, id: IncidentId, now: Minute) -> Bool {
   not run.scenario.stories[id].incident.can_wait and run.record(id).holder_at(now) is not none
 }
 
+// The like of this offer has just been withdrawn in spite of a yes, and its holder, who's listed
+// before their successor, has said yes to another.
+fn is_made_again(run: Simulation, offer: Summary, now: Minute) -> Bool {
+  recent = run.log.filter(logged => logged.at > now - run.scenario.team.policy.reply_timeout)
+  (offer.from.region, offer.from.seat) < (offer.to.region, offer.to.seat)
+    and recent.any(logged => logged.event is :accepted(other) and other.to == offer.from)
+    and recent.any(logged => {
+      :withdrawn(undone, :incidents_changed) = logged.event else return false
+      (undone.from, undone.to) == (offer.from, offer.to)
+        and undone.incidents == offer.incidents
+        and run.log.any(other => other.event == :accepted(undone))
+    })
+}
+
 fn check_offer(run: Simulation, calendars: Calendars, offer: Summary, now: Minute) {
   policy = run.scenario.team.policy
   own = calendars[offer.from].stint_at(now) else panic("they never sign off")
-  expect own.is_spell or own.end - now <= policy.handover_lead
+  expect own.is_spell or own.end - now <= policy.handover_lead or is_made_again(run, offer, now)
   expect offer.to != offer.from
   expect calendars[offer.to].presence(offer.starts)
     == if offer.is_call_out { Presence.on_call } else { Presence.on_shift }
@@ -576,6 +590,14 @@ test "while nothing changes, offers never go on undoing each other's yeses" {
   late = audit(crossings(seed), seed).log
     .filter(logged => logged.at >= 420 and logged.event is :offered(_))
   expect late.is_empty()
+}
+
+test "the rules hold when holders say yes to each other just as their shifts start" {
+  set_time_limit(120s)
+  seed = each(300..400)
+  var drawn = crossings(seed)
+  drawn.scenario.team.policy.ask_ahead = seed % 15
+  _ = audit(drawn, seed)
 }
 
 test "in fair weather, only a keeper pages, and nothing waits long while a colleague could take it" {

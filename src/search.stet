@@ -2,6 +2,7 @@
 //
 // This module only proposes. The successor's inbox checks that they're fit, and the ledger checks
 // that their acceptance still stands.
+import ./clash { Clash }
 import ./escalation { is_stranded, may_call_out }
 import ./history { Contact, Contacts, History }
 import ./inbox { Acceptance }
@@ -32,6 +33,7 @@ pub type Search {
   histories: Map<Bundle, History> = Map(),
   // These last for the other person's spell, even if the holder works a shift meanwhile.
   pauses: Map<Bundle, Pauses> = Map(),
+  clashes: Map<Bundle, Clash> = Map(),
   offers_made: Int = 0,
 }
   claim every _, offer in @pending { offer.respects_marks() }
@@ -56,16 +58,17 @@ pub fn Search.make_offers(
   // Nobody is asked to start outside their shift in any other way.
   claim every offer in result { offer.is_call_out or starts_on_shift(team, offer) }
 
+  @forget_stale(team, ledger, now)
   leaving = ledger.kept()
-    .filter(id => needs_successor(team, ledger.records[id].holder(), now))
+    .filter(
+      id => needs_successor(team, ledger.records[id].holder(), now) or @is_owed_again(id, now)
+    )
     .sorted()
     .map(id => ledger.records[id])
 
   var bundles = leaving.group_by(bundle_of)
   for _, offer in @pending { bundles.swap_remove(bundle_of(offer.records[0])) }
   for _, yes in @standing { bundles.swap_remove(bundle_of(yes.offer.records[0])) }
-  @histories.retain((bundle, _) => needs_successor(team, bundle.holder, now))
-  @pauses.retain((_, pauses) => not pauses.are_over(now))
   if bundles.is_empty() { return [] }
 
   expires = now + team.policy.reply_timeout
@@ -76,24 +79,8 @@ pub fn Search.make_offers(
     bundle = bundle_of(records[0])
     if edit @pauses.get(bundle) is some(pauses) { pauses.catch_up(records, now) }
     if may_be_incomplete(records, bundle.holder, awaited) { continue }
-    edit history = @histories.get_or_insert(bundle, History())
-    history.catch_up(records)
-    contacts = history.contacts()
-
-    // Unless they're called out, a successor's shift has started by this minute.
-    horizon = now + team.minutes_left(bundle.holder, now).clamp(0, team.policy.ask_ahead)
-    is_urgent = merits_call_out(team, records, now)
-    pauses: read Pauses? = @pauses.get(bundle)
-    fit = candidates.filter_map((id, candidate) => {
-      // A holder's own shift may follow their spell, and they mustn't be asked ahead for that.
-      if id == bundle.holder or has_just_refused(team, contacts.get(id), now) { return none }
-      may_call = is_urgent and not (pauses is some(known) and known.spares(id, now))
-      (id, try stay_of(team, id, candidate.workload, records, now, horizon, may_call))
-    })
-
-    (to, stay) = fit.min_by(((id, stay)) => rank(id, candidates[id], stay, bundle.topic, contacts))
-      else continue
-
+    @histories.get_or_insert(bundle, History()).catch_up(records)
+    (to, stay) = @choose(team, candidates, bundle, records, now) else continue
     candidates[to].take_on(records)
     @offers_made += 1
     id = OfferId { region: ledger.region, number: @offers_made }
@@ -105,16 +92,74 @@ pub fn Search.make_offers(
       starts: stay.start,
       expires,
       is_call_out: stay.approach is :called_out,
+      undone_by: if @clashes.get(bundle) is some(clash) { clash.undone_by } else { [] },
     }
 
     prove is_warranted(team, offer, now) and offer.respects_marks()
     prove offer.is_call_out or starts_on_shift(team, offer)
-    history.note_offer(offer, now)
+    @histories[bundle].note_offer(offer, now)
+    if edit @clashes.get(bundle) is some(clash) { clash.note_offer(offer) }
     @pending[id] = offer
     offers.push(offer)
   }
 
   offers
+}
+
+fn Search.forget_stale(edit self, team: Team, ledger: Ledger, now: Minute) {
+  @histories.retain((bundle, _) => needs_successor(team, bundle.holder, now))
+  @pauses.retain((_, pauses) => not pauses.are_over(now))
+  @clashes.retain((bundle, clash) => {
+    (now < clash.until or needs_successor(team, bundle.holder, now))
+      and ledger.change_since(clash.undone, now) is none
+  })
+}
+
+// The first offer of a ring is made again, even if its holder's shift has started meanwhile.
+fn Search.is_owed_again(self, id: IncidentId, now: Minute) -> Bool {
+  @clashes.any((_, clash) => clash.successor(now) is not none and clash.undone.has(id))
+}
+
+// Returns who's to be offered the bundle, if anyone is fit.
+fn Search.choose(
+  self,
+  team: Team,
+  candidates: Map<PersonId, Candidate>,
+  bundle: Bundle,
+  records: [Record],
+  now: Minute,
+) -> (PersonId, Stay)? {
+  claim if result is some((to, stay)) {
+    if stay.approach is :called_out {
+      merits_call_out(team, records, now)
+    } else {
+      team.person(to).rota.works_at(stay.start)
+    }
+  }
+
+  // Unless they're called out, a successor's shift has started by this minute.
+  horizon = now + team.minutes_left(bundle.holder, now).clamp(0, team.policy.ask_ahead)
+  is_urgent = merits_call_out(team, records, now)
+  contacts = @histories[bundle].contacts()
+  pauses: read Pauses? = @pauses.get(bundle)
+  fit = candidates.filter_map((id, candidate) => {
+    // A holder's own shift may follow their spell, and they mustn't be asked ahead for that.
+    if id == bundle.holder { return none }
+    if contacts.get(id) is some(contact)
+        and is_left_alone(team, contact, candidate, bundle.topic, now) {
+      return none
+    }
+
+    may_call = is_urgent and not (pauses is some(known) and known.spares(id, now))
+    (id, try stay_of(team, id, candidate.workload, records, now, horizon, may_call))
+  })
+
+  if @clashes.get(bundle) is some(clash) and clash.successor(now) is some(owed) {
+    if fit.find_where(((id, _)) => id == owed) is some(at) { return fit[at] }
+    if not needs_successor(team, bundle.holder, now) { return none }
+  }
+
+  fit.min_by(((id, stay)) => rank(id, candidates[id], stay, bundle.topic, contacts))
 }
 
 spec fn is_warranted(team: Team, offer: Offer, now: Minute) -> Bool {
@@ -153,8 +198,18 @@ fn urgency(records: [Record]) -> (Bool, Minute) {
     else panic("a bundle has an incident")
 }
 
-fn has_just_refused(team: Team, contact: Contact?, now: Minute) -> Bool {
-  contact is some(:refused(at)) and now < at + team.policy.reply_timeout
+fn is_left_alone(
+  team: Team,
+  contact: Contact,
+  candidate: Candidate,
+  topic: Topic,
+  now: Minute,
+) -> Bool {
+  match contact {
+    :refused(at) => now < at + team.policy.reply_timeout
+    :put_off(until) => now < until and candidate.topics.has(topic)
+    :asked(_) | :silent(_) => false
+  }
 }
 
 // How someone may be asked, in order of preference, and when they'd be there.
@@ -252,7 +307,7 @@ fn rank(id: PersonId, candidate: Candidate, stay: Stay, topic: Topic, contacts: 
     // until everyone else has had one.
     turn: match contacts.get(id) {
       some(:asked(since)) => (0, since)
-      none => (1, 0)
+      none | some(:put_off(_)) => (1, 0)
       some(:silent(at) | :refused(at)) => (2, at)
     },
     approach: Int(stay.approach),
@@ -279,6 +334,7 @@ pub fn Search.withdraw_lapsed(
   for (offer, _) in lapsed {
     @pending.swap_remove(offer.id)
     @history_of(offer).note_lapse(offer, team.policy.reply_timeout, now)
+    @note_if_undone(team, offer, awaited, now, was_accepted: false)
   }
 
   lapsed
@@ -287,6 +343,7 @@ pub fn Search.withdraw_lapsed(
 // Does the same for the offers that have a standing yes.
 pub fn Search.withdraw_standing(
   edit self,
+  team: Team,
   ledger: Ledger,
   awaited: [Offer],
   now: Minute,
@@ -301,6 +358,7 @@ pub fn Search.withdraw_standing(
 
     // Their yes counted, so the time for which it stood wasn't silence.
     @history_of(offer).note(offer, :asked(now))
+    @note_if_undone(team, offer, awaited, now, was_accepted: true)
   }
 
   lapsed
@@ -315,6 +373,52 @@ fn lapse_of(
 ) -> Lapse? {
   if may_be_incomplete(offer.records, offer.from, awaited) { return :incidents_changed }
   ledger.lapse(offer, now, is_standing)
+}
+
+fn Search.note_if_undone(
+  edit self,
+  team: Team,
+  offer: Offer,
+  awaited: [Offer],
+  now: Minute,
+  was_accepted: Bool,
+) {
+  causes = awaited.filter(other => other.adds_to(offer.records, offer.from))
+  if causes.is_empty() { return }
+  @clashes[bundle_of(offer.records[0])] =
+    Clash(offer, was_accepted, causes, now + team.policy.reply_timeout)
+}
+
+pub fn Search.note_late_yes(edit self, offer: Offer) {
+  edit clash = @clashes.get(bundle_of(offer.records[0])) else return
+  if clash.undone.id == offer.id { clash.was_accepted = true }
+}
+
+// What to do with an offer that has arrived. One that's held is ignored until it's sent again.
+pub type Precedence = ask | hold | put_off(until: Minute)
+
+// A holder who goes first in a ring isn't asked for a yes that would undo their own offer again.
+pub fn Search.precedence(self, incoming: Offer, awaited: [Offer], now: Minute) -> Precedence {
+  own = Bundle { holder: incoming.to, topic: topic_of(incoming.records[0]) }
+  clash = @clashes.get(own) else return :ask
+  if not clash.goes_before(incoming) { return :ask }
+  if clash.again is some(id) {
+    if @standing.get(id) is some(yes) { return :put_off(yes.offer.starts) }
+    return if @pending.has(id) { :hold } else { :ask }
+  }
+
+  // Their own offer can't go first while a yes to someone else's is holding it up.
+  is_held_up = awaited.any(
+    other => other.from != incoming.from and other.adds_to(clash.undone.records, own.holder)
+  )
+  if clash.is_due_again(now) and not is_held_up { :hold } else { :ask }
+}
+
+// Ends an offer that its successor's node has put off, and returns it.
+pub fn Search.give_way(edit self, id: OfferId, until: Minute) -> Offer? {
+  offer = try @pending.swap_remove(id)
+  @history_of(offer).note(offer, :put_off(until))
+  offer
 }
 
 pub fn Search.note_early_yes(edit self, take yes: Acceptance) {

@@ -148,7 +148,7 @@ test "a standing yes keeps its room, and its giver is the first to see fresh not
   expect search.step(ledger, 440, team: team).is_empty()
 
   expect ledger.update(0, 470, :noted("more"))
-  expect search.withdraw_standing(ledger, [], 470).map(lapsed => lapsed.1) == [:notes_changed]
+  expect search.withdraw_standing(team, ledger, [], 470).map(lapsed => lapsed.1) == [:notes_changed]
   expect search.step(ledger, 470, team: with_bo_working([(480, 960)]))[0] == (bo, [0])
 }
 

@@ -1,3 +1,4 @@
+import random
 import ./calendar { Duty, rota_for }
 import ./escalation { Cause }
 import ./fixtures { aiko, bo, calm_morning, cleo, dev, incident, night_of_holders, put_on_call }
@@ -621,4 +622,34 @@ test "in a chain of holders, nobody gives way to someone who's listed earlier" {
 
 test "a standing yes from outside the ring lets the second holder's offer go ahead" {
   expect final_holders(night_of_holders([1, 0, 0])) == [0, 0, 0]
+}
+
+type RingSize = Int where 2 <= it <= 7
+
+test "in any ring, the first holder's offer goes ahead after a few rounds, and the offers stop" (
+  size: RingSize,
+  order: Int,
+  delay: Delay,
+  replies_in: Thought,
+) {
+  var ring = List.filled_by(size, id => id), takers = copy ring, rng = random.new(order)
+  rng.shuffle(edit ring)
+  for place, id in ring { takers[id] = ring[(place + 1) % size] }
+  var scenario = night_of_holders(takers)
+  scenario.quality = Quality { min_delay: delay, max_delay: delay }
+  for _, edit habits in scenario.habits { habits.replies_in = replies_in }
+
+  expect final_holders(scenario)[0] == takers[0] and pages(scenario).is_empty()
+  offers = run(scenario, 1).log.filter(logged => logged.event is :offered(_))
+  expect offers.count(logged => logged.region == 0) <= max(2, size - 1)
+  expect offers.all(logged => logged.at < 300)
+}
+
+test "someone whose offer went first in a ring can be asked again once it's resolved" {
+  var scenario = night_of_holders([1, 2, 0])
+  for id in [0, 1] {
+    scenario.stories[id].steps = [Step { at: 200, update: :resolved }]
+  }
+
+  expect final_holders(scenario)[2] == 0 and offer_times(scenario).last() == 201
 }

@@ -8,6 +8,9 @@ pub type RegionId = Int
 // `seat` is the person's position in their region's list.
 pub data PersonId { region: RegionId, seat: Int }
 
+// People are ordered as the scenario lists them.
+pub PersonId is Ordered
+
 pub data Person {
   name: Text,
   skills: List<Text>,
