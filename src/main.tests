@@ -908,3 +908,16 @@ test "when two holders say yes to each other, the one who's listed first hands o
     expect log.count("Ann is asked") <= 2 and log.count("Bob is asked") <= 2
   })
 }
+
+test "each line break or tab in a note is printed as one space" with scenarios {
+  shown = """
+    2027-01-11 10:00  E  x opens with Ann
+    2027-01-11 10:05  E  Ann notes on x: Tried: 1. restart 2. rollback no luck\u{FFFD}[2J
+
+    """
+  note = `{"at": "@10:05", "text": "Tried:\n1.\trestart\r\n2.\trollback\rno luck\u001b[2J"}`
+  with_tool(() => {
+    write_anns_day("@11:00", [], [related("x", "10:00", ", \"notes\": [{note}]")])
+    expect run_command("log day") == CommandResult { stdout: shown }
+  })
+}
