@@ -106,6 +106,8 @@
   An incident stays open until its resolution is recorded.
 - Once it's recorded, the clock stops at the scenario's `responded`, or else its `resolved`. If it was
   recorded later than that, the heading says when. Choosing a successor goes by the record alone.
+- In `log`, each line break (LF, CR or CRLF) or tab in a note is printed as one space, and any other
+  control character as U+FFFD.
 - The timeline looks back with all the nodes' records in hand, so it knows what some didn't.
 
 ## Other rules, about being on call

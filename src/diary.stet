@@ -58,7 +58,7 @@ fn describe(given: Scenario, region: RegionId, event: Event) -> Text {
     :updated(id, holder, update) => {
       person = name_of(given, holder)
       match update {
-        :noted(note) => "{person} notes on {title(given, id)}: {note}"
+        :noted(note) => "{person} notes on {title(given, id)}: {on_one_line(note)}"
         :responded => "{person} responds to {title(given, id)}"
         :escalated => "{person} escalates {title(given, id)}"
         :resolved => "{person} resolves {title(given, id)}"
@@ -78,6 +78,11 @@ fn describe(given: Scenario, region: RegionId, event: Event) -> Text {
     :informed(id, holder) => "{name_of(given, holder)} is told that {title(given, id)} is theirs"
     :paged(page) => "{title(given, page.incident)} is {report.escalation(given.team, region, page)}"
   }
+}
+
+// The table shows any other control character as U+FFFD.
+fn on_one_line(note: Str) -> Text {
+  note.replace("\r\n", " ").replace("\r", " ").replace("\n", " ").replace("\t", " ")
 }
 
 fn about_successor(given: Scenario, offer: Summary, news: Str) -> Text {
