@@ -1,12 +1,11 @@
 # Notes
 
 ## Open questions
-- **Should an incident that can wait go along when a related one is called out?** Here it does, by
-  rule 5, so whoever is called needs the skills and the room for both. That holds even if it's the
-  marked one that kept the group from a colleague on shift.
-- **May an incident that can wait take the room that would have spared a call-out?** Here it may, since
-  it keeps its place in the order. If it takes the last room of a colleague on shift, an unmarked one
-  that's due later is escalated, and someone may be called out for that one.
+- **Who goes first when two holders say yes to each other, and the first also says yes to a third?** Here
+  the third's offer goes on, since it met no such yes. The first holder's group waits for it, by rule 5,
+  so their own offer isn't made again, and the second holder's goes ahead too.
+- **Should a no that arrives too late lengthen the pause?** Here it doesn't, since a late answer is
+  silence. So on a link that's slower than `reply_timeout`, someone who says no is still called all night.
 
 ## Rules that always hold
 1. Every open incident has exactly one responsible person, at every minute, and no two nodes tell
@@ -116,6 +115,10 @@
 - The keeper may call out someone who's in a spell only once it has itself escalated all that it
   offers, for the holder's latest shift or spell, and only while the holder's next shift or spell is at
   least `min_stay` away. Both are judged in the minute of the offer.
+- An incident that can wait goes along with a related one that's called out, so whoever is called needs
+  the skills and the room for both. That holds even if it's what kept the group from a colleague on shift.
+- It may also take or reserve a colleague's last room, whichever incident is due first, even if someone is
+  then called out for another.
 - A group can wait only if all that its holder has of it can. Once the last unmarked one is resolved,
   a call-out that's under way is withdrawn, but someone who has already taken the rest still holds them.
 - The stay of someone who's called out is the rest of their spell, and any shift that follows it at

@@ -45,6 +45,11 @@ Every node has a copy of each incident's record, but only the holder's node, its
 6. Nobody is called out for an incident that's marked `can_wait`, though it goes along with a related
    one that isn't. It's escalated as any other is, and waits for a colleague who's on shift or can be
    asked ahead. Its heading in `timeline` says "can wait".
+7. Someone who says no to a call-out is left for `reply_timeout`, and for twice as long after each
+   further no in that spell. A related incident that can't wait ends that.
+8. A holder's yes to a related incident withdraws their own offer, so that the group stays together. If
+   holders undo each other's offers that way, the offer of the one who's listed first is made again, and
+   goes ahead (src/clash.stet).
 
 src/node.stet has a node's rules, and src/simulation.stet plays the people and the network.
 
@@ -74,6 +79,10 @@ A fortnight of 2,000 incidents among 120 people in 12 regions takes about 3 seco
 weekends off and a third of them on call. The time grows with how many are open at once, to about two
 minutes if none of those is ever resolved. It also grows with the square of how long one stays open: a
 single incident takes 2 seconds for a year, and 8 for two.
+
+A fortnight with a note every 5 minutes, or with a note of 100 kB that everyone declines, takes under
+20 MB. Twenty incidents that go round 12 regions for 180 days take under 50 MB. Messages that are on
+their way carry the notes, so if every one is delayed by a day, that first fortnight takes 0.4 GB.
 
 ## What's proved, and what's tested
 Each rule is proved, up to what it says is only tested. A node judges by its own copies of the records,
@@ -137,14 +146,18 @@ the printed text, with its clocks and remarks such as "on call".
 
 Also only tested: the choice of successor and how far ahead they're asked, that a handover or a call-out
 does happen when it can, that nobody pages needlessly, the pages about a handover that's unconfirmed or
-in doubt, whether a response shows as met or missed, resending, reading a scenario and its shifts, and the
-loop that drives the nodes and answers for the people.
+in doubt, that a resolved incident changes nobody's turn, the pauses after a no, that offers stop
+undoing each other, whether a response shows as met or missed, resending, reading a scenario and its
+shifts, and the loop that drives the nodes and answers for the people.
 
-src/rules.tests audits NOTES.md's rules 1 to 7, 10 and 11 on 900 random bad days, with varied policies,
-rotas and offsets. In 630 of them, a node is also cut off at a handover, or most go down just before one
-or a page. Some have back-to-back shifts, 350 have people on call, and 150 of those mark incidents at
-random. Another 120 days are run with and without marks, and their logs have to match until a mark
-spares someone a call-out. The audit takes its shifts and spells from a separate model,
-src/calendar.tests. test/twelve_zones.py audits the built program's output for the fortnight above, and
-for a week with people on call, with and without marks, and compares `cover` with `timeline`.
-slow/on_call_fortnight.py does that for the whole fortnight on call.
+src/rules.tests audits NOTES.md's rules 1 to 7, 10 and 11, and the pause before each call-out, on 900
+random bad days, with varied policies, rotas and offsets. In 630 of them, a node is also cut off at a
+handover, or most go down just before one or a page. Some have back-to-back shifts, 350 have people on
+call, and 150 of those mark incidents at random. Another 120 days are run with and without marks, and
+their logs have to match until a mark spares someone a call-out. It also audits 30 days on which most
+people say no, and 400 nights on which holders offer to each other. On 300 of those, the offers have to
+stop (rule 13). For rule 12, 60 days of incidents that never overlap have to go the same way with a
+group as without. The audit takes its shifts and spells from a separate model, src/calendar.tests.
+test/twelve_zones.py audits the built program's output for the fortnight above, and for a week with
+people on call, with and without marks, and compares `cover` with `timeline`. slow/on_call_fortnight.py
+does that for the whole fortnight on call, and slow/memory.py measures the three long runs above.
