@@ -89,7 +89,7 @@ pub fn Simulation.step(edit self) {
       if envelope.to == region { @sites[region].node.receive(envelope, @now) }
     }
 
-    @enter_updates(region)
+    if arrivals.any(envelope => envelope.to == region) { @enter_updates(region) }
     @enter_answers(region)
     @sites[region].node.tick(@now)
     @carry_output(region)
