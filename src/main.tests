@@ -1,4 +1,7 @@
 import server/scenarios { CommandResult, run_command, write_file }
+import ./days {
+  Day, Incident, Note, Outage, Person, Policy, Region, Window, denver, east, lisbon, tokyo, west,
+}
 
 const monday: Str = embed "../examples/bad-monday.json"
 const monday_timeline: Str = embed "../examples/bad-monday.timeline.txt"
@@ -6,6 +9,106 @@ const monday_log: Str = embed "../examples/bad-monday.log.txt"
 
 fn with_tool(scene: fn()) {
   scenarios.run(main, autostart: false, files: [("monday", monday)], scene)
+}
+
+fn write_day(day: Day) { write_file("day", day.as_file()) }
+
+const early_vpn = Incident { name: "vpn", holder: "Al", opened: "06:30", due: "10:00" }
+const early_dns = Incident { name: "dns", holder: "Al", opened: "06:40", due: "11:00" }
+const later_vpn = Incident { ..early_vpn, opened: "06:40" }
+const typo = Incident { name: "typo", holder: "Al", opened: "06:30", due: "16:00", can_wait: true }
+
+// An incident in the group "g".
+fn related(name: Str, opened: Str, holder: Str = "Ann") -> Incident {
+  Incident { name, holder, opened, due: "23:00", group: "g" }
+}
+
+const ann = Person { name: "Ann", shifts: ["09:00-17:00"], limit: 3 }
+
+fn on_call_at_night(name: Str) -> Person {
+  Person { name, shifts: ["09:00-17:00"], on_call: ["17:00-09:00"], limit: 3 }
+}
+
+fn on_call_until_nine(name: Str) -> Person {
+  Person { name, shifts: ["09:00-17:00"], on_call: ["00:00-09:00"], limit: 3 }
+}
+
+// Three shifts, each of which starts as another ends. The tests vary Al's and Bo's.
+fn round_the_clock(
+  until: Str,
+  al: Person = Person { name: "Al", shifts: ["00:00-08:00"] },
+  bo: Person = Person { name: "Bo", shifts: ["08:00-16:00"] },
+) -> Day {
+  Day {
+    until,
+    regions: [tokyo([al]), denver([Person { name: "Cy", shifts: ["16:00-00:00"] }]), lisbon([bo])],
+    incidents: [Incident { name: "vpn", holder: "Al", opened: "01:00", due: "20:00" }],
+  }
+}
+
+// Returns the rows of that day's one incident, without their date, and then the summary.
+fn rows() -> List<Text> {
+  lines = run_command("timeline day").stdout.lines().map(line => Text(line))
+  expect lines[0] == "vpn: still open; response due 2027-01-11 20:00, none yet"
+  lines[2..]
+    .filter(line => not line.is_empty())
+    .map(line => Text(line.trim_prefix("  2027-01-11 ")))
+}
+
+// Nobody is on shift from 08:00 to 12:00. Cy's hours are in Denver's time, where it's still Sunday.
+fn sunday_night(on_call: Str) -> Day {
+  cy = Person { name: "Cy", shifts: ["13:00-21:00"], on_call: [on_call] }
+  Day {
+    from: "06:00",
+    until: "15:00",
+    regions: [
+      tokyo([Person { name: "Al", shifts: ["00:00-08:00"] }]),
+      lisbon([Person { name: "Bo", shifts: ["12:00-20:00"] }]),
+      Region { ..denver([cy]), utc_offset: "-07:00" },
+    ],
+    incidents: [Incident { ..early_vpn, responded: "08:30" }],
+  }
+}
+
+// Cy is on call until 11:00, and Bo from 10:00 until his shift.
+fn two_spells(take incidents: List<Incident>) -> Day {
+  Day {
+    from: "06:00",
+    until: "13:00",
+    regions: [
+      tokyo([Person { name: "Al", shifts: ["00:00-08:00"] }]),
+      lisbon([Person { name: "Bo", shifts: ["12:00-20:00"], on_call: ["10:00-13:00"] }]),
+      denver([
+        Person { name: "Cy", shifts: ["20:00-23:00"], on_call: ["06:00-09:00", "09:00-11:00"] },
+      ]),
+    ],
+    incidents,
+  }
+}
+
+// Nobody has the skill for the key.
+const group_and_key = two_spells([
+  Incident { ..early_vpn, group: "net" },
+  Incident { ..early_dns, group: "net" },
+  Incident {
+    name: "key",
+    holder: "Al",
+    opened: "07:00",
+    due: "08:15",
+    skills: ["hsm"],
+    resolved: "09:15",
+  },
+])
+
+const typo_and_vpn = Day {
+  from: "06:00",
+  until: "15:00",
+  regions: [
+    tokyo([Person { name: "Al", shifts: ["00:00-08:00"] }]),
+    lisbon([Person { name: "Bo", shifts: ["12:00-20:00"] }]),
+    denver([Person { name: "Cy", shifts: ["20:00-23:00"], on_call: ["06:00-14:00"] }]),
+  ],
+  incidents: [typo, Incident { ..later_vpn, responded: "08:30" }],
 }
 
 test "the example's timeline" with scenarios {
@@ -58,52 +161,6 @@ test "each kind of mistake has its exit code" with scenarios {
   })
 }
 
-// One Monday, with a person in each of three regions. In the arguments, "@" stands for its date.
-fn write_day(
-  until: Str,
-  incidents: [Str],
-  outages: [(Str, Str, Str)] = [],
-  al: Str = `"shifts": ["00:00-08:00"]`,
-  bo: Str = `"shifts": ["08:00-16:00"]`,
-  policy: Str = "",
-) {
-  regions = [
-    region("Tokyo", "Emi", "Al", al),
-    region("Denver", "Dee", "Cy", `"shifts": ["16:00-00:00"]`),
-    region("Lisbon", "Luis", "Bo", bo),
-  ]
-
-  windows = outages.map(((name, from, to)) => {
-    object(["\"region\": \"{name}\"", "\"from\": \"@{from}\"", "\"until\": \"@{to}\""])
-  })
-
-  opened = incidents.map(fields => object([`"holder": "Al", "opened": "@01:00"`, fields]))
-  file = object([
-    "\"from\": \"@00:00\", \"until\": \"@{until}\", \"policy\": {object([policy])}",
-    "\"regions\": [{regions.join(", ")}]",
-    "\"outages\": [{windows.join(", ")}]",
-    "\"incidents\": [{opened.join(", ")}]",
-  ])
-
-  write_file("day", file.replace("@", "2027-01-11 "))
-}
-
-fn region(
-  name: Str,
-  manager: Str,
-  person: Str,
-  fields: Str,
-  utc_offset: Str = "+00:00",
-  limit: Int = 5,
-) -> Text {
-  object([
-    "\"name\": \"{name}\", \"utc_offset\": \"{utc_offset}\", \"manager\": \"{manager}\"",
-    "\"people\": [{object(["\"name\": \"{person}\", \"limit\": {limit}", fields])}]",
-  ])
-}
-
-fn object(fields: [Str]) -> Text { "\{{fields.join(", ")}}" }
-
 test "a response counts from when it's given, though its node is down" with scenarios {
   shown = """
     vpn: still open; response due 2027-01-11 03:00, met with 20m to spare (recorded 2027-01-11 05:00)
@@ -132,35 +189,35 @@ test "a response counts from when it's given, though its node is down" with scen
     mail  Al (Tokyo)  stopped  node down
 
     """
-  incidents: List<Str> = [
-    `"name": "vpn", "due": "@03:00", "responded": "@02:40"`,
-    `"name": "dns", "due": "@03:00", "resolved": "@03:10"`,
-    `"name": "mail", "due": "@03:00", "responded": "@01:30"`,
-  ]
+  day = Day {
+    ..round_the_clock("06:00"),
+    incidents: [
+      Incident { name: "vpn", holder: "Al", opened: "01:00", due: "03:00", responded: "02:40" },
+      Incident { name: "dns", holder: "Al", opened: "01:00", due: "03:00", resolved: "03:10" },
+      Incident { name: "mail", holder: "Al", opened: "01:00", due: "03:00", responded: "01:30" },
+    ],
+    outages: [Outage { region: "Tokyo", from: "02:00", until: "05:00" }],
+  }
 
   with_tool(() => {
-    write_day("06:00", incidents, [("Tokyo", "02:00", "05:00")])
+    write_day(day)
     expect run_command("timeline day") == CommandResult { stdout: shown }
     expect run_command("who day '2027-01-11 03:05'") == CommandResult { stdout: holders }
   })
 }
 
-const vpn: Str = `"name": "vpn", "due": "@20:00"`
-
-// Returns the rows of the day's one incident, without their date, and then the summary.
-fn rows() -> List<Text> {
-  lines = run_command("timeline day").stdout.lines().map(line => Text(line))
-  expect lines[0] == "vpn: still open; response due 2027-01-11 20:00, none yet"
-  lines[2..]
-    .filter(line => not line.is_empty())
-    .map(line => Text(line.trim_prefix("  2027-01-11 ")))
-}
-
 test "a node whose turn comes after a break still pages, and again as the shift ends"
     with scenarios {
+  day = Day {
+    ..round_the_clock("10:00", al: Person { name: "Al", shifts: ["00:00-04:00", "04:10-08:00"] }),
+    outages: [
+      Outage { region: "Tokyo", from: "03:30", until: "10:00" },
+      Outage { region: "Denver", from: "03:30", until: "10:00" },
+    ],
+  }
+
   with_tool(() => {
-    outages: List<(Str, Str, Str)> = [("Tokyo", "03:30", "10:00"), ("Denver", "03:30", "10:00")]
-    write_day("10:00", [vpn], outages, al: `"shifts": ["00:00-04:00", "04:10-08:00"]`)
+    write_day(day)
     expect rows() == [
       "01:00  03:30  Al (Tokyo)   19h00m left",
       "03:30  04:00  Al (Tokyo)   16h30m left  node down",
@@ -183,20 +240,24 @@ test "a keeper that was down through a break pages, if no other node has" with s
     ),
   )
 
-  outages: List<(Str, Str, Str)> = [
-    ("Tokyo", "03:30", "05:00"),
-    ("Denver", "03:30", denver_back),
-    ("Lisbon", "03:30", "07:00"),
-  ]
+  day = Day {
+    ..round_the_clock("07:00", al: Person { name: "Al", shifts: ["00:00-04:00", "04:10-08:00"] }),
+    outages: [
+      Outage { region: "Tokyo", from: "03:30", until: "05:00" },
+      Outage { region: "Denver", from: "03:30", until: denver_back },
+      Outage { region: "Lisbon", from: "03:30", until: "07:00" },
+    ],
+  }
+
   with_tool(() => {
-    write_day("07:00", [vpn], outages, al: `"shifts": ["00:00-04:00", "04:10-08:00"]`)
+    write_day(day)
     expect rows().filter(row => row.contains("ESCALATED")) == [page]
   })
 }
 
 test "back-to-back shifts hand over as they meet, and nobody is paged" with scenarios {
   with_tool(() => {
-    write_day("18:00", [vpn])
+    write_day(round_the_clock("18:00"))
     expect rows() == [
       "01:00  08:00  Al (Tokyo)   19h00m left",
       "08:00  08:01  Bo (Lisbon)  12h00m left  accepted 07:35; not told yet",
@@ -209,8 +270,11 @@ test "back-to-back shifts hand over as they meet, and nobody is paged" with scen
 }
 
 test "a note withdraws a standing yes, and the keeper escalates at once" with scenarios {
+  var day = round_the_clock("10:00")
+  day.incidents[0].notes = [Note { at: "07:55", text: "Don't restart it." }]
+
   with_tool(() => {
-    write_day("10:00", [vpn + `, "notes": [{"at": "@07:55", "text": "Don't restart it."}]`])
+    write_day(day)
     expect rows() == [
       "01:00  07:55  Al (Tokyo)   19h00m left",
       "07:55  08:00  Al (Tokyo)   12h05m left  ESCALATED to Emi (no successor)",
@@ -223,8 +287,13 @@ test "a note withdraws a standing yes, and the keeper escalates at once" with sc
 }
 
 test "an outage loses a standing yes, and the next node pages one turn later" with scenarios {
+  day = Day {
+    ..round_the_clock("10:00"),
+    outages: [Outage { region: "Tokyo", from: "07:55", until: "10:00" }],
+  }
+
   with_tool(() => {
-    write_day("10:00", [vpn], [("Tokyo", "07:55", "10:00")])
+    write_day(day)
     expect rows() == [
       "01:00  07:55  Al (Tokyo)   19h00m left",
       "07:55  08:00  Al (Tokyo)   12h05m left  node down",
@@ -237,10 +306,19 @@ test "an outage loses a standing yes, and the next node pages one turn later" wi
 
 test "if nobody answers ahead, or nobody is asked, it's escalated and handed over late"
     with scenarios {
-  (habits, policy) =
-    each((`, "silent": [{"from": "@07:00", "until": "@08:00"}]`, ""), ("", `"ask_ahead": 0`))
+  silent_bo = Person {
+    name: "Bo",
+    shifts: ["08:00-16:00"],
+    silent: [Window { from: "07:00", until: "08:00" }],
+  }
+
+  day = each(round_the_clock("10:00", bo: silent_bo), Day {
+    ..round_the_clock("10:00"),
+    policy: Policy { ask_ahead: 0 },
+  })
+
   with_tool(() => {
-    write_day("10:00", [vpn], bo: `"shifts": ["08:00-16:00"]` + habits, policy: policy)
+    write_day(day)
     expect rows() == [
       "01:00  07:50  Al (Tokyo)   19h00m left",
       "07:50  08:00  Al (Tokyo)   12h10m left  ESCALATED to Emi (no successor)",
@@ -250,38 +328,6 @@ test "if nobody answers ahead, or nobody is asked, it's escalated and handed ove
       "1 incident, 1 escalated, 1 still open; 1 handover",
     ]
   })
-}
-
-// Al, Bo and Cy again, but in that order, and with all else spelled out.
-fn write_rota(rest: Str, incidents: [Str], bo: Str, cy: Str, denver: Str = "+00:00") {
-  regions = [
-    region("Tokyo", "Emi", "Al", `"shifts": ["00:00-08:00"]`),
-    region("Lisbon", "Luis", "Bo", bo),
-    region("Denver", "Dee", "Cy", cy, denver),
-  ]
-
-  write_regions(rest, regions, incidents)
-}
-
-fn write_regions(rest: Str, regions: [Text], incidents: [Str]) {
-  opened = incidents.map(fields => object([fields]))
-  file =
-    object([rest, "\"regions\": [{regions.join(", ")}]", "\"incidents\": [{opened.join(", ")}]"])
-  write_file("day", file.replace("@", "2027-01-11 "))
-}
-
-const early_vpn: Str = `"name": "vpn", "holder": "Al", "opened": "@06:30", "due": "@10:00"`
-const early_dns: Str = `"name": "dns", "holder": "Al", "opened": "@06:40", "due": "@11:00"`
-const in_group: Str = `, "group": "net"`
-
-fn write_sunday_night(hours: Str) {
-  write_rota(
-    `"from": "@06:00", "until": "@15:00"`,
-    [early_vpn + `, "responded": "@08:30"`],
-    bo: `"shifts": ["12:00-20:00"]`,
-    cy: "\"shifts\": [\"13:00-21:00\"], \"on_call\": [\"{hours}\"]",
-    denver: "-07:00",
-  )
 }
 
 test "an escalation calls someone out, who holds it until a colleague's shift starts"
@@ -300,7 +346,7 @@ test "an escalation calls someone out, who holds it until a colleague's shift st
 
     """
   with_tool(() => {
-    write_sunday_night("Sun 23:00-07:00")
+    write_day(sunday_night("Sun 23:00-07:00"))
     expect run_command("timeline day") == CommandResult { stdout: shown }
   })
 }
@@ -331,26 +377,35 @@ test "a call-out takes its turn after silence, with the group and fresh notes" w
     2027-01-11 08:11  Lisbon  Denver#1: Bo is asked
 
     """
-  note = `, "notes": [{"at": "@08:03", "text": "Only one gateway."}]`
+  day = Day {
+    from: "06:00",
+    until: "08:12",
+    policy: Policy { handover_lead: 30 },
+    regions: [
+      tokyo([Person { name: "Al", shifts: ["00:00-08:00"] }]),
+      lisbon([
+        Person {
+          name: "Bo",
+          shifts: ["06:00-14:00"],
+          silent: [Window { from: "06:00", until: "08:12" }],
+        },
+      ]),
+      denver([Person { name: "Cy", shifts: ["20:00-23:00"], on_call: ["06:00-14:00"] }]),
+    ],
+    incidents: [
+      Incident {
+        ..early_vpn,
+        group: "net",
+        notes: [Note { at: "08:03", text: "Only one gateway." }],
+      },
+      Incident { ..early_dns, group: "net" },
+    ],
+  }
+
   with_tool(() => {
-    write_rota(
-      `"from": "@06:00", "until": "@08:12", "policy": {"handover_lead": 30}`,
-      [early_vpn + in_group + note, early_dns + in_group],
-      bo: `"shifts": ["06:00-14:00"], "silent": [{"from": "@06:00", "until": "@08:12"}]`,
-      cy: `"shifts": ["20:00-23:00"], "on_call": ["06:00-14:00"]`,
-    )
+    write_day(day)
     expect run_command("log day") == CommandResult { stdout: shown }
   })
-}
-
-// Cy is on call until 11:00, and Bo from 10:00 until his shift.
-fn write_two_spells(incidents: [Str]) {
-  write_rota(
-    `"from": "@06:00", "until": "@13:00"`,
-    incidents,
-    bo: `"shifts": ["12:00-20:00"], "on_call": ["10:00-13:00"]`,
-    cy: `"shifts": ["20:00-23:00"], "on_call": ["06:00-09:00", "09:00-11:00"]`,
-  )
 }
 
 test "a spell's end is escalated, unless a shift follows it" with scenarios {
@@ -370,14 +425,9 @@ test "a spell's end is escalated, unless a shift follows it" with scenarios {
 
     """
   with_tool(() => {
-    write_two_spells([early_vpn])
+    write_day(two_spells([early_vpn]))
     expect run_command("timeline day") == CommandResult { stdout: shown }
   })
-}
-
-fn write_group_and_key() {
-  key = `"name": "key", "holder": "Al", "opened": "@07:00", "due": "@08:15", "skills": ["hsm"]`
-  write_two_spells([early_vpn + in_group, early_dns + in_group, key + `, "resolved": "@09:15"`])
 }
 
 test "who tells on call from off shift" with scenarios {
@@ -388,7 +438,7 @@ test "who tells on call from off shift" with scenarios {
 
     """
   with_tool(() => {
-    write_group_and_key()
+    write_day(group_and_key)
     expect run_command("who day '2027-01-11 08:30'") == CommandResult { stdout: shown }
   })
 }
@@ -417,23 +467,22 @@ test "nobody is called out while the holder will soon be back" with scenarios {
     2 incidents, 2 escalated, 2 still open; 2 handovers
 
     """
-  regions = [
-    region(
-      "Tokyo",
-      "Emi",
-      "Al",
-      `"shifts": ["00:00-04:00", "05:00-08:00"], "on_call": ["08:00-10:00"]`,
-    ),
-    region("Denver", "Dee", "Cy", `"shifts": ["20:00-23:00"], "on_call": ["00:00-14:00"]`),
-  ]
-
-  incidents: List<Str> = [
-    `"name": "vpn", "holder": "Al", "opened": "@01:00", "due": "@12:00"`,
-    `"name": "dns", "holder": "Al", "opened": "@08:30", "due": "@12:30"`,
-  ]
+  day = Day {
+    until: "11:00",
+    regions: [
+      tokyo([
+        Person { name: "Al", shifts: ["00:00-04:00", "05:00-08:00"], on_call: ["08:00-10:00"] },
+      ]),
+      denver([Person { name: "Cy", shifts: ["20:00-23:00"], on_call: ["00:00-14:00"] }]),
+    ],
+    incidents: [
+      Incident { name: "vpn", holder: "Al", opened: "01:00", due: "12:00" },
+      Incident { name: "dns", holder: "Al", opened: "08:30", due: "12:30" },
+    ],
+  }
 
   with_tool(() => {
-    write_regions(`"from": "@00:00", "until": "@11:00"`, regions, incidents)
+    write_day(day)
     expect run_command("timeline day") == CommandResult { stdout: shown }
   })
 }
@@ -453,14 +502,20 @@ test "another node pages as a spell ends, but only the keeper's escalation calls
     1 incident, 1 escalated, 1 still open; 1 handover
 
     """
-  outage = `"outages": [{"region": "Denver", "from": "@10:30", "until": "@11:40"}]`
+  day = Day {
+    from: "06:00",
+    until: "13:00",
+    regions: [
+      tokyo([Person { name: "Al", shifts: ["00:00-08:00"] }]),
+      lisbon([Person { name: "Bo", shifts: ["20:00-23:00"], on_call: ["10:00-18:00"] }]),
+      denver([Person { name: "Cy", shifts: ["20:00-23:00"], on_call: ["06:00-11:00"] }]),
+    ],
+    incidents: [Incident { name: "vpn", holder: "Cy", opened: "07:00", due: "14:00" }],
+    outages: [Outage { region: "Denver", from: "10:30", until: "11:40" }],
+  }
+
   with_tool(() => {
-    write_rota(
-      `"from": "@06:00", "until": "@13:00", ` + outage,
-      [`"name": "vpn", "holder": "Cy", "opened": "@07:00", "due": "@14:00"`],
-      bo: `"shifts": ["20:00-23:00"], "on_call": ["10:00-18:00"]`,
-      cy: `"shifts": ["20:00-23:00"], "on_call": ["06:00-11:00"]`,
-    )
+    write_day(day)
     expect run_command("timeline day") == CommandResult { stdout: shown }
   })
 }
@@ -474,14 +529,14 @@ test "cover counts a group's call-out once, and each minute once" with scenarios
 
     """
   with_tool(() => {
-    write_group_and_key()
+    write_day(group_and_key)
     expect run_command("cover day") == CommandResult { stdout: shown }
   })
 }
 
 test "cover says so if every incident stayed within a shift" with scenarios {
   with_tool(() => {
-    write_day("18:00", [vpn])
+    write_day(round_the_clock("18:00"))
     expect run_command("cover day")
       == CommandResult { stdout: "Nobody held an incident outside their shift.\n" }
   })
@@ -491,30 +546,12 @@ test "cover has the seed and the failures of timeline" with scenarios {
   with_tool(() => {
     expect run_command("cover monday --seed 2").stdout != run_command("cover monday").stdout
     expect run_command("cover x") == run_command("timeline x")
-    write_sunday_night("Sun 11pm-7am")
+    write_day(sunday_night("Sun 11pm-7am"))
     expect run_command("cover day") == CommandResult {
       exit_code: 1,
       stderr: "handover: Cy: an entry of on_call must look like Mon-Fri 09:00-17:00\n",
     }
   })
-}
-
-const typo: Str = `"name": "typo", "can_wait": true, `
-const later_vpn: Str = `"name": "vpn", "holder": "Al", "opened": "@06:40", "due": "@10:00"`
-const morning_on_call: Str = `"shifts": ["20:00-23:00"], "on_call": ["06:00-14:00"]`
-const tokyo = region("Tokyo", "Emi", "Al", `"shifts": ["00:00-08:00"]`)
-
-fn write_typo_and_vpn(can_wait: Str) {
-  write_rota(
-    `"from": "@06:00", "until": "@15:00"`,
-    [
-      `"name": "typo", "holder": "Al", "opened": "@06:30", "due": "@16:00", "can_wait": `
-        + can_wait,
-      later_vpn + `, "responded": "@08:30"`,
-    ],
-    bo: `"shifts": ["12:00-20:00"]`,
-    cy: morning_on_call,
-  )
 }
 
 test "an incident that can wait is escalated, and waits for a colleague's shift" with scenarios {
@@ -546,7 +583,7 @@ test "an incident that can wait is escalated, and waits for a colleague's shift"
 
     """
   with_tool(() => {
-    write_typo_and_vpn(can_wait: "true")
+    write_day(typo_and_vpn)
     expect run_command("timeline day") == CommandResult { stdout: shown }
     expect run_command("cover day") == CommandResult { stdout: loads }
   })
@@ -554,7 +591,7 @@ test "an incident that can wait is escalated, and waits for a colleague's shift"
 
 test "a can_wait that isn't true or false is a mistake in the scenario" with scenarios {
   with_tool(() => {
-    write_typo_and_vpn(can_wait: `"yes"`)
+    write_file("day", typo_and_vpn.as_file().replace(`"can_wait":true`, `"can_wait":"yes"`))
     refusal = run_command("timeline day")
     expect refusal.exit_code == 1 and refusal.stdout == "" and refusal.stderr.contains("can_wait")
   })
@@ -578,15 +615,18 @@ test "an incident that can wait leaves the room on call to one that's due later"
     vpn   Cy (Denver)  1h50m left  on call
 
     """
+  day = Day {
+    from: "06:00",
+    until: "08:30",
+    regions: [
+      tokyo([Person { name: "Al", shifts: ["00:00-08:00"] }]),
+      denver([Person { name: "Cy", shifts: ["20:00-23:00"], on_call: ["06:00-14:00"], limit: 1 }]),
+    ],
+    incidents: [Incident { ..typo, due: "09:00" }, Incident { ..later_vpn, can_wait: false }],
+  }
+
   with_tool(() => {
-    write_regions(
-      `"from": "@06:00", "until": "@08:30"`,
-      [tokyo, region("Denver", "Dee", "Cy", morning_on_call, limit: 1)],
-      [
-        typo + `"holder": "Al", "opened": "@06:30", "due": "@09:00"`,
-        later_vpn + `, "can_wait": false`,
-      ],
-    )
+    write_day(day)
     expect run_command("log day") == CommandResult { stdout: shown }
     expect run_command("who day '2027-01-11 08:10'") == CommandResult { stdout: holders }
   })
@@ -612,16 +652,21 @@ test "an incident that can wait keeps its place, and someone in a spell is asked
     2 incidents, 1 escalated, 1 still open; 2 handovers
 
     """
-  bo = `"shifts": ["08:00-16:00"], "on_call": ["00:00-24:00"]`
+  day = Day {
+    from: "06:00",
+    until: "10:00",
+    regions: [
+      tokyo([Person { name: "Al", shifts: ["00:00-08:00"] }]),
+      lisbon([Person { name: "Bo", shifts: ["08:00-16:00"], on_call: ["00:00-24:00"], limit: 1 }]),
+    ],
+    incidents: [
+      Incident { ..early_vpn, due: "12:00" },
+      Incident { ..typo, opened: "06:40", due: "09:30", resolved: "09:00" },
+    ],
+  }
+
   with_tool(() => {
-    write_regions(
-      `"from": "@06:00", "until": "@10:00"`,
-      [tokyo, region("Lisbon", "Luis", "Bo", bo, limit: 1)],
-      [
-        `"name": "vpn", "holder": "Al", "opened": "@06:30", "due": "@12:00"`,
-        typo + `"holder": "Al", "opened": "@06:40", "due": "@09:30", "resolved": "@09:00"`,
-      ],
-    )
+    write_day(day)
     expect run_command("timeline day") == CommandResult { stdout: shown }
   })
 }
@@ -640,15 +685,18 @@ test "an incident that can wait does so past a spell's end, though its clock run
     1 incident, 1 escalated, 1 still open; 1 handover
 
     """
-  regions = [
-    region("Lisbon", "Luis", "Bo", `"shifts": ["12:00-20:00"], "on_call": ["10:00-13:00"]`),
-    region("Denver", "Dee", "Cy", `"shifts": ["20:00-23:00"], "on_call": ["06:00-11:00"]`),
-  ]
+  day = Day {
+    from: "06:00",
+    until: "13:00",
+    regions: [
+      lisbon([Person { name: "Bo", shifts: ["12:00-20:00"], on_call: ["10:00-13:00"] }]),
+      denver([Person { name: "Cy", shifts: ["20:00-23:00"], on_call: ["06:00-11:00"] }]),
+    ],
+    incidents: [Incident { ..typo, holder: "Cy", opened: "07:00", due: "11:30" }],
+  }
 
   with_tool(() => {
-    write_regions(`"from": "@06:00", "until": "@13:00"`, regions, [
-      typo + `"holder": "Cy", "opened": "@07:00", "due": "@11:30"`,
-    ])
+    write_day(day)
     expect run_command("timeline day") == CommandResult { stdout: shown }
   })
 }
@@ -666,13 +714,19 @@ test "another node pages for an incident that can wait, and so does its keeper o
     1 incident, 1 escalated, 1 still open; 0 handovers
 
     """
-  outage = `"outages": [{"region": "Tokyo", "from": "@07:30", "until": "@08:40"}]`
+  day = Day {
+    from: "06:00",
+    until: "11:00",
+    regions: [
+      tokyo([Person { name: "Al", shifts: ["00:00-08:00"] }]),
+      denver([Person { name: "Cy", shifts: ["20:00-23:00"], on_call: ["06:00-14:00"] }]),
+    ],
+    incidents: [typo],
+    outages: [Outage { region: "Tokyo", from: "07:30", until: "08:40" }],
+  }
+
   with_tool(() => {
-    write_regions(
-      `"from": "@06:00", "until": "@11:00", ` + outage,
-      [tokyo, region("Denver", "Dee", "Cy", morning_on_call)],
-      [typo + `"holder": "Al", "opened": "@06:30", "due": "@16:00"`],
-    )
+    write_day(day)
     expect run_command("timeline day") == CommandResult { stdout: shown }
   })
 }
@@ -686,39 +740,16 @@ test "a call-out is withdrawn once all that's left can wait, unless the handover
     ("07:57", "typo  Cy (Denver)  7h00m left  on call\n"),
   )
 
+  day = two_spells([
+    Incident { ..typo, group: "net" },
+    Incident { ..later_vpn, group: "net", resolved },
+  ])
   with_tool(() => {
-    write_two_spells([
-      typo + `"holder": "Al", "opened": "@06:30", "due": "@16:00"` + in_group,
-      later_vpn + in_group + ", \"resolved\": \"@{resolved}\"",
-    ])
+    write_day(day)
     expect run_command("who day '2027-01-11 09:00'") == CommandResult { stdout: holders }
     expect run_command("log day").stdout.lines().filter(line => line.ends_with("(on call)"))
       == ["2027-01-11 07:50  Tokyo   Tokyo#1: Al offers typo, vpn to Cy (on call)"]
   })
-}
-
-// Ann works from 09:00 to 17:00 in region E, and holds the incidents. These people are in region W.
-fn write_anns_day(until: Str, people: [Str], incidents: [Str]) {
-  held = incidents.map(fields => `"holder": "Ann", ` + fields)
-  listed = people.map(fields => object([fields, `"limit": 3`])).join(", ")
-  west = object([`"name": "W", "utc_offset": "+00:00", "manager": "Wm"`, "\"people\": [{listed}]"])
-  write_regions(
-    "\"from\": \"@00:00\", \"until\": \"{until}\"",
-    [region("E", "Em", "Ann", office_hours, limit: 3), west],
-    held.map(fields => fields[..]),
-  )
-}
-
-const office_hours: Str = `"shifts": ["09:00-17:00"]`
-const nights_on_call: Str = `"shifts": ["09:00-17:00"], "on_call": ["17:00-09:00"]`
-
-fn declines(from: Str, until: Str) -> Text {
-  ", \"declines\": [{object(["\"from\": \"{from}\", \"until\": \"{until}\""])}]"
-}
-
-// An incident in the group "g".
-fn related(name: Str, opened: Str, rest: Str = "") -> Text {
-  "\"name\": \"{name}\", \"opened\": \"@{opened}\", \"due\": \"@23:00\", \"group\": \"g\"{rest}"
 }
 
 test "a no to an incident that's over gets nobody called out for a later one" with scenarios {
@@ -738,34 +769,62 @@ test "a no to an incident that's over gets nobody called out for a later one" wi
     2027-01-12 03:07  W  Bob is told that gw is theirs
 
     """
+  day = Day {
+    until: "2027-01-12 04:00",
+    regions: [
+      east([ann]),
+      west([
+        Person {
+          name: "Bob",
+          shifts: ["20:00-06:00"],
+          limit: 3,
+          declines: [Window { from: "20:00", until: "20:10" }],
+        },
+        on_call_at_night("Cy"),
+      ]),
+    ],
+    incidents: [
+      Incident {
+        name: "typo",
+        holder: "Ann",
+        opened: "20:00",
+        due: "2027-01-12 12:00",
+        group: "web",
+        can_wait: true,
+        resolved: "20:10",
+      },
+      Incident {
+        name: "gw",
+        holder: "Ann",
+        opened: "2027-01-12 03:00",
+        due: "2027-01-12 04:00",
+        group: "web",
+      },
+    ],
+  }
+
   with_tool(() => {
-    write_anns_day(
-      "2027-01-12 04:00",
-      [
-        `"name": "Bob", "shifts": ["20:00-06:00"]` + declines("@20:00", "@20:10"),
-        `"name": "Cy", ` + nights_on_call,
-      ],
-      [
-        typo
-          + `"opened": "@20:00", "due": "2027-01-12 12:00", "group": "web", "resolved": "@20:10"`,
-        `"name": "gw", "opened": "2027-01-12 03:00", "due": "2027-01-12 04:00", "group": "web"`,
-      ],
-    )
+    write_day(day)
     expect run_command("log day") == CommandResult { stdout: shown }
   })
 }
 
 test "someone who was called out for an incident that's over isn't first for a later one"
     with scenarios {
+  day = Day {
+    until: "22:00",
+    regions: [
+      east([ann]),
+      west([
+        Person { name: "Bob", shifts: ["20:00-04:00"], limit: 3 },
+        Person { name: "Cy", shifts: ["09:00-17:00"], on_call: ["17:00-24:00"], limit: 3 },
+      ]),
+    ],
+    incidents: [Incident { ..related("a", "18:00"), resolved: "18:03" }, related("b", "21:00")],
+  }
+
   with_tool(() => {
-    write_anns_day(
-      "@22:00",
-      [
-        `"name": "Bob", "shifts": ["20:00-04:00"]`,
-        `"name": "Cy", "shifts": ["09:00-17:00"], "on_call": ["17:00-24:00"]`,
-      ],
-      [related("a", "18:00", `, "resolved": "@18:03"`), related("b", "21:00")],
-    )
+    write_day(day)
     expect run_command("who day '2027-01-11 21:07'").stdout == "b  Bob (W)  1h53m left\n"
   })
 }
@@ -791,15 +850,17 @@ test "silence isn't timed from the offer of an incident that's over" with scenar
     2027-01-11 21:09  W  Cy is told that b is theirs
 
     """
+  day = Day {
+    until: "22:00",
+    regions: [east([ann]), west([on_call_at_night("Cy"), on_call_at_night("Di")])],
+    incidents: [
+      Incident { ..related("a", "18:00"), resolved: "18:03" },
+      Incident { ..related("b", "21:00"), notes: [Note { at: "21:02", text: "news" }] },
+    ],
+  }
+
   with_tool(() => {
-    write_anns_day(
-      "@22:00",
-      [`"name": "Cy", ` + nights_on_call, `"name": "Di", ` + nights_on_call],
-      [
-        related("a", "18:00", `, "resolved": "@18:03"`),
-        related("b", "21:00", `, "notes": [{"at": "@21:02", "text": "news"}]`),
-      ],
-    )
+    write_day(day)
     expect run_command("log day") == CommandResult { stdout: shown }
   })
 }
@@ -819,12 +880,24 @@ test "the pause after a no ends with the incident" with scenarios {
     2027-01-11 16:50  W  Bob is told that b is theirs
 
     """
+  day = Day {
+    until: "18:00",
+    regions: [
+      east([ann]),
+      west([
+        Person {
+          name: "Bob",
+          shifts: ["15:00-23:00"],
+          limit: 3,
+          declines: [Window { from: "16:35", until: "16:41" }],
+        },
+      ]),
+    ],
+    incidents: [Incident { ..related("a", "16:35"), resolved: "16:42" }, related("b", "16:43")],
+  }
+
   with_tool(() => {
-    write_anns_day(
-      "@18:00",
-      [`"name": "Bob", "shifts": ["15:00-23:00"]` + declines("@16:35", "@16:41")],
-      [related("a", "16:35", `, "resolved": "@16:42"`), related("b", "16:43")],
-    )
+    write_day(day)
     expect run_command("log day") == CommandResult { stdout: shown }
   })
 }
@@ -853,12 +926,19 @@ test "someone on call who keeps saying no is called six times in a night" with s
     2027-01-12 02:20  W  E#6: Cy said no
 
     """
+  cy = Person {
+    ..on_call_at_night("Cy"),
+    declines: [Window { from: "00:00", until: "2027-01-12 08:00" }],
+  }
+
+  day = Day {
+    until: "2027-01-12 08:00",
+    regions: [east([ann]), west([cy])],
+    incidents: [Incident { name: "x", holder: "Ann", opened: "18:00", due: "23:00" }],
+  }
+
   with_tool(() => {
-    write_anns_day(
-      "2027-01-12 08:00",
-      [`"name": "Cy", ` + nights_on_call + declines("@00:00", "2027-01-12 08:00")],
-      [`"name": "x", "opened": "@18:00", "due": "@23:00"`],
-    )
+    write_day(day)
     expect run_command("log day") == CommandResult { stdout: shown }
   })
 }
@@ -880,28 +960,33 @@ test "a new incident ends the longer pause after a no" with scenarios {
     2 incidents, 2 escalated, 2 still open; 2 handovers
 
     """
+  cy = Person { ..on_call_at_night("Cy"), declines: [Window { from: "18:00", until: "20:30" }] }
+  day = Day {
+    until: "22:00",
+    regions: [east([ann]), west([cy])],
+    incidents: [related("a", "18:00"), related("b", "21:00")],
+  }
+
   with_tool(() => {
-    write_anns_day(
-      "@22:00",
-      [`"name": "Cy", ` + nights_on_call + declines("@18:00", "@20:30")],
-      [related("a", "18:00"), related("b", "21:00")],
-    )
+    write_day(day)
     expect run_command("timeline day") == CommandResult { stdout: shown }
   })
 }
 
 test "when two holders say yes to each other, the one who's listed first hands over"
     with scenarios {
-  until_nine = `"shifts": ["09:00-17:00"], "on_call": ["00:00-09:00"]`
-  ann = region("E", "Em", "Ann", until_nine, limit: 3)
-  bob = region("W", "Wm", "Bob", until_nine, limit: 3)
-  (regions, taker): (List<Text>, Str) = each(([ann, bob], "Bob (W)"), ([bob, ann], "Ann (E)"))
-  policy = each("", `, "policy": {"ask_ahead": 480}`)
+  anns = east([on_call_until_nine("Ann")])
+  bobs = west([on_call_until_nine("Bob")])
+  (regions, taker): (List<Region>, Str) = each(([anns, bobs], "Bob (W)"), ([bobs, anns], "Ann (E)"))
+  day = Day {
+    until: "10:00",
+    policy: each(none, Policy { ask_ahead: 480 }),
+    regions,
+    incidents: [related("x", "01:00", "Ann"), related("y", "01:00", "Bob")],
+  }
+
   with_tool(() => {
-    write_regions(`"from": "@00:00", "until": "@10:00"` + policy, regions, [
-      related("x", "01:00", `, "holder": "Ann"`),
-      related("y", "01:00", `, "holder": "Bob"`),
-    ])
+    write_day(day)
     expect run_command("who day '2027-01-11 09:05'")
       == CommandResult { stdout: "x  {taker}  13h55m left\ny  {taker}  13h55m left\n" }
     log = run_command("log day").stdout
@@ -915,9 +1000,15 @@ test "each line break or tab in a note is printed as one space" with scenarios {
     2027-01-11 10:05  E  Ann notes on x: Tried: 1. restart 2. rollback no luck\u{FFFD}[2J
 
     """
-  note = `{"at": "@10:05", "text": "Tried:\n1.\trestart\r\n2.\trollback\rno luck\u001b[2J"}`
+  note = Note { at: "10:05", text: "Tried:\n1.\trestart\r\n2.\trollback\rno luck\u{1B}[2J" }
+  day = Day {
+    until: "11:00",
+    regions: [east([ann]), west([])],
+    incidents: [Incident { ..related("x", "10:00"), notes: [note] }],
+  }
+
   with_tool(() => {
-    write_anns_day("@11:00", [], [related("x", "10:00", ", \"notes\": [{note}]")])
+    write_day(day)
     expect run_command("log day") == CommandResult { stdout: shown }
   })
 }
