@@ -1,3 +1,5 @@
+// The commands, end to end. The helpers and the shared days come first, and then the tests by
+// subject.
 import server/scenarios { CommandResult, run_command, write_file }
 import ./days {
   Day, Incident, Note, Outage, Person, Policy, Region, Window, denver, east, lisbon, tokyo, west,
@@ -111,6 +113,8 @@ const typo_and_vpn = Day {
   incidents: [typo, Incident { ..later_vpn, responded: "08:30" }],
 }
 
+// ---- The example, and mistakes ----
+
 test "the example's timeline" with scenarios {
   with_tool(() => {
     expect run_command("timeline monday") == CommandResult { stdout: monday_timeline }
@@ -138,16 +142,6 @@ test "who was responsible in one minute" with scenarios {
   })
 }
 
-test "a response that's overdue when the run ends is shown as missed" with scenarios {
-  with_tool(() => {
-    write_file("short", monday.replace("2027-01-12 04:00", "2027-01-11 09:00"))
-    expect run_command("timeline short").stdout
-        .lines()
-        .first_where(line => line.starts_with("signing-key"))
-      == "signing-key: still open; response due 2027-01-11 08:45, missed, and none yet"
-  })
-}
-
 test "each kind of mistake has its exit code" with scenarios {
   with_tool(() => {
     write_file("typo", monday.replace(`"holder": "Ren"`, `"holder": "Ron"`))
@@ -158,6 +152,26 @@ test "each kind of mistake has its exit code" with scenarios {
     expect run_command("timeline x")
       == CommandResult { exit_code: 2, stderr: "handover: \"x\": no such file or folder\n" }
     expect run_command("who monday noon").exit_code == 2
+  })
+}
+
+test "a can_wait that isn't true or false is a mistake in the scenario" with scenarios {
+  with_tool(() => {
+    write_file("day", typo_and_vpn.as_file().replace(`"can_wait":true`, `"can_wait":"yes"`))
+    refusal = run_command("timeline day")
+    expect refusal.exit_code == 1 and refusal.stdout == "" and refusal.stderr.contains("can_wait")
+  })
+}
+
+// ---- Responses and notes ----
+
+test "a response that's overdue when the run ends is shown as missed" with scenarios {
+  with_tool(() => {
+    write_file("short", monday.replace("2027-01-12 04:00", "2027-01-11 09:00"))
+    expect run_command("timeline short").stdout
+        .lines()
+        .first_where(line => line.starts_with("signing-key"))
+      == "signing-key: still open; response due 2027-01-11 08:45, missed, and none yet"
   })
 }
 
@@ -206,54 +220,26 @@ test "a response counts from when it's given, though its node is down" with scen
   })
 }
 
-test "a node whose turn comes after a break still pages, and again as the shift ends"
-    with scenarios {
+test "each line break or tab in a note is printed as one space" with scenarios {
+  shown = """
+    2027-01-11 10:00  E  x opens with Ann
+    2027-01-11 10:05  E  Ann notes on x: Tried: 1. restart 2. rollback no luck\u{FFFD}[2J
+
+    """
+  note = Note { at: "10:05", text: "Tried:\n1.\trestart\r\n2.\trollback\rno luck\u{1B}[2J" }
   day = Day {
-    ..round_the_clock("10:00", al: Person { name: "Al", shifts: ["00:00-04:00", "04:10-08:00"] }),
-    outages: [
-      Outage { region: "Tokyo", from: "03:30", until: "10:00" },
-      Outage { region: "Denver", from: "03:30", until: "10:00" },
-    ],
+    until: "11:00",
+    regions: [east([ann]), west([])],
+    incidents: [Incident { ..related("x", "10:00"), notes: [note] }],
   }
 
   with_tool(() => {
     write_day(day)
-    expect rows() == [
-      "01:00  03:30  Al (Tokyo)   19h00m left",
-      "03:30  04:00  Al (Tokyo)   16h30m left  node down",
-      "04:00  04:10  Al (Tokyo)   16h00m left  off shift; node down",
-      "04:10  04:15  Al (Tokyo)   15h50m left  node down",
-      "04:15  08:00  Al (Tokyo)   15h45m left  node down; ESCALATED to Luis (no word from Tokyo)",
-      "08:00  08:15  Al (Tokyo)   12h00m left  off shift; node down",
-      "08:15  10:00  Al (Tokyo)   11h45m left  off shift; node down; ESCALATED to Luis (no word from Tokyo)",
-      "1 incident, 1 escalated, 1 still open; 0 handovers",
-    ]
+    expect run_command("log day") == CommandResult { stdout: shown }
   })
 }
 
-test "a keeper that was down through a break pages, if no other node has" with scenarios {
-  (denver_back, page) = each(
-    ("07:00", "05:15  07:00  Al (Tokyo)   14h45m left  ESCALATED to Emi (no successor)"),
-    (
-      "03:40",
-      "04:00  04:10  Al (Tokyo)   16h00m left  off shift; node down; ESCALATED to Dee (no word from Tokyo)",
-    ),
-  )
-
-  day = Day {
-    ..round_the_clock("07:00", al: Person { name: "Al", shifts: ["00:00-04:00", "04:10-08:00"] }),
-    outages: [
-      Outage { region: "Tokyo", from: "03:30", until: "05:00" },
-      Outage { region: "Denver", from: "03:30", until: denver_back },
-      Outage { region: "Lisbon", from: "03:30", until: "07:00" },
-    ],
-  }
-
-  with_tool(() => {
-    write_day(day)
-    expect rows().filter(row => row.contains("ESCALATED")) == [page]
-  })
-}
+// ---- Handing over between shifts ----
 
 test "back-to-back shifts hand over as they meet, and nobody is paged" with scenarios {
   with_tool(() => {
@@ -329,6 +315,92 @@ test "if nobody answers ahead, or nobody is asked, it's escalated and handed ove
     ]
   })
 }
+
+// ---- Pages for a keeper that's down ----
+
+test "a node whose turn comes after a break still pages, and again as the shift ends"
+    with scenarios {
+  day = Day {
+    ..round_the_clock("10:00", al: Person { name: "Al", shifts: ["00:00-04:00", "04:10-08:00"] }),
+    outages: [
+      Outage { region: "Tokyo", from: "03:30", until: "10:00" },
+      Outage { region: "Denver", from: "03:30", until: "10:00" },
+    ],
+  }
+
+  with_tool(() => {
+    write_day(day)
+    expect rows() == [
+      "01:00  03:30  Al (Tokyo)   19h00m left",
+      "03:30  04:00  Al (Tokyo)   16h30m left  node down",
+      "04:00  04:10  Al (Tokyo)   16h00m left  off shift; node down",
+      "04:10  04:15  Al (Tokyo)   15h50m left  node down",
+      "04:15  08:00  Al (Tokyo)   15h45m left  node down; ESCALATED to Luis (no word from Tokyo)",
+      "08:00  08:15  Al (Tokyo)   12h00m left  off shift; node down",
+      "08:15  10:00  Al (Tokyo)   11h45m left  off shift; node down; ESCALATED to Luis (no word from Tokyo)",
+      "1 incident, 1 escalated, 1 still open; 0 handovers",
+    ]
+  })
+}
+
+test "a keeper that was down through a break pages, if no other node has" with scenarios {
+  (denver_back, page) = each(
+    ("07:00", "05:15  07:00  Al (Tokyo)   14h45m left  ESCALATED to Emi (no successor)"),
+    (
+      "03:40",
+      "04:00  04:10  Al (Tokyo)   16h00m left  off shift; node down; ESCALATED to Dee (no word from Tokyo)",
+    ),
+  )
+
+  day = Day {
+    ..round_the_clock("07:00", al: Person { name: "Al", shifts: ["00:00-04:00", "04:10-08:00"] }),
+    outages: [
+      Outage { region: "Tokyo", from: "03:30", until: "05:00" },
+      Outage { region: "Denver", from: "03:30", until: denver_back },
+      Outage { region: "Lisbon", from: "03:30", until: "07:00" },
+    ],
+  }
+
+  with_tool(() => {
+    write_day(day)
+    expect rows().filter(row => row.contains("ESCALATED")) == [page]
+  })
+}
+
+test "another node pages as a spell ends, but only the keeper's escalation calls someone out"
+    with scenarios {
+  shown = """
+    vpn: still open; response due 2027-01-11 14:00, none yet
+      From (UTC)        Until  Responsible  Clock
+      2027-01-11 07:00  10:30  Cy (Denver)  7h00m left  on call
+      2027-01-11 10:30  11:00  Cy (Denver)  3h30m left  on call; node down
+      2027-01-11 11:00  11:40  Cy (Denver)  3h00m left  off shift; node down; ESCALATED to Emi (no word from Denver)
+      2027-01-11 11:40  11:46  Cy (Denver)  2h20m left  off shift; ESCALATED to Dee (no successor)
+      2027-01-11 11:46  11:47  Bo (Lisbon)  2h14m left  accepted 11:45; on call; not told yet
+      2027-01-11 11:47  13:00  Bo (Lisbon)  2h13m left  on call
+
+    1 incident, 1 escalated, 1 still open; 1 handover
+
+    """
+  day = Day {
+    from: "06:00",
+    until: "13:00",
+    regions: [
+      tokyo([Person { name: "Al", shifts: ["00:00-08:00"] }]),
+      lisbon([Person { name: "Bo", shifts: ["20:00-23:00"], on_call: ["10:00-18:00"] }]),
+      denver([Person { name: "Cy", shifts: ["20:00-23:00"], on_call: ["06:00-11:00"] }]),
+    ],
+    incidents: [Incident { name: "vpn", holder: "Cy", opened: "07:00", due: "14:00" }],
+    outages: [Outage { region: "Denver", from: "10:30", until: "11:40" }],
+  }
+
+  with_tool(() => {
+    write_day(day)
+    expect run_command("timeline day") == CommandResult { stdout: shown }
+  })
+}
+
+// ---- Calling out ----
 
 test "an escalation calls someone out, who holds it until a colleague's shift starts"
     with scenarios {
@@ -408,41 +480,6 @@ test "a call-out takes its turn after silence, with the group and fresh notes" w
   })
 }
 
-test "a spell's end is escalated, unless a shift follows it" with scenarios {
-  shown = """
-    vpn: still open; response due 2027-01-11 10:00, missed, and none yet
-      From (UTC)        Until  Responsible  Clock
-      2027-01-11 06:30  07:50  Al (Tokyo)   3h30m left
-      2027-01-11 07:50  07:56  Al (Tokyo)   2h10m left  ESCALATED to Emi (no successor)
-      2027-01-11 07:56  07:57  Cy (Denver)  2h04m left  accepted 07:55; on call; not told yet
-      2027-01-11 07:57  10:50  Cy (Denver)  2h03m left  on call
-      2027-01-11 10:50  10:56  Cy (Denver)  50m over    on call; ESCALATED to Dee (no successor)
-      2027-01-11 10:56  10:57  Bo (Lisbon)  56m over    accepted 10:55; on call; not told yet
-      2027-01-11 10:57  12:00  Bo (Lisbon)  57m over    on call
-      2027-01-11 12:00  13:00  Bo (Lisbon)  2h00m over
-
-    1 incident, 1 escalated, 1 still open; 2 handovers
-
-    """
-  with_tool(() => {
-    write_day(two_spells([early_vpn]))
-    expect run_command("timeline day") == CommandResult { stdout: shown }
-  })
-}
-
-test "who tells on call from off shift" with scenarios {
-  shown = """
-    vpn  Cy (Denver)  1h30m left  on call
-    dns  Cy (Denver)  2h30m left  on call
-    key  Al (Tokyo)   15m over    off shift
-
-    """
-  with_tool(() => {
-    write_day(group_and_key)
-    expect run_command("who day '2027-01-11 08:30'") == CommandResult { stdout: shown }
-  })
-}
-
 test "nobody is called out while the holder will soon be back" with scenarios {
   shown = """
     vpn: still open; response due 2027-01-11 12:00, none yet
@@ -487,72 +524,42 @@ test "nobody is called out while the holder will soon be back" with scenarios {
   })
 }
 
-test "another node pages as a spell ends, but only the keeper's escalation calls someone out"
-    with scenarios {
+test "a spell's end is escalated, unless a shift follows it" with scenarios {
   shown = """
-    vpn: still open; response due 2027-01-11 14:00, none yet
+    vpn: still open; response due 2027-01-11 10:00, missed, and none yet
       From (UTC)        Until  Responsible  Clock
-      2027-01-11 07:00  10:30  Cy (Denver)  7h00m left  on call
-      2027-01-11 10:30  11:00  Cy (Denver)  3h30m left  on call; node down
-      2027-01-11 11:00  11:40  Cy (Denver)  3h00m left  off shift; node down; ESCALATED to Emi (no word from Denver)
-      2027-01-11 11:40  11:46  Cy (Denver)  2h20m left  off shift; ESCALATED to Dee (no successor)
-      2027-01-11 11:46  11:47  Bo (Lisbon)  2h14m left  accepted 11:45; on call; not told yet
-      2027-01-11 11:47  13:00  Bo (Lisbon)  2h13m left  on call
+      2027-01-11 06:30  07:50  Al (Tokyo)   3h30m left
+      2027-01-11 07:50  07:56  Al (Tokyo)   2h10m left  ESCALATED to Emi (no successor)
+      2027-01-11 07:56  07:57  Cy (Denver)  2h04m left  accepted 07:55; on call; not told yet
+      2027-01-11 07:57  10:50  Cy (Denver)  2h03m left  on call
+      2027-01-11 10:50  10:56  Cy (Denver)  50m over    on call; ESCALATED to Dee (no successor)
+      2027-01-11 10:56  10:57  Bo (Lisbon)  56m over    accepted 10:55; on call; not told yet
+      2027-01-11 10:57  12:00  Bo (Lisbon)  57m over    on call
+      2027-01-11 12:00  13:00  Bo (Lisbon)  2h00m over
 
-    1 incident, 1 escalated, 1 still open; 1 handover
+    1 incident, 1 escalated, 1 still open; 2 handovers
 
     """
-  day = Day {
-    from: "06:00",
-    until: "13:00",
-    regions: [
-      tokyo([Person { name: "Al", shifts: ["00:00-08:00"] }]),
-      lisbon([Person { name: "Bo", shifts: ["20:00-23:00"], on_call: ["10:00-18:00"] }]),
-      denver([Person { name: "Cy", shifts: ["20:00-23:00"], on_call: ["06:00-11:00"] }]),
-    ],
-    incidents: [Incident { name: "vpn", holder: "Cy", opened: "07:00", due: "14:00" }],
-    outages: [Outage { region: "Denver", from: "10:30", until: "11:40" }],
-  }
-
   with_tool(() => {
-    write_day(day)
+    write_day(two_spells([early_vpn]))
     expect run_command("timeline day") == CommandResult { stdout: shown }
   })
 }
 
-test "cover counts a group's call-out once, and each minute once" with scenarios {
+test "who tells on call from off shift" with scenarios {
   shown = """
-    Person       Call-outs  On call  Off shift
-    Al (Tokyo)   0          0m       1h15m
-    Bo (Lisbon)  1          1h04m    0m
-    Cy (Denver)  1          3h00m    0m
+    vpn  Cy (Denver)  1h30m left  on call
+    dns  Cy (Denver)  2h30m left  on call
+    key  Al (Tokyo)   15m over    off shift
 
     """
   with_tool(() => {
     write_day(group_and_key)
-    expect run_command("cover day") == CommandResult { stdout: shown }
+    expect run_command("who day '2027-01-11 08:30'") == CommandResult { stdout: shown }
   })
 }
 
-test "cover says so if every incident stayed within a shift" with scenarios {
-  with_tool(() => {
-    write_day(round_the_clock("18:00"))
-    expect run_command("cover day")
-      == CommandResult { stdout: "Nobody held an incident outside their shift.\n" }
-  })
-}
-
-test "cover has the seed and the failures of timeline" with scenarios {
-  with_tool(() => {
-    expect run_command("cover monday --seed 2").stdout != run_command("cover monday").stdout
-    expect run_command("cover x") == run_command("timeline x")
-    write_day(sunday_night("Sun 11pm-7am"))
-    expect run_command("cover day") == CommandResult {
-      exit_code: 1,
-      stderr: "handover: Cy: an entry of on_call must look like Mon-Fri 09:00-17:00\n",
-    }
-  })
-}
+// ---- Incidents that can wait ----
 
 test "an incident that can wait is escalated, and waits for a colleague's shift" with scenarios {
   shown = """
@@ -586,14 +593,6 @@ test "an incident that can wait is escalated, and waits for a colleague's shift"
     write_day(typo_and_vpn)
     expect run_command("timeline day") == CommandResult { stdout: shown }
     expect run_command("cover day") == CommandResult { stdout: loads }
-  })
-}
-
-test "a can_wait that isn't true or false is a mistake in the scenario" with scenarios {
-  with_tool(() => {
-    write_file("day", typo_and_vpn.as_file().replace(`"can_wait":true`, `"can_wait":"yes"`))
-    refusal = run_command("timeline day")
-    expect refusal.exit_code == 1 and refusal.stdout == "" and refusal.stderr.contains("can_wait")
   })
 }
 
@@ -752,6 +751,8 @@ test "a call-out is withdrawn once all that's left can wait, unless the handover
   })
 }
 
+// ---- Incidents that are over ----
+
 test "a no to an incident that's over gets nobody called out for a later one" with scenarios {
   shown = """
     2027-01-11 20:00  E  typo opens with Ann
@@ -865,6 +866,8 @@ test "silence isn't timed from the offer of an incident that's over" with scenar
   })
 }
 
+// ---- The pause after a no ----
+
 test "the pause after a no ends with the incident" with scenarios {
   shown = """
     2027-01-11 16:35  E  a opens with Ann
@@ -973,6 +976,8 @@ test "a new incident ends the longer pause after a no" with scenarios {
   })
 }
 
+// ---- Rings ----
+
 test "when two holders say yes to each other, the one who's listed first hands over"
     with scenarios {
   anns = east([on_call_until_nine("Ann")])
@@ -994,21 +999,38 @@ test "when two holders say yes to each other, the one who's listed first hands o
   })
 }
 
-test "each line break or tab in a note is printed as one space" with scenarios {
+// ---- The cover command ----
+
+test "cover counts a group's call-out once, and each minute once" with scenarios {
   shown = """
-    2027-01-11 10:00  E  x opens with Ann
-    2027-01-11 10:05  E  Ann notes on x: Tried: 1. restart 2. rollback no luck\u{FFFD}[2J
+    Person       Call-outs  On call  Off shift
+    Al (Tokyo)   0          0m       1h15m
+    Bo (Lisbon)  1          1h04m    0m
+    Cy (Denver)  1          3h00m    0m
 
     """
-  note = Note { at: "10:05", text: "Tried:\n1.\trestart\r\n2.\trollback\rno luck\u{1B}[2J" }
-  day = Day {
-    until: "11:00",
-    regions: [east([ann]), west([])],
-    incidents: [Incident { ..related("x", "10:00"), notes: [note] }],
-  }
-
   with_tool(() => {
-    write_day(day)
-    expect run_command("log day") == CommandResult { stdout: shown }
+    write_day(group_and_key)
+    expect run_command("cover day") == CommandResult { stdout: shown }
+  })
+}
+
+test "cover says so if every incident stayed within a shift" with scenarios {
+  with_tool(() => {
+    write_day(round_the_clock("18:00"))
+    expect run_command("cover day")
+      == CommandResult { stdout: "Nobody held an incident outside their shift.\n" }
+  })
+}
+
+test "cover has the seed and the failures of timeline" with scenarios {
+  with_tool(() => {
+    expect run_command("cover monday --seed 2").stdout != run_command("cover monday").stdout
+    expect run_command("cover x") == run_command("timeline x")
+    write_day(sunday_night("Sun 11pm-7am"))
+    expect run_command("cover day") == CommandResult {
+      exit_code: 1,
+      stderr: "handover: Cy: an entry of on_call must look like Mon-Fri 09:00-17:00\n",
+    }
   })
 }
