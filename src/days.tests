@@ -60,6 +60,8 @@ pub fn denver(take people: List<Person>) -> Region {
 pub fn east(take people: List<Person>) -> Region { Region { name: "E", manager: "Em", people } }
 pub fn west(take people: List<Person>) -> Region { Region { name: "W", manager: "Wm", people } }
 
+pub fn far_west(take people: List<Person>) -> Region { Region { name: "X", manager: "Xm", people } }
+
 pub fn Day.as_file(self) -> Text {
   json.encode(self)
     .split('"')

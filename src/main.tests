@@ -2,7 +2,8 @@
 // subject.
 import server/scenarios { CommandResult, run_command, write_file }
 import ./days {
-  Day, Incident, Note, Outage, Person, Policy, Region, Window, denver, east, lisbon, tokyo, west,
+  Day, Incident, LinkFault, Note, Outage, Person, Policy, Region, Window, denver, east, far_west,
+  lisbon, tokyo, west,
 }
 
 const monday: Str = embed "../examples/bad-monday.json"
@@ -20,9 +21,12 @@ const early_dns = Incident { name: "dns", holder: "Al", opened: "06:40", due: "1
 const later_vpn = Incident { ..early_vpn, opened: "06:40" }
 const typo = Incident { name: "typo", holder: "Al", opened: "06:30", due: "16:00", can_wait: true }
 
-// An incident in the group "g".
+fn lone(name: Str, opened: Str, holder: Str = "Ann") -> Incident {
+  Incident { name, holder, opened, due: "23:00" }
+}
+
 fn related(name: Str, opened: Str, holder: Str = "Ann") -> Incident {
-  Incident { name, holder, opened, due: "23:00", group: "g" }
+  Incident { ..lone(name, opened, holder), group: "g" }
 }
 
 const ann = Person { name: "Ann", shifts: ["09:00-17:00"], limit: 3 }
@@ -113,6 +117,37 @@ const typo_and_vpn = Day {
   incidents: [typo, Incident { ..later_vpn, responded: "08:30" }],
 }
 
+// Bob has room for one of the two incidents.
+const room_for_one = Day {
+  until: "17:00",
+  regions: [
+    east([ann]),
+    west([Person { name: "Bob", shifts: ["15:00-23:00"], limit: 3 }]),
+    far_west([Person { name: "Cy", shifts: ["09:00-17:00"], limit: 3 }]),
+  ],
+  incidents: [
+    Incident { ..lone("x", "10:00"), effort: 2 },
+    Incident { ..lone("y", "10:00", "Cy"), effort: 2 },
+  ],
+}
+
+// Ann, Bob and Cy have the skills a, b and c, and hold x, y and z, which need these skills.
+fn three_holders(x: Str, y: Str, z: Str) -> Day {
+  Day {
+    until: "10:00",
+    regions: [
+      east([Person { ..on_call_until_nine("Ann"), skills: ["a"] }]),
+      west([Person { ..on_call_until_nine("Bob"), skills: ["b"] }]),
+      far_west([Person { ..on_call_until_nine("Cy"), skills: ["c"] }]),
+    ],
+    incidents: [
+      Incident { ..related("x", "01:00", "Ann"), skills: [x] },
+      Incident { ..related("y", "01:00", "Bob"), skills: [y] },
+      Incident { ..related("z", "01:00", "Cy"), skills: [z] },
+    ],
+  }
+}
+
 // ---- The example, and mistakes ----
 
 test "the example's timeline" with scenarios {
@@ -152,6 +187,14 @@ test "each kind of mistake has its exit code" with scenarios {
     expect run_command("timeline x")
       == CommandResult { exit_code: 2, stderr: "handover: \"x\": no such file or folder\n" }
     expect run_command("who monday noon").exit_code == 2
+  })
+}
+
+test "the minute at which a run ends is outside it" with scenarios {
+  with_tool(() => {
+    write_day(room_for_one)
+    expect run_command("who day '2027-01-11 17:00'")
+      == CommandResult { exit_code: 1, stderr: "handover: 2027-01-11 17:00 is outside the run\n" }
   })
 }
 
@@ -316,7 +359,58 @@ test "if nobody answers ahead, or nobody is asked, it's escalated and handed ove
   })
 }
 
-// ---- Pages for a keeper that's down ----
+test "a note that crosses with a yes calls for a fresh one, and a response doesn't" with scenarios {
+  shown = """
+    2027-01-11 10:00  E  x opens with Ann
+    2027-01-11 16:00  E  E#1: Ann offers x to Bob
+    2027-01-11 16:01  W  E#1: Bob is asked
+    2027-01-11 16:05  W  E#1: Bob accepts
+    2027-01-11 16:06  E  Ann notes on x: It's worse.
+    2027-01-11 16:06  E  E#1: withdrawn, as the notes changed
+    2027-01-11 16:06  E  E#2: Ann offers x to Bob
+    2027-01-11 16:07  W  E#1: Bob is told that the acceptance didn't count
+    2027-01-11 16:07  W  E#2: Bob is asked
+    2027-01-11 16:09  E  Ann responds to x
+    2027-01-11 16:11  W  E#2: Bob accepts
+    2027-01-11 16:12  E  E#2: Bob is now responsible for x
+    2027-01-11 16:13  W  Bob is told that x is theirs
+
+    """
+  note = Note { at: "16:06", text: "It's worse." }
+  day = Day {
+    until: "17:00",
+    regions: [east([ann]), west([Person { name: "Bob", shifts: ["15:00-23:00"], limit: 3 }])],
+    incidents: [Incident { ..lone("x", "10:00"), notes: [note], responded: "16:09" }],
+  }
+
+  with_tool(() => {
+    write_day(day)
+    expect run_command("log day") == CommandResult { stdout: shown }
+  })
+}
+
+test "of two offers for someone's last room, the second is refused" with scenarios {
+  shown = """
+    2027-01-11 10:00  E  x opens with Ann
+    2027-01-11 10:00  X  y opens with Cy
+    2027-01-11 16:00  E  E#1: Ann offers x to Bob
+    2027-01-11 16:00  X  X#1: Cy offers y to Bob
+    2027-01-11 16:01  W  E#1: Bob is asked
+    2027-01-11 16:01  W  X#1: Bob is asked
+    2027-01-11 16:05  W  E#1: Bob accepts
+    2027-01-11 16:05  W  X#1: Bob has no room
+    2027-01-11 16:06  E  E#1: Bob is now responsible for x
+    2027-01-11 16:07  W  Bob is told that x is theirs
+    2027-01-11 16:50  X  y is ESCALATED to Xm (no successor)
+
+    """
+  with_tool(() => {
+    write_day(room_for_one)
+    expect run_command("log day") == CommandResult { stdout: shown }
+  })
+}
+
+// ---- Pages, when a node is down or cut off ----
 
 test "a node whose turn comes after a break still pages, and again as the shift ends"
     with scenarios {
@@ -392,6 +486,32 @@ test "another node pages as a spell ends, but only the keeper's escalation calls
     ],
     incidents: [Incident { name: "vpn", holder: "Cy", opened: "07:00", due: "14:00" }],
     outages: [Outage { region: "Denver", from: "10:30", until: "11:40" }],
+  }
+
+  with_tool(() => {
+    write_day(day)
+    expect run_command("timeline day") == CommandResult { stdout: shown }
+  })
+}
+
+test "both nodes page when the successor's is never told of the handover" with scenarios {
+  shown = """
+    x: still open; response due 2027-01-11 23:00, missed, and none yet
+      From (UTC)        Until  Responsible  Clock
+      2027-01-11 10:00  17:00  Ann (E)      13h00m left
+      2027-01-11 17:00  17:15  Bob (W)      6h00m left   accepted 16:35; not told yet
+      2027-01-11 17:15  22:50  Bob (W)      5h45m left   not told yet; ESCALATED to Em (W hasn't confirmed); ESCALATED to Wm (no word from E)
+      2027-01-11 22:50  23:00  Bob (W)      10m left     not told yet; ESCALATED to Wm (Bob may have taken over)
+      2027-01-11 23:00  23:30  Bob (W)      0m left      off shift; not told yet; ESCALATED to Em (no word from W)
+
+    1 incident, 1 escalated, 1 still open; 1 handover
+
+    """
+  day = Day {
+    until: "23:30",
+    regions: [east([ann]), west([Person { name: "Bob", shifts: ["17:00-23:00"], limit: 3 }])],
+    incidents: [lone("x", "10:00")],
+    link_faults: [LinkFault { sender: "E", receiver: "W", from: "17:00", until: "23:30" }],
   }
 
   with_tool(() => {
@@ -937,7 +1057,7 @@ test "someone on call who keeps saying no is called six times in a night" with s
   day = Day {
     until: "2027-01-12 08:00",
     regions: [east([ann]), west([cy])],
-    incidents: [Incident { name: "x", holder: "Ann", opened: "18:00", due: "23:00" }],
+    incidents: [lone("x", "18:00")],
   }
 
   with_tool(() => {
@@ -976,6 +1096,83 @@ test "a new incident ends the longer pause after a no" with scenarios {
   })
 }
 
+test "the keeper's outage ends the pause, and the count begins again" with scenarios {
+  shown = """
+    2027-01-11 18:00  E  x opens with Ann
+    2027-01-11 18:00  E  x is ESCALATED to Em (no successor)
+    2027-01-11 18:00  E  E#1: Ann offers x to Cy (on call)
+    2027-01-11 18:01  W  E#1: Cy is asked
+    2027-01-11 18:05  W  E#1: Cy said no
+    2027-01-11 18:21  E  E#2: Ann offers x to Cy (on call)
+    2027-01-11 18:22  W  E#2: Cy is asked
+    2027-01-11 18:26  W  E#2: Cy said no
+    2027-01-11 18:57  E  E#3: Ann offers x to Cy (on call)
+    2027-01-11 18:58  W  E#3: Cy is asked
+    2027-01-11 19:02  W  E#3: Cy said no
+    2027-01-11 19:10  E  the node goes down
+    2027-01-11 19:15  E  the node is back
+    2027-01-11 19:15  E  E#4: Ann offers x to Cy (on call)
+    2027-01-11 19:16  W  E#4: Cy is asked
+    2027-01-11 19:20  W  E#4: Cy said no
+    2027-01-11 19:36  E  E#5: Ann offers x to Cy (on call)
+    2027-01-11 19:37  W  E#5: Cy is asked
+    2027-01-11 19:41  W  E#5: Cy said no
+    2027-01-11 20:12  E  E#6: Ann offers x to Cy (on call)
+    2027-01-11 20:13  W  E#6: Cy is asked
+    2027-01-11 20:17  W  E#6: Cy said no
+
+    """
+  cy = Person { ..on_call_at_night("Cy"), declines: [Window { from: "00:00", until: "20:30" }] }
+  day = Day {
+    until: "20:30",
+    regions: [east([ann]), west([cy])],
+    incidents: [lone("x", "18:00")],
+    outages: [Outage { region: "E", from: "19:10", until: "19:15" }],
+  }
+
+  with_tool(() => {
+    write_day(day)
+    expect run_command("log day") == CommandResult { stdout: shown }
+  })
+}
+
+test "a no that arrives too late is silence, and earns no pause" with scenarios {
+  shown = """
+    2027-01-11 18:00  E  x opens with Ann
+    2027-01-11 18:00  E  x is ESCALATED to Em (no successor)
+    2027-01-11 18:00  E  E#1: Ann offers x to Cy (on call)
+    2027-01-11 18:01  W  E#1: Cy is asked
+    2027-01-11 18:05  W  E#1: Cy said no
+    2027-01-11 18:15  E  E#1: withdrawn, as no answer came in time
+    2027-01-11 18:15  E  E#2: Ann offers x to Cy (on call)
+    2027-01-11 18:16  W  E#2: Cy is asked
+    2027-01-11 18:20  W  E#2: Cy said no
+    2027-01-11 18:30  E  E#2: withdrawn, as no answer came in time
+    2027-01-11 18:30  E  E#3: Ann offers x to Cy (on call)
+    2027-01-11 18:31  W  E#3: Cy is asked
+    2027-01-11 18:35  W  E#3: Cy said no
+    2027-01-11 18:45  E  E#3: withdrawn, as no answer came in time
+    2027-01-11 18:45  E  E#4: Ann offers x to Cy (on call)
+    2027-01-11 18:46  W  E#4: Cy is asked
+    2027-01-11 18:50  W  E#4: Cy said no
+
+    """
+  cy = Person { ..on_call_at_night("Cy"), declines: [Window { from: "00:00", until: "18:55" }] }
+  day = Day {
+    until: "18:55",
+    regions: [east([ann]), west([cy])],
+    incidents: [lone("x", "18:00")],
+    link_faults: [
+      LinkFault { sender: "W", receiver: "E", from: "18:00", until: "18:55", delay: 12 },
+    ],
+  }
+
+  with_tool(() => {
+    write_day(day)
+    expect run_command("log day") == CommandResult { stdout: shown }
+  })
+}
+
 // ---- Rings ----
 
 test "when two holders say yes to each other, the one who's listed first hands over"
@@ -996,6 +1193,62 @@ test "when two holders say yes to each other, the one who's listed first hands o
       == CommandResult { stdout: "x  {taker}  13h55m left\ny  {taker}  13h55m left\n" }
     log = run_command("log day").stdout
     expect log.count("Ann is asked") <= 2 and log.count("Bob is asked") <= 2
+  })
+}
+
+test "in a ring of three, an offer to the first holder gives way" with scenarios {
+  shown = """
+    2027-01-11 01:00  E  x opens with Ann
+    2027-01-11 01:00  W  y opens with Bob
+    2027-01-11 01:00  X  z opens with Cy
+    2027-01-11 08:30  E  E#1: Ann offers x to Bob
+    2027-01-11 08:30  W  W#1: Bob offers y to Cy
+    2027-01-11 08:30  X  X#1: Cy offers z to Ann
+    2027-01-11 08:31  E  X#1: Ann is asked
+    2027-01-11 08:31  W  E#1: Bob is asked
+    2027-01-11 08:31  X  W#1: Cy is asked
+    2027-01-11 08:35  E  X#1: Ann accepts
+    2027-01-11 08:35  E  E#1: withdrawn, as the set of incidents changed
+    2027-01-11 08:35  W  E#1: Bob accepts
+    2027-01-11 08:35  W  W#1: withdrawn, as the set of incidents changed
+    2027-01-11 08:35  X  W#1: Cy accepts
+    2027-01-11 08:35  X  X#1: withdrawn, as the set of incidents changed
+    2027-01-11 08:36  E  X#1: Ann is told that the acceptance didn't count
+    2027-01-11 08:36  E  E#2: Ann offers x to Bob
+    2027-01-11 08:36  W  E#1: Bob is told that the acceptance didn't count
+    2027-01-11 08:36  W  W#2: Bob offers y to Cy
+    2027-01-11 08:36  X  W#1: Cy is told that the acceptance didn't count
+    2027-01-11 08:36  X  X#2: Cy offers z to Ann
+    2027-01-11 08:37  W  E#2: Bob is asked
+    2027-01-11 08:37  X  W#2: Cy is asked
+    2027-01-11 08:41  W  E#2: Bob accepts
+    2027-01-11 08:41  W  W#2: withdrawn, as the set of incidents changed
+    2027-01-11 08:41  X  W#2: Cy accepts
+    2027-01-11 08:41  X  X#2: withdrawn, as the set of incidents changed
+    2027-01-11 08:42  X  W#2: Cy is told that the acceptance didn't count
+    2027-01-11 08:42  X  X#3: Cy offers z to Ann
+    2027-01-11 08:44  X  X#3: withdrawn, as another holder's offer goes first
+    2027-01-11 09:00  E  E#2: Bob is now responsible for x
+    2027-01-11 09:01  W  Bob is told that x is theirs
+
+    """
+  with_tool(() => {
+    write_day(three_holders(x: "b", y: "c", z: "a"))
+    expect run_command("log day") == CommandResult { stdout: shown }
+  })
+}
+
+test "if the first of two holders also says yes to a third, the other two offers go ahead"
+    with scenarios {
+  shown = """
+    x  Ann (E)  13h55m left
+    y  Ann (E)  13h55m left
+    z  Ann (E)  13h55m left
+
+    """
+  with_tool(() => {
+    write_day(three_holders(x: "b", y: "a", z: "a"))
+    expect run_command("who day '2027-01-11 09:05'") == CommandResult { stdout: shown }
   })
 }
 
