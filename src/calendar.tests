@@ -16,6 +16,10 @@ pub type Days = Int where 1 <= it <= 7
 pub type TimeOfDay = Int where 0 <= it < day
 pub type Length = Int where 1 <= it < day
 
+pub fn daily(start: TimeOfDay, end: Int) -> Duty {
+  Duty { first_day: 0, start, length: end - start }
+}
+
 fn Duty.as_written(self) -> Text {
   last_day = (@first_day + @days - 1) % 7
   "{weekdays[@first_day]}-{weekdays[last_day]} {clock_face(@start)}-{clock_face(@start + @length)}"

@@ -1,17 +1,13 @@
-import ./calendar { Duty, rota_for }
-import ./fixtures { aiko, bo, calm_morning, cleo, dev, incident, put_on_call }
+import ./calendar { daily }
+import ./fixtures { aiko, bo, calm_morning, incident, only_bo }
 import ./record { Incident }
 import ./scenario { Story }
 import ./storms { storm }
 
 // Only Bo can take Aiko's incidents, and he's on call until his shift starts.
 fn loads_with(incidents: [Incident], bo_starts: Minute) -> List<Load> {
-  var scenario = calm_morning(incidents.map(each => Story { incident: each }))
-  for id in [cleo, dev] { scenario.team.regions[id.region].people[id.seat].skills = [] }
-  scenario.team.regions[1].people[0].rota =
-    rota_for([Duty { first_day: 0, start: bo_starts, length: 480 }], 0)
-  put_on_call(edit scenario.team, bo, "00:00-24:00")
-  run = simulation.run(scenario, 1)
+  team = only_bo([daily(bo_starts, bo_starts + 480)], on_call: "00:00-24:00")
+  run = simulation.run(calm_morning(incidents.map(each => Story { incident: each }), team), 1)
   loads(run, timeline.all_of(run))
 }
 

@@ -1,5 +1,5 @@
-import ./calendar { Duty, rota_for }
-import ./fixtures { aiko, bo, cleo, incident, ledger_of, small_team }
+import ./calendar { daily }
+import ./fixtures { aiko, bo, cleo, incident, ledger_of, set_shifts, small_team }
 import ./minutes { day }
 import ./record { Incident }
 
@@ -59,13 +59,7 @@ test "a watcher stays quiet if the keeper has escalated" {
 // Aiko takes breaks at 04:00 and 06:00. Returns when the last watcher pages, from `start` to noon.
 fn Watch.late_pages(edit self, record: Record, start: Minute) -> List<Minute> {
   var team = small_team(), ledger = Ledger(2), paged = List<Minute>()
-  duties = [(0, 240), (250, 110), (370, 110)].map(((from, length)) => Duty {
-    first_day: 0,
-    start: from,
-    length,
-  })
-
-  team.regions[0].people[0].rota = rota_for(duties, 0)
+  set_shifts(edit team, aiko, [daily(0, 240), daily(250, 360), daily(370, 480)])
   ledger.learn(record)
   for now in start..720 {
     for _ in @pages_due(team, ledger, [], now) { paged.push(now) }
@@ -100,8 +94,7 @@ test "another's page does for the breaks before it, but not for those after" {
 
 test "someone who never signs off takes no breaks, however old their incident" {
   var team = small_team(), watcher = Watch()
-  team.regions[0].people[0].rota =
-    rota_for([0, 720].map(start => Duty { first_day: 0, start, length: 720 }), 0)
+  set_shifts(edit team, aiko, [daily(0, 720), daily(720, day)])
   expect watcher.pages_due(team, ledger_of(1, [incident(0)]), [], each(1..60) * day).is_empty()
 }
 

@@ -1,4 +1,5 @@
 // A small team for the tests. Everyone is on UTC, so minute 480 is 08:00 on the first day.
+import ./calendar { Duty, rota_for }
 import ./inbox { Acceptance, Inbox }
 import ./ledger { Ledger }
 import ./minutes { Span }
@@ -36,9 +37,31 @@ pub fn small_team() -> Team {
   }
 }
 
+pub fn set_shifts(edit team: Team, id: PersonId, shifts: [Duty]) {
+  team.regions[id.region].people[id.seat].rota = rota_for(shifts, 0)
+}
+
+pub fn set_skills(edit team: Team, id: PersonId, take skills: List<Text>) {
+  team.regions[id.region].people[id.seat].skills = skills
+}
+
+pub fn set_on_call(edit team: Team, id: PersonId, hours: [Duty]) {
+  team.regions[id.region].people[id.seat].on_call = rota_for(hours, 0)
+}
+
+// Does the same for hours as a scenario gives them, such as "08:00-10:00".
 pub fn put_on_call(edit team: Team, id: PersonId, hours: Str) {
   entry = parse_shift(hours) else panic("a test's hours are valid")
   team.regions[id.region].people[id.seat].on_call = Rota([entry], 0)
+}
+
+// The small team, in which Bo has these hours, and is the only one who can take Aiko's incidents.
+pub fn only_bo(shifts: [Duty], on_call: Str? = none) -> Team {
+  var team = small_team()
+  for id in [cleo, dev] { set_skills(edit team, id, []) }
+  set_shifts(edit team, bo, shifts)
+  if on_call is some(hours) { put_on_call(edit team, bo, hours) }
+  team
 }
 
 // One of Aiko's incidents.
@@ -85,7 +108,7 @@ pub fn night_of_holders(takers: [Int]) -> Scenario {
 }
 
 // Midnight to noon, with nothing going wrong.
-pub fn calm_morning(take stories: List<Story>) -> Scenario {
-  habits = Map.of(small_team().everyone(), id => (id, Habits { replies_in: 4 }))
-  Scenario { span: Span { start: 0, end: 720 }, team: small_team(), habits, stories }
+pub fn calm_morning(take stories: List<Story>, take team: Team = small_team()) -> Scenario {
+  habits = Map.of(team.everyone(), id => (id, Habits { replies_in: 4 }))
+  Scenario { span: Span { start: 0, end: 720 }, team, habits, stories }
 }

@@ -85,16 +85,16 @@ test "a standing yes counts in the minute that its offer starts, and is in doubt
   expect east.hand_over(yes, now, is_standing: true) == (now == 450)
 }
 
-type Pause = Int where 0 <= it <= 9
+type UpTo9 = Int where 0 <= it <= 9
 
 test "an acceptance is in doubt exactly while the keeper would still honor it" (
-  changes: List<(Pause, Bool, Update?)>,
+  changes: List<(UpTo9, Bool, Update?)>,
 ) {
   pair = [incident(0, "pay"), incident(1, "pay")]
   yes = acceptance_of(offer_of(1, bo, pair))
   var records = pair.map(opened => Record(opened)), now = 420
-  for (pause, is_first, change) in changes {
-    now += pause
+  for (elapsed, is_first, change) in changes {
+    now += elapsed
     edit record = records[if is_first { 0 } else { 1 }]
     if not record.may_write(0, now) { break }
     record = match change {

@@ -1,7 +1,7 @@
-import ./fixtures { bo, cleo, incident, put_on_call, small_team }
+import ./calendar { daily }
+import ./fixtures { bo, cleo, incident, put_on_call, set_shifts, small_team }
 import ./minutes { day, week }
 import ./record { Incident }
-import ./rota { Rota, parse_shift }
 import ./team { Policy }
 
 fn objection_to(
@@ -38,7 +38,7 @@ test "an incident that's offered again counts once" {
 
 test "someone who never signs off stays long enough for any policy, even on a Sunday night" {
   var team = Team { ..small_team(), policy: Policy { min_stay: week, reply_timeout: week } }
-  team.regions[1].people[0].rota = Rota([parse_shift("00:00-24:00") else panic("it's valid")], 0)
+  set_shifts(edit team, bo, [daily(0, 720), daily(720, day)])
   now = 4 * day - 1
   expect objection(team, bo, Map(), [Record(incident(0))], now, now + week) is none
 }

@@ -1,6 +1,7 @@
-import ./calendar { Duty, rota_for }
+import ./calendar { Duty, daily }
 import ./fixtures {
-  acceptance_of, aiko, bo, cleo, dev, incident, ledger_of, offer_of, put_on_call, small_team,
+  acceptance_of, aiko, bo, cleo, dev, incident, ledger_of, offer_of, only_bo, put_on_call,
+  set_shifts, set_skills, small_team,
 }
 import ./record { Incident }
 
@@ -98,20 +99,11 @@ test "the holder's yes to a related incident withdraws an offer, until its outco
   expect search.step(ledger, 422) == [(bo, [0])]
 }
 
-// Bo has these shifts, each given by its start and its end.
-fn with_bo_working(shifts: [(Minute, Minute)], ask_ahead: Int = 30) -> Team {
-  var team = small_team()
-  team.policy.ask_ahead = ask_ahead
-  duties = shifts.map(((start, end)) => Duty { first_day: 0, start, length: end - start })
-  team.regions[1].people[0].rota = rota_for(duties, 0)
-  team
-}
-
 // Returns when Bo is first offered Aiko's incident and when that offer starts, if he's the only
 // choice.
-fn first_asked(shifts: [(Minute, Minute)], ask_ahead: Int = 30) -> (Minute, Minute)? {
-  var team = with_bo_working(shifts, ask_ahead), search = Search()
-  for id in [cleo, dev] { team.regions[id.region].people[id.seat].skills = [] }
+fn first_asked(shifts: [Duty], ask_ahead: Int = 30) -> (Minute, Minute)? {
+  var team = only_bo(shifts), search = Search()
+  team.policy.ask_ahead = ask_ahead
   ledger = ledger_of(0, [incident(0)])
   for now in 400..500 {
     if search.make_offers(team, ledger, [], now) is [offer] { return (now, offer.starts) }
@@ -121,18 +113,20 @@ fn first_asked(shifts: [(Minute, Minute)], ask_ahead: Int = 30) -> (Minute, Minu
 }
 
 test "someone is asked ahead if they start by the holder's end, and stay long enough from then" {
-  expect first_asked([(480, 600)]) == (450, 480)
-  expect first_asked([(480, 599)]) is none
-  expect first_asked([(481, 900)]) == (481, 481)
-  expect first_asked([(480, 900)], ask_ahead: 0) == (480, 480)
-  expect first_asked([(480, 900)], ask_ahead: 10_080) == (420, 480)
-  expect first_asked([(480, 615)], ask_ahead: 1) == (479, 480)
-  expect first_asked([(480, 613)], ask_ahead: 1) is none
-  expect first_asked([(0, 455), (460, 465), (470, 900)]) == (440, 470)
+  expect first_asked([daily(480, 600)]) == (450, 480)
+  expect first_asked([daily(480, 599)]) is none
+  expect first_asked([daily(481, 900)]) == (481, 481)
+  expect first_asked([daily(480, 900)], ask_ahead: 0) == (480, 480)
+  expect first_asked([daily(480, 900)], ask_ahead: 10_080) == (420, 480)
+  expect first_asked([daily(480, 615)], ask_ahead: 1) == (479, 480)
+  expect first_asked([daily(480, 613)], ask_ahead: 1) is none
+  expect first_asked([daily(0, 455), daily(460, 465), daily(470, 900)]) == (440, 470)
 }
 
 test "someone on shift is asked first, even in a silent region, but everyone has a turn" {
-  var team = with_bo_working([(480, 960)], 60), search = Search()
+  var team = small_team(), search = Search()
+  set_shifts(edit team, bo, [daily(480, 960)])
+  team.policy.ask_ahead = 60
   team.regions[2].people.push(team.person(dev))
   ledger = ledger_of(0, [incident(0)])
   asked = List.filled_by(4, turn => search.step(ledger, 420 + 15 * turn, team: team)[0].0)
@@ -140,8 +134,8 @@ test "someone on shift is asked first, even in a silent region, but everyone has
 }
 
 test "a standing yes keeps its room, and its giver is the first to see fresh notes" {
-  var team = with_bo_working([(480, 960)], 60), search = Search()
-  for id in [cleo, dev] { team.regions[id.region].people[id.seat].skills = [] }
+  var team = only_bo([daily(480, 960)]), search = Search()
+  team.policy.ask_ahead = 60
   var ledger = ledger_of(0, [Incident { ..incident(0), effort: 2 }])
   search.note_early_yes(acceptance_of(search.make_offers(team, ledger, [], 420)[0]))
   ledger.learn(Record(incident(1)))
@@ -149,17 +143,23 @@ test "a standing yes keeps its room, and its giver is the first to see fresh not
 
   expect ledger.update(0, 470, :noted("more"))
   expect search.withdraw_standing(team, ledger, [], 470).map(lapsed => lapsed.1) == [:notes_changed]
-  expect search.step(ledger, 470, team: with_bo_working([(480, 960)]))[0] == (bo, [0])
+
+  // He's still first once Cleo and Dev, who are on shift, could take it.
+  team = small_team()
+  set_shifts(edit team, bo, [daily(480, 960)])
+  expect search.step(ledger, 470, team: team)[0] == (bo, [0])
 }
 
-// Aiko's incident was escalated at 470. Only Bo has its skill, and he's on call until his shift.
-fn call_out_desk(bo_starts: Minute = 1200) -> (Team, Ledger) {
-  var team = with_bo_working([(bo_starts, bo_starts + 200)])
+// Only Bo has the skill for Aiko's incidents, and he's on call until his shift.
+fn bo_on_call(starts: Minute = 1200) -> Team {
+  only_bo([daily(starts, starts + 200)], on_call: "00:00-24:00")
+}
+
+// Aiko's incident was escalated at 470.
+fn escalated() -> Ledger {
   var ledger = ledger_of(0, [incident(0, "pay")])
-  for id in [cleo, dev] { team.regions[id.region].people[id.seat].skills = [] }
-  put_on_call(edit team, bo, "00:00-24:00")
   expect ledger.update(0, 470, :escalated)
-  (team, ledger)
+  ledger
 }
 
 // Returns when a fresh search's offer starts, and whether it's a call-out.
@@ -169,58 +169,56 @@ fn terms(team: Team, ledger: Ledger, now: Minute) -> (Minute, Bool)? {
 }
 
 test "a call-out needs all of the group escalated, for the holder's latest shift" {
-  (team, escalated) = call_out_desk()
-  expect terms(team, escalated, 470) == (470, true)
+  team = bo_on_call()
+  expect terms(team, escalated(), 470) == (470, true)
   expect terms(team, ledger_of(0, [incident(0)]), 500) is none
-  expect terms(team, escalated, 1440 + 470) is none
+  expect terms(team, escalated(), 1440 + 470) is none
 
-  var ledger = escalated
+  var ledger = escalated()
   ledger.learn(Record(incident(1, "pay")))
   expect terms(team, ledger, 470) is none
 }
 
 test "a call-out needs the holder's next shift or spell to be min_stay away" {
-  (drawn, ledger) = call_out_desk(bo_starts: 100)
-  expect terms(drawn, ledger, 1320) == (1320, true) and terms(drawn, ledger, 1321) is none
+  var team = bo_on_call(starts: 100)
+  ledger = escalated()
+  expect terms(team, ledger, 1320) == (1320, true) and terms(team, ledger, 1321) is none
 
-  var team = drawn
   put_on_call(edit team, aiko, "10:00-10:01")
   expect terms(team, ledger, 480) == (480, true) and terms(team, ledger, 481) is none
 }
 
 test "whoever can be asked ahead is asked that way" {
   (starts, expected) = each((480, (480, false)), (481, (470, true)))
-  (team, ledger) = call_out_desk(starts)
-  expect terms(team, ledger, 470) == expected
+  expect terms(bo_on_call(starts), escalated(), 470) == expected
 }
 
 test "someone whose shift alone is too short to be asked ahead may be called out" {
-  (drawn, ledger) = call_out_desk(480)
-  var team = drawn
+  var team = bo_on_call(starts: 480)
   team.policy.reply_timeout = 5
   team.policy.min_stay = 201
-  expect terms(team, ledger, 470) == (470, true)
+  expect terms(team, escalated(), 470) == (470, true)
 }
 
 test "someone on shift is asked first, then ahead, then on call, and everyone has a turn" {
-  (drawn, ledger) = call_out_desk()
-  var team = drawn, search = Search()
+  var team = bo_on_call(), search = Search()
+  ledger = escalated()
   team.policy.reply_timeout = 2
-  for id in [cleo, dev] { team.regions[id.region].people[id.seat].skills = ["db"] }
-  team.regions[1].people[1].rota = rota_for([Duty { first_day: 0, start: 480, length: 480 }], 0)
+  for id in [cleo, dev] { set_skills(edit team, id, ["db"]) }
+  set_shifts(edit team, cleo, [daily(480, 960)])
   asked = List.filled_by(4, turn => search.step(ledger, 470 + 2 * turn, team: team)[0].0)
   expect asked == [dev, cleo, bo, dev]
 }
 
 test "from a spell, someone is asked for the first of their shifts that's long enough" {
-  (shifts, starts): (List<(Minute, Minute)>, Minute) = each(
-    ([(400, 700), (800, 1000)], 500),
-    ([(400, 700), (800, 810)], 500),
-    ([(400, 600), (650, 660), (700, 820), (900, 1100)], 700),
+  (shifts, starts): (List<Duty>, Minute) = each(
+    ([daily(400, 700), daily(800, 1000)], 500),
+    ([daily(400, 700), daily(800, 810)], 500),
+    ([daily(400, 600), daily(650, 660), daily(700, 820), daily(900, 1100)], 700),
   )
 
-  var team = with_bo_working(shifts, ask_ahead: 600)
-  for id in [cleo, dev] { team.regions[id.region].people[id.seat].skills = [] }
+  var team = only_bo(shifts)
+  team.policy.ask_ahead = 600
   put_on_call(edit team, aiko, "08:00-20:00")
   expect terms(team, ledger_of(0, [incident(0)]), 500) == (starts, false)
 }
@@ -230,7 +228,7 @@ test "a group is called out whole, unless all of it can wait" {
   group = List.filled_by(2, id => Incident { ..incident(id, "pay"), can_wait: marks[id] })
   var ledger = ledger_of(0, group), search = Search()
   for id in 0..2 { expect ledger.update(id, 470, :escalated) }
-  offers = search.step(ledger, 470, team: call_out_desk().0)
+  offers = search.step(ledger, 470, team: bo_on_call())
   if marks == [true, true] { expect offers.is_empty() } else { expect offers == [(bo, [0, 1])] }
 }
 
@@ -238,7 +236,7 @@ test "someone else's related incident is no reason to call out for one that can 
   held_by_dev = Incident { ..incident(1, "pay"), first_holder: dev }
   var ledger = ledger_of(0, [Incident { ..incident(0, "pay"), can_wait: true }, held_by_dev])
   expect ledger.update(0, 470, :escalated)
-  expect terms(call_out_desk().0, ledger, 470) is none
+  expect terms(bo_on_call(), ledger, 470) is none
 }
 
 test "a no counts for as long as an incident that it was about is in the offer" {

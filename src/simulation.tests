@@ -1,7 +1,10 @@
 import random
-import ./calendar { Duty, rota_for }
+import ./calendar { Duty, daily, rota_for }
 import ./escalation { Cause }
-import ./fixtures { aiko, bo, calm_morning, cleo, dev, incident, night_of_holders, put_on_call }
+import ./fixtures {
+  aiko, bo, calm_morning, cleo, dev, incident, night_of_holders, only_bo, put_on_call, set_on_call,
+  set_shifts, set_skills,
+}
 import ./minutes { Span }
 import ./network { Fault, Quality }
 import ./record { Incident, Update }
@@ -39,7 +42,7 @@ test "if a free colleague is there as a shift ends, they have it by then, and no
   // Only Cleo has the skill, and she may be in Aiko's region.
   var scenario = calm_morning([Story { incident: Incident { ..incident(0), skills: ["net"] } }])
   var colleague = scenario.team.regions[1].people.remove(1)
-  colleague.rota = rota_for([Duty { first_day: 0, start: 480 - overlap, length: 480 }], 0)
+  colleague.rota = rota_for([daily(480 - overlap, 960 - overlap)], 0)
   successor = PersonId { region: each(0..3), seat: 1 }
   scenario.team.regions[successor.region].people.push(colleague)
   scenario.habits[successor] = Habits { replies_in }
@@ -113,11 +116,11 @@ test "a node that keeps restarting still pages" {
   expect pages(scenario) == [(487, :keeper_silent)]
 }
 
-type Spell = Int where 1 <= it <= 20
+type UpTo20 = Int where 1 <= it <= 20
 
 test "a page that's due waits at most 15 of a node's minutes, whatever its outages" (
-  first: (Spell, Spell),
-  more: List<(Spell, Spell)>,
+  first: (UpTo20, UpTo20),
+  more: List<(UpTo20, UpTo20)>,
 ) {
   (watcher, alone_from, due, cause) =
     each((1, 400, 480, Cause.keeper_silent), (0, 426, 441, Cause.unconfirmed))
@@ -140,23 +143,23 @@ test "a page that's due waits at most 15 of a node's minutes, whatever its outag
   expect pages(scenario).count(((at, why)) => why == cause and due <= at <= chances[15]) == 1
 }
 
-type Stint = Int where 1 <= it <= 40
+type UpTo40 = Int where 1 <= it <= 40
 
 test "a lone watcher pages for every break in its turn, and once for all that it missed" (
-  stints: [(Stint, Stint); 4],
-  opens_after: Stint,
-  outage: (Stint, Stint),
+  work_and_rest: [(UpTo40, UpTo40); 4],
+  opens_after: UpTo40,
+  outage: (UpTo40, UpTo40),
 ) {
-  // From minute 100, Aiko works a stint, takes a break, and so on. Only Dev's node may be up.
+  // From minute 100, Aiko works a while, takes a break, and so on. Only Dev's node may be up.
   var duties = List<Duty>(), start = 100
-  for (work, rest) in stints {
-    duties.push(Duty { first_day: 0, start, length: work })
+  for (work, rest) in work_and_rest {
+    duties.push(daily(start, start + work))
     start += work + rest
   }
 
   opened = 100 + opens_after
   var scenario = calm_morning([Story { incident: Incident { ..incident(0), opened } }])
-  scenario.team.regions[0].people[0].rota = rota_for(duties, 0)
+  set_shifts(edit scenario.team, aiko, duties)
   down = Span { start: 100 + outage.0, end: 100 + outage.0 + 5 * outage.1 }
   scenario.outages = [0, 1].map(region => Outage { region, during: scenario.span })
   scenario.outages.push(Outage { region: 2, during: down })
@@ -207,8 +210,7 @@ test "someone who may have taken over a related incident doesn't pass their own 
   his_own = Incident { ..incident(1, "pay"), first_holder: bo, opened: 420 }
   var scenario = calm_morning([Story { incident: incident(0, "pay") }, Story { incident: his_own }])
   scenario.span.end = 1000
-  scenario.team.regions[1].people[1].rota =
-    rota_for([Duty { first_day: 0, start: 780, length: 480 }], 0)
+  set_shifts(edit scenario.team, cleo, [daily(780, 1260)])
   scenario.faults = [
     Fault { sender: 0, receiver: none, during: Span { start: 426, end: 870 }, effect: :cut },
   ]
@@ -241,8 +243,7 @@ test "someone who has resolved what they took over has room again" {
     Story { incident: first, steps: [Step { at: 450, update: :resolved }] },
     Story { incident: second },
   ])
-  scenario.team.regions[2].people[0].rota =
-    rota_for([Duty { first_day: 0, start: 120, length: 480 }], 0)
+  set_shifts(edit scenario.team, dev, [daily(120, 600)])
   scenario.faults = [
     Fault { sender: 0, receiver: 1, during: Span { start: 426, end: 427 }, effect: :cut },
     Fault { sender: 1, receiver: 0, during: Span { start: 426, end: 720 }, effect: :cut },
@@ -271,14 +272,13 @@ test "a resolution that was waiting is recorded before anyone is paged" {
   expect run(scenario, 1).record(0).latest().at == 951
 }
 
-// Only Bo can take Aiko's incident, and he starts at 480, as she ends. His yes reaches her at 456.
-fn back_to_back() -> Scenario {
-  var scenario = calm_morning([Story { incident: incident(0, "pay") }])
-  for id in [cleo, dev] { scenario.team.regions[id.region].people[id.seat].skills = [] }
-  scenario.team.regions[1].people[0].rota =
-    rota_for([Duty { first_day: 0, start: 480, length: 480 }], 0)
-  scenario
+// Only Bo can take Aiko's incident, which is in the group "pay".
+fn only_bo_morning(shifts: [Duty], on_call: Str? = none) -> Scenario {
+  calm_morning([Story { incident: incident(0, "pay") }], only_bo(shifts, on_call))
 }
+
+// Bo starts at 480, as Aiko ends. His yes reaches her at 456.
+fn back_to_back() -> Scenario { only_bo_morning([daily(480, 960)]) }
 
 test "a response doesn't withdraw a standing yes, or free its room" {
   var scenario = back_to_back()
@@ -334,10 +334,7 @@ test "a node waits longer only if it heard of the standing yes, and only for tha
 test "a keeper's late page for an earlier break waits while a yes stands" {
   // Aiko's node is down through her break, and its wait for news ends at 470.
   var scenario = back_to_back()
-  scenario.team.regions[0].people[0].rota = rota_for(
-    [0, 430].map(start => Duty { first_day: 0, start, length: if start == 0 { 425 } else { 50 } }),
-    0,
-  )
+  set_shifts(edit scenario.team, aiko, [daily(0, 425), daily(430, 480)])
   scenario.team.policy.handover_lead = 30
   scenario.team.policy.reply_timeout = 20
   scenario.outages = [(0, 450), (1, 451), (2, 720)].map(((region, end)) => Outage {
@@ -448,10 +445,8 @@ test "all through a spell, it's offered to whoever is on shift or can be asked a
   // Bo starts at 600. Aiko's incident opens in her spell.
   (hours, handed, paged): (Str, Minute, List<Minute>) =
     each(("08:00-20:00", 600, []), ("08:00-10:00", 600, []), ("08:00-09:59", 606, [589]))
-  var scenario = back_to_back()
+  var scenario = only_bo_morning([daily(600, 1080)])
   scenario.stories[0].incident.opened = 500
-  scenario.team.regions[1].people[0].rota =
-    rota_for([Duty { first_day: 0, start: 600, length: 480 }], 0)
   put_on_call(edit scenario.team, aiko, hours)
   expect handovers(scenario) == [(handed, bo)]
   expect pages(scenario) == paged.map(at => (at, Cause.no_successor))
@@ -497,11 +492,8 @@ test "apart from the notes' own lines, the log is the same however long the reco
 // Only Bo can take Aiko's incident. He's on call until his shift at 1200, and always says no, which
 // reaches her 6 minutes after each offer.
 fn unwilling(hours: Str = "00:00-20:00") -> Scenario {
-  var scenario = back_to_back()
+  var scenario = only_bo_morning([daily(1200, 1400)], on_call: hours)
   scenario.span.end = 1100
-  scenario.team.regions[1].people[0].rota =
-    rota_for([Duty { first_day: 0, start: 1200, length: 200 }], 0)
-  put_on_call(edit scenario.team, bo, hours)
   scenario.habits[bo].declines = [Span { start: 0, end: 9999 }]
   scenario
 }
@@ -524,8 +516,7 @@ test "the count of noes begins again with a related incident, a spell or the kee
   match each(0..3) {
     0 => scenario.stories.push(Story { incident: Incident { ..incident(1, "pay"), opened: 680 } })
     1 => {
-      hours = [(0, 679), (680, 520)].map(((start, length)) => Duty { first_day: 0, start, length })
-      scenario.team.regions[1].people[0].on_call = rota_for(hours, 0)
+      set_on_call(edit scenario.team, bo, [daily(0, 679), daily(680, 1200)])
       scenario.team.policy.min_stay = 61
     }
     else => scenario.outages = [Outage { region: 0, during: Span { start: 679, end: 680 } }]
@@ -553,11 +544,10 @@ test "a node's refusal for lack of room doesn't lengthen the pause" {
   var scenario = unwilling()
   scenario.span.end = 560
   scenario.habits[bo].declines = []
-  scenario.team.regions[2].people[0].rota =
-    rota_for([Duty { first_day: 0, start: 0, length: 300 }], 0)
+  set_shifts(edit scenario.team, dev, [daily(0, 300)])
   filler = Incident { ..incident(1), skills: ["net"], effort: 2, first_holder: dev }
   scenario.stories.push(Story { incident: filler })
-  scenario.team.regions[1].people[0].skills.push("net")
+  set_skills(edit scenario.team, bo, ["db", "net"])
   scenario.faults = [Fault { sender: 2, receiver: 0, during: scenario.span, effect: :cut }]
   expect offer_times(scenario) == [290, 470, 487, 504, 521, 538, 555]
 }
@@ -573,8 +563,7 @@ test "someone in a longer pause may still be asked ahead, and on shift" {
 test "the count of noes lasts through the holder's next shift, if the spell does" {
   var scenario = unwilling("00:00-24:00")
   scenario.span.end = 2700
-  scenario.team.regions[1].people[0].rota =
-    rota_for([Duty { first_day: 0, days: 1, start: 0, length: 1 }], 0)
+  set_shifts(edit scenario.team, bo, [Duty { first_day: 0, days: 1, start: 0, length: 1 }])
   expect offer_times(scenario) == [470, 491, 527, 593, 719, 965, 1910]
 }
 

@@ -1,6 +1,7 @@
 // Random teams on bad days, for rules.tests.
 import random { Rng }
 import ./calendar { Calendar, Duty, rota_for }
+import ./fixtures { set_on_call, set_shifts }
 import ./minutes { Minute, Span, day, week }
 import ./network { Fault, Quality }
 import ./record { Incident }
@@ -272,7 +273,7 @@ fn line_up(edit rng: Rng, edit team: Team, edit calendars: Calendars) {
 
     end = start + duties[0].length
     calendars[id] = Calendar(duties, 0)
-    team.regions[id.region].people[id.seat].rota = rota_for(duties, 0)
+    set_shifts(edit team, id, duties)
   }
 
   team.policy.ask_ahead = if rng.chance(0.1) { week } else { rng.below(60) }
@@ -294,7 +295,7 @@ fn draw_on_call(edit rng: Rng, edit team: Team, edit calendars: Calendars, run_s
     })
 
     calendars[id].put_on_call(hours, 0)
-    team.regions[id.region].people[id.seat].on_call = rota_for(hours, 0)
+    set_on_call(edit team, id, hours)
   }
 }
 

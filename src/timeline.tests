@@ -1,6 +1,6 @@
-import ./calendar { Duty, rota_for }
+import ./calendar { daily }
 import ./record { Incident }
-import ./fixtures { aiko, bo, calm_morning, incident }
+import ./fixtures { aiko, bo, calm_morning, incident, set_on_call }
 import ./scenario { Outage, Story }
 import ./storms { ambush, storm }
 
@@ -35,9 +35,7 @@ test "it shows when a holder had gone off shift" {
 
 test "a row ends where a holder goes on call, or comes off" {
   var scenario = calm_morning([Story { incident: Incident { ..incident(0), skills: ["cobol"] } }])
-  hours = [(400, 100), (500, 40), (600, 300)]
-  scenario.team.regions[0].people[0].on_call =
-    rota_for(hours.map(((start, length)) => Duty { first_day: 0, start, length }), 0)
+  set_on_call(edit scenario.team, aiko, [daily(400, 500), daily(500, 540), daily(600, 900)])
   expect outline(scenario).filter(row => row.3 == 0).map(row => (row.0, row.2.presence))
     == [(60, :on_shift), (480, :on_call), (540, :off_shift), (600, :on_call)]
 }
