@@ -2,7 +2,7 @@ import ./calendar { daily }
 import ./fixtures { aiko, bo, calm_morning, incident, only_bo }
 import ./record { Incident }
 import ./scenario { Story }
-import ./storms { storm }
+import ./storms { Mix, storm }
 
 // Only Bo can take Aiko's incidents, and he's on call until his shift starts.
 fn loads_with(incidents: [Incident], bo_starts: Minute) -> List<Load> {
@@ -34,7 +34,7 @@ test "an incident that opens in a spell is time on call, but no call-out" {
 test "in a storm, the loads are what an onlooker counts from the records and a calendar" {
   set_time_limit(120s)
   seed = each(0..40)
-  drawn = storm(seed, has_on_call: true)
+  drawn = storm(seed, Mix { has_on_call: true })
   run = simulation.run(drawn.scenario, seed)
   records = run.scenario.stories.map(story => run.record(story.incident.id))
   var expected = List<Load>()

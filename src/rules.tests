@@ -8,7 +8,7 @@ import ./offer { Offer, OfferId, Summary }
 import ./record { Entry, IncidentId, Record }
 import ./simulation { Simulation }
 import ./storms {
-  Calendars, Storm, ambush, blackout, crossings, fair_weather, one_at_a_time, reluctance, storm,
+  Calendars, Mix, Storm, crossings, on_call_storm, one_at_a_time, reluctance, storm,
 }
 import ./team { PersonId, Policy, Presence, RegionId, Stint, Team }
 
@@ -391,8 +391,8 @@ fn check_promptness(run: Simulation, record: Record, now: Minute) {
 
 fn is_step(entry: Entry) -> Bool { entry.act is :updated(update) and update != :escalated }
 
-fn audit(drawn: Storm, seed: Int) -> Simulation {
-  Storm { scenario, calendars } = drawn
+fn audit(drawn: Storm) -> Simulation {
+  Storm { seed, scenario, calendars, .. } = drawn
   var run = Simulation(scenario, seed), seen = List<List<PersonId?>>()
   var yeses = Map<PersonId, LastYes>(), asked = Map<OfferId, Offer>()
   while not run.is_over() {
@@ -451,11 +451,16 @@ fn audit(drawn: Storm, seed: Int) -> Simulation {
   run
 }
 
+// The test runs once with an ambush, and once with a blackout.
+fn each_disruption(drawn: Storm) -> Storm {
+  if each(false, true) { drawn.with_ambush() } else { drawn.with_blackout() }
+}
+
 test "the rules hold through storms, which reach every kind of trouble" {
   set_time_limit(120s)
   var tally = Map<Text, Int>()
   for seed in 0..150 {
-    for logged in audit(storm(seed), seed).log {
+    for logged in audit(storm(seed)).log {
       match logged.event {
         :withdrawn(_, lapse) => tally.increment(lapse.name)
         :paged(page) => tally.increment(page.cause.name)
@@ -476,27 +481,24 @@ test "the rules hold through storms, which reach every kind of trouble" {
 
 test "the rules hold when a node is cut off in the middle of a handover" {
   set_time_limit(120s)
-  seed = each(150..350)
-  _ = audit(ambush(seed), seed)
+  _ = audit(storm(each(150..350)).with_ambush())
 }
 
 test "the rules hold when nodes are down as a shift ends" {
   set_time_limit(120s)
-  seed = each(350..450)
-  _ = audit(blackout(seed), seed)
+  _ = audit(storm(each(350..450)).with_blackout())
 }
 
 test "the rules hold when shifts are back to back" {
   set_time_limit(120s)
-  seed = each(450..500)
-  _ = audit(each(ambush(seed, is_relay: true), blackout(seed, is_relay: true)), seed)
+  _ = audit(each_disruption(storm(each(450..500), Mix { is_relay: true })))
 }
 
 test "the rules hold when people are on call" {
   set_time_limit(120s)
   var call_outs = 0
   for seed in 500..560 {
-    run = audit(storm(seed, is_relay: seed % 3 == 0, has_on_call: true), seed)
+    run = audit(on_call_storm(seed))
     call_outs += run.log.count(logged => logged.event is :handed_over(offer) and offer.is_call_out)
   }
 
@@ -505,19 +507,14 @@ test "the rules hold when people are on call" {
 
 test "the rules hold when people are on call, and nodes are cut off or down" {
   set_time_limit(120s)
-  seed = each(560..630)
-  is_relay = seed % 3 == 0
-  _ = audit(
-    if each(false, true) { ambush(seed, is_relay, true) } else { blackout(seed, is_relay, true) },
-    seed,
-  )
+  _ = audit(each_disruption(on_call_storm(each(560..630))))
 }
 
 test "the rules hold when some incidents can wait, and go along with others that can't" {
   set_time_limit(120s)
   var taken_along = 0
   for seed in 630..690 {
-    run = audit(storm(seed, is_relay: seed % 3 == 0, has_on_call: true, has_marks: true), seed)
+    run = audit(on_call_storm(seed, has_marks: true))
     taken_along += run.log.count(logged => {
       logged.event is :handed_over(offer)
         and offer.is_call_out
@@ -530,22 +527,14 @@ test "the rules hold when some incidents can wait, and go along with others that
 
 test "the rules hold when some incidents can wait, and nodes are cut off or down" {
   set_time_limit(120s)
-  seed = each(690..735)
-  is_relay = seed % 3 == 0
-  drawn = if each(false, true) {
-    ambush(seed, is_relay, has_on_call: true, has_marks: true)
-  } else {
-    blackout(seed, is_relay, has_on_call: true, has_marks: true)
-  }
-
-  _ = audit(drawn, seed)
+  _ = audit(each_disruption(on_call_storm(each(690..735), has_marks: true)))
 }
 
 test "the rules hold when most people say no all day" {
   set_time_limit(120s)
   var noes = 0
   for seed in 735..765 {
-    noes += audit(reluctance(seed), seed).log
+    noes += audit(reluctance(seed)).log
       .count(logged => logged.event is :refused(offer, :said_no) and offer.is_call_out)
   }
 
@@ -555,9 +544,9 @@ test "the rules hold when most people say no all day" {
 test "marks change nothing, not even a page, until they spare someone a call-out" {
   set_time_limit(120s)
   seed = each(0..60)
-  (is_relay, has_on_call) = (seed % 3 == 0, each(false, true))
-  var plain = storm(seed, is_relay, has_on_call).scenario
-  var marked = storm(seed, is_relay, has_on_call, has_marks: true).scenario
+  mix = Mix { is_relay: seed % 3 == 0, has_on_call: each(false, true) }
+  var plain = storm(seed, mix).scenario
+  var marked = storm(seed, Mix { ..mix, has_marks: true }).scenario
   first_spared = simulation.run(plain, seed).log
     .first_where(logged => {
       logged.event is :offered(offer)
@@ -587,8 +576,8 @@ test "while nothing changes, offers never go on undoing each other's yeses" {
   seed = each(0..300)
 
   // Anyone who's asked says yes, so all is settled long before the shifts start.
-  late = audit(crossings(seed), seed).log
-    .filter(logged => logged.at >= 420 and logged.event is :offered(_))
+  late =
+    audit(crossings(seed)).log.filter(logged => logged.at >= 420 and logged.event is :offered(_))
   expect late.is_empty()
 }
 
@@ -597,7 +586,7 @@ test "the rules hold when holders say yes to each other just as their shifts sta
   seed = each(300..400)
   var drawn = crossings(seed)
   drawn.scenario.team.policy.ask_ahead = seed % 15
-  _ = audit(drawn, seed)
+  _ = audit(drawn)
 }
 
 test "in fair weather, only a keeper pages, and nothing waits long while a colleague could take it" {
@@ -605,7 +594,8 @@ test "in fair weather, only a keeper pages, and nothing waits long while a colle
   seed = each(0..60)
   is_relay = each(false, true)
   (has_on_call, has_marks) = each((false, false), (true, false), (true, true))
-  Storm { scenario, calendars } = fair_weather(seed, is_relay, has_on_call, has_marks)
+  Storm { scenario, calendars, .. } =
+    storm(seed, Mix { is_relay, has_on_call, has_marks }).in_fair_weather()
   var run = Simulation(scenario, seed), waited = List.filled(scenario.stories.size, 0)
   while not run.is_over() {
     now = run.now

@@ -11,7 +11,7 @@ import ./minutes { Span }
 import ./network { Fault, Quality }
 import ./record { Incident, Update }
 import ./scenario { Habits, Outage, Step, Story }
-import ./storms { storm }
+import ./storms { on_call_storm }
 import ./team { PersonId }
 
 // The ranges that tests draw from.
@@ -257,7 +257,7 @@ test "a resolution that was waiting is recorded before anyone is paged" {
 // The log lasts all through a run, so a copy of a record in it is paid for at every offer.
 test "apart from the notes' own lines, the log is the same however long the records are" {
   seed = each(0..20)
-  plain = storm(seed, is_relay: seed % 3 == 0, has_on_call: true).scenario
+  plain = on_call_storm(seed).scenario
   var wordy = plain
   for edit story in wordy.stories {
     story.steps = story.steps.flat_map(step => {

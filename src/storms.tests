@@ -1,4 +1,4 @@
-// Random teams on bad days, for rules.tests.
+// Random teams on bad days. `storm` draws one, and a Storm's methods make it worse or better.
 import random { Rng }
 import ./calendar { Calendar, Duty, rota_for }
 import ./fixtures { set_on_call, set_shifts }
@@ -10,23 +10,28 @@ import ./simulation
 import ./team { Person, PersonId, Policy, Region, Team }
 
 // `calendars` say when each person works, so that an audit needn't ask the program.
-pub data Storm { scenario: Scenario, calendars: Calendars }
+pub data Storm { seed: Int, mix: Mix = Mix {}, scenario: Scenario, calendars: Calendars }
 pub type Calendars = Map<PersonId, Calendar>
 
-// A storm starts at any time of the week. Every outage and fault is over some hours before it ends.
-// In a relay, most shifts start just as a colleague's ends. With marks, it's the same storm, but
-// about half of its incidents can wait.
-pub fn storm(
-  seed: Int,
-  is_relay: Bool = false,
+// What a storm has besides its plain shifts and incidents.
+pub data Mix {
+  is_relay: Bool = false,  // Most shifts start just as a colleague's ends.
   has_on_call: Bool = false,
-  has_marks: Bool = false,
-) -> Storm {
+  has_marks: Bool = false,  // It's the same storm, but about half of its incidents can wait.
+}
+
+// The storms with people on call, of which every third is a relay.
+pub fn on_call_storm(seed: Int, has_marks: Bool = false) -> Storm {
+  storm(seed, Mix { is_relay: seed % 3 == 0, has_on_call: true, has_marks })
+}
+
+// A storm starts at any time of the week. Every outage and fault is over some hours before it ends.
+pub fn storm(seed: Int, mix: Mix = Mix {}) -> Storm {
   var rng = random.new(seed), calendars: Calendars = Map()
   start = rng.between(-week, week)
   var team = draw_team(edit rng, edit calendars)
-  if is_relay { line_up(edit rng, edit team, edit calendars) }
-  if has_on_call { draw_on_call(edit rng, edit team, edit calendars, start) }
+  if mix.is_relay { line_up(edit rng, edit team, edit calendars) }
+  if mix.has_on_call { draw_on_call(edit rng, edit team, edit calendars, start) }
   regions = team.regions.size
   var scenario = Scenario {
     span: Span { start, end: start + day + 600 },
@@ -45,24 +50,19 @@ pub fn storm(
     }),
   }
 
-  if has_marks {
+  if mix.has_marks {
     for edit story in scenario.stories { story.incident.can_wait = rng.chance(0.5) }
   }
 
-  Storm { scenario, calendars }
+  Storm { seed, mix, scenario, calendars }
 }
 
 // The same storm, in which a node is also cut off for hours, just as it accepts or hands over.
 // Chance alone seldom hits that minute.
-pub fn ambush(
-  seed: Int,
-  is_relay: Bool = false,
-  has_on_call: Bool = false,
-  has_marks: Bool = false,
-) -> Storm {
-  var drawn = storm(seed, is_relay, has_on_call, has_marks), rng = random.stream(seed, 1)
-  calm_from = drawn.scenario.span.start + day + 240
-  targets = simulation.run(drawn.scenario, seed).log
+pub fn Storm.with_ambush(self) -> Storm {
+  var drawn = self, rng = random.stream(@seed, 1)
+  calm_from = @scenario.span.start + day + 240
+  targets = simulation.run(@scenario, @seed).log
     .filter(logged => logged.event is :accepted(_) | :handed_over(_))
   target = rng.choice(targets) else return drawn
   during = Span { start: target.at, end: min(target.at + rng.between(120, 900), calm_from) }
@@ -77,16 +77,11 @@ pub fn ambush(
 
 // The same storm, in which most nodes go down just before a handover, or a page if people are on
 // call. Some stay down for longer than the holder is off.
-pub fn blackout(
-  seed: Int,
-  is_relay: Bool = false,
-  has_on_call: Bool = false,
-  has_marks: Bool = false,
-) -> Storm {
-  var drawn = storm(seed, is_relay, has_on_call, has_marks), rng = random.stream(seed, 2)
-  calm_from = drawn.scenario.span.start + day + 240
-  targets = simulation.run(drawn.scenario, seed).log.filter(
-    logged => logged.event is :handed_over(_) or (has_on_call and logged.event is :paged(_))
+pub fn Storm.with_blackout(self) -> Storm {
+  var drawn = self, rng = random.stream(@seed, 2)
+  calm_from = @scenario.span.start + day + 240
+  targets = simulation.run(@scenario, @seed).log.filter(
+    logged => logged.event is :handed_over(_) or (@mix.has_on_call and logged.event is :paged(_))
   )
   target = rng.choice(targets) else return drawn
   for region in 0..drawn.scenario.team.regions.size {
@@ -100,13 +95,8 @@ pub fn blackout(
 }
 
 // The same team and incidents, with nothing but shifts and skills in the way of a handover.
-pub fn fair_weather(
-  seed: Int,
-  is_relay: Bool = false,
-  has_on_call: Bool = false,
-  has_marks: Bool = false,
-) -> Storm {
-  var drawn = storm(seed, is_relay, has_on_call, has_marks)
+pub fn Storm.in_fair_weather(self) -> Storm {
+  var drawn = self
   edit scenario = drawn.scenario
   scenario = Scenario { ..scenario, quality: Quality {}, faults: [], outages: [] }
   for id, edit habits in scenario.habits {
@@ -118,9 +108,9 @@ pub fn fair_weather(
   drawn
 }
 
-// The same storm with people on call and marks, in which most people say no all day.
+// A storm with people on call and marks, in which most people say no all day.
 pub fn reluctance(seed: Int) -> Storm {
-  var drawn = storm(seed, seed % 3 == 0, has_on_call: true, has_marks: true)
+  var drawn = on_call_storm(seed, has_marks: true)
   var rng = random.stream(seed, 4)
   for _, edit habits in drawn.scenario.habits {
     if rng.chance(0.8) { habits.declines = [drawn.scenario.span] }
@@ -129,10 +119,10 @@ pub fn reluctance(seed: Int) -> Storm {
   drawn
 }
 
-// The same people and habits on a faultless network. One of them holds a string of brief incidents,
-// each of which is over before the next opens.
+// A storm's people and habits on a faultless network. One of them holds a string of brief
+// incidents, each of which is over before the next opens.
 pub fn one_at_a_time(seed: Int) -> Storm {
-  var drawn = storm(seed, is_relay: seed % 3 == 0, has_on_call: true), rng = random.stream(seed, 3)
+  var drawn = on_call_storm(seed), rng = random.stream(seed, 3)
   edit scenario = drawn.scenario
   scenario = Scenario { ..scenario, quality: Quality {}, faults: [], outages: [], stories: [] }
   first_holder = rng.choice(scenario.team.everyone()) else panic("a team has someone")
@@ -230,7 +220,7 @@ pub fn crossings(seed: Int) -> Storm {
     },
   }
 
-  Storm { scenario, calendars }
+  Storm { seed, scenario, calendars }
 }
 
 const skills: List<Text> = ["db", "net"]

@@ -2,7 +2,7 @@ import ./calendar { daily }
 import ./record { Incident }
 import ./fixtures { aiko, bo, calm_morning, incident, set_on_call }
 import ./scenario { Outage, Story }
-import ./storms { ambush, storm }
+import ./storms { Mix, storm }
 
 fn outline(scenario: Scenario) -> List<(Minute, PersonId, Hindrances, Int)> {
   all_of(simulation.run(scenario, 1))[0].stretches.map(
@@ -56,7 +56,7 @@ test "each open minute is in exactly one stretch, which names the record's holde
 test "each minute's remarks are what an onlooker saw in that minute" {
   set_time_limit(120s)
   seed = each(0..40)
-  drawn = ambush(seed, has_on_call: each(false, true))
+  drawn = storm(seed, Mix { has_on_call: each(false, true) }).with_ambush()
   var run = Simulation(drawn.scenario, seed), seen = List<(IncidentId, Minute, Hindrances)>()
   while not run.is_over() {
     now = run.now
