@@ -2,9 +2,9 @@
 // nodes' own checks, nor their rotas. Each check says which rule it guards: by its number, or else
 // by its heading in NOTES.md.
 import ./calendar { Calendar }
-import ./escalation { Page }
 import ./minutes { Minute }
 import ./offer { Offer, OfferId, Summary }
+import ./page { Page }
 import ./record { Entry, IncidentId, Record }
 import ./simulation { Simulation }
 import ./storms { Calendars, Storm }

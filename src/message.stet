@@ -1,12 +1,13 @@
 // All that a node puts out: messages for other nodes, and events for people.
-import ./escalation { Alarm, Page }
 import ./inbox { Acceptance }
 import ./ledger { Lapse }
 import ./minutes { Minute }
 import ./offer { Offer, OfferId, Refusal, Summary }
+import ./page { Page }
 import ./publisher { Batch, Receipt }
 import ./record { IncidentId, Record, Update }
 import ./team { PersonId, RegionId }
+import ./watch { Alarm }
 
 // Any of these may be lost, delayed or repeated.
 pub type Message =

@@ -8,16 +8,18 @@
 //     closed, with the record     ->       now keeps the record
 //
 // Each side repeats its last message until it hears the next.
-import ./escalation { Cause, Watch, alarms_to_defer, escalate_due, is_covered, page_for }
+import ./escalation { escalate_due, is_covered }
 import ./inbox { Acceptance, Inbox }
 import ./ledger { Lapse, Ledger }
 import ./message { Envelope, Event, Message, Output }
 import ./minutes { Minute }
 import ./offer { Offer, OfferId, Refusal }
+import ./page { Cause, page_for }
 import ./publisher { Batch, Publisher, receipt_for }
 import ./record { Incident, IncidentId, Record, Update }
 import ./search { Search }
 import ./team { RegionId, Stint, Team }
+import ./watch { Watch, alarms_to_defer }
 
 pub type Node {
   pub readonly team: Team,

@@ -1,8 +1,8 @@
 // Timelines as text.
 import unicode
 import ./cover { Load }
-import ./escalation { Page }
 import ./minutes { Minute, day, format, format_length }
+import ./page { Page }
 import ./record { Record }
 import ./team { PersonId, RegionId, Team }
 import ./timeline { Response, Stretch, Timeline }

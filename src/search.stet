@@ -2,8 +2,8 @@
 //
 // This module only proposes. The successor's inbox checks that they're fit, and the ledger checks
 // that their acceptance still stands.
+import ./call_out { is_stranded, merits_call_out }
 import ./clash { Clash }
-import ./escalation { is_stranded, may_call_out }
 import ./history { Contact, Contacts, History }
 import ./inbox { Acceptance }
 import ./ledger { Lapse, Ledger }
@@ -168,22 +168,6 @@ spec fn is_warranted(team: Team, offer: Offer, now: Minute) -> Bool {
 
 spec fn starts_on_shift(team: Team, offer: Offer) -> Bool {
   team.person(offer.to).rota.works_at(offer.starts)
-}
-
-// A bundle is never split, so what can wait goes along with a related incident that can't.
-fn merits_call_out(team: Team, records: [Record], now: Minute) -> Bool {
-  claim if result {
-    (any record in records { not record.incident.can_wait })
-      and every record in records { is_stranded(team, record, now) }
-  }
-
-  // A mark on one incident never keeps another from being called out.
-  claim every unmarked in records {
-    unmarked.incident.can_wait or result == records.all(record => may_call_out(team, record, now))
-  }
-
-  records.any(record => not record.incident.can_wait)
-    and records.all(record => may_call_out(team, record, now))
 }
 
 // Someone who's on call holds an incident only until a colleague on shift can take it.

@@ -2,13 +2,13 @@
 // The helpers come first, and then the tests by subject.
 import random
 import ./calendar { Duty, daily, rota_for }
-import ./escalation { Cause }
 import ./fixtures {
   aiko, bo, calm_morning, cleo, dev, incident, night_of_holders, only_bo, put_on_call, set_on_call,
   set_shifts, set_skills,
 }
 import ./minutes { Span }
 import ./network { Fault, Quality }
+import ./page { Cause }
 import ./record { Incident, Update }
 import ./scenario { Habits, Outage, Step, Story }
 import ./storms { on_call_storm }

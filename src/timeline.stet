@@ -1,6 +1,6 @@
 // Who was responsible for each incident at every minute, and in what circumstances.
-import ./escalation { Page }
 import ./minutes { Minute, Span }
+import ./page { Page }
 import ./record { IncidentId, Record, entries_are_in_order }
 import ./scenario { Scenario, Story }
 import ./simulation { Logged, Simulation }
