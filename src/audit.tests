@@ -435,7 +435,10 @@ fn check_page(run: Simulation, calendars: Calendars, sender: RegionId, page: Pag
     expect sender != offer.id.region
   }
 
-  if page.cause is :keeper_silent { return check_turn(run, calendars, sender, page, now) }
+  if page.cause is :keeper_silent | :keeper_late {
+    return check_turn(run, calendars, sender, page, now)
+  }
+
   record = run.record(page.incident)
   patience = run.scenario.team.policy.reply_timeout
   if page.cause is :unconfirmed {
@@ -463,6 +466,7 @@ fn check_turn(run: Simulation, calendars: Calendars, sender: RegionId, page: Pag
   patience = run.scenario.team.policy.reply_timeout
   wait = (sender - own.keeper() - 1).floor_mod(run.scenario.team.regions.size) * patience
   expect own.is_open() and own.holder() == page.holder
+  expect (page.cause is :keeper_late) == (sender == page.holder.region)
   expect now >= own.incident.opened + patience + wait
 
   stint = last_left(calendars, own, now - wait) else panic("it sat through no break")

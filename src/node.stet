@@ -14,12 +14,12 @@ import ./ledger { Lapse, Ledger }
 import ./message { Envelope, Event, Message, Output }
 import ./minutes { Minute }
 import ./offer { Offer, OfferId, Refusal }
-import ./page { Cause, page_for }
+import ./page { Page, page_for }
 import ./publisher { Batch, Publisher, receipt_for }
 import ./record { Incident, IncidentId, Record, Update }
 import ./search { Search }
 import ./team { RegionId, Stint, Team }
-import ./watch { Watch, alarms_to_defer }
+import ./watch { Watch, alarms_to_defer, page_for_break }
 
 pub type Node {
   pub readonly team: Team,
@@ -238,7 +238,7 @@ spec fn Node.keeps_nothing_uncovered(self, now: Minute) -> Bool {
 pub spec fn Node.has_paged_as_keeper(self, earlier: Ledger, now: Minute) -> Bool {
   every id, record in earlier.records {
     if earlier.may_write(id, now) and not is_covered(@team, record, @search.is_promised(id), now) {
-      @has_paged(record, :no_successor) or @ledger.has_moved_on(record)
+      @has_paged(page_for(record, :no_successor)) or @ledger.has_moved_on(record)
     }
   }
 }
@@ -248,7 +248,7 @@ pub spec fn Node.has_paged_as_watcher(self, earlier: Watch, now: Minute) -> Bool
     every left: Stint {
       if earlier.must_page_for(@team, @ledger.records[id], left, now)
           and not @search.is_promised(id) {
-        @has_paged(@ledger.records[id], :keeper_silent)
+        @has_paged(page_for_break(@ledger.records[id], @ledger.region))
       }
     }
   }
@@ -260,9 +260,7 @@ spec fn Node.has_only_doubtful_promises(self) -> Bool {
   }
 }
 
-spec fn Node.has_paged(self, record: Record, cause: Cause) -> Bool {
-  @output.events.has(:paged(page_for(record, cause)))
-}
+spec fn Node.has_paged(self, page: Page) -> Bool { @output.events.has(:paged(page)) }
 
 spec fn Node.keeps_ledger_and_events(self, earlier: Node) -> Bool {
   identical(@ledger, earlier.ledger)
@@ -275,7 +273,7 @@ fn Node.follow_up(edit self, now: Minute) {
 
   @inbox.drop_expired(now)
   awaited = @awaited()
-  for page in @watch.pages_in_doubt(@team, awaited, now) { @report(:paged(page)) }
+  for page in @watch.pages_in_doubt(@team, @ledger.region, awaited, now) { @report(:paged(page)) }
   for (offer, lapse) in @search.withdraw_lapsed(@team, @ledger, awaited, now) {
     @announce_withdrawal(offer, lapse)
   }
@@ -455,7 +453,7 @@ fn Node.escalate(edit self, now: Minute) {
   escalated = escalate_due(edit @ledger, @team, @search.promised(), now)
   for done, id in escalated {
     invariant every earlier in escalated[..done] {
-      @ledger.records.get(earlier) is some(record) and @has_paged(record, :no_successor)
+      @ledger.records.get(earlier) is some(record) and @has_paged(page_for(record, :no_successor))
     }
 
     @publish(id)

@@ -5,8 +5,9 @@ import ./team { PersonId }
 pub type Cause =
   | no_successor  // The keeper has found nobody, and the holder's shift is nearly over.
   | unconfirmed   // The successor's node hasn't confirmed a handover.
-  // The holder's shift ended, and as far as this node knows, the keeper didn't escalate.
+  // The holder's shift ended, and as far as another node knows, the keeper didn't escalate.
   | keeper_silent
+  | keeper_late  // The keeper itself finds a break that it missed, and the holder is back.
   // A successor's shift is nearly over, and their node hasn't heard whether their yes counted.
   | outcome_unknown
 

@@ -123,9 +123,8 @@ fn hindrances(stretch: Stretch) -> List<Text> {
 pub fn escalation(team: Team, region: RegionId, page: Page) -> Text {
   place = team.regions[page.holder.region].name
   why = match page.cause {
-    :no_successor => "no successor"
+    :no_successor | :keeper_late => "no successor"
     :unconfirmed => "{place} hasn't confirmed"
-    :keeper_silent if region == page.holder.region => "no successor"  // The keeper's own late page.
     :keeper_silent => "no word from {place}"
     :outcome_unknown => "{team.person(page.holder).name} may have taken over"
   }

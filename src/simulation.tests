@@ -479,7 +479,7 @@ test "a keeper takes the last turn for a break that a spell has ended" {
     during: Span { start: 460, end },
   })
 
-  expect pages(scenario) == [(565, :keeper_silent), (710, :no_successor)]
+  expect pages(scenario) == [(565, :keeper_late), (710, :no_successor)]
 }
 
 // ---- The pause after a no ----

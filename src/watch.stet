@@ -6,21 +6,36 @@ import ./minutes { Minute }
 import ./offer { Offer }
 import ./page { Cause, Page, page_for }
 import ./record { Incident, IncidentId, Record }
-import ./team { RegionId, Stint, Team, is_at_or_after, no_stint_is_skipped }
+import ./team { PersonId, RegionId, Stint, Team, is_at_or_after, no_stint_is_skipped }
 
-// A page, with the minute of the handover or the shift's end that it's about.
-pub data Alarm { page: Page, about: Minute }
+pub type Trouble = unescalated | unconfirmed | outcome_unknown
 
-fn alarm_for(record: Record, cause: Cause, about: Minute) -> Alarm {
-  Alarm { page: page_for(record, cause), about }
+// What a page is about. It's the same whichever node sends the page, so one's page does for all.
+pub data Concern { incident: IncidentId, holder: PersonId, trouble: Trouble }
+
+fn Concern.page_from(self, sender: RegionId) -> Page {
+  cause: Cause = match @trouble {
+    :unescalated => if sender == @holder.region { :keeper_late } else { :keeper_silent }
+    :unconfirmed => :unconfirmed
+    :outcome_unknown => :outcome_unknown
+  }
+
+  Page { incident: @incident, holder: @holder, cause }
+}
+
+// A concern, with the minute of the handover, or of the shift's or spell's end, that it's about.
+pub data Alarm { concern: Concern, about: Minute }
+
+fn alarm_for(record: Record, trouble: Trouble, about: Minute) -> Alarm {
+  Alarm { concern: Concern { incident: record.id(), holder: record.holder(), trouble }, about }
 }
 
 pub type Watch {
   // The alarms about keepers that are still silent, for the node to tell the other watchers.
   pub readonly ongoing: List<Alarm> = [],
-  // The latest minute that this node or another has sent each page about. That does for earlier
-  // ones.
-  raised: Map<Page, Minute> = Map(),
+  // The latest minute that this node or another has paged about, for each concern. That does for
+  // earlier ones.
+  raised: Map<Concern, Minute> = Map(),
   deferred: Set<Alarm> = Set(),  // This node has heard of a standing yes for these.
   // How many minutes it has waited for news. It's none if it has looked since its last outage.
   waited: Int? = none,
@@ -48,7 +63,7 @@ pub fn Watch.pages_due(
   claim every id in ledger.open {
     every left: Stint {
       if (old self).must_page_for(team, ledger.records[id], left, now) and not promised.has(id) {
-        result.has(page_for(ledger.records[id], :keeper_silent))
+        result.has(page_for_break(ledger.records[id], ledger.region))
       }
     }
   }
@@ -62,7 +77,7 @@ pub fn Watch.pages_due(
   @waited = none
   @ongoing =
     ledger.open.filter_map(id => @silence_alarm(team, ledger.region, ledger.records[id], now))
-  @ongoing.retain(alarm => not promised.has(alarm.page.incident))
+  @ongoing.retain(alarm => not promised.has(alarm.concern.incident))
 
   // The proof is slow to find without this.
   prove every id in ledger.open {
@@ -74,33 +89,42 @@ pub fn Watch.pages_due(
   }
 
   overdue = unconfirmed.filter_map(record => handover_alarm(team, ledger, record, now))
-  @raise(overdue + @ongoing)
+  @raise(overdue + @ongoing).map(concern => concern.page_from(ledger.region))
 }
 
 // `awaited` are the offers that this node's people have accepted, and whose outcome it hasn't
 // heard.
-pub fn Watch.pages_in_doubt(edit self, team: Team, awaited: [Offer], now: Minute) -> List<Page> {
+pub fn Watch.pages_in_doubt(
+  edit self,
+  team: Team,
+  sender: RegionId,
+  awaited: [Offer],
+  now: Minute,
+) -> List<Page> {
   @raise(awaited.flat_map(offer => doubt_alarms(team, offer, now)))
+    .map(concern => concern.page_from(sender))
 }
 
 fn Watch.has_raised(self, alarm: Alarm) -> Bool {
-  @raised.get(alarm.page) is some(about) and about >= alarm.about
+  @raised.get(alarm.concern) is some(about) and about >= alarm.about
 }
 
-// Returns the pages of those that hadn't been raised before.
-fn Watch.raise(edit self, alarms: [Alarm]) -> List<Page> {
-  claim every alarm in alarms { (old self).has_raised(alarm) or result.has(alarm.page) }
+// Returns the concerns of those that hadn't been raised before.
+fn Watch.raise(edit self, alarms: [Alarm]) -> List<Concern> {
+  claim every alarm in alarms { (old self).has_raised(alarm) or result.has(alarm.concern) }
 
-  var pages = List<Page>()
+  var concerns = List<Concern>()
   for alarm in alarms {
-    invariant every page, about in @raised { (old @raised).get(page) == about or pages.has(page) }
+    invariant every concern, about in @raised {
+      (old @raised).get(concern) == about or concerns.has(concern)
+    }
 
     if @has_raised(alarm) { continue }
-    @raised[alarm.page] = alarm.about
-    pages.push(alarm.page)
+    @raised[alarm.concern] = alarm.about
+    concerns.push(alarm.concern)
   }
 
-  pages
+  concerns
 }
 
 // A node that's down can't escalate, so the others watch over its incidents. The alarm is about the
@@ -129,7 +153,7 @@ fn Watch.silence_alarm(self, team: Team, watcher: RegionId, record: Record, now:
   }
 
   if seen_to.act is :updated(:escalated) and seen_to.at >= counts_from(team, stint) { return none }
-  alarm_for(record, :keeper_silent, stint.end)
+  alarm_for(record, :unescalated, stint.end)
 }
 
 // The watchers take turns, in the order of the team's list, which gives each the time to hear that
@@ -139,21 +163,21 @@ fn Watch.has_turn(
   team: Team,
   watcher: RegionId,
   record: Record,
-  shift_end: Minute,
+  stint_end: Minute,
   now: Minute,
 ) -> Bool {
   patience = team.policy.reply_timeout
   earlier_watchers = (watcher - record.keeper() - 1).floor_mod(team.regions.size)
-  turn = max(shift_end, record.incident.opened + patience) + earlier_watchers * patience
+  turn = max(stint_end, record.incident.opened + patience) + earlier_watchers * patience
   now >= turn
-    and (now >= turn + patience or not @deferred.has(alarm_for(record, :keeper_silent, shift_end)))
+    and (now >= turn + patience or not @deferred.has(alarm_for(record, :unescalated, stint_end)))
 }
 
-// A standing yes may be acted on in the very minute that the holder's shift ends, and no watcher
-// can have heard of that yet. These are the alarms that have to wait.
+// A standing yes may be acted on in the very minute that the holder's shift or spell ends, and no
+// watcher can have heard of that yet. These are the alarms that have to wait.
 pub fn alarms_to_defer(team: Team, standing: Offer, now: Minute) -> List<Alarm> {
-  shift_end = now + team.minutes_left(standing.from, now)
-  standing.records.map(record => alarm_for(record, :keeper_silent, shift_end))
+  stint_end = now + team.minutes_left(standing.from, now)
+  standing.records.map(record => alarm_for(record, :unescalated, stint_end))
 }
 
 fn handover_alarm(team: Team, ledger: Ledger, unconfirmed: Record, now: Minute) -> Alarm? {
@@ -170,7 +194,7 @@ fn doubt_alarms(team: Team, awaited: Offer, now: Minute) -> List<Alarm> {
   stint =
     ending(team.person(awaited.to), awaited.starts, team.policy.escalation_lead, now) else return []
   awaited.records.map(record => Alarm {
-    page: Page { incident: record.id(), holder: awaited.to, cause: :outcome_unknown },
+    concern: Concern { incident: record.id(), holder: awaited.to, trouble: :outcome_unknown },
     about: stint.end,
   })
 }
@@ -185,13 +209,17 @@ pub spec fn Watch.must_page_for(
 ) -> Bool {
   @is_abandoned(team, record, stint, now)
     and not (@waited is some(waited) and waited < team.policy.reply_timeout)
-    and not @has_raised(alarm_for(record, :keeper_silent, stint.end))
+    and not @has_raised(alarm_for(record, :unescalated, stint.end))
+}
+
+pub spec fn page_for_break(record: Record, sender: RegionId) -> Page {
+  page_for(record, if sender == record.keeper() { :keeper_late } else { :keeper_silent })
 }
 
 // It was left at the end of this stint, and every node has had a turn since.
 spec fn Watch.is_abandoned(self, team: Team, record: Record, stint: Stint, now: Minute) -> Bool {
   patience = team.policy.reply_timeout
-  delay = if @deferred.has(alarm_for(record, :keeper_silent, stint.end)) { patience } else { 0 }
+  delay = if @deferred.has(alarm_for(record, :unescalated, stint.end)) { patience } else { 0 }
   was_left(team, record, stint)
     and now >= max(stint.end, record.incident.opened) + team.regions.size * patience + delay
 }
@@ -211,7 +239,7 @@ spec fn was_left(team: Team, record: Record, stint: Stint) -> Bool {
 }
 
 spec fn covers(alarm: Alarm, record: Record, stint: Stint) -> Bool {
-  alarm.page == page_for(record, :keeper_silent) and alarm.about >= stint.end
+  alarm == alarm_for(record, :unescalated, alarm.about) and alarm.about >= stint.end
 }
 
 // A node is proved to send the pages that these call for, so a mark can't stop or delay one.

@@ -68,7 +68,7 @@ test "a watcher pages once for the breaks that it finds, unless its copy shows t
 test "another's page does for the breaks before it, but not for those after" {
   (about, paged): (Minute, List<Minute>) = each((240, [400, 495]), (360, [495]), (480, []))
   var watcher = Watch()
-  watcher.hear_of([alarm_for(Record(incident(0)), :keeper_silent, about)])
+  watcher.hear_of([alarm_for(Record(incident(0)), :unescalated, about)])
   expect watcher.late_pages(Record(incident(0)), 400) == paged
 }
 
