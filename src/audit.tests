@@ -422,9 +422,9 @@ fn check_breaks(run: Simulation, calendars: Calendars, record: Record, now: Minu
 
   expect is_paged or not regions.any(region => {
     was_down = List.filled_by(patience + 1, ago => run.scenario.is_down(region, now - ago))
-    is_promised = region == record.keeper() and early_yes(run, record.id(), now) is not none
+    has_standing_yes = region == record.keeper() and early_yes(run, record.id(), now) is not none
     not was_down.has(true)
-      and not is_promised
+      and not has_standing_yes
       and run.node(region).ledger.records.get(record.id()) == record
   })
 }

@@ -5,10 +5,10 @@ import ./minutes { Minute }
 import ./record { Entry, IncidentId, Record }
 import ./team { Person, PersonId, Stint, Team }
 
-// An incident is escalated once for each shift or spell that ends with it still in hand. One that's
-// promised has a standing yes, which will have been acted on by then.
-fn is_due(team: Team, record: Record, is_promised: Bool, now: Minute) -> Bool {
-  lead = if is_promised { 0 } else { team.policy.escalation_lead }
+// An incident is escalated once for each shift or spell that ends with it still in hand. A standing
+// yes puts that off until the end itself, by when it will have been acted on.
+fn is_due(team: Team, record: Record, has_standing_yes: Bool, now: Minute) -> Bool {
+  lead = if has_standing_yes { 0 } else { team.policy.escalation_lead }
   ending(team.person(record.holder()), record.last_seen_to().at, lead, now) is some(stint)
     and not is_escalated_for(team, record, stint)
 }
@@ -55,12 +55,12 @@ pub spec fn shows_escalation(team: Team, record: Record, stint: Stint) -> Bool {
 
 // The holder isn't about to go home, or gone, with an incident that wasn't escalated. Nor have they
 // carried one from their shift straight into a spell.
-pub spec fn is_covered(team: Team, record: Record, is_promised: Bool, now: Minute) -> Bool {
+pub spec fn is_covered(team: Team, record: Record, has_standing_yes: Bool, now: Minute) -> Bool {
   holder = team.person(record.holder())
   stint = holder.latest_stint(now)
   has_time = stint.runs_into_shift
     or now + team.policy.escalation_lead < stint.end
-    or (is_promised and now < stint.end)
+    or (has_standing_yes and now < stint.end)
   if not has_time { return shows_escalation(team, record, stint) }
 
   shift = holder.rota.latest_shift(now)
@@ -69,21 +69,21 @@ pub spec fn is_covered(team: Team, record: Record, is_promised: Bool, now: Minut
 }
 
 // Writes an escalation in each record that this node keeps and that's due one, and returns their
-// ids.
+// ids. `standing` are the incidents that have a standing yes.
 pub fn escalate_due(
   edit ledger: Ledger,
   team: Team,
-  promised: [IncidentId],
+  standing: [IncidentId],
   now: Minute,
 ) -> List<IncidentId> {
   claim every id, record in ledger.records {
-    if ledger.may_write(id, now) { is_covered(team, record, promised.has(id), now) }
+    if ledger.may_write(id, now) { is_covered(team, record, standing.has(id), now) }
   }
 
   claim ledger.has_same_holders(old ledger) and ledger.has_only_written(old ledger)
   claim every id, record in old ledger.records {
     result.has(id)
-      == ((old ledger).may_write(id, now) and not is_covered(team, record, promised.has(id), now))
+      == ((old ledger).may_write(id, now) and not is_covered(team, record, standing.has(id), now))
   }
 
   var escalated = List<IncidentId>()
@@ -92,20 +92,20 @@ pub fn escalate_due(
     invariant ledger.has_same_holders(old ledger) and ledger.has_only_written(old ledger)
     invariant every other, record in ledger.records {
       if ledger.may_write(other, now) {
-        kept[done..].has(other) or is_covered(team, record, promised.has(other), now)
+        kept[done..].has(other) or is_covered(team, record, standing.has(other), now)
       }
     }
 
     invariant every other, record in old ledger.records {
       if escalated.has(other) {
         (old ledger).may_write(other, now)
-          and not is_covered(team, record, promised.has(other), now)
+          and not is_covered(team, record, standing.has(other), now)
       } else {
         ledger.records.get(other) == record
       }
     }
 
-    if is_due(team, ledger.records[id], promised.has(id), now)
+    if is_due(team, ledger.records[id], standing.has(id), now)
         and ledger.update(id, now, :escalated) {
       escalated.push(id)
     }

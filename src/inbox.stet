@@ -32,7 +32,8 @@ pub spec fn Inbox.keeps_promises(self, earlier: Inbox, closed: OfferId?) -> Bool
 
 pub fn Inbox.new() -> Inbox { Inbox { requests: Map() } }
 
-// Returns the acceptances whose outcome this node hasn't heard yet.
+// A promise is a yes by one of this node's people. Returns those whose outcome this node hasn't
+// heard yet.
 pub fn Inbox.promises(self) -> List<Acceptance> {
   claim every _, request in @requests {
     if request.state is :accepted(acceptance) { result.has(acceptance) }

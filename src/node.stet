@@ -231,13 +231,14 @@ pub fn Node.tick(edit self, now: Minute) {
 
 spec fn Node.keeps_nothing_uncovered(self, now: Minute) -> Bool {
   every id, record in @ledger.records {
-    if @ledger.may_write(id, now) { is_covered(@team, record, @search.is_promised(id), now) }
+    if @ledger.may_write(id, now) { is_covered(@team, record, @search.has_standing_yes(id), now) }
   }
 }
 
 pub spec fn Node.has_paged_as_keeper(self, earlier: Ledger, now: Minute) -> Bool {
   every id, record in earlier.records {
-    if earlier.may_write(id, now) and not is_covered(@team, record, @search.is_promised(id), now) {
+    if earlier.may_write(id, now)
+        and not is_covered(@team, record, @search.has_standing_yes(id), now) {
       @has_paged(page_for(record, :no_successor)) or @ledger.has_moved_on(record)
     }
   }
@@ -247,7 +248,7 @@ pub spec fn Node.has_paged_as_watcher(self, earlier: Watch, now: Minute) -> Bool
   every id in @ledger.open {
     every left: Stint {
       if earlier.must_page_for(@team, @ledger.records[id], left, now)
-          and not @search.is_promised(id) {
+          and not @search.has_standing_yes(id) {
         @has_paged(page_for_break(@ledger.records[id], @ledger.region))
       }
     }
@@ -450,7 +451,7 @@ fn Node.escalate(edit self, now: Minute) {
   claim @ledger.has_same_holders(old @ledger)
   claim identical(@search, old @search) and identical(@watch, old @watch)
 
-  escalated = escalate_due(edit @ledger, @team, @search.promised(), now)
+  escalated = escalate_due(edit @ledger, @team, @search.standing_incidents(), now)
   for done, id in escalated {
     invariant every earlier in escalated[..done] {
       @ledger.records.get(earlier) is some(record) and @has_paged(page_for(record, :no_successor))
@@ -465,7 +466,7 @@ fn Node.keep_watch(edit self, now: Minute) {
   claim @has_paged_as_watcher(old @watch, now) and @keeps_ledger_and_events(old self)
 
   unconfirmed = @publisher.unconfirmed_handovers()
-  pages = @watch.pages_due(@team, @ledger, unconfirmed, now, @search.promised())
+  pages = @watch.pages_due(@team, @ledger, unconfirmed, now, @search.standing_incidents())
   for done, page in pages {
     invariant every earlier in pages[..done] { @output.events.has(:paged(earlier)) }
     invariant @keeps_ledger_and_events(old self)

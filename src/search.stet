@@ -419,15 +419,15 @@ pub spec fn Search.gives(self, record: Record, to: PersonId, now: Minute) -> Boo
   }
 }
 
-pub spec fn Search.is_promised(self, id: IncidentId) -> Bool {
+pub spec fn Search.has_standing_yes(self, id: IncidentId) -> Bool {
   any _, yes in @standing {
     any shown in yes.offer.records { shown.id() == id }
   }
 }
 
 // Returns the incidents that have a standing yes.
-pub fn Search.promised(self) -> List<IncidentId> {
-  claim every id: IncidentId { result.has(id) == @is_promised(id) }
+pub fn Search.standing_incidents(self) -> List<IncidentId> {
+  claim every id: IncidentId { result.has(id) == @has_standing_yes(id) }
 
   @standing.values().flat_map(yes => yes.offer.records.map(record => record.id()))
 }

@@ -51,18 +51,19 @@ pub fn Watch.hear_of(edit self, alarms: [Alarm]) { _ = @raise(alarms) }
 pub fn Watch.defer(edit self, alarms: [Alarm]) { @deferred.extend(alarms) }
 
 // Call this once in each minute that the node is up. `unconfirmed` are the records that it handed
-// to another, and has no receipt for. `promised` are those that it keeps with a standing yes.
+// to another, and has no receipt for. `standing` are the incidents that it keeps with a standing
+// yes.
 pub fn Watch.pages_due(
   edit self,
   team: Team,
   ledger: Ledger,
   unconfirmed: [Record],
   now: Minute,
-  promised: [IncidentId] = [],
+  standing: [IncidentId] = [],
 ) -> List<Page> {
   claim every id in ledger.open {
     every left: Stint {
-      if (old self).must_page_for(team, ledger.records[id], left, now) and not promised.has(id) {
+      if (old self).must_page_for(team, ledger.records[id], left, now) and not standing.has(id) {
         result.has(page_for_break(ledger.records[id], ledger.region))
       }
     }
@@ -77,12 +78,12 @@ pub fn Watch.pages_due(
   @waited = none
   @ongoing =
     ledger.open.filter_map(id => @silence_alarm(team, ledger.region, ledger.records[id], now))
-  @ongoing.retain(alarm => not promised.has(alarm.concern.incident))
+  @ongoing.retain(alarm => not standing.has(alarm.concern.incident))
 
   // The proof is slow to find without this.
   prove every id in ledger.open {
     every left: Stint {
-      if @is_abandoned(team, ledger.records[id], left, now) and not promised.has(id) {
+      if @is_abandoned(team, ledger.records[id], left, now) and not standing.has(id) {
         any alarm in @ongoing { covers(alarm, ledger.records[id], left) }
       }
     }
@@ -254,8 +255,9 @@ pub proof fn pages_ignore_the_mark(
   require marked.incident == Incident { ..record.incident, can_wait: true }
   require marked.entries == record.entries
 
-  claim every is_promised: Bool {
-    is_covered(team, marked, is_promised, now) == is_covered(team, record, is_promised, now)
+  claim every has_standing_yes: Bool {
+    is_covered(team, marked, has_standing_yes, now)
+      == is_covered(team, record, has_standing_yes, now)
   }
 
   claim watch.must_page_for(team, marked, left, now) == watch.must_page_for(team, record, left, now)
