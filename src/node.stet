@@ -226,7 +226,14 @@ pub fn Node.tick(edit self, now: Minute) {
 
   prove @ledger.has_only_written(old @ledger) and @has_paged_as_keeper(old @ledger, now)
   @keep_watch(now)
-  @follow_up(now)
+
+  @inbox.drop_expired(now)
+  awaited = @awaited()
+  @page_for_doubts(awaited, now)
+  @withdraw_lapsed(awaited, now)
+  @release_settled()
+  @send_what_is_owed(now)
+  @send_new_offers(awaited, now)
 }
 
 spec fn Node.keeps_nothing_uncovered(self, now: Minute) -> Bool {
@@ -267,35 +274,6 @@ spec fn Node.keeps_ledger_and_events(self, earlier: Node) -> Bool {
   identical(@ledger, earlier.ledger)
     and identical(@search.standing, earlier.search.standing)
     and every event in earlier.output.events { @output.events.has(event) }
-}
-
-fn Node.follow_up(edit self, now: Minute) {
-  claim @keeps_ledger_and_events(old self) and @has_only_doubtful_promises()
-
-  @inbox.drop_expired(now)
-  awaited = @awaited()
-  for page in @watch.pages_in_doubt(@team, @ledger.region, awaited, now) { @report(:paged(page)) }
-  for (offer, lapse) in @search.withdraw_lapsed(@team, @ledger, awaited, now) {
-    @announce_withdrawal(offer, lapse)
-  }
-
-  @release_settled()
-
-  is_resend_due = now.floor_mod(@team.policy.resend_every) == 0
-  if is_resend_due {
-    @resend_unanswered()
-    @send_alarms()
-    for yes in @search.standing.values() { @announce_standing(yes.offer, now) }
-  }
-
-  if is_resend_due or @has_news { @send_records() }
-
-  // The proof is slow to find without this.
-  prove @has_no_new_acceptance(old self)
-  for offer in @search.make_offers(@team, @ledger, awaited, now) {
-    @report(:offered(offer.summary()))
-    @send(offer.to.region, :offer(offer))
-  }
 }
 
 fn Node.consider(edit self, offer: Offer, now: Minute) {
@@ -397,9 +375,7 @@ fn Node.hand_over(edit self, yes: Acceptance, now: Minute, is_standing: Bool) {
 fn Node.announce_standing(edit self, offer: Offer, now: Minute) {
   alarms = alarms_to_defer(@team, offer, now)
   @watch.defer(alarms)
-  for peer in 0..@team.regions.size {
-    if peer != @ledger.region { @send(peer, :deferred(alarms)) }
-  }
+  @tell_peers(:deferred(alarms))
 }
 
 fn Node.announce_withdrawal(edit self, offer: Offer, lapse: Lapse) {
@@ -475,21 +451,48 @@ fn Node.keep_watch(edit self, now: Minute) {
   }
 }
 
+fn Node.page_for_doubts(edit self, awaited: [Offer], now: Minute) {
+  claim @keeps_ledger_and_events(old self)
+
+  for page in @watch.pages_in_doubt(@team, @ledger.region, awaited, now) { @report(:paged(page)) }
+}
+
+fn Node.withdraw_lapsed(edit self, awaited: [Offer], now: Minute) {
+  claim @keeps_ledger_and_events(old self)
+
+  for (offer, lapse) in @search.withdraw_lapsed(@team, @ledger, awaited, now) {
+    @announce_withdrawal(offer, lapse)
+  }
+}
+
+fn Node.send_new_offers(edit self, awaited: [Offer], now: Minute) {
+  claim @keeps_ledger_and_events(old self)
+
+  for offer in @search.make_offers(@team, @ledger, awaited, now) {
+    @report(:offered(offer.summary()))
+    @send(offer.to.region, :offer(offer))
+  }
+}
+
 // Returns the offers whose incidents may be with this node's people, though it hasn't been told.
 fn Node.awaited(self) -> List<Offer> {
   @inbox.promises().filter(yes => @ledger.is_in_doubt(yes)).map(yes => yes.offer)
 }
 
-fn Node.resend_unanswered(edit self) {
-  for offer in @search.pending.values() { @send(offer.to.region, :offer(offer)) }
-  for yes in @inbox.promises() { @send(yes.offer.id.region, :accepted(yes)) }
+// New records go out at once. All that may have been lost goes out again every `resend_every`.
+fn Node.send_what_is_owed(edit self, now: Minute) {
+  claim @keeps_ledger_and_events(old self)
+
+  is_resend_due = now.floor_mod(@team.policy.resend_every) == 0
+  if is_resend_due { @resend(now) }
+  if is_resend_due or @has_news { @send_records() }
 }
 
-fn Node.send_alarms(edit self) {
-  if @watch.ongoing.is_empty() { return }
-  for peer in 0..@team.regions.size {
-    if peer != @ledger.region { @send(peer, :paged(@watch.ongoing)) }
-  }
+fn Node.resend(edit self, now: Minute) {
+  for offer in @search.pending.values() { @send(offer.to.region, :offer(offer)) }
+  for yes in @inbox.promises() { @send(yes.offer.id.region, :accepted(yes)) }
+  if not @watch.ongoing.is_empty() { @tell_peers(:paged(@watch.ongoing)) }
+  for yes in @search.standing.values() { @announce_standing(yes.offer, now) }
 }
 
 fn Node.send_records(edit self) {
@@ -507,6 +510,14 @@ fn Node.send_closed(edit self, offer: Offer) {
 fn Node.publish(edit self, id: IncidentId) {
   @publisher.publish(@ledger.records[id])
   @has_news = true
+}
+
+fn Node.tell_peers(edit self, take message: Message) {
+  proved require message is :paged(_) | :deferred(_)
+
+  for peer in 0..@team.regions.size {
+    if peer != @ledger.region { @send(peer, message) }
+  }
 }
 
 fn Node.send(edit self, to: RegionId, take message: Message) {
