@@ -37,7 +37,9 @@ pub fn History.note_offer(edit self, offer: Offer, now: Minute) {
   }
 }
 
-pub fn History.note_lapse(edit self, offer: Offer, patience: Int, now: Minute) {
+pub fn History.note_lapse(edit self, offer: Offer, was_standing: Bool, patience: Int, now: Minute) {
+  // Their yes counted, so the time for which it stood wasn't silence.
+  if was_standing { return @note(offer, :asked(now)) }
   for record in offer.records {
     edit contacts = @about(record)
     if contacts.get(offer.to) is some(:asked(since)) and now >= since + patience {

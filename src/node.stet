@@ -230,7 +230,7 @@ pub fn Node.tick(edit self, now: Minute) {
   @inbox.drop_expired(now)
   awaited = @awaited()
   @page_for_doubts(awaited, now)
-  @withdraw_lapsed(awaited, now)
+  @withdraw_lapsed(awaited, now, is_standing: false)
   @release_settled()
   @send_what_is_owed(now)
   @send_new_offers(awaited, now)
@@ -321,9 +321,7 @@ fn Node.act_on_standing(edit self, now: Minute) {
   claim @has_only_handed_over(old self, now) and identical(@watch, old @watch)
 
   if @search.standing.is_empty() { return }
-  for (offer, lapse) in @search.withdraw_standing(@team, @ledger, @awaited(), now) {
-    @announce_withdrawal(offer, lapse)
-  }
+  @withdraw_lapsed(@awaited(), now, is_standing: true)
 
   standing = @search.standing.values()
   prove every yes in standing {
@@ -457,10 +455,10 @@ fn Node.page_for_doubts(edit self, awaited: [Offer], now: Minute) {
   for page in @watch.pages_in_doubt(@team, @ledger.region, awaited, now) { @report(:paged(page)) }
 }
 
-fn Node.withdraw_lapsed(edit self, awaited: [Offer], now: Minute) {
-  claim @keeps_ledger_and_events(old self)
+fn Node.withdraw_lapsed(edit self, awaited: [Offer], now: Minute, is_standing: Bool) {
+  claim is_standing or @keeps_ledger_and_events(old self)
 
-  for (offer, lapse) in @search.withdraw_lapsed(@team, @ledger, awaited, now) {
+  for (offer, lapse) in @search.withdraw_lapsed(@team, @ledger, awaited, now, is_standing) {
     @announce_withdrawal(offer, lapse)
   }
 }

@@ -304,59 +304,48 @@ fn rank(id: PersonId, candidate: Candidate, stay: Stay, topic: Topic, contacts: 
   }
 }
 
-// Ends the offers that no longer stand, and returns them with the reasons.
+// Ends the offers that have lapsed, among either the standing ones or the pending ones, and returns
+// them with the reasons.
 pub fn Search.withdraw_lapsed(
   edit self,
   team: Team,
   ledger: Ledger,
   awaited: [Offer],
   now: Minute,
-) -> List<(Offer, Lapse)> {
-  lapsed = @pending.filter_map(
-    (_, offer) => (offer, try lapse_of(offer, ledger, awaited, now, is_standing: false))
-  )
-  for (offer, _) in lapsed {
-    @pending.swap_remove(offer.id)
-    @history_of(offer).note_lapse(offer, team.policy.reply_timeout, now)
-    @note_if_undone(team, offer, awaited, now, was_accepted: false)
-  }
-
-  lapsed
-}
-
-// Does the same for the offers that have a standing yes.
-pub fn Search.withdraw_standing(
-  edit self,
-  team: Team,
-  ledger: Ledger,
-  awaited: [Offer],
-  now: Minute,
+  is_standing: Bool,
 ) -> List<(Offer, Lapse)> {
   claim every id, yes in @standing { (old @standing).get(id) == yes }
+  claim is_standing or identical(@standing, old @standing)
 
-  lapsed = @standing.filter_map(
-    (_, yes) => (yes.offer, try lapse_of(yes.offer, ledger, awaited, now, is_standing: true))
-  )
+  lapsed = if is_standing {
+    @standing.filter_map((_, yes) => with_lapse(yes.offer, ledger, awaited, now, is_standing))
+  } else {
+    @pending.filter_map((_, offer) => with_lapse(offer, ledger, awaited, now, is_standing))
+  }
+
   for (offer, _) in lapsed {
-    @standing.swap_remove(offer.id)
-
-    // Their yes counted, so the time for which it stood wasn't silence.
-    @history_of(offer).note(offer, :asked(now))
-    @note_if_undone(team, offer, awaited, now, was_accepted: true)
+    if is_standing { @standing.swap_remove(offer.id) } else { @pending.swap_remove(offer.id) }
+    @history_of(offer).note_lapse(offer, is_standing, team.policy.reply_timeout, now)
+    @note_if_undone(team, offer, awaited, now, was_accepted: is_standing)
   }
 
   lapsed
 }
 
-fn lapse_of(
+fn with_lapse(
   offer: Offer,
   ledger: Ledger,
   awaited: [Offer],
   now: Minute,
   is_standing: Bool,
-) -> Lapse? {
-  if may_be_incomplete(offer.records, offer.from, awaited) { return :incidents_changed }
-  ledger.lapse(offer, now, is_standing)
+) -> (Offer, Lapse)? {
+  lapse = if may_be_incomplete(offer.records, offer.from, awaited) {
+    Lapse.incidents_changed
+  } else {
+    try ledger.lapse(offer, now, is_standing)
+  }
+
+  (offer, lapse)
 }
 
 fn Search.note_if_undone(

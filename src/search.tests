@@ -13,7 +13,7 @@ fn Search.step(
   awaited: [Offer] = [],
   team: Team = small_team(),
 ) -> List<(PersonId, List<IncidentId>)> {
-  _ = @withdraw_lapsed(team, ledger, awaited, now)
+  _ = @withdraw_lapsed(team, ledger, awaited, now, is_standing: false)
   @make_offers(team, ledger, awaited, now)
     .map(offer => (offer.to, offer.records.map(record => record.id())))
 }
@@ -142,7 +142,8 @@ test "a standing yes keeps its room, and its giver is the first to see fresh not
   expect search.step(ledger, 440, team: team).is_empty()
 
   expect ledger.update(0, 470, :noted("more"))
-  expect search.withdraw_standing(team, ledger, [], 470).map(lapsed => lapsed.1) == [:notes_changed]
+  lapsed = search.withdraw_lapsed(team, ledger, [], 470, is_standing: true)
+  expect lapsed.map(((_, lapse)) => lapse) == [:notes_changed]
 
   // He's still first once Cleo and Dev, who are on shift, could take it.
   team = small_team()
