@@ -4,6 +4,7 @@
 // away. No node sees the whole ring, and part of a long chain looks just like one. So each offer
 // names the holders who undid the last, and those who had undone theirs, until the names come
 // round. Nothing changes before then, and no extra message is sent.
+import ./ledger { Ledger }
 import ./minutes { Minute }
 import ./offer { Offer, OfferId }
 import ./team { PersonId }
@@ -31,6 +32,10 @@ pub fn Clash.note_offer(edit self, offer: Offer) {
   if @again is not none { return }
   @again = offer.id
   @until = offer.expires
+}
+
+pub fn Clash.is_stale(self, is_searching: Bool, ledger: Ledger, now: Minute) -> Bool {
+  (now >= @until and not is_searching) or ledger.change_since(@undone, now) is not none
 }
 
 pub fn Clash.is_due_again(self, now: Minute) -> Bool { @again is none and now < @until }

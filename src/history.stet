@@ -14,6 +14,8 @@ pub type History { by_incident: Map<IncidentId, Contacts> = Map() }
 
 pub fn History.new() -> History { History {} }
 
+pub fn History.is_empty(self) -> Bool { @by_incident.is_empty() }
+
 // Forgets the incidents that have left the bundle, which now has these records.
 pub fn History.catch_up(edit self, records: [Record]) {
   current = Set.of(records.map(record => record.id()))

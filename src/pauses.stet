@@ -21,19 +21,20 @@ pub fn Pauses.note_no(edit self, team: Team, call_out: Offer, now: Minute) {
   }
 }
 
-// The bundle now has these records. The count begins again with a new spell, or an incident that
-// can't wait and that the person hasn't said no to.
-pub fn Pauses.catch_up(edit self, records: [Record], now: Minute) {
+// The bundle now has these records. The count begins again with an incident that can't wait, and
+// that the person hasn't said no to.
+pub fn Pauses.catch_up(edit self, records: [Record]) {
   @by_person.retain((_, pause) => {
-    now < pause.spell_end
-      and records.all(record => record.incident.can_wait or pause.declined.has(record.id()))
+    records.all(record => record.incident.can_wait or pause.declined.has(record.id()))
   })
+}
+
+pub fn Pauses.forget_past_spells(edit self, now: Minute) {
+  @by_person.retain((_, pause) => now < pause.spell_end)
 }
 
 pub fn Pauses.spares(self, id: PersonId, now: Minute) -> Bool {
   @by_person.get(id) is some(pause) and now < pause.start + pause.length
 }
 
-pub fn Pauses.are_over(self, now: Minute) -> Bool {
-  @by_person.all((_, pause) => now >= pause.spell_end)
-}
+pub fn Pauses.is_empty(self) -> Bool { @by_person.is_empty() }

@@ -2,38 +2,24 @@
 //
 // This module only proposes. The successor's inbox checks that they're fit, and the ledger checks
 // that their acceptance still stands.
+import ./bundle { Bundle, Topic, bundle_of, needs_successor, topic_of }
 import ./call_out { is_stranded, merits_call_out }
 import ./clash { Clash }
-import ./history { Contact, Contacts, History }
+import ./dossier { Dossier }
+import ./history { Contact, Contacts }
 import ./inbox { Acceptance }
 import ./ledger { Lapse, Ledger }
 import ./minutes { Minute, Span }
 import ./offer { Offer, OfferId, Refusal, Workload, add_to, may_be_incomplete, objection }
-import ./pauses { Pauses }
 import ./record { IncidentId, Record }
 import ./rota { Rota }
 import ./team { PersonId, Policy, Team }
-
-// Names the incidents that move together, which are all that one person holds of a group.
-data Bundle { holder: PersonId, topic: Topic }
-type Topic = group(Text) | lone(IncidentId)
-
-fn topic_of(record: Record) -> Topic {
-  if record.incident.group is some(name) { :group(name) } else { :lone(record.id()) }
-}
-
-fn bundle_of(record: Record) -> Bundle {
-  Bundle { holder: record.holder(), topic: topic_of(record) }
-}
 
 pub type Search {
   pub readonly pending: Map<OfferId, Offer> = Map(),
   // The offers that are no longer pending, as they have a yes that's waiting for a shift to start.
   pub readonly standing: Map<OfferId, Acceptance> = Map(),
-  histories: Map<Bundle, History> = Map(),
-  // These last for the other person's spell, even if the holder works a shift meanwhile.
-  pauses: Map<Bundle, Pauses> = Map(),
-  clashes: Map<Bundle, Clash> = Map(),
+  dossiers: Map<Bundle, Dossier> = Map(),
   offers_made: Int = 0,
 }
   claim every _, offer in @pending { offer.respects_marks() }
@@ -59,10 +45,12 @@ pub fn Search.make_offers(
   claim every offer in result { offer.is_call_out or starts_on_shift(team, offer) }
 
   @forget_stale(team, ledger, now)
+  owed = @dossiers.filter_map((bundle, dossier) => dossier.clash?.successor(now).map(_ => bundle))
   leaving = ledger.kept()
-    .filter(
-      id => needs_successor(team, ledger.records[id].holder(), now) or @is_owed_again(id, now)
-    )
+    .filter(id => {
+      record = ledger.records[id]
+      needs_successor(team, record.holder(), now) or owed.any(bundle => bundle == bundle_of(record))
+    })
     .sorted()
     .map(id => ledger.records[id])
 
@@ -77,10 +65,10 @@ pub fn Search.make_offers(
     invariant every made in offers { made.is_call_out or starts_on_shift(team, made) }
 
     bundle = bundle_of(records[0])
-    if edit @pauses.get(bundle) is some(pauses) { pauses.catch_up(records, now) }
+    edit dossier = @dossiers.get_or_insert(bundle, Dossier {})
+    dossier.catch_up(records)
     if may_be_incomplete(records, bundle.holder, awaited) { continue }
-    @histories.get_or_insert(bundle, History()).catch_up(records)
-    (to, stay) = @choose(team, candidates, bundle, records, now) else continue
+    (to, stay) = choose(team, candidates, bundle, dossier, records, now) else continue
     candidates[to].take_on(records)
     @offers_made += 1
     id = OfferId { region: ledger.region, number: @offers_made }
@@ -92,13 +80,12 @@ pub fn Search.make_offers(
       starts: stay.start,
       expires,
       is_call_out: stay.approach is :called_out,
-      undone_by: if @clashes.get(bundle) is some(clash) { clash.undone_by } else { [] },
+      undone_by: if dossier.clash is some(clash) { clash.undone_by } else { [] },
     }
 
     prove is_warranted(team, offer, now) and offer.respects_marks()
     prove offer.is_call_out or starts_on_shift(team, offer)
-    @histories[bundle].note_offer(offer, now)
-    if edit @clashes.get(bundle) is some(clash) { clash.note_offer(offer) }
+    dossier.note_offer(offer, now)
     @pending[id] = offer
     offers.push(offer)
   }
@@ -107,25 +94,19 @@ pub fn Search.make_offers(
 }
 
 fn Search.forget_stale(edit self, team: Team, ledger: Ledger, now: Minute) {
-  @histories.retain((bundle, _) => needs_successor(team, bundle.holder, now))
-  @pauses.retain((_, pauses) => not pauses.are_over(now))
-  @clashes.retain((bundle, clash) => {
-    (now < clash.until or needs_successor(team, bundle.holder, now))
-      and ledger.change_since(clash.undone, now) is none
-  })
-}
+  for bundle, edit dossier in @dossiers {
+    dossier.forget_stale(needs_successor(team, bundle.holder, now), ledger, now)
+  }
 
-// The first offer of a ring is made again, even if its holder's shift has started meanwhile.
-fn Search.is_owed_again(self, id: IncidentId, now: Minute) -> Bool {
-  @clashes.any((_, clash) => clash.successor(now) is not none and clash.undone.has(id))
+  @dossiers.retain((_, dossier) => not dossier.is_empty())
 }
 
 // Returns who's to be offered the bundle, if anyone is fit.
-fn Search.choose(
-  self,
+fn choose(
   team: Team,
   candidates: Map<PersonId, Candidate>,
   bundle: Bundle,
+  dossier: Dossier,
   records: [Record],
   now: Minute,
 ) -> (PersonId, Stay)? {
@@ -140,8 +121,7 @@ fn Search.choose(
   // Unless they're called out, a successor's shift has started by this minute.
   horizon = now + team.minutes_left(bundle.holder, now).clamp(0, team.policy.ask_ahead)
   is_urgent = merits_call_out(team, records, now)
-  contacts = @histories[bundle].contacts()
-  pauses: read Pauses? = @pauses.get(bundle)
+  contacts = dossier.history.contacts()
   fit = candidates.filter_map((id, candidate) => {
     // A holder's own shift may follow their spell, and they mustn't be asked ahead for that.
     if id == bundle.holder { return none }
@@ -150,11 +130,11 @@ fn Search.choose(
       return none
     }
 
-    may_call = is_urgent and not (pauses is some(known) and known.spares(id, now))
+    may_call = is_urgent and not dossier.pauses.spares(id, now)
     (id, try stay_of(team, id, candidate.workload, records, now, horizon, may_call))
   })
 
-  if @clashes.get(bundle) is some(clash) and clash.successor(now) is some(owed) {
+  if dossier.clash is some(clash) and clash.successor(now) is some(owed) {
     if fit.find_where(((id, _)) => id == owed) is some(at) { return fit[at] }
     if not needs_successor(team, bundle.holder, now) { return none }
   }
@@ -168,12 +148,6 @@ spec fn is_warranted(team: Team, offer: Offer, now: Minute) -> Bool {
 
 spec fn starts_on_shift(team: Team, offer: Offer) -> Bool {
   team.person(offer.to).rota.works_at(offer.starts)
-}
-
-// Someone who's on call holds an incident only until a colleague on shift can take it.
-fn needs_successor(team: Team, holder: PersonId, now: Minute) -> Bool {
-  stint = team.person(holder).latest_stint(now)
-  stint.is_spell or stint.end - now <= team.policy.handover_lead
 }
 
 // Clocks that are still running come first, and then the one that's due soonest.
@@ -325,7 +299,7 @@ pub fn Search.withdraw_lapsed(
 
   for (offer, _) in lapsed {
     if is_standing { @standing.swap_remove(offer.id) } else { @pending.swap_remove(offer.id) }
-    @history_of(offer).note_lapse(offer, is_standing, team.policy.reply_timeout, now)
+    @dossier_of(offer).history.note_lapse(offer, is_standing, team.policy.reply_timeout, now)
     @note_if_undone(team, offer, awaited, now, was_accepted: is_standing)
   }
 
@@ -358,12 +332,11 @@ fn Search.note_if_undone(
 ) {
   causes = awaited.filter(other => other.adds_to(offer.records, offer.from))
   if causes.is_empty() { return }
-  @clashes[bundle_of(offer.records[0])] =
-    Clash(offer, was_accepted, causes, now + team.policy.reply_timeout)
+  @dossier_of(offer).clash = Clash(offer, was_accepted, causes, now + team.policy.reply_timeout)
 }
 
 pub fn Search.note_late_yes(edit self, offer: Offer) {
-  edit clash = @clashes.get(bundle_of(offer.records[0])) else return
+  edit clash = @dossier_of(offer).clash else return
   if clash.undone.id == offer.id { clash.was_accepted = true }
 }
 
@@ -373,7 +346,8 @@ pub type Precedence = ask | hold | put_off(until: Minute)
 // A holder who goes first in a ring isn't asked for a yes that would undo their own offer again.
 pub fn Search.precedence(self, incoming: Offer, awaited: [Offer], now: Minute) -> Precedence {
   own = Bundle { holder: incoming.to, topic: topic_of(incoming.records[0]) }
-  clash = @clashes.get(own) else return :ask
+  dossier = @dossiers.get(own) else return :ask
+  clash = dossier.clash else return :ask
   if not clash.goes_before(incoming) { return :ask }
   if clash.again is some(id) {
     if @standing.get(id) is some(yes) { return :put_off(yes.offer.starts) }
@@ -390,7 +364,7 @@ pub fn Search.precedence(self, incoming: Offer, awaited: [Offer], now: Minute) -
 // Ends an offer that its successor's node has put off, and returns it.
 pub fn Search.give_way(edit self, id: OfferId, until: Minute) -> Offer? {
   offer = try @pending.swap_remove(id)
-  @history_of(offer).note(offer, :put_off(until))
+  @dossier_of(offer).history.note(offer, :put_off(until))
   offer
 }
 
@@ -423,18 +397,18 @@ pub fn Search.standing_incidents(self) -> List<IncidentId> {
 
 pub fn Search.note_refusal(edit self, team: Team, id: OfferId, refusal: Refusal, now: Minute) {
   offer = @pending.swap_remove(id) else return
-  @history_of(offer).note(offer, :refused(now))
+  @dossier_of(offer).history.note(offer, :refused(now))
   if offer.is_call_out and refusal is :said_no {
-    @pauses.get_or_insert(bundle_of(offer.records[0]), Pauses()).note_no(team, offer, now)
+    @dossier_of(offer).pauses.note_no(team, offer, now)
   }
 }
 
 pub fn Search.note_handover(edit self, offer: Offer) {
   @pending.swap_remove(offer.id)
   @standing.swap_remove(offer.id)
-  @histories.swap_remove(bundle_of(offer.records[0]))
+  @dossier_of(offer).end_search()
 }
 
-fn Search.history_of(edit self, offer: Offer) -> edit History {
-  @histories.get_or_insert(bundle_of(offer.records[0]), History())
+fn Search.dossier_of(edit self, offer: Offer) -> edit Dossier {
+  @dossiers.get_or_insert(bundle_of(offer.records[0]), Dossier {})
 }
