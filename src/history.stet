@@ -1,5 +1,5 @@
-// Who has been offered a bundle, and what came of it. It's kept for each incident, so that it ends
-// with that incident, though the bundle goes on.
+// Who has been offered a bundle, and what came of it, which decides whose turn is next. It's kept
+// for each incident, so that it ends with that incident, though the bundle goes on.
 import ./minutes { Minute }
 import ./offer { Offer }
 import ./record { IncidentId, Record }

@@ -6,7 +6,7 @@ import ./bundle { Bundle, Topic, bundle_of, needs_successor, topic_of }
 import ./call_out { is_stranded, merits_call_out }
 import ./clash { Clash }
 import ./dossier { Dossier }
-import ./history { Contact, Contacts }
+import ./history { Contacts }
 import ./inbox { Acceptance }
 import ./ledger { Lapse, Ledger }
 import ./minutes { Minute, Span }
@@ -125,12 +125,14 @@ fn choose(
   fit = candidates.filter_map((id, candidate) => {
     // A holder's own shift may follow their spell, and they mustn't be asked ahead for that.
     if id == bundle.holder { return none }
-    if contacts.get(id) is some(contact)
-        and is_left_alone(team, contact, candidate, bundle.topic, now) {
+    if not dossier.pauses.allow_offer(id, records, now) { return none }
+    if contacts.get(id) is some(:put_off(until))
+        and now < until
+        and candidate.topics.has(bundle.topic) {
       return none
     }
 
-    may_call = is_urgent and not dossier.pauses.spares(id, now)
+    may_call = is_urgent and dossier.pauses.allow_call_out(id, records, now)
     (id, try stay_of(team, id, candidate.workload, records, now, horizon, may_call))
   })
 
@@ -154,20 +156,6 @@ spec fn starts_on_shift(team: Team, offer: Offer) -> Bool {
 fn urgency(records: [Record]) -> (Bool, Minute) {
   records.map(record => (record.responded() is not none, record.incident.due)).min()
     else panic("a bundle has an incident")
-}
-
-fn is_left_alone(
-  team: Team,
-  contact: Contact,
-  candidate: Candidate,
-  topic: Topic,
-  now: Minute,
-) -> Bool {
-  match contact {
-    :refused(at) => now < at + team.policy.reply_timeout
-    :put_off(until) => now < until and candidate.topics.has(topic)
-    :asked(_) | :silent(_) => false
-  }
 }
 
 // How someone may be asked, in order of preference, and when they'd be there.
@@ -397,10 +385,7 @@ pub fn Search.standing_incidents(self) -> List<IncidentId> {
 
 pub fn Search.note_refusal(edit self, team: Team, id: OfferId, refusal: Refusal, now: Minute) {
   offer = @pending.swap_remove(id) else return
-  @dossier_of(offer).history.note(offer, :refused(now))
-  if offer.is_call_out and refusal is :said_no {
-    @dossier_of(offer).pauses.note_no(team, offer, now)
-  }
+  @dossier_of(offer).note_refusal(team, offer, refusal, now)
 }
 
 pub fn Search.note_handover(edit self, offer: Offer) {
