@@ -49,7 +49,7 @@ Every node has a copy of each incident's record, but only the holder's node, its
    further no in that spell. A related incident that can't wait ends that.
 8. A holder's yes to a related incident withdraws their own offer, so that the group stays together. If
    holders undo each other's offers that way, the offer of the one who's listed first is made again, and
-   goes ahead (src/clash.stet).
+   goes ahead (src/ring.stet).
 
 src/node.stet has a node's rules, and src/simulation.stet plays the people and the network.
 

@@ -604,7 +604,9 @@ fn early_yes(run: Simulation, id: IncidentId, now: Minute) -> Summary? {
 }
 
 fn was_withdrawn(run: Simulation, offer: Summary) -> Bool {
-  run.log.any(logged => logged.event is :withdrawn(other, _) and other.id == offer.id)
+  run.log.any(
+    logged => logged.event is :withdrawn(other, _) | :gave_way(other) and other.id == offer.id
+  )
 }
 
 // Returns the first minute from which someone could take over on shift, if they may be asked now.

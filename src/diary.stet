@@ -72,6 +72,7 @@ fn describe(given: Scenario, region: RegionId, event: Event) -> Text {
     :accepted(offer) => about_successor(given, offer, "accepts")
     :refused(offer, refusal) => about_successor(given, offer, refusal.reason)
     :withdrawn(offer, lapse) => "{label(given, offer)}: withdrawn, as {lapse.reason}"
+    :gave_way(offer) => "{label(given, offer)}: withdrawn, as another holder's offer goes first"
     :handed_over(offer) =>
       about_successor(given, offer, "is now responsible for {titles(given, offer)}")
     :released(offer) => about_successor(given, offer, "is told that the acceptance didn't count")

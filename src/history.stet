@@ -6,7 +6,7 @@ import ./record { IncidentId, Record }
 import ./team { PersonId }
 
 // How things stand with someone who was offered an incident, and since when.
-pub type Contact = asked(Minute) | silent(Minute) | refused(Minute) | put_off(until: Minute)
+pub type Contact = asked(Minute) | silent(Minute) | refused(Minute)
 pub type Contacts = Map<PersonId, Contact>
 
 // The incidents are in the order in which they joined the bundle.
@@ -28,6 +28,10 @@ pub fn History.contacts(self) -> read Contacts { @by_incident.value_at(0) }
 
 pub fn History.note(edit self, offer: Offer, contact: Contact) {
   for record in offer.records { @about(record)[offer.to] = contact }
+}
+
+pub fn History.forget_successor(edit self, offer: Offer) {
+  for record in offer.records { @about(record).swap_remove(offer.to) }
 }
 
 // Silence is timed from the first of a run of offers. Otherwise a stream of new notes would keep

@@ -121,7 +121,6 @@ pub table Lapse     | reason: Str {
   expired           | "no answer came in time"
   incidents_changed | "the set of incidents changed"
   notes_changed     | "the notes changed"
-  gave_way          | "another holder's offer goes first"
 }
 
 pub fn Ledger.lapse(self, offer: Offer, now: Minute, is_standing: Bool = false) -> Lapse? {

@@ -15,7 +15,7 @@ pub type Message =
   | accepted(Acceptance)
   | refused(OfferId, Refusal)
   // The successor's own offer goes first, and a yes stands for that until this minute.
-  | put_off(OfferId, Minute)
+  | give_way(OfferId, Minute)
   // The offer is over. The records that are owed come along, so that room which was reserved is
   // never released before the incidents that fill it have arrived.
   | closed(OfferId, Batch)
@@ -43,6 +43,7 @@ pub type Event =
   | accepted(Summary)
   | refused(Summary, Refusal)
   | withdrawn(Summary, Lapse)
+  | gave_way(Summary)  // It's withdrawn for an offer that goes first in a ring.
   | handed_over(Summary)
   // A successor learns from another node that the incident is theirs.
   | informed(IncidentId, PersonId)

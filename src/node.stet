@@ -10,7 +10,7 @@
 // Each side repeats its last message until it hears the next.
 import ./escalation { escalate_due, is_covered }
 import ./inbox { Acceptance, Inbox }
-import ./ledger { Lapse, Ledger }
+import ./ledger { Ledger }
 import ./message { Envelope, Event, Message, Output }
 import ./minutes { Minute }
 import ./offer { Offer, OfferId, Refusal }
@@ -187,8 +187,9 @@ pub fn Node.receive(edit self, envelope: Envelope, now: Minute) {
     :offer(offer) => @consider(offer, now)
     :accepted(yes) => @act_on(yes, now)
     :refused(id, refusal) => @search.note_refusal(@team, id, refusal, now)
-    :put_off(id, until) => if @search.give_way(id, until) is some(offer) {
-      @announce_withdrawal(offer, :gave_way)
+    :give_way(id, until) => if @search.give_way(id, until) is some(offer) {
+      @report(:gave_way(offer.summary()))
+      @send_closed(offer)
     }
     :closed(id, records) => {
       @learn(envelope.from, records)
@@ -280,7 +281,7 @@ fn Node.consider(edit self, offer: Offer, now: Minute) {
   match @search.precedence(offer, @awaited(), now) {
     :ask => {}
     :hold => return
-    :put_off(until) => return @send(offer.id.region, :put_off(offer.id, until))
+    :give_way(until) => return @send(offer.id.region, :give_way(offer.id, until))
   }
 
   match @inbox.receive(@team, offer, @ledger.workload(offer.to), now) {
@@ -376,11 +377,6 @@ fn Node.announce_standing(edit self, offer: Offer, now: Minute) {
   @tell_peers(:deferred(alarms))
 }
 
-fn Node.announce_withdrawal(edit self, offer: Offer, lapse: Lapse) {
-  @report(:withdrawn(offer.summary(), lapse))
-  @send_closed(offer)
-}
-
 fn Node.learn(edit self, from: RegionId, records: Batch) {
   claim @ledger.has_learned(old @ledger, records)
 
@@ -459,7 +455,8 @@ fn Node.withdraw_lapsed(edit self, awaited: [Offer], now: Minute, is_standing: B
   claim is_standing or @keeps_ledger_and_events(old self)
 
   for (offer, lapse) in @search.withdraw_lapsed(@team, @ledger, awaited, now, is_standing) {
-    @announce_withdrawal(offer, lapse)
+    @report(:withdrawn(offer.summary(), lapse))
+    @send_closed(offer)
   }
 }
 

@@ -14,7 +14,7 @@ pub data Offer {
   starts: Minute,  // When it's made, or when the successor's shift starts if they're asked ahead.
   expires: Minute,  // A yes has to reach the keeper before this.
   is_call_out: Bool = false,  // The successor is asked as someone who's on call.
-  undone_by: List<PersonId> = [],  // The holders who undid earlier offers of these (clash.stet).
+  undone_by: List<PersonId> = [],  // The holders who undid earlier offers of these (ring.stet).
 }
 
 // An offer without its copies of the records, for what has to be kept after it's over.

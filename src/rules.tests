@@ -16,6 +16,7 @@ test "the rules hold through storms, which reach every kind of trouble" {
     for logged in audit(storm(seed)).log {
       match logged.event {
         :withdrawn(_, lapse) => tally.increment(lapse.name)
+        :gave_way(_) => tally.increment("gave_way")
         :paged(page) => tally.increment(page.cause.name)
         :refused(_, refusal) => tally.increment(refusal.name)
         :handed_over(offer) =>

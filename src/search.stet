@@ -4,7 +4,6 @@
 // that their acceptance still stands.
 import ./bundle { Bundle, Topic, bundle_of, needs_successor, topic_of }
 import ./call_out { is_stranded, merits_call_out }
-import ./clash { Clash }
 import ./dossier { Dossier }
 import ./history { Contacts }
 import ./inbox { Acceptance }
@@ -12,6 +11,7 @@ import ./ledger { Lapse, Ledger }
 import ./minutes { Minute, Span }
 import ./offer { Offer, OfferId, Refusal, Workload, add_to, may_be_incomplete, objection }
 import ./record { IncidentId, Record }
+import ./ring { Place, Precedence }
 import ./rota { Rota }
 import ./team { PersonId, Policy, Team }
 
@@ -45,7 +45,7 @@ pub fn Search.make_offers(
   claim every offer in result { offer.is_call_out or starts_on_shift(team, offer) }
 
   @forget_stale(team, ledger, now)
-  owed = @dossiers.filter_map((bundle, dossier) => dossier.clash?.successor(now).map(_ => bundle))
+  owed = @dossiers.filter_map((bundle, dossier) => dossier.ring.owed_to(now).map(_ => bundle))
   leaving = ledger.kept()
     .filter(id => {
       record = ledger.records[id]
@@ -80,7 +80,7 @@ pub fn Search.make_offers(
       starts: stay.start,
       expires,
       is_call_out: stay.approach is :called_out,
-      undone_by: if dossier.clash is some(clash) { clash.undone_by } else { [] },
+      undone_by: dossier.ring.undone_by(),
     }
 
     prove is_warranted(team, offer, now) and offer.respects_marks()
@@ -121,27 +121,20 @@ fn choose(
   // Unless they're called out, a successor's shift has started by this minute.
   horizon = now + team.minutes_left(bundle.holder, now).clamp(0, team.policy.ask_ahead)
   is_urgent = merits_call_out(team, records, now)
-  contacts = dossier.history.contacts()
+  is_searching = needs_successor(team, bundle.holder, now)
   fit = candidates.filter_map((id, candidate) => {
     // A holder's own shift may follow their spell, and they mustn't be asked ahead for that.
-    if id == bundle.holder { return none }
-    if not dossier.pauses.allow_offer(id, records, now) { return none }
-    if contacts.get(id) is some(:put_off(until))
-        and now < until
-        and candidate.topics.has(bundle.topic) {
-      return none
-    }
-
+    if id == bundle.holder or not dossier.pauses.allow_offer(id, records, now) { return none }
+    place = try dossier.ring.place_of(id, candidate.topics, records, is_searching, now)
     may_call = is_urgent and dossier.pauses.allow_call_out(id, records, now)
-    (id, try stay_of(team, id, candidate.workload, records, now, horizon, may_call))
+    (id, place, try stay_of(team, id, candidate.workload, records, now, horizon, may_call))
   })
 
-  if dossier.clash is some(clash) and clash.successor(now) is some(owed) {
-    if fit.find_where(((id, _)) => id == owed) is some(at) { return fit[at] }
-    if not needs_successor(team, bundle.holder, now) { return none }
-  }
-
-  fit.min_by(((id, stay)) => rank(id, candidates[id], stay, bundle.topic, contacts))
+  contacts = dossier.history.contacts()
+  (chosen, _, its_stay) = try fit.min_by(
+    ((id, place, stay)) => rank(id, place, candidates[id], stay, bundle.topic, contacts)
+  )
+  (chosen, its_stay)
 }
 
 spec fn is_warranted(team: Team, offer: Offer, now: Minute) -> Bool {
@@ -237,6 +230,7 @@ fn Search.candidates(self, team: Team, ledger: Ledger, now: Minute) -> Map<Perso
 
 // The lowest rank is offered the bundle. Earlier fields matter more.
 data Rank {
+  place: Int,
   turn: (Int, Minute),
   approach: Int,
   is_region_silent: Bool,  // Their node may be down.
@@ -247,13 +241,21 @@ data Rank {
 
 Rank is Ordered
 
-fn rank(id: PersonId, candidate: Candidate, stay: Stay, topic: Topic, contacts: Contacts) -> Rank {
+fn rank(
+  id: PersonId,
+  place: Place,
+  candidate: Candidate,
+  stay: Stay,
+  topic: Topic,
+  contacts: Contacts,
+) -> Rank {
   Rank {
+    place: Int(place),
     // Fresh notes go to whoever was reading the old ones. Nobody who let an offer go has another
     // until everyone else has had one.
     turn: match contacts.get(id) {
       some(:asked(since)) => (0, since)
-      none | some(:put_off(_)) => (1, 0)
+      none => (1, 0)
       some(:silent(at) | :refused(at)) => (2, at)
     },
     approach: Int(stay.approach),
@@ -287,8 +289,7 @@ pub fn Search.withdraw_lapsed(
 
   for (offer, _) in lapsed {
     if is_standing { @standing.swap_remove(offer.id) } else { @pending.swap_remove(offer.id) }
-    @dossier_of(offer).history.note_lapse(offer, is_standing, team.policy.reply_timeout, now)
-    @note_if_undone(team, offer, awaited, now, was_accepted: is_standing)
+    @dossier_of(offer).note_lapse(team, offer, is_standing, awaited, now)
   }
 
   lapsed
@@ -310,49 +311,21 @@ fn with_lapse(
   (offer, lapse)
 }
 
-fn Search.note_if_undone(
-  edit self,
-  team: Team,
-  offer: Offer,
-  awaited: [Offer],
-  now: Minute,
-  was_accepted: Bool,
-) {
-  causes = awaited.filter(other => other.adds_to(offer.records, offer.from))
-  if causes.is_empty() { return }
-  @dossier_of(offer).clash = Clash(offer, was_accepted, causes, now + team.policy.reply_timeout)
-}
-
 pub fn Search.note_late_yes(edit self, offer: Offer) {
-  edit clash = @dossier_of(offer).clash else return
-  if clash.undone.id == offer.id { clash.was_accepted = true }
+  @dossier_of(offer).ring.note_late_yes(offer.id)
 }
 
-// What to do with an offer that has arrived. One that's held is ignored until it's sent again.
-pub type Precedence = ask | hold | put_off(until: Minute)
-
-// A holder who goes first in a ring isn't asked for a yes that would undo their own offer again.
+// Weighs an offer that has arrived against its successor's own offer of the same group.
 pub fn Search.precedence(self, incoming: Offer, awaited: [Offer], now: Minute) -> Precedence {
   own = Bundle { holder: incoming.to, topic: topic_of(incoming.records[0]) }
   dossier = @dossiers.get(own) else return :ask
-  clash = dossier.clash else return :ask
-  if not clash.goes_before(incoming) { return :ask }
-  if clash.again is some(id) {
-    if @standing.get(id) is some(yes) { return :put_off(yes.offer.starts) }
-    return if @pending.has(id) { :hold } else { :ask }
-  }
-
-  // Their own offer can't go first while a yes to someone else's is holding it up.
-  is_held_up = awaited.any(
-    other => other.from != incoming.from and other.adds_to(clash.undone.records, own.holder)
-  )
-  if clash.is_due_again(now) and not is_held_up { :hold } else { :ask }
+  dossier.ring.precedence(incoming, awaited, @pending, @standing, now)
 }
 
-// Ends an offer that its successor's node has put off, and returns it.
+// Ends an offer that has to give way, and returns it.
 pub fn Search.give_way(edit self, id: OfferId, until: Minute) -> Offer? {
   offer = try @pending.swap_remove(id)
-  @dossier_of(offer).history.note(offer, :put_off(until))
+  @dossier_of(offer).note_gave_way(offer, until)
   offer
 }
 
