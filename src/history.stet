@@ -18,6 +18,10 @@ pub fn History.is_empty(self) -> Bool { @by_incident.is_empty() }
 
 // Forgets the incidents that have left the bundle, which now has these records.
 pub fn History.catch_up(edit self, records: [Record]) {
+  is_unchanged =
+    records.size == @by_incident.size and records.all(record => @by_incident.has(record.id()))
+  if is_unchanged { return }
+
   current = Set.of(records.map(record => record.id()))
   @by_incident.retain((id, _) => current.has(id))
   for id in current { _ = @by_incident.get_or_insert(id, Map()) }

@@ -53,6 +53,7 @@ pub fn Search.make_offers(
     })
     .sorted()
     .map(id => ledger.records[id])
+  if leaving.is_empty() { return [] }
 
   var bundles = leaving.group_by(bundle_of)
   for _, offer in @pending { bundles.swap_remove(bundle_of(offer.records[0])) }
@@ -66,7 +67,7 @@ pub fn Search.make_offers(
     invariant every made in offers { made.is_call_out or starts_on_shift(team, made) }
 
     bundle = bundle_of(records[0])
-    edit dossier = @dossiers.get_or_insert(bundle, Dossier {})
+    edit dossier = @dossiers.get_or_insert_by(bundle, () => Dossier {})
     dossier.catch_up(records)
     if may_be_incomplete(records, bundle.holder, awaited) { continue }
     (to, stay) = choose(team, candidates, bundle, dossier, records, now) else continue

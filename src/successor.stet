@@ -68,9 +68,9 @@ pub fn choose(
   fit = candidates.filter_map((id, candidate) => {
     // A holder's own shift may follow their spell, and they mustn't be asked ahead for that.
     if id == bundle.holder or not dossier.pauses.allow_offer(id, records, now) { return none }
-    place = try dossier.ring.place_of(id, candidate.topics, records, is_searching, now)
     may_call = is_call_out_merited and dossier.pauses.allow_call_out(id, records, now)
-    (id, place, try stay_of(team, id, candidate.workload, records, now, horizon, may_call))
+    stay = try stay_of(team, id, candidate.workload, records, now, horizon, may_call)
+    (id, try dossier.ring.place_of(id, candidate.topics, records, is_searching, now), stay)
   })
 
   contacts = dossier.history.contacts()
