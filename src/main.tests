@@ -6,6 +6,8 @@ import ./days {
   lisbon, tokyo, west,
 }
 
+const readme: Str = embed "../README.md"
+const two_regions: Str = embed "../examples/two-regions.json"
 const monday: Str = embed "../examples/bad-monday.json"
 const monday_timeline: Str = embed "../examples/bad-monday.timeline.txt"
 const monday_log: Str = embed "../examples/bad-monday.log.txt"
@@ -148,7 +150,16 @@ fn three_holders(x: Str, y: Str, z: Str) -> Day {
   }
 }
 
-// ---- The example, and mistakes ----
+// ---- The examples, and mistakes ----
+
+test "README.md's first run goes as it's shown" with scenarios {
+  shown = readme.replace("\n    ", "\n")
+  with_tool(() => {
+    write_file("first", two_regions)
+    timeline = run_command("timeline first").stdout
+    expect shown.contains(two_regions) and shown.contains("It prints this:\n\n{timeline}\nBo says")
+  })
+}
 
 test "the example's timeline" with scenarios {
   with_tool(() => {
